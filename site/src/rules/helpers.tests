@@ -17,7 +17,7 @@ pub fn test_route(slopes: [Slope] = [], train: Train = test_train) -> Route {
     ],
     slopes,
     origin: Station { name: "Start", mark: 0 },
-    stops: [Station { name: "Halt", mark: 3000 }],
+    stops: [Station { name: "Halt", mark: 3000 }, Station { name: "End", mark: 3900 }],
   }
 
   Route(line, train)
