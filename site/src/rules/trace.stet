@@ -1,0 +1,94 @@
+// A simulator logs a run by the clock. A Trace is the same run by the meter, so that it can be laid
+// over the ceiling.
+import ./units { Position, Speed }
+
+// The combined power and brake handle. Power is positive, the brake is negative, and 0 coasts.
+pub type Notch = Int where -full_notch <= it <= full_notch
+pub const full_notch = 4
+
+// Milliseconds on the simulator's clock, which runs for a day at most.
+pub type Time = Int where 0 <= it <= 86_400_000
+
+pub data Sample { time: Time, at: Position, speed: Speed, notch: Notch }
+
+// The speed is 0 if the train stood still anywhere in this meter, and the notch is the one that it
+// left in.
+pub data Point { speed: Speed = 0, notch: Notch = 0, reached: Time = 0, left: Time = 0 }
+
+// There's a point for each position up to the end of the run. Those before `first` are blank.
+pub type Trace { pub readonly first: Position, pub readonly points: List<Point> }
+  claim @first < @points.size
+
+// The samples have to be in order of time and of position.
+pub fn Trace.new(samples: [Sample]) -> Trace {
+  require not samples.is_empty()
+
+  var points = List.filled(samples[0].at, Point {})
+  points.push(point_of(samples[0]))
+  for i in 1..samples.size {
+    (from, to) = (samples[i - 1], samples[i])
+    if to.at == from.at {
+      points[to.at].linger(to)
+    } else {
+      for at in from.at + 1..to.at { points.push(point_between(from, to, at)) }
+
+      points.push(point_of(to))
+    }
+
+    // A train can't leave on the brake, so the handle must have moved since it was logged.
+    if from.speed == 0 { points[from.at].notch = to.notch }
+  }
+
+  Trace { first: samples[0].at, points }
+}
+
+pub fn Trace.last(self) -> Position { @points.size - 1 }
+
+// The point at this position, or at the nearer end of the run.
+pub fn Trace.point(self, at: Int) -> Point { @points[at.clamp(@first, @last())] }
+
+// The milliseconds between leaving one position and reaching a later one.
+pub fn Trace.time_between(self, from: Int, to: Int) -> Int {
+  max(@point(to).reached - @point(from).left, 0)
+}
+
+pub fn Trace.duration(self) -> Int { @time_between(@first, @last()) }
+
+pub fn Trace.rests(self) -> List<Position> {
+  var rests = List<Position>()
+  for at in @first..@points.size {
+    if @points[at].speed == 0 { rests.push(at) }
+  }
+
+  rests
+}
+
+fn point_of(sample: Sample) -> Point {
+  Point { speed: sample.speed, notch: sample.notch, reached: sample.time, left: sample.time }
+}
+
+// Takes in a later sample from the same meter.
+fn Point.linger(edit self, sample: Sample) {
+  if @speed > 0 {
+    @speed = sample.speed
+    @reached = sample.time
+  }
+
+  @notch = sample.notch
+  @left = sample.time
+}
+
+// Between two samples, the train is taken to gain or lose speed at a steady rate.
+fn point_between(from: Sample, to: Sample, at: Position) -> Point {
+  (first, last) = (F64(from.speed), F64(to.speed))
+  share = F64(at - from.at) / F64(to.at - from.at)
+  speed = (first * first + (last * last - first * first) * share).sqrt()
+  time_share = if speed > 0.0 { share * (first + last) / (first + speed) } else { share }
+  time = from.time + (F64(to.time - from.time) * time_share).round().to_int_clamped()
+  Point {
+    speed: speed.round().to_int_clamped(),
+    notch: if from.speed == 0 { to.notch } else { from.notch },
+    reached: time,
+    left: time,
+  }
+}

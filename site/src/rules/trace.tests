@@ -1,0 +1,55 @@
+fn sample(seconds: Int, at: Position, kmh: Int, notch: Notch = 0) -> Sample {
+  Sample { time: seconds * 1000, at, speed: kmh * 100, notch }
+}
+
+test "the meters between samples follow a steady deceleration" {
+  trace = Trace([sample(0, 600, 72, notch: -2), sample(40, 1000, 0)])
+  expect trace.first == 600 and trace.last() == 1000 and trace.duration() == 40_000
+  expect trace.points[900] == Point { speed: 3600, notch: -2, reached: 20_000, left: 20_000 }
+}
+
+test "a stop keeps its arrival and its departure" {
+  trace = Trace([
+    sample(0, 0, 36, notch: -2),
+    sample(19, 100, 2, notch: -2),
+    sample(20, 100, 0, notch: -2),
+    sample(50, 100, 0, notch: -2),
+    sample(70, 200, 36, notch: 3),
+  ])
+  expect trace.points[100] == Point { speed: 0, notch: 3, reached: 20_000, left: 50_000 }
+  expect trace.points[125] == Point { speed: 1800, notch: 3, reached: 60_000, left: 60_000 }
+  expect trace.rests() == [100]
+  expect trace.time_between(0, 100) == 20_000 and trace.time_between(100, 200) == 20_000
+}
+
+data Stride { milliseconds: u16, meters: u8, speed: Speed, notch: Notch }
+
+test "any log gives a trace whose clock runs forward, and that invents no speed" (
+  first: Stride,
+  strides: List<Stride>,
+) {
+  var samples = [Sample { time: 0, at: first.meters, speed: first.speed, notch: 0 }].list()
+  for stride in strides {
+    last = samples[samples.size - 1]
+    time = last.time + stride.milliseconds + 1
+    samples.push(Sample {
+      time,
+      at: last.at + stride.meters,
+      speed: stride.speed,
+      notch: stride.notch,
+    })
+  }
+
+  trace = Trace(samples)
+  expect trace.last() == samples[samples.size - 1].at
+  for at in trace.first..trace.last() {
+    expect trace.points[at].reached <= trace.points[at].left <= trace.points[at + 1].reached
+  }
+
+  for i in 1..samples.size {
+    (from, to) = (samples[i - 1], samples[i])
+    for at in from.at + 1..to.at {
+      expect min(from.speed, to.speed) <= trace.points[at].speed <= max(from.speed, to.speed)
+    }
+  }
+}
