@@ -1,0 +1,50 @@
+// The spells in which a run was above its ceiling.
+import ./stretches { Stretch, stretches_of }
+import ./trace { Point }
+import ./units { Speed }
+
+// `peak` is where the train was furthest above the ceiling, and `fastest` where its speed was
+// highest. They differ under a braking curve, where a train can slow and yet fall further behind.
+pub data Spell { stretch: Stretch, peak: Size, fastest: Size }
+
+pub fn spells_of(points: [Point], ceiling: [Speed]) -> List<Spell> {
+  require points.size <= ceiling.size
+
+  // Each meter of speeding is in a spell, and nothing else is.
+  claim every at, point in points {
+    (point.speed > ceiling[at]) == any spell in result { spell.stretch.has(at) }
+  }
+
+  // The spells are in order, and have a gap between them. So none is split or listed twice.
+  claim every later in 0..result.size {
+    every earlier in 0..later { result[earlier].stretch.end < result[later].stretch.start }
+  }
+
+  claim every spell in result { has_true_peaks(spell, points, ceiling) }
+
+  is_over = List.filled_by(points.size, at => points[at].speed > ceiling[at])
+  stretches_of(is_over).map(stretch => spell_along(stretch, points, ceiling))
+}
+
+spec fn has_true_peaks(spell: Spell, points: [Point], ceiling: [Speed]) -> Bool {
+  spell.stretch.end <= points.size <= ceiling.size
+    and spell.stretch.has(spell.peak)
+    and spell.stretch.has(spell.fastest)
+    and every at in spell.stretch.start..spell.stretch.end {
+      points[at].speed - ceiling[at] <= points[spell.peak].speed - ceiling[spell.peak]
+        and points[at].speed <= points[spell.fastest].speed
+    }
+}
+
+fn spell_along(stretch: Stretch, points: [Point], ceiling: [Speed]) -> Spell {
+  require stretch.end <= points.size <= ceiling.size
+  claim result.stretch == stretch and has_true_peaks(result, points, ceiling)
+
+  var peak = stretch.start, fastest = stretch.start
+  for at in stretch.start..stretch.end {
+    if points[at].speed - ceiling[at] > points[peak].speed - ceiling[peak] { peak = at }
+    if points[at].speed > points[fastest].speed { fastest = at }
+  }
+
+  Spell { stretch, peak, fastest }
+}
