@@ -1,6 +1,8 @@
 // A small line for tests, with numbers that are easy to work by hand.
 import ./line { Line, Slope, Station, Train, Zone }
 import ./route { Route }
+import ./trace { Notch, Sample, Trace }
+import ./units { Position }
 
 // 72 km/h is 20 m/s and 36 km/h is 10 m/s. On the level, this train takes 300 m to slow from one to
 // the other, and 400 m to stop from 72.
@@ -21,4 +23,16 @@ pub fn test_route(slopes: [Slope] = [], train: Train = test_train) -> Route {
   }
 
   Route(line, train)
+}
+
+// A run through these positions, each with its speed in km/h and the notch that's then taken.
+pub fn test_trace(legs: [(Position, Int, Notch)]) -> Trace {
+  var samples = List<Sample>(), time = 0
+  for (at, kmh, notch) in legs {
+    speed = kmh * 100
+    if samples.last() is some(last) { time += (at - last.at) * 720_000 / (last.speed + speed) }
+    samples.push(Sample { time, at, speed, notch })
+  }
+
+  Trace(samples)
 }

@@ -20,7 +20,7 @@ pub data Line {
   slopes: List<Slope>,
   origin: Station,
   stops: List<Station>,
-}
+} where not stops.is_empty()
 
 pub type TrainLength = Int where 20 <= it <= 300
 

@@ -15,6 +15,8 @@ pub data Sample { time: Time, at: Position, speed: Speed, notch: Notch }
 // left in.
 pub data Point { speed: Speed = 0, notch: Notch = 0, reached: Time = 0, left: Time = 0 }
 
+pub fn Point.is_braking(self) -> Bool { @notch < 0 and @speed > 0 }
+
 // There's a point for each position up to the end of the run. Those before `first` are blank.
 pub type Trace { pub readonly first: Position, pub readonly points: List<Point> }
   claim @first < @points.size

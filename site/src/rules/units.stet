@@ -16,3 +16,10 @@ pub fn energy_of(speed: Speed) -> Int { speed * speed }
 // What an acceleration of 1 m/s² adds to the energy in one meter. That's 2 × 360², since 1 m/s is
 // a Speed of 360.
 pub const energy_per_acceleration = 259_200
+
+// The milliseconds that it takes to go this far at a steady speed.
+pub fn time_to_cover(meters: Int, speed: Speed) -> Int {
+  require speed > 0
+
+  meters * 360_000 / speed
+}

@@ -1,0 +1,62 @@
+import ./calls { calls_on }
+import ./helpers { test_route, test_trace }
+import ./line { Line, Slope, Station }
+import ./trace { Notch }
+
+fn applications(legs: [(Position, Int, Notch)], route: Route = test_route()) -> List<Application> {
+  trace = test_trace(legs)
+  applications_of(route, calls_on(route.line, trace.rests()), trace)
+}
+
+// Brakes from 72 to 36 km/h, for which the last point on the level is at 700 m.
+fn brake_at(at: Position, slopes: [Slope] = []) -> Application {
+  applications([(0, 72, 0), (at, 72, -4), (at + 300, 36, 0)], route: test_route(slopes: slopes))[0]
+}
+
+test "the margin is the distance and the time to the last braking point" {
+  application = brake_at(500)
+  expect application.target == Target { at: 1000, speed: 3600 }
+  expect application.margin() == 200 and application.margin_time() == 10_000
+}
+
+test "each verdict begins at its own margin" {
+  verdicts = [299, 300, 640, 641, 700, 701].map(at => brake_at(at).verdict())
+  expect verdicts == [:early, :good, :good, :tight, :tight, :late]
+}
+
+test "braking that's in good time on the level is late on a fall" {
+  expect brake_at(600).margin() == 100
+  expect brake_at(600, slopes: [Slope { from: 0, to: 4000, grade: -20 }]).margin() == -94
+  expect brake_at(600, slopes: [Slope { from: 0, to: 4000, grade: 20 }]).margin() == 184
+}
+
+test "a fall between the brake and the target counts, though the brake went on on the level" {
+  // The whole train passes over 2 m of fall, which takes 2 × 9.81 ÷ 0.5 = 39.2 m more.
+  expect brake_at(600, slopes: [Slope { from: 750, to: 850, grade: -20 }]).margin() == 60
+}
+
+test "a stop just beyond a lower limit is the one that's braked for" {
+  plain = test_route()
+  line = Line { ..plain.line, stops: [Station { name: "Gate", mark: 1050 }] }
+  found = applications([(0, 72, 0), (600, 72, -4), (1050, 0, 0)], route: Route(line, plain.train))
+  expect found[0].target.station == "Gate" and found[0].margin() == 50
+}
+
+test "a brake that goes on after the board is late for that board" {
+  expect brake_at(1100).target.at == 1000 and brake_at(1100).margin() == -400
+}
+
+test "a touch of the brake far from any target only holds the speed" {
+  found = applications([(1700, 74, -1), (1800, 70, 0), (2000, 70, 0)])
+  expect found[0].verdict() == :holding and found[0].target.station == "Halt"
+}
+
+test "once the train has called short of the mark, it brakes for the next stop" {
+  found = applications([(2500, 72, -4), (2950, 0, 2), (2980, 10, -1), (2990, 9, 0)])
+  expect found.map(it => it.target.at) == [3000, 3900]
+}
+
+test "a brake that goes on beyond the mark is late for that stop" {
+  found = applications([(2900, 18, 0), (3010, 18, -4), (3035, 0, 0)])
+  expect found[0].target.station == "Halt" and found[0].margin() == -35
+}
