@@ -45,6 +45,10 @@ pub fn Route.rise(self, front: Position) -> Int { rise_under(@heights, front, @t
 // The energy that the gradient takes from the train in the next meter. A fall gives it energy.
 pub fn Route.climb(self, front: Position) -> Int { climb_with(@train, @rise(front)) }
 
+// The energy that rolling and the air take in one meter. It comes to 0.012 m/s² at a crawl, and
+// 0.055 at 100 km/h. The braking curves leave it out, which errs on the safe side.
+pub fn drag(energy: Int) -> Int { 3000 + energy / 9000 }
+
 fn rise_under(heights: [Int], front: Position, train: Train) -> Int {
   heights[front] - heights[max(front - train.length, 0)]
 }

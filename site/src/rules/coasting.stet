@@ -1,0 +1,124 @@
+// What it would have cost to shut off power sooner, and let the train roll toward the brake.
+import ./route { Route, drag }
+import ./stretches { stretches_of }
+import ./trace { Point, Trace }
+import ./units { Position, Speed, energy_of }
+
+// How much sooner to shut off is chosen in steps of this many meters.
+pub const step = 10
+
+// The driver shut off at `shut_off`, braked, and took no more power until `end`. Coasting could
+// have begun as far back as `earliest`, where the approach before this one ended.
+pub data Approach { earliest: Position, shut_off: Position, end: Position }
+
+// A train that shuts off at `from` has these speeds, meter by meter, until it meets the real run
+// again on the brake.
+pub data Coast { from: Position, speeds: List<Speed> }
+
+pub fn approaches_of(trace: Trace) -> List<Approach> {
+  var approaches = List<Approach>(), earliest = trace.first
+  for idle in stretches_of(trace.points.map(point => point.notch <= 0)) {
+    if not trace.points[idle.start..idle.end].any(point => point.is_braking()) { continue }
+    end = min(idle.end, trace.last())
+    if idle.start > earliest {
+      approaches.push(Approach { earliest, shut_off: idle.start, end })
+    }
+
+    earliest = end
+  }
+
+  approaches
+}
+
+// It's none if the train would stall, or would need power again to get back to the real run.
+pub fn coast(route: Route, trace: Trace, approach: Approach, sooner: Int) -> Coast? {
+  require sooner >= 0 and approach.end < trace.points.size
+  claim if result is some(found) {
+    found.from == approach.shut_off - sooner and follows_run(found, trace.points)
+  }
+
+  if sooner > approach.shut_off - approach.earliest { return none }
+  from: Position = approach.shut_off - sooner
+  if from > approach.end { return none }
+  var speeds: List<Speed> = [trace.points[from].speed], energy = energy_of(speeds[0])
+  for at in from..=approach.end {
+    if at >= approach.shut_off and speeds[at - from] == trace.points[at].speed {
+      return Coast { from, speeds }
+    }
+
+    if speeds[at - from] == 0 or at == approach.end { return none }
+    next = trace.points[at + 1].speed
+    energy = min(roll(route, trace, at, energy), energy_of(next))
+    if energy < 0 { return none }
+    speeds.push(min(energy.isqrt(), next))
+  }
+
+  none
+}
+
+// A coast starts and ends on the real run, and is never faster than it. So it can't add speeding,
+// and it leaves the rest of the journey as it was.
+spec fn follows_run(coast: Coast, points: [Point]) -> Bool {
+  0 < coast.speeds.size <= points.size - coast.from
+    and coast.speeds[0] == points[coast.from].speed
+    and coast.speeds[coast.speeds.size - 1] == points[coast.from + coast.speeds.size - 1].speed
+    and every i, speed in coast.speeds { speed <= points[coast.from + i].speed }
+}
+
+// The energy after coasting for the meter that begins at `at`.
+fn roll(route: Route, trace: Trace, at: Position, energy: Int) -> Int {
+  if trace.points[at].notch != 0 { return energy - drag(energy) - route.climb(at) }
+
+  // Where the real train coasted too, its log is a better guide than our figure for drag.
+  (before, after) = (energy_of(trace.points[at].speed), energy_of(trace.points[at + 1].speed))
+  energy + after - before + drag(before) - drag(energy)
+}
+
+// The milliseconds that this adds to the journey.
+pub fn Coast.cost(self, trace: Trace) -> Int {
+  var microseconds = 0
+  for i in 1..@speeds.size {
+    (before, after) = (trace.points[@from + i - 1].speed, trace.points[@from + i].speed)
+    microseconds += meter_time(@speeds[i - 1], @speeds[i]) - meter_time(before, after)
+  }
+
+  microseconds / 1000
+}
+
+// The microseconds that one meter takes, from one speed to the other.
+fn meter_time(before: Speed, after: Speed) -> Int { 720_000_000 / (before + after) }
+
+// The furthest back that the driver could have shut off, for a cost of at most `allowance`
+// milliseconds. A longer coast always costs more, so this can search by halves.
+pub fn longest_coast(route: Route, trace: Trace, approach: Approach, allowance: Int) -> Int {
+  steps = (approach.shut_off - approach.earliest) / step
+  affordable = steps.partition_point(i => {
+    found = coast(route, trace, approach, (i + 1) * step) else return false
+    found.cost(trace) <= allowance
+  })
+
+  affordable * step
+}
+
+// The milliseconds that the real run spent under power between two positions.
+pub fn time_under_power(trace: Trace, from: Position, to: Position) -> Int {
+  var time = 0
+  for at in from..to {
+    if trace.points[at].notch > 0 { time += trace.time_between(at, at + 1) }
+  }
+
+  time
+}
+
+// The energy that the motors put in between two positions, judged by what the train gained and by
+// what the gradient and the drag took.
+pub fn traction_energy(route: Route, trace: Trace, from: Position, to: Position) -> Int {
+  var total = 0
+  for at in from..to {
+    if trace.points[at].notch <= 0 { continue }
+    (before, after) = (energy_of(trace.points[at].speed), energy_of(trace.points[at + 1].speed))
+    total += after - before + drag(before) + route.climb(at)
+  }
+
+  max(total, 0)
+}
