@@ -10,8 +10,10 @@ import ./units { Position, Speed, one_kmh, time_to_cover }
 pub const tight_margin = 3000
 pub const early_margin = 20_000
 
-// A brake that's far from any target, and takes off less than this, is only holding the speed.
+// A brake that would count as early is only holding the speed, as on a fall, if it takes off less
+// than this or if the target is out of sight.
 const holding_drop = 10 * one_kmh
+const out_of_sight = 60_000
 
 pub type Verdict = late | tight | good | early | holding
 
@@ -35,7 +37,11 @@ pub fn Application.verdict(self) -> Verdict {
   if @margin() < 0 { return :late }
   if @margin_time() < tight_margin { return :tight }
   if @margin_time() <= early_margin { return :good }
-  if @speed - @end_speed < holding_drop { :holding } else { :early }
+  if @speed - @end_speed < holding_drop or @margin_time() > out_of_sight {
+    :holding
+  } else {
+    :early
+  }
 }
 
 pub fn applications_of(route: Route, calls: [Call], trace: Trace) -> List<Application> {

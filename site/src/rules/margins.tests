@@ -51,6 +51,11 @@ test "a touch of the brake far from any target only holds the speed" {
   expect found[0].verdict() == :holding and found[0].target.station == "Halt"
 }
 
+test "a long brake with nothing in sight isn't early for the next stop" {
+  expect applications([(1700, 50, -2), (1800, 30, 0), (2000, 30, 0)])[0].verdict() == :holding
+  expect applications([(2000, 50, -2), (2100, 30, 0), (2300, 30, 0)])[0].verdict() == :early
+}
+
 test "once the train has called short of the mark, it brakes for the next stop" {
   found = applications([(2500, 72, -4), (2950, 0, 2), (2980, 10, -1), (2990, 9, 0)])
   expect found.map(it => it.target.at) == [3000, 3900]
