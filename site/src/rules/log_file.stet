@@ -1,0 +1,90 @@
+// Reads and writes a simulator's log, which is a CSV file with a row for each sample.
+import csv
+import ./trace { Notch, Sample, Time, full_notch }
+import ./units { Position, Speed, one_kmh, top_speed }
+
+pub const columns: List<Text> = ["time_s", "distance_m", "speed_kmh", "control"]
+
+// What's wrong with a file, in a sentence for the person who chose it.
+pub data BadLog { message: Text }
+
+// The samples' clock starts at 0, whatever the file's does.
+pub fn read(text: Str, line_length: Position) -> List<Sample> fails BadLog {
+  samples = read_rows(text, line_length) catch csv.ParseError(error) {
+    fail BadLog { message: "Line {error.line} isn't valid CSV: {error.kind.message()}." }
+  }
+
+  if samples.first()?.at == samples.last()?.at {
+    fail BadLog { message: "The train never moves in this log." }
+  }
+
+  samples
+}
+
+pub fn write(samples: [Sample]) -> Text {
+  var out = csv.Writer.for_programs(',')
+  out.write_row(columns)
+  for sample in samples {
+    (seconds, kmh) = (F64(sample.time) / 1000.0, F64(sample.speed) / F64(one_kmh))
+    out.write_row(["{seconds}", "{sample.at}", "{kmh}", "{sample.notch}"])
+  }
+
+  out.take_text()
+}
+
+fn read_rows(text: Str, line_length: Position) -> List<Sample> {
+  var rows = csv.named_reader(text, csv.guess_separator(text))
+  rows.rename_columns(name => name.trim().lower_ascii())
+  if columns.first_where(name => not rows.names.has(name)) is some(missing) {
+    fail BadLog { message: "There's no {missing} column. A log needs {columns.join(", ")}." }
+  }
+
+  var samples = List<Sample>(), start: F64? = none
+  while rows.next() {
+    if rows.row.all(cell => cell.is_blank()) { continue }
+    if start is none { start = number(rows, "time_s") }
+    sample = sample_of(rows, start else 0.0, line_length)
+    if samples.last() is some(last) {
+      if sample.time < last.time { fail bad_row(rows, "the time goes backward") }
+      if sample.at < last.at { fail bad_row(rows, "the train goes backward") }
+    }
+
+    samples.push(sample)
+  }
+
+  samples
+}
+
+fn sample_of(row: csv.Reader, start: F64, line_length: Position) -> Sample {
+  elapsed = number(row, "time_s") - start
+  if elapsed < 0.0 { fail bad_row(row, "the time goes backward") }
+  time = Time.of(whole(elapsed * 1000.0)) else fail bad_row(row, "the run has lasted over a day")
+
+  at = whole(number(row, "distance_m"))
+  if not (0 <= at <= line_length) {
+    fail bad_row(row, "the distance has to be from 0 to {line_length.with_commas()} m")
+  }
+
+  speed = Speed.of(whole(number(row, "speed_kmh") * F64(one_kmh)))
+    else fail bad_row(row, "the speed has to be from 0 to {top_speed / one_kmh} km/h")
+
+  control = number(row, "control")
+  if control != control.round() or control.abs() > F64(full_notch) {
+    fail bad_row(row, "the control has to be a whole number from -{full_notch} to {full_notch}")
+  }
+
+  Sample { time, at, speed, notch: Notch(whole(control)) }
+}
+
+// A spreadsheet may have saved the file with decimal commas.
+fn number(row: csv.Reader, column: Str) -> F64 {
+  cell = row.get(column) else panic("the header was checked")
+  if cell.trim().replace(",", ".").to_float() is some(value) and value.is_finite() { return value }
+  fail bad_row(row, "{column} isn't a number")
+}
+
+fn whole(value: F64) -> Int { value.round().to_int_clamped() }
+
+fn bad_row(row: csv.Reader, problem: Str) -> BadLog {
+  BadLog { message: "On line {row.line}, {problem}." }
+}
