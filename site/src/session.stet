@@ -1,0 +1,17 @@
+// The run that's under review, and all that follows from it.
+import ./rules/review { Review }
+import ./rules/route { Route }
+import ./rules/trace { Trace }
+import ./school/moor_line { moor_line, school_train }
+import ./school/runs { sample_runs }
+
+pub var runs = sample_runs()
+pub var run_index = 0
+pub var train = school_train
+
+pub live run = @runs[@run_index]
+pub live route = Route(moor_line, @train)
+pub live trace = Trace(@run.samples)
+pub live review = Review(@route, @trace)
+
+pub fn choose_run(index: Int) { @run_index = index }

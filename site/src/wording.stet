@@ -1,0 +1,53 @@
+// How the page writes its numbers.
+import ./rules/trace { Notch }
+import ./rules/units { Speed, one_kmh }
+
+// A number of tenths, as in "12.5". This rounds no further, so it never shows "-0.0".
+fn tenths(count: Int) -> Text {
+  "{if count < 0 { "−" } else { "" }}{count.abs() / 10}.{count.abs() % 10}"
+}
+
+// Divides, and rounds a half away from zero.
+fn rounded(value: Int, unit: Int) -> Int { value.sign() * ((value.abs() + unit / 2) / unit) }
+
+pub fn kmh(speed: Int) -> Text { "{tenths(rounded(speed, 10))} km/h" }
+
+// A limit, as it's written on its board.
+pub fn board(limit: Speed) -> Text { "{limit / one_kmh}" }
+
+pub fn kilometers(at: Int) -> Text { "{at / 1000}.{(at % 1000).zero_pad(3)} km" }
+
+pub fn meters(length: Int) -> Text {
+  "{if length < 0 { "−" } else { "" }}{length.abs().with_commas()} m"
+}
+
+pub fn seconds(milliseconds: Int) -> Text { "{tenths(rounded(milliseconds, 100))} s" }
+
+pub fn clock(milliseconds: Int) -> Text {
+  whole = rounded(milliseconds, 1000)
+  "{whole / 60}:{(whole % 60).zero_pad(2)}"
+}
+
+pub fn percent(part: Int, whole: Int) -> Text {
+  "{tenths(if whole > 0 { rounded(part * 1000, whole) } else { 0 })}%"
+}
+
+// The average grade of a rise of so many millimeters in so many meters.
+pub fn gradient(rise: Int, length: Int) -> Text {
+  grade = rounded(rise, length)
+  if grade == 0 { return "level" }
+  "{tenths(grade.abs())}% {if grade > 0 { "up" } else { "down" }}"
+}
+
+pub fn handle(notch: Notch) -> Text {
+  if notch == 0 { "Coasting" } else if notch > 0 { "Power {notch}" } else { "Brake {-notch}" }
+}
+
+expect [kmh(6374), kmh(6375), seconds(-1175), seconds(-49)]
+  == ["63.7 km/h", "63.8 km/h", "−1.2 s", "0.0 s"]
+
+expect [kilometers(725), kilometers(13_005), meters(-1409)] == ["0.725 km", "13.005 km", "−1,409 m"]
+expect [clock(59_500), percent(1, 3), percent(1, 0)] == ["1:00", "33.3%", "0.0%"]
+
+expect [gradient(-3520, 160), gradient(800, 160), gradient(70, 160)]
+  == ["2.2% down", "0.5% up", "level"]

@@ -1,0 +1,21 @@
+.chart { display: block; width: 100%; overflow: visible; user-select: none }
+.chart text { fill: var(--faint); font-size: 11px; text-anchor: middle; dominant-baseline: central }
+
+.grid line { stroke: var(--rule) }
+.chart .speed-tick, .chart .unit { text-anchor: end }
+
+.permitted { fill: var(--ceiling); opacity: 0.11 }
+.ceiling { fill: none; stroke: var(--ceiling); stroke-width: 2; stroke-linejoin: round }
+.posted { fill: none; stroke: var(--faint); stroke-dasharray: 3 3; opacity: 0.75 }
+
+.board circle { fill: #fff; stroke: #d2281e; stroke-width: 2.5 }
+.chart .board text { fill: #111; font-size: 9.5px; font-weight: 700; letter-spacing: -0.5px }
+.board.behind { opacity: 0.55 }
+
+.power { --mode: var(--power) }
+.coast { --mode: var(--coast) }
+.brake { --mode: var(--brake) }
+.run { fill: none; stroke: var(--mode); stroke-width: 2.5; stroke-linejoin: round; stroke-linecap: round }
+
+.spell { fill: var(--fault); opacity: 0.09 }
+.excess { fill: var(--fault); stroke: var(--fault); stroke-linejoin: round; opacity: 0.75 }

@@ -1,0 +1,28 @@
+body { background: var(--paper); color: var(--ink); font-variant-numeric: tabular-nums }
+
+.app { max-width: 100rem; margin: 0 auto; padding: 0 1.25rem 2rem }
+
+.masthead { display: flex; flex-wrap: wrap; align-items: center; gap: 0.5rem 0.6rem; padding: 0.8rem 0 }
+.masthead hgroup { flex: 1 1 13rem; display: block }
+.masthead h1 { margin: 0; font: 700 1.35rem/1.2 "Iowan Old Style", Charter, Georgia, serif }
+.masthead p { margin: 0; color: var(--faint); font-size: 0.85rem }
+.masthead select { width: auto; max-width: 15rem; font-weight: 600 }
+
+.emblem {
+  display: grid;
+  place-items: center;
+  width: 2.5rem;
+  height: 2.5rem;
+  border-radius: 0.6rem;
+  background: #1c2b45;
+  color: #f2bd42;
+  font-size: 1.35rem;
+}
+
+.panel {
+  min-width: 0;
+  padding: 0.8rem 0.9rem;
+  border: 1px solid var(--rule);
+  border-radius: 0.75rem;
+  background: var(--sheet);
+}
