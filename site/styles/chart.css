@@ -19,3 +19,12 @@
 
 .spell { fill: var(--fault); opacity: 0.09 }
 .excess { fill: var(--fault); stroke: var(--fault); stroke-linejoin: round; opacity: 0.75 }
+
+#chart { cursor: crosshair; touch-action: pan-y; border-radius: 0.3rem }
+
+.places { display: flex; flex-wrap: wrap; align-items: center; justify-content: space-between; gap: 0.5rem; margin-bottom: 0.6rem }
+.places > :last-child { position: static; display: flex; flex-direction: row }
+
+.overview { display: block; width: calc(100% - 48px); height: 30px; margin: 0.2rem 10px 0 38px; cursor: ew-resize; touch-action: none }
+.overview path { fill: var(--faint); opacity: 0.28 }
+.overview rect { fill: var(--power); fill-opacity: 0.1; stroke: var(--power); vector-effect: non-scaling-stroke }

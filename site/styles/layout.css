@@ -1,4 +1,4 @@
-body { background: var(--paper); color: var(--ink); font-variant-numeric: tabular-nums }
+html, body { background: var(--paper); color: var(--ink); font-variant-numeric: tabular-nums }
 
 .app { max-width: 100rem; margin: 0 auto; padding: 0 1.25rem 2rem }
 

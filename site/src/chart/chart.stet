@@ -1,25 +1,48 @@
 // The main chart: speed by distance, under the ceiling.
 import page
+import extra/gestures
+import ../camera
 import ../rules/units { one_kmh }
 import ../session
 import ./frame { Frame }
+import ./navigation
 import ./plot
-import ./viewport { Viewport }
 
 const height = 330.0
 
 // The chart is drawn in real pixels, so that its text is the same size on any screen.
 var width = 900.0
+var pointers = gestures.Pointers.new()
 
 live fastest = session.trace.points.max_by(point => point.speed)?.speed else 0
 
 live frame = Frame {
-  viewport: Viewport { from: 0.0, to: F64(session.route.line.length) },
+  viewport: camera.shown,
   left: 38.0,
   right: @width - 10.0,
   top: 30.0,
   bottom: 300.0,
   top_speed: max(@fastest + 10 * one_kmh, 132 * one_kmh),
+}
+
+fn follow(motion: gestures.Motion) {
+  camera.jump_to(camera.shown.moved(-motion.dx / @frame.pixels_per_meter()))
+  camera.zoom(motion.scale, @frame.meters_at(motion.x))
+}
+
+// A plain turn of the wheel is left to scroll the page.
+fn turn_wheel(event: PointerEvent) {
+  motion = gestures.wheel(event)
+  if motion.scale == 1.0 and motion.dx.abs() <= motion.dy.abs() { return }
+  event.prevent_default()
+  follow(motion)
+}
+
+fn press_key(event: KeyEvent) {
+  if event.key is "ArrowUp" | "ArrowDown" { return }
+  motion = gestures.key(event, @frame.width(), height) else return
+  event.prevent_default()
+  follow(gestures.Motion { ..motion, x: motion.x + @frame.left })
 }
 
 pub view Chart() {
@@ -29,12 +52,21 @@ pub view Chart() {
     })
   }
 
+  <navigation.Places/>
   <svg
     id="chart"
     class="chart"
     viewBox="0 0 {@width} {height}"
     role="img"
-    aria-label="Speed by distance"
+    aria-label="Speed by distance. The arrow keys move along the line, and + and - zoom."
+    tabindex="0"
+    on.pointerdown={@pointers.press(event)}
+    on.pointermove={if @pointers.move(event) is some(motion) { follow(motion) }}
+    on.pointerup={@pointers.lift(event)}
+    on.pointercancel={@pointers.cancel(event)}
+    on.dblclick={camera.zoom(2.5, @frame.meters_at(event.x))}
+    on.wheel={turn_wheel(event)}
+    on.keydown={press_key(event)}
   >
     <clipPath id="plot-clip">
       <rect x={@frame.left} width={@frame.width()} height={height}/>
@@ -52,4 +84,5 @@ pub view Chart() {
     </g>
     <plot.Boards frame={@frame} line={session.route.line}/>
   </svg>
+  <navigation.Overview top_speed={@frame.top_speed}/>
 }

@@ -19,6 +19,9 @@ pub fn Frame.y(self, speed: Int) -> F64 {
   (@bottom - F64(speed) / F64(@top_speed) * @height()).round_to(1)
 }
 
+// The position, in meters, that's drawn at `x`.
+pub fn Frame.meters_at(self, x: F64) -> F64 { @viewport.from + (x - @left) / @pixels_per_meter() }
+
 // The whole meters that just cover what's shown.
 pub fn Frame.first(self) -> Int { @viewport.from.floor().to_int_clamped() }
 

@@ -1,0 +1,47 @@
+import test_tabs { css, open_tab, wait }
+import ./reading { distance_labels, meters_at, open_page }
+
+with test_tabs
+
+test "a station's button glides to its platform, and Journey goes back" {
+  tab = open_tab("/")
+  tab.resize(1366, 900)
+  tab.click("Birch Hollow")
+  wait(1s)
+  expect distance_labels(tab).has("4.25 km") and not distance_labels(tab).has("5 km")
+  expect tab.attribute("Birch Hollow", "aria-pressed") == "true"
+  tab.click("Journey")
+  wait(1s)
+  expect distance_labels(tab).has("0 km") and distance_labels(tab).has("14 km")
+}
+
+test "a double click zooms in on the place that was clicked, and 0 zooms out" {
+  tab = open_page()
+  box = tab.bounding_box(css("#chart"))
+  middle = box.x + box.width / 2.0
+  before = meters_at(tab, middle)
+  tab.double_click(css("#chart"))
+  expect meters_at(tab, middle).is_near(before, 20.0) and not distance_labels(tab).has("0 km")
+  tab.press_in(css("#chart"), "0")
+  expect tab.attribute("Journey", "aria-pressed") == "true"
+}
+
+test "the line stays under a pointer that drags it, and stops when that lets go" {
+  tab = open_page()
+  tab.click("Cray Summit")
+  left = tab.bounding_box(css("#chart")).x
+  held = meters_at(tab, left + 300.0)
+  tab.point_at(css("#chart"), 300.0, 100.0)
+  tab.pointer_down()
+  tab.point_at(css("#chart"), 500.0, 100.0)
+  tab.pointer_up()
+  tab.point_at(css("#chart"), 600.0, 100.0)
+  expect meters_at(tab, left + 500.0).is_near(held, 1.0)
+}
+
+test "a press on the overview moves the view there" {
+  tab = open_page()
+  tab.click("Dunmere")
+  tab.click(css(".overview"))
+  expect distance_labels(tab).has("7 km")
+}
