@@ -28,3 +28,20 @@
 .overview { display: block; width: calc(100% - 48px); height: 30px; margin: 0.2rem 10px 0 38px; cursor: ew-resize; touch-action: none }
 .overview path { fill: var(--faint); opacity: 0.28 }
 .overview rect { fill: var(--power); fill-opacity: 0.1; stroke: var(--power); vector-effect: non-scaling-stroke }
+
+.neutral { stroke: var(--coast); stroke-width: 1.5 }
+.notch { fill: var(--mode) }
+
+.ground { fill: light-dark(#e3e8d3, #26332b) }
+.rails { fill: none; stroke: var(--faint); stroke-width: 1.5 }
+.platform { fill: none; stroke: light-dark(#a39a88, #7d8694); stroke-width: 5 }
+.mark { stroke: var(--faint); stroke-dasharray: 1 3 }
+.chart .station { fill: var(--ink); font-weight: 600 }
+.chart .grade { font-size: 10px }
+
+.footprint { fill: var(--ink); opacity: 0.07 }
+.cursor { fill: var(--ink); stroke: var(--sheet); stroke-width: 1.5 }
+.far-train { fill: none; stroke: var(--ink); stroke-width: 5 }
+.carriage { fill: light-dark(#1c2b45, #c9d6ea) }
+.carriage .windows { stroke: var(--sheet); stroke-width: 3; stroke-dasharray: 4 2 }
+.carriage .nose { fill: #f2bd42 }

@@ -2,13 +2,17 @@
 import page
 import extra/gestures
 import ../camera
+import ../cursor
 import ../rules/units { one_kmh }
 import ../session
 import ./frame { Frame }
 import ./navigation
 import ./plot
+import ./track
 
-const height = 330.0
+// From the top down: the boards, the plot, the handle and the hillside.
+const handle_y = 338.0
+const height = 440.0
 
 // The chart is drawn in real pixels, so that its text is the same size on any screen.
 var width = 900.0
@@ -21,9 +25,25 @@ live frame = Frame {
   left: 38.0,
   right: @width - 10.0,
   top: 30.0,
-  bottom: 300.0,
+  bottom: 292.0,
   top_speed: max(@fastest + 10 * one_kmh, 132 * one_kmh),
 }
+
+live side = track.Side.of(@frame, session.route, 378.0, 410.0)
+
+fn position_at(x: F64) -> Int {
+  @frame.meters_at(x.clamp(@frame.left, @frame.right)).round().to_int_clamped()
+}
+
+fn move_pointer(event: PointerEvent) {
+  if @pointers.move(event) is some(motion) {
+    follow(motion)
+  } else if not event.touch {
+    cursor.hover(position_at(event.x))
+  }
+}
+
+fn tap(event: PointerEvent) { cursor.place(position_at(event.x)) }
 
 fn follow(motion: gestures.Motion) {
   camera.jump_to(camera.shown.moved(-motion.dx / @frame.pixels_per_meter()))
@@ -61,8 +81,9 @@ pub view Chart() {
     aria-label="Speed by distance. The arrow keys move along the line, and + and - zoom."
     tabindex="0"
     on.pointerdown={@pointers.press(event)}
-    on.pointermove={if @pointers.move(event) is some(motion) { follow(motion) }}
-    on.pointerup={@pointers.lift(event)}
+    on.pointermove={move_pointer(event)}
+    on.pointerup={if @pointers.lift(event) { tap(event) }}
+    on.pointerleave={cursor.hover(none)}
     on.pointercancel={@pointers.cancel(event)}
     on.dblclick={camera.zoom(2.5, @frame.meters_at(event.x))}
     on.wheel={turn_wheel(event)}
@@ -81,7 +102,13 @@ pub view Chart() {
         spells={session.review.spells}
       />
       <plot.Run frame={@frame} trace={session.trace}/>
+      <track.Handle frame={@frame} trace={session.trace} middle={handle_y}/>
+      <track.Ground side={@side} route={session.route} label_y={height - 10.0}/>
+      <track.Train side={@side} route={session.route} front={cursor.front}/>
+      <circle class="cursor" cx={@frame.x(cursor.front)} cy={@frame.y(cursor.point.speed)} r="4"/>
     </g>
+    <text class="unit" x={@frame.left - 4.0} y={handle_y - 9.0}>"power"</text>
+    <text class="unit" x={@frame.left - 4.0} y={handle_y + 9.0}>"brake"</text>
     <plot.Boards frame={@frame} line={session.route.line}/>
   </svg>
   <navigation.Overview top_speed={@frame.top_speed}/>
