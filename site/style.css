@@ -1,6 +1,7 @@
 @import "stet/look";
 @import "./styles/layout.css";
 @import "./styles/chart.css";
+@import "./styles/cab.css";
 
 @palette { color: #1f4e8c; gray: warm }
 

@@ -1,5 +1,6 @@
 // The Trainee's Run: an instructor and a trainee go over a simulator run together.
 import icons { Icon }
+import ./cab { Cab }
 import ./chart/chart { Chart }
 import ./session
 import ./wording
@@ -7,10 +8,13 @@ import ./wording
 view Page() {
   <div class="app">
     <Masthead/>
-    <main>
-      <section class="panel" aria-label="The run">
+    <main class="desk">
+      <section class="panel run-panel" aria-label="The run">
         <Chart/>
       </section>
+      <aside>
+        <Cab/>
+      </aside>
     </main>
   </div>
 }

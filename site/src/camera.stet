@@ -39,4 +39,15 @@ pub fn zoom(scale: F64, fixed: F64) { jump_to(@shown.zoomed(scale, fixed, line_l
 
 pub fn center_on(meters: F64) { jump_to(@shown.moved(meters - @shown.middle())) }
 
+// Keeps up with a moving train, unless the person has gone to look somewhere else.
+pub fn keep_up(was_at: Int, now_at: Int) {
+  if glide_to.running or not (@shown.from <= F64(was_at) <= @shown.to) { return }
+  lead = F64(now_at) - (@shown.from + @shown.span() * 0.7)
+  if lead > 0.0 { jump_to(@shown.moved(min(lead, F64(now_at - was_at)))) }
+}
+
+pub fn bring_into_view(at: Int) {
+  if not (@shown.from <= F64(at) <= @shown.to) { center_on(F64(at)) }
+}
+
 pub fn is_showing(wanted: Viewport) -> Bool { @shown == wanted.within(line_length) }

@@ -26,3 +26,11 @@ html, body { background: var(--paper); color: var(--ink); font-variant-numeric: 
   border-radius: 0.75rem;
   background: var(--sheet);
 }
+
+.desk { display: grid; grid-template-columns: minmax(0, 1fr) 22rem; gap: 0.75rem; align-items: start }
+.desk > aside { display: grid; gap: 0.75rem }
+
+@media (max-width: 62rem) {
+  .desk { grid-template-columns: minmax(0, 1fr) }
+  .desk > aside { grid-template-columns: repeat(auto-fit, minmax(min(19rem, 100%), 1fr)); align-items: start }
+}

@@ -54,7 +54,12 @@ pub fn Trace.time_between(self, from: Int, to: Int) -> Int {
   max(@point(to).reached - @point(from).left, 0)
 }
 
-pub fn Trace.duration(self) -> Int { @time_between(@first, @last()) }
+pub fn Trace.duration(self) -> Int { @point(@last()).reached - @point(@first).reached }
+
+// Where the train was at this time.
+pub fn Trace.position_at(self, time: Int) -> Position {
+  @first + max(@points[@first..].partition_point(point => point.reached <= time) - 1, 0)
+}
 
 pub fn Trace.rests(self) -> List<Position> {
   var rests = List<Position>()

@@ -19,6 +19,8 @@ test "a stop keeps its arrival and its departure" {
   expect trace.points[100] == Point { speed: 0, notch: 3, reached: 20_000, left: 50_000 }
   expect trace.points[125] == Point { speed: 1800, notch: 3, reached: 60_000, left: 60_000 }
   expect trace.rests() == [100]
+  expect [-5, 20_000, 50_000, 60_000, 99_000].map(time => trace.position_at(time))
+    == [0, 100, 100, 125, 200]
   expect trace.time_between(0, 100) == 20_000 and trace.time_between(100, 200) == 20_000
 }
 

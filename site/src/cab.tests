@@ -1,0 +1,45 @@
+import test_tabs { BrowserTab, css, wait }
+import ./reading { distance_labels, open_page }
+
+with test_tabs
+
+fn readings(tab: BrowserTab) -> List<Text> { tab.texts(css(".cab dd")) }
+
+test "the cab shows the old limit until the rear has cleared it" {
+  tab = open_page()
+  tab.type("Train's position", "859")
+  expect readings(tab) == ["63.7 km/h", "40.0 km/h", "Power 4", "0.2% up", "0.859 km"]
+  expect tab.count(css(".too-fast")) == 1
+  tab.type("Train's position", "860")
+  expect readings(tab)[1] == "90.0 km/h" and tab.count(css(".too-fast")) == 0
+}
+
+test "the replay keeps time, pauses, and starts over once it has ended" {
+  tab = open_page()
+  tab.set_frame_rate(5)
+  tab.click("Replay")
+  wait(5300ms)
+  tab.click("Pause")
+  paused = readings(tab)
+  expect tab.texts(css(".clock")) == ["0:42"]
+  wait(2s)
+  expect readings(tab) == paused
+
+  tab.type("Train's position", "13850")
+  tab.click("Replay")
+  wait(3s)
+  expect readings(tab)[2] == "At rest" and tab.texts(css(".clock")) == ["13:18"]
+  tab.click("Replay")
+  expect readings(tab)[4] == "0.320 km"
+}
+
+test "a zoomed chart keeps up with the replay" {
+  tab = open_page()
+  tab.set_frame_rate(5)
+  tab.click("Birch Hollow")
+  tab.type("Train's position", "4000")
+  tab.type("Replay speed", "30×")
+  tab.click("Replay")
+  wait(5s)
+  expect not distance_labels(tab).has("4.3 km") and tab.count(css(".carriage")) == 8
+}
