@@ -2,6 +2,7 @@
 @import "./styles/layout.css";
 @import "./styles/chart.css";
 @import "./styles/cab.css";
+@import "./styles/notes.css";
 
 @palette { color: #1f4e8c; gray: warm }
 

@@ -1,20 +1,31 @@
 // The Trainee's Run: an instructor and a trainee go over a simulator run together.
 import icons { Icon }
+import widgets/tabs
 import ./cab { Cab }
 import ./chart/chart { Chart }
+import ./debrief
+import ./notes/listing { Listing }
+import ./notes/views
 import ./session
 import ./wording
 
 view Page() {
   <div class="app">
     <Masthead/>
-    <main class="desk">
-      <section class="panel run-panel" aria-label="The run">
-        <Chart/>
-      </section>
-      <aside>
-        <Cab/>
-      </aside>
+    <main>
+      <views.Scores/>
+      <tabs.Panel id="topics" class="desk">
+        <section class="panel run-panel" aria-label="The run"><Chart/></section>
+        <aside>
+          <Cab/>
+          <views.Card/>
+        </aside>
+        if not debrief.notes.is_empty() {
+          <section class="panel listing">
+            <Listing key={debrief.topic} notes={debrief.notes}/>
+          </section>
+        }
+      </tabs.Panel>
     </main>
   </div>
 }
@@ -31,7 +42,7 @@ view Masthead() {
         {wording.clock(session.trace.duration())}
       </p>
     </hgroup>
-    <select aria-label="Run" value={session.run_index} on.change={session.choose_run(value)}>
+    <select aria-label="Run" value={session.run_index} on.change={debrief.choose_run(value)}>
       for index, run in session.runs key index { <option value={index}>{run.name}</option> }
     </select>
   </header>

@@ -54,7 +54,7 @@ task replay {
     elapsed = (min(now - last_frame, 250.0) * F64(@pace)).round().to_int_clamped()
     last_frame = now
     was_at = @front
-    @placed_time = @time + elapsed
+    @placed_time = min(@time + elapsed, session.trace.point(session.trace.last()).reached)
     @placed = session.trace.position_at(@placed_time)
     camera.keep_up(was_at, @placed)
   }

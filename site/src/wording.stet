@@ -1,4 +1,5 @@
 // How the page writes its numbers.
+import ./rules/targets { Target }
 import ./rules/trace { Notch }
 import ./rules/units { Speed, one_kmh }
 
@@ -14,6 +15,8 @@ pub fn kmh(speed: Int) -> Text { "{tenths(rounded(speed, 10))} km/h" }
 
 // A limit, as it's written on its board.
 pub fn board(limit: Speed) -> Text { "{limit / one_kmh}" }
+
+pub fn target(aim: Target) -> Text { aim.station else "the {board(aim.speed)} limit" }
 
 pub fn kilometers(at: Int) -> Text { "{at / 1000}.{(at % 1000).zero_pad(3)} km" }
 

@@ -17,7 +17,7 @@
 .brake { --mode: var(--brake) }
 .run { fill: none; stroke: var(--mode); stroke-width: 2.5; stroke-linejoin: round; stroke-linecap: round }
 
-.spell { fill: var(--fault); opacity: 0.09 }
+.spell { fill: var(--fault); opacity: 0.06 }
 .excess { fill: var(--fault); stroke: var(--fault); stroke-linejoin: round; opacity: 0.75 }
 
 #chart { cursor: crosshair; touch-action: pan-y; border-radius: 0.3rem }

@@ -27,8 +27,8 @@ html, body { background: var(--paper); color: var(--ink); font-variant-numeric: 
   background: var(--sheet);
 }
 
-.desk { display: grid; grid-template-columns: minmax(0, 1fr) 22rem; gap: 0.75rem; align-items: start }
-.desk > aside { display: grid; gap: 0.75rem }
+.desk { display: grid; grid-template-columns: minmax(0, 1fr) 22rem; gap: 0.75rem; padding: 0 }
+.desk > aside { display: grid; grid-template-rows: auto 1fr; gap: 0.75rem }
 
 @media (max-width: 62rem) {
   .desk { grid-template-columns: minmax(0, 1fr) }

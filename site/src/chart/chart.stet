@@ -3,9 +3,11 @@ import page
 import extra/gestures
 import ../camera
 import ../cursor
+import ../debrief
 import ../rules/units { one_kmh }
 import ../session
 import ./frame { Frame }
+import ./marks
 import ./navigation
 import ./plot
 import ./track
@@ -43,7 +45,13 @@ fn move_pointer(event: PointerEvent) {
   }
 }
 
-fn tap(event: PointerEvent) { cursor.place(position_at(event.x)) }
+fn tap(event: PointerEvent) {
+  if marks.note_at(@frame, session.trace, debrief.notes, event.x, event.y) is some(note) {
+    debrief.choose(note)
+  } else {
+    cursor.place(position_at(event.x))
+  }
+}
 
 fn follow(motion: gestures.Motion) {
   camera.jump_to(camera.shown.moved(-motion.dx / @frame.pixels_per_meter()))
@@ -106,7 +114,16 @@ pub view Chart() {
       <track.Ground side={@side} route={session.route} label_y={height - 10.0}/>
       <track.Train side={@side} route={session.route} front={cursor.front}/>
       <circle class="cursor" cx={@frame.x(cursor.front)} cy={@frame.y(cursor.point.speed)} r="4"/>
+      if debrief.chosen?.measure is some(measure) {
+        <marks.Dimension frame={@frame} measure={measure}/>
+      }
     </g>
+    <marks.Pins
+      frame={@frame}
+      trace={session.trace}
+      notes={debrief.notes}
+      chosen={debrief.chosen_index}
+    />
     <text class="unit" x={@frame.left - 4.0} y={handle_y - 9.0}>"power"</text>
     <text class="unit" x={@frame.left - 4.0} y={handle_y + 9.0}>"brake"</text>
     <plot.Boards frame={@frame} line={session.route.line}/>

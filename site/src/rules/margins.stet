@@ -51,8 +51,7 @@ pub fn applications_of(route: Route, calls: [Call], trace: Trace) -> List<Applic
 
 fn measure(route: Route, calls: [Call], trace: Trace, stretch: Stretch) -> Application {
   speed = trace.points[stretch.start].speed
-  ahead = targets.targets_ahead(route, calls, stretch.start, speed)
-  (target, braking_point) = most_pressing(route.braking, speed, ahead)
+  (target, braking_point) = next_target(route, calls, stretch.start, speed)
   end_speed = trace.point(stretch.end).speed
   application = Application { stretch, speed, end_speed, target, braking_point }
 
@@ -67,6 +66,10 @@ fn measure(route: Route, calls: [Call], trace: Trace, stretch: Stretch) -> Appli
 }
 
 // The target that needs the brake first, which isn't always the nearest, and its braking point.
+pub fn next_target(route: Route, calls: [Call], at: Position, speed: Speed) -> (Target, Int) {
+  most_pressing(route.braking, speed, targets.targets_ahead(route, calls, at, speed))
+}
+
 fn most_pressing(braking: [Braking], speed: Speed, ahead: [Target]) -> (Target, Int) {
   require not ahead.is_empty() and ahead.all(target => target.at <= braking.size)
   claim ahead.has(result.0)

@@ -1,0 +1,55 @@
+// The topic and the note that the instructor and the trainee are talking about.
+import ./camera
+import ./chart/viewport { around }
+import ./cursor
+import ./notes/note { Note, Report }
+import ./notes/speeding_notes
+import ./session
+
+pub table Topic | label: Str {
+  speeding      | "Speeding"
+}
+
+// What the topic measures, for someone who hasn't met it.
+pub table Topic.rule(self) -> Str {
+  :speeding => "The amber line is the fastest that this train may go and still brake for every limit and stop ahead. Each unbroken spell above it is listed once."
+}
+
+pub var topic = Topic.speeding
+var chosen_id: Int? = none
+
+live speeding = speeding_notes.report(session.route, session.trace, session.review)
+
+pub fn report_on(subject: Topic) -> Report {
+  match subject {
+    :speeding => @speeding
+  }
+}
+
+pub live notes = report_on(@topic).notes
+pub live chosen_index = @notes.find_where(note => note.id == @chosen_id)
+pub live chosen: Note? = @notes.first_where(note => note.id == @chosen_id)
+
+pub fn choose_topic(subject: Topic) {
+  if subject == @topic { return }
+  @topic = subject
+  step_back()
+}
+
+pub fn choose(note: Note) {
+  @chosen_id = note.id
+  cursor.pause()
+  cursor.place(note.pin)
+  camera.glide_to(around(min(note.from, note.pin - session.train.length), note.to))
+}
+
+// Leaves the chosen note, if there is one, for the whole journey.
+pub fn step_back() {
+  if @chosen_id is not none { camera.glide_to(camera.journey) }
+  @chosen_id = none
+}
+
+pub fn choose_run(index: Int) {
+  step_back()
+  session.choose_run(index)
+}

@@ -1,0 +1,36 @@
+// What's found in a run, put into words. The tables, the card and the chart all show these.
+
+pub table Tone | badge: Literal {
+  fault        | "badge danger"
+  caution      | "badge warning"
+  fine         | "badge success"
+  neutral      | "badge"
+}
+
+// A table sorts by `value`, and shows `text`.
+pub data Figure { label: Text, value: Int, text: Text }
+
+pub fn figure(label: Str, value: Int, format: fn(Int) -> Text) -> Figure {
+  Figure { label, value, text: format(value) }
+}
+
+// A dimension line on the chart, between two positions and at the height of a speed.
+pub data Measure { from: Int, to: Int, speed: Int, label: Text }
+
+// `id` tells the notes of a topic apart, and is a position that a change of train seldom moves.
+// The note is pinned to the run at `pin`, and is about the line from `from` to `to`.
+pub data Note {
+  id: Int,
+  title: Text,
+  verdict: Text,
+  tone: Tone,
+  story: Text,
+  figures: List<Figure>,
+  pin: Int,
+  from: Int,
+  to: Int,
+  measure: Measure? = none,
+}
+
+// One topic's notes. `if_empty` is said when there are none.
+pub data Report { headline: Text, detail: Text, tone: Tone, notes: List<Note>, if_empty: Text }

@@ -1,0 +1,79 @@
+// A note for each spell of speeding.
+import ../rules/margins { next_target }
+import ../rules/review { Review }
+import ../rules/route { Route }
+import ../rules/speeding { Spell }
+import ../rules/trace { Trace }
+import ../rules/units { Position, one_kmh }
+import ../wording { board, kilometers, kmh, meters, seconds }
+import ./note { Measure, Note, Report, figure }
+
+const serious_excess = 5 * one_kmh
+
+pub fn report(route: Route, trace: Trace, review: Review) -> Report {
+  is_clean = review.spells.is_empty()
+  time = review.spells.sum(spell => duration(spell, trace))
+  Report {
+    headline: if is_clean { "None" } else { review.spells.size.with_noun("spell") },
+    detail: if is_clean { "never over the curve" } else { "{seconds(time)} in all" },
+    tone: if is_clean { :fine } else { :fault },
+    notes: review.spells.map(spell => note_on(spell, route, trace, review)),
+    if_empty: "The train never went above the permitted speed.",
+  }
+}
+
+fn duration(spell: Spell, trace: Trace) -> Int {
+  trace.time_between(spell.stretch.start, spell.stretch.end)
+}
+
+fn note_on(spell: Spell, route: Route, trace: Trace, review: Review) -> Note {
+  (start, end) = (Int(spell.stretch.start), Int(spell.stretch.end))
+  (speed, permitted) = (trace.points[spell.peak].speed, review.ceiling[spell.peak])
+  fastest = trace.points[spell.fastest].speed
+  is_slight = speed - permitted < serious_excess
+  Note {
+    id: start,
+    title: cause(route, review, start),
+    verdict: if is_slight { "Slight" } else { "Serious" },
+    tone: if is_slight { :caution } else { :fault },
+    story: "The train was too fast for {meters(end - start)} without a break. At the worst point it "
+      + "was doing {kmh(speed)}, where {kmh(permitted)} was permitted.",
+    figures: [
+      figure("Start", start, kilometers),
+      figure("End", end, kilometers),
+      figure("Lasted", duration(spell, trace), seconds),
+      figure("Peak excess", speed - permitted, excess),
+      figure("Peak at", spell.peak, kilometers),
+      figure("Top speed", fastest, kmh),
+    ],
+    pin: spell.peak,
+    from: start,
+    to: end,
+    measure: Measure {
+      from: start,
+      to: end,
+      speed: fastest,
+      label: "{meters(end - start)} too fast",
+    },
+  }
+}
+
+// An excess that's too small to show mustn't read as none at all.
+fn excess(speed: Int) -> Text {
+  if speed < 5 { "under 0.1 km/h" } else { kmh(speed) }
+}
+
+// What was holding the permitted speed down where the spell began.
+fn cause(route: Route, review: Review, at: Position) -> Text {
+  limit = route.limits[at]
+  if review.ceiling[at] < limit {
+    (target, _) = next_target(route, review.calls, at, review.ceiling[at] + 1)
+    return "Over the curve for {wording.target(target)}"
+  }
+
+  if limit < route.posted_limit(at) {
+    "Rear still in the {board(limit)} limit"
+  } else {
+    "Over the {board(limit)} limit"
+  }
+}

@@ -1,0 +1,93 @@
+// The scores along the top, and the card beside the chart.
+import icons { Icon }
+import widgets/tabs
+import ../debrief { Topic }
+import ./note { Note }
+
+pub view Scores() {
+  <tabs.Tabs
+    id="topics"
+    class="scores"
+    aria-label="Topics"
+    items={Topic.all}
+    selected={debrief.topic}
+    on.select={debrief.choose_topic(value)}
+  >
+    view label(topic) {
+      report = debrief.report_on(topic)
+      <span class="topic">{topic.label}</span>
+      <strong class="tone-{report.tone.name}">{report.headline}</strong>
+      <small>{report.detail}</small>
+    }
+  </tabs.Tabs>
+}
+
+pub view Card() {
+  <section class="panel note" aria-label="Debrief" tabindex="-1">
+    if debrief.chosen is some(note) and debrief.chosen_index is some(index) {
+      <Pager index={index}/>
+      <Detail note={note}/>
+    } else {
+      <Introduction/>
+    }
+  </section>
+}
+
+view Introduction() {
+  <h2>{debrief.topic.label}</h2>
+  <p>{debrief.topic.rule()}</p>
+  if debrief.notes.first() is some(first) {
+    <button class="primary" on.click={debrief.choose(first)}>
+      "Go through them" <Icon name={icons.arrow_right}/>
+    </button>
+    <p class="muted">"Or pick a numbered pin on the chart, or a row below it."</p>
+  } else {
+    <p class="muted">{debrief.report_on(debrief.topic).if_empty}</p>
+  }
+}
+
+view Pager(index: Int) {
+  fn go(to: Int) {
+    if debrief.notes.get(to) is some(note) { debrief.choose(note) }
+  }
+
+  <header>
+    <span>"{debrief.topic.label}, {index + 1} of {debrief.notes.size}"</span>
+    <button
+      class="icon ghost small"
+      aria-label="Previous"
+      disabled={index == 0}
+      on.click={go(index - 1)}
+    >
+      <Icon name={icons.chevron_left}/>
+    </button>
+    <button
+      class="icon ghost small"
+      aria-label="Next"
+      disabled={index + 1 == debrief.notes.size}
+      on.click={go(index + 1)}
+    >
+      <Icon name={icons.chevron_right}/>
+    </button>
+    <button
+      class="icon ghost small"
+      aria-label="Back to the journey"
+      on.click={debrief.step_back()}
+    >
+      <Icon name={icons.x}/>
+    </button>
+  </header>
+}
+
+view Detail(note: Note) {
+  <div class="heading" aria-live="polite">
+    <h2>{note.title}</h2>
+    <span class={note.tone.badge}>{note.verdict}</span>
+  </div>
+  <p class="story">{note.story}</p>
+  <dl class="figures">
+    for figure in note.figures key figure.label {
+      <div><dt>{figure.label}</dt><dd>{figure.text}</dd></div>
+    }
+  </dl>
+}

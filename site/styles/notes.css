@@ -1,0 +1,73 @@
+.tone-fault { --tone: var(--fault) }
+.tone-caution { --tone: light-dark(#a86400, #f2bd42) }
+.tone-fine { --tone: light-dark(#0a7a5d, #3fd0a6) }
+.tone-neutral { --tone: var(--faint) }
+
+.scores[role=tablist] {
+  display: grid;
+  grid-auto-flow: column;
+  grid-auto-columns: minmax(9.5rem, 1fr);
+  gap: 0.75rem;
+  margin: 0 0 0.75rem;
+  border: 0;
+  box-shadow: none;
+  overflow-x: auto;
+}
+
+.scores [role=tab] {
+  display: flex;
+  flex-wrap: wrap;
+  align-items: baseline;
+  align-content: start;
+  justify-content: start;
+  gap: 0 0.5rem;
+  height: auto;
+  margin: 0;
+  padding: 0.5rem 0.9rem 0.55rem;
+  border: 1px solid var(--rule);
+  border-radius: 0.75rem;
+  text-align: start;
+}
+
+.scores [role=tab]:hover { background: var(--sheet) }
+.scores [role=tab][aria-selected=true] { border-color: var(--ink); background: var(--sheet); box-shadow: inset 0 0 0 1px var(--ink) }
+.scores .topic { flex-basis: 100%; color: var(--ink); font-size: 0.8rem; font-weight: 600 }
+.scores strong { color: var(--tone); font-size: 1.3rem; line-height: 1.25 }
+.scores small { color: var(--faint); font-size: 0.8rem; font-weight: 400 }
+
+.note { display: flex; flex-direction: column; align-items: start; gap: 0.6rem; outline: 0 }
+.note h2 { margin: 0; font: 700 1.15rem/1.25 "Iowan Old Style", Charter, Georgia, serif }
+.note p { margin: 0; font-size: 0.92rem; line-height: 1.45 }
+.note > * { max-width: 100% }
+.note > header { display: flex; align-items: center; width: 100%; margin: -0.3rem 0 }
+.note > header span { flex: 1; color: var(--faint); font-size: 0.8rem }
+.note .heading { display: flex; flex-wrap: wrap; align-items: center; gap: 0.3rem 0.6rem }
+
+.figures { display: grid; grid-template-columns: repeat(3, 1fr); gap: 0.5rem; width: 100%; margin: 0; padding-top: 0.6rem; border-top: 1px solid var(--rule) }
+.figures dt { margin: 0; color: var(--faint); font-size: 0.75rem; font-weight: 400 }
+.figures dd { margin: 0; font-weight: 600 }
+
+.listing { grid-column: 1 / -1; padding-block: 0.3rem; --background: var(--sheet) }
+.listing .row-link { color: var(--ink); font-weight: 600; text-decoration: none; text-align: start }
+
+.pin-number {
+  display: inline-grid;
+  place-items: center;
+  width: 1.3rem;
+  height: 1.3rem;
+  border-radius: 50%;
+  background: var(--tone);
+  color: var(--sheet);
+  font-size: 0.72rem;
+  font-weight: 700;
+}
+
+.pin { cursor: pointer }
+.pin line { stroke: var(--tone) }
+.pin circle { fill: var(--tone); stroke: var(--sheet); stroke-width: 1.5 }
+.pin.chosen circle, .pin:hover circle { stroke: var(--ink); stroke-width: 2 }
+.chart .pin text { fill: var(--sheet); font-weight: 700 }
+
+.dimension path { fill: none; stroke: var(--ink); stroke-width: 1.25 }
+.chart .dimension text { fill: var(--ink); stroke: var(--sheet); stroke-width: 4; stroke-linejoin: round; paint-order: stroke; font-size: 13px; font-weight: 700 }
+.notes-table { max-height: 34rem }
