@@ -1,16 +1,19 @@
 // The Trainee's Run: an instructor and a trainee go over a simulator run together.
 import icons { Icon }
+import uploads
 import widgets/tabs
+import widgets/toasts
 import ./cab { Cab }
 import ./chart/chart { Chart }
 import ./debrief
+import ./log_buttons
 import ./notes/listing { Listing }
 import ./notes/views
 import ./session
 import ./wording
 
 view Page() {
-  <div class="app">
+  <uploads.DropZone class="app" on.files={log_buttons.open_files(value)}>
     <Masthead/>
     <main>
       <views.Scores/>
@@ -27,7 +30,8 @@ view Page() {
         }
       </tabs.Panel>
     </main>
-  </div>
+    <toasts.ToastList/>
+  </uploads.DropZone>
 }
 
 view Masthead() {
@@ -45,5 +49,6 @@ view Masthead() {
     <select aria-label="Run" value={session.run_index} on.change={debrief.choose_run(value)}>
       for index, run in session.runs key index { <option value={index}>{run.name}</option> }
     </select>
+    <log_buttons.Buttons/>
   </header>
 }

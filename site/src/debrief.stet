@@ -52,4 +52,6 @@ pub fn step_back() {
 pub fn choose_run(index: Int) {
   step_back()
   session.choose_run(index)
+  cursor.pause()
+  cursor.place(session.trace.first)
 }

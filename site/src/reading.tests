@@ -40,3 +40,36 @@ fn read_scale(places: [F64], values: [F64], place: F64) -> F64 {
 }
 
 fn number(text: Str) -> F64 { text.to_float() else panic("a label isn't a number") }
+
+// A run to Birch Hollow in legs of steady acceleration, so that its figures can be worked by hand.
+// It opens up at the 90 board, brakes in good time for the 60, and overruns the platform by 10 m.
+pub const worked_log = """
+  time_s,distance_m,speed_kmh,control
+  0,320,0,4
+  20,420,36,1
+  48,700,36,4
+  68,1000,72,1
+  128,2200,72,-3
+  138,2375,54,1
+  257,4160,54,-4
+  277,4310,0,-4
+  307,4310,0,4
+  327,4410,36,0
+  """
+
+pub fn open_log(tab: BrowserTab, name: Str, text: Str) {
+  tab.add_file(name, "text/csv", text.bytes)
+  tab.drop_files(css(".masthead"), [name])
+}
+
+pub fn open_worked_run() -> BrowserTab {
+  tab = open_page()
+  open_log(tab, "worked.csv", worked_log)
+  tab
+}
+
+// The cells of each row in the table of notes.
+pub fn rows(tab: BrowserTab) -> List<Text> {
+  cells = tab.texts(css(".listing tbody td")).filter(cell => cell != "")
+  cells.chunks(tab.count(css(".listing thead th"))).map(row => row.join(" | "))
+}

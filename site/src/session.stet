@@ -1,9 +1,9 @@
 // The run that's under review, and all that follows from it.
 import ./rules/review { Review }
 import ./rules/route { Route }
-import ./rules/trace { Trace }
+import ./rules/trace { Sample, Trace }
 import ./school/moor_line { moor_line, school_train }
-import ./school/runs { sample_runs }
+import ./school/runs { Run, sample_runs }
 
 pub var runs = sample_runs()
 pub var run_index = 0
@@ -15,3 +15,15 @@ pub live trace = Trace(@run.samples)
 pub live review = Review(@route, @trace)
 
 pub fn choose_run(index: Int) { @run_index = index }
+
+// Returns the new run's index. If its name is taken, it gets a number too.
+pub fn add_run(name: Str, samples: [Sample]) -> Int {
+  var free_name: Text = name, number = 1
+  while @runs.any(other => other.name == free_name) {
+    number += 1
+    free_name = "{name} ({number})"
+  }
+
+  @runs.push(Run { name: free_name, samples })
+  @runs.size - 1
+}

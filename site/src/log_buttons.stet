@@ -1,0 +1,42 @@
+// Opening a simulator's log, and saving one. A file never leaves the browser.
+import browser
+import icons { Icon }
+import uploads
+import widgets/toasts
+import ./debrief
+import ./rules/log_file { BadLog }
+import ./session
+
+const most_megabytes = 20
+
+pub view Buttons() {
+  <uploads.FileButton accept=".csv,.tsv,.txt,text/csv" on.files={open_files(value)}>
+    <Icon name={icons.folder_open}/> "Open a log"
+  </uploads.FileButton>
+  <button on.click={save()}><Icon name={icons.download}/> "Save log"</button>
+}
+
+pub action open_files(files: List<File>) {
+  queue if running
+
+  for file in files {
+    await open(file) catch BadLog(bad) {
+      toasts.show("{Files.name(file)} wasn't opened. {bad.message}", kind: :error, duration: 15s)
+    }
+  }
+}
+
+fn open(file: File) {
+  if Files.size(file) > most_megabytes * 1_000_000 {
+    fail BadLog { message: "It's over {most_megabytes} MB." }
+  }
+
+  text = await Files.read_text(file) else fail BadLog { message: "It isn't UTF-8 text." }
+  samples = log_file.read(text, session.route.line.length)
+  name = Files.name(file)
+  debrief.choose_run(session.add_run(name.strip_suffix(".csv") else name, samples))
+}
+
+fn save() {
+  Files.download(File([log_file.write(session.run.samples)], "{session.run.name}.csv"))
+}

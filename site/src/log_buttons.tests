@@ -1,0 +1,42 @@
+import test_tabs { css }
+import ./reading { open_log, open_page, open_worked_run, rows, worked_log }
+
+with test_tabs
+
+test "a log that's opened is reviewed at once" {
+  tab = open_worked_run()
+  expect tab.has_text(css("hgroup"), "4,090 m in 5:27")
+  expect rows(tab) == [
+    "1 | Rear still in the 40 limit | 0.724 km | 0.860 km | 10.0 s | 17.9 km/h | 0.859 km | 57.9 km/h | Serious",
+    "2 | Over the curve for Birch Hollow | 4.140 km | 4.310 km | 21.3 s | 13.9 km/h | 4.300 km | 54.0 km/h | Serious",
+  ]
+  expect tab.texts(css("[role=tab] strong"))[0] == "2 spells"
+  expect tab.texts(css("[role=tab] small"))[0] == "31.3 s in all"
+}
+
+test "a bad log says what's wrong, and leaves the review as it was" {
+  tab = open_page()
+  tab.click("Go through them")
+  open_log(tab, "bad.csv", worked_log.replace("68,1000", "68,100"))
+  expect tab.has_text(css(".toast"), "bad.csv wasn't opened. On line 5, the train goes backward.")
+  expect tab.is_visible("Speeding, 1 of 6")
+}
+
+test "a short log that's opened in the middle of a replay stops it, and starts from its own start" {
+  tab = open_page()
+  tab.type("Train's position", "12000")
+  tab.click("Replay")
+  open_log(tab, "part.csv", "time_s,distance_m,speed_kmh,control\n5,1000,95,0\n9,1100,95,0")
+  expect tab.is_visible("Replay") and tab.texts(css(".cab dd")).last() == "1.000 km"
+  expect rows(tab).size == 1 and rows(tab)[0].starts_with("1 | Over the 90 limit | 1.000 km")
+}
+
+test "a saved log opens as the same run, under a name of its own" {
+  tab = open_page()
+  before = rows(tab)
+  tab.click("Save log")
+  [saved] = tab.downloads() else panic("one file was saved")
+  open_log(tab, saved.name, saved.text())
+  expect tab.texts(css(".masthead option")).last() == "Priya, in a hurry (2)"
+  expect tab.value("Run") == "3" and rows(tab) == before
+}
