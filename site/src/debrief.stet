@@ -2,27 +2,32 @@
 import ./camera
 import ./chart/viewport { around }
 import ./cursor
+import ./notes/braking_notes
 import ./notes/note { Note, Report }
 import ./notes/speeding_notes
 import ./session
 
 pub table Topic | label: Str {
   speeding      | "Speeding"
+  braking       | "Braking"
 }
 
 // What the topic measures, for someone who hasn't met it.
 pub table Topic.rule(self) -> Str {
   :speeding => "The amber line is the fastest that this train may go and still brake for every limit and stop ahead. Each unbroken spell above it is listed once."
+  :braking  => "The margin is how much further the train could have run before a full brake was needed, over the gradients ahead. Under 3 s is tight, and over 20 s is early."
 }
 
 pub var topic = Topic.speeding
 var chosen_id: Int? = none
 
 live speeding = speeding_notes.report(session.route, session.trace, session.review)
+live braking = braking_notes.report(session.route, session.review)
 
 pub fn report_on(subject: Topic) -> Report {
   match subject {
     :speeding => @speeding
+    :braking => @braking
   }
 }
 

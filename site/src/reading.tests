@@ -68,6 +68,13 @@ pub fn open_worked_run() -> BrowserTab {
   tab
 }
 
+pub fn open_topic(tab: BrowserTab, name: Str) { tab.click(css(".topic", text: name)) }
+
+// The headline and the detail of the topic that's open.
+pub fn score(tab: BrowserTab) -> Text {
+  tab.texts(css(".scores [aria-selected=true] :is(strong, small)")).join(", ")
+}
+
 // The cells of each row in the table of notes.
 pub fn rows(tab: BrowserTab) -> List<Text> {
   cells = tab.texts(css(".listing tbody td")).filter(cell => cell != "")

@@ -24,6 +24,10 @@ pub fn meters(length: Int) -> Text {
   "{if length < 0 { "−" } else { "" }}{length.abs().with_commas()} m"
 }
 
+pub fn signed_meters(length: Int) -> Text {
+  if length > 0 { "+{meters(length)}" } else { meters(length) }
+}
+
 pub fn seconds(milliseconds: Int) -> Text { "{tenths(rounded(milliseconds, 100))} s" }
 
 pub fn clock(milliseconds: Int) -> Text {

@@ -1,0 +1,92 @@
+// A note for each brake application.
+import ../rules/margins { Application, Verdict }
+import ../rules/review { Review }
+import ../rules/route { Route }
+import ../rules/targets { level_braking_distance }
+import ../wording { kilometers, kmh, meters, seconds, signed_meters }
+import ./note { Measure, Note, Report, Tone, figure }
+
+table label_of(verdict: Verdict) -> (Str, Tone) {
+  :late    => ("Late", :fault)
+  :tight   => ("Tight", :caution)
+  :good    => ("Well judged", :fine)
+  :early   => ("Early", :caution)
+  :holding => ("Speed check", :neutral)
+}
+
+pub fn report(route: Route, review: Review) -> Report {
+  (headline, tone) = worst_of(review.applications)
+  Report {
+    headline,
+    detail: "of {review.applications.size.with_noun("application")}",
+    tone,
+    notes: review.applications.map(application => note_on(application, route, review)),
+    if_empty: "The brake was never used while the train was moving.",
+  }
+}
+
+fn worst_of(applications: [Application]) -> (Text, Tone) {
+  for verdict in [Verdict.late, Verdict.tight, Verdict.early] {
+    count = applications.count(application => application.verdict() == verdict)
+    if count > 0 { return ("{count} {verdict.name}", label_of(verdict).1) }
+  }
+
+  ("None late", :fine)
+}
+
+fn note_on(application: Application, route: Route, review: Review) -> Note {
+  Application { stretch, speed, target, braking_point, .. } = application
+  margin = application.margin()
+  needed = target.at - braking_point
+  added = needed - level_braking_distance(route, speed, target)
+  (verdict, tone) = label_of(application.verdict())
+  is_holding = application.verdict() == :holding
+  Note {
+    id: stretch.start,
+    title: if is_holding {
+      "Holding the speed down"
+    } else {
+      "Braking for {wording.target(target)}"
+    },
+    verdict,
+    tone,
+    story: timing(application) + gradient_effect(needed, added) + aftermath(application, review),
+    figures: [
+      figure("Brake on", stretch.start, kilometers),
+      figure("Speed", speed, kmh),
+      figure("Margin", margin, signed_meters),
+      figure("As time", application.margin_time(), seconds),
+      figure("Full brake takes", needed, meters),
+      figure("Gradient adds", added, signed_meters),
+    ],
+    pin: stretch.start,
+    from: min(stretch.start, braking_point),
+    to: max(stretch.end, target.at),
+    measure: Measure {
+      from: stretch.start,
+      to: braking_point,
+      speed,
+      label: if margin < 0 { "{meters(-margin)} late" } else { "{meters(margin)} in hand" },
+    },
+  }
+}
+
+fn timing(application: Application) -> Text {
+  margin = application.margin()
+  when = if margin < 0 { "{meters(-margin)} after" } else { "{meters(margin)} before" }
+  "The brake went on {when} the last point for {wording.target(application.target)}."
+}
+
+fn gradient_effect(needed: Int, added: Int) -> Text {
+  if added == 0 { return "" }
+  slope = if added > 0 { "fall" } else { "climb" }
+  " With the {slope}, a full brake takes {meters(needed)} instead of {meters(needed - added)}."
+}
+
+// A brake that goes on in time can still be too light.
+fn aftermath(application: Application, review: Review) -> Text {
+  stretch = application.stretch
+  spell =
+    review.spells.first_where(it => stretch.start < it.stretch.start < stretch.end) else return ""
+  " It was too light, and the train began speeding at {kilometers(spell.stretch.start)}."
+}

@@ -1,0 +1,48 @@
+import test_tabs { css }
+import ../reading { open_page, open_topic, open_worked_run, rows, score, spans }
+
+with test_tabs
+
+test "each brake application is listed with its margin" {
+  tab = open_worked_run()
+  open_topic(tab, "Braking")
+  expect score(tab) == "1 late, of 2 applications"
+  expect rows(tab) == [
+    "1 | Braking for the 60 limit | 2.200 km | 72.0 km/h | +113 m | 5.7 s | 87 m | −1 m | Well judged",
+    "2 | Braking for Birch Hollow | 4.160 km | 54.0 km/h | −21 m | −1.4 s | 161 m | 0 m | Late",
+  ]
+
+  tab.click("Braking for Birch Hollow")
+  expect tab.texts(css(".story"))
+    == ["The brake went on 21 m after the last point for Birch Hollow."]
+  expect tab.texts(css(".dimension")) == ["21 m late"]
+    and spans(tab, css(".dimension path"), 4139.0, 4160.0)
+}
+
+// From 117.1 to 70 km/h is 680 m²/s². That's 486 m at 0.7 m/s², and 703 m at 0.7 − 9.81 × 0.022.
+test "the card says what the fall did to the braking distance" {
+  tab = open_page()
+  open_topic(tab, "Braking")
+  tab.click(css(".pin text", text: "6"))
+  expect tab.texts(css(".story")) == [
+    "The brake went on 153 m after the last point for the 70 limit. With the fall, a full brake takes 703 m instead of 486 m.",
+  ]
+  expect tab.texts(css(".figures dd"))
+    == ["10.850 km", "117.1 km/h", "−153 m", "−4.7 s", "703 m", "+217 m"]
+}
+
+test "a brake that's in time but too light says so" {
+  tab = open_page()
+  open_topic(tab, "Braking")
+  tab.click("Braking for the 40 limit")
+  expect tab.has_text(css(".story"), "too light, and the train began speeding at 13.351 km")
+}
+
+test "the score names the worst kind of application that there is" {
+  tab = open_page()
+  open_topic(tab, "Braking")
+  tab.type("Run", "Tom, first solo")
+  expect score(tab) == "5 early, of 10 applications"
+  tab.type("Run", "Instructor's run")
+  expect score(tab) == "None late, of 8 applications"
+}
