@@ -4,18 +4,24 @@ import ./chart/viewport { around }
 import ./cursor
 import ./notes/braking_notes
 import ./notes/note { Note, Report }
+import ./notes/power_notes
 import ./notes/speeding_notes
+import ./notes/stop_notes
 import ./session
 
 pub table Topic | label: Str {
   speeding      | "Speeding"
   braking       | "Braking"
+  power         | "Acceleration"
+  stops         | "Stops"
 }
 
 // What the topic measures, for someone who hasn't met it.
 pub table Topic.rule(self) -> Str {
   :speeding => "The amber line is the fastest that this train may go and still brake for every limit and stop ahead. Each unbroken spell above it is listed once."
   :braking  => "The margin is how much further the train could have run before a full brake was needed, over the gradients ahead. Under 3 s is tight, and over 20 s is early."
+  :power    => "A higher limit begins at its board, which is dashed, but the train may only use it once its rear has passed there too."
+  :stops    => "The front should come to rest at the mark, or up to 5 m short. Running past it counts as speeding."
 }
 
 pub var topic = Topic.speeding
@@ -23,11 +29,15 @@ var chosen_id: Int? = none
 
 live speeding = speeding_notes.report(session.route, session.trace, session.review)
 live braking = braking_notes.report(session.route, session.review)
+live power = power_notes.report(session.trace, session.review)
+live stops = stop_notes.report(session.trace, session.review)
 
 pub fn report_on(subject: Topic) -> Report {
   match subject {
     :speeding => @speeding
     :braking => @braking
+    :power => @power
+    :stops => @stops
   }
 }
 

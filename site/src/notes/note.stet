@@ -1,5 +1,6 @@
 // What's found in a run, put into words. The tables, the card and the chart all show these.
 
+// From the worst to the mildest.
 pub table Tone | badge: Literal {
   fault        | "badge danger"
   caution      | "badge warning"

@@ -1,0 +1,18 @@
+import test_tabs { css }
+import ../reading { open_topic, open_worked_run, rows, score, spans }
+
+with test_tabs
+
+test "early power is measured to where the rear clears, and the train is shown still in the limit" {
+  tab = open_worked_run()
+  open_topic(tab, "Acceleration")
+  expect score(tab) == "1 early, of 2 higher limits"
+  expect rows(tab) == [
+    "1 | Leaving the 40 limit | 0.700 km | 0.860 km | 58.1 km/h | 136 m | 10.0 s | Early",
+    "2 | Leaving the 60 limit | 2.900 km | 3.060 km | 54.0 km/h | 0 m | 0.0 s | Waited",
+  ]
+
+  tab.click("Leaving the 40 limit")
+  expect spans(tab, css(".dimension path"), 724.0, 860.0)
+  expect spans(tab, css("#chart .footprint"), 564.0, 724.0)
+}

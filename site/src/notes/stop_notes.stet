@@ -1,0 +1,77 @@
+// A note for each station that the run reached.
+import ../rules/calls { Call, call_reach }
+import ../rules/review { Review }
+import ../rules/trace { Trace }
+import ../school/moor_line { platform_before_mark }
+import ../wording { clock, kilometers, meters, signed_meters }
+import ./note { Measure, Note, Report, Tone, figure }
+
+// A stop may be this many meters short and still be on the mark. None past it is permitted.
+const tolerance = 5
+
+pub fn report(trace: Trace, review: Review) -> Report {
+  calls = review.calls.filter(call => was_reached(call, trace))
+  notes = calls.map(call => note_on(call, trace))
+  good = notes.count(note => note.tone == :fine)
+  Report {
+    headline: "{good} of {notes.size}",
+    detail: "on the mark",
+    tone: notes.min_by(note => Int(note.tone))?.tone else :neutral,
+    notes,
+    if_empty: "The run never reached a station.",
+  }
+}
+
+// A log that begins at a platform says nothing about how the train stopped there.
+fn was_reached(call: Call, trace: Trace) -> Bool {
+  trace.first < (call.rest else call.station.mark) <= trace.last()
+}
+
+fn note_on(call: Call, trace: Trace) -> Note {
+  mark = call.station.mark
+  at = call.rest else mark
+  (verdict, tone, story) = judge(call.overrun())
+  Note {
+    id: mark,
+    title: call.station.name,
+    verdict,
+    tone,
+    story,
+    figures: [
+      figure("Mark", mark, kilometers),
+      figure("From the mark", at - mark, it => if call.rest is none {
+        "—"
+      } else {
+        signed_meters(it)
+      }),
+      figure("Time", trace.point(at).reached, clock),
+    ],
+    pin: at,
+    from: mark - platform_before_mark,
+    to: max(at, mark),
+    measure: if at == mark {
+      none
+    } else {
+      Measure { from: mark, to: at, speed: 0, label: offset(at - mark) }
+    },
+  }
+}
+
+fn offset(overrun: Int) -> Text {
+  if overrun > 0 { "{meters(overrun)} past" } else { "{meters(-overrun)} short" }
+}
+
+fn judge(overrun: Int?) -> (Text, Tone, Text) {
+  past = overrun
+    else return ("Missed", :fault, "The train didn't stop within {meters(call_reach)} of the mark.")
+  if past > 0 {
+    return ("Overran", :fault, "The train came to rest {offset(past)} the mark.")
+  }
+
+  if past == 0 {
+    return ("On the mark", :fine, "The train came to rest exactly at the mark.")
+  }
+
+  story = "The train came to rest {offset(past)} of the mark."
+  if past >= -tolerance { ("On the mark", :fine, story) } else { ("Short", :caution, story) }
+}
