@@ -32,13 +32,11 @@ pub fn Trace.new(samples: [Sample]) -> Trace {
     if to.at == from.at {
       points[to.at].linger(to)
     } else {
+      points[from.at].notch = notch_between(from, to)
       for at in from.at + 1..to.at { points.push(point_between(from, to, at)) }
 
       points.push(point_of(to))
     }
-
-    // A train can't leave on the brake, so the handle must have moved since it was logged.
-    if from.speed == 0 { points[from.at].notch = to.notch }
   }
 
   Trace { first: samples[0].at, points }
@@ -85,6 +83,11 @@ fn Point.linger(edit self, sample: Sample) {
   @left = sample.time
 }
 
+// A train that stood with no power can only have left after the handle was moved.
+fn notch_between(from: Sample, to: Sample) -> Notch {
+  if from.speed == 0 and from.notch <= 0 { to.notch } else { from.notch }
+}
+
 // Between two samples, the train is taken to gain or lose speed at a steady rate.
 fn point_between(from: Sample, to: Sample, at: Position) -> Point {
   (first, last) = (F64(from.speed), F64(to.speed))
@@ -94,7 +97,7 @@ fn point_between(from: Sample, to: Sample, at: Position) -> Point {
   time = from.time + (F64(to.time - from.time) * time_share).round().to_int_clamped()
   Point {
     speed: speed.round().to_int_clamped(),
-    notch: if from.speed == 0 { to.notch } else { from.notch },
+    notch: notch_between(from, to),
     reached: time,
     left: time,
   }

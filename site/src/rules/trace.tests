@@ -24,6 +24,11 @@ test "a stop keeps its arrival and its departure" {
   expect trace.time_between(0, 100) == 20_000 and trace.time_between(100, 200) == 20_000
 }
 
+test "a train that was logged under power at rest leaves under that power" {
+  trace = Trace([sample(0, 0, 0, notch: 4), sample(20, 100, 36, notch: 0)])
+  expect trace.points[..100].all(point => point.notch == 4)
+}
+
 data Stride { milliseconds: u16, meters: u8, speed: Speed, notch: Notch }
 
 test "any log gives a trace whose clock runs forward, and that invents no speed" (
