@@ -1,8 +1,10 @@
 // The topic and the note that the instructor and the trainee are talking about.
 import ./camera
 import ./chart/viewport { around }
+import ./coasting_plan
 import ./cursor
 import ./notes/braking_notes
+import ./notes/coasting_notes
 import ./notes/note { Note, Report }
 import ./notes/power_notes
 import ./notes/speeding_notes
@@ -13,6 +15,7 @@ pub table Topic | label: Str {
   speeding      | "Speeding"
   braking       | "Braking"
   power         | "Acceleration"
+  coasting      | "Coasting"
   stops         | "Stops"
 }
 
@@ -21,6 +24,7 @@ pub table Topic.rule(self) -> Str {
   :speeding => "The amber line is the fastest that this train may go and still brake for every limit and stop ahead. Each unbroken spell above it is listed once."
   :braking  => "The margin is how much further the train could have run before a full brake was needed, over the gradients ahead. Under 3 s is tight, and over 20 s is early."
   :power    => "A higher limit begins at its board, which is dashed, but the train may only use it once its rear has passed there too."
+  :coasting => "Power that's used just before the brake is mostly thrown away. The green dashes show the train shutting off sooner, which saves energy and costs a little time."
   :stops    => "The front should come to rest at the mark, or up to 5 m short. Running past it counts as speeding."
 }
 
@@ -30,6 +34,11 @@ var chosen_id: Int? = none
 live speeding = speeding_notes.report(session.route, session.trace, session.review)
 live braking = braking_notes.report(session.route, session.review)
 live power = power_notes.report(session.trace, session.review)
+
+live coasting = coasting_notes.report(
+  session.route, session.trace, session.review, coasting_plan.coasts, coasting_plan.suggestions,
+)
+
 live stops = stop_notes.report(session.trace, session.review)
 
 pub fn report_on(subject: Topic) -> Report {
@@ -37,6 +46,7 @@ pub fn report_on(subject: Topic) -> Report {
     :speeding => @speeding
     :braking => @braking
     :power => @power
+    :coasting => @coasting
     :stops => @stops
   }
 }
@@ -67,6 +77,7 @@ pub fn step_back() {
 pub fn choose_run(index: Int) {
   step_back()
   session.choose_run(index)
+  coasting_plan.forget_choices()
   cursor.pause()
   cursor.place(session.trace.first)
 }

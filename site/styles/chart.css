@@ -21,6 +21,7 @@
 .excess { fill: var(--fault); stroke: var(--fault); stroke-linejoin: round; opacity: 0.75 }
 
 #chart { cursor: crosshair; touch-action: pan-y; border-radius: 0.3rem }
+#chart:not(:focus-visible) { outline: 0 }
 
 .places { display: flex; flex-wrap: wrap; align-items: center; justify-content: space-between; gap: 0.5rem; margin-bottom: 0.6rem }
 .places > :last-child { position: static; display: flex; flex-direction: row }

@@ -16,22 +16,22 @@
 
 .scores [role=tab] {
   display: flex;
-  flex-wrap: wrap;
-  align-items: baseline;
-  align-content: start;
+  flex-direction: column;
+  align-items: start;
   justify-content: start;
-  gap: 0 0.5rem;
+  gap: 0;
   height: auto;
   margin: 0;
   padding: 0.5rem 0.9rem 0.55rem;
   border: 1px solid var(--rule);
   border-radius: 0.75rem;
   text-align: start;
+  white-space: normal;
 }
 
 .scores [role=tab]:hover { background: var(--sheet) }
 .scores [role=tab][aria-selected=true] { border-color: var(--ink); background: var(--sheet); box-shadow: inset 0 0 0 1px var(--ink) }
-.scores .topic { flex-basis: 100%; color: var(--ink); font-size: 0.8rem; font-weight: 600 }
+.scores .topic { color: var(--ink); font-size: 0.8rem; font-weight: 600 }
 .scores strong { color: var(--tone); font-size: 1.3rem; line-height: 1.25 }
 .scores small { color: var(--faint); font-size: 0.8rem; font-weight: 400 }
 
@@ -71,3 +71,16 @@
 .dimension path { fill: none; stroke: var(--ink); stroke-width: 1.25 }
 .chart .dimension text { fill: var(--ink); stroke: var(--sheet); stroke-width: 4; stroke-linejoin: round; paint-order: stroke; font-size: 13px; font-weight: 700 }
 .notes-table { max-height: 34rem }
+
+.given-up { fill: var(--coast); opacity: 0.25 }
+.ghost-run { fill: none; stroke: var(--coast); stroke-width: 2; stroke-dasharray: 5 3 }
+
+.allowance { display: flex; align-items: center; justify-content: space-between; gap: 0.6rem; width: 100% }
+.allowance select { width: auto }
+
+.what-if { display: grid; width: 100% }
+.what-if svg { margin: 0 8px; overflow: visible }
+.what-if path { fill: var(--coast); opacity: 0.25 }
+.what-if circle { fill: var(--coast) }
+.what-if text { fill: var(--faint); font-size: 11px }
+.what-if input { width: 100% }

@@ -2,6 +2,7 @@
 import page
 import extra/gestures
 import ../camera
+import ../coasting_plan
 import ../cursor
 import ../debrief
 import ../rules/units { one_kmh }
@@ -109,6 +110,9 @@ pub view Chart() {
         ceiling={session.review.ceiling}
         spells={session.review.spells}
       />
+      if debrief.topic == :coasting {
+        <plot.Coasts frame={@frame} trace={session.trace} coasts={coasting_plan.coasts}/>
+      }
       <plot.Run frame={@frame} trace={session.trace}/>
       <track.Handle frame={@frame} trace={session.trace} middle={handle_y}/>
       <track.Ground side={@side} route={session.route} label_y={height - 10.0}/>

@@ -1,4 +1,5 @@
 // The layers of the speed plot.
+import ../rules/coasting { Coast }
 import ../rules/line { Line }
 import ../rules/route { Route }
 import ../rules/speeding { Spell }
@@ -93,5 +94,17 @@ pub view Spells(frame: Frame, trace: Trace, ceiling: [Speed], spells: [Spell]) {
       class="excess"
       d={paths.band(frame, start, end - 1, at => trace.points[at].speed, at => ceiling[at])}
     />
+  }
+}
+
+// The run as it would have been with the power shut off sooner.
+pub view Coasts(frame: Frame, trace: Trace, coasts: [Coast]) {
+  for i, coast in coasts key i {
+    (from, to) = (coast.from, coast.from + coast.speeds.size - 1)
+    <path
+      class="given-up"
+      d={paths.band(frame, from, to, at => trace.points[at].speed, at => coast.speeds[at - from])}
+    />
+    <path class="ghost-run" d={paths.curve(frame, from, to, at => coast.speeds[at - from])}/>
   }
 }

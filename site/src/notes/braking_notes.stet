@@ -56,7 +56,7 @@ fn note_on(application: Application, route: Route, review: Review) -> Note {
       figure("Speed", speed, kmh),
       figure("Margin", margin, signed_meters),
       figure("As time", application.margin_time(), seconds),
-      figure("Full brake takes", needed, meters),
+      figure("Full brake", needed, meters),
       figure("Gradient adds", added, signed_meters),
     ],
     pin: stretch.start,

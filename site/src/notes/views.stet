@@ -1,7 +1,10 @@
 // The scores along the top, and the card beside the chart.
 import icons { Icon }
 import widgets/tabs
+import ../coasting_plan
 import ../debrief { Topic }
+import ../session
+import ./coasting_views
 import ./note { Note }
 
 pub view Scores() {
@@ -26,7 +29,15 @@ pub view Card() {
   <section class="panel note" aria-label="Debrief" tabindex="-1">
     if debrief.chosen is some(note) and debrief.chosen_index is some(index) {
       <Pager index={index}/>
-      <Detail note={note}/>
+      <Detail note={note}>
+        if debrief.topic == :coasting {
+          <coasting_views.WhatIf
+            key={note.id}
+            approach={session.review.approaches[index]}
+            coast={coasting_plan.coasts[index]}
+          />
+        }
+      </Detail>
     } else {
       <Introduction/>
     }
@@ -36,6 +47,7 @@ pub view Card() {
 view Introduction() {
   <h2>{debrief.topic.label}</h2>
   <p>{debrief.topic.rule()}</p>
+  if debrief.topic == :coasting { <coasting_views.Allowance/> }
   if debrief.notes.first() is some(first) {
     <button class="primary" on.click={debrief.choose(first)}>
       "Go through them" <Icon name={icons.arrow_right}/>
@@ -79,11 +91,12 @@ view Pager(index: Int) {
   </header>
 }
 
-view Detail(note: Note) {
+view Detail(note: Note, children: view()) {
   <div class="heading" aria-live="polite">
     <h2>{note.title}</h2>
     <span class={note.tone.badge}>{note.verdict}</span>
   </div>
+  children()
   <p class="story">{note.story}</p>
   <dl class="figures">
     for figure in note.figures key figure.label {

@@ -117,8 +117,8 @@ pub fn traction_energy(route: Route, trace: Trace, from: Position, to: Position)
   for at in from..to {
     if trace.points[at].notch <= 0 { continue }
     (before, after) = (energy_of(trace.points[at].speed), energy_of(trace.points[at + 1].speed))
-    total += after - before + drag(before) + route.climb(at)
+    total += max(after - before + drag(before) + route.climb(at), 0)
   }
 
-  max(total, 0)
+  total
 }
