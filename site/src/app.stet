@@ -10,6 +10,7 @@ import ./log_buttons
 import ./notes/listing { Listing }
 import ./notes/views
 import ./session
+import ./settings
 import ./wording
 
 view Page() {
@@ -18,7 +19,11 @@ view Page() {
     <main>
       <views.Scores/>
       <tabs.Panel id="topics" class="desk">
-        <section class="panel run-panel" aria-label="The run"><Chart/></section>
+        <section class="panel run-panel" aria-label="The run">
+          <Chart/>
+          <settings.Legend/>
+          <settings.TrainSettings/>
+        </section>
         <aside>
           <Cab/>
           <views.Card/>

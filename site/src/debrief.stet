@@ -9,6 +9,7 @@ import ./notes/note { Note, Report }
 import ./notes/power_notes
 import ./notes/speeding_notes
 import ./notes/stop_notes
+import ./rules/line { Train }
 import ./session
 
 pub table Topic | label: Str {
@@ -80,4 +81,9 @@ pub fn choose_run(index: Int) {
   coasting_plan.forget_choices()
   cursor.pause()
   cursor.place(session.trace.first)
+}
+
+pub fn change_train(train: Train) {
+  session.set_train(train)
+  coasting_plan.forget_choices()
 }

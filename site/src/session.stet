@@ -1,18 +1,25 @@
 // The run that's under review, and all that follows from it.
+import ./rules/line { Train }
 import ./rules/review { Review }
 import ./rules/route { Route }
 import ./rules/trace { Sample, Trace }
 import ./school/moor_line { moor_line, school_train }
-import ./school/runs { Run, sample_runs }
+import ./school/runs { Run, instructor_index, sample_runs }
 
 pub var runs = sample_runs()
 pub var run_index = 0
 pub var train = school_train
+pub var shows_instructor = false
 
 pub live run = @runs[@run_index]
 pub live route = Route(moor_line, @train)
 pub live trace = Trace(@run.samples)
 pub live review = Review(@route, @trace)
+pub live instructor_trace = Trace(@runs[instructor_index].samples)
+
+pub fn set_train(next: Train) { @train = next }
+
+pub fn show_instructor(is_shown: Bool) { @shows_instructor = is_shown }
 
 pub fn choose_run(index: Int) { @run_index = index }
 

@@ -46,3 +46,18 @@
 .carriage { fill: light-dark(#1c2b45, #c9d6ea) }
 .carriage .windows { stroke: var(--sheet); stroke-width: 3; stroke-dasharray: 4 2 }
 .carriage .nose { fill: #f2bd42 }
+
+.other-run { fill: none; stroke: var(--ink); stroke-width: 1.25; opacity: 0.6 }
+
+.legend { display: flex; flex-wrap: wrap; align-items: center; gap: 0.2rem 0.9rem; margin: 0.6rem 10px 0 38px; color: var(--faint); font-size: 0.8rem }
+.legend > span::before { content: ""; display: inline-block; width: 1rem; margin-right: 0.35rem; border-top: 3px solid var(--mode); vertical-align: middle }
+.legend .key-ceiling { --mode: var(--ceiling) }
+.legend .key-posted::before { border-top: 1px dashed }
+.legend .key-excess::before { border-top: 8px solid var(--fault) }
+.legend label { margin-left: auto; color: var(--ink); font-size: inherit }
+
+.train-settings { display: flex; flex-wrap: wrap; align-items: center; gap: 0.3rem 1.5rem; margin-top: 0.6rem; padding-top: 0.5rem; border-top: 1px solid var(--rule) }
+.train-settings label { display: flex; flex: 1 1 16rem; align-items: center; gap: 0.6rem; color: var(--faint); font-size: 0.85rem; font-weight: 400 }
+.train-settings span { flex: none; width: 8.8rem }
+.train-settings strong { color: var(--ink) }
+.train-settings input { flex: 1; min-width: 0 }

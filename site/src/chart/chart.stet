@@ -113,6 +113,9 @@ pub view Chart() {
       if debrief.topic == :coasting {
         <plot.Coasts frame={@frame} trace={session.trace} coasts={coasting_plan.coasts}/>
       }
+      if session.shows_instructor {
+        <plot.OtherRun frame={@frame} trace={session.instructor_trace}/>
+      }
       <plot.Run frame={@frame} trace={session.trace}/>
       <track.Handle frame={@frame} trace={session.trace} middle={handle_y}/>
       <track.Ground side={@side} route={session.route} label_y={height - 10.0}/>

@@ -62,6 +62,13 @@ pub view Run(frame: Frame, trace: Trace) {
   <path class="run brake" d={run_along(frame, trace, @brake)}/>
 }
 
+pub view OtherRun(frame: Frame, trace: Trace) {
+  <path
+    class="other-run"
+    d={paths.curve(frame, trace.first, trace.last(), at => trace.points[at].speed)}
+  />
+}
+
 fn stretches_in_mode(trace: Trace, sign: Int) -> List<Stretch> {
   stretches_of(trace.points.map(point => Int(point.notch).sign() == sign))
 }

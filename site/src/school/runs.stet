@@ -6,6 +6,8 @@ import ./moor_line { moor_line, school_train }
 
 pub data Run { name: Text, samples: List<Sample> }
 
+pub const instructor_index = 2
+
 pub fn sample_runs() -> List<Run> {
   route = Route(moor_line, school_train)
   [

@@ -1,0 +1,35 @@
+import test_tabs { css }
+import ./reading { kmh_at, open_topic, open_worked_run, rows }
+
+with test_tabs
+
+test "a longer train is held to the old limit for longer" {
+  tab = open_worked_run()
+  open_topic(tab, "Acceleration")
+  tab.click("Leaving the 40 limit")
+  tab.type("Train length", "300")
+  expect rows(tab)[0].contains("| 0.700 km | 1.000 km | 72.0 km/h | 276 m |")
+  expect tab.texts(css(".dimension")) == ["276 m early"]
+  tab.type("Train length", "20")
+  expect rows(tab)[0].ends_with("Waited")
+}
+
+test "a better brake turns a late application into one that's in time" {
+  tab = open_worked_run()
+  open_topic(tab, "Braking")
+  expect tab.is_disabled("Reset train")
+
+  // Stopping from 15 m/s at 1 m/s² takes 113 m, and there were 140.
+  tab.type("Braking ability", "1000")
+  expect tab.has_text(css(".train-settings"), "1.00 m/s²")
+  expect rows(tab)[1].ends_with("+27 m | 1.8 s | 113 m | 0 m | Tight")
+  tab.click("Reset train")
+  expect rows(tab)[1].ends_with("Late") and tab.value("Braking ability") == "700"
+}
+
+test "the instructor's run can be laid over another" {
+  tab = open_worked_run()
+  expect tab.count(css(".other-run")) == 0
+  tab.click("Compare with the instructor")
+  expect kmh_at(tab, tab.bounding_box(css(".other-run")).y).is_near(113.0, 1.5)
+}
