@@ -3,6 +3,7 @@
 @import "./styles/chart.css";
 @import "./styles/cab.css";
 @import "./styles/notes.css";
+@import "./styles/drive.css";
 
 @palette { color: #1f4e8c; gray: warm }
 

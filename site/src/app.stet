@@ -6,6 +6,7 @@ import widgets/toasts
 import ./cab { Cab }
 import ./chart/chart { Chart }
 import ./debrief
+import ./drive/drivers_desk { DriveButton }
 import ./log_buttons
 import ./notes/listing { Listing }
 import ./notes/views
@@ -55,5 +56,6 @@ view Masthead() {
       for index, run in session.runs key index { <option value={index}>{run.name}</option> }
     </select>
     <log_buttons.Buttons/>
+    <DriveButton/>
   </header>
 }

@@ -28,6 +28,11 @@ pub fn signed_meters(length: Int) -> Text {
   if length > 0 { "+{meters(length)}" } else { meters(length) }
 }
 
+pub fn from_mark(overrun: Int) -> Text {
+  if overrun == 0 { return "exactly at the mark" }
+  "{meters(overrun.abs())} {if overrun > 0 { "past" } else { "short of" }} the mark"
+}
+
 pub fn seconds(milliseconds: Int) -> Text { "{tenths(rounded(milliseconds, 100))} s" }
 
 pub fn clock(milliseconds: Int) -> Text {

@@ -113,7 +113,7 @@ view Platform(side: Side, route: Route, station: Station) {
 pub view Train(side: Side, route: Route, front: Int) {
   frame = side.frame
   rear = front - route.train.length
-  is_near = frame.pixels_per_meter() > 0.6
+  is_near = frame.pixels_per_meter() > 0.5
 
   <rect
     class="footprint"

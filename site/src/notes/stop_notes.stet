@@ -62,16 +62,9 @@ fn offset(overrun: Int) -> Text {
 }
 
 fn judge(overrun: Int?) -> (Text, Tone, Text) {
-  past = overrun
-    else return ("Missed", :fault, "The train didn't stop within {meters(call_reach)} of the mark.")
-  if past > 0 {
-    return ("Overran", :fault, "The train came to rest {offset(past)} the mark.")
-  }
-
-  if past == 0 {
-    return ("On the mark", :fine, "The train came to rest exactly at the mark.")
-  }
-
-  story = "The train came to rest {offset(past)} of the mark."
+  missed = "The train didn't stop within {meters(call_reach)} of the mark."
+  past = overrun else return ("Missed", :fault, missed)
+  story = "The train came to rest {wording.from_mark(past)}."
+  if past > 0 { return ("Overran", :fault, story) }
   if past >= -tolerance { ("On the mark", :fine, story) } else { ("Short", :caution, story) }
 }

@@ -51,6 +51,16 @@ pub fn Simulator.advance(edit self, route: Route) {
   if @time % log_interval == 0 or has_stopped or @is_at_buffers(route) { @record() }
 }
 
+// Whether it's at rest, and will stay so until the handle is moved.
+pub fn Simulator.is_standing(self, route: Route) -> Bool {
+  @velocity == 0.0 and @handle_effort(route) <= @resistance(route)
+}
+
+// The log, brought up to this moment.
+pub fn Simulator.log_so_far(self) -> List<Sample> {
+  @log.filter(sample => sample.time < @time) + [@sample()]
+}
+
 pub fn Simulator.is_at_buffers(self, route: Route) -> Bool { @meters >= F64(route.line.length) }
 
 // The m/s² that the gradient and the drag take off.
@@ -69,5 +79,9 @@ fn Simulator.handle_effort(self, route: Route) -> F64 {
 // The log has one sample for any moment, so a handle that's moved twice in a tick is logged once.
 fn Simulator.record(edit self) {
   if @log.last()?.time == @time { _ = @log.pop() }
-  @log.push(Sample { time: @time, at: @at(), speed: @speed(), notch: @notch })
+  @log.push(@sample())
+}
+
+fn Simulator.sample(self) -> Sample {
+  Sample { time: @time, at: @at(), speed: @speed(), notch: @notch }
 }

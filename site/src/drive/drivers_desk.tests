@@ -1,0 +1,86 @@
+import test_tabs { BrowserTab, css, wait }
+import ../reading { open_page, rows }
+
+with test_tabs
+
+const handle = "Power and brake handle"
+
+fn open_desk() -> BrowserTab {
+  tab = open_page()
+  tab.set_frame_rate(4)
+  tab.click("Drive it yourself")
+  tab
+}
+
+fn heading(tab: BrowserTab) -> Text { tab.texts(css(".drivers-desk h2")).join("") }
+
+test "nothing moves until power is taken, and each key moves the handle one notch" {
+  tab = open_desk()
+  wait(3s)
+  expect tab.is_disabled("Review my run")
+  for _ in 0..2 { tab.press("up") }
+
+  expect tab.texts(css(".handle strong")) == ["Power 2"]
+  for _ in 0..9 { tab.press("down") }
+
+  expect tab.texts(css(".handle strong")) == ["Brake 4"]
+}
+
+test "a run that's driven is reviewed like any other" {
+  tab = open_desk()
+  tab.type(handle, "4")
+  wait(7s)
+
+  // At about 0.83 m/s², it reaches 40 km/h in 74 m, and is over that from the next meter.
+  expect tab.count(css(".drivers-desk .too-fast")) == 1
+  tab.click("Review my run")
+  expect tab.texts(css(".masthead option")).last() == "Your run"
+    and tab.is_visible("Drive it yourself")
+  expect rows(tab).size == 1 and rows(tab)[0].starts_with("1 | Over the 40 limit | 0.395 km")
+}
+
+test "a break holds the train where it is, and Start over takes it back" {
+  tab = open_desk()
+  tab.type(handle, "4")
+  wait(3s)
+  before = heading(tab)
+  expect before.starts_with("Next stop Birch Hollow, in 3,94")
+  tab.press("escape")
+  wait(5s)
+  tab.click("Resume driving")
+  expect heading(tab) == before
+  tab.click("Start over")
+  wait(1s)
+  expect tab.is_disabled("Review my run") and tab.value(handle) == "0" and tab.is_focused(handle)
+}
+
+test "a train that's never braked ends its run at the buffers" {
+  set_time_limit(120s)
+  tab = open_desk()
+  tab.click("6× time")
+  tab.type(handle, "4")
+  wait(75s)
+  expect tab.count(css(".drivers-desk")) == 0 and tab.has_text(css("hgroup"), "13,680 m")
+  expect tab.texts(css("[role=tab] strong")).last() == "0 of 3"
+}
+
+fn meters_to_stop(tab: BrowserTab) -> Int {
+  heading(tab).cut_text(", in ").1?.replace(",", "").replace(" m", "").to_int()
+    else panic("no stop is named")
+}
+
+test "a train that calls at a station is told where it stopped, and can set off again" {
+  set_time_limit(120s)
+  tab = open_desk()
+  tab.click("6× time")
+  tab.type(handle, "1")
+  wait(20s)
+  while meters_to_stop(tab) > 440 { wait(250ms) }
+
+  tab.type(handle, "-4")
+  wait(20s)
+  expect heading(tab).starts_with("Stopped at Birch Hollow, ")
+  tab.type(handle, "4")
+  wait(5s)
+  expect heading(tab).starts_with("Next stop Cray Summit")
+}

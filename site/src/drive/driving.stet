@@ -1,0 +1,56 @@
+// A run that the person is driving themselves.
+import ../debrief
+import ../rules/calls { calls_on }
+import ../rules/ceiling { ceiling_of }
+import ../rules/trace { full_notch }
+import ../school/moor_line { moor_line }
+import ../school/simulator { Simulator, tick }
+import ../session
+
+// The train only moves while the cab is open, so closing it is a pause.
+pub var is_open = false
+pub var train = Simulator(moor_line.origin.mark)
+pub var pace = 3
+
+live rests = @train.log.filter(sample => sample.speed == 0).map(sample => sample.at)
+pub live calls = calls_on(moor_line, @rests)
+pub live ceiling = ceiling_of(session.route, @calls)
+
+pub live has_moved = @train.at() > moor_line.origin.mark
+
+// The clock waits while the train stands, so that nobody has to hurry away from a platform.
+live is_under_way = @is_open and not @train.is_standing(session.route)
+
+pub fn open() { @is_open = true }
+
+pub fn close() { @is_open = false }
+
+pub fn set_pace(times_real: Int) { @pace = times_real }
+
+pub fn set_handle(notch: Int) { @train.set_notch(notch.clamp(-full_notch, full_notch)) }
+
+pub fn start_over() { @train = Simulator(moor_line.origin.mark) }
+
+pub fn finish() {
+  debrief.choose_run(session.add_run("Your run", @train.log_so_far()))
+  start_over()
+  close()
+}
+
+task advance {
+  run while @is_under_way
+
+  var last_frame = await Window.next_frame(), owed = 0.0
+  loop {
+    now = await Window.next_frame()
+
+    // A hidden tab gets no frames, so a long gap counts as a short one.
+    owed += min(now - last_frame, 250.0) * F64(@pace)
+    last_frame = now
+    while owed >= F64(tick) {
+      owed -= F64(tick)
+      @train.advance(session.route)
+      if @train.is_at_buffers(session.route) { return finish() }
+    }
+  }
+}
