@@ -5,7 +5,7 @@
 @import "./styles/notes.css";
 @import "./styles/drive.css";
 
-@palette { color: #1f4e8c; gray: warm }
+@palette { color: #1f4e8c; gray: cool }
 
 /* Each color means one thing, wherever it's used. */
 :root {
@@ -19,5 +19,6 @@
   --coast: light-dark(#0c8a6a, #3fd0a6);
   --brake: light-dark(#7a3fb0, #c398f5);
   --fault: light-dark(#d2281e, #ff6f61);
+  --secondary: light-dark(#e9e5db, #2a323e);
   --font-size: 15px;
 }

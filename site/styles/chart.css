@@ -61,3 +61,10 @@
 .train-settings span { flex: none; width: 8.8rem }
 .train-settings strong { color: var(--ink) }
 .train-settings input { flex: 1; min-width: 0 }
+
+@media (max-width: 34rem) {
+  .places .segmented { width: 100% }
+  .places .segmented button { flex: 1 1 auto; padding-inline: 0.2rem; font-size: 0.85rem }
+  .legend { margin-inline: 0 }
+  .legend label { margin-left: 0 }
+}

@@ -32,5 +32,12 @@ html, body { background: var(--paper); color: var(--ink); font-variant-numeric: 
 
 @media (max-width: 62rem) {
   .desk { grid-template-columns: minmax(0, 1fr) }
-  .desk > aside { grid-template-columns: repeat(auto-fit, minmax(min(19rem, 100%), 1fr)); align-items: start }
+  .desk > aside { grid-template-rows: none; grid-template-columns: repeat(auto-fit, minmax(min(19rem, 100%), 1fr)); align-items: start }
+}
+
+@media (max-width: 34rem) {
+  .app { padding-inline: 0.5rem }
+  .panel { padding-inline: 0.6rem }
+  .masthead hgroup { flex-basis: calc(100% - 4rem) }
+  .masthead > :is(select, button) { flex: 1 1 40%; max-width: none }
 }

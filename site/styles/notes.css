@@ -47,7 +47,7 @@
 .figures dt { margin: 0; color: var(--faint); font-size: 0.75rem; font-weight: 400 }
 .figures dd { margin: 0; font-weight: 600 }
 
-.listing { grid-column: 1 / -1; padding-block: 0.3rem; --background: var(--sheet) }
+.listing { grid-column: 1 / -1; padding-block: 0.3rem; --background: var(--sheet); --card: var(--sheet); --row-background: var(--sheet) }
 .listing .row-link { color: var(--ink); font-weight: 600; text-decoration: none; text-align: start }
 
 .pin-number {
@@ -63,7 +63,7 @@
 }
 
 .pin { cursor: pointer }
-.pin line { stroke: var(--tone) }
+.pin line { stroke: var(--tone); opacity: 0.55 }
 .pin circle { fill: var(--tone); stroke: var(--sheet); stroke-width: 1.5 }
 .pin.chosen circle, .pin:hover circle { stroke: var(--ink); stroke-width: 2 }
 .chart .pin text { fill: var(--sheet); font-weight: 700 }
@@ -84,3 +84,18 @@
 .what-if circle { fill: var(--coast) }
 .what-if text { fill: var(--faint); font-size: 11px }
 .what-if input { width: 100% }
+
+.note .tips { display: grid; gap: 0.35rem; margin: auto 0 0; padding: 0.6rem 0 0; border-top: 1px solid var(--rule); color: var(--faint); font-size: 0.8rem; line-height: 1.4; list-style: none }
+.tips li { margin: 0 }
+
+/* On a narrow screen, the card comes straight after the chart that it talks about. */
+@media (max-width: 62rem) {
+  .note { order: -1 }
+}
+
+@media (max-width: 54rem) {
+  .scores[role=tablist] { display: flex; flex-wrap: wrap; gap: 0.4rem }
+  .scores [role=tab] { flex: 1 1 6.6rem; padding: 0.4rem 0.6rem }
+  .scores strong { font-size: 1.05rem }
+  .scores small { font-size: 0.72rem }
+}

@@ -5,10 +5,11 @@ import ./frame { Frame }
 
 const pin_radius = 9.0
 
-// A pin hangs below the run, where the plot is clear, unless the train is too slow to leave room.
+// Pins hang in a row along the foot of the plot, where they hide nothing. One stands above the run
+// if the train is too slow to leave room there.
 fn pin_place(frame: Frame, trace: Trace, note: Note) -> (F64, F64) {
   y = frame.y(trace.point(note.pin).speed)
-  (frame.x(note.pin), if y + 42.0 < frame.bottom { y + 28.0 } else { y - 28.0 })
+  (frame.x(note.pin), if y + 56.0 < frame.bottom { frame.bottom - 16.0 } else { y - 58.0 })
 }
 
 // The note whose pin is nearest to a press, if any is near enough for a finger to have meant it.

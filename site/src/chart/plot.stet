@@ -34,12 +34,17 @@ pub view Ceiling(frame: Frame, line: Line, ceiling: [Speed]) {
 
 // A board stands above the plot where each limit begins.
 pub view Boards(frame: Frame, line: Line) {
-  for zone in line.zones key zone.from {
+  is_crowded = line.zones.any(zone => frame.x(zone.to) - frame.x(zone.from) < 22.0)
+
+  for index, zone in line.zones key zone.from {
     if zone.to <= frame.first() or zone.from > frame.last() { continue }
 
     // The limit that's in force at the left edge keeps its board there, until the next needs room.
     x = max(frame.x(zone.from), frame.left + 12.0)
     if frame.x(zone.to) - x < 24.0 and frame.x(zone.from) < x { continue }
+
+    // Where boards would overlap, the lower limits are the ones to keep.
+    if is_crowded and index > 0 and zone.limit > line.zones[index - 1].limit { continue }
     <g
       class="board"
       class.behind={not frame.shows(zone.from)}

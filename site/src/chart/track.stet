@@ -106,7 +106,11 @@ view Platform(side: Side, route: Route, station: Station) {
     y1={frame.top}
     y2={side.y(route, station.mark)}
   />
-  <text class="station" x={name_x} y={side.y(route, station.mark) + 15.0}>{station.name}</text>
+
+  // On a phone, the whole journey has no room for the name of the station that it starts from.
+  if station != route.line.origin or frame.pixels_per_meter() > 0.04 {
+    <text class="station" x={name_x} y={side.y(route, station.mark) + 15.0}>{station.name}</text>
+  }
 }
 
 // The train is drawn to scale, and shades the part of the plot that it covers.

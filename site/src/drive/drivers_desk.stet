@@ -27,7 +27,7 @@ fn press_key(event: KeyEvent) {
 
 fn guidance() -> Text {
   if not driving.has_moved {
-    return "Press ↑ for power and ↓ for the brake, and keep under the amber line."
+    return "Move the handle, or press ↑ and ↓. Keep under the amber line."
   }
 
   at = driving.train.at()

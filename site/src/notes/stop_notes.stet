@@ -2,12 +2,16 @@
 import ../rules/calls { Call, call_reach }
 import ../rules/review { Review }
 import ../rules/trace { Trace }
+import ../rules/units { one_kmh }
 import ../school/moor_line { platform_before_mark }
 import ../wording { clock, kilometers, meters, signed_meters }
 import ./note { Measure, Note, Report, Tone, figure }
 
 // A stop may be this many meters short and still be on the mark. None past it is permitted.
 const tolerance = 5
+
+// The distance from the mark is written this high on the plot, clear of the curves.
+const label_height = 40 * one_kmh
 
 pub fn report(trace: Trace, review: Review) -> Report {
   calls = review.calls.filter(call => was_reached(call, trace))
@@ -52,7 +56,7 @@ fn note_on(call: Call, trace: Trace) -> Note {
     measure: if at == mark {
       none
     } else {
-      Measure { from: mark, to: at, speed: 0, label: offset(at - mark) }
+      Measure { from: mark, to: at, speed: label_height, label: offset(at - mark) }
     },
   }
 }

@@ -3,6 +3,7 @@ import icons { Icon }
 import widgets/tabs
 import ../coasting_plan
 import ../debrief { Topic }
+import ../rules/log_file
 import ../session
 import ./coasting_views
 import ./note { Note }
@@ -38,6 +39,7 @@ pub view Card() {
           />
         }
       </Detail>
+      <p class="tips">{debrief.topic.rule()}</p>
     } else {
       <Introduction/>
     }
@@ -52,10 +54,17 @@ view Introduction() {
     <button class="primary" on.click={debrief.choose(first)}>
       "Go through them" <Icon name={icons.arrow_right}/>
     </button>
-    <p class="muted">"Or pick a numbered pin on the chart, or a row below it."</p>
   } else {
     <p class="muted">{debrief.report_on(debrief.topic).if_empty}</p>
   }
+  <ul class="tips">
+    <li>"Pick a numbered pin, or a row of the table, to zoom to it."</li>
+    <li>"Drag the chart to move along the line. Double-click, pinch or Ctrl-scroll to zoom."</li>
+    <li>
+      "A log of your own is a CSV file with " <code>{log_file.columns.join(", ")}</code>
+      ". The control runs from -4, full brake, to 4, full power."
+    </li>
+  </ul>
 }
 
 view Pager(index: Int) {
