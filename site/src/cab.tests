@@ -9,7 +9,10 @@ test "the cab shows the old limit until the rear has cleared it" {
   tab = open_page()
   tab.type("Train's position", "859")
   expect readings(tab) == ["63.7 km/h", "40.0 km/h", "Power 4", "0.2% up", "0.859 km"]
-  expect tab.count(css(".too-fast")) == 1
+  expect tab.count(css(".too-fast")) == 1 and tab.texts(css(".dial .reading")) == ["64"]
+
+  // The dial sweeps 270° for 140 km/h, with 70 at the top.
+  expect tab.attribute(css(".needle"), "transform")?.starts_with("rotate(-12.") == true
   tab.type("Train's position", "860")
   expect readings(tab)[1] == "90.0 km/h" and tab.count(css(".too-fast")) == 0
 }

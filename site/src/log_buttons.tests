@@ -40,3 +40,13 @@ test "a saved log opens as the same run, under a name of its own" {
   expect tab.texts(css(".masthead option")).last() == "Priya, in a hurry (2)"
   expect tab.value("Run") == "3" and rows(tab) == before
 }
+
+test "the button opens a log too, and refuses a file that isn't text" {
+  tab = open_page()
+  tab.add_file("photo.csv", "text/csv", [0xff, 0xd8, 0xff])
+  tab.type(css("input[type=file]"), "photo.csv")
+  expect tab.has_text(css(".toast"), "It isn't UTF-8 text.")
+  tab.add_file("worked.csv", "text/csv", worked_log.bytes)
+  tab.type(css("input[type=file]"), "worked.csv")
+  expect tab.has_text(css("hgroup"), "4,090 m")
+}

@@ -28,6 +28,13 @@ fn clearance_of(zone: Zone, length: Position, points: [Point]) -> Clearance {
     at < points.size and zone.to <= at < zone.to + length and points[at].speed > zone.limit
   }
 
+  // And one who powered above the limit before the rear was clear is always found.
+  claim every at in zone.to..min(zone.to + length, points.size) {
+    if points[at - 1].notch > 0 and points[at].speed > max(points[at - 1].speed, zone.limit) {
+      result.jumped_at is some(first) and first <= at
+    }
+  }
+
   clear = zone.to + length
   for at in zone.to..min(clear, points.size) {
     (before, here) = (points[at - 1], points[at])

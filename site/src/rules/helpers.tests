@@ -2,7 +2,7 @@
 import ./line { Line, Slope, Station, Train, Zone }
 import ./route { Route }
 import ./trace { Notch, Sample, Trace }
-import ./units { Position }
+import ./units { Position, Speed }
 
 // 72 km/h is 20 m/s and 36 km/h is 10 m/s. On the level, this train takes 300 m to slow from one to
 // the other, and 400 m to stop from 72.
@@ -32,6 +32,18 @@ pub fn test_trace(legs: [(Position, Int, Notch)]) -> Trace {
     speed = kmh * 100
     if samples.last() is some(last) { time += (at - last.at) * 720_000 / (last.speed + speed) }
     samples.push(Sample { time, at, speed, notch })
+  }
+
+  Trace(samples)
+}
+
+// A loaded log needn't obey physics, so this one jumps about.
+pub fn wild_trace(start: u8, strides: [(u16, u8, Speed, Notch)]) -> Trace {
+  var samples: List<Sample> = [Sample { time: 0, at: Int(start) * 15, speed: 0, notch: 1 }]
+  for (milliseconds, meters, speed, notch) in strides {
+    last = samples[samples.size - 1]
+    at = min(last.at + meters, 4000)
+    samples.push(Sample { time: last.time + milliseconds, at, speed, notch })
   }
 
   Trace(samples)

@@ -1,18 +1,6 @@
-import ./helpers { test_route }
+import ./helpers { test_route, wild_trace }
 import ./line { Grade, Slope, Train }
-import ./trace { Notch, Sample }
-
-// A loaded log needn't obey physics, so this one jumps about.
-fn wild_trace(start: u8, strides: [(u16, u8, Speed, Notch)]) -> Trace {
-  var samples: List<Sample> = [Sample { time: 0, at: Int(start) * 15, speed: 0, notch: 1 }]
-  for (milliseconds, meters, speed, notch) in strides {
-    last = samples[samples.size - 1]
-    at = min(last.at + meters, 4000)
-    samples.push(Sample { time: last.time + milliseconds, at, speed, notch })
-  }
-
-  Trace(samples)
-}
+import ./trace { Notch }
 
 test "any run can be reviewed, and what's found in it agrees" (
   train: Train,
