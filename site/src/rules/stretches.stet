@@ -3,8 +3,6 @@
 // From `start` up to, but not including, `end`.
 pub data Stretch { start: Size, end: Size } where start < end
 
-pub fn Stretch.length(self) -> Int { @end - @start }
-
 pub fn Stretch.has(self, at: Int) -> Bool { @start <= at < @end }
 
 pub fn stretches_of(flags: [Bool]) -> List<Stretch> {
