@@ -17,6 +17,14 @@ test "the cab shows the old limit until the rear has cleared it" {
   expect readings(tab)[1] == "90.0 km/h" and tab.count(css(".too-fast")) == 0
 }
 
+test "the cab follows the braking curve toward a stop" {
+  tab = open_page()
+
+  // 100 m from the mark on the level, v² = 2 × 0.7 × 100.
+  tab.type("Train's position", "4200")
+  expect readings(tab)[1] == "42.6 km/h"
+}
+
 test "the replay keeps time, pauses, and starts over once it has ended" {
   tab = open_page()
   tab.set_frame_rate(5)

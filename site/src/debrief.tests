@@ -27,6 +27,8 @@ test "a row of a sorted table still chooses its own note" {
   tab = open_page()
   tab.click("Peak excess")
   expect tab.texts(css(".pin-number")) == ["6", "2", "5", "3", "4", "1"]
+  expect tab.texts(css(".listing .badge")).join(" ")
+    == "Slight Slight Serious Serious Serious Serious"
   tab.click("Rear still in the 50 limit")
   expect tab.is_visible("Speeding, 3 of 6")
 }

@@ -49,3 +49,44 @@ test "the lines are drawn at the speeds that the axes say" {
   expect spans(tab, css(".spell"), 4140.0, 4310.0)
   expect spans(tab, css(".notch.brake"), 4160.0, 4310.0)
 }
+
+fn middles(tab: BrowserTab, selector: Str) -> List<F64> {
+  tab.bounding_boxes(css(selector)).map(box => meters_at(tab, box.x + box.width / 2.0))
+}
+
+test "each board and each posted limit stands where its zone begins" {
+  tab = open_page()
+  expect tab.texts(css(".board")).join(" ") == "40 90 60 100 50 100 120 70 90 40"
+  expect middles(tab, ".board")[4].is_near(5600.0, 20.0)
+
+  // The line is drawn from the start to the end of each zone, and the fifth zone is the 50.
+  steps = (tab.attribute(css(".posted"), "d") else "").split_text(" L").list()
+  (x, y) = steps[8].cut(',')
+  box = tab.bounding_box(css("#chart"))
+  expect meters_at(tab, box.x + (x.to_float() else 0.0)).is_near(5600.0, 20.0)
+  expect kmh_at(tab, box.y + (y?.to_float() else 0.0)).is_near(50.0, 0.6)
+}
+
+test "a spell's pin stands at its peak" {
+  [first, second] = middles(open_worked_run(), ".pin circle") else panic("there are two spells")
+  expect first.is_near(859.0, 20.0) and second.is_near(4300.0, 20.0)
+}
+
+test "power stands above the brake, and the summit above the harbor" {
+  tab = open_worked_run()
+  (power, brake) =
+    (tab.bounding_boxes(css(".notch.power")), tab.bounding_boxes(css(".notch.brake")))
+  expect power.map(box => box.height) == [16.0, 4.0, 16.0, 4.0, 4.0, 16.0]
+  expect brake.map(box => box.height) == [12.0, 16.0]
+  expect power.all(box => box.y + box.height == brake[0].y) and brake[1].y == brake[0].y
+
+  platforms = tab.bounding_boxes(css(".platform"))
+  expect platforms[2].y < platforms[1].y and platforms[1].y < platforms[0].y
+}
+
+test "the overview's box is round the part that's shown" {
+  tab = open_page()
+  tab.click("Cray Summit")
+  (whole, box) = (tab.bounding_box(css(".overview")), tab.bounding_box(css(".overview rect")))
+  expect ((box.x + box.width / 2.0 - whole.x) / whole.width * 14_000.0).is_near(8357.0, 20.0)
+}

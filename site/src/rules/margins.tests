@@ -46,6 +46,13 @@ test "a brake that goes on after the board is late for that board" {
   expect brake_at(1100).target.at == 1000 and brake_at(1100).margin() == -400
 }
 
+test "a board is no longer missed once the train is back under its limit, or out of its zone" {
+  slowed = applications([(900, 40, 0), (1100, 35, 1), (1200, 40, -1), (1300, 35, 0)])
+  expect slowed[0].target.station == "Halt"
+  beyond = applications([(900, 40, 0), (1700, 40, -1), (1800, 35, 0)])
+  expect beyond[0].target.station == "Halt"
+}
+
 test "a touch of the brake far from any target only holds the speed" {
   found = applications([(1700, 74, -1), (1800, 70, 0), (2000, 70, 0)])
   expect found[0].verdict() == :holding and found[0].target.station == "Halt"
