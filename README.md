@@ -85,8 +85,8 @@ The rest is tested: reading a log and laying it out by the meter, passing each r
 times and energy, the simulator, and everything that the page says or draws. Coasting costs and
 braking on a fall are compared with separate models that step by the clock. The page tests open a
 log whose figures were worked out beforehand, and read back the tables, and the chart against its
-own axes. Generated logs check that odd runs cause no panic. Pinching and the wheel have no test,
-and the page has only been tried in Chromium.
+own axes. Generated logs check that odd runs cause no panic. Zooming by Ctrl-scroll has no
+test, and the page has only been tried in Chromium.
 
 ## The code
 

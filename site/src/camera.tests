@@ -1,4 +1,4 @@
-import test_tabs { css, open_tab, wait }
+import test_tabs { css, open_blank_tab, open_tab, wait }
 import ./reading { distance_labels, meters_at, open_page }
 
 with test_tabs
@@ -44,4 +44,28 @@ test "a press on the overview moves the view there" {
   tab.click("Dunmere")
   tab.click(css(".overview"))
   expect distance_labels(tab).has("7 km")
+}
+
+// A test's wheel never carries Ctrl, so zooming by it can't be tried here.
+test "a sideways scroll moves along the line, and a plain one leaves the chart alone" {
+  tab = open_page()
+  tab.click("Cray Summit")
+  ahead = meters_at(tab, 700.0)
+  tab.scroll_by(css("#chart"), 0.0, -200.0)
+  expect tab.attribute("Cray Summit", "aria-pressed") == "true"
+  tab.scroll_by(css("#chart"), 200.0, 0.0)
+  expect meters_at(tab, 500.0).is_near(ahead, 1.0)
+}
+
+test "two fingers that spread keep hold of their places on the line" {
+  tab = open_blank_tab()
+  tab.add_touch_screen()
+  tab.resize(1366, 900)
+  tab.visit("/")
+  left = tab.bounding_box(css("#chart")).x
+  held = meters_at(tab, left + 500.0)
+  tab.finger_down(css("#chart"), 400.0, 100.0)
+  tab.finger_down(css("#chart"), 500.0, 100.0, finger: 2)
+  tab.finger_move(css("#chart"), 700.0, 100.0, finger: 2)
+  expect meters_at(tab, left + 700.0).is_near(held, 20.0)
 }

@@ -54,9 +54,10 @@ fn tap(event: PointerEvent) {
   }
 }
 
+// The zoom comes first, since a view of the whole line has no room to move until it has zoomed.
 fn follow(motion: gestures.Motion) {
+  camera.zoom(motion.scale, @frame.meters_at(motion.x - motion.dx))
   camera.jump_to(camera.shown.moved(-motion.dx / @frame.pixels_per_meter()))
-  camera.zoom(motion.scale, @frame.meters_at(motion.x))
 }
 
 // A plain turn of the wheel is left to scroll the page.
