@@ -21,13 +21,13 @@ fn figure_in(note: Note, field: Str) -> Figure? { note.figures.get(try figure_fi
 fn columns_for(figures: [Figure]) -> List<data_table.Column> {
   var columns = [
     data_table.column("number", "No.", width: 64),
-    data_table.column("title", "What", width: 270),
+    data_table.column("title", "What", width: 310),
   ].list()
   for i, figure in figures {
-    columns.push(data_table.column(figure_fields[i], figure.label, numeric: true))
+    columns.push(data_table.column(figure_fields[i], figure.label, width: 130, numeric: true))
   }
 
-  columns + [data_table.column("verdict", "Verdict", width: 150)]
+  columns + [data_table.column("verdict", "Verdict", width: 140)]
 }
 
 pub view Listing(notes: List<Note>) {
