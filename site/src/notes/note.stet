@@ -33,5 +33,9 @@ pub data Note {
   measure: Measure? = none,
 }
 
+pub spec fn Note.gives(self, label: Str, value: Int) -> Bool {
+  any it in @figures { it.label == label and it.value == value }
+}
+
 // One topic's notes. `if_empty` is said when there are none.
 pub data Report { headline: Text, detail: Text, tone: Tone, notes: List<Note>, if_empty: Text }

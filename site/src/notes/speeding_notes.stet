@@ -6,11 +6,15 @@ import ../rules/speeding { Spell }
 import ../rules/trace { Trace }
 import ../rules/units { Position, one_kmh }
 import ../wording { board, kilometers, kmh, meters, seconds }
-import ./note { Measure, Note, Report, figure }
+import ./note { Measure, Note, Report, Tone, figure }
 
 const serious_excess = 5 * one_kmh
 
 pub fn report(route: Route, trace: Trace, review: Review) -> Report {
+  claim result.notes.size == review.spells.size
+  claim every i, spell in review.spells { describes(result.notes[i], spell, trace, review) }
+  claim (result.tone == :fine) == review.spells.is_empty()
+
   is_clean = review.spells.is_empty()
   time = review.spells.sum(spell => duration(spell, trace))
   Report {
@@ -20,6 +24,19 @@ pub fn report(route: Route, trace: Trace, review: Review) -> Report {
     notes: review.spells.map(spell => note_on(spell, route, trace, review)),
     if_empty: "The train never went above the permitted speed.",
   }
+}
+
+// The note has the spell's start, end, peak and top speed, and is a fault from 5 km/h over.
+spec fn describes(note: Note, spell: Spell, trace: Trace, review: Review) -> Bool {
+  if spell.peak >= min(trace.points.size, review.ceiling.size) { return false }
+  over = trace.points[spell.peak].speed - review.ceiling[spell.peak]
+  spell.fastest < trace.points.size
+    and note.gives("Start", spell.stretch.start)
+    and note.gives("End", spell.stretch.end)
+    and note.gives("Peak excess", over)
+    and note.gives("Peak at", spell.peak)
+    and note.gives("Top speed", trace.points[spell.fastest].speed)
+    and note.tone == if over >= 500 { Tone.fault } else { Tone.caution }
 }
 
 fn duration(spell: Spell, trace: Trace) -> Int {

@@ -28,11 +28,16 @@ spec fn room_to_stop(braking: [Braking], at: Int, mark: Int) -> Int {
   if 0 <= at <= mark <= braking.size { braking[at..mark].sum() } else { 0 }
 }
 
+// At each meter of the line, the speed is permissible and the next one up isn't.
+pub spec fn is_ceiling_of(ceiling: [Speed], route: Route, calls: [Call]) -> Bool {
+  ceiling.size == route.line.length + 1
+    and (every at, speed in ceiling { is_permissible(route, calls, at, speed) })
+    and (every at, speed in ceiling { not is_permissible(route, calls, at, speed + 1) })
+}
+
 pub fn ceiling_of(route: Route, calls: [Call]) -> List<Speed> {
   require calls.all(call => call.station.mark <= route.line.length)
-  claim result.size == route.line.length + 1
-  claim every at, speed in result { is_permissible(route, calls, at, speed) }
-  claim every at, speed in result { not is_permissible(route, calls, at, speed + 1) }
+  claim is_ceiling_of(result, route, calls)
 
   var energies = limit_curve(route)
   for call in calls { add_stop(edit energies, route.braking, call) }

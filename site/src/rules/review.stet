@@ -1,11 +1,11 @@
 // Everything that's found in one run.
 import ./calls { Call, calls_on }
-import ./ceiling { ceiling_of }
+import ./ceiling { ceiling_of, is_ceiling_of }
 import ./clearances { Clearance, clearances_of }
 import ./coasting { Approach, approaches_of }
 import ./margins { Application, applications_of }
 import ./route { Route }
-import ./speeding { Spell, spells_of }
+import ./speeding { Spell, are_spells_of, spells_of }
 import ./trace { Trace }
 import ./units { Speed }
 
@@ -20,6 +20,17 @@ pub type Review {
 
 pub fn Review.new(route: Route, trace: Trace) -> Review {
   require trace.last() <= route.line.length
+  claim is_ceiling_of(result.ceiling, route, result.calls)
+  claim are_spells_of(result.spells, trace.points, result.ceiling)
+
+  // A train that breaks a limit with any carriage, for even a meter, is never let off.
+  claim every at, point in trace.points {
+    every zone in route.line.zones {
+      if zone.from <= at < zone.to + route.train.length and point.speed > zone.limit {
+        any spell in result.spells { spell.stretch.has(at) }
+      }
+    }
+  }
 
   calls = calls_on(route.line, trace.rests())
   ceiling = ceiling_of(route, calls)

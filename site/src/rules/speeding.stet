@@ -9,21 +9,30 @@ pub data Spell { stretch: Stretch, peak: Size, fastest: Size }
 
 pub fn spells_of(points: [Point], ceiling: [Speed]) -> List<Spell> {
   require points.size <= ceiling.size
-
-  // Each meter of speeding is in a spell, and nothing else is.
-  claim every at, point in points {
-    (point.speed > ceiling[at]) == any spell in result { spell.stretch.has(at) }
-  }
-
-  // The spells are in order, and have a gap between them. So none is split or listed twice.
-  claim every later in 0..result.size {
-    every earlier in 0..later { result[earlier].stretch.end < result[later].stretch.start }
-  }
-
-  claim every spell in result { has_true_peaks(spell, points, ceiling) }
+  claim are_spells_of(result, points, ceiling)
 
   is_over = List.filled_by(points.size, at => points[at].speed > ceiling[at])
   stretches_of(is_over).map(stretch => spell_along(stretch, points, ceiling))
+}
+
+pub spec fn are_spells_of(spells: [Spell], points: [Point], ceiling: [Speed]) -> Bool {
+  covers_speeding(spells, points, ceiling)
+    and are_apart(spells)
+    and every spell in spells { has_true_peaks(spell, points, ceiling) }
+}
+
+// Each meter of speeding is in a spell, and nothing else is.
+spec fn covers_speeding(spells: [Spell], points: [Point], ceiling: [Speed]) -> Bool {
+  points.size <= ceiling.size and every at, point in points {
+    (point.speed > ceiling[at]) == any spell in spells { spell.stretch.has(at) }
+  }
+}
+
+// The spells are in order, and have a gap between them. So none is split or listed twice.
+spec fn are_apart(spells: [Spell]) -> Bool {
+  every later in 0..spells.size {
+    every earlier in 0..later { spells[earlier].stretch.end < spells[later].stretch.start }
+  }
 }
 
 spec fn has_true_peaks(spell: Spell, points: [Point], ceiling: [Speed]) -> Bool {
