@@ -66,6 +66,9 @@ fn offset(overrun: Int) -> Text {
 }
 
 fn judge(overrun: Int?) -> (Text, Tone, Text) {
+  claim (result.1 == :fine) == (overrun is some(by) and -5 <= by <= 0)
+  claim (result.1 == :caution) == (overrun is some(by) and by < -5)
+
   missed = "The train didn't stop within {meters(call_reach)} of the mark."
   past = overrun else return ("Missed", :fault, missed)
   story = "The train came to rest {wording.from_mark(past)}."

@@ -1,5 +1,5 @@
 // Everything that's found in one run.
-import ./calls { Call, calls_on }
+import ./calls { Call, are_calls_on, calls_on }
 import ./ceiling { ceiling_of, is_ceiling_of }
 import ./clearances { Clearance, clearances_of }
 import ./coasting { Approach, approaches_of }
@@ -20,6 +20,7 @@ pub type Review {
 
 pub fn Review.new(route: Route, trace: Trace) -> Review {
   require trace.last() <= route.line.length
+  claim are_calls_on(result.calls, route.line, trace.rests())
   claim is_ceiling_of(result.ceiling, route, result.calls)
   claim are_spells_of(result.spells, trace.points, result.ceiling)
 

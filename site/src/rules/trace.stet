@@ -60,12 +60,22 @@ pub fn Trace.position_at(self, time: Int) -> Position {
 }
 
 pub fn Trace.rests(self) -> List<Position> {
+  claim @stood_at(result)
+
   var rests = List<Position>()
   for at in @first..@points.size {
     if @points[at].speed == 0 { rests.push(at) }
   }
 
   rests
+}
+
+// These are all the positions at which the train stood still, and no others.
+pub spec fn Trace.stood_at(self, rests: [Position]) -> Bool {
+  (every at in rests { @first <= at < @points.size and @points[at].speed == 0 })
+    and every at in @first..@points.size {
+      @points[at].speed > 0 or any rest in rests { rest == at }
+    }
 }
 
 fn point_of(sample: Sample) -> Point {
