@@ -47,7 +47,9 @@ The brief gives the first three. The details, and the rest, were decided here.
    greatest excess, and the top speed is given beside it. An excess of 5 km/h is serious.
 4. **A stop's curve ends at its mark.** The train has called where it stood nearest the mark, within
    100 m, and may then leave. Running past the mark before that is speeding, as is ever passing the
-   last station's. Up to 5 m short is on the mark.
+   last station's. If the train never calls, the curve lets go 100 m past the mark, where it no
+   longer can, or at the mark itself for a log that begins there or beyond. Up to 5 m short is on
+   the mark.
 5. **Acceleration is early** if the train gains speed under power above the old limit, after the
    front has passed the board and before the rear has.
 6. **Coasting sooner** rolls the train against the gradient and an assumed drag until it meets the

@@ -13,7 +13,7 @@ pub var train = Simulator(moor_line.origin.mark)
 pub var pace = 3
 
 live rests = @train.log.filter(sample => sample.speed == 0).map(sample => sample.at)
-pub live calls = calls_on(moor_line, @rests)
+pub live calls = calls_on(moor_line, moor_line.origin.mark, @rests)
 pub live ceiling = ceiling_of(session.route, @calls)
 
 pub live has_moved = @train.at() > moor_line.origin.mark

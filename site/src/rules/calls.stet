@@ -11,9 +11,9 @@ pub data Call { station: Station, rest: Position?, binds_until: Position }
 // How far past the mark the train came to rest, which is negative if it stopped short.
 pub fn Call.overrun(self) -> Int? { try @rest - @station.mark }
 
-// `rests` is every position at which the train stood still.
-pub fn calls_on(line: Line, rests: [Position]) -> List<Call> {
-  claim are_calls_on(result, line, rests)
+// The run began at `start`, and `rests` is every position at which the train stood still.
+pub fn calls_on(line: Line, start: Position, rests: [Position]) -> List<Call> {
+  claim are_calls_on(result, line, start, rests)
 
   List.filled_by(line.stops.size, i => {
     station = line.stops[i]
@@ -21,19 +21,22 @@ pub fn calls_on(line: Line, rests: [Position]) -> List<Call> {
 
     // Nothing may leave the last station, so it binds all the way to the buffers.
     is_terminus = i == line.stops.size - 1
-    Call {
-      station,
-      rest,
-      binds_until: if is_terminus { line.length } else { rest else station.mark },
-    }
+    release = rest else last_chance(line, start, station.mark)
+    Call { station, rest, binds_until: if is_terminus { line.length } else { release } }
   })
 }
 
-pub spec fn are_calls_on(calls: [Call], line: Line, rests: [Position]) -> Bool {
+// A train that runs through is held for as long as it could still call, so that a worse overrun is
+// never a shorter spell. A log that begins at the mark or past it says nothing of that stop.
+fn last_chance(line: Line, start: Position, mark: Position) -> Position {
+  if start < mark { min(mark + call_reach, line.length) } else { mark }
+}
+
+pub spec fn are_calls_on(calls: [Call], line: Line, start: Position, rests: [Position]) -> Bool {
   calls.size == line.stops.size and every i, call in calls {
     call.station == line.stops[i]
       and is_nearest(call.rest, rests, call.station.mark)
-      and call.binds_until == if i == calls.size - 1 { line.length } else { release_of(call) }
+      and call.binds_until == release_of(call, i == calls.size - 1, line, start)
   }
 }
 
@@ -45,7 +48,12 @@ spec fn is_nearest(chosen: Position?, rests: [Position], mark: Int) -> Bool {
     and every other in rests { (rest - mark).abs() <= (other - mark).abs() }
 }
 
-spec fn release_of(call: Call) -> Int { call.rest else call.station.mark }
+spec fn release_of(call: Call, is_last: Bool, line: Line, start: Position) -> Int {
+  if is_last { return line.length }
+  if call.rest is some(rest) { return rest }
+  if start >= call.station.mark { return call.station.mark }
+  min(call.station.mark + 100, line.length)
+}
 
 // A train that stops short may draw up to the mark, so the nearest rest is the one that counts.
 fn nearest_rest(rests: [Position], mark: Position) -> Position? {

@@ -1,8 +1,8 @@
 import ./helpers { test_route }
 
 // Where the train called at Halt, whose mark is at 3000 m, and the last meter that Halt binds it.
-fn halt_after(rests: [Position]) -> (Int?, Int) {
-  call = calls_on(test_route().line, rests)[0]
+fn halt_after(rests: [Position], start: Position = 0) -> (Int?, Int) {
+  call = calls_on(test_route().line, start, rests)[0]
   (call.overrun(), call.binds_until)
 }
 
@@ -15,4 +15,10 @@ test "of several rests the nearest is the call, and of two as near the first" {
   expect halt_after([0, 2950, 2998, 3040]) == (-2, 2998)
   expect halt_after([2950, 3020]) == (20, 3020)
   expect halt_after([2990, 3010]) == (-10, 2990)
+}
+
+test "a train that never calls is bound for 100 m past the mark, unless its log begins there" {
+  expect halt_after([]) == (none, 3100) and halt_after([2899, 3101]) == (none, 3100)
+  expect halt_after([], start: 2999) == (none, 3100)
+  expect halt_after([], start: 3000) == (none, 3000) and halt_after([], start: 3050) == (none, 3000)
 }

@@ -4,7 +4,7 @@ import ./line { Slope }
 
 fn ceiling_with(rests: [Position], slopes: [Slope] = []) -> List<Speed> {
   route = test_route(slopes: slopes)
-  ceiling_of(route, calls_on(route.line, rests))
+  ceiling_of(route, calls_on(route.line, 0, rests))
 }
 
 test "the ceiling falls along a braking curve, and rises once the rear is clear" {
@@ -37,7 +37,7 @@ test "a train that overruns may not move from the mark until it has stopped" {
 test "the rest that's nearest the mark is the call, and one far from it is none" {
   expect ceiling_with([2950, 2999])[2975] == 1800
   expect ceiling_with([2899])[3000] == 0 and ceiling_with([2900])[3000] == 7200
-  expect ceiling_with([])[3000] == 0 and ceiling_with([])[3001] == 7200
+  expect ceiling_with([])[3000..3101].all(speed => speed == 0) and ceiling_with([])[3101] == 7200
 }
 
 test "nothing may pass the last station's mark" {

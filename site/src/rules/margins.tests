@@ -5,7 +5,7 @@ import ./trace { Notch }
 
 fn applications(legs: [(Position, Int, Notch)], route: Route = test_route()) -> List<Application> {
   trace = test_trace(legs)
-  applications_of(route, calls_on(route.line, trace.rests()), trace)
+  applications_of(route, calls_on(route.line, trace.first, trace.rests()), trace)
 }
 
 // Brakes from 72 to 36 km/h, for which the last point on the level is at 700 m.
@@ -71,4 +71,9 @@ test "once the train has called short of the mark, it brakes for the next stop" 
 test "a brake that goes on beyond the mark is late for that stop" {
   found = applications([(2900, 18, 0), (3010, 18, -4), (3035, 0, 0)])
   expect found[0].target.station == "Halt" and found[0].margin() == -35
+}
+
+test "a brake that goes on beyond the mark is still late if the train then overruns too far to call" {
+  found = applications([(2900, 54, 0), (3010, 54, -4), (3235, 0, 0)])
+  expect found[0].target.station == "Halt" and found[0].margin() == -235
 }

@@ -20,7 +20,7 @@ pub type Review {
 
 pub fn Review.new(route: Route, trace: Trace) -> Review {
   require trace.last() <= route.line.length
-  claim are_calls_on(result.calls, route.line, trace.rests())
+  claim are_calls_on(result.calls, route.line, trace.first, trace.rests())
   claim is_ceiling_of(result.ceiling, route, result.calls)
   claim are_spells_of(result.spells, trace.points, result.ceiling)
 
@@ -33,7 +33,16 @@ pub fn Review.new(route: Route, trace: Trace) -> Review {
     }
   }
 
-  calls = calls_on(route.line, trace.rests())
+  // Nor is one that runs through a platform, at any meter of the 100 past the mark.
+  claim every station in route.line.stops {
+    every at in station.mark..=station.mark + 100 {
+      if trace.first < station.mark and is_moving(trace, station.mark - 100, at) {
+        any spell in result.spells { spell.stretch.has(at) }
+      }
+    }
+  }
+
+  calls = calls_on(route.line, trace.first, trace.rests())
   ceiling = ceiling_of(route, calls)
   Review {
     calls,
@@ -44,4 +53,8 @@ pub fn Review.new(route: Route, trace: Trace) -> Review {
     approaches: approaches_of(trace)
       .filter(it => coasting.coast(route, trace, it, coasting.step) is not none),
   }
+}
+
+spec fn is_moving(trace: Trace, from: Int, to: Int) -> Bool {
+  to < trace.points.size and every at in max(from, trace.first)..=to { trace.points[at].speed > 0 }
 }
