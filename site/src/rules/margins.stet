@@ -2,7 +2,7 @@
 import ./calls { Call }
 import ./route { Braking, Route }
 import ./stretches { Stretch, stretches_of }
-import ./targets { Target, is_in_time, last_braking_point }
+import ./targets { Target, can_run_on, is_ahead, is_in_time, last_braking_point }
 import ./trace { Trace }
 import ./units { Position, Speed, one_kmh, time_to_cover }
 
@@ -67,12 +67,29 @@ fn measure(route: Route, calls: [Call], trace: Trace, stretch: Stretch) -> Appli
 
 // The target that needs the brake first, which isn't always the nearest, and its braking point.
 pub fn next_target(route: Route, calls: [Call], at: Position, speed: Speed) -> (Target, Int) {
+  claim is_most_pressing(route, calls, at, speed, result.0, result.1)
+
   most_pressing(route.braking, speed, targets.targets_ahead(route, calls, at, speed))
+}
+
+// Braking at any meter up to `point` meets all that's ahead, and a meter later misses the target.
+spec fn is_most_pressing(
+  route: Route,
+  calls: [Call],
+  at: Int,
+  speed: Int,
+  target: Target,
+  point: Int,
+) -> Bool {
+  is_ahead(route, calls, at, speed, target)
+    and (every from in 0..=point { can_run_on(route, calls, at, speed, from) })
+    and point >= -1
+    and not is_in_time(route.braking, point + 1, speed, target)
 }
 
 fn most_pressing(braking: [Braking], speed: Speed, ahead: [Target]) -> (Target, Int) {
   require not ahead.is_empty() and ahead.all(target => target.at <= braking.size)
-  claim ahead.has(result.0)
+  claim ahead.has(result.0) and result.1 >= -1
 
   // Braking at any point up to this one meets every target, and a meter later misses one.
   claim every target in ahead {

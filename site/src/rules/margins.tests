@@ -77,3 +77,17 @@ test "a brake that goes on beyond the mark is still late if the train then overr
   found = applications([(2900, 54, 0), (3010, 54, -4), (3235, 0, 0)])
   expect found[0].target.station == "Halt" and found[0].margin() == -235
 }
+
+test "a board is a target right up to the meter before it" {
+  for at in [970, 990, 999] {
+    found = applications([(900, 45, 0), (at, 45, -4), (1200, 0, 0)])
+
+    // From 12.5 to 10 m/s takes 56.25 m.
+    expect found[0].target == Target { at: 1000, speed: 3600 } and found[0].margin() == 943 - at
+  }
+}
+
+test "a limit that the train is already down to isn't a target" {
+  expect applications([(900, 36, -1), (950, 30, 0)])[0].target.station == "Halt"
+  expect applications([(900, 37, -1), (950, 30, 0)])[0].target.at == 1000
+}

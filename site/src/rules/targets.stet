@@ -1,5 +1,7 @@
 // What a driver brakes for, and the last point at which they can.
 import ./calls { Call }
+import ./limits { limit_for }
+import ./line { Zone }
 import ./route { Braking, Route, level_braking }
 import ./units { Position, Speed, energy_of }
 
@@ -8,6 +10,13 @@ pub data Target { at: Position, speed: Speed, station: Text? = none }
 
 // The boards at which the limit falls.
 pub fn lower_limits(route: Route) -> List<Target> {
+  claim every board in result { is_board(route, board) }
+  claim every zone in route.line.zones {
+    if is_lower(route, zone) {
+      any board in result { board.at == zone.from and board.speed == zone.limit }
+    }
+  }
+
   route.line.zones
     .filter(zone => zone.from > 0 and zone.limit < route.posted_limit(zone.from - 1))
     .map(zone => Target { at: zone.from, speed: zone.limit })
@@ -15,16 +24,69 @@ pub fn lower_limits(route: Route) -> List<Target> {
 
 // All that a train at this speed has still to slow down for.
 pub fn targets_ahead(route: Route, calls: [Call], at: Position, speed: Speed) -> List<Target> {
+  claim every target in result { is_ahead(route, calls, at, speed, target) }
+
+  // However near its board is, no limit is left out, and nor is any stop.
+  claim every zone in route.line.zones {
+    if is_lower(route, zone) and zone.from > at and zone.limit < speed {
+      any target in result { target.at == zone.from and target.speed == zone.limit }
+    }
+  }
+
+  claim every call in calls {
+    if at <= call.binds_until {
+      any target in result { target.at == call.station.mark and target.speed == 0 }
+    }
+  }
+
   stops = calls
     .filter(call => at <= call.binds_until)
     .map(call => Target { at: call.station.mark, speed: 0, station: call.station.name })
   lower_limits(route).filter(board => board.at > at and board.speed < speed) + stops
 }
 
+// Whether the zone's limit is lower than the one that's posted just before it.
+pub spec fn is_lower(route: Route, zone: Zone) -> Bool {
+  zone.from > 0 and zone.limit < limit_for(route.line.zones, zone.from - 1, 0)
+}
+
+pub spec fn is_board(route: Route, target: Target) -> Bool {
+  target.station is none and any zone in route.line.zones {
+    is_lower(route, zone) and target.at == zone.from and target.speed == zone.limit
+  }
+}
+
+// Whether the target is a lower limit or a stop that a train here has still to slow down for.
+pub spec fn is_ahead(route: Route, calls: [Call], at: Int, speed: Int, target: Target) -> Bool {
+  name =
+    target.station else return is_board(route, target) and target.at > at and target.speed < speed
+  target.speed == 0 and any call in calls {
+    at <= call.binds_until and target.at == call.station.mark and name == call.station.name
+  }
+}
+
+// Whether a train at `at` could run on to `from`, and still meet all that's ahead of it on the
+// line.
+pub spec fn can_run_on(route: Route, calls: [Call], at: Int, speed: Int, from: Int) -> Bool {
+  (every zone in route.line.zones {
+    if is_lower(route, zone) and zone.from > at and zone.limit < speed {
+      slows_in_time(route.braking, from, speed, zone.from, zone.limit)
+    }
+  })
+    and every call in calls {
+      if at <= call.binds_until {
+        slows_in_time(route.braking, from, speed, call.station.mark, 0)
+      }
+    }
+}
+
 // Whether a full brake from here brings the train down to the target's speed in time.
 pub spec fn is_in_time(braking: [Braking], from: Int, speed: Int, target: Target) -> Bool {
-  0 <= from <= target.at <= braking.size
-    and speed * speed - braking[from..target.at].sum() <= target.speed * target.speed
+  slows_in_time(braking, from, speed, target.at, target.speed)
+}
+
+pub spec fn slows_in_time(braking: [Braking], from: Int, speed: Int, to: Int, goal: Int) -> Bool {
+  0 <= from <= to <= braking.size and speed * speed - braking[from..to].sum() <= goal * goal
 }
 
 // The last position at which braking from this speed is in time, over the gradients that lie
