@@ -2,8 +2,10 @@
 import ./calls { Call }
 import ./route { Braking, Route }
 import ./stretches { Stretch, stretches_of }
-import ./targets { Target, can_run_on, is_ahead, is_in_time, last_braking_point }
-import ./trace { Trace }
+import ./targets {
+  Target, can_run_on, is_ahead, is_board, is_in_time, is_last_point, is_lower, last_braking_point,
+}
+import ./trace { Point, Trace }
 import ./units { Position, Speed, one_kmh, time_to_cover }
 
 // Margins in milliseconds, at the speed from which the train was braked.
@@ -45,11 +47,57 @@ pub fn Application.verdict(self) -> Verdict {
 }
 
 pub fn applications_of(route: Route, calls: [Call], trace: Trace) -> List<Application> {
+  claim are_applications_of(result, route, calls, trace)
+
   is_braking = trace.points.map(point => point.is_braking())
   stretches_of(is_braking).map(stretch => measure(route, calls, trace, stretch))
 }
 
+pub spec fn are_applications_of(
+  found: [Application],
+  route: Route,
+  calls: [Call],
+  trace: Trace,
+) -> Bool {
+  covers_braking(found, trace.points)
+    and are_apart(found)
+    and every application in found { is_measured(application, route, calls, trace) }
+}
+
+// Each meter in which the train moved with the brake on is in an application, and no other is.
+spec fn covers_braking(found: [Application], points: [Point]) -> Bool {
+  every at, point in points {
+    (point.notch < 0 and point.speed > 0) == any it in found { it.stretch.has(at) }
+  }
+}
+
+spec fn are_apart(found: [Application]) -> Bool {
+  every later in 0..found.size {
+    every earlier in 0..later { found[earlier].stretch.end < found[later].stretch.start }
+  }
+}
+
+// The margin is taken at the speed at which the brake went on. It's for the most pressing target
+// ahead, unless the train is late for a board behind it and has over 20 s in hand for all the rest.
+spec fn is_measured(application: Application, route: Route, calls: [Call], trace: Trace) -> Bool {
+  Application { stretch, speed, end_speed, target, braking_point } = application
+  at = stretch.start
+  if stretch.end > trace.points.size or speed != trace.points[at].speed { return false }
+  if end_speed != trace.point(stretch.end).speed { return false }
+  is_clear_ahead = can_run_on(route, calls, at, speed, at + (20_001 * speed).ceil_div(360_000))
+  if is_clear_ahead and has_missed_a_board(route, trace, at) {
+    is_board(route, target)
+      and is_missed(route, trace, at, target.at, target.speed)
+      and is_last_point(route.braking, speed, target, braking_point)
+  } else {
+    is_most_pressing(route, calls, at, speed, target, braking_point)
+  }
+}
+
 fn measure(route: Route, calls: [Call], trace: Trace, stretch: Stretch) -> Application {
+  require stretch.end <= trace.points.size
+  claim result.stretch == stretch and is_measured(result, route, calls, trace)
+
   speed = trace.points[stretch.start].speed
   (target, braking_point) = next_target(route, calls, stretch.start, speed)
   end_speed = trace.point(stretch.end).speed
@@ -110,7 +158,38 @@ fn most_pressing(braking: [Braking], speed: Speed, ahead: [Target]) -> (Target, 
 // The lower limit that the train ran into too fast, if it's still in it and hasn't yet slowed to
 // it.
 fn missed_board(route: Route, trace: Trace, at: Position) -> Target? {
-  board = try targets.lower_limits(route).last_where(board => board.at <= at)
+  claim (result is not none) == has_missed_a_board(route, trace, at)
+  claim if result is some(board) {
+    is_board(route, board) and is_missed(route, trace, at, board.at, board.speed)
+  }
+
+  passed = targets.lower_limits(route).filter(board => board.at <= at)
+  board = try passed.min_by(board => (at - board.at, board.speed))
+  prove every zone in route.line.zones {
+    if is_lower(route, zone) and zone.from <= at {
+      zone.from < board.at or (zone.from == board.at and board.speed <= zone.limit)
+    }
+  }
+
   is_still_over = trace.points[board.at..at + 1].all(point => point.speed > board.speed)
   if is_still_over and route.limits[at] == board.speed { board } else { none }
+}
+
+spec fn has_missed_a_board(route: Route, trace: Trace, at: Int) -> Bool {
+  any zone in route.line.zones {
+    is_lower(route, zone) and is_missed(route, trace, at, zone.from, zone.limit)
+  }
+}
+
+// The board is the last lower one that the train passed, its limit is still the one in force, and
+// the train has been above it ever since. Of two boards at one place, the lower counts.
+spec fn is_missed(route: Route, trace: Trace, at: Int, board: Int, limit: Int) -> Bool {
+  0 <= board <= at < min(trace.points.size, route.limits.size)
+    and route.limits[at] == limit
+    and (every since in board..=at { trace.points[since].speed > limit })
+    and every zone in route.line.zones {
+      if is_lower(route, zone) and board <= zone.from <= at {
+        zone.from == board and zone.limit >= limit
+      }
+    }
 }

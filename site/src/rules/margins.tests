@@ -91,3 +91,24 @@ test "a limit that the train is already down to isn't a target" {
   expect applications([(900, 36, -1), (950, 30, 0)])[0].target.station == "Halt"
   expect applications([(900, 37, -1), (950, 30, 0)])[0].target.at == 1000
 }
+
+test "a dab of the brake is an application however short, and a meter's release makes two" {
+  found = applications([(100, 72, -1), (101, 72, 0), (102, 72, -2), (104, 71, 0), (200, 71, 0)])
+  expect found.map(it => it.stretch)
+    == [Stretch { start: 100, end: 101 }, Stretch { start: 102, end: 104 }]
+  expect found.map(it => it.margin()) == [600, 598]
+}
+
+test "a board that's behind is only blamed with over 20 s in hand for what's ahead" {
+  // At 20 m/s the last point for Gate is at 1600 m, which is 20 s on from 1200.
+  plain = test_route()
+  line = Line { ..plain.line, stops: [Station { name: "Gate", mark: 2000 }] }
+  aims = [1199, 1200].map(at => {
+    applications(
+      [(900, 72, 0), (at, 72, -4), (1600, 0, 0)],
+      route: Route(line, plain.train),
+    )[0].target.at
+  })
+
+  expect aims == [1000, 2000]
+}

@@ -3,7 +3,7 @@ import ./calls { Call, are_calls_on, calls_on }
 import ./ceiling { ceiling_of, is_ceiling_of }
 import ./clearances { Clearance, clearances_of }
 import ./coasting { Approach, approaches_of }
-import ./margins { Application, applications_of }
+import ./margins { Application, applications_of, are_applications_of }
 import ./route { Route }
 import ./speeding { Spell, are_spells_of, spells_of }
 import ./trace { Trace }
@@ -23,6 +23,7 @@ pub fn Review.new(route: Route, trace: Trace) -> Review {
   claim are_calls_on(result.calls, route.line, trace.first, trace.rests())
   claim is_ceiling_of(result.ceiling, route, result.calls)
   claim are_spells_of(result.spells, trace.points, result.ceiling)
+  claim are_applications_of(result.applications, route, result.calls, trace)
 
   // A train that breaks a limit with any carriage, for even a meter, is never let off.
   claim every at, point in trace.points {

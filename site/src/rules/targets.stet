@@ -93,8 +93,7 @@ pub spec fn slows_in_time(braking: [Braking], from: Int, speed: Int, to: Int, go
 // between. It's -1 if even the start of the line is too late.
 pub fn last_braking_point(braking: [Braking], speed: Speed, target: Target) -> Int {
   require target.at <= braking.size
-  claim -1 <= result <= target.at
-  claim every from in 0..=target.at { is_in_time(braking, from, speed, target) == (from <= result) }
+  claim is_last_point(braking, speed, target, result)
 
   var at: Int = target.at, surplus = energy_of(speed) - energy_of(target.speed)
   while surplus > 0 {
@@ -104,6 +103,11 @@ pub fn last_braking_point(braking: [Braking], speed: Speed, target: Target) -> I
   }
 
   at
+}
+
+pub spec fn is_last_point(braking: [Braking], speed: Int, target: Target, point: Int) -> Bool {
+  -1 <= point <= target.at
+    and every from in 0..=target.at { is_in_time(braking, from, speed, target) == (from <= point) }
 }
 
 // How far the same braking would take with no gradient.
