@@ -8,7 +8,7 @@ type Energy = Int where 0 <= it <= top_speed * top_speed
 
 // Whether a train at this speed keeps the limit here, and can keep all that's ahead with a full
 // brake. This is the rule, with no thought for how to work it out.
-spec fn is_permissible(route: Route, calls: [Call], at: Int, speed: Int) -> Bool {
+pub spec fn is_permissible(route: Route, calls: [Call], at: Int, speed: Int) -> Bool {
   keeps_limits(route, at, speed * speed) and makes_stops(route, calls, at, speed * speed)
 }
 

@@ -79,7 +79,12 @@ spec fn are_apart(found: [Application]) -> Bool {
 
 // The margin is taken at the speed at which the brake went on. It's for the most pressing target
 // ahead, unless the train is late for a board behind it and has over 20 s in hand for all the rest.
-spec fn is_measured(application: Application, route: Route, calls: [Call], trace: Trace) -> Bool {
+pub spec fn is_measured(
+  application: Application,
+  route: Route,
+  calls: [Call],
+  trace: Trace,
+) -> Bool {
   Application { stretch, speed, end_speed, target, braking_point } = application
   at = stretch.start
   if stretch.end > trace.points.size or speed != trace.points[at].speed { return false }

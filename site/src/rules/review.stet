@@ -1,4 +1,5 @@
 // Everything that's found in one run.
+import ./agreement { agrees, late_is_over_the_curve }
 import ./calls { Call, are_calls_on, calls_on }
 import ./ceiling { ceiling_of, is_ceiling_of }
 import ./clearances { Clearance, clearances_of }
@@ -41,6 +42,11 @@ pub fn Review.new(route: Route, trace: Trace) -> Review {
         any spell in result.spells { spell.stretch.has(at) }
       }
     }
+  }
+
+  // The Braking and Speeding topics never contradict each other.
+  claim every application in result.applications { agrees(application, route, result.ceiling) } by {
+    late_is_over_the_curve(application, route, result.calls, trace, result.ceiling)
   }
 
   calls = calls_on(route.line, trace.first, trace.rests())

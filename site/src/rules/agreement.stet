@@ -1,0 +1,99 @@
+// Margins are worked out from a list of targets, and the permitted speed from every meter's limit.
+// This proves that the two agree, so a limit that one of them overlooked would show up here.
+import ./calls { Call }
+import ./ceiling { is_ceiling_of, is_permissible }
+import ./line { Zone }
+import ./margins { Application, is_measured }
+import ./route { Route }
+import ./targets { Target, can_run_on, is_ahead, is_in_time, is_lower, slows_in_time }
+import ./trace { Trace }
+import ./units { Position, Speed }
+
+// A driver is only called late if they were above the permitted speed as the brake went on, and one
+// who was within the limit but above a braking curve always is.
+pub spec fn agrees(application: Application, route: Route, ceiling: [Speed]) -> Bool {
+  (at, speed) = (application.stretch.start, application.speed)
+  at < min(ceiling.size, route.limits.size)
+    and if application.braking_point < at {
+      speed > ceiling[at] or application.target.at > route.line.length
+    } else {
+      speed <= ceiling[at] or speed > route.limits[at]
+    }
+}
+
+pub proof fn late_is_over_the_curve(
+  application: Application,
+  route: Route,
+  calls: [Call],
+  trace: Trace,
+  ceiling: [Speed],
+) {
+  require trace.points.size <= ceiling.size and is_ceiling_of(ceiling, route, calls)
+  require is_measured(application, route, calls, trace)
+  claim agrees(application, route, ceiling)
+
+  (at, speed) = (application.stretch.start, application.speed)
+  under_the_ceiling(route, calls, ceiling, at, speed)
+  if application.braking_point >= at and speed <= route.limits[at] {
+    targets_suffice(route, calls, at, speed)
+  }
+
+  (target, point) = (application.target, application.braking_point)
+  if point < at and target.at <= route.line.length and is_ahead(route, calls, at, speed, target) {
+    targets_bind(route, calls, at, speed, target, point + 1)
+  }
+}
+
+// A target that's missed from an earlier meter is missed from this one too.
+proof fn targets_bind(
+  route: Route,
+  calls: [Call],
+  at: Position,
+  speed: Speed,
+  target: Target,
+  from: Int,
+) {
+  require 0 <= from <= at <= route.line.length and target.at <= route.line.length and speed > 0
+  require is_ahead(route, calls, at, speed, target)
+  require not is_in_time(route.braking, from, speed, target)
+  claim not is_permissible(route, calls, at, speed)
+
+  if at <= target.at {
+    prove route.braking[at..target.at].sum() <= route.braking[from..target.at].sum()
+    if target.station is none { prove route.limits[target.at] <= target.speed }
+  }
+}
+
+proof fn under_the_ceiling(route: Route, calls: [Call], ceiling: [Speed], at: Int, speed: Speed) {
+  require is_ceiling_of(ceiling, route, calls) and 0 <= at < ceiling.size
+  claim (speed <= ceiling[at]) == is_permissible(route, calls, at, speed)
+}
+
+proof fn targets_suffice(route: Route, calls: [Call], at: Position, speed: Speed) {
+  require at <= route.line.length and speed <= route.limits[at]
+  require can_run_on(route, calls, at, speed, at)
+  claim is_permissible(route, calls, at, speed)
+
+  prove every zone in route.line.zones {
+    if zone.from > at and zone.limit < speed and zone.from <= route.line.length {
+      slows_in_time(route.braking, at, speed, zone.from, zone.limit)
+    }
+  } by {
+    every_board_is_met(route, calls, at, speed, zone)
+  }
+}
+
+// A board that isn't a fall in the limit follows one that's at least as low, and is met if that is.
+proof fn every_board_is_met(route: Route, calls: [Call], at: Position, speed: Speed, zone: Zone) {
+  require at <= route.line.length and speed <= route.limits[at]
+  require can_run_on(route, calls, at, speed, at)
+  require route.line.zones.has(zone) and at < zone.from <= route.line.length and zone.limit < speed
+  decreases zone.from
+  claim slows_in_time(route.braking, at, speed, zone.from, zone.limit)
+
+  if is_lower(route, zone) { return }
+  if route.line.zones.first_where(it => it.from < zone.from <= it.to and it.limit <= zone.limit)
+      is some(before) {
+    every_board_is_met(route, calls, at, speed, before)
+  }
+}
