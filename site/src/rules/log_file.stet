@@ -10,6 +10,8 @@ pub data BadLog { message: Text }
 
 // The samples' clock starts at 0, whatever the file's does.
 pub fn read(text: Str, line_length: Position) -> List<Sample> fails BadLog {
+  claim if succeeds { is_sound(result, line_length) and result.size >= 2 }
+
   samples = read_rows(text, line_length) catch csv.ParseError(error) {
     fail BadLog { message: "Line {error.line} isn't valid CSV: {error.kind.message()}." }
   }
@@ -19,6 +21,13 @@ pub fn read(text: Str, line_length: Position) -> List<Sample> fails BadLog {
   }
 
   samples
+}
+
+// Neither time nor distance goes backward, and the train stays on the line.
+spec fn is_sound(samples: [Sample], line_length: Position) -> Bool {
+  (every sample in samples { sample.at <= line_length }) and every i in 1..samples.size {
+    samples[i - 1].time <= samples[i].time and samples[i - 1].at <= samples[i].at
+  }
 }
 
 pub fn write(samples: [Sample]) -> Text {
@@ -33,6 +42,8 @@ pub fn write(samples: [Sample]) -> Text {
 }
 
 fn read_rows(text: Str, line_length: Position) -> List<Sample> {
+  claim if succeeds { is_sound(result, line_length) }
+
   var rows = csv.named_reader(text, csv.guess_separator(text))
   rows.rename_columns(name => name.trim().lower_ascii())
   if columns.first_where(name => not rows.names.has(name)) is some(missing) {

@@ -21,13 +21,20 @@ pub fn Point.is_braking(self) -> Bool { @notch < 0 and @speed > 0 }
 pub type Trace { pub readonly first: Position, pub readonly points: List<Point> }
   claim @first < @points.size
 
-// The samples have to be in order of time and of position.
 pub fn Trace.new(samples: [Sample]) -> Trace {
   require not samples.is_empty()
+  require samples.is_sorted_by(it => it.time) and samples.is_sorted_by(it => it.at)
+  claim result.first == samples[0].at and result.last() == samples[samples.size - 1].at
+  claim every at in 0..result.first { result.points[at] == Point {} }
+  claim every i in 0..samples.size { is_laid_out(samples, i, result.points) }
 
   var points = List.filled(samples[0].at, Point {})
   points.push(point_of(samples[0]))
   for i in 1..samples.size {
+    invariant points.size == samples[i - 1].at + 1 and samples[0].at < points.size
+    invariant every at in 0..samples[0].at { points[at] == Point {} }
+    invariant every j in 0..i { is_laid_out(samples[..i], j, points) }
+
     (from, to) = (samples[i - 1], samples[i])
     if to.at == from.at {
       points[to.at].linger(to)
@@ -40,6 +47,18 @@ pub fn Trace.new(samples: [Sample]) -> Trace {
   }
 
   Trace { first: samples[0].at, points }
+}
+
+// The last sample in a meter stands for it, unless the train stood still there.
+spec fn is_laid_out(samples: [Sample], i: Int, points: [Point]) -> Bool {
+  if not (0 <= i < samples.size and samples[i].at < points.size) { return false }
+  (sample, point) = (samples[i], points[samples[i].at])
+  if sample.speed == 0 and point.speed != 0 { return false }
+  if i + 1 < samples.size and samples[i + 1].at == sample.at { return true }
+  has_stood = any j in 0..=i { samples[j].at == sample.at and samples[j].speed == 0 }
+  point.left == sample.time
+    and (has_stood or (point.speed == sample.speed and point.reached == sample.time))
+    and (point.notch == sample.notch or (sample.speed == 0 and sample.notch <= 0))
 }
 
 pub fn Trace.last(self) -> Position { @points.size - 1 }

@@ -60,3 +60,16 @@ test "any log gives a trace whose clock runs forward, and that invents no speed"
     }
   }
 }
+
+test "the last sample in a meter stands for it, whether it's the fastest or the slowest" {
+  trace = Trace([
+    sample(0, 10, 3), sample(1, 10, 2), sample(2, 10, 5, notch: 1),
+    sample(3, 11, 5), sample(4, 11, 6), sample(5, 11, 1, notch: -1),
+    sample(6, 12, 1), sample(7, 12, 0), sample(8, 12, 0), sample(9, 12, 2, notch: 2),
+  ])
+  expect trace.points[10..] == [
+    Point { speed: 500, notch: 1, reached: 2000, left: 2000 },
+    Point { speed: 100, notch: -1, reached: 5000, left: 5000 },
+    Point { speed: 0, notch: 2, reached: 7000, left: 9000 },
+  ]
+}
