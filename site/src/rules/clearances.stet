@@ -1,4 +1,5 @@
 // Whether the driver waited for the rear of the train before speeding up into a higher limit.
+import ./limits { limit_for }
 import ./line { Zone }
 import ./route { Route }
 import ./trace { Point, Trace }
@@ -13,27 +14,50 @@ pub fn Clearance.meters_early(self) -> Int? { @clear - try @jumped_at }
 
 // One for each rise in the limit that the run reached.
 pub fn clearances_of(route: Route, trace: Trace) -> List<Clearance> {
+  claim are_clearances_of(result, route, trace)
+
+  last = min(trace.last(), route.line.length - 1)
   route.line.zones
-    .filter(zone => trace.first < zone.to <= min(trace.last(), route.line.length - 1))
-    .filter(zone => route.posted_limit(zone.to) > zone.limit)
+    .filter(zone => trace.first < zone.to <= last and route.posted_limit(zone.to) > zone.limit)
     .map(zone => clearance_of(zone, route.train.length, trace.points))
+}
+
+pub spec fn are_clearances_of(found: [Clearance], route: Route, trace: Trace) -> Bool {
+  rises = route.line.zones.filter(zone => ends_in_a_rise(zone, route, trace))
+  found.size == rises.size and every i, it in found {
+    it.zone == rises[i] and is_judged(it, route.train.length, trace.points)
+  }
+}
+
+// The front came out of the zone into a higher limit during the run.
+spec fn ends_in_a_rise(zone: Zone, route: Route, trace: Trace) -> Bool {
+  trace.first < zone.to < min(trace.points.size, route.line.length)
+    and limit_for(route.line.zones, zone.to, 0) > zone.limit
+}
+
+spec fn is_judged(clearance: Clearance, length: Int, points: [Point]) -> Bool {
+  Clearance { zone, clear, jumped_at } = clearance
+
+  // A driver is only blamed for powering above the limit with the rear still in the zone.
+  if jumped_at is some(at) and not (zone.to <= at < clear and gains_above(zone.limit, points, at)) {
+    return false
+  }
+
+  // And one who did so is always found, at the first meter that they did.
+  clear == zone.to + length and every at in zone.to..clear {
+    if gains_above(zone.limit, points, at) { jumped_at is some(first) and first <= at }
+  }
+}
+
+spec fn gains_above(limit: Int, points: [Point], at: Int) -> Bool {
+  0 < at < points.size
+    and points[at - 1].notch > 0
+    and points[at].speed > max(points[at - 1].speed, limit)
 }
 
 fn clearance_of(zone: Zone, length: Position, points: [Point]) -> Clearance {
   require points.size <= 100_001
-  claim result.zone == zone and result.clear == zone.to + length
-
-  // A driver is only blamed for a train that was too fast, with its rear still in the zone.
-  claim if result.jumped_at is some(at) {
-    at < points.size and zone.to <= at < zone.to + length and points[at].speed > zone.limit
-  }
-
-  // And one who powered above the limit before the rear was clear is always found.
-  claim every at in zone.to..min(zone.to + length, points.size) {
-    if points[at - 1].notch > 0 and points[at].speed > max(points[at - 1].speed, zone.limit) {
-      result.jumped_at is some(first) and first <= at
-    }
-  }
+  claim result.zone == zone and is_judged(result, length, points)
 
   clear = zone.to + length
   for at in zone.to..min(clear, points.size) {

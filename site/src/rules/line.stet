@@ -32,5 +32,8 @@ pub data Train { length: TrainLength, brake: BrakeRate }
 
 // The grade of the meter that begins at `at`.
 pub fn Line.grade_at(self, at: Int) -> Grade {
+  claim (any slope in @slopes { slope.from <= at < slope.to and result == slope.grade })
+    or (result == 0 and every slope in @slopes { at < slope.from or at >= slope.to })
+
   @slopes.first_where(slope => slope.from <= at < slope.to)?.grade else 0
 }

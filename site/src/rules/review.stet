@@ -2,7 +2,7 @@
 import ./agreement { agrees, late_is_over_the_curve }
 import ./calls { Call, are_calls_on, calls_on }
 import ./ceiling { ceiling_of, is_ceiling_of }
-import ./clearances { Clearance, clearances_of }
+import ./clearances { Clearance, are_clearances_of, clearances_of }
 import ./coasting { Approach, approaches_of }
 import ./margins { Application, applications_of, are_applications_of }
 import ./route { Route }
@@ -25,6 +25,7 @@ pub fn Review.new(route: Route, trace: Trace) -> Review {
   claim is_ceiling_of(result.ceiling, route, result.calls)
   claim are_spells_of(result.spells, trace.points, result.ceiling)
   claim are_applications_of(result.applications, route, result.calls, trace)
+  claim are_clearances_of(result.clearances, route, trace)
 
   // A train that breaks a limit with any carriage, for even a meter, is never let off.
   claim every at, point in trace.points {
@@ -41,6 +42,13 @@ pub fn Review.new(route: Route, trace: Trace) -> Review {
       if trace.first < station.mark and is_moving(trace, station.mark - 100, at) {
         any spell in result.spells { spell.stretch.has(at) }
       }
+    }
+  }
+
+  // Nobody is blamed for early power at a speed that was permitted.
+  claim every clearance in result.clearances {
+    if clearance.jumped_at is some(at) {
+      any spell in result.spells { spell.stretch.has(at) }
     }
   }
 
