@@ -53,7 +53,8 @@ The brief gives the first three. The details, and the rest, were decided here.
 5. **Acceleration is early** if the train gains speed under power above the old limit, after the
    front has passed the board and before the rear has.
 6. **Coasting sooner** rolls the train against the gradient and an assumed drag until it meets the
-   real run on the brake. Where it would get ahead of the real run, it's held to that speed. The
+   real run on the brake. Between two samples that both show the real train coasting, it follows the
+   log instead. Where it would get ahead of the real run, it's held to that speed. The
    page suggests the longest coast that costs no more than 2 s on each approach, which you can
    change. Energy is an estimate, as a share of what the motors gave over the whole run.
 

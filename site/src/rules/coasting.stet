@@ -67,7 +67,14 @@ spec fn follows_run(coast: Coast, points: [Point]) -> Bool {
 
 // The energy after coasting for the meter that begins at `at`.
 fn roll(route: Route, trace: Trace, at: Position, energy: Int) -> Int {
-  if trace.points[at].notch != 0 { return energy - drag(energy) - route.climb(at) }
+  // A train that's level with the real one stays so while that coasts, and never gets its power.
+  claim if trace.points[at].is_coasting {
+    energy != energy_of(trace.points[at].speed) or result == energy_of(trace.points[at + 1].speed)
+  } else {
+    energy < 0 or result < energy - route.climb(at)
+  }
+
+  if not trace.points[at].is_coasting { return energy - drag(energy) - route.climb(at) }
 
   // Where the real train coasted too, its log is a better guide than our figure for drag.
   (before, after) = (energy_of(trace.points[at].speed), energy_of(trace.points[at + 1].speed))

@@ -1,5 +1,6 @@
 import ./helpers { test_route, test_trace }
-import ./line { Slope }
+import ./line { Grade, Slope }
+import ./trace { Notch, Sample }
 
 // Holds 72 km/h under power, and then brakes at 0.5 m/s² to stop at the mark.
 fn to_halt() -> Trace { test_trace([(1600, 72, 1), (2600, 72, -4), (3000, 0, 0)]) }
@@ -51,6 +52,94 @@ test "the cost agrees with a model that steps by the clock" {
     cost = cost_of(sooner, slopes: slopes) else panic("that coast reaches the platform")
     expect (F64(cost) / 1000.0).is_near(modeled_cost(sooner, F64(grade) / 1000.0), 0.02)
   }
+}
+
+// A driver who keeps near 72 km/h by taking `pull` m/s² of power whenever the speed has sagged by
+// `sag` m/s. The train's real drag is `drag_share` times the one that the page assumes.
+data Sawtooth {
+  pull: F64,
+  sag: F64,
+  grade: Grade = 0,
+  drag_share: F64 = 1.0,
+  logs_handle: Bool = false,
+}
+
+// `work` is the motors' energy for each kilogram.
+data Driven { log: List<Sample>, seconds: F64, work: F64 }
+
+// Drives to Halt by the clock, and takes no power beyond `shut_off`. The log has a sample a second,
+// to the meter and to 0.1 km/h, and with `logs_handle` another at each move of the handle.
+fn Sawtooth.drive(self, shut_off: Int) -> Driven {
+  var at = 200.0, speed = 20.0, notch: Notch = 1, time = 0, work = 0.0, log = List<Sample>()
+  while speed > 0.0 {
+    before = notch
+    if notch < 0 or speed * speed >= 3000.0 - at {
+      notch = -4
+    } else if at >= F64(shut_off) or speed >= 20.0 {
+      notch = 0
+    } else if speed <= 20.0 - @sag {
+      notch = 2
+    }
+
+    if time % 1000 == 0 or (@logs_handle and notch != before) {
+      log.push(logged(time, at, speed, notch))
+    }
+
+    pull = if notch > 0 { @pull } else { 0.0 }
+    resistance = @drag_share * (0.011574 + speed * speed / 18_000.0) + 0.00981 * F64(@grade)
+    speed += 0.002 * if notch < 0 { -0.5 } else { pull - resistance }
+    at += speed * 0.002
+    work += pull * speed * 0.002
+    time += 2
+  }
+
+  Driven { log: log + [logged(time, at, 0.0, notch)], seconds: F64(time) / 1000.0, work }
+}
+
+fn logged(time: Int, at: F64, speed: F64, notch: Notch) -> Sample {
+  tenths = (speed * 36.0).round().to_int_clamped()
+  Sample { time, at: at.round().to_int_clamped(), speed: tenths * 10, notch }
+}
+
+// The page's cost and energy for shutting off at `from`, each as a share of what really happens
+// when the run is driven again that way.
+fn Sawtooth.accuracy(self, from: Int) -> (F64, F64) {
+  route = test_route(slopes: [Slope { from: 0, to: 4000, grade: @grade }])
+  (real, again) = (@drive(3000), @drive(from))
+  run = Trace(real.log)
+  approach = approaches_of(run)[0]
+  found =
+    coast(route, run, approach, approach.shut_off - from) else panic("it reaches the platform")
+  energy = F64(traction_energy(route, run, from, approach.shut_off)) / 259_200.0
+  (
+    F64(found.cost(run)) / 1000.0 / (again.seconds - real.seconds),
+    energy / (real.work - again.work),
+  )
+}
+
+test "the cost is right for a run that powers and coasts by turns, logged once a second" {
+  (pull, sag) = each((0.15, 0.3), (0.15, 0.8), (0.4, 0.8))
+  driver = Sawtooth { pull, sag, grade: each(0, 4), logs_handle: each(false, true) }
+  for from in [2200, 1600, 1000] {
+    (cost, energy) = driver.accuracy(from)
+    expect cost.is_near(1.0, 0.04)
+
+    // Power that comes on between two samples is only counted from the second.
+    expect if driver.logs_handle { energy.is_near(1.0, 0.04) } else { 0.75 < energy < 1.0 }
+  }
+}
+
+// Going by the assumed drag alone would be out by a third for the heavier train, and by far more
+// for the freer one.
+test "where the real train coasted, its log corrects the drag that's assumed" {
+  driver = Sawtooth {
+    pull: 0.4,
+    sag: 0.6,
+    drag_share: each(0.5, 1.5),
+    logs_handle: each(false, true),
+  }
+
+  for from in [1600, 1000] { expect driver.accuracy(from).0.is_near(1.0, 0.08) }
 }
 
 test "a coast that would stall on a climb, or begin before the approach, is refused" {

@@ -12,8 +12,15 @@ pub type Time = Int where 0 <= it <= 86_400_000
 pub data Sample { time: Time, at: Position, speed: Speed, notch: Notch }
 
 // The speed is 0 if the train stood still anywhere in this meter, and the notch is the one that it
-// left in.
-pub data Point { speed: Speed = 0, notch: Notch = 0, reached: Time = 0, left: Time = 0 }
+// left in. `is_coasting` says that the log shows the handle at 0 all the way to the next point. A
+// notch of 0 doesn't, since the handle may have been moved before the next sample.
+pub data Point {
+  speed: Speed = 0,
+  notch: Notch = 0,
+  is_coasting: Bool = false,
+  reached: Time = 0,
+  left: Time = 0,
+}
 
 pub fn Point.is_braking(self) -> Bool { @notch < 0 and @speed > 0 }
 
@@ -27,6 +34,7 @@ pub fn Trace.new(samples: [Sample]) -> Trace {
   claim result.first == samples[0].at and result.last() == samples[samples.size - 1].at
   claim every at in 0..result.first { result.points[at] == Point {} }
   claim every i in 0..samples.size { is_laid_out(samples, i, result.points) }
+  claim every i in 1..samples.size { marks_coasting(samples[i - 1], samples[i], result.points) }
 
   var points = List.filled(samples[0].at, Point {})
   points.push(point_of(samples[0]))
@@ -34,13 +42,25 @@ pub fn Trace.new(samples: [Sample]) -> Trace {
     invariant points.size == samples[i - 1].at + 1 and samples[0].at < points.size
     invariant every at in 0..samples[0].at { points[at] == Point {} }
     invariant every j in 0..i { is_laid_out(samples[..i], j, points) }
+    invariant every j in 0..i { samples[j].at < points.size }
+    invariant every j in 1..i { marks_coasting(samples[j - 1], samples[j], points) }
 
     (from, to) = (samples[i - 1], samples[i])
     if to.at == from.at {
       points[to.at].linger(to)
+      if to.notch != 0 and to.at > 0 { points[to.at - 1].is_coasting = false }
     } else {
       points[from.at].notch = notch_between(from, to)
-      for at in from.at + 1..to.at { points.push(point_between(from, to, at)) }
+      points[from.at].is_coasting = coasts_between(from, to)
+      spec before = points
+      for at in from.at + 1..to.at {
+        invariant points.size == at and points[..before.size] == before
+        invariant every k in from.at..at {
+          if points[k].is_coasting { from.notch == 0 and to.notch == 0 }
+        }
+
+        points.push(point_between(from, to, at))
+      }
 
       points.push(point_of(to))
     }
@@ -59,6 +79,13 @@ spec fn is_laid_out(samples: [Sample], i: Int, points: [Point]) -> Bool {
   point.left == sample.time
     and (has_stood or (point.speed == sample.speed and point.reached == sample.time))
     and (point.notch == sample.notch or (sample.speed == 0 and sample.notch <= 0))
+}
+
+// No meter between two samples counts as coasted if either of them shows power or the brake.
+spec fn marks_coasting(from: Sample, to: Sample, points: [Point]) -> Bool {
+  to.at < points.size and every at in from.at..to.at {
+    if points[at].is_coasting { from.notch == 0 and to.notch == 0 }
+  }
 }
 
 pub fn Trace.last(self) -> Position { @points.size - 1 }
@@ -117,6 +144,8 @@ fn notch_between(from: Sample, to: Sample) -> Notch {
   if from.speed == 0 and from.notch <= 0 { to.notch } else { from.notch }
 }
 
+fn coasts_between(from: Sample, to: Sample) -> Bool { from.notch == 0 and to.notch == 0 }
+
 // Between two samples, the train is taken to gain or lose speed at a steady rate.
 fn point_between(from: Sample, to: Sample, at: Position) -> Point {
   (first, last) = (F64(from.speed), F64(to.speed))
@@ -127,6 +156,7 @@ fn point_between(from: Sample, to: Sample, at: Position) -> Point {
   Point {
     speed: speed.round().to_int_clamped(),
     notch: notch_between(from, to),
+    is_coasting: coasts_between(from, to),
     reached: time,
     left: time,
   }

@@ -73,3 +73,11 @@ test "the last sample in a meter stands for it, whether it's the fastest or the 
     Point { speed: 0, notch: 2, reached: 7000, left: 9000 },
   ]
 }
+
+test "a meter is only coasted if the handle is at 0 on both sides of it" {
+  trace = Trace([
+    sample(0, 0, 9, notch: 1), sample(1, 2, 9), sample(2, 4, 9), sample(3, 6, 9, notch: -1),
+    sample(4, 8, 9), sample(5, 10, 9), sample(6, 10, 9, notch: 2),
+  ])
+  expect [0, 1, 2, 3, 4, 5, 6, 7, 8, 9, 10].filter(at => trace.points[at].is_coasting) == [2, 3, 8]
+}
