@@ -16,8 +16,17 @@ pub data Approach { earliest: Position, shut_off: Position, end: Position }
 pub data Coast { from: Position, speeds: List<Speed> }
 
 pub fn approaches_of(trace: Trace) -> List<Approach> {
+  claim every approach in result { is_approach(approach, trace) }
+
+  // No two share any of the line, so their costs can be added up.
+  claim every i in 1..result.size { result[i - 1].end <= result[i].earliest }
+
   var approaches = List<Approach>(), earliest = trace.first
   for idle in stretches_of(trace.points.map(point => point.notch <= 0)) {
+    invariant earliest >= trace.first and every it in approaches { is_approach(it, trace) }
+    invariant every it in approaches { it.end <= earliest }
+    invariant every i in 1..approaches.size { approaches[i - 1].end <= approaches[i].earliest }
+
     if not trace.points[idle.start..idle.end].any(point => point.is_braking()) { continue }
     end = min(idle.end, trace.last())
     if idle.start > earliest {
@@ -30,11 +39,22 @@ pub fn approaches_of(trace: Trace) -> List<Approach> {
   approaches
 }
 
+// The power came off at `shut_off`, and the train was braked before any more was taken.
+spec fn is_approach(approach: Approach, trace: Trace) -> Bool {
+  Approach { earliest, shut_off, end } = approach
+  trace.first <= earliest < shut_off <= end < trace.points.size
+    and trace.points[shut_off - 1].notch > 0
+    and (every at in shut_off..end { trace.points[at].notch <= 0 })
+    and any at in shut_off..=end { trace.points[at].notch < 0 }
+}
+
 // It's none if the train would stall, or would need power again to get back to the real run.
 pub fn coast(route: Route, trace: Trace, approach: Approach, sooner: Int) -> Coast? {
   require sooner >= 0 and approach.end < trace.points.size
   claim if result is some(found) {
-    found.from == approach.shut_off - sooner and follows_run(found, trace.points)
+    approach.earliest <= found.from
+      and found.from == approach.shut_off - sooner
+      and follows_run(found, trace.points)
   }
 
   if sooner > approach.shut_off - approach.earliest { return none }
@@ -83,6 +103,8 @@ fn roll(route: Route, trace: Trace, at: Position, energy: Int) -> Int {
 
 // The milliseconds that this adds to the journey.
 pub fn Coast.cost(self, trace: Trace) -> Int {
+  claim if follows_run(self, trace.points) { result >= 0 }
+
   var microseconds = 0
   for i in 1..@speeds.size {
     (before, after) = (trace.points[@from + i - 1].speed, trace.points[@from + i].speed)
@@ -98,13 +120,31 @@ fn meter_time(before: Speed, after: Speed) -> Int { 720_000_000 / (before + afte
 // The furthest back that the driver could have shut off, for a cost of at most `allowance`
 // milliseconds. A longer coast always costs more, so this can search by halves.
 pub fn longest_coast(route: Route, trace: Trace, approach: Approach, allowance: Int) -> Int {
+  require approach.end < trace.points.size
+  claim result >= 0 and result % step == 0
+  claim result == 0 or is_affordable(route, trace, approach, result, allowance)
+  claim not is_affordable(route, trace, approach, result + step, allowance)
+
   steps = (approach.shut_off - approach.earliest) / step
   affordable = steps.partition_point(i => {
     found = coast(route, trace, approach, (i + 1) * step) else return false
     found.cost(trace) <= allowance
   })
 
+  prove affordable < steps or (affordable + 1) * step > approach.shut_off - approach.earliest
+  prove affordable == steps
+    or not is_affordable(route, trace, approach, (affordable + 1) * step, allowance)
   affordable * step
+}
+
+spec fn is_affordable(
+  route: Route,
+  trace: Trace,
+  approach: Approach,
+  sooner: Int,
+  allowance: Int,
+) -> Bool {
+  coast(route, trace, approach, sooner) is some(found) and found.cost(trace) <= allowance
 }
 
 // The milliseconds that the real run spent under power between two positions.

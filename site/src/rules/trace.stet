@@ -27,12 +27,12 @@ pub fn Point.is_braking(self) -> Bool { @notch < 0 and @speed > 0 }
 // There's a point for each position up to the end of the run. Those before `first` are blank.
 pub type Trace { pub readonly first: Position, pub readonly points: List<Point> }
   claim @first < @points.size
+  claim every at in 0..@first { @points[at] == Point {} }
 
 pub fn Trace.new(samples: [Sample]) -> Trace {
   require not samples.is_empty()
   require samples.is_sorted_by(it => it.time) and samples.is_sorted_by(it => it.at)
   claim result.first == samples[0].at and result.last() == samples[samples.size - 1].at
-  claim every at in 0..result.first { result.points[at] == Point {} }
   claim every i in 0..samples.size { is_laid_out(samples, i, result.points) }
   claim every i in 1..samples.size { marks_coasting(samples[i - 1], samples[i], result.points) }
 
