@@ -15,6 +15,11 @@ table label_of(verdict: Verdict) -> (Str, Tone) {
 }
 
 pub fn report(route: Route, review: Review) -> Report {
+  claim result.notes.size == review.applications.size
+  claim every i, application in review.applications { describes(result.notes[i], application) }
+  claim (result.tone == :fault)
+    == any it in review.applications { it.stretch.start > it.braking_point }
+
   (headline, tone) = worst_of(review.applications)
   Report {
     headline,
@@ -23,6 +28,15 @@ pub fn report(route: Route, review: Review) -> Report {
     notes: review.applications.map(application => note_on(application, route, review)),
     if_empty: "The brake was never used while the train was moving.",
   }
+}
+
+// The note has the application's place, speed and margin, and is a fault just if that's below 0.
+spec fn describes(note: Note, application: Application) -> Bool {
+  margin = application.braking_point - application.stretch.start
+  note.gives("Brake on", application.stretch.start)
+    and note.gives("Speed", application.speed)
+    and note.gives("Margin", margin)
+    and (note.tone == :fault) == (margin < 0)
 }
 
 fn worst_of(applications: [Application]) -> (Text, Tone) {

@@ -6,6 +6,9 @@ import ../wording { board, kilometers, kmh, meters, seconds }
 import ./note { Measure, Note, Report, figure }
 
 pub fn report(trace: Trace, review: Review) -> Report {
+  claim result.notes.size == review.clearances.size
+  claim every i, clearance in review.clearances { describes(result.notes[i], clearance) }
+
   early = review.clearances.count(clearance => clearance.jumped_at is not none)
   Report {
     headline: if early == 0 { "None early" } else { "{early} early" },
@@ -14,6 +17,14 @@ pub fn report(trace: Trace, review: Review) -> Report {
     notes: review.clearances.map(clearance => note_on(clearance, trace)),
     if_empty: "The run never reached a higher limit.",
   }
+}
+
+// The note is a fault just if the driver jumped the limit, and says by how much.
+spec fn describes(note: Note, clearance: Clearance) -> Bool {
+  note.gives("Board", clearance.zone.to)
+    and note.gives("Rear clear", clearance.clear)
+    and note.gives("Early by", clearance.clear - (clearance.jumped_at else clearance.clear))
+    and (note.tone == :fault) == (clearance.jumped_at is not none)
 }
 
 fn note_on(clearance: Clearance, trace: Trace) -> Note {

@@ -35,6 +35,13 @@ pub fn Application.margin_time(self) -> Int { time_to_cover(@margin(), @speed) }
 
 pub fn Application.verdict(self) -> Verdict {
   claim (result == :late) == (@stretch.start > @braking_point)
+  claim if result != :late {
+    // The margin in whole milliseconds.
+    in_hand = (@braking_point - @stretch.start) * 360_000 / @speed
+    (result == :tight) == (in_hand < 3000)
+      and (result == :good) == (3000 <= in_hand <= 20_000)
+      and (result == :early) == (20_000 < in_hand <= 60_000 and @speed - @end_speed >= 1000)
+  }
 
   if @margin() < 0 { return :late }
   if @margin_time() < tight_margin { return :tight }
