@@ -57,3 +57,10 @@ test "any text is read or refused, with no panic" (text: Text) {
   _ = problem_with(text)
   _ = problem_with(header + text)
 }
+
+test "a row at the very end of each range is read as it stands" {
+  expect read("{header}0,0,0,-4\n86400,4000,300,4", 4000) == [
+    Sample { time: 0, at: 0, speed: 0, notch: -4 },
+    Sample { time: 86_400_000, at: 4000, speed: 30_000, notch: 4 },
+  ]
+}

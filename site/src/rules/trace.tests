@@ -81,3 +81,8 @@ test "a meter is only coasted if the handle is at 0 on both sides of it" {
   ])
   expect [0, 1, 2, 3, 4, 5, 6, 7, 8, 9, 10].filter(at => trace.points[at].is_coasting) == [2, 3, 8]
 }
+
+test "a train that was logged at rest with no power leaves in the next sample's notch" {
+  trace = Trace([sample(0, 0, 0, notch: each(0, -4)), sample(20, 100, 36, notch: 2)])
+  expect trace.points.all(point => point.notch == 2)
+}
