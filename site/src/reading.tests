@@ -62,6 +62,11 @@ pub fn open_log(tab: BrowserTab, name: Str, text: Str) {
   tab.drop_files(css(".masthead"), [name])
 }
 
+// Opens a log that has these rows under the usual header.
+pub fn open_rows(tab: BrowserTab, name: Str, lines: [Text]) {
+  open_log(tab, name, "time_s,distance_m,speed_kmh,control\n{lines.join("\n")}")
+}
+
 pub fn open_worked_run() -> BrowserTab {
   tab = open_page()
   open_log(tab, "worked.csv", worked_log)

@@ -1,5 +1,5 @@
 import test_tabs { css }
-import ../reading { open_page, open_topic, open_worked_run, rows, score, spans }
+import ../reading { open_page, open_rows, open_topic, open_worked_run, rows, score, spans }
 
 with test_tabs
 
@@ -45,4 +45,24 @@ test "the score names the worst kind of application that there is" {
   expect score(tab) == "5 early, of 10 applications"
   tab.type("Run", "Instructor's run")
   expect score(tab) == "None late, of 8 applications"
+}
+
+test "the card says how long before the last point the brake went on, and what a climb saved" {
+  tab = open_worked_run()
+  open_topic(tab, "Braking")
+  tab.click("Braking for the 60 limit")
+  expect tab.texts(css(".story")) == [
+    "The brake went on 113 m before the last point for the 60 limit. With the climb, a full brake takes 87 m instead of 88 m.",
+  ]
+}
+
+test "each verdict has its own name, and a tight one is worse than an early one" {
+  tab = open_page()
+  open_rows(tab, "mixed.csv", [
+    "0,1400,72,0", "5,1500,72,-2", "15,1675,54,1", "105,3025,54,-1", "110,3095,50,1",
+    "180,4100,54,-4", "207,4300,0,-4",
+  ])
+  open_topic(tab, "Braking")
+  expect tab.texts(css(".listing .badge")) == ["Early", "Speed check", "Tight"]
+  expect score(tab) == "1 tight, of 3 applications"
 }

@@ -1,5 +1,7 @@
 import test_tabs { BrowserTab, css }
-import ../reading { kmh_at, meters_at, open_topic, open_worked_run, rows, score, spans }
+import ../reading {
+  kmh_at, meters_at, open_page, open_rows, open_topic, open_worked_run, rows, score, spans,
+}
 
 with test_tabs
 
@@ -56,4 +58,25 @@ test "a choice is kept while the notes are browsed, but not for another allowanc
   tab.click("Back to the journey")
   tab.type("Time to spare on each approach", "1 s")
   expect rows(tab)[0].contains("| 380 m | 19.0 s | 1.0 s |")
+}
+
+test "a choice isn't kept for another train" {
+  tab = open_coasting()
+  tab.click("Toward the 60 limit")
+  tab.type("Shut off sooner by", "600")
+  tab.type("Braking ability", "1000")
+  expect score(tab) == suggested_score
+}
+
+// At 5 m/s on the 1.8% climb, 20 m of coasting is 4 s for under 1 s, and 40 m is 8 s for over 3 s.
+// From 50 m the train would stall.
+test "a coast that loses over a second for every four isn't recommended" {
+  tab = open_page()
+  open_rows(tab, "crawl.csv", ["0,6800,18,2", "40,7000,18,-4", "48,7020,0,-4"])
+  open_topic(tab, "Coasting")
+  tab.type("Time to spare on each approach", "1 s")
+  expect rows(tab)[0].starts_with("1 | Before a speed check | 7.000 km | 20 m | 4.0 s")
+  expect rows(tab)[0].ends_with("Could coast")
+  tab.type("Time to spare on each approach", "10 s")
+  expect rows(tab)[0].contains("| 40 m | 8.0 s |") and rows(tab)[0].ends_with("Little to gain")
 }

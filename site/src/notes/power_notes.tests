@@ -13,6 +13,7 @@ test "early power is measured to where the rear clears, and the train is shown s
   ]
 
   tab.click("Leaving the 40 limit")
+  expect tab.has_text(css(".story"), "powered past 40 km/h with 136 m of it still in that limit")
   expect spans(tab, css(".dimension path"), 724.0, 860.0)
   expect spans(tab, css("#chart .footprint"), 564.0, 724.0)
 }

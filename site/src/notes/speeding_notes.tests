@@ -1,5 +1,5 @@
-import test_tabs
-import ../reading { open_log, open_page, rows }
+import test_tabs { css }
+import ../reading { open_log, open_page, open_rows, open_worked_run, rows }
 
 with test_tabs
 
@@ -32,4 +32,37 @@ test "an overrun that's too long to be a call is no shorter a spell than one tha
     expect rows(tab).size == 1
     expect rows(tab)[0].starts_with("1 | Over the curve for Birch Hollow | 4.229 km | {end} |")
   }
+}
+
+test "the card gives the speed at the peak, and what the curve permitted there" {
+  tab = open_worked_run()
+  tab.click("Over the curve for Birch Hollow")
+  expect tab.texts(css(".story")) == [
+    "The train was too fast for 170 m without a break. At the worst point it was doing 13.9 km/h, where 0.0 km/h was permitted.",
+  ]
+}
+
+test "a spell is put down to the rear only once the front has passed the higher board" {
+  tab = open_page()
+  for (start, title) in [(8899, "Over the 100 limit"), (8900, "Rear still in the 100 limit")] {
+    open_rows(tab, "from{start}.csv", ["0,{start},105,0", "10,9200,105,0"])
+    expect rows(tab).size == 1
+      and rows(tab)[0].starts_with("1 | {title} | 8.{start - 8000} km | 9.060 km")
+  }
+}
+
+test "however many spells there are, each has its row and can be seen on the whole journey" {
+  tab = open_page()
+  open_rows(tab, "jagged.csv", List.filled_by(241, i => "{i},{400 + i},{40 + i % 2},0"))
+  expect tab.bounding_boxes(css(".spell")).count(box => box.width >= 1.0) == 120
+
+  // The table only draws the rows that are in view.
+  var seen = Set<Text>()
+  for _ in 0..15 {
+    for row in rows(tab) { _ = seen.add(row.cut_text(" km").0) }
+
+    tab.scroll_by(css(".notes-table"), 0.0, 400.0)
+  }
+
+  expect seen.keys() == List.filled_by(120, i => "{i + 1} | Over the 40 limit | 0.{401 + 2 * i}")
 }

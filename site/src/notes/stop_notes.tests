@@ -1,5 +1,7 @@
 import test_tabs { css }
-import ../reading { open_log, open_page, open_topic, open_worked_run, rows, score, spans }
+import ../reading {
+  open_log, open_page, open_rows, open_topic, open_worked_run, rows, score, spans,
+}
 
 with test_tabs
 
@@ -19,9 +21,17 @@ test "a stop is on the mark up to 5 m short, and one that's run through is misse
   open_log(tab, "stops.csv", log)
   open_topic(tab, "Stops")
   expect score(tab) == "1 of 3, on the mark"
+  expect tab.count(css(".scores [aria-selected=true] .tone-fault")) == 1
   expect rows(tab) == [
     "1 | Birch Hollow | 4.300 km | −5 m | 1:00 | On the mark",
     "2 | Cray Summit | 8.500 km | −6 m | 15:00 | Short",
     "3 | Dunmere | 13.900 km | — | 31:35 | Missed",
   ]
+}
+
+test "the stop at which a log ends is judged, but not the one from which it sets off" {
+  tab = open_page()
+  open_rows(tab, "leg.csv", ["0,4300,0,4", "20,4400,36,1", "420,8400,36,-2", "440,8500,0,-2"])
+  open_topic(tab, "Stops")
+  expect rows(tab) == ["1 | Cray Summit | 8.500 km | 0 m | 7:20 | On the mark"]
 }
