@@ -1,5 +1,5 @@
 import test_tabs { BrowserTab, css, wait }
-import ./reading { distance_labels, open_page }
+import ./reading { distance_labels, open_page, open_rows }
 
 with test_tabs
 
@@ -53,4 +53,12 @@ test "a zoomed chart keeps up with the replay" {
   tab.click("Replay")
   wait(5s)
   expect not distance_labels(tab).has("4.3 km") and tab.count(css(".carriage")) == 8
+}
+
+test "the cab only warns above the permitted speed, and not at it" {
+  tab = open_page()
+  open_rows(tab, "edge.csv", ["0,400,40,0", "1,401,40.01,0"])
+  expect tab.count(css(".cab .over")) == 0
+  tab.type("Train's position", "401")
+  expect tab.count(css(".cab .over")) == 2
 }

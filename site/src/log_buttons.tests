@@ -50,3 +50,22 @@ test "the button opens a log too, and refuses a file that isn't text" {
   tab.type(css("input[type=file]"), "worked.csv")
   expect tab.has_text(css("hgroup"), "4,090 m")
 }
+
+// Eight hundred thousand samples of a crawl along the whole line, with one too fast at the very
+// end.
+test "a log of 20 MB is reviewed to its last row, and one that's a byte longer is refused" {
+  set_time_limit(120s)
+  var log: Text = "time_s,distance_m,speed_kmh,control\n"
+  for i in 0..800_000 {
+    log.add("{i / 100}.{(i % 100).zero_pad(2)},{i / 250}.00,1.4400,1\n")
+  }
+
+  log.add("8000,3200,101,1")
+  log.add(" ".repeat(20_000_000 - log.size))
+  tab = open_page()
+  open_log(tab, "over.csv", log + " ")
+  expect tab.has_text(css(".toast"), "over.csv wasn't opened. It's over 20 MB.")
+  open_log(tab, "most.csv", log)
+  expect rows(tab).size == 1
+    and rows(tab)[0].starts_with("1 | Over the 100 limit | 3.200 km | 3.201 km")
+}

@@ -84,3 +84,35 @@ test "a train that calls at a station is told where it stopped, and can set off 
   wait(5s)
   expect heading(tab).starts_with("Next stop Cray Summit")
 }
+
+test "the dial warns of a stop that's being missed, until the train is too far past it to call" {
+  set_time_limit(120s)
+  tab = open_desk()
+  tab.click("6× time")
+  tab.type(handle, "1")
+  wait(20s)
+
+  // It coasts through at a little under the limit of 100 km/h, and covers about 40 m in a frame.
+  warnings = css(".drivers-desk .too-fast")
+  while meters_to_stop(tab) > 700 { wait(250ms) }
+
+  expect tab.count(warnings) == 0
+  tab.type(handle, "0")
+  while meters_to_stop(tab) > 300 { wait(250ms) }
+
+  while heading(tab).contains("Birch Hollow") or meters_to_stop(tab) >= 4100 {
+    expect tab.count(warnings) == 1
+    wait(250ms)
+  }
+
+  expect tab.count(warnings) == 0
+}
+
+test "the review reaches as far as the train did, even between two of the log's seconds" {
+  tab = open_desk()
+  tab.type(handle, "4")
+  wait(4750ms)
+  driven = 3980 - meters_to_stop(tab)
+  tab.click("Review my run")
+  expect tab.has_text(css("hgroup"), "· {driven} m in")
+}
