@@ -14,6 +14,10 @@ const tolerance = 5
 const label_height = 40 * one_kmh
 
 pub fn report(trace: Trace, review: Review) -> Report {
+  claim every note in result.notes {
+    any call in review.calls { describes(note, call) }
+  }
+
   calls = review.calls.filter(call => was_reached(call, trace))
   notes = calls.map(call => note_on(call, trace))
   good = notes.count(note => note.tone == :fine)
@@ -24,6 +28,13 @@ pub fn report(trace: Trace, review: Review) -> Report {
     notes,
     if_empty: "The run never reached a station.",
   }
+}
+
+// A stop is good just from 5 m short of its mark up to the mark itself.
+spec fn describes(note: Note, call: Call) -> Bool {
+  mark = call.station.mark
+  note.gives("Mark", mark)
+    and (note.tone == :fine) == (call.rest is some(rest) and mark - 5 <= rest <= mark)
 }
 
 // A log that begins at a platform says nothing about how the train stopped there.

@@ -16,16 +16,13 @@ pub data Approach { earliest: Position, shut_off: Position, end: Position }
 pub data Coast { from: Position, speeds: List<Speed> }
 
 pub fn approaches_of(trace: Trace) -> List<Approach> {
-  claim every approach in result { is_approach(approach, trace) }
-
-  // No two share any of the line, so their costs can be added up.
-  claim every i in 1..result.size { result[i - 1].end <= result[i].earliest }
+  claim are_approaches(result, trace)
 
   var approaches = List<Approach>(), earliest = trace.first
   for idle in stretches_of(trace.points.map(point => point.notch <= 0)) {
     invariant earliest >= trace.first and every it in approaches { is_approach(it, trace) }
     invariant every it in approaches { it.end <= earliest }
-    invariant every i in 1..approaches.size { approaches[i - 1].end <= approaches[i].earliest }
+    invariant are_apart(approaches)
 
     if not trace.points[idle.start..idle.end].any(point => point.is_braking()) { continue }
     end = min(idle.end, trace.last())
@@ -37,6 +34,17 @@ pub fn approaches_of(trace: Trace) -> List<Approach> {
   }
 
   approaches
+}
+
+pub spec fn are_approaches(approaches: [Approach], trace: Trace) -> Bool {
+  are_apart(approaches) and every approach in approaches { is_approach(approach, trace) }
+}
+
+// No two share any of the line, so their costs can be added up.
+spec fn are_apart(approaches: [Approach]) -> Bool {
+  every later in 0..approaches.size {
+    every earlier in 0..later { approaches[earlier].end <= approaches[later].earliest }
+  }
 }
 
 // The power came off at `shut_off`, and the train was braked before any more was taken.

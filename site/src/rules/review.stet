@@ -3,7 +3,7 @@ import ./agreement { agrees, late_is_over_the_curve }
 import ./calls { Call, are_calls_on, calls_on }
 import ./ceiling { ceiling_of, is_ceiling_of }
 import ./clearances { Clearance, are_clearances_of, clearances_of }
-import ./coasting { Approach, approaches_of }
+import ./coasting { Approach, approaches_of, are_approaches }
 import ./margins { Application, applications_of, are_applications_of }
 import ./route { Route }
 import ./speeding { Spell, are_spells_of, spells_of }
@@ -26,6 +26,7 @@ pub fn Review.new(route: Route, trace: Trace) -> Review {
   claim are_spells_of(result.spells, trace.points, result.ceiling)
   claim are_applications_of(result.applications, route, result.calls, trace)
   claim are_clearances_of(result.clearances, route, trace)
+  claim are_approaches(result.approaches, trace)
 
   // A train that breaks a limit with any carriage, for even a meter, is never let off.
   claim every at, point in trace.points {

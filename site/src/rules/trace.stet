@@ -91,7 +91,11 @@ spec fn marks_coasting(from: Sample, to: Sample, points: [Point]) -> Bool {
 pub fn Trace.last(self) -> Position { @points.size - 1 }
 
 // The point at this position, or at the nearer end of the run.
-pub fn Trace.point(self, at: Int) -> Point { @points[at.clamp(@first, @last())] }
+pub fn Trace.point(self, at: Int) -> Point {
+  claim result == @points[min(max(at, @first), @points.size - 1)]
+
+  @points[at.clamp(@first, @last())]
+}
 
 // The milliseconds between leaving one position and reaching a later one.
 pub fn Trace.time_between(self, from: Int, to: Int) -> Int {
