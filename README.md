@@ -41,55 +41,108 @@ The brief gives the first three. The details, and the rest, were decided here.
    brake, for whichever limit or stop needs it first. Below 0 is late, under 3 s is tight, and over
    20 s is early. An early one is just a speed check if it takes off less than 10 km/h, or has over
    a minute in hand. With nothing within 20 s ahead, a train that has been too fast ever since the
-   last lower limit's board is late for that board.
+   last lower limit's board, and is still under that limit, is late for that board.
 3. **Each continuous spell of speeding is listed once, with its start, end and peak.** Speeding is
    any speed above the permitted one, on a braking curve too, with no tolerance. The peak is the
    greatest excess, and the top speed is given beside it. An excess of 5 km/h is serious.
 4. **A stop's curve ends at its mark.** The train has called where it stood nearest the mark, within
-   100 m, and may then leave. Running past the mark before that is speeding, as is ever passing the
-   last station's. If the train never calls, the curve lets go 100 m past the mark, where it no
-   longer can, or at the mark itself for a log that begins there or beyond. Up to 5 m short is on
-   the mark.
+   100 m, and may then leave. Of two places as near, the first counts. Running past the mark before
+   that is speeding, as is ever passing the last station's. A train that never calls is let go
+   100 m past the mark, where it no longer can, so a worse overrun is never a shorter spell. A log
+   that begins at the mark or beyond isn't held for those 100 m. Up to 5 m short is on the mark.
 5. **Acceleration is early** if the train gains speed under power above the old limit, after the
    front has passed the board and before the rear has.
 6. **Coasting sooner** rolls the train against the gradient and an assumed drag until it meets the
    real run on the brake. Between two samples that both show the real train coasting, it follows the
-   log instead. Where it would get ahead of the real run, it's held to that speed. The
-   page suggests the longest coast that costs no more than 2 s on each approach, which you can
-   change. Energy is an estimate, as a share of what the motors gave over the whole run.
+   log instead. Where it would get ahead of the real run, it's held to that speed. The page suggests
+   the longest coast that costs no more than 2 s on each approach, which you can change. Energy is
+   an estimate, as a share of what the motors gave over the whole run.
 
 A run is judged at each whole meter. The last sample in a meter stands for it, unless the train
 stood still there, and the train is taken to accelerate steadily between samples.
 
+Coasting's figures are best from a log that has a sample at each move of the handle, as the page's
+own do. Otherwise power is only counted from the first sample that shows it, so the energy runs low,
+and a burst that no sample shows is taken for coasting, which makes the cost low too.
+
 ## What's proved
 
 These hold for every line, train and run, in any call that returns. The claims are in
-site/src/rules.
+site/src/rules and site/src/notes, and `Review.new` in review.stet ties them to the run.
+
+**The log**
+
+- A log that's accepted is in order of time and distance, and stays on the line. Reading the
+  numbers, and that a good log is accepted whole, are only tested.
+- A meter that has samples gets the last one's speed, or 0 if any shows the train at rest. The
+  meters between samples are only tested.
+
+**The permitted speed**
 
 - The limit in force is the lowest that any part of the train is in. So it's never applied before
   the front arrives, or lifted before the rear has left.
 - The braking at each meter is the train's own rate plus gravity on the average grade under it.
-  Looking up a meter's grade is only tested.
+- The train called where it stood nearest the mark, if that's within 100 m, and each stop lets go
+  where rule 4 says. Which of two places as near counts is only tested.
 - From the permitted speed, that braking keeps every limit and every stop ahead, and from 0.01 km/h
-  more it doesn't. Working out where the train called, which releases a stop, is only tested.
-- A margin's braking point is the very last meter from which a full brake meets all the targets that
-  it's measured against, and an application is late just when it begins after that. Finding the
-  applications and their targets is only tested.
-- Every meter of speeding is in exactly one spell, no other meter is in any, and no two spells touch.
-  Each one's peak and top speed are the greatest in it.
-- At a rise in the limit, early acceleration is always found, and is only reported where the train
-  was above the old limit with its rear still in it. Listing the rises is only tested.
-- A coast that's offered starts and ends on the real run, and is never faster than it. That one is
-  offered at all, and what it costs, are only tested.
+  more it doesn't.
+
+**Speeding**
+
+- Every meter of the run that's above its permitted speed is in exactly one spell, no other meter is
+  in any, and no two spells touch. Each one's peak and top speed are the greatest in it.
+- So breaking a limit with any carriage for a single meter is in a spell. So is each of the 100 m
+  past a mark, until the train stands, if it came up without standing in the 100 m before.
+
+**Braking**
+
+- Every meter that the train moved with the brake on is in exactly one application, no other is in
+  any, and no two touch.
+- A margin runs to the very last meter from which a full brake meets every lower limit and stop
+  ahead, however near, or else is for a missed board just when rule 2 says. If even the start of the
+  line is too late, that meter is given as -1. The verdict follows rule 2's thresholds.
+- A brake is only late for something on the line if the train was above its permitted speed as it
+  went on. One that went on within the limit but above a braking curve always is late.
+
+**Acceleration**
+
+- Each rise in the limit that the run reached is listed. Early acceleration is always found there,
+  at its first meter, and only where the train gained speed under power above the old limit with its
+  rear still in it. That meter is always in a spell too.
+
+**Coasting**
+
+- An approach is where the power came off and the brake followed, and no two overlap. That none is
+  left out is only tested.
+- A coast that's offered starts and ends on the real run, is never faster than it, and never gains
+  time. No meter is marked as coasted, for it to follow the log, if the sample before or after shows
+  power or the brake. The speeds that it rolls at are only tested.
+- By the page's own costing, a suggestion to shut off sooner is within the allowance, and 10 m more
+  is over it or can't be coasted. That the cost is right, and that no still longer coast would do,
+  are only tested.
+
+**The notes**
+
+- There's one note for each spell, application and rise, in order. It holds the spell's start, end,
+  peak and top speed, the application's place, speed and margin, or how early the power was. It's
+  marked as a fault just if that was serious, late or early.
+- A stop is marked as good just from 5 m short to the mark. Which stops are listed is only tested.
+
+## What's checked as it runs
+
+Laying a run out by the meter panics if its samples are out of order, and reviewing it does if it
+goes off the end of the line. That nothing else panics isn't proved.
 
 ## What's only tested
 
-The rest is tested: reading a log and laying it out by the meter, passing each rule its inputs, all
-times and energy, the simulator, and everything that the page says or draws. Coasting costs and
-braking on a fall are compared with separate models that step by the clock. The page tests open a
-log whose figures were worked out beforehand, and read back the tables, and the chart against its
-own axes. Generated logs check that odd runs cause no panic. Zooming by Ctrl-scroll has no
-test, and the page has only been tried in Chromium.
+The rest is tested: that the page hands the review the chosen run and train, all times and energy,
+the simulator and the driver's desk, and all the words and drawing, including how a note's figures
+are written. Braking on a fall is compared with a separate model that steps by the clock. So are
+coasting costs, on a steady run and on ones that power and coast by turns, logged once a second.
+There the cost is within 4%, or 8% on the runs whose drag is half or one and a half times the
+assumed one. The page tests open logs whose figures were worked out beforehand, one of them 20 MB,
+and read back the tables, and the chart against its own axes. Generated logs check that odd runs
+cause no panic. Zooming by Ctrl-scroll has no test, and the page has only been tried in Chromium.
 
 ## The code
 
