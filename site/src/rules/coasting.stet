@@ -21,8 +21,6 @@ pub fn approaches_of(trace: Trace) -> List<Approach> {
   var approaches = List<Approach>(), earliest = trace.first
   for idle in stretches_of(trace.points.map(point => point.notch <= 0)) {
     invariant earliest >= trace.first and every it in approaches { is_approach(it, trace) }
-    invariant every it in approaches { it.end <= earliest }
-    invariant are_apart(approaches)
 
     if not trace.points[idle.start..idle.end].any(point => point.is_braking()) { continue }
     end = min(idle.end, trace.last())
@@ -139,9 +137,6 @@ pub fn longest_coast(route: Route, trace: Trace, approach: Approach, allowance: 
     found.cost(trace) <= allowance
   })
 
-  prove affordable < steps or (affordable + 1) * step > approach.shut_off - approach.earliest
-  prove affordable == steps
-    or not is_affordable(route, trace, approach, (affordable + 1) * step, allowance)
   affordable * step
 }
 

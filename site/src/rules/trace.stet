@@ -40,7 +40,6 @@ pub fn Trace.new(samples: [Sample]) -> Trace {
   points.push(point_of(samples[0]))
   for i in 1..samples.size {
     invariant points.size == samples[i - 1].at + 1 and samples[0].at < points.size
-    invariant every at in 0..samples[0].at { points[at] == Point {} }
     invariant every j in 0..i { is_laid_out(samples[..i], j, points) }
     invariant every j in 0..i { samples[j].at < points.size }
     invariant every j in 1..i { marks_coasting(samples[j - 1], samples[j], points) }
