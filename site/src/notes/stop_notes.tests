@@ -35,3 +35,11 @@ test "the stop at which a log ends is judged, but not the one from which it sets
   open_topic(tab, "Stops")
   expect rows(tab) == ["1 | Cray Summit | 8.500 km | 0 m | 7:20 | On the mark"]
 }
+
+test "a train that stands either side of a platform hasn't stopped at it" {
+  tab = open_page()
+  open_rows(tab, "gap.csv", ["0,3900,36,-1", "50,4150,0,0", "110,4450,0,0"])
+  expect tab.texts(css(".listing .row-link")) == ["Over the curve for Birch Hollow"]
+  open_topic(tab, "Stops")
+  expect rows(tab) == ["1 | Birch Hollow | 4.300 km | — | 1:20 | Missed"]
+}
