@@ -36,6 +36,11 @@ pub fn Trace.new(samples: [Sample]) -> Trace {
   claim every i in 0..samples.size { is_laid_out(samples, i, result.points) }
   claim every i in 1..samples.size { marks_coasting(samples[i - 1], samples[i], result.points) }
 
+  // The train is only ever said to have stood where the log shows it standing.
+  claim every at in result.first..result.points.size {
+    result.points[at].speed > 0 or any it in samples { it.at == at and it.speed == 0 }
+  }
+
   var points = List.filled(samples[0].at, Point {})
   points.push(point_of(samples[0]))
   for i in 1..samples.size {
