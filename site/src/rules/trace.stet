@@ -1,6 +1,6 @@
 // A simulator logs a run by the clock. A Trace is the same run by the meter, so that it can be laid
 // over the ceiling.
-import ./units { Position, Speed }
+import ./units { Position, Speed, top_speed }
 
 // The combined power and brake handle. Power is positive, the brake is negative, and 0 coasts.
 pub type Notch = Int where -full_notch <= it <= full_notch
@@ -154,18 +154,35 @@ fn notch_between(from: Sample, to: Sample) -> Notch {
 
 fn coasts_between(from: Sample, to: Sample) -> Bool { from.notch == 0 and to.notch == 0 }
 
-// Between two samples, the train is taken to gain or lose speed at a steady rate.
+// Between two samples, the train is taken to gain or lose speed at a steady rate. It came through
+// this meter, so it wasn't at rest, however slow the samples are.
 fn point_between(from: Sample, to: Sample, at: Position) -> Point {
-  (first, last) = (F64(from.speed), F64(to.speed))
   share = F64(at - from.at) / F64(to.at - from.at)
-  speed = (first * first + (last * last - first * first) * share).sqrt()
-  time_share = if speed > 0.0 { share * (first + last) / (first + speed) } else { share }
+  (speed, time_share) = if from.speed == 0 and to.speed == 0 {
+    mean_speed = F64(to.at - from.at) * 360_000.0 / F64(max(to.time - from.time, 1))
+    from_rest_to_rest(2.0 * mean_speed, share)
+  } else {
+    steadily(F64(from.speed), F64(to.speed), share)
+  }
+
   time = from.time + (F64(to.time - from.time) * time_share).round().to_int_clamped()
   Point {
-    speed: speed.round().to_int_clamped(),
+    speed: speed.round().to_int_clamped(1, top_speed),
     notch: notch_between(from, to),
     is_coasting: coasts_between(from, to),
     reached: time,
     left: time,
   }
+}
+
+// The speed at this share of the way from one speed to another, and the share of the time gone.
+fn steadily(first: F64, last: F64, share: F64) -> (F64, F64) {
+  speed = (first * first + (last * last - first * first) * share).sqrt()
+  (speed, share * (first + last) / (first + speed))
+}
+
+// The same for a train that gains speed up to `peak` for half the way, and then loses it again.
+fn from_rest_to_rest(peak: F64, share: F64) -> (F64, F64) {
+  (speed, time_share) = steadily(0.0, peak, 2.0 * min(share, 1.0 - share))
+  (speed, if share <= 0.5 { time_share / 2.0 } else { 1.0 - time_share / 2.0 })
 }

@@ -29,6 +29,13 @@ test "a train that was logged under power at rest leaves under that power" {
   expect trace.points[..100].all(point => point.notch == 4)
 }
 
+test "from rest to rest, the train gains speed for half the way and loses it for the other half" {
+  trace = Trace([sample(0, 0, 0), sample(40, 200, 0)])
+  expect [25, 100, 175].map(at => (Int(trace.points[at].speed), Int(trace.points[at].reached)))
+    == [(1800, 10_000), (3600, 20_000), (1800, 30_000)]
+  expect trace.rests() == [0, 200]
+}
+
 data Stride { milliseconds: u16, meters: u8, speed: Speed, notch: Notch }
 
 test "any log gives a trace whose clock runs forward, and that invents no speed" (
@@ -56,7 +63,13 @@ test "any log gives a trace whose clock runs forward, and that invents no speed"
   for i in 1..samples.size {
     (from, to) = (samples[i - 1], samples[i])
     for at in from.at + 1..to.at {
-      expect min(from.speed, to.speed) <= trace.points[at].speed <= max(from.speed, to.speed)
+      speed = trace.points[at].speed
+      if from.speed == 0 and to.speed == 0 {
+        // From rest to rest, it's up to twice the average.
+        expect 0 < speed <= (to.at - from.at) * 720_000 / (to.time - from.time) + 1
+      } else {
+        expect min(from.speed, to.speed) <= speed <= max(from.speed, to.speed)
+      }
     }
   }
 }
