@@ -66,3 +66,12 @@ test "each verdict has its own name, and a tight one is worse than an early one"
   expect tab.texts(css(".listing .badge")) == ["Early", "Speed check", "Tight"]
   expect score(tab) == "1 tight, of 3 applications"
 }
+
+// From 60 km/h a full brake takes 199 m, and there were 100.
+test "a brake that's first logged after a start is measured there, and not from the start" {
+  tab = open_page()
+  open_rows(tab, "start.csv", ["0,3900,0,0", "36,4200,60,-4", "60,4399,0,-4"])
+  open_topic(tab, "Braking")
+  expect rows(tab)
+    == ["1 | Braking for Birch Hollow | 4.200 km | 60.0 km/h | −99 m | −5.9 s | 199 m | 0 m | Late"]
+}
