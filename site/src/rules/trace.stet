@@ -35,6 +35,7 @@ pub fn Trace.new(samples: [Sample]) -> Trace {
   claim result.first == samples[0].at and result.last() == samples[samples.size - 1].at
   claim every i in 0..samples.size { is_laid_out(samples, i, result.points) }
   claim every i in 1..samples.size { marks_coasting(samples[i - 1], samples[i], result.points) }
+  claim every i in 1..samples.size { marks_braking(samples[i - 1], samples[i], result.points) }
 
   // The train is only ever said to have stood where the log shows it standing.
   claim every at in result.first..result.points.size {
@@ -89,6 +90,13 @@ spec fn is_laid_out(samples: [Sample], i: Int, points: [Point]) -> Bool {
 spec fn marks_coasting(from: Sample, to: Sample, points: [Point]) -> Bool {
   to.at < points.size and every at in from.at..to.at {
     if points[at].is_coasting { from.notch == 0 and to.notch == 0 }
+  }
+}
+
+// The brake is on from a sample that shows it on a moving train until the next, and nowhere else.
+spec fn marks_braking(from: Sample, to: Sample, points: [Point]) -> Bool {
+  to.at < points.size and every at in from.at + 1..to.at {
+    points[at].is_braking() == (from.notch < 0 and from.speed > 0)
   }
 }
 
