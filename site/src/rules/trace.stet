@@ -49,6 +49,7 @@ pub fn Trace.new(samples: [Sample]) -> Trace {
     invariant every j in 0..i { is_laid_out(samples[..i], j, points) }
     invariant every j in 0..i { samples[j].at < points.size }
     invariant every j in 1..i { marks_coasting(samples[j - 1], samples[j], points) }
+    invariant every j in 1..i { marks_braking(samples[j - 1], samples[j], points) }
 
     (from, to) = (samples[i - 1], samples[i])
     if to.at == from.at {
@@ -62,6 +63,10 @@ pub fn Trace.new(samples: [Sample]) -> Trace {
         invariant points.size == at and points[..before.size] == before
         invariant every k in from.at..at {
           if points[k].is_coasting { from.notch == 0 and to.notch == 0 }
+        }
+
+        invariant every k in from.at + 1..at {
+          points[k].is_braking() == (from.notch < 0 and from.speed > 0)
         }
 
         points.push(point_between(from, to, at))
@@ -155,9 +160,10 @@ fn Point.linger(edit self, sample: Sample) {
   @left = sample.time
 }
 
-// A train that stood with no power can only have left after the handle was moved.
+// A train that stood with no power can only have left after the handle was moved, and not to the
+// brake.
 fn notch_between(from: Sample, to: Sample) -> Notch {
-  if from.speed == 0 and from.notch <= 0 { to.notch } else { from.notch }
+  if from.speed == 0 and from.notch <= 0 { max(to.notch, 0) } else { from.notch }
 }
 
 fn coasts_between(from: Sample, to: Sample) -> Bool { from.notch == 0 and to.notch == 0 }
