@@ -66,3 +66,13 @@ test "however many spells there are, each has its row and can be seen on the who
 
   expect seen.keys() == List.filled_by(120, i => "{i + 1} | Over the 40 limit | 0.{401 + 2 * i}")
 }
+
+test "a peak is listed even if a slower sample follows it in the same meter" {
+  tab = open_page()
+  open_rows(tab, "dense.csv", [
+    "0,400,39.95,4", "0.05,400.6,40.1,-4", "0.12,401.3,39.92,0",
+    "10,520,44.8,4", "10.05,520.6,45,-4", "10.1,521.2,44.87,-4", "12,544,39.8,0",
+  ])
+  expect rows(tab).map(row => row.cut_text(" s | ").1 else "")
+    == ["0.1 km/h | 0.401 km | 40.1 km/h | Slight", "5.0 km/h | 0.521 km | 45.0 km/h | Serious"]
+}
