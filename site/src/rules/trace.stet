@@ -36,6 +36,7 @@ pub fn Trace.new(samples: [Sample]) -> Trace {
   claim every i in 0..samples.size { is_laid_out(samples, i, result.points) }
   claim every i in 1..samples.size { marks_coasting(samples[i - 1], samples[i], result.points) }
   claim every i in 1..samples.size { marks_braking(samples[i - 1], samples[i], result.points) }
+  claim every sample in samples { is_not_hidden(sample, result.points) }
 
   // The train is only ever said to have stood where the log shows it standing.
   claim every at in result.first..result.points.size {
@@ -89,6 +90,15 @@ spec fn is_laid_out(samples: [Sample], i: Int, points: [Point]) -> Bool {
   point.left == sample.time
     and (has_stood or (point.speed == sample.speed and point.reached == sample.time))
     and (point.notch == sample.notch or (sample.speed == 0 and sample.notch <= 0))
+}
+
+// No logged speed is lost, so no peak is. Its own meter is at least as fast, or the one before is,
+// unless the train came to rest there.
+spec fn is_not_hidden(sample: Sample, points: [Point]) -> Bool {
+  sample.at < points.size
+    and (points[sample.at].speed == 0
+      or sample.speed <= points[sample.at].speed
+      or (sample.at > 0 and sample.speed <= points[sample.at - 1].speed))
 }
 
 // No meter between two samples counts as coasted if either of them shows power or the brake.
