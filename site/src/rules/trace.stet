@@ -48,13 +48,14 @@ pub fn Trace.new(samples: [Sample]) -> Trace {
   for i in 1..samples.size {
     invariant points.size == samples[i - 1].at + 1 and samples[0].at < points.size
     invariant every j in 0..i { is_laid_out(samples[..i], j, points) }
-    invariant every j in 0..i { samples[j].at < points.size }
+    invariant every j in 0..i { is_not_hidden(samples[j], points) }
     invariant every j in 1..i { marks_coasting(samples[j - 1], samples[j], points) }
     invariant every j in 1..i { marks_braking(samples[j - 1], samples[j], points) }
 
     (from, to) = (samples[i - 1], samples[i])
     if to.at == from.at {
-      points[to.at].linger(to)
+      speed_before = if to.at > 0 { points[to.at - 1].speed } else { 0 }
+      points[to.at].linger(to, speed_before)
       if to.notch != 0 and to.at > 0 { points[to.at - 1].is_coasting = false }
     } else {
       points[from.at].notch = notch_between(from, to)
@@ -80,7 +81,7 @@ pub fn Trace.new(samples: [Sample]) -> Trace {
   Trace { first: samples[0].at, points }
 }
 
-// The last sample in a meter stands for it, unless the train stood still there.
+// The last sample in a meter stands for it, unless the train stood still or peaked there.
 spec fn is_laid_out(samples: [Sample], i: Int, points: [Point]) -> Bool {
   if not (0 <= i < samples.size and samples[i].at < points.size) { return false }
   (sample, point) = (samples[i], points[samples[i].at])
@@ -88,8 +89,18 @@ spec fn is_laid_out(samples: [Sample], i: Int, points: [Point]) -> Bool {
   if i + 1 < samples.size and samples[i + 1].at == sample.at { return true }
   has_stood = any j in 0..=i { samples[j].at == sample.at and samples[j].speed == 0 }
   point.left == sample.time
-    and (has_stood or (point.speed == sample.speed and point.reached == sample.time))
+    and (has_stood or point.reached == sample.time)
+    and (has_stood or point.speed == sample.speed or has_peaked(samples, i, points))
     and (point.notch == sample.notch or (sample.speed == 0 and sample.notch <= 0))
+}
+
+// The meter has an earlier sample's speed, which is above both its last and the meter before.
+spec fn has_peaked(samples: [Sample], last: Int, points: [Point]) -> Bool {
+  if not (0 <= last < samples.size and samples[last].at < points.size) { return false }
+  at = samples[last].at
+  points[at].speed > samples[last].speed
+    and (at == 0 or points[at].speed > points[at - 1].speed)
+    and any j in 0..last { samples[j].at == at and samples[j].speed == points[at].speed }
 }
 
 // No logged speed is lost, so no peak is. Its own meter is at least as fast, or the one before is,
@@ -159,10 +170,12 @@ fn point_of(sample: Sample) -> Point {
   Point { speed: sample.speed, notch: sample.notch, reached: sample.time, left: sample.time }
 }
 
-// Takes in a later sample from the same meter.
-fn Point.linger(edit self, sample: Sample) {
+// Takes in a later sample from the same meter. A train that's slowing is judged by its last sample,
+// since a braking curve falls within the meter too. But a peak above the meter before is kept.
+fn Point.linger(edit self, sample: Sample, speed_before: Speed) {
   if @speed > 0 {
-    @speed = sample.speed
+    is_peak = @speed > max(speed_before, sample.speed)
+    if sample.speed == 0 or not is_peak { @speed = sample.speed }
     @reached = sample.time
   }
 

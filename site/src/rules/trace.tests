@@ -74,16 +74,18 @@ test "any log gives a trace whose clock runs forward, and that invents no speed"
   }
 }
 
-test "the last sample in a meter stands for it, whether it's the fastest or the slowest" {
+test "the last sample in a meter stands for it, unless the train stood or peaked there" {
   trace = Trace([
     sample(0, 10, 3), sample(1, 10, 2), sample(2, 10, 5, notch: 1),
     sample(3, 11, 5), sample(4, 11, 6), sample(5, 11, 1, notch: -1),
-    sample(6, 12, 1), sample(7, 12, 0), sample(8, 12, 0), sample(9, 12, 2, notch: 2),
+    sample(6, 12, 6), sample(7, 12, 4),
+    sample(8, 13, 5), sample(9, 13, 0), sample(10, 13, 0), sample(11, 13, 2, notch: 2),
   ])
   expect trace.points[10..] == [
     Point { speed: 500, notch: 1, reached: 2000, left: 2000 },
-    Point { speed: 100, notch: -1, reached: 5000, left: 5000 },
-    Point { speed: 0, notch: 2, reached: 7000, left: 9000 },
+    Point { speed: 600, notch: -1, reached: 5000, left: 5000 },
+    Point { speed: 400, notch: 0, reached: 7000, left: 7000 },
+    Point { speed: 0, notch: 2, reached: 9000, left: 11_000 },
   ]
 }
 
