@@ -43,3 +43,13 @@ test "a train that stands either side of a platform hasn't stopped at it" {
   open_topic(tab, "Stops")
   expect rows(tab) == ["1 | Birch Hollow | 4.300 km | — | 1:20 | Missed"]
 }
+
+test "a train that stops short, and then draws up too far, has overrun" {
+  tab = open_page()
+  open_rows(tab, "twice.csv", [
+    "0,4100,36,-2", "36,4280,0,2", "44,4300,18,-3", "54,4325,0,-3", "84,4325,0,4", "104,4425,36,0",
+  ])
+  expect tab.texts(css(".listing .row-link")) == ["Over the curve for Birch Hollow"]
+  open_topic(tab, "Stops")
+  expect rows(tab) == ["1 | Birch Hollow | 4.300 km | +25 m | 0:54 | Overran"]
+}
