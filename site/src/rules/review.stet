@@ -46,6 +46,16 @@ pub fn Review.new(route: Route, trace: Trace) -> Review {
     }
   }
 
+  // Nor is one that comes to rest in those 100 m, unless it had stopped on the mark.
+  claim every station in route.line.stops {
+    every rest in trace.rests() {
+      if trace.first < station.mark < rest <= station.mark + 100
+          and is_moving(trace, station.mark - 5, station.mark) {
+        any spell in result.spells { spell.stretch.has(station.mark) }
+      }
+    }
+  }
+
   // Nobody is blamed for early power at a speed that was permitted.
   claim every clearance in result.clearances {
     if clearance.jumped_at is some(at) {
