@@ -1,14 +1,11 @@
 // A note for each station that the run reached.
-import ../rules/calls { Call, call_reach }
+import ../rules/calls { Call, call_reach, mark_tolerance }
 import ../rules/review { Review }
 import ../rules/trace { Trace }
 import ../rules/units { one_kmh }
 import ../school/moor_line { platform_before_mark }
 import ../wording { clock, kilometers, meters, signed_meters }
 import ./note { Measure, Note, Report, Tone, figure }
-
-// A stop may be this many meters short and still be on the mark. None past it is permitted.
-const tolerance = 5
 
 // The distance from the mark is written this high on the plot, clear of the curves.
 const label_height = 40 * one_kmh
@@ -84,5 +81,5 @@ fn judge(overrun: Int?) -> (Text, Tone, Text) {
   past = overrun else return ("Missed", :fault, missed)
   story = "The train came to rest {wording.from_mark(past)}."
   if past > 0 { return ("Overran", :fault, story) }
-  if past >= -tolerance { ("On the mark", :fine, story) } else { ("Short", :caution, story) }
+  if past >= -mark_tolerance { ("On the mark", :fine, story) } else { ("Short", :caution, story) }
 }

@@ -5,6 +5,9 @@ import ./units { Position }
 // A train that comes to rest further than this from the mark hasn't called at the station.
 pub const call_reach = 100
 
+// A stop may be this many meters short and still be on the mark. None past it is permitted.
+pub const mark_tolerance = 5
+
 // The train has to be able to stop at the station until it's beyond `binds_until`.
 pub data Call { station: Station, rest: Position?, binds_until: Position }
 
@@ -17,7 +20,7 @@ pub fn calls_on(line: Line, start: Position, rests: [Position]) -> List<Call> {
 
   List.filled_by(line.stops.size, i => {
     station = line.stops[i]
-    rest = nearest_rest(rests, station.mark)
+    rest = calling_place(rests, station.mark)
 
     // Nothing may leave the last station, so it binds all the way to the buffers.
     is_terminus = i == line.stops.size - 1
@@ -35,12 +38,23 @@ fn last_chance(line: Line, start: Position, mark: Position) -> Position {
 pub spec fn are_calls_on(calls: [Call], line: Line, start: Position, rests: [Position]) -> Bool {
   calls.size == line.stops.size and every i, call in calls {
     call.station == line.stops[i]
-      and is_nearest(call.rest, rests, call.station.mark)
+      and is_call(call.rest, rests, call.station.mark)
       and call.binds_until == release_of(call, i == calls.size - 1, line, start)
   }
 }
 
-// The train called where it stood nearest the mark, if it stood within 100 m of it at all.
+// A train that stood in the 100 m past the mark, and never on it, called where it first did.
+spec fn is_call(chosen: Position?, rests: [Position], mark: Int) -> Bool {
+  has_overrun = (every rest in rests { rest < mark - 5 or rest > mark })
+    and any rest in rests { mark < rest <= mark + 100 }
+  if not has_overrun { return is_nearest(chosen, rests, mark) }
+  chosen is some(call)
+    and rests.has(call)
+    and mark < call <= mark + 100
+    and every rest in rests { rest <= mark or rest >= call }
+}
+
+// It's the rest that's nearest the mark, if there's any within 100 m of it.
 spec fn is_nearest(chosen: Position?, rests: [Position], mark: Int) -> Bool {
   rest = chosen else return every other in rests { (other - mark).abs() > 100 }
   rests.has(rest)
@@ -55,7 +69,16 @@ spec fn release_of(call: Call, is_last: Bool, line: Line, start: Position) -> In
   min(call.station.mark + 100, line.length)
 }
 
-// A train that stops short may draw up to the mark, so the nearest rest is the one that counts.
+// A train that stops short may draw up to the mark, so the nearest rest is the one that counts. But
+// if it draws up too far, it has overrun, however near it was before.
+fn calling_place(rests: [Position], mark: Position) -> Position? {
+  claim is_call(result, rests, mark)
+
+  nearest = try nearest_rest(rests, mark)
+  if nearest >= mark - mark_tolerance { return nearest }
+  nearest_rest(rests.filter(rest => rest > mark), mark) else nearest
+}
+
 fn nearest_rest(rests: [Position], mark: Position) -> Position? {
   claim is_nearest(result, rests, mark)
 

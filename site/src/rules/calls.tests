@@ -14,7 +14,13 @@ test "a rest up to 100 m either side of the mark is a call" {
 test "of several rests the nearest is the call, and of two as near the first" {
   expect halt_after([0, 2950, 2998, 3040]) == (-2, 2998)
   expect halt_after([2950, 3020]) == (20, 3020)
-  expect halt_after([2990, 3010]) == (-10, 2990)
+  expect halt_after([2996, 3004]) == (-4, 2996)
+}
+
+test "a rest past the mark is the call if the train was over 5 m short before" {
+  expect halt_after([2994, 3007]) == (7, 3007) and halt_after([2995, 3007]) == (-5, 2995)
+  expect halt_after([2990, 3010]) == (10, 3010) and halt_after([2990, 3050, 3080]) == (50, 3050)
+  expect halt_after([2990, 3100]) == (100, 3100) and halt_after([2990, 3101]) == (-10, 2990)
 }
 
 test "a train that never calls is bound for 100 m past the mark, unless its log begins there" {

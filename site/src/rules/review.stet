@@ -70,6 +70,7 @@ pub fn Review.new(route: Route, trace: Trace) -> Review {
 
   calls = calls_on(route.line, trace.first, trace.rests())
   ceiling = ceiling_of(route, calls)
+  proof stops_hold(route, trace, calls, ceiling)
   Review {
     calls,
     spells: spells_of(trace.points, ceiling),
@@ -78,6 +79,32 @@ pub fn Review.new(route: Route, trace: Trace) -> Review {
     clearances: clearances_of(route, trace),
     approaches: approaches_of(trace)
       .filter(it => coasting.coast(route, trace, it, coasting.step) is not none),
+  }
+}
+
+// No speed at all is permitted in either kind of overrun.
+proof fn stops_hold(route: Route, trace: Trace, calls: [Call], ceiling: [Speed]) {
+  require trace.last() <= route.line.length and is_ceiling_of(ceiling, route, calls)
+  require are_calls_on(calls, route.line, trace.first, trace.rests())
+  claim every station in route.line.stops {
+    every at in station.mark..=station.mark + 100 {
+      if trace.first < station.mark and is_moving(trace, station.mark - 100, at) {
+        ceiling[at] == 0
+      }
+    }
+  }
+
+  claim every station in route.line.stops {
+    every rest in trace.rests() {
+      if trace.first < station.mark < rest <= station.mark + 100
+          and is_moving(trace, station.mark - 5, station.mark) {
+        ceiling[station.mark] == 0
+      }
+    }
+  }
+
+  prove every call in calls {
+    every at in call.station.mark..=min(call.binds_until, route.line.length) { ceiling[at] == 0 }
   }
 }
 
