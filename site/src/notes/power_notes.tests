@@ -1,5 +1,5 @@
 import test_tabs { css }
-import ../reading { open_topic, open_worked_run, rows, score, spans }
+import ../reading { open_page, open_rows, open_topic, open_worked_run, rows, score, spans }
 
 with test_tabs
 
@@ -16,4 +16,11 @@ test "early power is measured to where the rear clears, and the train is shown s
   expect tab.has_text(css(".story"), "powered past 40 km/h with 136 m of it still in that limit")
   expect spans(tab, css(".dimension path"), 724.0, 860.0)
   expect spans(tab, css("#chart .footprint"), 564.0, 724.0)
+}
+
+test "early power is found in a log that begins past the board, with the rear still behind it" {
+  tab = open_page()
+  open_rows(tab, "late start.csv", ["0,750,40,4", "12,950,80,0"])
+  open_topic(tab, "Acceleration")
+  expect score(tab) == "1 early, of 1 higher limit" and rows(tab)[0].contains("| 109 m |")
 }
