@@ -16,6 +16,15 @@ pub fn Clearance.meters_early(self) -> Int? { @clear - try @jumped_at }
 pub fn clearances_of(route: Route, trace: Trace) -> List<Clearance> {
   claim are_clearances_of(result, route, trace)
 
+  // Early power is never missed, wherever the log begins or ends.
+  claim every zone in route.line.zones {
+    every at in zone.to..zone.to + route.train.length {
+      if is_rise(zone, route) and gains_above(zone.limit, trace.points, at) {
+        any it in result { it.zone == zone and it.jumped_at is not none }
+      }
+    }
+  }
+
   last = min(trace.last(), route.line.length - 1)
   route.line.zones
     .filter(zone => trace.first < zone.to <= last and route.posted_limit(zone.to) > zone.limit)
@@ -31,8 +40,11 @@ pub spec fn are_clearances_of(found: [Clearance], route: Route, trace: Trace) ->
 
 // The front came out of the zone into a higher limit during the run.
 spec fn ends_in_a_rise(zone: Zone, route: Route, trace: Trace) -> Bool {
-  trace.first < zone.to < min(trace.points.size, route.line.length)
-    and limit_for(route.line.zones, zone.to, 0) > zone.limit
+  trace.first < zone.to < trace.points.size and is_rise(zone, route)
+}
+
+spec fn is_rise(zone: Zone, route: Route) -> Bool {
+  zone.to < route.line.length and limit_for(route.line.zones, zone.to, 0) > zone.limit
 }
 
 spec fn is_judged(clearance: Clearance, length: Int, points: [Point]) -> Bool {
