@@ -12,7 +12,7 @@ pub data Clearance { zone: Zone, clear: Int, jumped_at: Position? }
 // How much of the train was still in the lower limit when the driver jumped it.
 pub fn Clearance.meters_early(self) -> Int? { @clear - try @jumped_at }
 
-// One for each rise in the limit that the run reached.
+// One for each rise in the limit that the train was across at any point of the run.
 pub fn clearances_of(route: Route, trace: Trace) -> List<Clearance> {
   claim are_clearances_of(result, route, trace)
 
@@ -25,9 +25,10 @@ pub fn clearances_of(route: Route, trace: Trace) -> List<Clearance> {
     }
   }
 
+  rear = trace.first - route.train.length
   last = min(trace.last(), route.line.length - 1)
   route.line.zones
-    .filter(zone => trace.first < zone.to <= last and route.posted_limit(zone.to) > zone.limit)
+    .filter(zone => rear < zone.to <= last and route.posted_limit(zone.to) > zone.limit)
     .map(zone => clearance_of(zone, route.train.length, trace.points))
 }
 
@@ -38,9 +39,11 @@ pub spec fn are_clearances_of(found: [Clearance], route: Route, trace: Trace) ->
   }
 }
 
-// The front came out of the zone into a higher limit during the run.
+// The front came out of the zone into a higher limit, and the rear hadn't before the run began.
 spec fn ends_in_a_rise(zone: Zone, route: Route, trace: Trace) -> Bool {
-  trace.first < zone.to < trace.points.size and is_rise(zone, route)
+  zone.to < trace.points.size
+    and trace.first < zone.to + route.train.length
+    and is_rise(zone, route)
 }
 
 spec fn is_rise(zone: Zone, route: Route) -> Bool {

@@ -32,5 +32,10 @@ test "a rise that the run never reached isn't listed" {
 test "a rise is listed from the meter at which the front reaches it, and a fall never is" {
   expect meters_early([(0, 36, 0), (1500, 36, 0)]) == [none]
   expect meters_early([(1499, 36, 4), (4000, 72, 0)]) == [100]
-  expect meters_early([(1500, 36, 4), (4000, 72, 0)]).is_empty()
+}
+
+test "a rise is listed until the rear is clear of it, wherever the log begins" {
+  expect meters_early([(1500, 36, 4), (4000, 72, 0)]) == [99]
+  expect meters_early([(1599, 36, 4), (4000, 72, 0)]) == [none]
+  expect meters_early([(1600, 36, 4), (4000, 72, 0)]).is_empty()
 }
