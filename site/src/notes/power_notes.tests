@@ -24,3 +24,22 @@ test "early power is found in a log that begins past the board, with the rear st
   open_topic(tab, "Acceleration")
   expect score(tab) == "1 early, of 1 higher limit" and rows(tab)[0].contains("| 109 m |")
 }
+
+test "a train that was powered over the limit before the board didn't wait" {
+  tab = open_page()
+  open_rows(tab, "sooner.csv", ["0,500,40,4", "13,699,70,0", "30,1000,68,0"])
+  open_topic(tab, "Acceleration")
+  expect score(tab) == "1 too fast, of 1 higher limit" and rows(tab)[0].ends_with("Too fast")
+  tab.click("Go through them")
+  expect tab.texts(css(".story")) == [
+    "The train gained no speed under power after the board, but it was over 40 km/h with its rear still in that limit.",
+  ]
+}
+
+test "a log that ends before the rear is clear gives no speed for then, and no praise" {
+  tab = open_page()
+  open_rows(tab, "cut.csv", ["0,500,40,1", "19,710,40,1"])
+  open_topic(tab, "Acceleration")
+  expect rows(tab)
+    == ["1 | Leaving the 40 limit | 0.700 km | 0.860 km | — | 0 m | — | Not all logged"]
+}
