@@ -8,6 +8,9 @@ import ./note { Measure, Note, Report, figure }
 pub fn report(trace: Trace, review: Review) -> Report {
   claim result.notes.size == review.clearances.size
   claim every i, clearance in review.clearances { describes(result.notes[i], clearance) }
+  claim every i, clearance in review.clearances {
+    (result.notes[i].tone == :fine) == is_seen_to_wait(clearance, trace)
+  }
 
   early = review.clearances.count(clearance => clearance.jumped_at is not none)
   Report {
@@ -25,6 +28,16 @@ spec fn describes(note: Note, clearance: Clearance) -> Bool {
     and note.gives("Rear clear", clearance.clear)
     and note.gives("Early by", clearance.clear - (clearance.jumped_at else clearance.clear))
     and (note.tone == :fault) == (clearance.jumped_at is not none)
+}
+
+// The log shows the train within the old limit at every meter from the board until its rear was
+// out.
+spec fn is_seen_to_wait(clearance: Clearance, trace: Trace) -> Bool {
+  Clearance { zone, clear, jumped_at } = clearance
+  jumped_at is none
+    and trace.first <= zone.to
+    and clear < trace.points.size
+    and every at in zone.to..clear { trace.points[at].speed <= zone.limit }
 }
 
 fn note_on(clearance: Clearance, trace: Trace) -> Note {
