@@ -15,6 +15,11 @@ pub fn figure(label: Str, value: Int, format: fn(Int) -> Text) -> Figure {
   Figure { label, value, text: format(value) }
 }
 
+// A figure that the run doesn't give is shown as a dash.
+pub fn Figure.if_known(self, is_known: Bool) -> Figure {
+  Figure { ..self, text: if is_known { @text } else { "—" } }
+}
+
 // A dimension line on the chart, between two positions and at the height of a speed.
 pub data Measure { from: Int, to: Int, speed: Int, label: Text }
 

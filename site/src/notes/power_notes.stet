@@ -3,7 +3,15 @@ import ../rules/clearances { Clearance }
 import ../rules/review { Review }
 import ../rules/trace { Trace }
 import ../wording { board, kilometers, kmh, meters, seconds }
-import ./note { Measure, Note, Report, figure }
+import ./note { Measure, Note, Report, Tone, figure }
+
+// What the train did between the board and the rear's clearing it.
+table Conduct | label: Str       | tone: Tone {
+  early       | "Early"          | :fault
+  too_fast    | "Too fast"       | :caution
+  unlogged    | "Not all logged" | :neutral
+  waited      | "Waited"         | :fine
+}
 
 pub fn report(trace: Trace, review: Review) -> Report {
   claim result.notes.size == review.clearances.size
@@ -12,11 +20,11 @@ pub fn report(trace: Trace, review: Review) -> Report {
     (result.notes[i].tone == :fine) == is_seen_to_wait(clearance, trace)
   }
 
-  early = review.clearances.count(clearance => clearance.jumped_at is not none)
+  (headline, tone) = worst_of(review.clearances.map(clearance => conduct_of(clearance, trace)))
   Report {
-    headline: if early == 0 { "None early" } else { "{early} early" },
+    headline,
     detail: "of {review.clearances.size.with_noun("higher limit")}",
-    tone: if early == 0 { :fine } else { :fault },
+    tone,
     notes: review.clearances.map(clearance => note_on(clearance, trace)),
     if_empty: "The run never reached a higher limit.",
   }
@@ -30,8 +38,7 @@ spec fn describes(note: Note, clearance: Clearance) -> Bool {
     and (note.tone == :fault) == (clearance.jumped_at is not none)
 }
 
-// The log shows the train within the old limit at every meter from the board until its rear was
-// out.
+// The log shows the train within the old limit all the way from the board until its rear was out.
 spec fn is_seen_to_wait(clearance: Clearance, trace: Trace) -> Bool {
   Clearance { zone, clear, jumped_at } = clearance
   jumped_at is none
@@ -40,22 +47,44 @@ spec fn is_seen_to_wait(clearance: Clearance, trace: Trace) -> Bool {
     and every at in zone.to..clear { trace.points[at].speed <= zone.limit }
 }
 
+fn conduct_of(clearance: Clearance, trace: Trace) -> Conduct {
+  Clearance { zone, clear, jumped_at } = clearance
+  if jumped_at is not none { return :early }
+  for at in zone.to..min(clear, trace.points.size) {
+    if trace.points[at].speed > zone.limit { return :too_fast }
+  }
+
+  if trace.first <= zone.to and clear <= trace.last() { :waited } else { :unlogged }
+}
+
+fn worst_of(conducts: [Conduct]) -> (Text, Tone) {
+  for conduct in [Conduct.early, Conduct.too_fast] {
+    count = conducts.count(it => it == conduct)
+    if count > 0 {
+      return ("{count} {conduct.label.lower_ascii()}", conduct.tone)
+    }
+  }
+
+  ("None early", :fine)
+}
+
 fn note_on(clearance: Clearance, trace: Trace) -> Note {
   Clearance { zone, clear, jumped_at } = clearance
   early = clearance.meters_early() else 0
-  is_early = jumped_at is not none
+  conduct = conduct_of(clearance, trace)
+  has_cleared = clear <= trace.last()
   Note {
     id: zone.to,
     title: "Leaving the {board(zone.limit)} limit",
-    verdict: if is_early { "Early" } else { "Waited" },
-    tone: if is_early { :fault } else { :fine },
-    story: story_of(clearance),
+    verdict: conduct.label,
+    tone: conduct.tone,
+    story: story_of(conduct, board(zone.limit), early),
     figures: [
       figure("Board", zone.to, kilometers),
       figure("Rear clear", clear, kilometers),
-      figure("Speed by then", trace.point(clear).speed, kmh),
+      figure("Speed by then", trace.point(clear).speed, kmh).if_known(has_cleared),
       figure("Early by", early, meters),
-      figure("As time", trace.time_between(clear - early, clear), seconds),
+      figure("As time", trace.time_between(clear - early, clear), seconds).if_known(has_cleared),
     ],
     pin: min(clear - early, trace.last()),
     from: zone.to,
@@ -64,17 +93,19 @@ fn note_on(clearance: Clearance, trace: Trace) -> Note {
       from: jumped_at else zone.to,
       to: clear,
       speed: max(zone.limit, trace.point(clear).speed),
-      label: if is_early { "{meters(early)} early" } else { "the train's length" },
+      label: if conduct == :early { "{meters(early)} early" } else { "the train's length" },
     },
   }
 }
 
-fn story_of(clearance: Clearance) -> Text {
-  limit = board(clearance.zone.limit)
-  if clearance.meters_early() is some(early) {
-    "The train was powered past {limit} km/h with {meters(early)} of it still in that limit. The "
-      + "higher one only applies once the rear has passed the board."
-  } else {
-    "The driver didn't power past {limit} km/h while any of the train was still in that limit."
+fn story_of(conduct: Conduct, limit: Str, early: Int) -> Text {
+  match conduct {
+    :early => "The train was powered past {limit} km/h with {meters(early)} of it still in that "
+      + "limit. The higher one only applies once the rear has passed the board."
+    :too_fast => "The train gained no speed under power after the board, but it was over {limit} "
+      + "km/h with its rear still in that limit."
+    :unlogged => "The train kept to {limit} km/h as far as the log shows, but that doesn't cover "
+      + "all the way from the board until the rear had passed it."
+    :waited => "The train kept to {limit} km/h from the board until its rear had passed it."
   }
 }

@@ -16,6 +16,9 @@ test "early power is measured to where the rear clears, and the train is shown s
   expect tab.has_text(css(".story"), "powered past 40 km/h with 136 m of it still in that limit")
   expect spans(tab, css(".dimension path"), 724.0, 860.0)
   expect spans(tab, css("#chart .footprint"), 564.0, 724.0)
+  tab.click("Next")
+  expect tab.texts(css(".story"))
+    == ["The train kept to 60 km/h from the board until its rear had passed it."]
 }
 
 test "early power is found in a log that begins past the board, with the rear still behind it" {

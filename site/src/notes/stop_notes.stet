@@ -51,11 +51,7 @@ fn note_on(call: Call, trace: Trace) -> Note {
     story,
     figures: [
       figure("Mark", mark, kilometers),
-      figure("From the mark", at - mark, it => if call.rest is none {
-        "—"
-      } else {
-        signed_meters(it)
-      }),
+      figure("From the mark", at - mark, signed_meters).if_known(call.rest is not none),
       figure("Time", trace.point(at).reached, clock),
     ],
     pin: at,
