@@ -75,3 +75,16 @@ test "a brake that's first logged after a start is measured there, and not from 
   expect rows(tab)
     == ["1 | Braking for Birch Hollow | 4.200 km | 60.0 km/h | −99 m | −5.9 s | 199 m | 0 m | Late"]
 }
+
+// From 250 to 60 km/h takes 3,247 m on the level, and the 60 board is only 2,400 m along the line.
+test "a margin that runs off the start of the line is a bound, and isn't put down to a climb" {
+  tab = open_page()
+  open_rows(tab, "wild.csv", ["0,1000,250,0", "4,1280,250,-4", "60,4000,120,0"])
+  open_topic(tab, "Braking")
+  tab.click("Go through them")
+  expect tab.texts(css(".story")) == [
+    "The brake went on at least 1,281 m after the last point for the 60 limit, which is before the start of the line.",
+  ]
+  expect tab.texts(css(".figures dd"))[2..] == ["≤ −1,281 m", "≤ −18.4 s", "≥ 2,401 m", "—"]
+  expect tab.texts(css(".dimension")) == ["at least 1,281 m late"]
+}
