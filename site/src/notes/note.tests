@@ -1,9 +1,10 @@
 import ../rules/coasting
-import ../rules/helpers { test_route, wild_trace }
+import ../rules/helpers { test_route, test_trace, wild_trace }
 import ../rules/line { Grade, Slope, Train }
 import ../rules/review { Review }
 import ../rules/trace { Notch }
 import ../rules/units { Speed }
+import ../wording
 import ./braking_notes
 import ./coasting_notes
 import ./power_notes
@@ -32,4 +33,28 @@ test "any run can be put into words, and each of a topic's notes has its own id"
     expect Set.of(report.notes.map(it => it.id)).size == report.notes.size
     expect report.notes.all(it => trace.first <= it.pin <= trace.last())
   }
+}
+
+type Kmh = Int where 1 <= it <= 300
+
+test "on a level line, a full brake's distance is right or is a true bound, with no gradient in it" (
+  train: Train,
+  at: u8,
+  kmh: Kmh,
+) {
+  route = test_route(train: train)
+  review = Review(route, test_trace([(Int(at) * 15, kmh, -4), (Int(at) * 15 + 10, kmh, 0)]))
+  note = braking_notes.report(route, review).notes[0]
+  [.., full_brake, added] = note.figures else panic("a note has figures")
+
+  // It's (v² − u²) ÷ 2a, in meters and seconds.
+  (from, to) = (F64(kmh) / 3.6, F64(review.applications[0].target.speed) / 360.0)
+  needed = (from * from - to * to) / (F64(train.brake) / 500.0)
+  if full_brake.text == wording.meters(full_brake.value) {
+    expect F64(full_brake.value).is_near(needed, 1.1) and added.text == "0 m"
+  } else {
+    expect F64(full_brake.value) < needed + 1.1 and added.text == "—"
+  }
+
+  expect not note.story.contains("climb") and not note.story.contains("fall")
 }
