@@ -55,6 +55,11 @@ fn note_on(application: Application, route: Route, review: Review) -> Note {
   added = needed - level_braking_distance(route, speed, target)
   (verdict, tone) = label_of(application.verdict())
   is_holding = application.verdict() == :holding
+
+  // A braking point that's before the start of the line is only known to be at -1 or further back.
+  is_exact = braking_point >= 0
+  (at_most, at_least) = if is_exact { ("", "") } else { ("≤ ", "≥ ") }
+  effect = if is_exact { gradient_effect(needed, added) } else { "" }
   Note {
     id: stretch.start,
     title: if is_holding {
@@ -64,14 +69,14 @@ fn note_on(application: Application, route: Route, review: Review) -> Note {
     },
     verdict,
     tone,
-    story: timing(application) + gradient_effect(needed, added) + aftermath(application, review),
+    story: timing(application) + effect + aftermath(application, review),
     figures: [
       figure("Brake on", stretch.start, kilometers),
       figure("Speed", speed, kmh),
-      figure("Margin", margin, signed_meters),
-      figure("As time", application.margin_time(), seconds),
-      figure("Full brake", needed, meters),
-      figure("Gradient adds", added, signed_meters),
+      figure("Margin", margin, it => "{at_most}{signed_meters(it)}"),
+      figure("As time", application.margin_time(), it => "{at_most}{seconds(it)}"),
+      figure("Full brake", needed, it => "{at_least}{meters(it)}"),
+      figure("Gradient adds", added, signed_meters).if_known(is_exact),
     ],
     pin: stretch.start,
     from: min(stretch.start, braking_point),
@@ -80,15 +85,20 @@ fn note_on(application: Application, route: Route, review: Review) -> Note {
       from: stretch.start,
       to: braking_point,
       speed,
-      label: if margin < 0 { "{meters(-margin)} late" } else { "{meters(margin)} in hand" },
+      label: if margin < 0 { "{lateness(application)} late" } else { "{meters(margin)} in hand" },
     },
   }
 }
 
 fn timing(application: Application) -> Text {
   margin = application.margin()
-  when = if margin < 0 { "{meters(-margin)} after" } else { "{meters(margin)} before" }
-  "The brake went on {when} the last point for {wording.target(application.target)}."
+  when = if margin < 0 { "{lateness(application)} after" } else { "{meters(margin)} before" }
+  place = if application.braking_point < 0 { ", which is before the start of the line" } else { "" }
+  "The brake went on {when} the last point for {wording.target(application.target)}{place}."
+}
+
+fn lateness(application: Application) -> Text {
+  "{if application.braking_point < 0 { "at least " } else { "" }}{meters(-application.margin())}"
 }
 
 fn gradient_effect(needed: Int, added: Int) -> Text {
