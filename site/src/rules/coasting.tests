@@ -165,3 +165,19 @@ test "only the time and the energy under power are counted" {
   expect time_under_power(trace, 100, 500) == 10_000
   expect traction_energy(test_route(), trace, 100, 500) == 200 * (3000 + 5760)
 }
+
+// Holds about 72 km/h under power, with a sample every 2 m that's out by so many 0.01 km/h.
+fn steady_run(errors: [Int]) -> Trace {
+  Trace(List.filled_by(errors.size, i => Sample {
+    time: 100 * i,
+    at: 200 + 2 * i,
+    speed: 7200 + errors[i],
+    notch: 1,
+  }))
+}
+
+test "a speed whose last digit flickers takes no more energy than a steady one" {
+  run = steady_run(List.filled_by(1001, i => 10 * (i % 2)))
+  energy = traction_energy(test_route(), run, run.first, run.last())
+  expect (F64(energy) / (2000.0 * 8760.0)).is_near(1.0, 0.01)
+}
