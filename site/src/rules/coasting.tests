@@ -181,3 +181,18 @@ test "a speed whose last digit flickers takes no more energy than a steady one" 
   energy = traction_energy(test_route(), run, run.first, run.last())
   expect (F64(energy) / (2000.0 * 8760.0)).is_near(1.0, 0.01)
 }
+
+type SpeedError = Int where -50 <= it <= 50
+type Climb = Int where 0 <= it <= 40
+
+test "errors in the logged speed don't add up, however many there are" (
+  errors: List<SpeedError>,
+  grade: Climb,
+) {
+  run = steady_run(List.filled_by(501, i => errors.get(i % (errors.size + 1)) else 0))
+  route = test_route(slopes: [Slope { from: 0, to: 4000, grade }])
+  joules = F64(traction_energy(route, run, run.first, run.last())) / 259_200.0
+
+  // For each kilogram, over 1 km. A speed that's 0.5 km/h out at each end is worth 5.6 J in all.
+  expect joules.is_near(1000.0 * (0.0338 + 0.00981 * F64(grade)), 6.0)
+}
