@@ -5,8 +5,9 @@ import ../reading {
 
 with test_tabs
 
-// The figures here come from a separate model in floats, which stepped by half a millisecond.
-const suggested_score = "134.5 s more, costs 3.9 s, saves 15.7% energy"
+// The figures here come from separate models in floats, which stepped by half a millisecond for the
+// times and by a centimeter for the energy.
+const suggested_score = "134.5 s more, costs 3.9 s, saves 14.7% energy"
 
 fn open_coasting() -> BrowserTab {
   tab = open_worked_run()
@@ -17,8 +18,8 @@ fn open_coasting() -> BrowserTab {
 test "each approach gets the longest coast that costs 2 s at most" {
   tab = open_coasting()
   expect rows(tab) == [
-    "1 | Toward the 60 limit | 2.200 km | 530 m | 26.5 s | 1.9 s | 11.2% | Could coast",
-    "2 | Toward Birch Hollow | 4.160 km | 1,620 m | 108.0 s | 2.0 s | 4.5% | Could coast",
+    "1 | Toward the 60 limit | 2.200 km | 530 m | 26.5 s | 1.9 s | 11.3% | Could coast",
+    "2 | Toward Birch Hollow | 4.160 km | 1,620 m | 108.0 s | 2.0 s | 3.4% | Could coast",
   ]
   expect score(tab) == suggested_score
 }

@@ -2,7 +2,7 @@
 import ./route { Route, drag }
 import ./stretches { stretches_of }
 import ./trace { Point, Trace }
-import ./units { Position, Speed, energy_of }
+import ./units { Position, Speed, energy_of, one_kmh }
 
 // How much sooner to shut off is chosen in steps of this many meters.
 pub const step = 10
@@ -161,13 +161,21 @@ pub fn time_under_power(trace: Trace, from: Position, to: Position) -> Int {
 }
 
 // The energy that the motors put in between two positions, judged by what the train gained and by
-// what the gradient and the drag took.
+// what the gradient and the drag took. Power never takes energy out, so a meter that seems to is
+// set against those that follow, by up to 1 km/h. Otherwise a log's rounding would add up.
 pub fn traction_energy(route: Route, trace: Trace, from: Position, to: Position) -> Int {
-  var total = 0
+  var total = 0, shortfall = 0
   for at in from..to {
-    if trace.points[at].notch <= 0 { continue }
+    if trace.points[at].notch <= 0 {
+      shortfall = 0
+      continue
+    }
+
     (before, after) = (energy_of(trace.points[at].speed), energy_of(trace.points[at + 1].speed))
-    total += max(after - before + drag(before) + route.climb(at), 0)
+    work = after - before + drag(before) + route.climb(at) - shortfall
+    total += max(work, 0)
+    rounding = (trace.points[at + 1].speed + one_kmh).pow(2) - after
+    shortfall = (-work).clamp(0, rounding)
   }
 
   total
