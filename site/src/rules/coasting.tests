@@ -196,3 +196,10 @@ test "errors in the logged speed don't add up, however many there are" (
   // For each kilogram, over 1 km. A speed that's 0.5 km/h out at each end is worth 5.6 J in all.
   expect joules.is_near(1000.0 * (0.0338 + 0.00981 * F64(grade)), 6.0)
 }
+
+test "power that came on between two samples is counted from the first of them" {
+  run = test_trace([(0, 72, 0), (20, 73, 2), (40, 74, 2)])
+
+  // From 72 to 74 km/h is 2,920,000, and the drag takes about 8,900 a meter.
+  expect (traction_energy(test_route(), run, 0, 40) - 2_920_000 - 40 * 8900).abs() < 2000
+}
