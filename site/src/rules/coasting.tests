@@ -117,15 +117,12 @@ fn Sawtooth.accuracy(self, from: Int) -> (F64, F64) {
   )
 }
 
-test "the cost is right for a run that powers and coasts by turns, logged once a second" {
+test "the cost and energy are right for a run that powers and coasts by turns, logged each second" {
   (pull, sag) = each((0.15, 0.3), (0.15, 0.8), (0.4, 0.8))
   driver = Sawtooth { pull, sag, grade: each(0, 4), logs_handle: each(false, true) }
   for from in [2200, 1600, 1000] {
     (cost, energy) = driver.accuracy(from)
-    expect cost.is_near(1.0, 0.04)
-
-    // Power that comes on between two samples is only counted from the second.
-    expect if driver.logs_handle { energy.is_near(1.0, 0.04) } else { 0.75 < energy < 1.0 }
+    expect cost.is_near(1.0, 0.04) and energy.is_near(1.0, 0.04)
   }
 }
 
