@@ -165,8 +165,9 @@ pub fn time_under_power(trace: Trace, from: Position, to: Position) -> Int {
 // set against those that follow, by up to 1 km/h. Otherwise a log's rounding would add up.
 pub fn traction_energy(route: Route, trace: Trace, from: Position, to: Position) -> Int {
   var total = 0, shortfall = 0
+  is_powered = powered_meters(trace, from, to)
   for at in from..to {
-    if trace.points[at].notch <= 0 {
+    if not is_powered[at - from] {
       shortfall = 0
       continue
     }
@@ -179,4 +180,17 @@ pub fn traction_energy(route: Route, trace: Trace, from: Position, to: Position)
   }
 
   total
+}
+
+// The meters from one position to another in which the motors may have been working. Between a
+// sample that coasts and one under power, the handle could have been moved at any point.
+fn powered_meters(trace: Trace, from: Position, to: Position) -> List<Bool> {
+  var flags = List.filled(to - from, false), is_powered = trace.points[to].notch > 0
+  for at in reverse from..to {
+    point = trace.points[at]
+    if point.notch != 0 or point.is_coasting { is_powered = point.notch > 0 }
+    flags[at - from] = is_powered
+  }
+
+  flags
 }
