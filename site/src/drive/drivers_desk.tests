@@ -116,3 +116,12 @@ test "the review reaches as far as the train did, even between two of the log's 
   tab.click("Review my run")
   expect tab.has_text(css("hgroup"), "· {driven} m in")
 }
+
+test "the browser asks before a reload throws away a run that was driven" {
+  tab = open_desk()
+  tab.type(handle, "4")
+  wait(2s)
+  tab.click("Review my run")
+  tab.reload()
+  expect tab.browser_messages() == ["Leave site?"]
+}
