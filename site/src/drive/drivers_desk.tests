@@ -1,5 +1,5 @@
 import test_tabs { BrowserTab, css, wait }
-import ../reading { open_page, rows }
+import ../reading { open_log, open_page, rows, worked_log }
 
 with test_tabs
 
@@ -124,4 +124,48 @@ test "the browser asks before a reload throws away a run that was driven" {
   tab.click("Review my run")
   tab.reload()
   expect tab.browser_messages() == ["Leave site?"]
+}
+
+type Step = drive | review | start_over | save | choose_another | open_a_log
+
+test "the browser asks before leaving just while there's driving that hasn't been saved" (
+  steps: [Step; 5],
+) {
+  set_time_limit(120s)
+  tab = open_page()
+  tab.set_frame_rate(4)
+  var is_driving = false, unsaved = Set<Text>()
+  for step in steps {
+    match step {
+      :drive => {
+        tab.click(css("button.drive"))
+        tab.type(handle, "4")
+        wait(1s)
+        tab.click("Take a break")
+        is_driving = true
+      }
+      :review | :start_over => {
+        if not is_driving { continue }
+        tab.click("Resume driving")
+        if step == :review {
+          tab.click("Review my run")
+          _ = unsaved.add(tab.value("Run"))
+        } else {
+          tab.click("Start over")
+          tab.click("Close")
+        }
+
+        is_driving = false
+      }
+      :save => {
+        tab.click("Save log")
+        _ = unsaved.swap_remove(tab.value("Run"))
+      }
+      :choose_another => tab.type("Run", "Tom, first solo")
+      :open_a_log => open_log(tab, "worked.csv", worked_log)
+    }
+  }
+
+  tab.reload()
+  expect tab.browser_messages().is_empty() == (unsaved.is_empty() and not is_driving)
 }
