@@ -39,4 +39,5 @@ fn open(file: File) {
 
 fn save() {
   Files.download(File([log_file.write(session.run.samples)], "{session.run.name}.csv"))
+  session.mark_saved()
 }

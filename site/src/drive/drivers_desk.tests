@@ -128,10 +128,8 @@ test "the browser asks before a reload throws away a run that was driven" {
 
 type Step = drive | review | start_over | save | choose_another | open_a_log
 
-test "the browser asks before leaving just while there's driving that hasn't been saved" (
-  steps: [Step; 5],
-) {
-  set_time_limit(120s)
+// Takes the steps and reloads. The browser has to ask just if some driving hasn't been saved.
+fn check_leaving_after(steps: [Step]) {
   tab = open_page()
   tab.set_frame_rate(4)
   var is_driving = false, unsaved = Set<Text>()
@@ -169,3 +167,17 @@ test "the browser asks before leaving just while there's driving that hasn't bee
   tab.reload()
   expect tab.browser_messages().is_empty() == (unsaved.is_empty() and not is_driving)
 }
+
+test "whatever follows a drive or its review, the browser only lets go of it once it's safe" {
+  set_time_limit(120s)
+  start: List<Step> = if each(false, true) { [:drive, :review] } else { [:drive] }
+  check_leaving_after(start + [Step.all[each(0..6)]])
+}
+
+test "saving one run doesn't count for another" {
+  set_time_limit(120s)
+  other: List<Step> = if each(false, true) { [:drive, :review] } else { [:choose_another] }
+  check_leaving_after([Step.drive, Step.review].list() + other + [:save])
+}
+
+test "a log that was opened needs no saving" { check_leaving_after([:open_a_log]) }

@@ -1,4 +1,5 @@
 // A run that the person is driving themselves.
+import router
 import ../debrief
 import ../rules/calls { calls_on }
 import ../rules/ceiling { ceiling_of }
@@ -32,9 +33,15 @@ pub fn set_handle(notch: Int) { @train.set_notch(notch.clamp(-full_notch, full_n
 pub fn start_over() { @train = Simulator(moor_line.origin.mark) }
 
 pub fn finish() {
-  debrief.choose_run(session.add_run("Your run", @train.log_so_far()))
+  debrief.choose_run(session.add_run("Your run", @train.log_so_far(), is_only_copy: true))
   start_over()
   close()
+}
+
+task ask_before_losing {
+  run while @has_moved or session.runs.any(run => run.is_only_copy)
+
+  await router.ask_before_leaving("Your driving hasn't been saved. Leave anyway?")
 }
 
 task advance {

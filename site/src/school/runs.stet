@@ -4,7 +4,8 @@ import ../rules/trace { Sample }
 import ./driver { Order, drive }
 import ./moor_line { moor_line, school_train }
 
-pub data Run { name: Text, samples: List<Sample> }
+// A run that was driven here has no other copy until its log is saved.
+pub data Run { name: Text, samples: List<Sample>, is_only_copy: Bool = false }
 
 pub const instructor_index = 2
 
