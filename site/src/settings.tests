@@ -33,3 +33,11 @@ test "the instructor's run can be laid over another" {
   tab.click("Compare with the instructor")
   expect kmh_at(tab, tab.bounding_box(css(".other-run")).y).is_near(113.0, 1.5)
 }
+
+test "a spell's card stays open while the brake's slider moves where the spell starts" {
+  tab = open_worked_run()
+  tab.click("Over the curve for Birch Hollow")
+  tab.type("Braking ability", "650")
+  expect tab.texts(css(".note h2")) == ["Over the curve for Birch Hollow"]
+  expect tab.texts(css(".figures dd"))[0] == "4.127 km"
+}
