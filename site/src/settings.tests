@@ -41,3 +41,17 @@ test "a spell's card stays open while the brake's slider moves where the spell s
   expect tab.texts(css(".note h2")) == ["Over the curve for Birch Hollow"]
   expect tab.texts(css(".figures dd"))[0] == "4.127 km"
 }
+
+test "in every topic, the card stays on its note whichever train the run is judged for" {
+  tab = open_worked_run()
+  open_topic(tab, each("Speeding", "Braking", "Acceleration", "Coasting", "Stops"))
+  for title in tab.texts(css(".row-link")) {
+    tab.click(css(".row-link", text: title))
+    for (length, brake) in [(300, 400), (60, 1200), (160, 700)] {
+      tab.type("Train length", "{length}")
+      tab.type("Braking ability", "{brake}")
+      expect tab.texts(css(".note h2")) == [title]
+      expect tab.texts(css(".row-link[aria-current=true]")) == [title]
+    }
+  }
+}
