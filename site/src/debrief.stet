@@ -30,7 +30,9 @@ pub table Topic.rule(self) -> Str {
 }
 
 pub var topic = Topic.speeding
-var chosen_id: Int? = none
+
+// The note as it was when it was chosen. Another train may have changed it since.
+var picked: Note? = none
 
 live speeding = speeding_notes.report(session.route, session.trace, session.review)
 live braking = braking_notes.report(session.route, session.review)
@@ -53,8 +55,8 @@ pub fn report_on(subject: Topic) -> Report {
 }
 
 pub live notes = report_on(@topic).notes
-pub live chosen_index = @notes.find_where(note => note.id == @chosen_id)
-pub live chosen: Note? = @notes.first_where(note => note.id == @chosen_id)
+pub live chosen_index = if @picked is some(picked) { picked.place_among(@notes) } else { none }
+pub live chosen: Note? = if @chosen_index is some(index) { @notes[index] } else { none }
 
 pub fn choose_topic(subject: Topic) {
   if subject == @topic { return }
@@ -63,7 +65,7 @@ pub fn choose_topic(subject: Topic) {
 }
 
 pub fn choose(note: Note) {
-  @chosen_id = note.id
+  @picked = note
   cursor.pause()
   cursor.place(note.pin)
   camera.glide_to(around(min(note.from, note.pin - session.train.length), note.to))
@@ -71,8 +73,8 @@ pub fn choose(note: Note) {
 
 // Leaves the chosen note, if there is one, for the whole journey.
 pub fn step_back() {
-  if @chosen_id is not none { camera.glide_to(camera.journey) }
-  @chosen_id = none
+  if @picked is not none { camera.glide_to(camera.journey) }
+  @picked = none
 }
 
 pub fn choose_run(index: Int) {

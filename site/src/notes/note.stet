@@ -23,7 +23,7 @@ pub fn Figure.if_known(self, is_known: Bool) -> Figure {
 // A dimension line on the chart, between two positions and at the height of a speed.
 pub data Measure { from: Int, to: Int, speed: Int, label: Text }
 
-// `id` tells the notes of a topic apart, and is a position that a change of train seldom moves.
+// `id` is a position that tells the notes of a topic apart. Another train only moves a spell's.
 // The note is pinned to the run at `pin`, and is about the line from `from` to `to`.
 pub data Note {
   id: Int,
@@ -36,6 +36,12 @@ pub data Note {
   from: Int,
   to: Int,
   measure: Measure? = none,
+}
+
+// Which of these is the same note for another train. If its id has moved, it's the first that's
+// about some of the same line.
+pub fn Note.place_among(self, notes: [Note]) -> Int? {
+  notes.find_where(it => it.id == @id) else notes.find_where(it => it.from < @to and @from < it.to)
 }
 
 pub spec fn Note.gives(self, label: Str, value: Int) -> Bool {
