@@ -15,6 +15,13 @@ pub fn report(trace: Trace, review: Review) -> Report {
     any call in review.calls { describes(note, call) }
   }
 
+  // No station is left out if the run came up to its mark, or to where it called there.
+  claim every call in review.calls {
+    if trace.first < (call.rest else call.station.mark) < trace.points.size {
+      any note in result.notes { describes(note, call) }
+    }
+  }
+
   calls = review.calls.filter(call => was_reached(call, trace))
   notes = calls.map(call => note_on(call, trace))
   good = notes.count(note => note.tone == :fine)
