@@ -85,6 +85,39 @@ test "a train that calls at a station is told where it stopped, and can set off 
   expect heading(tab).starts_with("Next stop Cray Summit")
 }
 
+fn dial(tab: BrowserTab) -> Int {
+  tab.texts(css(".drivers-desk .reading"))[0].to_int() else panic("the dial shows a number")
+}
+
+// Whether the amber line comes down to the foot of the plot.
+fn is_held_ahead(tab: BrowserTab) -> Bool {
+  tab.attribute(css("#ahead .ceiling"), "d")?.contains(",205 ") == true
+}
+
+test "a train that's creeping along the platform hasn't stopped there until it stands" {
+  set_time_limit(120s)
+  tab = open_desk()
+  tab.click("6× time")
+  tab.type(handle, "1")
+  wait(20s)
+  while meters_to_stop(tab) > 560 { wait(250ms) }
+
+  tab.type(handle, "-4")
+  while dial(tab) > 6 { wait(250ms) }
+
+  tab.click("1× time")
+  tab.type(handle, "-1")
+  while dial(tab) > 0 { wait(250ms) }
+
+  // It's under 0.5 km/h, and the drag takes some 10 s to stop it.
+  tab.type(handle, "0")
+  wait(2s)
+  expect meters_to_stop(tab) < 100 and heading(tab).starts_with("Next stop Birch Hollow")
+  expect is_held_ahead(tab)
+  wait(15s)
+  expect heading(tab).starts_with("Stopped at Birch Hollow") and not is_held_ahead(tab)
+}
+
 test "the dial warns of a stop that's being missed, until the train is too far past it to call" {
   set_time_limit(120s)
   tab = open_desk()

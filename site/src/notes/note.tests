@@ -2,7 +2,7 @@ import ../rules/coasting
 import ../rules/helpers { test_route, test_trace, wild_trace }
 import ../rules/line { Grade, Slope, Train }
 import ../rules/review { Review }
-import ../rules/trace { Notch }
+import ../rules/trace { Notch, Sample, Trace }
 import ../rules/units { Speed }
 import ../wording
 import ./braking_notes
@@ -57,4 +57,19 @@ test "on a level line, a full brake's distance is right or is a true bound, with
   }
 
   expect not note.story.contains("climb") and not note.story.contains("fall")
+}
+
+test "a spell is put down to the curve from the very meter at which that's under the limit" (
+  train: Train,
+  grade: Grade,
+) {
+  set_time_limit(120s)
+  route = test_route(slopes: [Slope { from: 600, to: 1000, grade }], train: train)
+  ceiling = Review(route, test_trace([(0, 1, 0), (1, 1, 0)])).ceiling
+  curve = ceiling.find_where(speed => speed < 7200) else panic("there's a lower limit")
+  for at in [max(curve - 1, 0), curve, 999] {
+    run = Trace([Sample { time: 0, at, speed: ceiling[at] + 1, notch: 0 }])
+    expect speeding_notes.report(route, run, Review(route, run)).notes.map(it => it.title)
+      == [if at < curve { "Over the 72 limit" } else { "Over the curve for the 36 limit" }]
+  }
 }
