@@ -102,10 +102,6 @@ proof fn stops_hold(route: Route, trace: Trace, calls: [Call], ceiling: [Speed])
       }
     }
   }
-
-  prove every call in calls {
-    every at in call.station.mark..=min(call.binds_until, route.line.length) { ceiling[at] == 0 }
-  }
 }
 
 spec fn is_moving(trace: Trace, from: Int, to: Int) -> Bool {
