@@ -10,10 +10,31 @@ It has no server. It's written in Stet, whose pages are experimental.
     stet prove
     stet release        # writes the site to site/dist
 
+## Questions for the owner
+
+The brief doesn't settle these.
+
+1. **May a train that stops well short leave without drawing up?** Today it may: one that stands
+   100 m short and then powers through the platform is "Short", with no speeding. So the amber line
+   at the driver's desk lifts at any stop within 100 m, and comes back in the review if the train
+   then draws up or overruns. The alternative is to hold every train until it's on the mark or past.
+2. **Is a whole meter fine enough?** Distances are rounded, so a sample can be judged half a meter
+   further on than it was. One at 4,298.5 m and 4.6 km/h is under the curve for Birch Hollow, but is
+   listed as a slight spell of 1 m. Rounding down would end that, and excuse a 0.9 m overrun.
+3. **Should a brake that ends a spell of speeding ever be "Early"?** Today it's judged by its margin
+   alone, so 135 to 115 km/h in the 120 limit, 26 s before the last point for the 70, is early. It
+   could be a speed check instead.
+4. **Should a log be refused if its speeds disagree with its times and distances?** Today the speeds
+   are believed, so a log in m/s or mph opens, and its speeding is missed.
+5. **Should driven runs be kept in the browser?** Today they last until the page is left, and the
+   browser asks first. That doesn't cover a crash, or a phone that discards the tab. "Start over"
+   doesn't ask.
+
 ## Using it
 
 - **Choose a run.** Three come with the page. You can also open a log, or **drive the line
   yourself** with ↑ and ↓. Those last until the page is reloaded, so save any that you want to keep.
+  The browser asks before it leaves a drive that's under way, or one that hasn't been saved.
 - **Choose a topic** along the top, and then a pin, a row or "Go through them". The chart zooms to
   the place and measures it.
 - **Look around.** Drag to pan. Double-click, pinch or Ctrl-scroll to zoom, or press a station's
@@ -49,9 +70,12 @@ The brief gives the first three. The details, and the rest, were decided here.
    100 m, and may then leave. Of two places as near, the first counts. Running past the mark before
    that is speeding, as is ever passing the last station's. A train that never calls is let go
    100 m past the mark, where it no longer can, so a worse overrun is never a shorter spell. A log
-   that begins at the mark or beyond isn't held for those 100 m. Up to 5 m short is on the mark.
+   that begins at the mark or beyond isn't held for those 100 m. Up to 5 m short is on the mark. A
+   train that stops shorter than that, and then stands in the 100 m past the mark, has called there
+   and overrun.
 5. **Acceleration is early** if the train gains speed under power above the old limit, after the
-   front has passed the board and before the rear has.
+   front has passed the board and before the rear has. A train that's above the old limit there in
+   any other way is too fast. It has only waited if the log shows it within that limit all the way.
 6. **Coasting sooner** rolls the train against the gradient and an assumed drag until it meets the
    real run on the brake. Between two samples that both show the real train coasting, it follows the
    log instead. Where it would get ahead of the real run, it's held to that speed. The page suggests
@@ -59,11 +83,15 @@ The brief gives the first three. The details, and the rest, were decided here.
    an estimate, as a share of what the motors gave over the whole run.
 
 A run is judged at each whole meter. The last sample in a meter stands for it, unless the train
-stood still there, and the train is taken to accelerate steadily between samples.
+stood still there, or reached a peak above the meter before. The handle is taken where the train
+left the meter, so a brake that's on and off within one isn't listed, and nor is one that first goes
+on in the meter where the train stops. The train is taken to accelerate steadily between samples.
+From one at rest to another, it gains speed for half the way and loses it for the other half.
 
 Coasting's figures are best from a log that has a sample at each move of the handle, as the page's
-own do. Otherwise power is only counted from the first sample that shows it, so the energy runs low,
-and a burst that no sample shows is taken for coasting, which makes the cost low too.
+own do. Otherwise power that shares a gap between two samples with the brake is missed, so the
+energy runs a little low. A burst that no sample shows is taken for coasting, which makes both the
+energy and the cost low.
 
 ## What's proved
 
@@ -74,16 +102,18 @@ site/src/rules and site/src/notes, and `Review.new` in review.stet ties them to 
 
 - A log that's accepted is in order of time and distance, and stays on the line. Reading the
   numbers, and that a good log is accepted whole, are only tested.
-- A meter that has samples gets the last one's speed, or 0 if any shows the train at rest. The
-  meters between samples are only tested.
+- A meter that has samples gets the last one's speed or a peak among them, or 0 if any shows the
+  train at rest. Unless it's at rest, no sample is faster than both it and the meter before.
+- The train only stands where a sample shows it standing. Between two samples, the brake is on just
+  if the first shows it on a moving train. The speeds and times between samples are only tested.
 
 **The permitted speed**
 
 - The limit in force is the lowest that any part of the train is in. So it's never applied before
   the front arrives, or lifted before the rear has left.
 - The braking at each meter is the train's own rate plus gravity on the average grade under it.
-- The train called where it stood nearest the mark, if that's within 100 m, and each stop lets go
-  where rule 4 says. Which of two places as near counts is only tested.
+- The train called, and each stop lets go, where rule 4 says. Which of two places as near counts is
+  only tested.
 - From the permitted speed, that braking keeps every limit and every stop ahead, and from 0.01 km/h
   more it doesn't.
 
@@ -93,22 +123,26 @@ site/src/rules and site/src/notes, and `Review.new` in review.stet ties them to 
   in any, and no two spells touch. Each one's peak and top speed are the greatest in it.
 - So breaking a limit with any carriage for a single meter is in a spell. So is each of the 100 m
   past a mark, until the train stands, if it came up without standing in the 100 m before.
+- A train that comes up to a mark and stands in the 100 m past it is in a spell at the mark, unless
+  it had stopped on it.
 
 **Braking**
 
-- Every meter that the train moved with the brake on is in exactly one application, no other is in
-  any, and no two touch.
+- Every meter that the train left with the brake on, and without standing there, is in exactly one
+  application. No other is in any, and no two touch.
 - A margin runs to the very last meter from which a full brake meets every lower limit and stop
   ahead, however near, or else is for a missed board just when rule 2 says. If even the start of the
-  line is too late, that meter is given as -1. The verdict follows rule 2's thresholds.
+  line is too late, that meter is given as -1. That the note then shows its figures as bounds is
+  only tested. The verdict follows rule 2's thresholds.
 - A brake is only late for something on the line if the train was above its permitted speed as it
   went on. One that went on within the limit but above a braking curve always is late.
 
 **Acceleration**
 
-- Each rise in the limit that the run reached is listed. Early acceleration is always found there,
-  at its first meter, and only where the train gained speed under power above the old limit with its
-  rear still in it. That meter is always in a spell too.
+- Each rise in the limit that the train was across during the run is listed. Early acceleration is
+  always found, wherever the log begins or ends, at its first meter, and only where the train gained
+  speed under power above the old limit with its rear still in it. That meter is always in a spell
+  too.
 
 **Coasting**
 
@@ -126,7 +160,10 @@ site/src/rules and site/src/notes, and `Review.new` in review.stet ties them to 
 - There's one note for each spell, application and rise, in order. It holds the spell's start, end,
   peak and top speed, the application's place, speed and margin, or how early the power was. It's
   marked as a fault just if that was serious, late or early.
-- A stop is marked as good just from 5 m short to the mark. Which stops are listed is only tested.
+- A rise is marked as good just if the log shows the train within the old limit from the board until
+  its rear was clear.
+- Each station whose call or mark the run came up to has a note, which is marked as good just from
+  5 m short to the mark. That no other has one is only tested.
 
 ## What's checked as it runs
 
@@ -140,9 +177,11 @@ the simulator and the driver's desk, and all the words and drawing, including ho
 are written. Braking on a fall is compared with a separate model that steps by the clock. So are
 coasting costs, on a steady run and on ones that power and coast by turns, logged once a second.
 There the cost is within 4%, or 8% on the runs whose drag is half or one and a half times the
-assumed one. The page tests open logs whose figures were worked out beforehand, one of them 20 MB,
-and read back the tables, and the chart against its own axes. Generated logs check that odd runs
-cause no panic. Zooming by Ctrl-scroll has no test, and the page has only been tried in Chromium.
+assumed one. With the assumed drag the energy is within 4% too, or up to 7% low where the brake
+follows the power between two samples. Errors in the logged speed don't add up in it. The page tests
+open logs whose figures were worked out beforehand, one of them 20 MB, and read back the tables, and
+the chart against its own axes. Generated logs check that odd runs cause no panic. Zooming by
+Ctrl-scroll has only been tried by hand, and the page only in Chromium.
 
 ## The code
 
