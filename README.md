@@ -10,31 +10,12 @@ It has no server. It's written in Stet, whose pages are experimental.
     stet prove
     stet release        # writes the site to site/dist
 
-## Questions for the owner
-
-The brief doesn't settle these.
-
-1. **May a train that stops well short leave without drawing up?** Today it may: one that stands
-   100 m short and then powers through the platform is "Short", with no speeding. So the amber line
-   at the driver's desk lifts at any stop within 100 m, and comes back in the review if the train
-   then draws up or overruns. The alternative is to hold every train until it's on the mark or past.
-2. **Is a whole meter fine enough?** Distances are rounded, so a sample can be judged half a meter
-   further on than it was. One at 4,298.5 m and 4.6 km/h is under the curve for Birch Hollow, but is
-   listed as a slight spell of 1 m. Rounding down would end that, and excuse a 0.9 m overrun.
-3. **Should a brake that ends a spell of speeding ever be "Early"?** Today it's judged by its margin
-   alone, so 135 to 115 km/h in the 120 limit, 26 s before the last point for the 70, is early. It
-   could be a speed check instead.
-4. **Should a log be refused if its speeds disagree with its times and distances?** Today the speeds
-   are believed, so a log in m/s or mph opens, and its speeding is missed.
-5. **Should driven runs be kept in the browser?** Today they last until the page is left, and the
-   browser asks first. That doesn't cover a crash, or a phone that discards the tab. "Start over"
-   doesn't ask.
-
 ## Using it
 
 - **Choose a run.** Three come with the page. You can also open a log, or **drive the line
   yourself** with ↑ and ↓. Those last until the page is reloaded, so save any that you want to keep.
-  The browser asks before it leaves a drive that's under way, or one that hasn't been saved.
+  The browser asks before it leaves a drive that's under way, or one that hasn't been saved. Driven
+  runs aren't kept in the browser, so a crash loses them, and "Start over" doesn't ask.
 - **Choose a topic** along the top, and then a pin, a row or "Go through them". The chart zooms to
   the place and measures it.
 - **Look around.** Drag to pan. Double-click, pinch or Ctrl-scroll to zoom, or press a station's
@@ -68,11 +49,11 @@ The brief gives the first three. The details, and the rest, were decided here.
    greatest excess, and the top speed is given beside it. An excess of 5 km/h is serious.
 4. **A stop's curve ends at its mark.** The train has called where it stood nearest the mark, within
    100 m, and may then leave. Of two places as near, the first counts. Running past the mark before
-   that is speeding, as is ever passing the last station's. A train that never calls is let go
-   100 m past the mark, where it no longer can, so a worse overrun is never a shorter spell. A log
+   that is speeding, as is ever passing the last station's. A train that never calls is held for
+   100 m past the mark, where it still could, so a worse overrun is never a shorter spell. A log
    that begins at the mark or beyond isn't held for those 100 m. Up to 5 m short is on the mark. A
    train that stops shorter than that, and then stands in the 100 m past the mark, has called there
-   and overrun.
+   and overrun. One that leaves without drawing up is "Short", with no spell.
 5. **Acceleration is early** if the train gains speed under power above the old limit, after the
    front has passed the board and before the rear has. A train that's above the old limit there in
    any other way is too fast. It has only waited if the log shows it within that limit all the way.
@@ -82,11 +63,13 @@ The brief gives the first three. The details, and the rest, were decided here.
    the longest coast that costs no more than 2 s on each approach, which you can change. Energy is
    an estimate, as a share of what the motors gave over the whole run.
 
-A run is judged at each whole meter. The last sample in a meter stands for it, unless the train
-stood still there, or reached a peak above the meter before. The handle is taken where the train
-left the meter, so a brake that's on and off within one isn't listed, and nor is one that first goes
-on in the meter where the train stops. The train is taken to accelerate steadily between samples.
-From one at rest to another, it gains speed for half the way and loses it for the other half.
+A run is judged at each whole meter, which is fine enough. Distances are rounded, so a sample can be
+judged half a meter further on than it was, and a stop that's right on the curve can show a slight
+spell of 1 m. The last sample in a meter stands for it, unless the train stood still there, or
+reached a peak above the meter before. The handle is taken where the train left the meter, so a
+brake that's on and off within one isn't listed, and nor is one that first goes on in the meter
+where the train stops. The train is taken to accelerate steadily between samples. From one at rest
+to another, it gains speed for half the way and loses it for the other half.
 
 Coasting's figures are best from a log that has a sample at each move of the handle, as the page's
 own do. Otherwise power that shares a gap between two samples with the brake is missed, so the
