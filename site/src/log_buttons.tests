@@ -1,5 +1,5 @@
 import test_tabs { css }
-import ./reading { open_log, open_page, open_worked_run, rows, worked_log }
+import ./reading { open_log, open_page, open_rows, open_worked_run, rows, worked_log }
 
 with test_tabs
 
@@ -20,6 +20,21 @@ test "a bad log says what's wrong, and leaves the review as it was" {
   open_log(tab, "bad.csv", worked_log.replace("68,1000", "68,100"))
   expect tab.has_text(css(".toast"), "bad.csv wasn't opened. On line 5, the train goes backward.")
   expect tab.is_visible("Speeding, 1 of 6")
+}
+
+test "a log in mph is refused with both totals, and the same run in km/h shows its speeding" {
+  tab = open_page()
+  tab.click("Go through them")
+  open_rows(tab, "mph.csv", ["0,1000,60,1", "10,1268,60,1", "20,1536,60,1"])
+  expect tab.is_visible("Speeding, 1 of 6")
+  expect tab.has_text(
+    css(".toast"),
+    "mph.csv wasn't opened. Between samples up to 10 s apart it logs 536 m, but its speeds give 333 m. Speeds must be in km/h, times in seconds and distances in meters.",
+  )
+
+  open_rows(tab, "kmh.csv", ["0,1000,96.5,1", "10,1268,96.5,1", "20,1536,96.5,1"])
+  expect rows(tab).size == 1 and rows(tab)[0].starts_with("1 | Over the 90 limit | 1.000 km")
+  expect rows(tab)[0].contains("| 20.0 s | 6.5 km/h |")
 }
 
 test "a short log that's opened in the middle of a replay stops it, and starts from its own start" {
