@@ -11,6 +11,7 @@ pub data BadLog { message: Text }
 // The samples' clock starts at 0, whatever the file's does.
 pub fn read(text: Str, line_length: Position) -> List<Sample> fails BadLog {
   claim if succeeds { is_sound(result, line_length) and result.size >= 2 }
+  claim if succeeds { adds_up(result) }
 
   samples = read_rows(text, line_length) catch csv.ParseError(error) {
     fail BadLog { message: "Line {error.line} isn't valid CSV: {error.kind.message()}." }
@@ -28,6 +29,28 @@ spec fn is_sound(samples: [Sample], line_length: Position) -> Bool {
   (every sample in samples { sample.at <= line_length }) and every i in 1..samples.size {
     samples[i - 1].time <= samples[i].time and samples[i - 1].at <= samples[i].at
   }
+}
+
+// Over the gaps of up to 10 s, the distance that's logged and the one that the speeds give are both
+// under 200 m, or each is at least 80% of the other. They're in 720,000ths of a meter here.
+spec fn adds_up(samples: [Sample]) -> Bool {
+  logged = range_list(1, samples.size).sum(i => logged_before(samples, i)) * 720_000
+  by_speed = range_list(1, samples.size).sum(i => by_speed_before(samples, i))
+  (logged < 200 * 720_000 and by_speed < 200 * 720_000)
+    or (logged * 100 >= by_speed * 80 and by_speed * 100 >= logged * 80)
+}
+
+spec fn follows_closely(samples: [Sample], i: Int) -> Bool {
+  0 < i < samples.size and samples[i].time - samples[i - 1].time <= 10_000
+}
+
+spec fn logged_before(samples: [Sample], i: Int) -> Int {
+  if follows_closely(samples, i) { samples[i].at - samples[i - 1].at } else { 0 }
+}
+
+spec fn by_speed_before(samples: [Sample], i: Int) -> Int {
+  if not follows_closely(samples, i) { return 0 }
+  (samples[i - 1].speed + samples[i].speed) * (samples[i].time - samples[i - 1].time)
 }
 
 pub fn write(samples: [Sample]) -> Text {

@@ -64,3 +64,27 @@ test "a row at the very end of each range is read as it stands" {
     Sample { time: 86_400_000, at: 4000, speed: 30_000, notch: 4 },
   ]
 }
+
+// A steady 72 km/h for 3 km, with each column multiplied by its scale.
+fn log_in(time_scale: F64, distance_scale: F64, speed_scale: F64) -> Text {
+  header
+    + List
+      .filled_by(151, second => {
+        (time, meters) = (F64(second), F64(second * 20))
+        "{time * time_scale},{meters * distance_scale},{72.0 * speed_scale},0\n"
+      })
+      .join("")
+}
+
+test "a log is refused whichever column is in other units" {
+  expect problem_with(log_in(1.0, 1.0, 1.0)) == "none"
+
+  // Minutes, kilometers, mph, m/s, knots, and tenths of a second.
+  scales = [
+    (1.0 / 60.0, 1.0, 1.0), (1.0, 0.001, 1.0), (1.0, 1.0, 0.6214), (1.0, 1.0, 0.2778),
+    (1.0, 1.0, 0.54), (10.0, 1.0, 1.0),
+  ]
+  for (time, distance, speed) in scales {
+    expect problem_with(log_in(time, distance, speed)).contains("must be in km/h")
+  }
+}
