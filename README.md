@@ -31,6 +31,11 @@ distance may go backward.
     0,320,0,4
     20,420,36,0
 
+A log in other units is refused. Over all the neighboring samples that are at most 10 s apart, the
+page adds up the distance that's logged, and the one that the mean of their two speeds gives. It
+refuses the log if the larger total is 200 m or more, and the smaller is under 80% of it. Longer
+gaps are believed, so a log that has only those opens whatever its units.
+
 ## The rules
 
 The brief gives the first three. The details, and the rest, were decided here.
@@ -83,8 +88,9 @@ site/src/rules and site/src/notes, and `Review.new` in review.stet ties them to 
 
 **The log**
 
-- A log that's accepted is in order of time and distance, and stays on the line. Reading the
-  numbers, and that a good log is accepted whole, are only tested.
+- A log that's accepted is in order of time and distance, stays on the line, and has speeds that
+  add up to its distances as above. No log whose speeds do is refused for its units. Reading the
+  numbers, the totals in the message, and that a good log is accepted whole, are only tested.
 - A meter that has samples gets the last one's speed or a peak among them, or 0 if any shows the
   train at rest. Unless it's at rest, no sample is faster than both it and the meter before.
 - The train only stands where a sample shows it standing. Between two samples, the brake is on just

@@ -53,7 +53,7 @@ test "a spell is put down to the rear only once the front has passed the higher 
 
 test "however many spells there are, each has its row and can be seen on the whole journey" {
   tab = open_page()
-  open_rows(tab, "jagged.csv", List.filled_by(241, i => "{i},{400 + i},{40 + i % 2},0"))
+  open_rows(tab, "jagged.csv", List.filled_by(241, i => "{F64(i) * 0.09},{400 + i},{40 + i % 2},0"))
   expect tab.bounding_boxes(css(".spell")).count(box => box.width >= 1.0) == 120
 
   // The table only draws the rows that are in view.

@@ -5,6 +5,16 @@ import ./units { Position, Speed, one_kmh, top_speed }
 
 pub const columns: List<Text> = ["time_s", "distance_m", "speed_kmh", "control"]
 
+// Samples that are more than this many milliseconds apart are believed.
+const longest_checked_gap = 10_000
+
+// A log is refused if its distances and its speeds disagree by this much, over this many meters.
+const least_agreement_percent = 80
+const least_checked_meters = 200
+
+// Two Speeds added together, times the milliseconds between them, come to this for each meter.
+const parts_per_meter = 720_000
+
 // What's wrong with a file, in a sentence for the person who chose it.
 pub data BadLog { message: Text }
 
@@ -21,7 +31,34 @@ pub fn read(text: Str, line_length: Position) -> List<Sample> fails BadLog {
     fail BadLog { message: "The train never moves in this log." }
   }
 
+  check_units(samples)
   samples
+}
+
+// It takes the samples as they're rounded, since those are what the page would save.
+fn check_units(samples: [Sample]) {
+  claim succeeds == adds_up(samples)
+
+  var logged = 0, by_speed = 0
+  for i in 1..samples.size {
+    (from, to) = (samples[i - 1], samples[i])
+    if to.time - from.time > longest_checked_gap { continue }
+    logged += (to.at - from.at) * parts_per_meter
+    by_speed += (from.speed + to.speed) * (to.time - from.time)
+  }
+
+  (smaller, larger) = (min(logged, by_speed), max(logged, by_speed))
+  if larger < least_checked_meters * parts_per_meter { return }
+  if smaller * 100 >= larger * least_agreement_percent { return }
+  fail BadLog {
+    message: "Between samples up to {longest_checked_gap / 1000} s apart it logs "
+      + "{in_meters(logged)}, but its speeds give {in_meters(by_speed)}. "
+      + "Speeds must be in km/h, times in seconds and distances in meters.",
+  }
+}
+
+fn in_meters(parts: Int) -> Text {
+  "{((parts + parts_per_meter / 2) / parts_per_meter).with_commas()} m"
 }
 
 // Neither time nor distance goes backward, and the train stays on the line.

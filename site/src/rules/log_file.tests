@@ -40,7 +40,7 @@ test "a file that isn't a run is refused" {
   expect problem_with("{header}0,5,0\n").starts_with("Line 2 isn't valid CSV")
 }
 
-test "a log reads back as it was written" (strides: List<(u16, u8, Speed, Notch)>) {
+test "any rows read back as they were written" (strides: List<(u16, u8, Speed, Notch)>) {
   var samples: List<Sample> = [
     Sample { time: 0, at: 0, speed: 0, notch: 0 },
     Sample { time: 1, at: 1, speed: 1, notch: 1 },
@@ -50,7 +50,7 @@ test "a log reads back as it was written" (strides: List<(u16, u8, Speed, Notch)
     samples.push(Sample { time: last.time + milliseconds, at: last.at + meters, speed, notch })
   }
 
-  expect read(write(samples), 100_000) == samples
+  expect read_rows(write(samples), 100_000) == samples
 }
 
 test "any text is read or refused, with no panic" (text: Text) {
@@ -87,4 +87,44 @@ test "a log is refused whichever column is in other units" {
   for (time, distance, speed) in scales {
     expect problem_with(log_in(time, distance, speed)).contains("must be in km/h")
   }
+}
+
+// What becomes of a log with these rows, which slashes part.
+fn outcome_of(rows: Str) -> Text {
+  _ = read(header + rows.replace(" / ", "\n"), 14_000) catch BadLog(bad) {
+    return bad.message.cut_text(". Speeds must").0.replace("Between samples up to 10 s apart ", "")
+  }
+
+  "opens"
+}
+
+test "a log opens at just 80%, under 200 m, or with a gap of over 10 s" {
+  expect outcome_of("0,1000,72,1 / 10,1250,72,1") == "opens"
+  expect outcome_of("0,1000,90,1 / 10,1200,90,1") == "opens"
+  expect outcome_of("0,1000,36,1 / 10,1199,36,1") == "opens"
+  expect outcome_of("0,1000,72,1 / 11,1400,72,1") == "opens"
+  expect outcome_of("0,1000,72,1 / 10.001,1400,72,1") == "opens"
+}
+
+test "a log that's just beyond those is refused, with both totals to the nearest meter" {
+  expect outcome_of("0,1000,72,1 / 10,1251,72,1") == "it logs 251 m, but its speeds give 200 m"
+  expect outcome_of("0,1000,90,1 / 10,1199,90,1") == "it logs 199 m, but its speeds give 250 m"
+  expect outcome_of("0,1000,0,0 / 0,9000,0,0") == "it logs 8,000 m, but its speeds give 0 m"
+  expect outcome_of("0,1000,30,1 / 10,1200,42.4,1") == "it logs 200 m, but its speeds give 101 m"
+}
+
+test "a long gap counts toward neither total, and the short ones on each side of it add up" {
+  expect outcome_of("0,1000,36,1 / 5,1100,36,1 / 505,6100,36,1 / 510,6200,36,1")
+    == "it logs 200 m, but its speeds give 100 m"
+}
+
+test "the other refusals come before the one for units" {
+  expect outcome_of("0,1000,90,1 / 10,1000,90,1") == "The train never moves in this log."
+  expect outcome_of("0,1000,0,0 / 1,9000,0,0 / 2,8000,0,0") == "On line 4, the train goes backward."
+}
+
+// As it's written this has 250.2 m against 200.3, which is over 80%.
+test "a log is judged by its whole meters, so it isn't opened if its saved copy wouldn't be" {
+  expect outcome_of("0,1000.4,72.1,1 / 10,1250.6,72.1,1")
+    == "it logs 251 m, but its speeds give 200 m"
 }
