@@ -1,4 +1,5 @@
 import ../rules/helpers { test_route }
+import ../rules/log_file
 
 fn run_for(edit train: Simulator, route: Route, notch: Notch, seconds: Int) {
   train.set_notch(notch)
@@ -26,4 +27,22 @@ test "a train goes no further than the buffers" {
   var train = Simulator(3900)
   run_for(edit train, test_route(), 4, 30)
   expect train.at() == 4000 and train.is_at_buffers(test_route())
+}
+
+// Takes each notch for so many ticks, and goes through them all so many times.
+fn nudge(moves: [(Notch, Int)], times: Int, route: Route = test_route()) -> Simulator {
+  var train = Simulator(0)
+  for _ in 0..times {
+    for (notch, ticks) in moves {
+      train.set_notch(notch)
+      for _ in 0..ticks { train.advance(route) }
+    }
+  }
+
+  train
+}
+
+test "the log of a train that's nudged along for hours opens again" {
+  log = nudge([(1, 1), (0, 18)], 6000).log_so_far()
+  expect log_file.read(log_file.write(log), 4000) == log
 }
