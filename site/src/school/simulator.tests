@@ -1,4 +1,5 @@
 import ../rules/helpers { test_route }
+import ../rules/line { BrakeRate, Train }
 import ../rules/log_file
 
 fn run_for(edit train: Simulator, route: Route, notch: Notch, seconds: Int) {
@@ -45,4 +46,34 @@ fn nudge(moves: [(Notch, Int)], times: Int, route: Route = test_route()) -> Simu
 test "the log of a train that's nudged along for hours opens again" {
   log = nudge([(1, 1), (0, 18)], 6000).log_so_far()
   expect log_file.read(log_file.write(log), 4000) == log
+}
+
+// The share of the distance that was really run which the logged speeds account for.
+fn share_logged(train: Simulator) -> F64 {
+  log = train.log_so_far()
+  parts = List.filled_by(
+    log.size - 1,
+    i => (log[i].speed + log[i + 1].speed) * (log[i + 1].time - log[i].time),
+  )
+  F64(parts.sum()) / 720_000.0 / train.meters
+}
+
+type Ticks = Int where 1 <= it <= 40
+
+// A log is refused under 80%, however many times the same moves are made.
+test "however the handle is moved, the logged speeds add up to the distance that was run" (
+  moves: List<(Notch, Ticks)>,
+  brake: BrakeRate,
+) {
+  route = test_route(train: Train { length: 100, brake })
+  var all: List<(Notch, Int)> = [(1, 1)]
+  for (notch, ticks) in moves[..min(moves.size, 30)] { all.push((notch, ticks)) }
+
+  expect 0.8 < share_logged(nudge(all, 1, route: route)) < 1.25
+}
+
+test "so do they for the shortest burst of any power, and a stop under any brake or none" {
+  route = test_route(train: Train { length: 100, brake: 400 + 50 * each(0..=16) })
+  train = nudge([(each(1..=4), 1), (each(-4..=0), 80)], 1, route: route)
+  expect train.speed() == 0 and 0.8 < share_logged(train) < 1.25
 }
