@@ -28,9 +28,12 @@ pub fn Simulator.new(start: Position) -> Simulator {
 
 pub fn Simulator.at(self) -> Position { @meters.round().to_int_clamped() }
 
-// To a tenth of a km/h. It's only 0 if the train is really standing still.
+// To a tenth of a km/h, or a hundredth at a crawl, where tenths wouldn't add up to the distance.
+// It's only 0 if the train is really standing still.
 pub fn Simulator.speed(self) -> Speed {
-  if @velocity == 0.0 { 0 } else { max((@velocity * 36.0).round().to_int_clamped(), 1) * 10 }
+  if @velocity == 0.0 { return 0 }
+  if @velocity * 3.6 < 1.0 { return max((@velocity * 360.0).round().to_int_clamped(), 1) }
+  (@velocity * 36.0).round().to_int_clamped() * 10
 }
 
 pub fn Simulator.set_notch(edit self, notch: Notch) {
@@ -43,11 +46,14 @@ pub fn Simulator.set_notch(edit self, notch: Notch) {
 pub fn Simulator.advance(edit self, route: Route) {
   seconds = F64(tick) / 1000.0
   before = @velocity
-  @velocity = max(before + (@handle_effort(route) - @resistance(route)) * seconds, 0.0)
-  @meters = min(@meters + (before + @velocity) / 2.0 * seconds, F64(route.line.length))
-  @time += tick
+  after = max(before + (@handle_effort(route) - @resistance(route)) * seconds, 0.0)
+  has_stopped = before > 0.0 and after == 0.0
 
-  has_stopped = before > 0.0 and @velocity == 0.0
+  // The last tick takes off less speed than the others, so the log has both of its ends.
+  if has_stopped { @record() }
+  @velocity = after
+  @meters = min(@meters + (before + after) / 2.0 * seconds, F64(route.line.length))
+  @time += tick
   if @time % log_interval == 0 or has_stopped or @is_at_buffers(route) { @record() }
 }
 

@@ -13,15 +13,16 @@ test "full power gives 0.85 m/s² from rest, less the drag" {
   expect train.speed() == 3010 and train.at() == 42
 }
 
-test "the log has a sample each second, at each move of the handle, and at the stop" {
+test "the log has a sample each second, at each move of the handle, and on each side of the stop" {
   var train = Simulator(0)
   route = test_route()
   run_for(edit train, route, 4, 2)
   train.advance(route)
   train.set_notch(-1)
   run_for(edit train, route, -4, 4)
-  expect train.log.map(it => Int(it.time)) == [0, 1000, 2000, 2100, 3000, 4000, 5000, 5600, 6000]
-  expect train.log[3].notch == -4 and train.log[7].speed == 0
+  expect train.log.map(it => Int(it.time))
+    == [0, 1000, 2000, 2100, 3000, 4000, 5000, 5500, 5600, 6000]
+  expect train.log[3].notch == -4 and train.log[7].speed > 0 and train.log[8].speed == 0
 }
 
 test "a train goes no further than the buffers" {
