@@ -84,3 +84,20 @@ test "a log of 20 MB is reviewed to its last row, and one that's a byte longer i
   expect rows(tab).size == 1
     and rows(tab)[0].starts_with("1 | Over the 100 limit | 3.200 km | 3.201 km")
 }
+
+// The page ends its rows in CR LF, which would make this one a million bytes longer.
+test "a log of nearly 20 MB can be saved and opened again" {
+  set_time_limit(3m)
+  var log: Text = "time_s,distance_m,speed_kmh,control\n"
+  for i in 0..1_000_000 {
+    log.add("{i / 100}.{(i % 100).zero_pad(2)},{i / 250},1.44,1\n")
+  }
+
+  tab = open_page()
+  open_log(tab, "long.csv", log)
+  tab.click("Save log")
+  [saved] = tab.downloads() else panic("one file was saved")
+  open_log(tab, saved.name, saved.text())
+  expect tab.texts(css(".masthead option")).last() == "long (2)"
+  expect tab.has_text(css("hgroup"), "3,999 m in 166:38")
+}
