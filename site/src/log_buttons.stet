@@ -7,8 +7,6 @@ import ./debrief
 import ./rules/log_file { BadLog }
 import ./session
 
-const most_megabytes = 20
-
 pub view Buttons() {
   <uploads.FileButton accept=".csv,.tsv,.txt,text/csv" on.files={open_files(value)}>
     <Icon name={icons.folder_open}/> "Open a log"
@@ -27,17 +25,18 @@ pub action open_files(files: List<File>) {
 }
 
 fn open(file: File) {
-  if Files.size(file) > most_megabytes * 1_000_000 {
-    fail BadLog { message: "It's over {most_megabytes} MB." }
+  if Files.size(file) > log_file.most_bytes {
+    fail BadLog { message: "It's over {log_file.most_bytes / 1_000_000} MB." }
   }
 
   text = await Files.read_text(file) else fail BadLog { message: "It isn't UTF-8 text." }
   samples = log_file.read(text, session.route.line.length)
   name = Files.name(file)
-  debrief.choose_run(session.add_run(name.strip_suffix(".csv") else name, samples))
+  debrief.choose_run(session.add_run(name.strip_suffix(".csv") else name, samples, original: text))
 }
 
 fn save() {
-  Files.download(File([log_file.write(session.run.samples)], "{session.run.name}.csv"))
+  text = log_file.text_to_save(session.run.samples, session.run.original)
+  Files.download(File([text], "{session.run.name}.csv"))
   session.mark_saved()
 }

@@ -26,13 +26,18 @@ pub fn choose_run(index: Int) { @run_index = index }
 pub fn mark_saved() { @runs[@run_index].is_only_copy = false }
 
 // Returns the new run's index. If its name is taken, it gets a number too.
-pub fn add_run(name: Str, samples: [Sample], is_only_copy: Bool = false) -> Int {
+pub fn add_run(
+  name: Str,
+  samples: [Sample],
+  original: Text? = none,
+  is_only_copy: Bool = false,
+) -> Int {
   var free_name: Text = name, number = 1
   while @runs.any(other => other.name == free_name) {
     number += 1
     free_name = "{name} ({number})"
   }
 
-  @runs.push(Run { name: free_name, samples, is_only_copy })
+  @runs.push(Run { name: free_name, samples, original, is_only_copy })
   @runs.size - 1
 }

@@ -5,6 +5,8 @@ import ./units { Position, Speed, one_kmh, top_speed }
 
 pub const columns: List<Text> = ["time_s", "distance_m", "speed_kmh", "control"]
 
+pub const most_bytes = 20_000_000
+
 // Samples that are more than this many milliseconds apart are believed.
 const longest_checked_gap = 10_000
 
@@ -88,6 +90,13 @@ spec fn logged_before(samples: [Sample], i: Int) -> Int {
 spec fn by_speed_before(samples: [Sample], i: Int) -> Int {
   if not follows_closely(samples, i) { return 0 }
   (samples[i - 1].speed + samples[i].speed) * (samples[i].time - samples[i - 1].time)
+}
+
+// `original` is the text that the samples were read from, if they were.
+pub fn text_to_save(samples: [Sample], original: Text?) -> Text {
+  claim if original is some(text) and text.size <= most_bytes { result.size <= most_bytes }
+
+  write(samples)
 }
 
 pub fn write(samples: [Sample]) -> Text {

@@ -4,8 +4,14 @@ import ../rules/trace { Sample }
 import ./driver { Order, drive }
 import ./moor_line { moor_line, school_train }
 
-// A run that was driven here has no other copy until its log is saved.
-pub data Run { name: Text, samples: List<Sample>, is_only_copy: Bool = false }
+// A run that was opened has its file's text. One that was driven here has no other copy until its
+// log is saved.
+pub data Run {
+  name: Text,
+  samples: List<Sample>,
+  original: Text? = none,
+  is_only_copy: Bool = false,
+}
 
 pub const instructor_index = 2
 
