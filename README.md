@@ -36,6 +36,9 @@ page adds up the distance that's logged, and the one that the mean of their two 
 refuses the log if the larger total is 200 m or more, and the smaller is under 80% of it. Longer
 gaps are believed, so a log that has only those opens whatever its units.
 
+A log that the page saved always opens again. One that would come to over 20 MB in the page's own
+form is saved just as it was opened.
+
 ## The rules
 
 The brief gives the first three. The details, and the rest, were decided here.
@@ -91,6 +94,8 @@ site/src/rules and site/src/notes, and `Review.new` in review.stet ties them to 
 - A log that's accepted is in order of time and distance, stays on the line, and has speeds that
   add up to its distances as above. No log whose speeds do is refused for its units. Reading the
   numbers, the totals in the message, and that a good log is accepted whole, are only tested.
+- A log that was opened is never saved at over 20 MB. That a saved log reads back the same, and that
+  the simulator's speeds add up, are only tested.
 - A meter that has samples gets the last one's speed or a peak among them, or 0 if any shows the
   train at rest. Unless it's at rest, no sample is faster than both it and the meter before.
 - The train only stands where a sample shows it standing. Between two samples, the brake is on just

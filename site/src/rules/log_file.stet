@@ -92,14 +92,16 @@ spec fn by_speed_before(samples: [Sample], i: Int) -> Int {
   (samples[i - 1].speed + samples[i].speed) * (samples[i].time - samples[i - 1].time)
 }
 
-// `original` is the text that the samples were read from, if they were.
+// `original` is the text that the samples were read from, if they were. It's saved as it came if
+// the page's own way of writing them would be too long to open.
 pub fn text_to_save(samples: [Sample], original: Text?) -> Text {
   claim if original is some(text) and text.size <= most_bytes { result.size <= most_bytes }
 
-  write(samples)
+  written = write(samples)
+  if written.size > most_bytes and original is some(text) { text } else { written }
 }
 
-pub fn write(samples: [Sample]) -> Text {
+fn write(samples: [Sample]) -> Text {
   var out = csv.Writer.for_programs(',')
   out.write_row(columns)
   for sample in samples {

@@ -128,3 +128,9 @@ test "a log is judged by its whole meters, so it isn't opened if its saved copy 
   expect outcome_of("0,1000.4,72.1,1 / 10,1250.6,72.1,1")
     == "it logs 251 m, but its speeds give 200 m"
 }
+
+test "a log of ordinary size is saved in the page's own form" {
+  text = "control;speed_kmh;distance_m;time_s\n1;36;0,4;60\n0;36,5;100;70"
+  expect text_to_save(read(text, 4000), text)
+    == "time_s,distance_m,speed_kmh,control\r\n0,0,36,1\r\n10,100,36.5,0\r\n"
+}

@@ -46,7 +46,7 @@ fn nudge(moves: [(Notch, Int)], times: Int, route: Route = test_route()) -> Simu
 
 test "the log of a train that's nudged along for hours opens again" {
   log = nudge([(1, 1), (0, 18)], 6000).log_so_far()
-  expect log_file.read(log_file.write(log), 4000) == log
+  expect log_file.read(log_file.text_to_save(log, none), 4000) == log
 }
 
 // The share of the distance that was really run which the logged speeds account for.
