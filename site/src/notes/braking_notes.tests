@@ -1,4 +1,4 @@
-import test_tabs { css }
+import test_tabs { BrowserTab, css }
 import ../reading { open_page, open_rows, open_topic, open_worked_run, rows, score, spans }
 
 with test_tabs
@@ -87,4 +87,46 @@ test "a margin that runs off the start of the line is a bound, and isn't put dow
   ]
   expect tab.texts(css(".figures dd"))[2..] == ["≤ −1,281 m", "≤ −18.4 s", "≥ 2,401 m", "—"]
   expect tab.texts(css(".dimension")) == ["at least 1,281 m late"]
+}
+
+// The title, the margin and the verdict of the only application.
+fn judged(tab: BrowserTab) -> Text {
+  open_topic(tab, "Braking")
+  [row] = rows(tab) else panic("there's one application")
+  cells = row.split_text(" | ").list()
+  "{cells[1]}, {cells[4]}, {cells[8]}"
+}
+
+test "a brake that goes on while speeding is too fast, and not early" {
+  tab = open_page()
+  open_rows(tab, "over.csv", ["0,9400,118,1", "12,9800,126,-2", "18,10000,115,0", "20,10064,115,0"])
+  expect judged(tab) == "Braking for the 70 limit, +725 m, Too fast"
+  expect score(tab) == "1 too fast, of 1 application"
+  expect tab.count(css(".scores [aria-selected=true] .tone-caution")) == 1
+  expect tab.texts(css(".listing .badge.warning")) == ["Too fast"]
+  tab.click("Go through them")
+  expect tab.texts(css(".story"))[0].starts_with(
+    "The train was 6.0 km/h over the 120 limit. The brake went on 725 m before the last point for the 70 limit."
+  )
+}
+
+test "a brake is only well judged up to the limit, and a late one is still late" {
+  tab = open_page()
+  open_rows(tab, "over.csv", ["0,1500,95,0", "10,1764,95,-3", "30,2181,55,0"])
+  expect judged(tab) == "Braking for the 60 limit, +348 m, Too fast"
+  open_rows(tab, "at.csv", ["0,1514,90,0", "10,1764,90,-3", "30,2167,55,0"])
+  expect judged(tab) == "Braking for the 60 limit, +396 m, Well judged"
+  open_rows(tab, "late.csv", ["0,11300,85,0", "12,11595,86,-3", "22,11805,65,0", "28,11915,67,0"])
+  expect judged(tab) == "Braking for the 70 limit, −394 m, Late"
+}
+
+test "a brake is too fast for a limit that only the rear is still in" {
+  tab = open_page()
+  open_rows(tab, "rear.csv", ["0,12105,75,0", "2,12147,75,-3", "7,12244,65,0"])
+  expect judged(tab) == "Braking for the 40 limit, +1,036 m, Too fast"
+  tab.click("Go through them")
+  expect tab.has_text(css(".story"), "The train was 5.0 km/h over the 70 limit.")
+  tab.type("Train length", "40")
+  expect judged(tab) == "Braking for the 40 limit, +1,033 m, Early"
+  expect not tab.has_text(css(".story"), "The train was")
 }
