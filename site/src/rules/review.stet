@@ -63,6 +63,16 @@ pub fn Review.new(route: Route, trace: Trace) -> Review {
     }
   }
 
+  // A brake that goes on above a limit that any carriage is in is never praised, excused or called
+  // early, and no other is called too fast.
+  claim every it in result.applications {
+    if is_over_a_limit(route, trace, it.stretch.start) {
+      it.verdict() is :late | :tight | :too_fast
+    } else {
+      it.verdict() != :too_fast
+    }
+  }
+
   // The Braking and Speeding topics never contradict each other.
   claim every application in result.applications { agrees(application, route, result.ceiling) } by {
     late_is_over_the_curve(application, route, result.calls, trace, result.ceiling)
@@ -106,4 +116,10 @@ proof fn stops_hold(route: Route, trace: Trace, calls: [Call], ceiling: [Speed])
 
 spec fn is_moving(trace: Trace, from: Int, to: Int) -> Bool {
   to < trace.points.size and every at in max(from, trace.first)..=to { trace.points[at].speed > 0 }
+}
+
+spec fn is_over_a_limit(route: Route, trace: Trace, at: Int) -> Bool {
+  0 <= at < trace.points.size and any zone in route.line.zones {
+    zone.from <= at < zone.to + route.train.length and trace.points[at].speed > zone.limit
+  }
 }
