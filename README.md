@@ -51,7 +51,9 @@ The brief gives the first three. The details, and the rest, were decided here.
    brake, for whichever limit or stop needs it first. Below 0 is late, under 3 s is tight, and over
    20 s is early. An early one is just a speed check if it takes off less than 10 km/h, or has over
    a minute in hand. With nothing within 20 s ahead, a train that has been too fast ever since the
-   last lower limit's board, and is still under that limit, is late for that board.
+   last lower limit's board, and is still under that limit, is late for that board. A brake that
+   goes on above the limit in force is *too fast*, unless it's late or tight, and keeps the title
+   that it would have had. The score gives the first that there is of late, tight, too fast, early.
 3. **Each continuous spell of speeding is listed once, with its start, end and peak.** Speeding is
    any speed above the permitted one, on a braking curve too, with no tolerance. The peak is the
    greatest excess, and the top speed is given beside it. An excess of 5 km/h is serious.
@@ -130,6 +132,8 @@ site/src/rules and site/src/notes, and `Review.new` in review.stet ties them to 
   only tested. The verdict follows rule 2's thresholds.
 - A brake is only late for something on the line if the train was above its permitted speed as it
   went on. One that went on within the limit but above a braking curve always is late.
+- A brake that goes on above a limit that any part of the train is in is always "Late", "Tight" or
+  "Too fast", and no other is "Too fast". The card's excess and the score's order are only tested.
 
 **Acceleration**
 

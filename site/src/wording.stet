@@ -13,6 +13,9 @@ fn rounded(value: Int, unit: Int) -> Int { value.sign() * ((value.abs() + unit /
 
 pub fn kmh(speed: Int) -> Text { "{tenths(rounded(speed, 10))} km/h" }
 
+// Whether `kmh` would write this as "0.0 km/h".
+pub fn shows_as_zero(speed: Int) -> Bool { rounded(speed, 10) == 0 }
+
 // A limit, as it's written on its board.
 pub fn board(limit: Speed) -> Text { "{limit / one_kmh}" }
 

@@ -32,18 +32,23 @@ pub fn report(route: Route, review: Review) -> Report {
 }
 
 // The note has the application's place, speed and margin, and is a fault just if that's below 0.
+// Its words for the three verdicts that speeding can have are kept for those alone.
 spec fn describes(note: Note, application: Application) -> Bool {
   margin = application.braking_point - application.stretch.start
   note.gives("Brake on", application.stretch.start)
     and note.gives("Speed", application.speed)
     and note.gives("Margin", margin)
     and (note.tone == :fault) == (margin < 0)
+    and (note.verdict == "Late") == (application.verdict() == :late)
+    and (note.verdict == "Tight") == (application.verdict() == :tight)
+    and (note.verdict == "Too fast") == (application.verdict() == :too_fast)
 }
 
 fn worst_of(applications: [Application]) -> (Text, Tone) {
-  for verdict in [Verdict.late, Verdict.tight, Verdict.early] {
+  for verdict in [Verdict.late, Verdict.tight, Verdict.too_fast, Verdict.early] {
     count = applications.count(application => application.verdict() == verdict)
-    if count > 0 { return ("{count} {verdict.name}", label_of(verdict).1) }
+    (label, tone) = label_of(verdict)
+    if count > 0 { return ("{count} {label.lower_ascii()}", tone) }
   }
 
   ("None late", :fine)
@@ -55,7 +60,6 @@ fn note_on(application: Application, route: Route, review: Review) -> Note {
   needed = target.at - braking_point
   added = needed - level_braking_distance(route, speed, target)
   (verdict, tone) = label_of(application.verdict())
-  is_holding = application.verdict() == :holding
 
   // A braking point that's before the start of the line is only known to be at -1 or further back.
   is_exact = braking_point >= 0
@@ -63,14 +67,14 @@ fn note_on(application: Application, route: Route, review: Review) -> Note {
   effect = if is_exact { gradient_effect(needed, added) } else { "" }
   Note {
     id: stretch.start,
-    title: if is_holding {
+    title: if application.is_holding() {
       "Holding the speed down"
     } else {
       "Braking for {wording.target(target)}"
     },
     verdict,
     tone,
-    story: timing(application) + effect + aftermath(application, review),
+    story: speeding(application) + timing(application) + effect + aftermath(application, review),
     figures: [
       figure("Brake on", stretch.start, kilometers),
       figure("Speed", speed, kmh),
@@ -89,6 +93,13 @@ fn note_on(application: Application, route: Route, review: Review) -> Note {
       label: if margin < 0 { "{lateness(application)} late" } else { "{meters(margin)} in hand" },
     },
   }
+}
+
+fn speeding(application: Application) -> Text {
+  if application.verdict() != :too_fast { return "" }
+  over = application.speed - application.limit
+  amount = if wording.shows_as_zero(over) { "less than 0.1 km/h" } else { kmh(over) }
+  "The train was {amount} over the {wording.board(application.limit)} limit. "
 }
 
 fn timing(application: Application) -> Text {

@@ -130,3 +130,24 @@ test "a brake is too fast for a limit that only the rear is still in" {
   expect judged(tab) == "Braking for the 40 limit, +1,033 m, Early"
   expect not tab.has_text(css(".story"), "The train was")
 }
+
+test "a speed check that's too fast keeps its titles, however little it's over" {
+  tab = open_page()
+  open_rows(tab, "check.csv", ["0,900,85,2", "8,1100,90.04,-1", "12,1197,85,0", "20,1385,84,0"])
+  expect judged(tab).starts_with("Holding the speed down") and judged(tab).ends_with("Too fast")
+  tab.click("Go through them")
+  expect tab.has_text(css(".story"), "The train was less than 0.1 km/h over the 90 limit.")
+  open_topic(tab, "Coasting")
+  expect tab.texts(css(".row-link")) == ["Before a speed check"]
+}
+
+test "the score puts too fast after tight, and before early" {
+  tab = open_page()
+  legs: List<Text> = ["0,900,95,-2", "20,1400,72,0", "25,1500,72,-2", "35,1675,54,1"]
+  open_rows(tab, "two.csv", legs)
+  open_topic(tab, "Braking")
+  expect tab.texts(css(".listing .badge")) == ["Too fast", "Early"]
+  expect score(tab) == "1 too fast, of 2 applications"
+  open_rows(tab, "three.csv", legs + ["200,4100,54,-4", "227,4300,0,-4"])
+  expect score(tab) == "1 tight, of 3 applications"
+}

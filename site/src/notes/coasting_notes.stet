@@ -88,7 +88,7 @@ fn note_on(
 
 fn title_of(approach: Approach, applications: [Application]) -> Text {
   braked = applications.first_where(
-    it => approach.shut_off <= it.stretch.start <= approach.end and it.verdict() != :holding
+    it => approach.shut_off <= it.stretch.start <= approach.end and not it.is_holding()
   )
   if braked is some(application) {
     "Toward {wording.target(application.target)}"

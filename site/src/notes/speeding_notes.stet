@@ -77,7 +77,7 @@ fn note_on(spell: Spell, route: Route, trace: Trace, review: Review) -> Note {
 
 // An excess that's too small to show mustn't read as none at all.
 fn excess(speed: Int) -> Text {
-  if speed < 5 { "under 0.1 km/h" } else { kmh(speed) }
+  if wording.shows_as_zero(speed) { "under 0.1 km/h" } else { kmh(speed) }
 }
 
 // What was holding the permitted speed down where the spell began.

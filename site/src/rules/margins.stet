@@ -19,10 +19,12 @@ const out_of_sight = 60_000
 
 pub type Verdict = late | tight | too_fast | good | early | holding
 
-// `braking_point` is the last position at which a full brake would have met the target.
+// `limit` is the one in force where the brake went on, and `braking_point` is the last position at
+// which a full brake would have met the target.
 pub data Application {
   stretch: Stretch,
   speed: Speed,
+  limit: Speed,
   end_speed: Speed,
   target: Target,
   braking_point: Int,
@@ -38,19 +40,25 @@ pub fn Application.verdict(self) -> Verdict {
   claim if result != :late {
     // The margin in whole milliseconds.
     in_hand = (@braking_point - @stretch.start) * 360_000 / @speed
+    is_within = @speed <= @limit
     (result == :tight) == (in_hand < 3000)
-      and (result == :good) == (3000 <= in_hand <= 20_000)
-      and (result == :early) == (20_000 < in_hand <= 60_000 and @speed - @end_speed >= 1000)
+      and (result == :too_fast) == (in_hand >= 3000 and not is_within)
+      and (result == :good) == (is_within and 3000 <= in_hand <= 20_000)
+      and (result == :early)
+        == (is_within and 20_000 < in_hand <= 60_000 and @speed - @end_speed >= 1000)
   }
 
   if @margin() < 0 { return :late }
   if @margin_time() < tight_margin { return :tight }
+  if @speed > @limit { return :too_fast }
   if @margin_time() <= early_margin { return :good }
-  if @speed - @end_speed < holding_drop or @margin_time() > out_of_sight {
-    :holding
-  } else {
-    :early
-  }
+  if @is_holding() { :holding } else { :early }
+}
+
+// Whether the brake was only holding the speed down, be that above the limit or within it.
+pub fn Application.is_holding(self) -> Bool {
+  @margin_time() > early_margin
+    and (@speed - @end_speed < holding_drop or @margin_time() > out_of_sight)
 }
 
 pub fn applications_of(route: Route, calls: [Call], trace: Trace) -> List<Application> {
@@ -92,9 +100,10 @@ pub spec fn is_measured(
   calls: [Call],
   trace: Trace,
 ) -> Bool {
-  Application { stretch, speed, end_speed, target, braking_point } = application
+  Application { stretch, speed, limit, end_speed, target, braking_point } = application
   at = stretch.start
   if stretch.end > trace.points.size or speed != trace.points[at].speed { return false }
+  if at >= route.limits.size or limit != route.limits[at] { return false }
   if end_speed != trace.point(stretch.end).speed { return false }
   is_clear_ahead = can_run_on(route, calls, at, speed, at + (20_001 * speed).ceil_div(360_000))
   if is_clear_ahead and has_missed_a_board(route, trace, at) {
@@ -110,10 +119,10 @@ fn measure(route: Route, calls: [Call], trace: Trace, stretch: Stretch) -> Appli
   require stretch.end <= trace.points.size
   claim result.stretch == stretch and is_measured(result, route, calls, trace)
 
-  speed = trace.points[stretch.start].speed
+  (speed, limit) = (trace.points[stretch.start].speed, route.limits[stretch.start])
   (target, braking_point) = next_target(route, calls, stretch.start, speed)
   end_speed = trace.point(stretch.end).speed
-  application = Application { stretch, speed, end_speed, target, braking_point }
+  application = Application { stretch, speed, limit, end_speed, target, braking_point }
 
   // With nothing close ahead, the driver may be making up for a board that's already behind.
   if application.margin_time() <= early_margin { return application }

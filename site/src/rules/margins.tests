@@ -54,8 +54,18 @@ test "a board is no longer missed once the train is back under its limit, or out
 }
 
 test "a touch of the brake far from any target only holds the speed" {
-  found = applications([(1700, 74, -1), (1800, 70, 0), (2000, 70, 0)])
+  found = applications([(1700, 72, -1), (1800, 70, 0), (2000, 70, 0)])
   expect found[0].verdict() == :holding and found[0].target.station == "Halt"
+}
+
+test "above the limit, only a late or a tight brake keeps its verdict" {
+  verdicts = [100, 500, 680, 700].map(at => {
+    applications([(0, 73, 0), (at, 73, -4), (at + 300, 36, 0)])[0].verdict()
+  })
+
+  expect verdicts == [:too_fast, :too_fast, :tight, :late]
+  touch = applications([(1700, 74, -1), (1800, 70, 0), (2000, 70, 0)])[0]
+  expect touch.verdict() == :too_fast and touch.is_holding() and touch.target.station == "Halt"
 }
 
 test "a long brake with nothing in sight isn't early for the next stop" {
