@@ -1,5 +1,5 @@
 import test_tabs { BrowserTab, css, wait }
-import ../reading { open_log, open_page, rows, worked_log }
+import ../reading { open_log, open_page, open_topic, rows, worked_log }
 
 with test_tabs
 
@@ -92,6 +92,60 @@ fn dial(tab: BrowserTab) -> Int {
 // Whether the amber line comes down to the foot of the plot.
 fn is_held_ahead(tab: BrowserTab) -> Bool {
   tab.attribute(css("#ahead .ceiling"), "d")?.contains(",205 ") == true
+}
+
+// Takes each notch for so many frames, which at 6× time are 1.5 s each.
+fn follow(tab: BrowserTab, moves: [(Int, Int)]) {
+  tab.click("6× time")
+  for (notch, frames) in moves {
+    tab.type(handle, "{notch}")
+    wait(250ms * frames)
+  }
+
+  tab.click("1× time")
+}
+
+fn stop_40_m_short() -> BrowserTab {
+  tab = open_desk()
+  follow(tab, [(1, 143), (0, 1), (-4, 30)])
+  tab
+}
+
+test "a train that stops short keeps its curve, and is told to draw up, until it's on the mark" {
+  set_time_limit(120s)
+  tab = stop_40_m_short()
+  expect heading(tab) == "Next stop Birch Hollow, in 40 m. You've stopped short, so draw up."
+  expect is_held_ahead(tab)
+  (power, brake, place) = each((5, -1, "3 m short of the mark"), (7, -3, "exactly at the mark"))
+  follow(tab, [(2, power), (brake, 15)])
+  expect heading(tab) == "Stopped at Birch Hollow, {place}" and not is_held_ahead(tab)
+  tab.type(handle, "4")
+  wait(250ms)
+  for _ in 0..14 {
+    wait(250ms)
+    expect heading(tab).starts_with("Next stop Cray Summit") and tab.count(css(".too-fast")) == 0
+  }
+}
+
+// At full power from 40 m short, it meets the curve with 22 m to go.
+test "a train that leaves from short is warned up to the mark, but the review has no spell" {
+  set_time_limit(120s)
+  tab = stop_40_m_short()
+  warnings = css(".drivers-desk .too-fast")
+  tab.type(handle, "4")
+  wait(500ms)
+  while heading(tab).starts_with("Next stop Birch Hollow") {
+    expect is_held_ahead(tab)
+      and tab.count(warnings) == if meters_to_stop(tab) < 22 { 1 } else { 0 }
+    wait(250ms)
+  }
+
+  expect 4197 <= meters_to_stop(tab) < 4200 and not is_held_ahead(tab) and tab.count(warnings) == 0
+  tab.click("Review my run")
+  expect not rows(tab).any(row => row.contains("Birch Hollow"))
+  open_topic(tab, "Stops")
+  expect rows(tab)[0].starts_with("1 | Birch Hollow | 4.300 km | −40 m")
+  expect rows(tab)[0].ends_with("Short")
 }
 
 test "a train that's creeping along the platform hasn't stopped there until it stands" {
