@@ -1,7 +1,7 @@
 // A run that the person is driving themselves.
 import router
 import ../debrief
-import ../rules/calls { calls_on }
+import ../rules/calls { calls_so_far }
 import ../rules/ceiling { ceiling_of }
 import ../rules/trace { full_notch }
 import ../school/moor_line { moor_line }
@@ -14,7 +14,7 @@ pub var train = Simulator(moor_line.origin.mark)
 pub var pace = 3
 
 live rests = @train.log.filter(sample => sample.speed == 0).map(sample => sample.at)
-pub live calls = calls_on(moor_line, moor_line.origin.mark, @rests)
+pub live calls = calls_so_far(moor_line, @rests, @train.at())
 pub live ceiling = ceiling_of(session.route, @calls)
 
 pub live has_moved = @train.at() > moor_line.origin.mark

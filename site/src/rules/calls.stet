@@ -29,6 +29,21 @@ pub fn calls_on(line: Line, start: Position, rests: [Position]) -> List<Call> {
   })
 }
 
+// The calls of a train that's still being driven, and has got as far as `front`.
+pub fn calls_so_far(line: Line, rests: [Position], front: Position) -> List<Call> {
+  claim result.size == line.stops.size and every i, call in result { call.station == line.stops[i] }
+
+  // No station's curve is lifted before the train has stood on its mark or gone past it.
+  claim every call in result {
+    mark = call.station.mark
+    if front <= mark <= line.length and (every rest in rests { rest < mark - 5 }) {
+      call.binds_until >= mark
+    }
+  }
+
+  calls_on(line, line.origin.mark, rests)
+}
+
 // A train that runs through is held for as long as it could still call, so that a worse overrun is
 // never a shorter spell. A log that begins at the mark or past it says nothing of that stop.
 fn last_chance(line: Line, start: Position, mark: Position) -> Position {
