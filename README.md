@@ -63,7 +63,9 @@ The brief gives the first three. The details, and the rest, were decided here.
    100 m past the mark, where it still could, so a worse overrun is never a shorter spell. A log
    that begins at the mark or beyond isn't held for those 100 m. Up to 5 m short is on the mark. A
    train that stops shorter than that, and then stands in the 100 m past the mark, has called there
-   and overrun. One that leaves without drawing up is "Short", with no spell.
+   and overrun. One that leaves without drawing up is "Short", with no spell. The driver's desk
+   can't know that yet, so after a call that's over 5 m short it tells the driver to draw up, and
+   keeps that station and its curve until the train stands on the mark or its front is past it.
 5. **Acceleration is early** if the train gains speed under power above the old limit, after the
    front has passed the board and before the rear has. A train that's above the old limit there in
    any other way is too fast. It has only waited if the log shows it within that limit all the way.
@@ -110,6 +112,9 @@ site/src/rules and site/src/notes, and `Review.new` in review.stet ties them to 
 - The braking at each meter is the train's own rate plus gravity on the average grade under it.
 - The train called, and each stop lets go, where rule 4 says. Which of two places as near counts is
   only tested.
+- The desk never lets go of a station before the train has stood on the mark or gone past it. Except
+  at the last, it does once the train has stood there, or called short and gone past. That the desk
+  is given the right stops and position, and its words, dial and amber line, are only tested.
 - From the permitted speed, that braking keeps every limit and every stop ahead, and from 0.01 km/h
   more it doesn't.
 

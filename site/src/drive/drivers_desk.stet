@@ -31,14 +31,15 @@ fn guidance() -> Text {
   }
 
   at = driving.train.at()
-  if driving.train.speed() == 0
-      and driving.calls.first_where(call => call.rest == at) is some(call) {
+  here = driving.calls.first_where(call => call.rest == at and driving.train.speed() == 0)
+  if here is some(call) and not call.is_short() {
     return "Stopped at {call.station.name}, {wording.from_mark(at - call.station.mark)}"
   }
 
-  next = driving.calls.first_where(call => call.station.mark >= at)
+  next = driving.calls.first_where(call => at <= min(call.station.mark, call.binds_until))
     else return "Stop! The buffers are just ahead."
-  "Next stop {next.station.name}, in {wording.meters(next.station.mark - at)}"
+  advice = if here is none { "" } else { ". You've stopped short, so draw up." }
+  "Next stop {next.station.name}, in {wording.meters(next.station.mark - at)}{advice}"
 }
 
 // The button is about to be disabled, so the keys need somewhere else to go.

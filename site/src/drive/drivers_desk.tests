@@ -169,7 +169,8 @@ test "a train that's creeping along the platform hasn't stopped there until it s
   expect meters_to_stop(tab) < 100 and heading(tab).starts_with("Next stop Birch Hollow")
   expect is_held_ahead(tab)
   wait(15s)
-  expect heading(tab).starts_with("Stopped at Birch Hollow") and not is_held_ahead(tab)
+  expect heading(tab) == "Next stop Birch Hollow, in 32 m. You've stopped short, so draw up."
+  expect is_held_ahead(tab)
 }
 
 test "the dial warns of a stop that's being missed, until the train is too far past it to call" {

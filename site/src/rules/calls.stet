@@ -14,6 +14,8 @@ pub data Call { station: Station, rest: Position?, binds_until: Position }
 // How far past the mark the train came to rest, which is negative if it stopped short.
 pub fn Call.overrun(self) -> Int? { try @rest - @station.mark }
 
+pub fn Call.is_short(self) -> Bool { @overrun() is some(past) and past < -mark_tolerance }
+
 // The run began at `start`, and `rests` is every position at which the train stood still.
 pub fn calls_on(line: Line, start: Position, rests: [Position]) -> List<Call> {
   claim are_calls_on(result, line, start, rests)
@@ -29,7 +31,8 @@ pub fn calls_on(line: Line, start: Position, rests: [Position]) -> List<Call> {
   })
 }
 
-// The calls of a train that's still being driven, and has got as far as `front`.
+// The calls of a train that's still being driven, and has got as far as `front`. One that has
+// stopped short may yet draw up, so it's held as if it hadn't stopped until it's past the mark.
 pub fn calls_so_far(line: Line, rests: [Position], front: Position) -> List<Call> {
   claim result.size == line.stops.size and every i, call in result { call.station == line.stops[i] }
 
@@ -41,7 +44,31 @@ pub fn calls_so_far(line: Line, rests: [Position], front: Position) -> List<Call
     }
   }
 
-  calls_on(line, line.origin.mark, rests)
+  // A train that has stood on the mark, or stopped short and gone past it, is free where it is.
+  claim every i, call in result {
+    mark = call.station.mark
+    if i < result.size - 1
+        and front > 0
+        and (every rest in rests { rest <= front })
+        and any rest in rests {
+          mark - 100 <= rest <= mark and (rest >= mark - 5 or front > mark)
+        } {
+      call.binds_until < front
+    }
+  }
+
+  calls = calls_on(line, line.origin.mark, rests)
+  List.filled_by(calls.size, i => {
+    call = calls[i]
+    rest = call.rest else return call
+    if i == calls.size - 1 { return call }
+    if call.is_short() and front <= call.station.mark {
+      Call { ..call, binds_until: last_chance(line, line.origin.mark, call.station.mark) }
+    } else {
+      // It sets off within the meter where it stood, so that one is free too.
+      Call { ..call, binds_until: max(rest - 1, 0) }
+    }
+  })
 }
 
 // A train that runs through is held for as long as it could still call, so that a worse overrun is

@@ -1,4 +1,7 @@
+import ../school/moor_line { moor_line, school_train }
+import ./ceiling { ceiling_of }
 import ./helpers { test_route }
+import ./route { Route }
 
 // Where the train called at Halt, whose mark is at 3000 m, and the last meter that Halt binds it.
 fn halt_after(rests: [Position], start: Position = 0) -> (Int?, Int) {
@@ -27,4 +30,25 @@ test "a train that never calls is bound for 100 m past the mark, unless its log 
   expect halt_after([]) == (none, 3100) and halt_after([2899, 3101]) == (none, 3100)
   expect halt_after([], start: 2999) == (none, 3100)
   expect halt_after([], start: 3000) == (none, 3000) and halt_after([], start: 3050) == (none, 3000)
+}
+
+// The whole km/h that the desk permits at 4,280 m, at Birch Hollow's mark, and 50 m past it.
+fn permitted_at_desk(rests: [Position], front: Position) -> List<Int> {
+  speeds = ceiling_of(Route(moor_line, school_train), calls_so_far(moor_line, rests, front))
+  [4280, 4300, 4350].map(at => speeds[at] / 100)
+}
+
+test "at the desk a short stop changes nothing, until the front is past the mark" {
+  expect permitted_at_desk([320], 4260) == [19, 0, 0]
+  expect permitted_at_desk([320, 4260], 4260) == [19, 0, 0]
+  expect permitted_at_desk([320, 4260, 4294], 4300) == [19, 0, 0]
+  expect permitted_at_desk([320, 4260], 4301) == [100, 100, 100]
+  expect permitted_at_desk([320, 4260, 4295], 4295) == [19, 100, 100]
+}
+
+test "at the desk a train that never called is still held past the mark, as is any at the last stop" {
+  expect permitted_at_desk([320, 4199], 4301) == [19, 0, 0]
+  for rest in [13_860, 13_900] {
+    expect calls_so_far(moor_line, [320, rest], 13_901)[2].binds_until == 14_000
+  }
 }
