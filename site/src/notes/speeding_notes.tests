@@ -76,3 +76,16 @@ test "a peak is listed even if a slower sample follows it in the same meter" {
   expect rows(tab).map(row => row.cut_text(" s | ").1 else "")
     == ["0.1 km/h | 0.401 km | 40.1 km/h | Slight", "5.0 km/h | 0.521 km | 45.0 km/h | Serious"]
 }
+
+test "a spell that runs to the buffers ends there, and its card says that the log ended first" {
+  tab = open_page()
+  open_rows(tab, "buffers.csv", ["0,13500,39,0", "46,14000,39,0"])
+  expect rows(tab).size == 1
+    and rows(tab)[0].starts_with("1 | Over the curve for Dunmere | 13.817 km | 14.000 km | 16.8 s")
+  tab.click("Go through them")
+  expect tab.texts(css(".figures dd"))[..2] == ["13.817 km", "14.000 km"]
+  expect tab.texts(css(".dimension")) == ["183 m too fast"]
+  expect tab.texts(css(".story")) == [
+    "The train was too fast for 183 m without a break. At the worst point it was doing 39.0 km/h, where 0.0 km/h was permitted. The log ended first, with the train still too fast.",
+  ]
+}
