@@ -14,6 +14,7 @@ pub fn report(route: Route, trace: Trace, review: Review) -> Report {
   claim result.notes.size == review.spells.size
   claim every i, spell in review.spells { describes(result.notes[i], spell, trace, review) }
   claim (result.tone == :fine) == review.spells.is_empty()
+  claim every note in result.notes { ends_by(note, trace.last()) }
 
   is_clean = review.spells.is_empty()
   time = review.spells.sum(spell => duration(spell, trace))
@@ -37,6 +38,13 @@ spec fn describes(note: Note, spell: Spell, trace: Trace, review: Review) -> Boo
     and note.gives("Peak at", spell.peak)
     and note.gives("Top speed", trace.points[spell.fastest].speed)
     and note.tone == if over >= 500 { Tone.fault } else { Tone.caution }
+}
+
+// Neither the note's figure for its end nor its measure on the chart goes past this position.
+spec fn ends_by(note: Note, last: Int) -> Bool {
+  (every it in note.figures { it.label != "End" or it.value <= last })
+    and note.measure is some(measure)
+    and measure.to <= last
 }
 
 fn duration(spell: Spell, trace: Trace) -> Int {
