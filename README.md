@@ -56,7 +56,8 @@ The brief gives the first three. The details, and the rest, were decided here.
    that it would have had. The score gives the first that there is of late, tight, too fast, early.
 3. **Each continuous spell of speeding is listed once, with its start, end and peak.** Speeding is
    any speed above the permitted one, on a braking curve too, with no tolerance. The peak is the
-   greatest excess, and the top speed is given beside it. An excess of 5 km/h is serious.
+   greatest excess, and the top speed is given beside it. An excess of 5 km/h is serious. A
+   spell that's still going when the log ends is ended at its last meter, and its card says so.
 4. **A stop's curve ends at its mark.** The train has called where it stood nearest the mark, within
    100 m, and may then leave. Of two places as near, the first counts. Running past the mark before
    that is speeding, as is ever passing the last station's. A train that never calls is held for
@@ -162,7 +163,7 @@ site/src/rules and site/src/notes, and `Review.new` in review.stet ties them to 
 
 - There's one note for each spell, application and rise, in order. It holds the spell's start, end,
   peak and top speed, the application's place, speed and margin, or how early the power was. It's
-  marked as a fault just if that was serious, late or early.
+  marked as a fault just if that was serious, late or early. No spell's note ends beyond the log.
 - A rise is marked as good just if the log shows the train within the old limit from the board until
   its rear was clear.
 - Each station whose call or mark the run came up to has a note, which is marked as good just from

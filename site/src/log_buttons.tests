@@ -33,8 +33,9 @@ test "a log in mph is refused with both totals, and the same run in km/h shows i
   )
 
   open_rows(tab, "kmh.csv", ["0,1000,96.5,1", "10,1268,96.5,1", "20,1536,96.5,1"])
-  expect rows(tab).size == 1 and rows(tab)[0].starts_with("1 | Over the 90 limit | 1.000 km")
-  expect rows(tab)[0].contains("| 20.0 s | 6.5 km/h |")
+  expect rows(tab) == [
+    "1 | Over the 90 limit | 1.000 km | 1.536 km | 20.0 s | 6.5 km/h | 1.000 km | 96.5 km/h | Serious",
+  ]
 }
 
 test "a short log that's opened in the middle of a replay stops it, and starts from its own start" {
@@ -82,7 +83,7 @@ test "a log of 20 MB is reviewed to its last row, and one that's a byte longer i
   expect tab.has_text(css(".toast"), "over.csv wasn't opened. It's over 20 MB.")
   open_log(tab, "most.csv", log)
   expect rows(tab).size == 1
-    and rows(tab)[0].starts_with("1 | Over the 100 limit | 3.200 km | 3.201 km")
+    and rows(tab)[0].starts_with("1 | Over the 100 limit | 3.200 km | 3.200 km")
 }
 
 // The page ends its rows in CR LF, which would make this one a million bytes longer.

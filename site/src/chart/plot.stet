@@ -93,7 +93,7 @@ fn run_along(frame: Frame, trace: Trace, stretches: [Stretch]) -> Text {
 
 pub view Spells(frame: Frame, trace: Trace, ceiling: [Speed], spells: [Spell]) {
   for spell in spells key spell.stretch.start {
-    (start, end) = (spell.stretch.start, spell.stretch.end)
+    (start, end) = (spell.stretch.start, spell.end(trace))
     if end < frame.first() or start > frame.last() { continue }
     <rect
       class="spell"
@@ -104,7 +104,7 @@ pub view Spells(frame: Frame, trace: Trace, ceiling: [Speed], spells: [Spell]) {
     />
     <path
       class="excess"
-      d={paths.band(frame, start, end - 1, at => trace.points[at].speed, at => ceiling[at])}
+      d={paths.band(frame, start, spell.stretch.end - 1, at => trace.points[at].speed, at => ceiling[at])}
     />
   }
 }

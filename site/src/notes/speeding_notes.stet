@@ -33,7 +33,7 @@ spec fn describes(note: Note, spell: Spell, trace: Trace, review: Review) -> Boo
   over = trace.points[spell.peak].speed - review.ceiling[spell.peak]
   spell.fastest < trace.points.size
     and note.gives("Start", spell.stretch.start)
-    and note.gives("End", spell.stretch.end)
+    and note.gives("End", min(spell.stretch.end, trace.points.size - 1))
     and note.gives("Peak excess", over)
     and note.gives("Peak at", spell.peak)
     and note.gives("Top speed", trace.points[spell.fastest].speed)
@@ -48,21 +48,28 @@ spec fn ends_by(note: Note, last: Int) -> Bool {
 }
 
 fn duration(spell: Spell, trace: Trace) -> Int {
-  trace.time_between(spell.stretch.start, spell.stretch.end)
+  trace.time_between(spell.stretch.start, spell.end(trace))
 }
 
 fn note_on(spell: Spell, route: Route, trace: Trace, review: Review) -> Note {
-  (start, end) = (Int(spell.stretch.start), Int(spell.stretch.end))
+  (start, end) = (Int(spell.stretch.start), spell.end(trace))
+  length = if end > start { meters(end - start) } else { "under 1 m" }
   (speed, permitted) = (trace.points[spell.peak].speed, review.ceiling[spell.peak])
   fastest = trace.points[spell.fastest].speed
   is_slight = speed - permitted < serious_excess
+  ending = if spell.is_cut_off(trace) {
+    " The log ended first, with the train still too fast."
+  } else {
+    ""
+  }
+
   Note {
     id: start,
     title: cause(route, review, start),
     verdict: if is_slight { "Slight" } else { "Serious" },
     tone: if is_slight { :caution } else { :fault },
-    story: "The train was too fast for {meters(end - start)} without a break. At the worst point it "
-      + "was doing {kmh(speed)}, where {kmh(permitted)} was permitted.",
+    story: "The train was too fast for {length} without a break. At the worst point it "
+      + "was doing {kmh(speed)}, where {kmh(permitted)} was permitted.{ending}",
     figures: [
       figure("Start", start, kilometers),
       figure("End", end, kilometers),
@@ -73,13 +80,9 @@ fn note_on(spell: Spell, route: Route, trace: Trace, review: Review) -> Note {
     ],
     pin: spell.peak,
     from: start,
-    to: end,
-    measure: Measure {
-      from: start,
-      to: end,
-      speed: fastest,
-      label: "{meters(end - start)} too fast",
-    },
+    // This takes in the last meter, so that a spell of only that one is found for another train.
+    to: spell.stretch.end,
+    measure: Measure { from: start, to: end, speed: fastest, label: "{length} too fast" },
   }
 }
 

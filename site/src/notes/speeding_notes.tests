@@ -1,5 +1,5 @@
 import test_tabs { css }
-import ../reading { open_log, open_page, open_rows, open_worked_run, rows }
+import ../reading { open_log, open_page, open_rows, open_worked_run, rows, spans }
 
 with test_tabs
 
@@ -88,4 +88,36 @@ test "a spell that runs to the buffers ends there, and its card says that the lo
   expect tab.texts(css(".story")) == [
     "The train was too fast for 183 m without a break. At the worst point it was doing 39.0 km/h, where 0.0 km/h was permitted. The log ended first, with the train still too fast.",
   ]
+}
+
+test "a spell that ends within its log says nothing of the log's end, even at its last meter" {
+  tab = open_page()
+  open_rows(tab, "over.csv", ["0,9400,118,1", "12,9800,126,-2", "18,10000,115,0", "20,10064,115,0"])
+  tab.click("Go through them")
+  expect tab.texts(css(".figures dd"))[..2] == ["9.498 km", "9.912 km"]
+  expect not tab.has_text(css(".story"), "log ended")
+  open_rows(tab, "just.csv", ["0,400,45,0", "1,412,40,0"])
+  tab.click("Go through them")
+  expect tab.texts(css(".figures dd"))[..2] == ["0.400 km", "0.412 km"]
+  expect not tab.has_text(css(".story"), "log ended")
+}
+
+test "a spell that's cut off is shaded as far as its measure goes" {
+  tab = open_page()
+  open_rows(tab, "cut.csv", ["0,400,45,0", "1,412,45,0"])
+  tab.click("Go through them")
+  expect spans(tab, css(".spell"), 400.0, 412.0)
+  expect spans(tab, css(".dimension path"), 400.0, 412.0)
+}
+
+// The curve for Birch Hollow permits 42.8 km/h at 4,199 m, and 42.6 at 4,200.
+test "a spell of only the log's last meter has a length, and its card outlasts a change of train" {
+  tab = open_page()
+  open_rows(tab, "last.csv", ["0,4100,42.7,0", "8.4,4200,42.7,0"])
+  tab.click("Go through them")
+  expect tab.texts(css(".figures dd"))[..2] == ["4.200 km", "4.200 km"]
+  expect tab.texts(css(".dimension")) == ["under 1 m too fast"]
+  expect tab.has_text(css(".story"), "The log ended first")
+  tab.type("Braking ability", "650")
+  expect tab.texts(css(".figures dd"))[..2] == ["4.192 km", "4.200 km"]
 }

@@ -1,11 +1,17 @@
 // The spells in which a run was above its ceiling.
 import ./stretches { Stretch, stretches_of }
-import ./trace { Point }
+import ./trace { Point, Trace }
 import ./units { Speed }
 
 // `peak` is where the train was furthest above the ceiling, and `fastest` where its speed was
 // highest. They differ under a braking curve, where a train can slow and yet fall further behind.
 pub data Spell { stretch: Stretch, peak: Size, fastest: Size }
+
+// Whether the train was still too fast when the log ended.
+pub fn Spell.is_cut_off(self, trace: Trace) -> Bool { @stretch.end > trace.last() }
+
+// The first meter that's no longer too fast, or the log's last if there's none.
+pub fn Spell.end(self, trace: Trace) -> Int { min(@stretch.end, trace.last()) }
 
 pub fn spells_of(points: [Point], ceiling: [Speed]) -> List<Spell> {
   require points.size <= ceiling.size
