@@ -55,3 +55,12 @@ test "in every topic, the card stays on its note whichever train the run is judg
     }
   }
 }
+
+test "the instructor's line is in the key just while it's shown" {
+  tab = open_worked_run()
+  keys = tab.texts(css(".legend > span"))
+  tab.click("Compare with the instructor")
+  expect tab.texts(css(".legend > span")) == keys + ["Instructor"]
+  tab.click("Compare with the instructor")
+  expect tab.texts(css(".legend > span")) == keys
+}
