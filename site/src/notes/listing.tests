@@ -1,5 +1,5 @@
 import test_tabs { BrowserTab, css }
-import ../reading { open_page, open_topic }
+import ../reading { open_page, open_rows, open_topic }
 
 with test_tabs
 
@@ -17,10 +17,12 @@ fn cut_titles(tab: BrowserTab) -> List<Text> {
   cut
 }
 
-test "the longest column titles can be read whole" {
+test "at 1366 px, every column title of every topic can be read whole, with no scrolling" {
   tab = open_page()
-  open_topic(tab, each("Coasting", "Stops"))
-  expect cut_titles(tab) == []
+  for topic in ["Speeding", "Braking", "Acceleration", "Coasting", "Stops"] {
+    open_topic(tab, topic)
+    expect cut_titles(tab) == [] and not tab.overflows_horizontally(css(".notes-table"))
+  }
 }
 
 test "on a phone, the page itself scrolls through all nine of Priya's brake applications" {
@@ -31,4 +33,24 @@ test "on a phone, the page itself scrolls through all nine of Priya's brake appl
   expect links.count(link => link.y < table.y + table.height) == 9
   tab.click("Braking for Dunmere")
   expect tab.is_visible("Braking, 9 of 9")
+}
+
+test "at any width, every topic's table says how many rows it has" {
+  tab = open_page()
+  tab.resize(each(390, 820, 1366), 844)
+  counts = [("Speeding", 6), ("Braking", 9), ("Acceleration", 5), ("Coasting", 6), ("Stops", 3)]
+  for (topic, count) in counts {
+    open_topic(tab, topic)
+    expect tab.texts(css(".listing .count")) == ["{topic}, {count} rows"]
+  }
+}
+
+test "on a phone, the last row of a long table is counted, and comes up as the page scrolls" {
+  tab = open_page()
+  tab.resize(390, 844)
+  open_rows(tab, "jagged.csv", List.filled_by(241, i => "{F64(i) * 0.09},{400 + i},{40 + i % 2},0"))
+  expect tab.texts(css(".listing .count")) == ["Speeding, 120 rows"]
+  for _ in 0..4 { tab.scroll_by(css("body"), 0.0, 20_000.0) }
+
+  expect 0.0 < tab.bounding_box(css(".pin-number", text: "120")).y < 844.0
 }
