@@ -17,7 +17,8 @@ It has no server. It's written in Stet, whose pages are experimental.
   The browser asks before it leaves a drive that's under way, or one that hasn't been saved. Driven
   runs aren't kept in the browser, so a crash loses them, and "Start over" doesn't ask.
 - **Choose a topic** along the top, and then a pin, a row or "Go through them". The chart zooms to
-  the place and measures it.
+  the place and measures it. The table says how many rows it has, and on a narrow screen the page
+  itself scrolls through them.
 - **Look around.** Drag to pan. Double-click, pinch or Ctrl-scroll to zoom, or press a station's
   button for its platform. The cab shows the readings under the pointer, and can replay the run.
 - **Ask "what if".** Under Coasting, a slider shuts off sooner and gives the cost in seconds. The

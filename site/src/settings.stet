@@ -13,6 +13,7 @@ pub view Legend() {
     <span class="coast">"Coasting"</span>
     <span class="brake">"Brake"</span>
     <span class="key-excess">"Speeding"</span>
+    if session.shows_instructor { <span class="key-other-run">"Instructor"</span> }
     <label>
       <input
         type="checkbox"

@@ -54,6 +54,7 @@
 .legend .key-ceiling { --mode: var(--ceiling) }
 .legend .key-posted::before { border-top: 1px dashed }
 .legend .key-excess::before { border-top: 8px solid var(--fault) }
+.legend .key-other-run::before { border-top: 1.25px solid var(--ink); opacity: 0.6 }
 .legend label { margin-left: auto; color: var(--ink); font-size: inherit }
 
 .train-settings { display: flex; flex-wrap: wrap; align-items: center; gap: 0.3rem 1.5rem; margin-top: 0.6rem; padding-top: 0.5rem; border-top: 1px solid var(--rule) }

@@ -48,6 +48,7 @@
 .figures dd { margin: 0; font-weight: 600 }
 
 .listing { grid-column: 1 / -1; padding-block: 0.3rem; --background: var(--sheet); --card: var(--sheet); --row-background: var(--sheet) }
+.listing .count { margin: 0.4rem 0 0; color: var(--faint); font-size: 0.85rem; font-weight: 600 }
 .listing .row-link { color: var(--ink); font-weight: 600; text-decoration: none; text-align: start }
 
 .pin-number {
@@ -88,9 +89,11 @@
 .note .tips { display: grid; gap: 0.35rem; margin: auto 0 0; padding: 0.6rem 0 0; border-top: 1px solid var(--rule); color: var(--faint); font-size: 0.8rem; line-height: 1.4; list-style: none }
 .tips li { margin: 0 }
 
-/* On a narrow screen, the card comes straight after the chart that it talks about. */
+/* On a narrow screen, the card comes straight after the chart that it talks about, and the page
+   itself scrolls through the table. */
 @media (max-width: 62rem) {
   .note { order: -1 }
+  .notes-table { max-height: none }
 }
 
 @media (max-width: 54rem) {

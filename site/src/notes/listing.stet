@@ -20,11 +20,13 @@ fn figure_in(note: Note, field: Str) -> Figure? { note.figures.get(try figure_fi
 
 fn columns_for(figures: [Figure]) -> List<data_table.Column> {
   var columns = [
-    data_table.column("number", "No.", width: 64),
+    data_table.column("number", "No.", width: 72),
     data_table.column("title", "What", width: 310),
   ].list()
   for i, figure in figures {
-    columns.push(data_table.column(figure_fields[i], figure.label, width: 130, numeric: true))
+    // There's room for the title and its sorting arrow.
+    width = max(10 * figure.label.size + 20, 120)
+    columns.push(data_table.column(figure_fields[i], figure.label, width: width, numeric: true))
   }
 
   columns + [data_table.column("verdict", "Verdict", width: 140)]
@@ -35,6 +37,7 @@ pub view Listing(notes: List<Note>) {
   live rows = List.filled_by(notes.size, i => row_of(notes[i], i + 1))
   live table = data_table.table(@rows, row => "{row.number}", @columns, is_paged: false)
 
+  <p class="count">"{debrief.topic.label}, {notes.size.with_noun("row")}"</p>
   <data_table.Table table={@table} label={debrief.topic.label} class="notes-table">
     view cell(row, field) {
       note = notes.get(row.number - 1) else return

@@ -45,12 +45,13 @@ test "at any width, every topic's table says how many rows it has" {
   }
 }
 
-test "on a phone, the last row of a long table is counted, and comes up as the page scrolls" {
+test "on a narrow screen, a long table's last row is counted, and comes up as the page scrolls" {
   tab = open_page()
-  tab.resize(390, 844)
+  tab.resize(each(390, 820), 844)
   open_rows(tab, "jagged.csv", List.filled_by(241, i => "{F64(i) * 0.09},{400 + i},{40 + i % 2},0"))
   expect tab.texts(css(".listing .count")) == ["Speeding, 120 rows"]
   for _ in 0..4 { tab.scroll_by(css("body"), 0.0, 20_000.0) }
 
   expect 0.0 < tab.bounding_box(css(".pin-number", text: "120")).y < 844.0
+  expect tab.count(css(".row-link")) < 120
 }
