@@ -65,9 +65,10 @@ The brief gives the first three. The details, and the rest, were decided here.
    100 m past the mark, where it still could, so a worse overrun is never a shorter spell. A log
    that begins at the mark or beyond isn't held for those 100 m. Up to 5 m short is on the mark. A
    train that stops shorter than that, and then stands in the 100 m past the mark, has called there
-   and overrun. One that leaves without drawing up is "Short", with no spell. The driver's desk
-   can't know that yet, so after a call that's over 5 m short it tells the driver to draw up, and
-   keeps that station and its curve until the train stands on the mark or its front is past it.
+   and overrun. One that leaves without drawing up is "Short", with no spell. At the driver's desk
+   it may yet draw up. So after a stop that's 6 to 100 m short the desk tells the driver to, and
+   keeps that station and its curve until the train stands on the mark or its front is past it. A
+   stop further back isn't a call, and changes nothing.
 5. **Acceleration is early** if the train gains speed under power above the old limit, after the
    front has passed the board and before the rear has. A train that's above the old limit there in
    any other way is too fast. It has only waited if the log shows it within that limit all the way.
@@ -100,8 +101,9 @@ site/src/rules and site/src/notes, and `Review.new` in review.stet ties them to 
 - A log that's accepted is in order of time and distance, stays on the line, and has speeds that
   add up to its distances as above. No log whose speeds do is refused for its units. Reading the
   numbers, the totals in the message, and that a good log is accepted whole, are only tested.
-- A log that was opened is never saved at over 20 MB. That a saved log reads back the same, and that
-  the simulator's speeds add up, are only tested.
+- A run that has the text of a log of up to 20 MB is never saved at more than that. That the page
+  keeps the text, that a saved log reads back the same, and that the simulator's speeds add up to
+  its distances, are only tested. The simulator's are tested on the level, down to a crawl.
 - A meter that has samples gets the last one's speed or a peak among them, or 0 if any shows the
   train at rest. Unless it's at rest, no sample is faster than both it and the meter before.
 - The train only stands where a sample shows it standing. Between two samples, the brake is on just

@@ -104,7 +104,13 @@ pub view Spells(frame: Frame, trace: Trace, ceiling: [Speed], spells: [Spell]) {
     />
     <path
       class="excess"
-      d={paths.band(frame, start, spell.stretch.end - 1, at => trace.points[at].speed, at => ceiling[at])}
+      d={paths.band(
+        frame,
+        start,
+        spell.stretch.end - 1,
+        at => trace.points[at].speed,
+        at => ceiling[at],
+      )}
     />
   }
 }
