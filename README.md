@@ -2,8 +2,8 @@
 
 A page on which a driving instructor and a trainee go over a simulator run. It builds the highest
 permissible speed at every meter of an invented 14 km line, draws the run beneath it, and measures
-speeding, late braking, early acceleration, stops, and time that could have been spent coasting.
-It has no server. It's written in Stet, whose pages are experimental.
+speeding, late braking, early acceleration, stops, timekeeping, and time that could have been spent
+coasting. It has no server. It's written in Stet, whose pages are experimental.
 
     stet run --watch    # serves it at http://127.0.0.1:8080, and needs Node 22.15 or later
     stet test           # most of the page tests need Chromium
@@ -75,8 +75,38 @@ The brief gives the first three. The details, and the rest, were decided here.
 6. **Coasting sooner** rolls the train against the gradient and an assumed drag until it meets the
    real run on the brake. Between two samples that both show the real train coasting, it follows the
    log instead. Where it would get ahead of the real run, it's held to that speed. The page suggests
-   the longest coast that costs no more than 2 s on each approach, which you can change. Energy is
-   an estimate, as a share of what the motors gave over the whole run.
+   the longest coast that costs no more than the time to spare, which is 2 s on each approach until
+   you change it, and that rule 11 allows. Energy is an estimate, as a share of what the motors gave
+   over the whole run.
+7. **The timetable** counts from 0:00 at Aldermouth. Birch Hollow is due at 4:20 and due out at
+   4:40, Cray Summit at 9:00 and 9:20, and Dunmere at 14:40. These can be changed, up to 99:59, or
+   reset. Each must be after the one before, though due out may equal due. Anything else is refused
+   with the reason, and the last good timetable stays. It serves every run until a reload, and never
+   changes a log, or Speeding, Braking, Acceleration or Stops.
+8. **A train arrives** at the first sample that shows it standing at its call. It *leaves* at the
+   last that shows it standing within 100 m of the mark, if it moves afterward. The timetable's
+   clock is set by the log's first departure, which is taken as on time. Arrivals and departures are
+   shown and judged to the nearest second, with halves going up. The page's other times count from
+   the log's start.
+9. **Timekeeping** has a row for each station after that first departure that Stops lists. The
+   verdict is the first that fits of *missed*, *left early*, *behind time*, which is arriving more
+   than 30 s after it's due, and *on time*.
+10. **Time in hand.** A *leg* runs from a departure to the next station's call. Its time in hand is
+    how long before it was due the train arrived, less how early it had left and what it won by
+    speeding. That's the extra time that its spells would have taken at the permitted speed, leaving
+    out meters where that's 0. Time in hand is unrounded, shown in tenths, and never negative. The
+    legs on either side of a missed stop have none.
+11. **A leg's suggested coasts never cost more, together, than its time in hand.** An approach
+    belongs to the leg on which the power came off, and a leg's approaches have equal shares. With
+    none in hand nothing is suggested. The slider still tries any coast, and the card says when the
+    leg's coasts cost more than is in hand. An approach before the first departure, or on a leg that
+    the log doesn't finish, has only the time to spare to keep to.
+12. **The desk** shows the timetable's clock as the review will read it, and when the next stop is
+    due. While the train stands at a call, even a short one, the clock runs on until it's due out,
+    with a countdown. After that, and at any other stand, the clock waits. The driver can still
+    leave early.
+
+A score with nothing to judge is gray.
 
 A run is judged at each whole meter, which is fine enough. Distances are rounded, so a sample can be
 judged half a meter further on than it was, and a stop that's right on the curve can show a slight
