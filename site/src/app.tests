@@ -1,5 +1,5 @@
 import test_tabs { css, open_tab }
-import ./reading { open_page, open_topic }
+import ./reading { open_page, open_rows, open_topic, score, score_tone }
 
 with test_tabs
 
@@ -8,6 +8,22 @@ test "choosing a run draws its spells of speeding" {
   expect tab.has_text(css("hgroup"), "13,578 m in 13:18") and tab.count(css(".spell")) == 6
   tab.type("Run", "Instructor's run")
   expect tab.count(css(".spell")) == 0
+}
+
+test "a score with nothing to judge is gray, and one with no faults is green" {
+  tab = open_page()
+  open_rows(tab, "steady.csv", ["0,1500,85,1", "10,1736,85,1"])
+  for (topic, empty) in [
+    ("Braking", "None late, of 0 applications"),
+    ("Acceleration", "None early, of 0 higher limits"),
+    ("Stops", "0 of 0, on the mark"),
+  ] {
+    open_topic(tab, topic)
+    tab.type("Run", "steady")
+    expect score(tab) == empty and score_tone(tab) == "neutral"
+    tab.type("Run", "Instructor's run")
+    expect score_tone(tab) == "fine"
+  }
 }
 
 test "the page fits a phone, whichever topic is open" {

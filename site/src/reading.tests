@@ -80,6 +80,12 @@ pub fn score(tab: BrowserTab) -> Text {
   tab.texts(css(".scores [aria-selected=true] :is(strong, small)")).join(", ")
 }
 
+// The color of that headline, by its tone's name.
+pub fn score_tone(tab: BrowserTab) -> Text {
+  tab.attribute(css(".scores [aria-selected=true] strong"), "class")?.replace("tone-", "")
+    else panic("a score has a tone")
+}
+
 // The cells of each row in the table of notes.
 pub fn rows(tab: BrowserTab) -> List<Text> {
   cells = tab.texts(css(".listing tbody td")).filter(cell => cell != "")

@@ -51,7 +51,7 @@ fn worst_of(applications: [Application]) -> (Text, Tone) {
     if count > 0 { return ("{count} {label.lower_ascii()}", tone) }
   }
 
-  ("None late", :fine)
+  ("None late", if applications.is_empty() { :neutral } else { :fine })
 }
 
 fn note_on(application: Application, route: Route, review: Review) -> Note {

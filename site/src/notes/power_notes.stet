@@ -65,7 +65,7 @@ fn worst_of(conducts: [Conduct]) -> (Text, Tone) {
     }
   }
 
-  ("None early", :fine)
+  ("None early", if conducts.is_empty() { :neutral } else { :fine })
 }
 
 fn note_on(clearance: Clearance, trace: Trace) -> Note {
