@@ -12,6 +12,7 @@ import ./notes/listing { Listing }
 import ./notes/views
 import ./session
 import ./settings
+import ./timetable_fields { TimetableFields }
 import ./wording
 
 view Page() {
@@ -24,6 +25,7 @@ view Page() {
           <Chart/>
           <settings.Legend/>
           <settings.TrainSettings/>
+          <TimetableFields/>
         </section>
         <aside>
           <Cab/>

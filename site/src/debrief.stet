@@ -10,6 +10,7 @@ import ./notes/power_notes
 import ./notes/speeding_notes
 import ./notes/stop_notes
 import ./rules/line { Train }
+import ./rules/timetable { Timetable }
 import ./session
 
 pub table Topic | label: Str {
@@ -89,3 +90,5 @@ pub fn change_train(train: Train) {
   session.set_train(train)
   coasting_plan.forget_choices()
 }
+
+pub fn change_timetable(timetable: Timetable) { session.set_timetable(timetable) }

@@ -75,6 +75,20 @@ pub fn open_worked_run() -> BrowserTab {
 
 pub fn open_topic(tab: BrowserTab, name: Str) { tab.click(css(".topic", text: name)) }
 
+pub const time_fields: List<Text> = [
+  "Birch Hollow due", "Birch Hollow due out", "Cray Summit due", "Cray Summit due out", "Dunmere due",
+]
+
+pub fn set_time(tab: BrowserTab, field: Str, time: Str) {
+  tab.type(field, time)
+  tab.press("enter")
+}
+
+// Types the timetable's first few times, in order.
+pub fn set_times(tab: BrowserTab, times: [Text]) {
+  for i, time in times { set_time(tab, time_fields[i], time) }
+}
+
 // The headline and the detail of the topic that's open.
 pub fn score(tab: BrowserTab) -> Text {
   tab.texts(css(".scores [aria-selected=true] :is(strong, small)")).join(", ")

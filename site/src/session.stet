@@ -2,13 +2,15 @@
 import ./rules/line { Train }
 import ./rules/review { Review }
 import ./rules/route { Route }
+import ./rules/timetable { Timetable }
 import ./rules/trace { Sample, Trace }
-import ./school/moor_line { moor_line, school_train }
+import ./school/moor_line { moor_line, school_train, usual_timetable }
 import ./school/runs { Run, instructor_index, sample_runs }
 
 pub var runs = sample_runs()
 pub var run_index = 0
 pub var train = school_train
+pub var timetable = usual_timetable
 pub var shows_instructor = false
 
 pub live run = @runs[@run_index]
@@ -18,6 +20,8 @@ pub live review = Review(@route, @trace)
 pub live instructor_trace = Trace(@runs[instructor_index].samples)
 
 pub fn set_train(next: Train) { @train = next }
+
+pub fn set_timetable(next: Timetable) { @timetable = next }
 
 pub fn show_instructor(is_shown: Bool) { @shows_instructor = is_shown }
 

@@ -22,6 +22,11 @@ pub data Line {
   stops: List<Station>,
 } where not stops.is_empty()
 
+// The station that's this many stops down the line, which for 0 is the origin.
+pub fn Line.station(self, stops_made: Size) -> read Station {
+  if stops_made == 0 { @origin } else { @stops[stops_made - 1] }
+}
+
 pub type TrainLength = Int where 20 <= it <= 300
 
 // The deceleration of a full brake on level track, in mm/s². Even the weakest holds a train on the

@@ -1,5 +1,6 @@
 // The school's invented line. It climbs from the harbor to a summit, and falls steeply to Dunmere.
 import ../rules/line { Grade, Line, Slope, Station, Train, Zone }
+import ../rules/timetable { Timetable }
 import ../rules/units { Position, one_kmh }
 
 pub const school_train = Train { length: 160, brake: 700 }
@@ -39,6 +40,9 @@ pub const moor_line = Line {
     Station { name: "Dunmere", mark: 13_900 },
   ],
 }
+
+// Birch Hollow at 4:20 and 4:40, Cray Summit at 9:00 and 9:20, and Dunmere at 14:40.
+pub const usual_timetable = Timetable([0, 260_000, 280_000, 540_000, 560_000, 880_000])
 
 fn zone(from: Position, to: Position, kmh: Int) -> Zone { Zone { from, to, limit: kmh * one_kmh } }
 

@@ -1,0 +1,49 @@
+import test_tabs { BrowserTab, css }
+import ./reading { open_page, set_time, set_times, time_fields }
+
+with test_tabs
+
+const usual_times: List<Text> = ["4:20", "4:40", "9:00", "9:20", "14:40"]
+
+fn times(tab: BrowserTab) -> List<Text> { time_fields.map(field => tab.value(field)) }
+
+fn refusals(tab: BrowserTab) -> List<Text> { tab.texts(css(".refusals p")) }
+
+const bad_entries: List<(Text, Text, Text)> = [
+  ("Birch Hollow due", "4:41", "That's after Birch Hollow is due out, at 4:40."),
+  ("Birch Hollow due", "0:00", "It must be after Aldermouth is due out, at 0:00."),
+  ("Birch Hollow due", "4:60", "Give minutes, and seconds from 00 to 59, as in 4:20."),
+  ("Birch Hollow due", "soon", "Give minutes, and seconds from 00 to 59, as in 4:20."),
+  ("Birch Hollow due out", "4:19", "That's before Birch Hollow is due, at 4:20."),
+  ("Birch Hollow due out", "9:00", "It must be before Cray Summit is due, at 9:00."),
+  ("Dunmere due", "100:00", "The latest time is 99:59."),
+  ("Dunmere due", "9:20", "It must be after Cray Summit is due out, at 9:20."),
+]
+
+test "a bad time is refused with its reason, until the timetable is reset" {
+  tab = open_page()
+  for (field, text, why) in bad_entries {
+    expect times(tab) == usual_times and refusals(tab) == [] and tab.is_disabled("Reset timetable")
+    set_time(tab, field, text)
+    expect refusals(tab) == ["{field.replace(" due", " can't be due")} at “{text}”. {why}"]
+    expect tab.attribute(field, "aria-invalid") == "true"
+    tab.click("Reset timetable")
+  }
+}
+
+test "a good time serves every run, until a reset or a reload" {
+  tab = open_page()
+  set_time(tab, "Birch Hollow due", "4:40")
+  tab.type("Run", "Tom, first solo")
+  expect times(tab) == ["4:40", "4:40", "9:00", "9:20", "14:40"] and refusals(tab) == []
+  if each(false, true) { tab.reload() } else { tab.click("Reset timetable") }
+  expect times(tab) == usual_times
+}
+
+test "later times can be typed from first to last, and are taken once they fit" {
+  tab = open_page()
+  set_times(tab, ["15:00", "15:00", "20:00", "20:20"])
+  expect refusals(tab).size == 4
+  set_time(tab, "Dunmere due", "099:59")
+  expect times(tab) == ["15:00", "15:00", "20:00", "20:20", "99:59"] and refusals(tab) == []
+}
