@@ -48,3 +48,8 @@ pub fn wild_trace(start: u8, strides: [(u16, u8, Speed, Notch)]) -> Trace {
 
   Trace(samples)
 }
+
+// A log of a coasting train, from each sample's seconds, position and km/h.
+pub fn test_samples(rows: [(Int, Position, Int)]) -> List<Sample> {
+  rows.map(((seconds, at, kmh)) => Sample { time: seconds * 1000, at, speed: kmh * 100, notch: 0 })
+}

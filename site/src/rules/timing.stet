@@ -1,0 +1,85 @@
+// When a log shows the train arriving and leaving, and how its times read on the timetable's clock.
+import ./calls { call_reach }
+import ./line { Line }
+import ./timetable { Timetable }
+import ./trace { Sample, Time }
+import ./units { Position }
+
+// The log's first departure, which is taken as on time: the leg that it begins, and when.
+pub data Start { leg: Size, time: Time }
+
+// What the timetable's clock reads at this time of the log's.
+pub fn Start.clock(self, timetable: Timetable, time: Time) -> Int {
+  timetable.due_out(@leg) + time - @time
+}
+
+// Arrivals and departures are judged to the nearest second, with halves going up.
+pub fn nearest_second(time: Int) -> Int {
+  claim result % 1000 == 0 and result - 500 <= time < result + 500
+
+  (time + 500).floor_div(1000) * 1000
+}
+
+pub fn is_standing_near(sample: Sample, mark: Position) -> Bool {
+  claim result == (sample.speed == 0 and mark - 100 <= sample.at <= mark + 100)
+
+  sample.speed == 0 and (sample.at - mark).abs() <= call_reach
+}
+
+// When the train first stood at `rest`.
+pub fn arrival_at(samples: [Sample], rest: Position) -> Time? {
+  claim is_arrival(result, samples, rest)
+
+  samples[try samples.find_where(it => it.at == rest and it.speed == 0)].time
+}
+
+spec fn is_arrival(arrival: Time?, samples: [Sample], rest: Int) -> Bool {
+  time = arrival else return every it in samples { it.at != rest or it.speed > 0 }
+  any i, it in samples {
+    it.time == time
+      and it.at == rest
+      and it.speed == 0
+      and every earlier in 0..i { samples[earlier].at != rest or samples[earlier].speed > 0 }
+  }
+}
+
+// The last sample that shows the train standing at the station. Any that follows shows it moving,
+// or standing somewhere else, so it has left unless the log ends there.
+pub fn departure_from(samples: [Sample], mark: Position) -> Sample? {
+  claim is_departure(result, samples, mark)
+
+  last = try samples.find_last_where(it => is_standing_near(it, mark))
+  if last + 1 < samples.size { samples[last] } else { none }
+}
+
+spec fn is_departure(departure: Sample?, samples: [Sample], mark: Position) -> Bool {
+  if departure is some(sample) {
+    return is_standing_near(sample, mark) and any i in 0..samples.size - 1 {
+      samples[i] == sample
+        and every later in i + 1..samples.size { not is_standing_near(samples[later], mark) }
+    }
+  }
+
+  (every it in samples { not is_standing_near(it, mark) })
+    or is_standing_near(samples[samples.size - 1], mark)
+}
+
+// No leg begins at the last station, so leaving that sets no clock.
+pub fn first_departure(line: Line, samples: [Sample]) -> Start? {
+  claim every leg in 0..(result?.leg else line.stops.size) {
+    departure_from(samples, line.station(leg).mark) is none
+  }
+
+  claim if result is some(start) {
+    start.leg < line.stops.size
+      and departure_from(samples, line.station(start.leg).mark)?.time == start.time
+  }
+
+  for leg in 0..line.stops.size {
+    if departure_from(samples, line.station(leg).mark) is some(sample) {
+      return Start { leg, time: sample.time }
+    }
+  }
+
+  none
+}

@@ -1,0 +1,35 @@
+import ./helpers { test_route, test_samples }
+
+expect [418_400, 447_499, 447_500].map(time => nearest_second(time)) == [418_000, 447_000, 448_000]
+
+// It stops 40 m short of Halt, draws up, and stands again 100 m past it. It sets off each time
+// within the meter where it stood.
+const shuffle = test_samples([
+  (0, 2900, 18), (20, 2960, 0), (30, 2960, 0), (31, 2960, 1), (49, 3000, 1), (50, 3000, 0),
+  (60, 3000, 0), (90, 3100, 0), (95, 3100, 0), (96, 3100, 1), (99, 3101, 0), (120, 3200, 36),
+])
+
+test "a train arrives when it first stands at its call" {
+  expect arrival_at(shuffle, 3000) == 50_000 and arrival_at(shuffle, 2900) is none
+}
+
+test "it leaves when it last stands within 100 m of the mark, if it moves afterward" {
+  left = List.filled_by(shuffle.size, i => departure_from(shuffle[..i + 1], 3000)?.time else 0)
+  expect left == [0, 0, 0, 30_000, 30_000, 0, 0, 0, 0, 95_000, 95_000, 95_000]
+}
+
+test "the first departure is taken as on time, wherever it's from" {
+  (line, timetable) = (test_route().line, Timetable([0, 200_000, 230_000, 300_000]))
+  from_halt = first_departure(line, shuffle) else panic("it leaves Halt")
+  expect from_halt.clock(timetable, 100_000) == 235_000
+
+  whole = test_samples([(0, 0, 0), (30, 0, 0), (330, 3000, 0), (360, 3100, 36)])
+  from_origin = first_departure(line, whole) else panic("it leaves the origin")
+  expect from_origin.clock(timetable, 100_000) == 70_000
+}
+
+test "passing through a station, or moving on from the last, sets no clock" {
+  line = test_route().line
+  expect first_departure(line, test_samples([(0, 0, 1), (330, 3200, 36)])) is none
+  expect first_departure(line, test_samples([(0, 3880, 0), (9, 3890, 9)])) is none
+}
