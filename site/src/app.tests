@@ -29,10 +29,23 @@ test "a score with nothing to judge is gray, and one with no faults is green" {
 test "the page fits a phone, whichever topic is open" {
   tab = open_page()
   tab.resize(360, 740)
-  for topic in ["Speeding", "Braking", "Acceleration", "Coasting", "Stops"] {
+  for topic in ["Speeding", "Braking", "Acceleration", "Coasting", "Stops", "Timekeeping"] {
     open_topic(tab, topic)
     tab.click("Go through them")
     expect not tab.overflows_horizontally(css("html"))
+  }
+}
+
+test "all six scores can be read whole, at any width" {
+  tab = open_page()
+  for width in [390, 820, 900, 1000, 1100, 1366] {
+    tab.resize(width, 844)
+    scores = tab.bounding_boxes(css(".scores [role=tab]"))
+    expect scores.size == 6 and scores.all(box => box.x >= 0.0 and box.x + box.width <= F64(width))
+    expect not tab.overflows_horizontally(css(".scores"))
+    for i in 1..=6 {
+      expect not tab.overflows_horizontally(css(".scores > :nth-child({i})"))
+    }
   }
 }
 

@@ -9,6 +9,7 @@ import ./notes/note { Note, Report }
 import ./notes/power_notes
 import ./notes/speeding_notes
 import ./notes/stop_notes
+import ./notes/timekeeping_notes
 import ./rules/line { Train }
 import ./rules/timetable { Timetable }
 import ./session
@@ -19,6 +20,7 @@ pub table Topic | label: Str {
   power         | "Acceleration"
   coasting      | "Coasting"
   stops         | "Stops"
+  timekeeping   | "Timekeeping"
 }
 
 // What the topic measures, for someone who hasn't met it.
@@ -28,6 +30,7 @@ pub table Topic.rule(self) -> Str {
   :power    => "A higher limit begins at its board, which is dashed, but the train may only use it once its rear has passed there too."
   :coasting => "Power that's used just before the brake is mostly thrown away. The green dashes show the train shutting off sooner, which saves energy and costs a little time."
   :stops    => "The front should come to rest at the mark, or up to 5 m short. Running past it counts as speeding."
+  :timekeeping => "The timetable is under the chart, and its clock is set by the log's first departure. A train may arrive up to 30 s late, but may never leave early."
 }
 
 pub var topic = Topic.speeding
@@ -44,6 +47,7 @@ live coasting = coasting_notes.report(
 )
 
 live stops = stop_notes.report(session.trace, session.review)
+live timekeeping = timekeeping_notes.report(session.legs, session.start is not none)
 
 pub fn report_on(subject: Topic) -> Report {
   match subject {
@@ -52,6 +56,7 @@ pub fn report_on(subject: Topic) -> Report {
     :power => @power
     :coasting => @coasting
     :stops => @stops
+    :timekeeping => @timekeeping
   }
 }
 

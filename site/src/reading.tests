@@ -57,6 +57,12 @@ pub const worked_log = """
   327,4410,36,0
   """
 
+// It stands at Aldermouth for 30 s, and then keeps to 36 km/h as far as Birch Hollow, and beyond.
+pub const late_starter: List<Text> = [
+  "0,320,0,0", "30,320,0,4", "50,420,36,1", "428,4200,36,-3", "448.4,4300,0,-3", "477.5,4300,0,4",
+  "498,4400,36,1",
+]
+
 pub fn open_log(tab: BrowserTab, name: Str, text: Str) {
   tab.add_file(name, "text/csv", text.bytes)
   tab.drop_files(css(".masthead"), [name])

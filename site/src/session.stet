@@ -1,8 +1,10 @@
 // The run that's under review, and all that follows from it.
+import ./rules/legs { Leg, legs_of }
 import ./rules/line { Train }
 import ./rules/review { Review }
 import ./rules/route { Route }
 import ./rules/timetable { Timetable }
+import ./rules/timing { first_departure }
 import ./rules/trace { Sample, Trace }
 import ./school/moor_line { moor_line, school_train, usual_timetable }
 import ./school/runs { Run, instructor_index, sample_runs }
@@ -18,6 +20,14 @@ pub live route = Route(moor_line, @train)
 pub live trace = Trace(@run.samples)
 pub live review = Review(@route, @trace)
 pub live instructor_trace = Trace(@runs[instructor_index].samples)
+
+pub live start = first_departure(moor_line, @run.samples)
+
+pub live legs: List<Leg> = if @start is some(start) {
+  legs_of(moor_line, @timetable, start, @run.samples, @trace, @review)
+} else {
+  []
+}
 
 pub fn set_train(next: Train) { @train = next }
 

@@ -44,7 +44,7 @@ test "a spell's card stays open while the brake's slider moves where the spell s
 
 test "in every topic, the card stays on its note whichever train the run is judged for" {
   tab = open_worked_run()
-  open_topic(tab, each("Speeding", "Braking", "Acceleration", "Coasting", "Stops"))
+  open_topic(tab, each("Speeding", "Braking", "Acceleration", "Coasting", "Stops", "Timekeeping"))
   for title in tab.texts(css(".row-link")) {
     tab.click(css(".row-link", text: title))
     for (length, brake) in [(300, 400), (60, 1200), (160, 700)] {

@@ -1,5 +1,5 @@
 import test_tabs { BrowserTab, css }
-import ./reading { open_page, set_time, set_times, time_fields }
+import ./reading { open_page, open_topic, rows, score, set_time, set_times, time_fields }
 
 with test_tabs
 
@@ -22,11 +22,13 @@ const bad_entries: List<(Text, Text, Text)> = [
 
 test "a bad time is refused with its reason, until the timetable is reset" {
   tab = open_page()
+  open_topic(tab, "Timekeeping")
+  before = rows(tab)
   for (field, text, why) in bad_entries {
     expect times(tab) == usual_times and refusals(tab) == [] and tab.is_disabled("Reset timetable")
     set_time(tab, field, text)
     expect refusals(tab) == ["{field.replace(" due", " can't be due")} at “{text}”. {why}"]
-    expect tab.attribute(field, "aria-invalid") == "true"
+    expect tab.attribute(field, "aria-invalid") == "true" and rows(tab) == before
     tab.click("Reset timetable")
   }
 }
@@ -36,6 +38,8 @@ test "a good time serves every run, until a reset or a reload" {
   set_time(tab, "Birch Hollow due", "4:40")
   tab.type("Run", "Tom, first solo")
   expect times(tab) == ["4:40", "4:40", "9:00", "9:20", "14:40"] and refusals(tab) == []
+  open_topic(tab, "Timekeeping")
+  expect rows(tab)[0].starts_with("1 | Birch Hollow | 4:40 | 5:12 | 32 s late")
   if each(false, true) { tab.reload() } else { tab.click("Reset timetable") }
   expect times(tab) == usual_times
 }
@@ -46,4 +50,26 @@ test "later times can be typed from first to last, and are taken once they fit" 
   expect refusals(tab).size == 4
   set_time(tab, "Dunmere due", "099:59")
   expect times(tab) == ["15:00", "15:00", "20:00", "20:20", "99:59"] and refusals(tab) == []
+}
+
+test "the timetable never changes Speeding, Braking, Acceleration, Stops or the log" {
+  tab = open_page()
+  times: List<Text> =
+    each(["0:01", "0:01", "0:02", "0:02", "0:03"], ["20:00", "40:00", "60:00", "80:00", "99:59"])
+  before = other_topics(tab)
+  tab.click("Save log")
+  set_times(tab, times)
+  tab.click("Save log")
+  expect refusals(tab) == [] and other_topics(tab) == before
+  expect tab.downloads()[1].text() == tab.downloads()[0].text()
+}
+
+fn other_topics(tab: BrowserTab) -> List<Text> {
+  var shown = List<Text>()
+  for topic in ["Speeding", "Braking", "Acceleration", "Stops"] {
+    open_topic(tab, topic)
+    shown += [score(tab)].list() + rows(tab)
+  }
+
+  shown
 }

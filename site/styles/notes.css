@@ -6,7 +6,7 @@
 .scores[role=tablist] {
   display: grid;
   grid-auto-flow: column;
-  grid-auto-columns: minmax(9.5rem, 1fr);
+  grid-auto-columns: minmax(7.5rem, 1fr);
   gap: 0.75rem;
   margin: 0 0 0.75rem;
   border: 0;

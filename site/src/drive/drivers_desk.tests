@@ -61,7 +61,7 @@ test "a train that's never braked ends its run at the buffers" {
   tab.type(handle, "4")
   wait(75s)
   expect tab.count(css(".drivers-desk")) == 0 and tab.has_text(css("hgroup"), "13,680 m")
-  expect tab.texts(css("[role=tab] strong")).last() == "0 of 3"
+  expect tab.texts(css("[role=tab] strong"))[4..] == ["0 of 3", "0 of 3"]
 }
 
 fn meters_to_stop(tab: BrowserTab) -> Int {

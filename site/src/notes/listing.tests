@@ -19,7 +19,7 @@ fn cut_titles(tab: BrowserTab) -> List<Text> {
 
 test "at 1366 px, every column title of every topic can be read whole, with no scrolling" {
   tab = open_page()
-  for topic in ["Speeding", "Braking", "Acceleration", "Coasting", "Stops"] {
+  for topic in ["Speeding", "Braking", "Acceleration", "Coasting", "Stops", "Timekeeping"] {
     open_topic(tab, topic)
     expect cut_titles(tab) == [] and not tab.overflows_horizontally(css(".notes-table"))
   }
@@ -38,7 +38,10 @@ test "on a phone, the page itself scrolls through all nine of Priya's brake appl
 test "at any width, every topic's table says how many rows it has" {
   tab = open_page()
   tab.resize(each(390, 820, 1366), 844)
-  counts = [("Speeding", 6), ("Braking", 9), ("Acceleration", 5), ("Coasting", 6), ("Stops", 3)]
+  counts = [
+    ("Speeding", 6), ("Braking", 9), ("Acceleration", 5), ("Coasting", 6), ("Stops", 3),
+    ("Timekeeping", 3),
+  ]
   for (topic, count) in counts {
     open_topic(tab, topic)
     expect tab.texts(css(".listing .count")) == ["{topic}, {count} rows"]

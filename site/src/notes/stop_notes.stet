@@ -22,7 +22,7 @@ pub fn report(trace: Trace, review: Review) -> Report {
     }
   }
 
-  calls = review.calls.filter(call => was_reached(call, trace))
+  calls = review.calls.filter(call => call.was_reached(trace))
   notes = calls.map(call => note_on(call, trace))
   good = notes.count(note => note.tone == :fine)
   Report {
@@ -41,14 +41,9 @@ spec fn describes(note: Note, call: Call) -> Bool {
     and (note.tone == :fine) == (call.rest is some(rest) and mark - 5 <= rest <= mark)
 }
 
-// A log that begins at a platform says nothing about how the train stopped there.
-fn was_reached(call: Call, trace: Trace) -> Bool {
-  trace.first < (call.rest else call.station.mark) <= trace.last()
-}
-
 fn note_on(call: Call, trace: Trace) -> Note {
   mark = call.station.mark
-  at = call.rest else mark
+  at = call.place()
   (verdict, tone, story) = judge(call.overrun())
   Note {
     id: mark,

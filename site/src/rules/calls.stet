@@ -1,5 +1,6 @@
 // Where the train called at each of its stops.
 import ./line { Line, Station }
+import ./trace { Trace }
 import ./units { Position }
 
 // A train that comes to rest further than this from the mark hasn't called at the station.
@@ -15,6 +16,12 @@ pub data Call { station: Station, rest: Position?, binds_until: Position }
 pub fn Call.overrun(self) -> Int? { try @rest - @station.mark }
 
 pub fn Call.is_short(self) -> Bool { @overrun() is some(past) and past < -mark_tolerance }
+
+// Where the train came to rest, or the mark if it didn't.
+pub fn Call.place(self) -> Position { @rest else @station.mark }
+
+// A log that begins at a platform says nothing about how the train stopped there.
+pub fn Call.was_reached(self, trace: Trace) -> Bool { trace.first < @place() <= trace.last() }
 
 // The run began at `start`, and `rests` is every position at which the train stood still.
 pub fn calls_on(line: Line, start: Position, rests: [Position]) -> List<Call> {

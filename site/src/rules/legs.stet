@@ -1,0 +1,88 @@
+// How each leg of a run kept to the timetable.
+import ./calls { Call }
+import ./line { Line }
+import ./review { Review }
+import ./timetable { Timetable }
+import ./timing { Start, arrival_at, departure_from, nearest_second }
+import ./trace { Sample, Trace }
+import ./units { Position }
+
+// A train may arrive this many milliseconds after it's due, and still be on time.
+const grace = 30_000
+
+// A leg runs from a departure to the next station's call, and a mark stands in for a stop that was
+// missed. The times are on the timetable's clock, unrounded. `booked_off` and `set_off` are at the
+// leg's start, and the rest at its end.
+pub data Leg {
+  origin: Text,
+  from: Position,
+  call: Call,
+  booked_off: Int,
+  set_off: Int?,
+  due: Int,
+  arrived: Int?,
+  due_out: Int?,
+  left: Int?,
+}
+
+pub type Verdict = missed | left_early | behind_time | on_time
+
+pub fn Leg.verdict(self) -> Verdict {
+  // To the nearest second, a time is a second short once it's over half a second short.
+  spec has_left_early = @left is some(left) and @due_out is some(out) and left < out - 500
+  claim (result == :missed) == (@arrived is none)
+  claim if are_whole_seconds(self) and @arrived is some(arrived) {
+    (result == :left_early) == has_left_early
+      and (result == :behind_time) == (not has_left_early and arrived >= @due + 30_500)
+  }
+
+  late = @lateness() else return :missed
+  if @leaving_early() > 0 { :left_early } else if late > grace { :behind_time } else { :on_time }
+}
+
+spec fn are_whole_seconds(leg: Leg) -> Bool { leg.due % 1000 == 0 and (leg.due_out else 0) % 1000 == 0 }
+
+// How long after it was due the train arrived, as that's judged.
+pub fn Leg.lateness(self) -> Int? { nearest_second(try @arrived) - @due }
+
+// How long before it was due out the train left, as that's judged, or 0 if it didn't.
+pub fn Leg.leaving_early(self) -> Int {
+  (some(due_out), some(left)) = (@due_out, @left) else return 0
+  max(due_out - nearest_second(left), 0)
+}
+
+// The legs that the log finishes, from its first departure on.
+pub fn legs_of(
+  line: Line,
+  timetable: Timetable,
+  start: Start,
+  samples: [Sample],
+  trace: Trace,
+  review: Review,
+) -> List<Leg> {
+  require timetable.leg_count() == line.stops.size and review.calls.size == line.stops.size
+
+  var legs = List<Leg>()
+  for i in start.leg..line.stops.size {
+    (origin, call) = (line.station(i), review.calls[i])
+    if not call.was_reached(trace) { continue }
+    (set_off, left) = (departure_from(samples, origin.mark), departure_from(samples, call.station.mark))
+    legs.push(Leg {
+      origin: origin.name,
+      from: set_off?.at else origin.mark,
+      call,
+      booked_off: timetable.due_out(i),
+      set_off: set_off.map(it => start.clock(timetable, it.time)),
+      due: timetable.due(i),
+      arrived: arrival_for(call, samples).map(time => start.clock(timetable, time)),
+      due_out: if i + 1 < line.stops.size { timetable.due_out(i + 1) } else { none },
+      left: left.map(it => start.clock(timetable, it.time)),
+    })
+  }
+
+  legs
+}
+
+fn arrival_for(call: Call, samples: [Sample]) -> Int? {
+  arrival_at(samples, try call.rest) else panic("a train only calls where a sample shows it standing")
+}
