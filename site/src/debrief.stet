@@ -30,7 +30,7 @@ pub table Topic.rule(self) -> Str {
   :power    => "A higher limit begins at its board, which is dashed, but the train may only use it once its rear has passed there too."
   :coasting => "Power that's used just before the brake is mostly thrown away. The green dashes show the train shutting off sooner, which saves energy and costs a little time."
   :stops    => "The front should come to rest at the mark, or up to 5 m short. Running past it counts as speeding."
-  :timekeeping => "The timetable is under the chart, and its clock is set by the log's first departure. A train may arrive up to 30 s late, but may never leave early."
+  :timekeeping => "The timetable is under the chart, and its clock is set by the log's first departure. A train may arrive up to 30 s late, but may never leave early. Its time in hand is how early it arrived, less what it won by leaving early or speeding."
 }
 
 pub var topic = Topic.speeding

@@ -63,6 +63,11 @@ pub const late_starter: List<Text> = [
   "498,4400,36,1",
 ]
 
+// It runs through the 60 limit at 72 km/h, and ends at Birch Hollow.
+pub const speeder: List<Text> = [
+  "0,320,0,4", "20,420,36,1", "68,900,36,4", "88,1200,72,1", "223,3900,72,-3", "263,4300,0,-3",
+]
+
 pub fn open_log(tab: BrowserTab, name: Str, text: Str) {
   tab.add_file(name, "text/csv", text.bytes)
   tab.drop_files(css(".masthead"), [name])

@@ -2,7 +2,7 @@
 import ../rules/legs { Leg, Verdict }
 import ../rules/timing { nearest_second }
 import ../rules/units { one_kmh }
-import ../wording { clock }
+import ../wording { clock, seconds }
 import ./note { Figure, Measure, Note, Report, Tone, figure }
 
 // The running time is written this high on the plot, above the limits.
@@ -47,6 +47,7 @@ spec fn describes(note: Note, leg: Leg) -> Bool {
     and note.gives("Arrived", nearest_second(leg.arrived else 0))
     and note.gives("Due out", leg.due_out else 0)
     and note.gives("Left", nearest_second(leg.left else 0))
+    and note.gives("In hand", leg.in_hand())
     and (note.tone == :fine) == (leg.verdict() == :on_time)
     and (note.tone == :caution) == (leg.verdict() == :behind_time)
     and note.tone != :neutral
@@ -60,7 +61,7 @@ fn note_on(leg: Leg) -> Note {
     title: leg.call.station.name,
     verdict,
     tone,
-    story: running(leg) + leaving(leg),
+    story: running(leg) + time_in_hand(leg) + leaving(leg),
     figures: [
       figure("Due", leg.due, clock),
       time_figure("Arrived", leg.arrived),
@@ -68,6 +69,7 @@ fn note_on(leg: Leg) -> Note {
         .if_known(leg.arrived is not none),
       figure("Due out", leg.due_out else 0, clock).if_known(leg.due_out is not none),
       time_figure("Left", leg.left),
+      figure("In hand", leg.in_hand(), seconds),
     ],
     pin: to,
     from: leg.from,
@@ -97,7 +99,19 @@ fn running_time(leg: Leg) -> Text? {
 fn running(leg: Leg) -> Text {
   if running_time(leg) is some(times) { return "The leg from {leg.origin} took {times}." }
   missed = if leg.arrived is none { leg.call.station.name } else { leg.origin }
-  "The train didn't call at {missed}, so this leg has no running time."
+  "The train didn't call at {missed}, so this leg has no running time, and no time in hand."
+}
+
+// The sum that gives the time in hand, from the unrounded times.
+fn time_in_hand(leg: Leg) -> Text {
+  (some(arrived), some(head_start)) = (leg.arrived, leg.head_start()) else return ""
+  if arrived > leg.due {
+    return " It arrived {seconds(arrived - leg.due)} late, so it has no time in hand."
+  }
+
+  remainder = if leg.in_hand() > 0 { seconds(leg.in_hand()) } else { "no time" }
+  " It arrived {seconds(leg.due - arrived)} early. Less {seconds(head_start)} for leaving early "
+    + "and {seconds(leg.won_by_speeding)} for speeding, that's {remainder} in hand."
 }
 
 fn leaving(leg: Leg) -> Text {

@@ -1,6 +1,7 @@
 import test_tabs { BrowserTab, css }
 import ../reading {
   late_starter, open_page, open_rows, open_topic, rows, score, score_tone, set_times, spans,
+  speeder,
 }
 
 with test_tabs
@@ -21,9 +22,9 @@ test "the instructor is on time everywhere" {
   tab.type("Run", "Instructor's run")
   expect score(tab) == "3 of 3, on time" and score_tone(tab) == "fine"
   expect rows(tab) == [
-    "1 | Birch Hollow | 4:20 | 4:14 | 6 s early | 4:40 | 4:44 | On time",
-    "2 | Cray Summit | 9:00 | 8:56 | 4 s early | 9:20 | 9:26 | On time",
-    "3 | Dunmere | 14:40 | 14:29 | 11 s early | — | — | On time",
+    "1 | Birch Hollow | 4:20 | 4:14 | 6 s early | 4:40 | 4:44 | 5.9 s | On time",
+    "2 | Cray Summit | 9:00 | 8:56 | 4 s early | 9:20 | 9:26 | 4.4 s | On time",
+    "3 | Dunmere | 14:40 | 14:29 | 11 s early | — | — | 10.6 s | On time",
   ]
 }
 
@@ -32,13 +33,15 @@ test "Tom is behind time everywhere, and a pin measures its leg against the book
   tab.type("Run", "Tom, first solo")
   expect score(tab) == "0 of 3, on time" and score_tone(tab) == "caution"
   expect rows(tab) == [
-    "1 | Birch Hollow | 4:20 | 5:12 | 52 s late | 4:40 | 5:42 | Behind time",
-    "2 | Cray Summit | 9:00 | 10:34 | 94 s late | 9:20 | 11:09 | Behind time",
-    "3 | Dunmere | 14:40 | 17:03 | 143 s late | — | — | Behind time",
+    "1 | Birch Hollow | 4:20 | 5:12 | 52 s late | 4:40 | 5:42 | 0.0 s | Behind time",
+    "2 | Cray Summit | 9:00 | 10:34 | 94 s late | 9:20 | 11:09 | 0.0 s | Behind time",
+    "3 | Dunmere | 14:40 | 17:03 | 143 s late | — | — | 0.0 s | Behind time",
   ]
 
   tab.click(css(".pin text", text: "3"))
-  expect tab.texts(css(".story")) == ["The leg from Cray Summit took 5:54, against 5:20 booked."]
+  expect tab.texts(css(".story")) == [
+    "The leg from Cray Summit took 5:54, against 5:20 booked. It arrived 142.9 s late, so it has no time in hand.",
+  ]
   expect tab.texts(css(".dimension")) == ["5:54, against 5:20 booked"]
   expect spans(tab, css(".dimension path"), 8491.0, 13_894.0)
 }
@@ -47,24 +50,26 @@ test "Priya leaves early twice" {
   tab = open_timekeeping()
   expect score(tab) == "1 of 3, on time" and score_tone(tab) == "fault"
   expect rows(tab) == [
-    "1 | Birch Hollow | 4:20 | 3:58 | 22 s early | 4:40 | 4:28 | Left early",
-    "2 | Cray Summit | 9:00 | 8:15 | 45 s early | 9:20 | 8:45 | Left early",
-    "3 | Dunmere | 14:40 | 13:18 | 82 s early | — | — | On time",
+    "1 | Birch Hollow | 4:20 | 3:58 | 22 s early | 4:40 | 4:28 | 18.9 s | Left early",
+    "2 | Cray Summit | 9:00 | 8:15 | 45 s early | 9:20 | 8:45 | 24.2 s | Left early",
+    "3 | Dunmere | 14:40 | 13:18 | 82 s early | — | — | 45.1 s | On time",
   ]
 
   expect story(tab, "Birch Hollow")
-    == "The leg from Aldermouth took 3:58, against 4:20 booked. The train left Birch Hollow 12 s before it was due out."
+    == "The leg from Aldermouth took 3:58, against 4:20 booked. It arrived 21.8 s early. Less 0.0 s for leaving early and 2.9 s for speeding, that's 18.9 s in hand. The train left Birch Hollow 12 s before it was due out."
+  expect story(tab, "Dunmere")
+    == "The leg from Cray Summit took 4:33, against 5:20 booked. It arrived 82.1 s early. Less 34.7 s for leaving early and 2.3 s for speeding, that's 45.1 s in hand."
 }
 
 test "times count from the first departure, and are judged to the nearest second" {
   tab = open_timekeeping()
   open_rows(tab, "late.csv", late_starter)
   for (due, due_out, row) in [
-    ("6:28", "7:28", "6:28 | 6:58 | 30 s late | 7:28 | 7:28 | On time"),
-    ("6:27", "7:28", "6:27 | 6:58 | 31 s late | 7:28 | 7:28 | Behind time"),
-    ("6:27", "7:29", "6:27 | 6:58 | 31 s late | 7:29 | 7:28 | Left early"),
-    ("6:58", "7:28", "6:58 | 6:58 | 0 s | 7:28 | 7:28 | On time"),
-    ("7:00", "7:28", "7:00 | 6:58 | 2 s early | 7:28 | 7:28 | On time"),
+    ("6:28", "7:28", "6:28 | 6:58 | 30 s late | 7:28 | 7:28 | 0.0 s | On time"),
+    ("6:27", "7:28", "6:27 | 6:58 | 31 s late | 7:28 | 7:28 | 0.0 s | Behind time"),
+    ("6:27", "7:29", "6:27 | 6:58 | 31 s late | 7:29 | 7:28 | 0.0 s | Left early"),
+    ("6:58", "7:28", "6:58 | 6:58 | 0 s | 7:28 | 7:28 | 0.0 s | On time"),
+    ("7:00", "7:28", "7:00 | 6:58 | 2 s early | 7:28 | 7:28 | 1.6 s | On time"),
   ] {
     set_times(tab, [due, due_out])
     expect rows(tab) == ["1 | Birch Hollow | {row}"]
@@ -74,12 +79,26 @@ test "times count from the first departure, and are judged to the nearest second
   expect rows(tab) == ["1 | Birch Hollow | 4.300 km | 0 m | 7:28 | On the mark"]
 }
 
+test "what was won by speeding isn't in hand" {
+  tab = open_timekeeping()
+  open_rows(tab, "fast.csv", speeder)
+  expect rows(tab) == ["1 | Birch Hollow | 4:20 | 4:23 | 3 s late | 4:40 | — | 0.0 s | On time"]
+  set_times(tab, ["4:25"])
+  expect rows(tab)[0].ends_with("| 2 s early | 4:40 | — | 0.0 s | On time")
+  expect story(tab, "Birch Hollow").ends_with("and 7.0 s for speeding, that's no time in hand.")
+  set_times(tab, ["4:35"])
+  expect rows(tab)[0].ends_with("| 5.0 s | On time")
+  tab.type("Train length", "40")
+  expect rows(tab)[0].ends_with("| 6.2 s | On time")
+}
+
 test "a log that begins at a stop leaves it on time" {
   tab = open_timekeeping()
   open_rows(tab, "leg.csv", [
     "0,4300,0,0", "15,4300,0,4", "39,4460,48,1", "330,8340,48,-3", "354,8500,0,-3",
   ])
-  expect rows(tab) == ["1 | Cray Summit | 9:00 | 10:19 | 79 s late | 9:20 | — | Behind time"]
+  expect rows(tab)
+    == ["1 | Cray Summit | 9:00 | 10:19 | 79 s late | 9:20 | — | 0.0 s | Behind time"]
 }
 
 test "with no rows, the score is gray and says why" {
@@ -94,18 +113,18 @@ test "with no rows, the score is gray and says why" {
   expect tab.is_visible("The run never reached a station after its first departure.")
 }
 
-test "a missed stop has no times of its own" {
+test "a missed stop has no times of its own, and the legs on either side have none in hand" {
   tab = open_timekeeping()
   set_times(tab, ["4:20", "4:40", "15:00", "15:20", "25:00"])
   open_rows(tab, "through.csv", ["0,320,0,4", "20,420,36,1", "818,8400,36,-3", "838,8500,0,-3"])
   expect score(tab) == "1 of 2, on time" and score_tone(tab) == "fault"
   expect rows(tab) == [
-    "1 | Birch Hollow | 4:20 | — | — | 4:40 | — | Missed",
-    "2 | Cray Summit | 15:00 | 13:58 | 62 s early | 15:20 | — | On time",
+    "1 | Birch Hollow | 4:20 | — | — | 4:40 | — | 0.0 s | Missed",
+    "2 | Cray Summit | 15:00 | 13:58 | 62 s early | 15:20 | — | 0.0 s | On time",
   ]
 
   for station in ["Birch Hollow", "Cray Summit"] {
     expect story(tab, station)
-      == "The train didn't call at Birch Hollow, so this leg has no running time."
+      == "The train didn't call at Birch Hollow, so this leg has no running time, and no time in hand."
   }
 }

@@ -53,3 +53,23 @@ pub fn wild_trace(start: u8, strides: [(u16, u8, Speed, Notch)]) -> Trace {
 pub fn test_samples(rows: [(Int, Position, Int)]) -> List<Sample> {
   rows.map(((seconds, at, kmh)) => Sample { time: seconds * 1000, at, speed: kmh * 100, notch: 0 })
 }
+
+// Places at and around the edges of the test line's stations, and a few between them.
+const haunts: List<Position> = [
+  0, 100, 101, 900, 1400, 2600, 2899, 2900, 2960, 3000, 3020, 3100, 3101, 3400, 3700, 3860, 3900,
+  3950,
+]
+
+// A log that goes through some of those places, and stands at many. Each visit has a place, the
+// tenths of a second since the last, a speed and a notch. About half of the speeds come to 0.
+pub fn stopping_log(visits: [(u8, u8, u8, Notch)]) -> List<Sample> {
+  places = visits.map(visit => haunts[Int(visit.0) % haunts.size]).sorted()
+  var samples: List<Sample> = [Sample { time: 0, at: places.first() else 0, speed: 0, notch: 1 }]
+  for i, (_, tenths, kmh, notch) in visits {
+    time = samples[samples.size - 1].time + Int(tenths) * 100
+    speed = if kmh % 2 == 0 { 0 } else { Int(kmh) * 40 }
+    samples.push(Sample { time, at: places[i], speed, notch })
+  }
+
+  samples
+}

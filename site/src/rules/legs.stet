@@ -4,6 +4,7 @@ import ./line { Line }
 import ./review { Review }
 import ./timetable { Timetable }
 import ./timing { Start, arrival_at, departure_from, nearest_second }
+import ./speeding { time_won }
 import ./trace { Sample, Trace }
 import ./units { Position }
 
@@ -23,6 +24,7 @@ pub data Leg {
   arrived: Int?,
   due_out: Int?,
   left: Int?,
+  won_by_speeding: Size,
 }
 
 pub type Verdict = missed | left_early | behind_time | on_time
@@ -40,7 +42,9 @@ pub fn Leg.verdict(self) -> Verdict {
   if @leaving_early() > 0 { :left_early } else if late > grace { :behind_time } else { :on_time }
 }
 
-spec fn are_whole_seconds(leg: Leg) -> Bool { leg.due % 1000 == 0 and (leg.due_out else 0) % 1000 == 0 }
+spec fn are_whole_seconds(leg: Leg) -> Bool {
+  leg.due % 1000 == 0 and (leg.due_out else 0) % 1000 == 0
+}
 
 // How long after it was due the train arrived, as that's judged.
 pub fn Leg.lateness(self) -> Int? { nearest_second(try @arrived) - @due }
@@ -50,6 +54,29 @@ pub fn Leg.leaving_early(self) -> Int {
   (some(due_out), some(left)) = (@due_out, @left) else return 0
   max(due_out - nearest_second(left), 0)
 }
+
+// The time that the driver could have spent on the leg, and still have arrived when due.
+pub fn Leg.in_hand(self) -> Int {
+  claim result
+    == if @set_off is some(off) and @arrived is some(arrived) {
+      max(@due - arrived - max(@booked_off - off, 0) - @won_by_speeding, 0)
+    } else {
+      0
+    }
+
+  // It never includes what was won by speeding or leaving early. A train that had done neither,
+  // and had spent all of it, would still have arrived by when it was due.
+  claim result == 0
+    or (@set_off is some(off)
+      and @arrived is some(arrived)
+      and max(off, @booked_off) + (arrived - off) + @won_by_speeding + result <= @due)
+
+  (some(arrived), some(head_start)) = (@arrived, @head_start()) else return 0
+  max(@due - arrived - head_start - @won_by_speeding, 0)
+}
+
+// How early the train set off on the leg, unrounded.
+pub fn Leg.head_start(self) -> Int? { max(@booked_off - try @set_off, 0) }
 
 // The legs that the log finishes, from its first departure on.
 pub fn legs_of(
@@ -66,10 +93,12 @@ pub fn legs_of(
   for i in start.leg..line.stops.size {
     (origin, call) = (line.station(i), review.calls[i])
     if not call.was_reached(trace) { continue }
-    (set_off, left) = (departure_from(samples, origin.mark), departure_from(samples, call.station.mark))
+    (set_off, left) =
+      (departure_from(samples, origin.mark), departure_from(samples, call.station.mark))
+    from = set_off?.at else origin.mark
     legs.push(Leg {
       origin: origin.name,
-      from: set_off?.at else origin.mark,
+      from,
       call,
       booked_off: timetable.due_out(i),
       set_off: set_off.map(it => start.clock(timetable, it.time)),
@@ -77,6 +106,7 @@ pub fn legs_of(
       arrived: arrival_for(call, samples).map(time => start.clock(timetable, time)),
       due_out: if i + 1 < line.stops.size { timetable.due_out(i + 1) } else { none },
       left: left.map(it => start.clock(timetable, it.time)),
+      won_by_speeding: time_won(trace.points, review.ceiling, from, call.place()),
     })
   }
 
@@ -84,5 +114,6 @@ pub fn legs_of(
 }
 
 fn arrival_for(call: Call, samples: [Sample]) -> Int? {
-  arrival_at(samples, try call.rest) else panic("a train only calls where a sample shows it standing")
+  arrival_at(samples, try call.rest)
+    else panic("a train only calls where a sample shows it standing")
 }

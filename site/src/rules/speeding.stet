@@ -63,3 +63,28 @@ fn spell_along(stretch: Stretch, points: [Point], ceiling: [Speed]) -> Spell {
 
   Spell { stretch, peak, fastest }
 }
+
+// The extra milliseconds that the spells between two positions would have taken at the permitted
+// speed, leaving out meters where that's 0. It's rounded up, so that none of it is let off.
+pub fn time_won(points: [Point], ceiling: [Speed], from: Size, to: Size) -> Size {
+  require to <= points.size <= ceiling.size
+  claim result == range_list(from, to).sum(at => won_in(points, ceiling, at)).ceil_div(1000)
+
+  var microseconds = 0
+  for at in from..to {
+    (speed, permitted) = (points[at].speed, ceiling[at])
+    if speed > permitted > 0 {
+      microseconds += (360_000_000 * (speed - permitted)).ceil_div(speed * permitted)
+    }
+  }
+
+  microseconds.ceil_div(1000)
+}
+
+// A meter takes 360 s at a Speed of 1. This is the difference in microseconds, rounded up.
+spec fn won_in(points: [Point], ceiling: [Speed], at: Int) -> Int {
+  if not (0 <= at < points.size <= ceiling.size) { return 0 }
+  (speed, permitted) = (points[at].speed, ceiling[at])
+  if permitted == 0 or speed <= permitted { return 0 }
+  (360_000_000 * speed - 360_000_000 * permitted).ceil_div(speed * permitted)
+}

@@ -14,3 +14,9 @@ test "a spell that runs from a limit onto a curve and into a lower limit is list
 test "one meter within the ceiling makes two spells" {
   expect spells([51, 50, 52, 53], [50, 50, 50, 50]) == [(0, 1, 0, 0), (2, 4, 3, 3)]
 }
+
+// A meter takes 50 ms at 72 km/h, and 100 ms at 36.
+test "speeding wins nothing outside the leg, or where no speed is permitted" {
+  points = [7200, 7200, 7200, 1800, 7200, 7200].map(speed => Point { speed: Speed(speed) })
+  expect time_won(points, [3600, 3600, 0, 3600, 3600, 3600], 1, 5) == 100
+}
