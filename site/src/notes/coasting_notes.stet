@@ -1,11 +1,13 @@
 // A note for each approach on which the driver could have shut off sooner.
 import ../rules/coasting { Approach, Coast, time_under_power, traction_energy }
+import ../rules/legs { Leg }
 import ../rules/margins { Application }
 import ../rules/review { Review }
 import ../rules/route { Route }
+import ../rules/suggestions { cost_on, has_none_in_hand, is_on }
 import ../rules/trace { Trace }
 import ../wording { kilometers, meters, percent, seconds }
-import ./note { Measure, Note, Report, figure }
+import ./note { Measure, Note, Report, Tone, figure }
 
 // It's worth a word if each second that's lost buys more than this many seconds of coasting.
 const good_trade = 4
@@ -13,24 +15,31 @@ const good_trade = 4
 // What one coast would change. Times are in milliseconds.
 data Outcome { power_time: Int, cost: Int, energy: Int }
 
+table Verdict | label: Str        | tone: Tone {
+  could_coast | "Could coast"     | :caution
+  little_gain | "Little to gain"  | :fine
+  no_time     | "No time in hand" | :neutral
+}
+
 // The figures follow `coasts`, which a person may have changed, and the verdicts `suggestions`.
 pub fn report(
   route: Route,
   trace: Trace,
   review: Review,
+  legs: [Leg],
   coasts: [Coast],
   suggestions: [Coast],
 ) -> Report {
   journey_energy = traction_energy(route, trace, trace.first, trace.last())
+  warnings = legs.map(leg => warning(leg, cost_on(leg, review.approaches, coasts, trace)))
   var notes = List<Note>(), total = Outcome { power_time: 0, cost: 0, energy: 0 }
   for i, approach in review.approaches {
     outcome = outcome_of(coasts[i], approach, route, trace)
     suggested = outcome_of(suggestions[i], approach, route, trace)
-    note = note_on(approach, coasts[i], outcome, journey_energy, review.applications)
-    is_worthwhile = suggested.power_time > good_trade * suggested.cost
-    notes.push(
-      if is_worthwhile { Note { ..note, verdict: "Could coast", tone: :caution } } else { note }
-    )
+    verdict = verdict_on(approach, suggested, legs)
+    var note = note_on(approach, coasts[i], outcome, verdict, journey_energy, review.applications)
+    if legs.find_where(leg => is_on(approach, leg)) is some(leg) { note.story += warnings[leg] }
+    notes.push(note)
     total.power_time += outcome.power_time
     total.cost += outcome.cost
     total.energy += outcome.energy
@@ -45,6 +54,19 @@ pub fn report(
   }
 }
 
+fn verdict_on(approach: Approach, suggested: Outcome, legs: [Leg]) -> Verdict {
+  if has_none_in_hand(approach, legs) { return :no_time }
+  if suggested.power_time > good_trade * suggested.cost { :could_coast } else { :little_gain }
+}
+
+// What the leg's cards add if its coasts cost more, together, than it has in hand.
+fn warning(leg: Leg, cost: Int) -> Text {
+  if cost <= leg.in_hand() { return "" }
+  (spent, in_hand) = (seconds(cost), seconds(leg.in_hand()))
+  " The coasts on the leg to {leg.call.station.name} cost {spent} together, which is "
+    + "{if spent == in_hand { "just over" } else { "more than" }} the {in_hand} in hand."
+}
+
 fn outcome_of(coast: Coast, approach: Approach, route: Route, trace: Trace) -> Outcome {
   Outcome {
     power_time: time_under_power(trace, coast.from, approach.shut_off),
@@ -57,6 +79,7 @@ fn note_on(
   approach: Approach,
   coast: Coast,
   outcome: Outcome,
+  verdict: Verdict,
   journey_energy: Int,
   applications: [Application],
 ) -> Note {
@@ -64,8 +87,8 @@ fn note_on(
   Note {
     id: approach.shut_off,
     title: title_of(approach, applications),
-    verdict: "Little to gain",
-    tone: :fine,
+    verdict: verdict.label,
+    tone: verdict.tone,
     story: "Shutting off {meters(sooner)} sooner would have cost {seconds(outcome.cost)}.",
     figures: [
       figure("Power off at", approach.shut_off, kilometers),

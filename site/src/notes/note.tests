@@ -26,7 +26,7 @@ test "any run can be put into words, and each of a topic's notes has its own id"
     speeding_notes.report(route, trace, review),
     braking_notes.report(route, review),
     power_notes.report(trace, review),
-    coasting_notes.report(route, trace, review, coasts, coasts),
+    coasting_notes.report(route, trace, review, [], coasts, coasts),
     stop_notes.report(trace, review),
   ]
   for report in reports {

@@ -1,0 +1,63 @@
+import ./helpers { stopping_log, test_route }
+import ./legs { legs_of }
+import ./review { Review }
+import ./timetable { Timetable }
+import ./timing { first_departure }
+import ./trace { Notch, Sample }
+
+// The milliseconds that each approach's suggestion costs, and how much sooner it shuts off.
+fn suggested(samples: [Sample], times: [Int], to_spare: Size) -> List<(Int, Int)> {
+  (route, trace) = (test_route(), Trace(samples))
+  review = Review(route, trace)
+  start = first_departure(route.line, samples) else panic("the log has a departure")
+  legs = legs_of(route.line, Timetable(times), start, samples, trace, review)
+  coasts = suggestions_for(route, trace, review.approaches, legs, to_spare)
+  List.filled_by(
+    coasts.size,
+    i => (coasts[i].cost(trace), review.approaches[i].shut_off - coasts[i].from),
+  )
+}
+
+fn log_of(rows: [(Int, Int, Int, Notch)]) -> List<Sample> {
+  rows.map(((seconds, at, kmh, notch)) => Sample {
+    time: seconds * 1000,
+    at,
+    speed: kmh * 100,
+    notch,
+  })
+}
+
+// It brakes twice on the way to Halt, which it reaches at 330 s, and once more before the log ends.
+const two_legs = log_of([
+  (0, 0, 0, 4), (20, 100, 36, 1), (110, 1000, 36, -2), (130, 1100, 0, 4), (150, 1200, 36, 1),
+  (310, 2800, 36, -2), (330, 3000, 0, -2), (360, 3000, 0, 4), (380, 3100, 36, 1),
+  (430, 3600, 36, -2), (440, 3680, 22, -2),
+])
+
+test "a leg's approaches share its time in hand, but one on an unfinished leg has all that's spare" {
+  free = suggested(two_legs, [0, 900_000, 900_000, 999_000], 10_000)
+  shared = suggested(two_legs, [0, 334_000, 360_000, 400_000], 10_000)
+  expect free.size == 3 and free.all(it => it.0 > 2000)
+  expect shared[..2] == suggested(two_legs, [0, 900_000, 900_000, 999_000], 2000)[..2]
+  expect shared[..2].all(it => 1500 < it.0 <= 2000) and shared[2] == free[2]
+}
+
+test "with none in hand nothing is suggested" {
+  expect suggested(two_legs, [0, 330_000, 360_000, 400_000], 10_000)[..2] == [(0, 0), (0, 0)]
+}
+
+test "on any log, no approach is on two legs, and each leg keeps within its time in hand" (
+  visits: List<(u8, u8, u8, Notch)>,
+  due: u8,
+) {
+  set_time_limit(120s)
+  (route, samples) = (test_route(), stopping_log(visits))
+  trace = Trace(samples)
+  review = Review(route, trace)
+  start = first_departure(route.line, samples) else return
+  time = (Int(due) + 1) * 1000
+  legs = legs_of(route.line, Timetable([0, time, time, 2 * time]), start, samples, trace, review)
+  coasts = suggestions_for(route, trace, review.approaches, legs, 10_000)
+  expect review.approaches.all(approach => legs.count(leg => is_on(approach, leg)) <= 1)
+  expect legs.all(leg => cost_on(leg, review.approaches, coasts, trace) <= leg.in_hand())
+}
