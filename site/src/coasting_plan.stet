@@ -10,9 +10,8 @@ pub var allowance: Size = 2000
 var choices = Map<Int, Int>()
 
 // These two have a coast for each of the review's approaches.
-pub live suggestions = suggestions_for(
-  session.route, session.trace, session.review.approaches, session.legs, @allowance,
-)
+pub live suggestions =
+  suggestions_for(session.route, session.trace, session.review.approaches, session.legs, @allowance)
 
 pub live coasts = List.filled_by(
   @suggestions.size,

@@ -25,11 +25,11 @@ pub table Topic | label: Str {
 
 // What the topic measures, for someone who hasn't met it.
 pub table Topic.rule(self) -> Str {
-  :speeding => "The amber line is the fastest that this train may go and still brake for every limit and stop ahead. Each unbroken spell above it is listed once."
-  :braking  => "The margin is how much further the train could have run before a full brake was needed, over the gradients ahead. Under 3 s is tight, and over 20 s is early. Unless it's late or tight, a brake that goes on above the limit is too fast."
-  :power    => "A higher limit begins at its board, which is dashed, but the train may only use it once its rear has passed there too."
-  :coasting => "Power that's used just before the brake is mostly thrown away. The green dashes show the train shutting off sooner, which saves energy and costs a little time. A leg's approaches share its time in hand."
-  :stops    => "The front should come to rest at the mark, or up to 5 m short. Running past it counts as speeding."
+  :speeding    => "The amber line is the fastest that this train may go and still brake for every limit and stop ahead. Each unbroken spell above it is listed once."
+  :braking     => "The margin is how much further the train could have run before a full brake was needed, over the gradients ahead. Under 3 s is tight, and over 20 s is early. Unless it's late or tight, a brake that goes on above the limit is too fast."
+  :power       => "A higher limit begins at its board, which is dashed, but the train may only use it once its rear has passed there too."
+  :coasting    => "Power that's used just before the brake is mostly thrown away. The green dashes show the train shutting off sooner, which saves energy and costs a little time. A leg's approaches share its time in hand."
+  :stops       => "The front should come to rest at the mark, or up to 5 m short. Running past it counts as speeding."
   :timekeeping => "The timetable is under the chart, and its clock is set by the log's first departure. A train may arrive up to 30 s late, but may never leave early. Its time in hand is how early it arrived, less what it won by leaving early or speeding."
 }
 
@@ -43,7 +43,8 @@ live braking = braking_notes.report(session.route, session.review)
 live power = power_notes.report(session.trace, session.review)
 
 live coasting = coasting_notes.report(
-  session.route, session.trace, session.review, session.legs, coasting_plan.coasts, coasting_plan.suggestions,
+  session.route, session.trace, session.review, session.legs, coasting_plan.coasts,
+  coasting_plan.suggestions,
 )
 
 live stops = stop_notes.report(session.trace, session.review)

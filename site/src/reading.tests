@@ -87,7 +87,11 @@ pub fn open_worked_run() -> BrowserTab {
 pub fn open_topic(tab: BrowserTab, name: Str) { tab.click(css(".topic", text: name)) }
 
 pub const time_fields: List<Text> = [
-  "Birch Hollow due", "Birch Hollow due out", "Cray Summit due", "Cray Summit due out", "Dunmere due",
+  "Birch Hollow due",
+  "Birch Hollow due out",
+  "Cray Summit due",
+  "Cray Summit due out",
+  "Dunmere due",
 ]
 
 pub fn set_time(tab: BrowserTab, field: Str, time: Str) {

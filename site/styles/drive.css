@@ -8,6 +8,12 @@ button.drive:hover { background: #f7cd68 }
 .drivers-desk footer .segmented { margin-right: auto }
 .trail { --mode: var(--ink) }
 
+.times { display: flex; flex-wrap: wrap; align-items: baseline; gap: 0 1rem; margin: 0 0 0.4rem }
+.times strong { color: var(--ink); font-size: 1.4rem }
+.times .due-out { color: var(--coast); font-weight: 600 }
+.times .due-out.waiting { color: var(--ceiling) }
+.times .due { margin-left: auto; color: var(--faint) }
+
 .handle { display: grid; gap: 0.3rem }
 .handle strong { color: var(--mode); font-size: 1.4rem; text-align: center }
 .handle input { width: 100% }

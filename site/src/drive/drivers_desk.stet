@@ -2,7 +2,9 @@
 import icons { Icon }
 import widgets/dialog
 import ../dial { Dial }
+import ../rules/timing { nearest_second }
 import ../rules/trace { full_notch }
+import ../session
 import ../wording
 import ./driving
 import ./view_ahead { ViewAhead }
@@ -36,8 +38,7 @@ fn guidance() -> Text {
     return "Stopped at {call.station.name}, {wording.from_mark(at - call.station.mark)}"
   }
 
-  next = driving.calls.first_where(call => at <= min(call.station.mark, call.binds_until))
-    else return "Stop! The buffers are just ahead."
+  next = driving.calls[driving.next_stop else return "Stop! The buffers are just ahead."]
   advice = if here is none { "" } else { ". You've stopped short, so draw up." }
   "Next stop {next.station.name}, in {wording.meters(next.station.mark - at)}{advice}"
 }
@@ -56,6 +57,7 @@ view Desk() {
     on.keydown={press_key(event)}
   >
     <h2>{guidance()}</h2>
+    <Times/>
     <ViewAhead/>
     <div class="controls">
       <Dial speed={driving.train.speed()} permitted={driving.ceiling[driving.train.at()]}/>
@@ -80,6 +82,24 @@ view Desk() {
       </button>
     </footer>
   </dialog.AlertDialog>
+}
+
+view Times() {
+  live now = nearest_second(driving.clock)
+
+  <p class="times">
+    <strong role="timer" aria-label="Timetable's clock">{wording.clock(@now)}</strong>
+    if driving.due_out is some(time) {
+      <span class="due-out" class.waiting={@now < time}>
+        "Due out at {wording.clock(time)}"
+        if @now < time { ", in {wording.clock(time - @now)}" }
+      </span>
+    }
+    if driving.next_stop is some(stop) {
+      name = driving.calls[stop].station.name
+      <span class="due">"{name} due at {wording.clock(session.timetable.due(stop))}"</span>
+    }
+  </p>
 }
 
 view Handle() {

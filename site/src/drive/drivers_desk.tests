@@ -1,5 +1,5 @@
 import test_tabs { BrowserTab, css, wait }
-import ../reading { open_log, open_page, open_topic, rows, worked_log }
+import ../reading { open_log, open_page, open_topic, rows, set_time, worked_log }
 
 with test_tabs
 
@@ -212,6 +212,89 @@ test "the browser asks before a reload throws away a run that was driven" {
   tab.click("Review my run")
   tab.reload()
   expect tab.browser_messages() == ["Leave site?"]
+}
+
+fn clock(tab: BrowserTab) -> Text { tab.texts(css(".times strong")).join("") }
+
+fn times(tab: BrowserTab) -> Text { tab.texts(css(".times > *")).join(" | ") }
+
+// Stops 40 m short of Birch Hollow, with a timetable that has it due out at 6:00.
+fn call_before_six() -> BrowserTab {
+  tab = open_page()
+  tab.set_frame_rate(4)
+  set_time(tab, "Birch Hollow due out", "6:00")
+  tab.click("Drive it yourself")
+  follow(tab, [(1, 143), (0, 1), (-4, 30)])
+  tab
+}
+
+test "the clock runs on at a call until it's due out, and the review reads it the same" {
+  set_time_limit(120s)
+  tab = call_before_six()
+  follow(tab, [(2, 7)])
+  tab.click("6× time")
+  tab.type(handle, "-3")
+  while not heading(tab).starts_with("Stopped") { wait(250ms) }
+
+  arrived = clock(tab)
+  expect heading(tab) == "Stopped at Birch Hollow, exactly at the mark"
+  while clock(tab) < "5:45" { wait(250ms) }
+
+  tab.click("1× time")
+  while clock(tab) != "5:50" { wait(250ms) }
+
+  expect times(tab) == "5:50 | Due out at 6:00, in 0:10 | Cray Summit due at 9:00"
+  (left, verdict) = each(("5:50", "Left early"), ("6:00", "On time"))
+  if left == "6:00" {
+    tab.click("6× time")
+    wait(10s)
+    expect times(tab) == "6:00 | Due out at 6:00 | Cray Summit due at 9:00"
+  }
+
+  follow(tab, [(4, 4)])
+  expect tab.count(css(".due-out")) == 0
+  tab.click("Review my run")
+  open_topic(tab, "Timekeeping")
+  expect rows(tab)[0].starts_with("1 | Birch Hollow | 4:20 | {arrived} |")
+  expect rows(tab)[0].ends_with("| 6:00 | {left} | 0.0 s | {verdict}")
+}
+
+test "it runs on at a short call too, but not during a break" {
+  set_time_limit(120s)
+  tab = call_before_six()
+  before = times(tab)
+
+  // That was 174 frames of 1.5 s.
+  expect before == "4:21 | Due out at 6:00, in 1:39 | Birch Hollow due at 4:20"
+  tab.click("Take a break")
+  wait(5s)
+  tab.click("Resume driving")
+  expect times(tab) == before
+  follow(tab, [(-4, 90)])
+  expect times(tab) == "6:00 | Due out at 6:00 | Birch Hollow due at 4:20"
+}
+
+test "the clock waits before the start, and during a stop between stations" {
+  set_time_limit(120s)
+  tab = open_desk()
+  wait(2s)
+  expect times(tab) == "0:00 | Birch Hollow due at 4:20"
+  follow(tab, [(1, 88), (-4, 25)])
+  stopped = times(tab)
+  expect heading(tab) == "Next stop Birch Hollow, in 2,194 m"
+  expect stopped == "2:37 | Birch Hollow due at 4:20"
+  wait(5s)
+  expect times(tab) == stopped
+}
+
+test "a train that stands again at Aldermouth has yet to leave, so the clock starts again" {
+  tab = open_desk()
+  follow(tab, [(4, 4)])
+  expect clock(tab) == "0:06"
+  follow(tab, [(-4, 8)])
+  expect clock(tab) == "0:00"
+  follow(tab, [(4, 2)])
+  expect clock(tab) == "0:03"
 }
 
 type Step = drive | review | start_over | save | choose_another | open_a_log

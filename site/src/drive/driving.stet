@@ -3,6 +3,7 @@ import router
 import ../debrief
 import ../rules/calls { calls_so_far }
 import ../rules/ceiling { ceiling_of }
+import ../rules/timing { clock_so_far, due_out_at }
 import ../rules/trace { full_notch }
 import ../school/moor_line { moor_line }
 import ../school/simulator { Simulator, tick }
@@ -17,10 +18,20 @@ live rests = @train.log.filter(sample => sample.speed == 0).map(sample => sample
 pub live calls = calls_so_far(moor_line, @rests, @train.at())
 pub live ceiling = ceiling_of(session.route, @calls)
 
+// The index of the stop that the train has to make next.
+pub live next_stop =
+  @calls.find_where(call => @train.at() <= min(call.station.mark, call.binds_until))
+
 pub live has_moved = @train.at() > moor_line.origin.mark
 
-// The clock waits while the train stands, so that nobody has to hurry away from a platform.
-live is_under_way = @is_open and not @train.is_standing(session.route)
+// These two are on the timetable's clock. The train is only due out while it stands at a stop.
+pub live clock = clock_so_far(moor_line, session.timetable, @train.log_so_far())
+pub live due_out = due_out_at(moor_line, session.timetable, @train.sample())
+
+// The clock waits while the train stands, so that nobody has to hurry away from a platform. But it
+// first runs on until the train is due out, so that nobody has to leave early either.
+live is_clock_running =
+  @is_open and (not @train.is_standing(session.route) or (@due_out is some(time) and @clock < time))
 
 pub fn open() { @is_open = true }
 
@@ -45,7 +56,7 @@ task ask_before_losing {
 }
 
 task advance {
-  run while @is_under_way
+  run while @is_clock_running
 
   var last_frame = await Window.next_frame(), owed = 0.0
   loop {
@@ -54,10 +65,14 @@ task advance {
     // A hidden tab gets no frames, so a long gap counts as a short one.
     owed += min(now - last_frame, 250.0) * F64(@pace)
     last_frame = now
-    while owed >= F64(tick) {
+    while owed >= F64(tick) and @is_clock_running {
       owed -= F64(tick)
+      was_moving = @train.speed() > 0
       @train.advance(session.route)
       if @train.is_at_buffers(session.route) { return finish() }
+
+      // The frame ends as the train stops, so that the clock is seen at its arrival.
+      if was_moving and @train.speed() == 0 { owed = 0.0 }
     }
   }
 }

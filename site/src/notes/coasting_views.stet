@@ -4,7 +4,8 @@ import ../rules/coasting { Approach, Coast }
 import ../session
 import ../wording
 
-// The slider stops at a coast that costs this many milliseconds, which is more than is ever suggested.
+// The slider stops at a coast that costs this many milliseconds, which is more than is ever
+// suggested.
 const most_cost = 30_000
 
 const curve_width = 300.0

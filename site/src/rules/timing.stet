@@ -83,3 +83,17 @@ pub fn first_departure(line: Line, samples: [Sample]) -> Start? {
 
   none
 }
+
+// What the timetable's clock reads at the end of a drive's log so far. It's 0:00 until the train
+// has left, and again if it stands within reach of the origin, since then it has yet to leave.
+pub fn clock_so_far(line: Line, timetable: Timetable, samples: [Sample]) -> Int {
+  (some(start), some(now)) = (first_departure(line, samples), samples.last()) else return 0
+  start.clock(timetable, now.time)
+}
+
+// When a train that's standing at a stop is due out. Wherever it stands within reach, it has called
+// and has yet to leave.
+pub fn due_out_at(line: Line, timetable: Timetable, now: Sample) -> Int? {
+  stop = try line.stops.find_where(station => is_standing_near(now, station.mark))
+  if stop + 1 < timetable.leg_count() { timetable.due_out(stop + 1) } else { none }
+}

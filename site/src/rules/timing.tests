@@ -33,3 +33,18 @@ test "passing through a station, or moving on from the last, sets no clock" {
   expect first_departure(line, test_samples([(0, 0, 1), (330, 3200, 36)])) is none
   expect first_departure(line, test_samples([(0, 3880, 0), (9, 3890, 9)])) is none
 }
+
+test "a drive's clock starts again if the train stands within 100 m of the origin" {
+  (line, timetable) = (test_route().line, Timetable([0, 200_000, 230_000, 300_000]))
+  log = test_samples([(0, 0, 0), (10, 50, 36), (20, 100, 0), (30, 150, 36), (40, 200, 0)])
+  expect List.filled_by(log.size, i => clock_so_far(line, timetable, log[..i + 1]))
+    == [0, 10_000, 0, 10_000, 20_000]
+}
+
+test "a train is due out wherever it stands within 100 m of a stop, but not at the last" {
+  (line, timetable) = (test_route().line, Timetable([0, 200_000, 230_000, 300_000]))
+  stands =
+    test_samples([(0, 0, 0), (0, 2899, 0), (0, 2900, 0), (0, 3000, 1), (0, 3100, 0), (0, 3900, 0)])
+  expect stands.map(now => due_out_at(line, timetable, now) else 0)
+    == [0, 0, 230_000, 0, 230_000, 0]
+}

@@ -88,6 +88,6 @@ fn Simulator.record(edit self) {
   @log.push(@sample())
 }
 
-fn Simulator.sample(self) -> Sample {
+pub fn Simulator.sample(self) -> Sample {
   Sample { time: @time, at: @at(), speed: @speed(), notch: @notch }
 }
