@@ -61,6 +61,7 @@ pub fn coast(route: Route, trace: Trace, approach: Approach, sooner: Int) -> Coa
     approach.earliest <= found.from
       and found.from == approach.shut_off - sooner
       and follows_run(found, trace.points)
+      and (sooner > 0 or found.speeds.size == 1)
   }
 
   if sooner > approach.shut_off - approach.earliest { return none }
@@ -110,6 +111,7 @@ fn roll(route: Route, trace: Trace, at: Position, energy: Int) -> Int {
 // The milliseconds that this adds to the journey.
 pub fn Coast.cost(self, trace: Trace) -> Int {
   claim if follows_run(self, trace.points) { result >= 0 }
+  claim if @speeds.size == 1 { result == 0 }
 
   var microseconds = 0
   for i in 1..@speeds.size {

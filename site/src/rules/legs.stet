@@ -2,10 +2,10 @@
 import ./calls { Call }
 import ./line { Line }
 import ./review { Review }
-import ./timetable { Timetable }
-import ./timing { Start, arrival_at, departure_from, nearest_second }
 import ./speeding { time_won }
-import ./trace { Sample, Trace }
+import ./timetable { Booked, Timetable }
+import ./timing { Start, arrival_at, departure_from, nearest_second }
+import ./trace { Sample, Time, Trace }
 import ./units { Position }
 
 // A train may arrive this many milliseconds after it's due, and still be on time.
@@ -18,11 +18,11 @@ pub data Leg {
   origin: Text,
   from: Position,
   call: Call,
-  booked_off: Int,
+  booked_off: Booked,
   set_off: Int?,
-  due: Int,
+  due: Booked,
   arrived: Int?,
-  due_out: Int?,
+  due_out: Booked?,
   left: Int?,
   won_by_speeding: Size,
 }
@@ -33,17 +33,13 @@ pub fn Leg.verdict(self) -> Verdict {
   // To the nearest second, a time is a second short once it's over half a second short.
   spec has_left_early = @left is some(left) and @due_out is some(out) and left < out - 500
   claim (result == :missed) == (@arrived is none)
-  claim if are_whole_seconds(self) and @arrived is some(arrived) {
+  claim if @arrived is some(arrived) {
     (result == :left_early) == has_left_early
       and (result == :behind_time) == (not has_left_early and arrived >= @due + 30_500)
   }
 
   late = @lateness() else return :missed
   if @leaving_early() > 0 { :left_early } else if late > grace { :behind_time } else { :on_time }
-}
-
-spec fn are_whole_seconds(leg: Leg) -> Bool {
-  leg.due % 1000 == 0 and (leg.due_out else 0) % 1000 == 0
 }
 
 // How long after it was due the train arrived, as that's judged.
@@ -88,6 +84,24 @@ pub fn legs_of(
   review: Review,
 ) -> List<Leg> {
   require timetable.leg_count() == line.stops.size and review.calls.size == line.stops.size
+  claim every leg in result {
+    any i in start.leg..line.stops.size {
+      leg.call == review.calls[i]
+        and trace.first < (leg.call.rest else leg.call.station.mark) <= trace.last()
+        and is_timed(leg, i, line, timetable, start, samples)
+    }
+  }
+
+  claim every i in start.leg..line.stops.size {
+    call = review.calls[i]
+    if trace.first < (call.rest else call.station.mark) <= trace.last() {
+      any leg in result { leg.call == call }
+    }
+  }
+
+  claim every leg in result {
+    leg.won_by_speeding == time_won(trace.points, review.ceiling, leg.from, leg.call.place())
+  }
 
   var legs = List<Leg>()
   for i in start.leg..line.stops.size {
@@ -111,6 +125,37 @@ pub fn legs_of(
   }
 
   legs
+}
+
+// The leg has the timetable's times for the `i`th, and the log's as they read on a clock that
+// shows the first departure as on time.
+spec fn is_timed(
+  leg: Leg,
+  i: Size,
+  line: Line,
+  timetable: Timetable,
+  start: Start,
+  samples: [Sample],
+) -> Bool {
+  times = timetable.times
+  if not (start.leg <= i < line.stops.size and 2 * i + 1 < times.size) { return false }
+  offset = times[2 * start.leg] - start.time
+  origin = if i == 0 { line.origin.mark } else { line.stops[i - 1].mark }
+  set_off = departure_from(samples, origin)
+  arrived = if leg.call.rest is some(rest) { arrival_at(samples, rest) } else { none }
+  leg.booked_off == times[2 * i]
+    and leg.due == times[2 * i + 1]
+    and leg.due_out == times.get(2 * i + 2)
+    and leg.from == (set_off?.at else origin)
+    and reads_as(leg.set_off, set_off?.time, offset)
+    and reads_as(leg.arrived, arrived, offset)
+    and reads_as(leg.left, departure_from(samples, leg.call.station.mark)?.time, offset)
+    and (leg.arrived is none) == (leg.call.rest is none)
+}
+
+spec fn reads_as(shown: Int?, logged: Time?, offset: Int) -> Bool {
+  time = logged else return shown is none
+  shown is some(it) and it == time + offset
 }
 
 fn arrival_for(call: Call, samples: [Sample]) -> Int? {

@@ -72,6 +72,8 @@ pub fn time_won(points: [Point], ceiling: [Speed], from: Size, to: Size) -> Size
 
   var microseconds = 0
   for at in from..to {
+    invariant microseconds == range_list(from, at).sum(it => won_in(points, ceiling, it))
+
     (speed, permitted) = (points[at].speed, ceiling[at])
     if speed > permitted > 0 {
       microseconds += (360_000_000 * (speed - permitted)).ceil_div(speed * permitted)

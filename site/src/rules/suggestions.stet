@@ -6,6 +6,8 @@ import ./trace { Trace }
 
 // An approach belongs to the leg on which the power came off.
 pub fn is_on(approach: Approach, leg: Leg) -> Bool {
+  claim result == (leg.from < approach.shut_off <= (leg.call.rest else leg.call.station.mark))
+
   leg.from < approach.shut_off <= leg.call.place()
 }
 
@@ -72,10 +74,32 @@ fn share_of(leg: Leg, approaches: [Approach]) -> Int {
 
 // The milliseconds that the leg's coasts cost together. There's a coast for each approach.
 pub fn cost_on(leg: Leg, approaches: [Approach], coasts: [Coast], trace: Trace) -> Int {
+  require coasts.size == approaches.size
+  spec share = leg.in_hand() / max(approaches.count(it => is_on(it, leg)), 1)
+  spec is_shared = every i, approach in approaches {
+    if is_on(approach, leg) { coasts[i].cost(trace) <= share }
+  }
+
+  claim result == range_list(0, coasts.size).sum(i => cost_at(i, leg, approaches, coasts, trace))
+
+  // Coasts that each keep to an equal share keep within the whole.
+  claim if is_shared { result <= leg.in_hand() }
+
   var total = 0
   for i, approach in approaches {
+    invariant total == range_list(0, i).sum(k => cost_at(k, leg, approaches, coasts, trace))
+    invariant if is_shared { total <= share * approaches[..i].count(it => is_on(it, leg)) }
+
     if is_on(approach, leg) { total += coasts[i].cost(trace) }
   }
 
   total
+}
+
+spec fn cost_at(i: Int, leg: Leg, approaches: [Approach], coasts: [Coast], trace: Trace) -> Int {
+  if 0 <= i < min(approaches.size, coasts.size) and is_on(approaches[i], leg) {
+    coasts[i].cost(trace)
+  } else {
+    0
+  }
 }

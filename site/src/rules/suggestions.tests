@@ -1,12 +1,12 @@
 import ./helpers { stopping_log, test_route }
 import ./legs { legs_of }
 import ./review { Review }
-import ./timetable { Timetable }
+import ./timetable { Booked, Timetable }
 import ./timing { first_departure }
 import ./trace { Notch, Sample }
 
 // The milliseconds that each approach's suggestion costs, and how much sooner it shuts off.
-fn suggested(samples: [Sample], times: [Int], to_spare: Size) -> List<(Int, Int)> {
+fn suggested(samples: [Sample], times: [Booked], to_spare: Size) -> List<(Int, Int)> {
   (route, trace) = (test_route(), Trace(samples))
   review = Review(route, trace)
   start = first_departure(route.line, samples) else panic("the log has a departure")

@@ -1,18 +1,21 @@
 // When a train is due at each stop, and due out of it.
 
-// In milliseconds on the timetable's clock, like all the times here. It's 99:59.
+// Milliseconds on the timetable's clock, in whole seconds.
+pub type Booked = Int where it % 1000 == 0
+
+// It's 99:59.
 pub const latest = 5_999_000
 
 // There are two times for each leg of the journey: when the train is due out, and then when it's
 // due at the next stop. So the first is the origin's, and the last stop has none to leave.
-pub type Timetable { pub readonly times: List<Int> }
+pub type Timetable { pub readonly times: List<Booked> }
   claim is_in_order(@times)
 
 // Why a time can't go in the timetable. The last two compare it with the times on either side.
 pub type Refusal = not_a_time | after_latest | too_soon | too_late
 
 // The times count from 0:00 up to 99:59. Each is after the one before, but due out may equal due.
-pub spec fn is_in_order(times: [Int]) -> Bool {
+pub spec fn is_in_order(times: [Booked]) -> Bool {
   times.size >= 2
     and times.size % 2 == 0
     and times[0] == 0
@@ -22,7 +25,7 @@ pub spec fn is_in_order(times: [Int]) -> Bool {
     }
 }
 
-pub fn Timetable.new(times: [Int]) -> Timetable {
+pub fn Timetable.new(times: [Booked]) -> Timetable {
   proved require is_in_order(times)
 
   Timetable { times }
@@ -31,14 +34,14 @@ pub fn Timetable.new(times: [Int]) -> Timetable {
 pub fn Timetable.leg_count(self) -> Size { @times.size / 2 }
 
 // When the train is due to set off on a leg, and when it's due at the end of it.
-pub fn Timetable.due_out(self, leg: Size) -> Int { @times[2 * leg] }
+pub fn Timetable.due_out(self, leg: Size) -> Booked { @times[2 * leg] }
 
-pub fn Timetable.due(self, leg: Size) -> Int { @times[2 * leg + 1] }
+pub fn Timetable.due(self, leg: Size) -> Booked { @times[2 * leg + 1] }
 
 // Whether the time at this index is one to leave, and not one to arrive.
 pub fn is_due_out(index: Int) -> Bool { index % 2 == 0 }
 
-pub fn Timetable.with_time(self, index: Size, time: Int) -> Timetable fails Refusal {
+pub fn Timetable.with_time(self, index: Size, time: Booked) -> Timetable fails Refusal {
   require 0 < index < @times.size
   claim succeeds == is_in_order(@times.with_item_at(index, time))
   claim if succeeds { result.times == @times.with_item_at(index, time) }
@@ -59,7 +62,7 @@ fn may_follow(before: Int, time: Int, index: Int) -> Bool {
 }
 
 // Reads minutes and seconds, such as "4:20".
-pub fn read_time(text: Str) -> Int fails Refusal {
+pub fn read_time(text: Str) -> Booked fails Refusal {
   (before, some(after)) = text.trim().cut(':') else fail Refusal.not_a_time
   minutes = before.bytes.parse_digits(10) else fail Refusal.not_a_time
   seconds = after.bytes.parse_digits(10) else fail Refusal.not_a_time
