@@ -5,8 +5,8 @@
 
 .scores[role=tablist] {
   display: grid;
-  grid-auto-flow: column;
-  grid-auto-columns: minmax(7.5rem, 1fr);
+  /* Coasting's score is the longest. */
+  grid-template-columns: repeat(3, 1fr) 1.35fr repeat(2, 1fr);
   gap: 0.75rem;
   margin: 0 0 0.75rem;
   border: 0;

@@ -29,7 +29,7 @@ fn columns_for(figures: [Figure]) -> List<data_table.Column> {
     columns.push(data_table.column(figure_fields[i], figure.label, width: width, numeric: true))
   }
 
-  columns + [data_table.column("verdict", "Verdict", width: 150)]
+  columns + [data_table.column("verdict", "Verdict", width: 140)]
 }
 
 pub view Listing(notes: List<Note>) {

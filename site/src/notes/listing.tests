@@ -25,6 +25,25 @@ test "at 1366 px, every column title of every topic can be read whole, with no s
   }
 }
 
+test "every cell of Tom's timekeeping and coasting can be read whole, on a phone too" {
+  tab = open_page()
+  (width, height) = each((1366, 900), (390, 844))
+  tab.resize(width, height)
+  tab.type("Run", "Tom, first solo")
+  for topic in ["Timekeeping", "Coasting"] {
+    open_topic(tab, topic)
+    cells = tab.bounding_boxes(css(".listing td:has(.badge)"))
+    for i, badge in tab.bounding_boxes(css(".listing .badge")) {
+      expect badge.x + badge.width <= min(cells[i].x + cells[i].width, F64(width))
+    }
+
+    for column in 1..=tab.count(css(".listing thead th")) {
+      cell = css(".listing tr:has(.pin-number):nth-child(3) > td:nth-child({column})")
+      expect not tab.overflows_horizontally(cell)
+    }
+  }
+}
+
 test "on a phone, the page itself scrolls through all nine of Priya's brake applications" {
   tab = open_page()
   tab.resize(390, 844)

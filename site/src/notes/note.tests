@@ -1,7 +1,11 @@
 import ../rules/coasting
-import ../rules/helpers { test_route, test_trace, wild_trace }
+import ../rules/helpers { stopping_log, test_route, test_trace, wild_trace }
+import ../rules/legs { legs_of }
 import ../rules/line { Grade, Slope, Train }
 import ../rules/review { Review }
+import ../rules/suggestions { suggestions_for }
+import ../rules/timetable { Timetable }
+import ../rules/timing { first_departure }
 import ../rules/trace { Notch, Sample, Trace }
 import ../rules/units { Speed }
 import ../wording
@@ -10,6 +14,7 @@ import ./coasting_notes
 import ./power_notes
 import ./speeding_notes
 import ./stop_notes
+import ./timekeeping_notes
 
 test "any run can be put into words, and each of a topic's notes has its own id" (
   train: Train,
@@ -33,6 +38,27 @@ test "any run can be put into words, and each of a topic's notes has its own id"
     expect Set.of(report.notes.map(it => it.id)).size == report.notes.size
     expect report.notes.all(it => trace.first <= it.pin <= trace.last())
   }
+}
+
+test "any run with a departure can be timed, and only at stations that Stops lists" (
+  visits: List<(u8, u8, u8, Notch)>,
+) {
+  set_time_limit(120s)
+  (route, samples) = (test_route(), stopping_log(visits))
+  trace = Trace(samples)
+  review = Review(route, trace)
+  start = first_departure(route.line, samples) else return
+  legs =
+    legs_of(route.line, Timetable([0, 100_000, 120_000, 200_000]), start, samples, trace, review)
+  coasts = suggestions_for(route, trace, review.approaches, legs, 2000)
+  expect coasting_notes.report(route, trace, review, legs, coasts, coasts).notes
+    .all(it => not it.story.contains("in hand"))
+
+  left = route.line.station(start.leg).mark
+  stops = stop_notes.report(trace, review).notes.filter(it => it.id > left)
+  expect timekeeping_notes.report(legs, true).notes
+      .map(it => (it.id, it.pin, it.verdict == "Missed"))
+    == stops.map(it => (it.id, it.pin, it.verdict == "Missed"))
 }
 
 type Kmh = Int where 1 <= it <= 300
