@@ -26,11 +26,26 @@ pub fn is_standing_near(sample: Sample, mark: Position) -> Bool {
   sample.speed == 0 and (sample.at - mark).abs() <= call_reach
 }
 
+// Where the samples from one position to another begin and end. A log can have a million, and is
+// timed again at each move of the train's sliders, so this searches by halves.
+fn indexes_between(samples: [Sample], first: Int, last: Int) -> (Size, Size) {
+  claim if samples.is_sorted_by(it => it.at) {
+    every i, it in samples { (result.0 <= i < result.1) == (first <= it.at <= last) }
+  }
+
+  (samples.partition_point(it => it.at < first), samples.partition_point(it => it.at <= last))
+}
+
 // When the train first stood at `rest`.
 pub fn arrival_at(samples: [Sample], rest: Position) -> Time? {
-  claim is_arrival(result, samples, rest)
+  claim if samples.is_sorted_by(it => it.at) { is_arrival(result, samples, rest) }
 
-  samples[try samples.find_where(it => it.at == rest and it.speed == 0)].time
+  (from, to) = indexes_between(samples, rest, rest)
+  for i in from..to {
+    if samples[i].speed == 0 { return samples[i].time }
+  }
+
+  none
 }
 
 spec fn is_arrival(arrival: Time?, samples: [Sample], rest: Int) -> Bool {
@@ -46,10 +61,16 @@ spec fn is_arrival(arrival: Time?, samples: [Sample], rest: Int) -> Bool {
 // The last sample that shows the train standing at the station. Any that follows shows it moving,
 // or standing somewhere else, so it has left unless the log ends there.
 pub fn departure_from(samples: [Sample], mark: Position) -> Sample? {
-  claim is_departure(result, samples, mark)
+  claim if samples.is_sorted_by(it => it.at) { is_departure(result, samples, mark) }
 
-  last = try samples.find_last_where(it => is_standing_near(it, mark))
-  if last + 1 < samples.size { samples[last] } else { none }
+  (from, to) = indexes_between(samples, mark - call_reach, mark + call_reach)
+  for i in reverse from..to {
+    if samples[i].speed == 0 {
+      return if i + 1 < samples.size { samples[i] } else { none }
+    }
+  }
+
+  none
 }
 
 spec fn is_departure(departure: Sample?, samples: [Sample], mark: Position) -> Bool {
