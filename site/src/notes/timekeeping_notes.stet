@@ -36,7 +36,7 @@ pub fn report(legs: [Leg], has_departed: Bool) -> Report {
     if_empty: if has_departed {
       "The run never reached a station after its first departure."
     } else {
-      "The log shows no departure for another station, so the timetable's clock can't be set."
+      "The log shows no departure toward another station, so the timetable's clock can't be set."
     },
   }
 }
