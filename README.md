@@ -23,6 +23,9 @@ coasting. It has no server. It's written in Stet, whose pages are experimental.
   button for its platform. The cab shows the readings under the pointer, and can replay the run.
 - **Ask "what if".** Under Coasting, a slider shuts off sooner and gives the cost in seconds. The
   sliders under the chart judge the same run for another length of train or another brake.
+- **Change the timetable** in the fields below those. A time that's refused stays in its field, with
+  the reason, and is taken once the others make room for it. So they can be typed in any order.
+  Another timetable, like another train, puts Coasting's sliders back to their suggestions.
 
 A log is a CSV file of up to 20 MB. `distance_m` is where the train's front is on the line, and
 `control` runs from -4 (full brake) through 0 (coasting) to 4 (full power). Neither time nor
@@ -42,7 +45,8 @@ form is saved just as it was opened.
 
 ## The rules
 
-The brief gives the first three. The details, and the rest, were decided here.
+The brief gives the first three, and the owner's timetable the last six. The details, and the rest,
+were decided here.
 
 1. **A lower limit applies when the front reaches it, and a higher one only once the rear has
    cleared the old.** The permitted speed is the highest from which a full brake keeps every limit
@@ -90,7 +94,8 @@ The brief gives the first three. The details, and the rest, were decided here.
    the log's start.
 9. **Timekeeping** has a row for each station after that first departure that Stops lists. The
    verdict is the first that fits of *missed*, *left early*, *behind time*, which is arriving more
-   than 30 s after it's due, and *on time*.
+   than 30 s after it's due, and *on time*. The card's running time is from the departure and
+   the arrival as they're shown.
 10. **Time in hand.** A *leg* runs from a departure to the next station's call. Its time in hand is
     how long before it was due the train arrived, less how early it had left and what it won by
     speeding. That's the extra time that its spells would have taken at the permitted speed, leaving
@@ -100,13 +105,16 @@ The brief gives the first three. The details, and the rest, were decided here.
     belongs to the leg on which the power came off, and a leg's approaches have equal shares. With
     none in hand nothing is suggested. The slider still tries any coast, and the card says when the
     leg's coasts cost more than is in hand. An approach before the first departure, or on a leg that
-    the log doesn't finish, has only the time to spare to keep to.
+    the log doesn't finish, has only the time to spare to keep to. That holds after a missed stop
+    too, and for one between a call and the departure from it, which is on no leg.
 12. **The desk** shows the timetable's clock as the review will read it, and when the next stop is
     due. While the train stands at a call, even a short one, the clock runs on until it's due out,
     with a countdown. After that, and at any other stand, the clock waits. The driver can still
-    leave early.
+    leave early. Any stand within 100 m of a stop's mark counts, since the train has yet to leave.
+    For the same reason, one within 100 m of Aldermouth's puts the clock back to 0:00.
 
-A score with nothing to judge is gray.
+A score with nothing to judge is gray. For Braking, Acceleration, Coasting, Stops and Timekeeping,
+that's when it has no rows.
 
 A run is judged at each whole meter, which is fine enough. Distances are rounded, so a sample can be
 judged half a meter further on than it was, and a stop that's right on the curve can show a slight
@@ -188,9 +196,26 @@ site/src/rules and site/src/notes, and `Review.new` in review.stet ties them to 
 - A coast that's offered starts and ends on the real run, is never faster than it, and never gains
   time. No meter is marked as coasted, for it to follow the log, if the sample before or after shows
   power or the brake. The speeds that it rolls at are only tested.
-- By the page's own costing, a suggestion to shut off sooner is within the allowance, and 10 m more
-  is over it or can't be coasted. That the cost is right, and that no still longer coast would do,
-  are only tested.
+- By the page's own costing, a leg's suggested coasts never cost more, together, than its time in
+  hand, and none costs more than the time to spare. With none in hand, each is 0 m sooner. Otherwise
+  each is within the smaller of its share and the time to spare, and 10 m more is over that or can't
+  be coasted. That the cost is right, that no still longer coast would do, and the verdicts and the
+  card's warning, are only tested.
+
+**The timetable**
+
+- A timetable is always in rule 7's order and within 99:59, and a new time is refused just if it
+  would break that. Reading what's typed, and the reasons, are only tested.
+- In a log that's in order, a train arrives and leaves at the samples that rule 8 says. The clock is
+  set by the first station along the line that it leaves.
+- Each station after that whose call or mark the run came up to has a leg, and no other has. The leg
+  has the timetable's times, and the log's on that clock. Its verdict follows rule 9, to the
+  millisecond. That the legs are in order, and each listed once, is only tested.
+- A leg's time in hand is rule 10's sum, and is 0 without both its departure and its arrival. So it
+  never includes what was won by leaving early or by speeding. That's costed at each meter from the
+  trace's speed, not the log's times, and rounded up.
+- That the timetable never changes Speeding, Braking, Acceleration or Stops is only tested, though
+  their code is never given it. The desk's clock is only tested too.
 
 **The notes**
 
@@ -201,34 +226,40 @@ site/src/rules and site/src/notes, and `Review.new` in review.stet ties them to 
   its rear was clear.
 - Each station whose call or mark the run came up to has a note, which is marked as good just from
   5 m short to the mark. That no other has one is only tested.
+- There's one note for each leg, which holds its times due and due out, its arrival and departure to
+  the nearest second, and its time in hand. It's marked as good just if it's on time, as a caution
+  just if it's behind, and otherwise as a fault.
 
 ## What's checked as it runs
 
 Laying a run out by the meter panics if its samples are out of order, and reviewing it does if it
-goes off the end of the line. That nothing else panics isn't proved.
+goes off the end of the line. Timing it does if a call has no sample that shows the train standing
+there. That nothing else panics isn't proved.
 
 ## What's only tested
 
-The rest is tested: that the page hands the review the chosen run and train, all times and energy,
-the simulator and the driver's desk, and all the words and drawing, including how a note's figures
-are written. Braking on a fall is compared with a separate model that steps by the clock. So are
-coasting costs, on a steady run and on ones that power and coast by turns, logged once a second.
-There the cost is within 4%, or 8% on the runs whose drag is half or one and a half times the
-assumed one. With the assumed drag the energy is within 4% too, or up to 7% low where the brake
+The rest is tested: that the page hands the rules the chosen run, train and timetable, all other
+times and energy, the simulator and the driver's desk, and all the words and drawing, including how
+a note's figures are written. Braking on a fall is compared with a separate model that steps by the
+clock. So are coasting costs, on a steady run and on ones that power and coast by turns, logged once
+a second. There the cost is within 4%, or 8% on the runs whose drag is half or one and a half times
+the assumed one. With the assumed drag the energy is within 4% too, or up to 7% low where the brake
 follows the power between two samples. Errors in the logged speed don't add up in it. The page tests
 open logs whose figures were worked out beforehand, one of them 20 MB, and read back the tables, and
-the chart against its own axes. Generated logs check that odd runs cause no panic. Zooming by
-Ctrl-scroll has only been tried by hand, and the page only in Chromium.
+the chart against its own axes. Generated logs check that odd runs cause no panic, and compare
+timekeeping's verdicts and time in hand with a plain model. Zooming by Ctrl-scroll has only been
+tried by hand, and the page only in Chromium.
 
 ## The code
 
 | In site/src | |
 |-|-|
 | rules/ | The rules and their claims, with no vars or views. review.stet puts them together |
-| school/ | The line, the simulator, and the scripts that drive the sample runs |
+| school/ | The line and its timetable, the simulator, and the scripts that drive the sample runs |
 | notes/ | What's found, put into words, with its card and table |
 | chart/, drive/ | The chart, and the driver's desk |
 | session, debrief, camera, cursor, coasting_plan | The page's state |
+| settings, timetable_fields | The controls for the train and the timetable |
 
 It uses Stet's look, data_table, tabs, dialog, toasts, uploads, icons, gestures and zoomable's
 buttons. It leaves these:
