@@ -69,6 +69,9 @@ fn allowance_for(approach: Approach, approaches: [Approach], legs: [Leg], to_spa
 }
 
 fn share_of(leg: Leg, approaches: [Approach]) -> Int {
+  spec sharers = approaches.count(it => is_on(it, leg))
+  claim result * sharers <= leg.in_hand() < (result + 1) * sharers
+
   leg.in_hand() / approaches.count(it => is_on(it, leg))
 }
 
