@@ -45,8 +45,8 @@ form is saved just as it was opened.
 
 ## The rules
 
-The brief gives the first three, and the owner's timetable the last six. The details, and the rest,
-were decided here.
+The brief gives the first three, and the owner's tickets 7 to 14. The details, and the rest, were
+decided here.
 
 1. **A lower limit applies when the front reaches it, and a higher one only once the rear has
    cleared the old.** The permitted speed is the highest from which a full brake keeps every limit
@@ -112,6 +112,17 @@ were decided here.
     with a countdown. After that, and at any other stand, the clock waits. The driver can still
     leave early. Any stand within 100 m of a stop's mark counts, since the train has yet to leave.
     For the same reason, one within 100 m of Aldermouth's puts the clock back to 0:00.
+13. **A temporary speed restriction** runs between two places from 0 to 14 km, with up to three
+    decimals and the first before the second, at a whole number of km/h from 10 to 120. There's at
+    most one, and the page starts with none. It takes effect when all three fields hold good values.
+    A bad value is refused with the reason, an empty field is no error, and either way the last good
+    restriction stays. It serves every run and the desk until it's lifted or the page is reloaded,
+    and never changes a log, a sample run or the timetable. Setting or lifting it puts Coasting's
+    sliders back to their suggestions, and lifting it brings back every figure as it was without it.
+14. **A restriction is a limit like any other,** so it holds until the rear has cleared it, and a
+    train that's above it is always in a spell. It never raises a limit: where the line's own is
+    lower, that one holds. Braking and Acceleration go by the lower of the two at each meter. So a
+    board that changes nothing, be it the line's or the restriction's, isn't braked for or listed.
 
 A score with nothing to judge is gray. For Braking, Acceleration, Coasting, Stops and Timekeeping,
 that's when it has no rows.
