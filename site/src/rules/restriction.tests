@@ -1,0 +1,80 @@
+import ./helpers { test_route, test_trace, test_train, wild_trace }
+import ./line { Train }
+import ./review { Review }
+import ./route { Route }
+import ./targets { lower_limits }
+import ./trace { Notch }
+import ./units { Position }
+
+// The test line's own limits are 72 km/h, 36 from 1000 m, and 72 again from 1500.
+fn route_with(from: Position, to: Position, kmh: Int, train: Train = test_train) -> Route {
+  Route(restricted(test_route().line, Zone { from, to, limit: kmh * 100 }), train)
+}
+
+// Where the limit falls, and to how many km/h.
+fn falls(route: Route) -> List<(Int, Int)> {
+  lower_limits(route).map(board => (Int(board.at), board.speed / 100))
+}
+
+// Where the limit rises, and from how many km/h.
+fn rises(route: Route) -> List<(Int, Int)> {
+  review = Review(route, test_trace([(0, 10, 0), (4000, 10, 0)]))
+  review.clearances.map(it => (Int(it.zone.to), it.zone.limit / 100))
+}
+
+test "a restriction holds from when the front reaches it until the rear has cleared it" {
+  route = route_with(300, 500, 50)
+  expect [299, 300, 599, 600].map(at => route.limits[at]) == [7200, 5000, 5000, 7200]
+  expect falls(route) == [(300, 50), (1000, 36)] and rises(route) == [(500, 50), (1500, 36)]
+}
+
+test "a restriction never raises a limit" {
+  route = route_with(800, 1800, 50)
+  expect [900, 1200, 1700].map(at => route.limits[at]) == [5000, 3600, 5000]
+  expect falls(route) == [(800, 50), (1000, 36)] and rises(route) == [(1500, 36), (1800, 50)]
+  expect route_with(500, 2000, each(72, 120)).line == test_route().line
+  expect route_with(1100, 1500, each(36, 50)).line == test_route().line
+}
+
+test "the line's boards within a lower restriction aren't braked for or listed" {
+  route = route_with(800, 1800, each(20, 36))
+  expect falls(route).map(it => it.0) == [800] and rises(route).map(it => it.0) == [1800]
+}
+
+test "a restriction that shares its ends with a zone has one fall and one rise" {
+  route = route_with(1000, 1500, 20)
+  expect falls(route) == [(1000, 20)] and rises(route) == [(1500, 20)]
+}
+
+test "a restriction may be a meter long at either end of the line, or cover all of it" {
+  expect [100, 101].map(at => route_with(0, 1, 10).limits[at]) == [1000, 7200]
+  expect [3998, 3999, 4000].map(at => route_with(3999, 4000, 10).limits[at]) == [7200, 1000, 1000]
+  expect route_with(0, 4000, 10).line.zones == [Zone { from: 0, to: 4000, limit: 1000 }]
+}
+
+// The places are multiples of 50 m, so that they often fall on the line's own boards.
+test "under any restriction, each limit is the lower of the two, and speeding is found" (
+  places: (u8, u8),
+  speed: u8,
+  train: Train,
+  start: u8,
+  strides: List<(u16, u8, Speed, Notch)>,
+) {
+  set_time_limit(120s)
+  (first, second) = (Int(places.0) % 80 * 50, Int(places.1) % 80 * 50)
+  (from, to, kmh) = (min(first, second), max(first, second) + 50, Int(speed) % 111 + 10)
+  (route, plain) = (route_with(from, to, kmh, train: train), test_route(train: train))
+  trace = wild_trace(start, strides)
+  review = Review(route, trace)
+
+  for at, own in plain.limits {
+    is_within = from <= at and at - train.length < to
+    expect route.limits[at] == if is_within { min(own, kmh * 100) } else { own }
+    if is_within and at <= trace.last() and trace.points[at].speed > kmh * 100 {
+      expect review.spells.any(spell => spell.stretch.has(at))
+    }
+  }
+
+  boards = review.clearances.map(it => it.zone.to)
+  expect boards.is_sorted_by(at => at) and Set.of(boards).size == boards.size
+}
