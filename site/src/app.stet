@@ -10,6 +10,7 @@ import ./drive/drivers_desk { DriveButton }
 import ./log_buttons
 import ./notes/listing { Listing }
 import ./notes/views
+import ./restriction_fields { RestrictionFields }
 import ./session
 import ./settings
 import ./timetable_fields { TimetableFields }
@@ -26,6 +27,7 @@ view Page() {
           <settings.Legend/>
           <settings.TrainSettings/>
           <TimetableFields/>
+          <RestrictionFields/>
         </section>
         <aside>
           <Cab/>

@@ -10,7 +10,7 @@ import ./notes/power_notes
 import ./notes/speeding_notes
 import ./notes/stop_notes
 import ./notes/timekeeping_notes
-import ./rules/line { Train }
+import ./rules/line { Train, Zone }
 import ./rules/timetable { Timetable }
 import ./session
 
@@ -99,5 +99,10 @@ pub fn change_train(train: Train) {
 
 pub fn change_timetable(timetable: Timetable) {
   session.set_timetable(timetable)
+  coasting_plan.forget_choices()
+}
+
+pub fn change_restriction(restriction: Zone?) {
+  session.set_restriction(restriction)
   coasting_plan.forget_choices()
 }

@@ -104,6 +104,15 @@ pub fn set_times(tab: BrowserTab, times: [Text]) {
   for i, time in times { set_time(tab, time_fields[i], time) }
 }
 
+pub const restriction_fields: List<Text> = ["Restriction from", "Restriction to", "Restriction speed"]
+
+pub fn set_restriction(tab: BrowserTab, from: Str, to: Str, kmh: Str) {
+  for i, text in [from, to, kmh] {
+    tab.type(restriction_fields[i], text)
+    tab.press("enter")
+  }
+}
+
 // The headline and the detail of the topic that's open.
 pub fn score(tab: BrowserTab) -> Text {
   tab.texts(css(".scores [aria-selected=true] :is(strong, small)")).join(", ")

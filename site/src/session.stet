@@ -1,6 +1,7 @@
 // The run that's under review, and all that follows from it.
 import ./rules/legs { Leg, legs_of }
-import ./rules/line { Train }
+import ./rules/line { Train, Zone }
+import ./rules/restriction { restricted }
 import ./rules/review { Review }
 import ./rules/route { Route }
 import ./rules/timetable { Timetable }
@@ -13,10 +14,13 @@ pub var runs = sample_runs()
 pub var run_index = 0
 pub var train = school_train
 pub var timetable = usual_timetable
+pub var restriction: Zone? = none
 pub var shows_instructor = false
 
+live line = restricted(moor_line, @restriction)
+
 pub live run = @runs[@run_index]
-pub live route = Route(moor_line, @train)
+pub live route = Route(@line, @train)
 pub live trace = Trace(@run.samples)
 pub live review = Review(@route, @trace)
 pub live instructor_trace = Trace(@runs[instructor_index].samples)
@@ -32,6 +36,8 @@ pub live legs: List<Leg> = if @start is some(start) {
 pub fn set_train(next: Train) { @train = next }
 
 pub fn set_timetable(next: Timetable) { @timetable = next }
+
+pub fn set_restriction(next: Zone?) { @restriction = next }
 
 pub fn show_instructor(is_shown: Bool) { @shows_instructor = is_shown }
 

@@ -63,16 +63,19 @@
 .train-settings strong { color: var(--ink) }
 .train-settings input { flex: 1; min-width: 0 }
 
-.timetable { display: flex; flex-wrap: wrap; align-items: center; gap: 0.3rem 1.25rem; margin-top: 0.5rem; padding-top: 0.5rem; border-top: 1px solid var(--rule); font-size: 0.85rem }
-.timetable .stop, .timetable label { display: flex; align-items: center; gap: 0.4rem }
-.timetable label { color: var(--faint); font-size: inherit; font-weight: 400 }
-.timetable input { width: 3.7rem; height: 1.9rem; min-height: 0; padding: 0 0.3rem; color: var(--ink); text-align: center }
-.timetable button { margin-left: auto }
+.timetable, .restriction { display: flex; flex-wrap: wrap; align-items: center; gap: 0.3rem 1.25rem; margin-top: 0.5rem; padding-top: 0.5rem; border-top: 1px solid var(--rule); font-size: 0.85rem }
+.timetable .stop, .timetable label, .restriction label { display: flex; align-items: center; gap: 0.4rem }
+.timetable label, .restriction label { color: var(--faint); font-size: inherit; font-weight: 400 }
+.timetable input, .restriction input { width: 3.7rem; height: 1.9rem; min-height: 0; padding: 0 0.3rem; color: var(--ink); text-align: center }
+.timetable button, .restriction button { margin-left: auto }
+.restriction input { width: 4.2rem }
+.restriction .kept { flex-basis: 100%; margin: 0; color: var(--faint) }
 .refusals { flex-basis: 100%; min-width: 0; color: var(--fault); overflow-wrap: anywhere }
 .refusals p { margin: 0 }
 
 @media (max-width: 34rem) {
   .timetable .stop strong { width: 6rem }
+  .restriction strong { flex-basis: 100% }
   .places .segmented { width: 100% }
   .places .segmented button { flex: 1 1 auto; padding-inline: 0.2rem; font-size: 0.85rem }
   .legend { margin-inline: 0 }

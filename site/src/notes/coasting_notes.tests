@@ -1,7 +1,7 @@
 import test_tabs { BrowserTab, css }
 import ../reading {
   kmh_at, late_starter, meters_at, open_page, open_rows, open_topic, open_worked_run, rows, score,
-  score_tone, set_times, spans, speeder,
+  score_tone, set_restriction, set_times, spans, speeder,
 }
 
 with test_tabs
@@ -92,6 +92,19 @@ test "a choice isn't kept for another timetable" {
   set_times(tab, ["soon"])
   expect tab.value("Shut off sooner by") == "600"
   set_times(tab, ["6:10"])
+  expect score(tab) == suggested_score
+}
+
+test "a choice isn't kept when a restriction is set or lifted, but is when one's refused" {
+  tab = open_coasting()
+  tab.click("Toward the 60 limit")
+  tab.type("Shut off sooner by", "600")
+  set_restriction(tab, "9", "10", "slow")
+  expect tab.value("Shut off sooner by") == "600"
+  set_restriction(tab, "9", "10", "50")
+  expect score(tab) == suggested_score
+  tab.type("Shut off sooner by", "600")
+  tab.click("Lift restriction")
   expect score(tab) == suggested_score
 }
 

@@ -22,6 +22,18 @@ fn rises(route: Route) -> List<(Int, Int)> {
   review.clearances.map(it => (Int(it.zone.to), it.zone.limit / 100))
 }
 
+test "a place is read to the meter, from one end of the line to the other" {
+  expect ["0", "0.001", ".45", " 1.4 ", "1.005", "1.4000", "14"].map(it => read_place(it, 14_000))
+    == [0, 1, 450, 1400, 1005, 1400, 14_000]
+  bad = each("", "-1", "-0.001", "14.001", "1.4005", "1,4", "1.4 km", "here", "9".repeat(30))
+  expect read_place(bad, 14_000) is none
+}
+
+test "a speed is a whole number from 10 to 120" {
+  expect ["10", " 50 ", "50.0", "120"].map(read_limit) == [1000, 5000, 5000, 12_000]
+  expect read_limit(each("", "9", "121", "50.5", "-50", "slow", "9".repeat(18))) is none
+}
+
 test "a restriction holds from when the front reaches it until the rear has cleared it" {
   route = route_with(300, 500, 50)
   expect [299, 300, 599, 600].map(at => route.limits[at]) == [7200, 5000, 5000, 7200]
