@@ -13,6 +13,11 @@ pub view Legend() {
     <span class="coast">"Coasting"</span>
     <span class="brake">"Brake"</span>
     <span class="key-excess">"Speeding"</span>
+    if session.restriction is some(restriction) {
+      <span class="key-works">
+        <b>{wording.board(restriction.limit)}</b> "Temporary restriction"
+      </span>
+    }
     if session.shows_instructor { <span class="key-other-run">"Instructor"</span> }
     <label>
       <input

@@ -6,12 +6,14 @@ import ../coasting_plan
 import ../cursor
 import ../debrief
 import ../rules/units { one_kmh }
+import ../school/moor_line { moor_line }
 import ../session
 import ./frame { Frame }
 import ./marks
 import ./navigation
 import ./plot
 import ./track
+import ./works
 
 // From the top down: the boards, the plot, the handle and the hillside.
 const handle_y = 338.0
@@ -27,7 +29,7 @@ live frame = Frame {
   viewport: camera.shown,
   left: 38.0,
   right: @width - 10.0,
-  top: 30.0,
+  top: 30.0 + works.headroom(session.restriction),
   bottom: 292.0,
   top_speed: max(@fastest + 10 * one_kmh, 132 * one_kmh),
 }
@@ -104,6 +106,9 @@ pub view Chart() {
     </clipPath>
     <plot.Grid frame={@frame}/>
     <g clip-path="url(#plot-clip)">
+      if session.restriction is some(restriction) {
+        <works.Stretch frame={@frame} restriction={restriction}/>
+      }
       <plot.Ceiling frame={@frame} line={session.route.line} ceiling={session.review.ceiling}/>
       <plot.Spells
         frame={@frame}
@@ -120,6 +125,9 @@ pub view Chart() {
       <plot.Run frame={@frame} trace={session.trace}/>
       <track.Handle frame={@frame} trace={session.trace} middle={handle_y}/>
       <track.Ground side={@side} route={session.route} label_y={height - 10.0}/>
+      if session.restriction is some(restriction) {
+        <works.Rails side={@side} route={session.route} restriction={restriction}/>
+      }
       <track.Train side={@side} route={session.route} front={cursor.front}/>
       <circle class="cursor" cx={@frame.x(cursor.front)} cy={@frame.y(cursor.point.speed)} r="4"/>
       if debrief.chosen?.measure is some(measure) {
@@ -134,7 +142,10 @@ pub view Chart() {
     />
     <text class="unit" x={@frame.left - 4.0} y={handle_y - 9.0}>"power"</text>
     <text class="unit" x={@frame.left - 4.0} y={handle_y + 9.0}>"brake"</text>
-    <plot.Boards frame={@frame} line={session.route.line}/>
+    <plot.Boards frame={@frame} line={moor_line}/>
+    if session.restriction is some(restriction) {
+      <works.Board frame={@frame} restriction={restriction}/>
+    }
   </svg>
   <navigation.Overview top_speed={@frame.top_speed}/>
 }

@@ -1,5 +1,5 @@
 import test_tabs { BrowserTab, css }
-import ../reading { kmh_at, meters_at, open_page, open_worked_run, spans }
+import ../reading { drawn_speed, kmh_at, meters_at, open_page, open_worked_run, spans }
 
 with test_tabs
 
@@ -22,20 +22,6 @@ test "the hillside names its gradients and its platforms" {
   tab = open_page()
   expect tab.texts(css(".station")) == ["Aldermouth", "Birch Hollow", "Cray Summit", "Dunmere"]
   expect tab.texts(css(".grade")).has("1.8% up") and tab.texts(css(".grade")).has("2.2% down")
-}
-
-// The km/h at which a path passes a position.
-fn drawn_speed(tab: BrowserTab, selector: Str, meters: F64) -> F64 {
-  box = tab.bounding_box(css("#chart"))
-  path = tab.attribute(css(selector), "d") else panic("a path has an outline")
-  corners = path.replace("M", " ").replace("L", " ").words().list().map(corner => {
-    (x, y) = corner.cut(',')
-    (box.x + (x.to_float() else 0.0), box.y + (y?.to_float() else 0.0))
-  })
-
-  (origin, scale) = (meters_at(tab, 0.0), meters_at(tab, 1.0) - meters_at(tab, 0.0))
-  nearest = corners.min_by(corner => (origin + corner.0 * scale - meters).abs().ordered_bits())
-  kmh_at(tab, (nearest else panic("the path is empty")).1)
 }
 
 test "the lines are drawn at the speeds that the axes say" {

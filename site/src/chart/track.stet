@@ -63,7 +63,7 @@ fn Side.y(self, route: Route, at: Int) -> F64 {
 }
 
 // A path along the rails, raised by `lift` pixels.
-fn Side.along(self, route: Route, from: Int, to: Int, lift: F64 = 0.0) -> Text {
+pub fn Side.along(self, route: Route, from: Int, to: Int, lift: F64 = 0.0) -> Text {
   (first, last) = (max(from, @frame.first()), min(to, @frame.last()))
   if first >= last { return "" }
   bends = route.line.slopes.flat_map(slope => [Int(slope.from), Int(slope.to)])

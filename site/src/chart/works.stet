@@ -1,0 +1,52 @@
+// A temporary restriction, as the chart and the desk mark it.
+import ../rules/line { Zone }
+import ../rules/route { Route }
+import ../wording
+import ./frame { Frame }
+import ./track { Side }
+
+// Its board has a row above the line's own, so that neither ever hides the other.
+const row_height = 24.0
+
+// The pixels that a chart has to leave for that row.
+pub fn headroom(restriction: Zone?) -> F64 {
+  if restriction is none { 0.0 } else { row_height }
+}
+
+fn row_y(frame: Frame) -> F64 { frame.top - 15.0 - row_height }
+
+// The stretch is shaded on the plot, and taped off in the board's row.
+pub view Stretch(frame: Frame, restriction: Zone) {
+  (left, right) = (frame.x(restriction.from), frame.x(restriction.to))
+
+  <rect
+    class="works-stretch"
+    x={left}
+    y={row_y(frame)}
+    width={max(right - left, 1.5)}
+    height={frame.bottom - row_y(frame)}
+  />
+  <Tape outline="M{left},{row_y(frame)} H{right}"/>
+}
+
+pub view Rails(side: Side, route: Route, restriction: Zone) {
+  <Tape outline={side.along(route, restriction.from, restriction.to)}/>
+}
+
+view Tape(outline: Str) {
+  <g class="works-tape"><path d={outline}/><path d={outline}/></g>
+}
+
+// Like the line's own boards, it waits at the left edge for as long as any of its stretch shows.
+pub view Board(frame: Frame, restriction: Zone) {
+  if restriction.to <= frame.first() or restriction.from > frame.last() { return }
+
+  <g
+    class="works-board"
+    class.behind={not frame.shows(restriction.from)}
+    transform="translate({frame.x(restriction.from).clamp(frame.left, frame.right)} {row_y(frame)})"
+  >
+    <rect x="-12" y="-10" width="24" height="20" rx="2"/>
+    <text>{wording.board(restriction.limit)}</text>
+  </g>
+}
