@@ -1,6 +1,9 @@
 // A temporary speed restriction, and the line as it is with one.
 import ./limits { limit_for }
 import ./line { Line, Zone }
+import ./review { Review }
+import ./route { Route }
+import ./trace { Trace }
 import ./units { Position, Speed, one_kmh }
 
 pub const lowest_kmh = 10
@@ -25,13 +28,44 @@ pub fn read_limit(text: Str) -> Speed? {
 // zones are laid out afresh, since one that overlapped others would list a rise twice, or list one
 // that never comes into force.
 pub fn restricted(line: Line, restriction: Zone?) -> Line {
+  claim identical(result, Line { ..line, zones: result.zones })
+
+  // With none, the rules are given just what they were before there was one.
+  claim if restriction is none { identical(result, line) }
+  claim if restriction is some(works) {
+    are_laid_out(result.zones, line.length) and every zone in result.zones {
+      every at in zone.from..zone.to { zone.limit == posted_with(line, works, at) }
+    }
+  }
+
   works = restriction else return line
   overlapping = line.zones + [works]
   Line { ..line, zones: zones_of(List.filled_by(line.length, at => limit_for(overlapping, at, 0))) }
 }
 
+// The line's own limit, unless the restriction covers this meter and is lower.
+spec fn posted_with(line: Line, works: Zone, at: Position) -> Int {
+  own = limit_for(line.zones, at, 0)
+  if works.from <= at < works.to { min(own, works.limit) } else { own }
+}
+
+// The zones are in order, don't overlap, and cover the line. So no board is found twice.
+spec fn are_laid_out(zones: [Zone], length: Int) -> Bool {
+  (every zone in zones { zone.to <= length })
+    and (every i in 1..zones.size { zones[i - 1].to == zones[i].from })
+    and every at in 0..length {
+      any zone in zones { zone.from <= at < zone.to }
+    }
+}
+
 // A zone for each run of meters that have the same limit.
 fn zones_of(limits: [Speed]) -> List<Zone> {
+  require limits.size <= 100_000
+  claim are_laid_out(result, limits.size)
+  claim every zone in result {
+    every at in zone.from..zone.to { zone.limit == limits[at] }
+  }
+
   var zones = List<Zone>(), from = 0
   for to in 1..=limits.size {
     if to < limits.size and limits[to] == limits[from] { continue }
@@ -40,4 +74,54 @@ fn zones_of(limits: [Speed]) -> List<Zone> {
   }
 
   zones
+}
+
+// A train that's above the restriction's speed with any part of it between the two places is always
+// in a spell.
+pub proof fn is_enforced(line: Line, works: Zone, route: Route, trace: Trace, review: Review) {
+  require works.to <= line.length and identical(route.line, restricted(line, works))
+  require identical(review, Review(route, trace))
+  claim every at, point in trace.points {
+    if works.from <= at < works.to + route.train.length and point.speed > works.limit {
+      any spell in review.spells { spell.stretch.has(at) }
+    }
+  } by {
+    if works.from <= at < works.to + route.train.length {
+      // This meter is both in the restriction and under the train.
+      inside = min(at, works.to - 1)
+      prove posted_with(line, works, inside) <= works.limit
+      prove any zone in route.line.zones {
+        zone.from <= inside < zone.to and zone.limit == posted_with(line, works, inside)
+      }
+    }
+  }
+}
+
+// A restriction never lets a train go faster, and only holds it back while part of it is inside.
+pub proof fn only_lowers(line: Line, works: Zone, front: Position, length: Position) {
+  require front < line.length
+
+  spec own = limit_for(line.zones, front, length)
+  claim limit_for(restricted(line, works).zones, front, length)
+    == if works.from <= front < works.to + length { min(own, works.limit) } else { own }
+
+  zones = restricted(line, works).zones
+  rear = max(front - length, 0)
+  prove every at in rear..=front {
+    limit_for(zones, front, length) <= posted_with(line, works, at)
+  }
+
+  prove every zone in line.zones + [works] {
+    if zone.from <= front < zone.to + length { limit_for(zones, front, length) <= zone.limit }
+  } by {
+    if zone.from <= front < zone.to + length {
+      prove posted_with(line, works, max(zone.from, rear)) <= zone.limit
+    }
+  }
+
+  prove every zone in zones {
+    if zone.from <= front < zone.to + length {
+      zone.limit == posted_with(line, works, max(zone.from, rear))
+    }
+  }
 }
