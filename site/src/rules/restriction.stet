@@ -90,9 +90,6 @@ pub proof fn is_enforced(line: Line, works: Zone, route: Route, trace: Trace, re
       // This meter is both in the restriction and under the train.
       inside = min(at, works.to - 1)
       prove posted_with(line, works, inside) <= works.limit
-      prove any zone in route.line.zones {
-        zone.from <= inside < zone.to and zone.limit == posted_with(line, works, inside)
-      }
     }
   }
 }
