@@ -1,5 +1,7 @@
 import test_tabs { css }
-import ./reading { open_log, open_page, open_rows, open_worked_run, rows, worked_log }
+import ./reading {
+  open_log, open_page, open_rows, open_worked_run, rows, set_restriction, worked_log,
+}
 
 with test_tabs
 
@@ -84,6 +86,9 @@ test "a log of 20 MB is reviewed to its last row, and one that's a byte longer i
   open_log(tab, "most.csv", log)
   expect rows(tab).size == 1
     and rows(tab)[0].starts_with("1 | Over the 100 limit | 3.200 km | 3.200 km")
+  set_restriction(tab, "0", "14", "10")
+  expect rows(tab).size == 1
+    and rows(tab)[0].starts_with("1 | Over the 10 limit | 3.200 km | 3.200 km")
 }
 
 // The page ends its rows in CR LF, which would make this one a million bytes longer.

@@ -1,8 +1,10 @@
 import ../rules/coasting
 import ../rules/helpers { stopping_log, test_route, test_trace, wild_trace }
 import ../rules/legs { legs_of }
-import ../rules/line { Grade, Slope, Train }
+import ../rules/line { Grade, Slope, Train, Zone }
+import ../rules/restriction { restricted }
 import ../rules/review { Review }
+import ../rules/route { Route }
 import ../rules/suggestions { suggestions_for }
 import ../rules/timetable { Timetable }
 import ../rules/timing { first_departure }
@@ -35,6 +37,31 @@ test "any run can be put into words, and each of a topic's notes has its own id"
     stop_notes.report(trace, review),
   ]
   for report in reports {
+    expect Set.of(report.notes.map(it => it.id)).size == report.notes.size
+    expect report.notes.all(it => trace.first <= it.pin <= trace.last())
+  }
+}
+
+// The places are multiples of 50 m, so that they often fall on the line's own boards and marks.
+test "under any restriction, a run can be put into words, and each note has its own id" (
+  places: (u8, u8),
+  speed: u8,
+  train: Train,
+  start: u8,
+  strides: List<(u16, u8, Speed, Notch)>,
+) {
+  set_time_limit(120s)
+  (first, second) = (Int(places.0) % 80 * 50, Int(places.1) % 80 * 50)
+  limit = (Int(speed) % 111 + 10) * 100
+  works = Zone { from: min(first, second), to: max(first, second) + 50, limit }
+  route = Route(restricted(test_route().line, works), train)
+  trace = wild_trace(start, strides)
+  review = Review(route, trace)
+  for report in [
+    speeding_notes.report(route, trace, review),
+    braking_notes.report(route, review),
+    power_notes.report(trace, review),
+  ] {
     expect Set.of(report.notes.map(it => it.id)).size == report.notes.size
     expect report.notes.all(it => trace.first <= it.pin <= trace.last())
   }
