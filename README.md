@@ -26,6 +26,10 @@ coasting. It has no server. It's written in Stet, whose pages are experimental.
 - **Change the timetable** in the fields below those. A time that's refused stays in its field, with
   the reason, and is taken once the others make room for it. So they can be typed in any order.
   Another timetable, like another train, puts Coasting's sliders back to their suggestions.
+- **Set a temporary speed restriction** in the last three fields. Each is read when you press Enter
+  or leave it, and a value that's refused stays there, as a time does. The chart and the desk tape
+  off the stretch in yellow and black, and show a square yellow board above the line's round ones.
+  "Lift restriction" removes it and empties the fields.
 
 A log is a CSV file of up to 20 MB. `distance_m` is where the train's front is on the line, and
 `control` runs from -4 (full brake) through 0 (coasting) to 4 (full power). Neither time nor
@@ -123,6 +127,7 @@ decided here.
     train that's above it is always in a spell. It never raises a limit: where the line's own is
     lower, that one holds. Braking and Acceleration go by the lower of the two at each meter. So a
     board that changes nothing, be it the line's or the restriction's, isn't braked for or listed.
+    It's still drawn.
 
 A score with nothing to judge is gray. For Braking, Acceleration, Coasting, Stops and Timekeeping,
 that's when it has no rows.
@@ -228,6 +233,16 @@ site/src/rules and site/src/notes, and `Review.new` in review.stet ties them to 
 - That the timetable never changes Speeding, Braking, Acceleration or Stops is only tested, though
   their code is never given it. The desk's clock is only tested too.
 
+**A temporary restriction**
+
+- At any meter of a run where part of the train is between the restriction's two places and it's
+  above that speed, it's in a spell.
+- With the front anywhere short of the buffers, the limit in force is the lower of the line's own
+  and the restriction's while any part of the train is in it, and otherwise the line's own. Its
+  gradients and stations don't change, and all the above holds for the line with it.
+- With none, the rules are given the very line that they had before. That lifting one brings back
+  every figure on the page is only tested, as are reading the fields and the reasons.
+
 **The notes**
 
 - There's one note for each spell, application and rise, in order. It holds the spell's start, end,
@@ -249,17 +264,19 @@ there. That nothing else panics isn't proved.
 
 ## What's only tested
 
-The rest is tested: that the page hands the rules the chosen run, train and timetable, all other
-times and energy, the simulator and the driver's desk, and all the words and drawing, including how
-a note's figures are written. Braking on a fall is compared with a separate model that steps by the
-clock. So are coasting costs, on a steady run and on ones that power and coast by turns, logged once
-a second. There the cost is within 4%, or 8% on the runs whose drag is half or one and a half times
-the assumed one. With the assumed drag the energy is within 4% too, or up to 7% low where the brake
-follows the power between two samples. Errors in the logged speed don't add up in it. The page tests
-open logs whose figures were worked out beforehand, one of them 20 MB, and read back the tables, and
-the chart against its own axes. Generated logs check that odd runs cause no panic, and compare
-timekeeping's verdicts and time in hand with a plain model. Zooming by Ctrl-scroll has only been
-tried by hand, and the page only in Chromium.
+The rest is tested: that the page hands the rules the chosen run, train, timetable and
+restriction, all other times and energy, the simulator and the driver's desk, and all the words and
+drawing, including how a note's figures are written.
+
+Braking on a fall is compared with a separate model that steps by the clock. So are coasting costs,
+on a steady run and on ones that power and coast by turns, logged once a second. There the cost is
+within 4%, or 8% on the runs whose drag is half or one and a half times the assumed one. With the
+assumed drag the energy is within 4% too, or up to 7% low where the brake follows the power between
+two samples. Errors in the logged speed don't add up in it. The page tests open logs whose figures
+were worked out beforehand, one of them 20 MB, and read back the tables, and the chart against its
+own axes. Generated logs check that odd runs cause no panic, and compare timekeeping's verdicts and
+time in hand with a plain model. Zooming by Ctrl-scroll has only been tried by hand, and the page
+only in Chromium.
 
 ## The code
 
@@ -270,7 +287,7 @@ tried by hand, and the page only in Chromium.
 | notes/ | What's found, put into words, with its card and table |
 | chart/, drive/ | The chart, and the driver's desk |
 | session, debrief, camera, cursor, coasting_plan | The page's state |
-| settings, timetable_fields | The controls for the train and the timetable |
+| settings, timetable_fields, restriction_fields | The controls for the train, the timetable and the restriction |
 
 It uses Stet's look, data_table, tabs, dialog, toasts, uploads, icons, gestures and zoomable's
 buttons. It leaves these:
