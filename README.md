@@ -133,12 +133,12 @@ A score with nothing to judge is gray. For Braking, Acceleration, Coasting, Stop
 that's when it has no rows.
 
 A run is judged at each whole meter, which is fine enough. Distances are rounded, so a sample can be
-judged half a meter further on than it was, and a stop that's right on the curve can show a slight
-spell of 1 m. The last sample in a meter stands for it, unless the train stood still there, or
-reached a peak above the meter before. The handle is taken where the train left the meter, so a
-brake that's on and off within one isn't listed, and nor is one that first goes on in the meter
-where the train stops. The train is taken to accelerate steadily between samples. From one at rest
-to another, it gains speed for half the way and loses it for the other half.
+judged half a meter further on than it was, and a stop that's right on the curve can show a few
+slight spells, some tens of meters long. The last sample in a meter stands for it, unless the train
+stood still there, or reached a peak above the meter before. The handle is taken where the train
+left the meter, so a brake that's on and off within one isn't listed, and nor is one that first goes
+on in the meter where the train stops. The train is taken to accelerate steadily between samples.
+From one at rest to another, it gains speed for half the way and loses it for the other half.
 
 Coasting's figures are best from a log that has a sample at each move of the handle, as the page's
 own do. Otherwise power that shares a gap between two samples with the brake is missed, so the
@@ -147,32 +147,38 @@ energy and the cost low.
 
 ## What's proved
 
-These hold for every line, train and run, in any call that returns. The claims are in
-site/src/rules and site/src/notes, and `Review.new` in review.stet ties them to the run.
+These hold for every line, train and run, unless the code panics. The claims are in site/src/rules
+and site/src/notes, and `Review.new` in review.stet ties them to the run.
+
+They're all about the run as the page lays it out, with one speed for each whole meter. Those speeds
+come from the log's, and filling them in between samples is only tested. So speeding is missed if
+the logged speeds don't show it, even where the log's times and distances would. It can also be
+missed if it's over within a meter.
 
 **The log**
 
 - A log that's accepted is in order of time and distance, stays on the line, and has speeds that
   add up to its distances as above. No log whose speeds do is refused for its units. Reading the
   numbers, the totals in the message, and that a good log is accepted whole, are only tested.
-- A run that has the text of a log of up to 20 MB is never saved at more than that. That the page
-  keeps the text, that a saved log reads back the same, and that the simulator's speeds add up to
-  its distances, are only tested. The simulator's are tested on the level, down to a crawl.
-- A meter that has samples gets the last one's speed or a peak among them, or 0 if any shows the
-  train at rest. Unless it's at rest, no sample is faster than both it and the meter before.
+- A log that was opened is never saved at over 20 MB, as long as the page has kept its text. That it
+  has, that a saved log reads back the same, and that the simulator's speeds add up to its
+  distances, are only tested. The simulator's are tested on the level, down to a crawl.
+- A meter's speed is 0 if any of its samples shows the train at rest. Otherwise it's the last one's,
+  or a peak among them, and none of them is faster than both that meter and the one before.
 - The train only stands where a sample shows it standing. Between two samples, the brake is on just
-  if the first shows it on a moving train. The speeds and times between samples are only tested.
+  if the first shows it on a moving train.
 
 **The permitted speed**
 
 - The limit in force is the lowest that any part of the train is in. So it's never applied before
   the front arrives, or lifted before the rear has left.
 - The braking at each meter is the train's own rate plus gravity on the average grade under it.
-- The train called, and each stop lets go, where rule 4 says. Which of two places as near counts is
-  only tested.
-- The desk never lets go of a station before the train has stood on the mark or gone past it. Except
-  at the last, it does once the train has stood there, or called short and gone past. That the desk
-  is given the right stops and position, and its words, dial and amber line, are only tested.
+- Each call is where rule 4 says, and each stop's curve is lifted where it says. Which of two places
+  as near counts is only tested.
+- The desk never lifts a station's curve before the train has stood on the mark or gone past it.
+  Except at the last station, it does lift it once the train has stood on the mark, or has called
+  short and gone past. That the desk is given the right stops and position, and its words, dial and
+  amber line, are only tested.
 - From the permitted speed, that braking keeps every limit and every stop ahead, and from 0.01 km/h
   more it doesn't.
 
@@ -180,8 +186,9 @@ site/src/rules and site/src/notes, and `Review.new` in review.stet ties them to 
 
 - Every meter of the run that's above its permitted speed is in exactly one spell, no other meter is
   in any, and no two spells touch. Each one's peak and top speed are the greatest in it.
-- So breaking a limit with any carriage for a single meter is in a spell. So is each of the 100 m
-  past a mark, until the train stands, if it came up without standing in the 100 m before.
+- So breaking a limit with any carriage for a single meter is in a spell.
+- A train that comes up to a mark, and passes it without having stood in the 100 m before, is in a
+  spell for the next 100 m, or until it stands.
 - A train that comes up to a mark and stands in the 100 m past it is in a spell at the mark, unless
   it had stopped on it.
 
@@ -190,28 +197,28 @@ site/src/rules and site/src/notes, and `Review.new` in review.stet ties them to 
 - Every meter that the train left with the brake on, and without standing there, is in exactly one
   application. No other is in any, and no two touch.
 - A margin runs to the very last meter from which a full brake meets every lower limit and stop
-  ahead, however near, or else is for a missed board just when rule 2 says. If even the start of the
-  line is too late, that meter is given as -1. That the note then shows its figures as bounds is
-  only tested. The verdict follows rule 2's thresholds.
-- A brake is only late for something on the line if the train was above its permitted speed as it
-  went on. One that went on within the limit but above a braking curve always is late.
+  ahead, however near. It's for a board that's already been passed just when rule 2 says. The
+  verdict follows rule 2's thresholds. If even the start of the line is too late, the card gives
+  its figures as bounds, which is only tested.
+- A brake is only late if the train was above its permitted speed as it went on, given that no board
+  is beyond the line's end. One that went on within the limit but above a braking curve always is.
 - A brake that goes on above a limit that any part of the train is in is always "Late", "Tight" or
   "Too fast", and no other is "Too fast". The card's excess and the score's order are only tested.
 
 **Acceleration**
 
-- Each rise in the limit that the train was across during the run is listed. Early acceleration is
-  always found, wherever the log begins or ends, at its first meter, and only where the train gained
-  speed under power above the old limit with its rear still in it. That meter is always in a spell
-  too.
+- Each rise in the posted limit that the train was across during the run is listed.
+- Acceleration is early just if the train gained speed under power above the old limit, with its
+  front past the board and its rear not yet. That's found at its first meter, wherever the log
+  begins or ends, and that meter is always in a spell too.
 
 **Coasting**
 
 - An approach is where the power came off and the brake followed, and no two overlap. That none is
   left out is only tested.
 - A coast that's offered starts and ends on the real run, is never faster than it, and never gains
-  time. No meter is marked as coasted, for it to follow the log, if the sample before or after shows
-  power or the brake. The speeds that it rolls at are only tested.
+  time. The real train is never taken to have coasted between two samples if either shows power or
+  the brake. The speeds that a coast rolls at are only tested.
 - By the page's own costing, a leg's suggested coasts never cost more, together, than its time in
   hand, and none costs more than the time to spare. With none in hand, each is 0 m sooner. Otherwise
   each is within the smaller of its share and the time to spare, and 10 m more is over that or can't
@@ -228,20 +235,23 @@ site/src/rules and site/src/notes, and `Review.new` in review.stet ties them to 
   has the timetable's times, and the log's on that clock. Its verdict follows rule 9, to the
   millisecond. That the legs are in order, and each listed once, is only tested.
 - A leg's time in hand is rule 10's sum, and is 0 without both its departure and its arrival. So it
-  never includes what was won by leaving early or by speeding. That's costed at each meter from the
-  trace's speed, not the log's times, and rounded up.
+  never includes what was won by leaving early, or within a spell where some speed was permitted.
+  It can include what speeding won afterward: a train that never slowed for a limit keeps the
+  seconds that it would have spent regaining speed.
 - That the timetable never changes Speeding, Braking, Acceleration or Stops is only tested, though
   their code is never given it. The desk's clock is only tested too.
 
 **A temporary restriction**
 
-- At any meter of a run where part of the train is between the restriction's two places and it's
-  above that speed, it's in a spell.
-- With the front anywhere short of the buffers, the limit in force is the lower of the line's own
-  and the restriction's while any part of the train is in it, and otherwise the line's own. Its
-  gradients and stations don't change, and all the above holds for the line with it.
-- With none, the rules are given the very line that they had before. That lifting one brings back
-  every figure on the page is only tested, as are reading the fields and the reasons.
+- A train that's above the restriction's speed, with any carriage between its two places, is in a
+  spell.
+- While any carriage is in the restriction, the limit in force is the lower of its speed and the
+  line's own. Everywhere else short of the buffers, it's the line's own.
+- A restriction changes no gradient or station, and everything above is proved with one too. That a
+  board which changes nothing isn't braked for or listed (rule 14) is only tested, and REVIEWS.md
+  has a case where it fails.
+- With no restriction, the line is exactly as it was. That lifting one brings back every figure on
+  the page is only tested, as are reading the fields and the reasons.
 
 **The notes**
 
