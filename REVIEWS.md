@@ -59,3 +59,68 @@ The spells are right in both.
 5. **A log that begins as the train moves off a mark has a spell.** `0,4300,1.5,4` /
    `15,4400,46.5,1` is "Over the curve for Birch Hollow" for 1 m, though Stops doesn't list that
    station. A log that begins 1 m further on has none.
+
+## 2027-01-09, a second review, of c86a023
+
+One more bug, and more gaps for the owner. The logs are written as above, with the same train, the
+usual timetable and no restriction.
+
+**What I tried,** all in Chromium on the released site, where the first review hadn't looked:
+
+- 120 generated logs, with stops at the edges of rule 4 and trains of every length, agreed with a
+  separate model on Stops' verdicts, Timekeeping's times and verdicts, and Acceleration.
+- I drove the whole line at the desk, with a short stop, two overruns and an early departure. Its
+  clock agreed with the review, the browser asked before a reload, and the saved log gave the same
+  scores.
+- I tried Ctrl-scroll, pinching, dragging off the chart, the keys, sorting, Coasting's slider,
+  typing during a replay, a long table on a phone, and dark mode at widths from 320 px up. In 9,000
+  random steps among odd logs, nothing panicked, and no step took over 0.3 s.
+- I thinned the instructor's log to a sample every 1 to 15 s, and rounded its speeds.
+
+### Bug: a train can be said to arrive at the moment that it leaves
+
+It happens when a train that stopped short of the mark, even by 1 m, crosses a half meter while its
+speed still reads 0. A log in whole km/h reads 0 for the first 1 to 5 cm of every start, so I'd
+expect it at a few such stops in a hundred, if the log has ten samples a second.
+
+Both logs begin `0,320,0,4` / `20,420,36,1` / `64,860,36,4` / `84,1160,72,1` / `140,2280,72,-4` /
+`146,2385,54,1` / `191,3060,54,4` / `211,3460,90,1` / `224,3785,90,-4`.
+
+- Go on with `265,4297.45,0,-4` / `295,4297.45,0,1` / `295.6,4297.5,0,1` / `315,4337,14,1`.
+  - **Right:** it arrives at Birch Hollow at 4:25, 5 s late and "On time". It stopped once, on the
+    mark, stood for 30 s and left. It never drew up.
+  - **The page:** it arrives at **4:56**, the second that it leaves, and is 36 s late and "Behind
+    time". Stops gives 4:56 too.
+- The same stop 5 cm further back gets the right answer: `265,4297.4,0,-4` / `295,4297.4,0,1` /
+  `295.6,4297.45,0,1` / `315,4337,14,1`.
+
+A train that was early loses its time in hand this way, and so its suggested coasts. The page keeps
+to the letter of rules 4 and 8, but no instructor would accept that arrival.
+
+### For the owner to decide
+
+These go on from the five above.
+
+6. **A late full brake is called "Early" if a light one was already on.** Holding Brake 1 is a
+   natural way down the fall to the 70. `0,10000,100,-1` / `43,11200,101,-4` / `61,11630,70,-1`
+   passes that board at 88 km/h, and Braking's score is "1 early", at +993 m, though the card adds
+   that it was too light. Add `42.9,11197,101,0`, which lets go for 3 m, and it's "1 late", at
+   −223 m.
+7. **A log with few samples gets faults that the driver didn't make, with no warning.** Save the
+   instructor's run, and keep its last row and those whose time is a multiple of 10 s. It has three
+   spells, though no sample in them is too fast, and Acceleration is "3 too fast". At 15 s it has
+   also "Left early" twice. At 5 s, the leg to Cray Summit loses all of its 4.4 s in hand. README.md
+   warns that such a log can miss speeding and upset Coasting's figures, but not of these.
+8. **A stop can be "Missed" when the log doesn't show that.** `0,4200,36,-3` / `19.5,4300,1,-3` ends
+   on the mark at 1 km/h, and its card says that the train "didn't stop within 100 m". Speeding and
+   Acceleration say when the log ended first. A 30 s stand whose speed reads 0.01 is "Missed" too,
+   with a serious spell: `0,4200,36,-3` / `20,4299,0.01,-3` / `50,4299,0.01,4` / `70,4400,36,1`.
+9. **After a stop on the mark, a longer overrun can be judged more kindly.** Begin `0,4200,36,-3` /
+   `19,4297,0,-3` / `25,4297,0,1` / `30,4300,3,-1`. Standing 2 m past, with `35,4302,0,-1`, is
+   "Overran", with a spell. Standing 4 m past, with `39,4304,0,-1`, is "On the mark", with none.
+10. **The desk doesn't fit a phone on its side.** At 844 by 390 it opens with the amber line, the
+    clock and the next stop scrolled out of sight.
+
+**Not confirmed:** after a right-click whose release never reaches the page, as when a menu takes
+it, the zoomed chart pans with the pointer though no button is down. I could only send those events
+to a headless browser, so try it with a real mouse.
