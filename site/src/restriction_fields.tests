@@ -76,7 +76,7 @@ test "a brake that's too light for the restriction goes over its curve" {
   expect spell.contains("| 10.2 km/h | 1.400 km |")
   open_topic(tab, "Braking")
   [row] = rows(tab) else panic("there's one application")
-  expect row.contains("| +11 m |") and row.ends_with("Tight")
+  expect row.contains("| +11 m |") and row.ends_with("Too light")
   tab.click("Lift restriction")
   open_topic(tab, "Speeding")
   expect score(tab) == "None, never over the curve"

@@ -1,5 +1,7 @@
 import test_tabs { BrowserTab, css }
-import ../reading { open_page, open_rows, open_topic, open_worked_run, rows, score, spans }
+import ../reading {
+  open_page, open_rows, open_topic, open_worked_run, rows, score, score_tone, spans,
+}
 
 with test_tabs
 
@@ -150,4 +152,39 @@ test "the score puts too fast after tight, and before early" {
   expect score(tab) == "1 too fast, of 2 applications"
   open_rows(tab, "three.csv", legs + ["200,4100,54,-4", "227,4300,0,-4"])
   expect score(tab) == "1 tight, of 3 applications"
+}
+
+test "a light brake that's held until the speeding is serious is too light, and not early" {
+  tab = open_page()
+  open_rows(tab, "held.csv", ["0,10000,100,-1", "43,11200,101,-4", "61,11630,70,-1"])
+  expect judged(tab) == "Braking for the 70 limit, +993 m, Too light"
+  expect score(tab) == "1 too light, of 1 application" and score_tone(tab) == "fault"
+  expect tab.texts(css(".listing .badge.danger")) == ["Too light"]
+
+  open_rows(tab, "let go.csv", [
+    "0,10000,100,-1", "42.9,11197,101,0", "43,11200,101,-4", "61,11630,70,-1",
+  ])
+  expect tab.texts(css(".listing .badge")) == ["Too light", "Late"]
+  expect rows(tab)[0].contains("| +993 m |") and rows(tab)[1].contains("| −223 m |")
+  expect score(tab) == "1 late, of 2 applications"
+}
+
+test "a brake with no spell, or only a slight one, isn't too light" {
+  tab = open_page()
+  open_rows(tab, "slight.csv", ["0,4200,42.5,-4", "15,4298.5,4.6,-4", "16.9,4300,0,-4"])
+  expect tab.texts(css(".listing .badge")) == ["Slight"] and judged(tab).ends_with("Tight")
+  open_rows(tab, "in time.csv", ["0,10000,100,-1", "32.4,10900,100,-4", "52.7,11380,70,0"])
+  expect judged(tab) == "Braking for the 70 limit, +993 m, Early"
+  open_topic(tab, "Speeding")
+  expect score(tab) == "None, never over the curve"
+}
+
+test "the score puts too light before tight" {
+  tab = open_page()
+  open_rows(tab, "both.csv", [
+    "0,1400,90,-1", "40,2400,90,1", "80,3025,54,1", "160,4100,54,-4", "187,4300,0,-4",
+  ])
+  open_topic(tab, "Braking")
+  expect tab.texts(css(".listing .badge")) == ["Too light", "Tight"]
+  expect score(tab) == "1 too light, of 2 applications"
 }
