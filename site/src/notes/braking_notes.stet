@@ -7,12 +7,13 @@ import ../wording { kilometers, kmh, meters, seconds, signed_meters }
 import ./note { Measure, Note, Report, Tone, figure }
 
 table label_of(verdict: Verdict) -> (Str, Tone) {
-  :late     => ("Late", :fault)
-  :tight    => ("Tight", :caution)
-  :too_fast => ("Too fast", :caution)
-  :good     => ("Well judged", :fine)
-  :early    => ("Early", :caution)
-  :holding  => ("Speed check", :neutral)
+  :late      => ("Late", :fault)
+  :too_light => ("Too light", :fault)
+  :tight     => ("Tight", :caution)
+  :too_fast  => ("Too fast", :caution)
+  :good      => ("Well judged", :fine)
+  :early     => ("Early", :caution)
+  :holding   => ("Speed check", :neutral)
 }
 
 pub fn report(route: Route, review: Review) -> Report {

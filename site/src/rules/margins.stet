@@ -17,7 +17,7 @@ pub const early_margin = 20_000
 const holding_drop = 10 * one_kmh
 const out_of_sight = 60_000
 
-pub type Verdict = late | tight | too_fast | good | early | holding
+pub type Verdict = late | too_light | tight | too_fast | good | early | holding
 
 // `limit` is the one in force where the brake went on, and `braking_point` is the last position at
 // which a full brake would have met the target.

@@ -7,6 +7,7 @@ import ./coasting { Approach, approaches_of, are_approaches }
 import ./margins { Application, applications_of, are_applications_of }
 import ./route { Route }
 import ./speeding { Spell, are_spells_of, spells_of }
+import ./stretches { Stretch }
 import ./trace { Trace }
 import ./units { Speed }
 
@@ -73,6 +74,15 @@ pub fn Review.new(route: Route, trace: Trace) -> Review {
     }
   }
 
+  // A brake under which speeding turns serious is always a fault, and no other is too light.
+  claim every it in result.applications {
+    if turns_serious(it.stretch, trace, result.ceiling) {
+      it.verdict() is :late | :too_light
+    } else {
+      it.verdict() != :too_light
+    }
+  }
+
   // The Braking and Speeding topics never contradict each other.
   claim every application in result.applications { agrees(application, route, result.ceiling) } by {
     late_is_over_the_curve(application, route, result.calls, trace, result.ceiling)
@@ -116,6 +126,13 @@ proof fn stops_hold(route: Route, trace: Trace, calls: [Call], ceiling: [Speed])
 
 spec fn is_moving(trace: Trace, from: Int, to: Int) -> Bool {
   to < trace.points.size and every at in max(from, trace.first)..=to { trace.points[at].speed > 0 }
+}
+
+// The train began the stretch less than 5 km/h above the permitted speed, and got to 5 or more.
+spec fn turns_serious(stretch: Stretch, trace: Trace, ceiling: [Speed]) -> Bool {
+  stretch.end <= trace.points.size <= ceiling.size
+    and trace.points[stretch.start].speed < ceiling[stretch.start] + 500
+    and any at in stretch.start..stretch.end { trace.points[at].speed >= ceiling[at] + 500 }
 }
 
 spec fn is_over_a_limit(route: Route, trace: Trace, at: Int) -> Bool {
