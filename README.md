@@ -49,8 +49,8 @@ form is saved just as it was opened.
 
 ## The rules
 
-The brief gives the first three, and the owner's tickets 7 to 14. The details, and the rest, were
-decided here.
+The brief gives the first three, and the owner's tickets 7 to 14 and parts of the others. The rest
+was decided here.
 
 1. **A lower limit applies when the front reaches it, and a higher one only once the rear has
    cleared the old.** The permitted speed is the highest from which a full brake keeps every limit
@@ -61,8 +61,11 @@ decided here.
    20 s is early. An early one is just a speed check if it takes off less than 10 km/h, or has over
    a minute in hand. With nothing within 20 s ahead, a train that has been too fast ever since the
    last lower limit's board, and is still under that limit, is late for that board. A brake that
-   goes on above the limit in force is *too fast*, unless it's late or tight, and keeps the title
-   that it would have had. The score gives the first that there is of late, tight, too fast, early.
+   isn't late is *too light* if speeding turns serious while it's on: it went on less than 5 km/h
+   above the permitted speed, and the train is 5 km/h or more above at some meter of it. Like a late
+   one, that's a fault. Any other that goes on above the limit in force is *too fast*, unless it's
+   tight. Both keep the title and figures that they would have had. The score gives the first that
+   there is of late, too light, tight, too fast, early.
 3. **Each continuous spell of speeding is listed once, with its start, end and peak.** Speeding is
    any speed above the permitted one, on a braking curve too, with no tolerance. The peak is the
    greatest excess, and the top speed is given beside it. An excess of 5 km/h is serious. A
@@ -202,8 +205,11 @@ missed if it's over within a meter.
   its figures as bounds, which is only tested.
 - A brake is only late if the train was above its permitted speed as it went on, given that no board
   is beyond the line's end. One that went on within the limit but above a braking curve always is.
-- A brake that goes on above a limit that any part of the train is in is always "Late", "Tight" or
-  "Too fast", and no other is "Too fast". The card's excess and the score's order are only tested.
+- A brake during which speeding turns serious is always "Late" or "Too light", and no other is "Too
+  light".
+- A brake that goes on above a limit that any part of the train is in is always "Late", "Too light",
+  "Tight" or "Too fast", and no other is "Too fast". The card's excess and the score's order are
+  only tested.
 
 **Acceleration**
 
@@ -257,7 +263,8 @@ missed if it's over within a meter.
 
 - There's one note for each spell, application and rise, in order. It holds the spell's start, end,
   peak and top speed, the application's place, speed and margin, or how early the power was. It's
-  marked as a fault just if that was serious, late or early. No spell's note ends beyond the log.
+  marked as a fault just if that was serious, late, too light or early. No spell's note ends beyond
+  the log.
 - A rise is marked as good just if the log shows the train within the old limit from the board until
   its rear was clear.
 - Each station whose call or mark the run came up to has a note, which is marked as good just from

@@ -20,7 +20,7 @@ pub fn report(route: Route, review: Review) -> Report {
   claim result.notes.size == review.applications.size
   claim every i, application in review.applications { describes(result.notes[i], application) }
   claim (result.tone == :fault)
-    == any it in review.applications { it.stretch.start > it.braking_point }
+    == any it in review.applications { it.verdict() is :late | :too_light }
 
   (headline, tone) = worst_of(review.applications)
   Report {
@@ -32,21 +32,23 @@ pub fn report(route: Route, review: Review) -> Report {
   }
 }
 
-// The note has the application's place, speed and margin, and is a fault just if that's below 0.
-// Its words for the three verdicts that speeding can have are kept for those alone.
+// The note has the application's place, speed and margin, and is a fault just if that's below 0 or
+// speeding turned serious. Its words for the four verdicts that speeding can have are kept for
+// those alone.
 spec fn describes(note: Note, application: Application) -> Bool {
   margin = application.braking_point - application.stretch.start
   note.gives("Brake on", application.stretch.start)
     and note.gives("Speed", application.speed)
     and note.gives("Margin", margin)
-    and (note.tone == :fault) == (margin < 0)
+    and (note.tone == :fault) == (margin < 0 or application.serious_at is not none)
     and (note.verdict == "Late") == (application.verdict() == :late)
+    and (note.verdict == "Too light") == (application.verdict() == :too_light)
     and (note.verdict == "Tight") == (application.verdict() == :tight)
     and (note.verdict == "Too fast") == (application.verdict() == :too_fast)
 }
 
 fn worst_of(applications: [Application]) -> (Text, Tone) {
-  for verdict in [Verdict.late, Verdict.tight, Verdict.too_fast, Verdict.early] {
+  for verdict in [Verdict.late, Verdict.too_light, Verdict.tight, Verdict.too_fast, Verdict.early] {
     count = applications.count(application => application.verdict() == verdict)
     (label, tone) = label_of(verdict)
     if count > 0 { return ("{count} {label.lower_ascii()}", tone) }
@@ -75,7 +77,11 @@ fn note_on(application: Application, route: Route, review: Review) -> Note {
     },
     verdict,
     tone,
-    story: speeding(application) + timing(application) + effect + aftermath(application, review),
+    story: speeding(application)
+      + timing(application)
+      + effect
+      + aftermath(application, review)
+      + worsening(application),
     figures: [
       figure("Brake on", stretch.start, kilometers),
       figure("Speed", speed, kmh),
@@ -97,8 +103,8 @@ fn note_on(application: Application, route: Route, review: Review) -> Note {
 }
 
 fn speeding(application: Application) -> Text {
-  if application.verdict() != :too_fast { return "" }
   over = application.speed - application.limit
+  if over <= 0 or application.verdict() is :late | :tight { return "" }
   amount = if wording.shows_as_zero(over) { "less than 0.1 km/h" } else { kmh(over) }
   "The train was {amount} over the {wording.board(application.limit)} limit. "
 }
@@ -126,4 +132,9 @@ fn aftermath(application: Application, review: Review) -> Text {
   spell =
     review.spells.first_where(it => stretch.start < it.stretch.start < stretch.end) else return ""
   " It was too light, and the train began speeding at {kilometers(spell.stretch.start)}."
+}
+
+fn worsening(application: Application) -> Text {
+  (:too_light, some(at)) = (application.verdict(), application.serious_at) else return ""
+  " The speeding turned serious at {kilometers(at)}, with the brake still on."
 }

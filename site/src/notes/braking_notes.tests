@@ -188,3 +188,14 @@ test "the score puts too light before tight" {
   expect tab.texts(css(".listing .badge")) == ["Too light", "Tight"]
   expect score(tab) == "1 too light, of 2 applications"
 }
+
+// The square of its speed rises steadily from 92 to 98 km/h, so it's at 95 after 98.4 m.
+test "a brake that's too light keeps its title, and its card says where speeding turned serious" {
+  tab = open_page()
+  open_rows(tab, "gaining.csv", ["0,900,92,-1", "7.6,1100,98,0", "12,1220,98,0"])
+  expect judged(tab).starts_with("Holding the speed down") and judged(tab).ends_with("Too light")
+  tab.click("Go through them")
+  [story] = tab.texts(css(".story")) else panic("there's one card")
+  expect story.starts_with("The train was 2.0 km/h over the 90 limit.")
+  expect story.ends_with("The speeding turned serious at 0.999 km, with the brake still on.")
+}

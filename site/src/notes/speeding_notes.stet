@@ -2,13 +2,11 @@
 import ../rules/margins { next_target }
 import ../rules/review { Review }
 import ../rules/route { Route }
-import ../rules/speeding { Spell }
+import ../rules/speeding { Spell, serious_excess }
 import ../rules/trace { Trace }
-import ../rules/units { Position, one_kmh }
+import ../rules/units { Position }
 import ../wording { board, kilometers, kmh, meters, seconds }
 import ./note { Measure, Note, Report, Tone, figure }
-
-const serious_excess = 5 * one_kmh
 
 pub fn report(route: Route, trace: Trace, review: Review) -> Report {
   claim result.notes.size == review.spells.size

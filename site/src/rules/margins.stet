@@ -1,6 +1,7 @@
 // How much room the driver had left at each brake application.
 import ./calls { Call }
 import ./route { Braking, Route }
+import ./speeding { is_onset, serious_onset }
 import ./stretches { Stretch, stretches_of }
 import ./targets {
   Target, can_run_on, is_ahead, is_board, is_in_time, is_last_point, is_lower, last_braking_point,
@@ -20,7 +21,8 @@ const out_of_sight = 60_000
 pub type Verdict = late | too_light | tight | too_fast | good | early | holding
 
 // `limit` is the one in force where the brake went on, and `braking_point` is the last position at
-// which a full brake would have met the target.
+// which a full brake would have met the target. `serious_at` is where speeding turned serious with
+// the brake on, if it did.
 pub data Application {
   stretch: Stretch,
   speed: Speed,
@@ -28,6 +30,7 @@ pub data Application {
   end_speed: Speed,
   target: Target,
   braking_point: Int,
+  serious_at: Size?,
 } where speed > 0
 
 // The meters that the train could have run on before braking, which is negative if it was late.
@@ -37,7 +40,8 @@ pub fn Application.margin_time(self) -> Int { time_to_cover(@margin(), @speed) }
 
 pub fn Application.verdict(self) -> Verdict {
   claim (result == :late) == (@stretch.start > @braking_point)
-  claim if result != :late {
+  claim (result == :too_light) == (result != :late and @serious_at is not none)
+  claim if result is not :late | :too_light {
     // The margin in whole milliseconds.
     in_hand = (@braking_point - @stretch.start) * 360_000 / @speed
     is_within = @speed <= @limit
@@ -49,6 +53,7 @@ pub fn Application.verdict(self) -> Verdict {
   }
 
   if @margin() < 0 { return :late }
+  if @serious_at is not none { return :too_light }
   if @margin_time() < tight_margin { return :tight }
   if @speed > @limit { return :too_fast }
   if @margin_time() <= early_margin { return :good }
@@ -61,22 +66,29 @@ pub fn Application.is_holding(self) -> Bool {
     and (@speed - @end_speed < holding_drop or @margin_time() > out_of_sight)
 }
 
-pub fn applications_of(route: Route, calls: [Call], trace: Trace) -> List<Application> {
-  claim are_applications_of(result, route, calls, trace)
+pub fn applications_of(
+  route: Route,
+  calls: [Call],
+  ceiling: [Speed],
+  trace: Trace,
+) -> List<Application> {
+  claim are_applications_of(result, route, calls, ceiling, trace)
 
   is_braking = trace.points.map(point => point.is_braking())
-  stretches_of(is_braking).map(stretch => measure(route, calls, trace, stretch))
+  stretches_of(is_braking).map(stretch => measure(route, calls, ceiling, trace, stretch))
 }
 
 pub spec fn are_applications_of(
   found: [Application],
   route: Route,
   calls: [Call],
+  ceiling: [Speed],
   trace: Trace,
 ) -> Bool {
   covers_braking(found, trace.points)
     and are_apart(found)
-    and every application in found { is_measured(application, route, calls, trace) }
+    and (every it in found { is_measured(it, route, calls, trace) })
+    and every it in found { is_onset(it.serious_at, it.stretch, trace.points, ceiling) }
 }
 
 // Each meter in which the train moved with the brake on is in an application, and no other is.
@@ -100,7 +112,7 @@ pub spec fn is_measured(
   calls: [Call],
   trace: Trace,
 ) -> Bool {
-  Application { stretch, speed, limit, end_speed, target, braking_point } = application
+  Application { stretch, speed, limit, end_speed, target, braking_point, .. } = application
   at = stretch.start
   if stretch.end > trace.points.size or speed != trace.points[at].speed { return false }
   if at >= route.limits.size or limit != route.limits[at] { return false }
@@ -115,14 +127,22 @@ pub spec fn is_measured(
   }
 }
 
-fn measure(route: Route, calls: [Call], trace: Trace, stretch: Stretch) -> Application {
+fn measure(
+  route: Route,
+  calls: [Call],
+  ceiling: [Speed],
+  trace: Trace,
+  stretch: Stretch,
+) -> Application {
   require stretch.end <= trace.points.size
   claim result.stretch == stretch and is_measured(result, route, calls, trace)
+  claim is_onset(result.serious_at, stretch, trace.points, ceiling)
 
   (speed, limit) = (trace.points[stretch.start].speed, route.limits[stretch.start])
   (target, braking_point) = next_target(route, calls, stretch.start, speed)
   end_speed = trace.point(stretch.end).speed
-  application = Application { stretch, speed, limit, end_speed, target, braking_point }
+  serious_at = serious_onset(stretch, trace.points, ceiling)
+  application = Application { stretch, speed, limit, end_speed, target, braking_point, serious_at }
 
   // With nothing close ahead, the driver may be making up for a board that's already behind.
   if application.margin_time() <= early_margin { return application }

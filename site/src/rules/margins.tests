@@ -1,11 +1,13 @@
 import ./calls { calls_on }
+import ./ceiling { ceiling_of }
 import ./helpers { test_route, test_trace }
 import ./line { Line, Slope, Station }
 import ./trace { Notch }
 
 fn applications(legs: [(Position, Int, Notch)], route: Route = test_route()) -> List<Application> {
   trace = test_trace(legs)
-  applications_of(route, calls_on(route.line, trace.first, trace.rests()), trace)
+  calls = calls_on(route.line, trace.first, trace.rests())
+  applications_of(route, calls, ceiling_of(route, calls), trace)
 }
 
 // Brakes from 72 to 36 km/h, for which the last point on the level is at 700 m.
@@ -121,4 +123,17 @@ test "a board that's behind is only blamed with over 20 s in hand for what's ahe
   })
 
   expect aims == [1000, 2000]
+}
+
+// The limit is 72 km/h all along these, and the next stop is far off.
+test "a brake is too light from 5 km/h over, unless it was that far over as it went on" {
+  verdicts = [(70, 76), (70, 77), (76, 77), (77, 85)].map(((first, last)) => {
+    applications([(1700, first, -1), (1800, last, -1), (1900, 70, 0)])[0].verdict()
+  })
+
+  expect verdicts == [:holding, :too_light, :too_light, :too_fast]
+}
+
+test "speeding that turns serious once the brake is off doesn't make it too light" {
+  expect applications([(1700, 70, -1), (1800, 77, 0), (1900, 85, 0)])[0].verdict() == :holding
 }

@@ -25,7 +25,7 @@ pub fn Review.new(route: Route, trace: Trace) -> Review {
   claim are_calls_on(result.calls, route.line, trace.first, trace.rests())
   claim is_ceiling_of(result.ceiling, route, result.calls)
   claim are_spells_of(result.spells, trace.points, result.ceiling)
-  claim are_applications_of(result.applications, route, result.calls, trace)
+  claim are_applications_of(result.applications, route, result.calls, result.ceiling, trace)
   claim are_clearances_of(result.clearances, route, trace)
   claim are_approaches(result.approaches, trace)
 
@@ -68,7 +68,7 @@ pub fn Review.new(route: Route, trace: Trace) -> Review {
   // early, and no other is called too fast.
   claim every it in result.applications {
     if is_over_a_limit(route, trace, it.stretch.start) {
-      it.verdict() is :late | :tight | :too_fast
+      it.verdict() is :late | :too_light | :tight | :too_fast
     } else {
       it.verdict() != :too_fast
     }
@@ -94,8 +94,8 @@ pub fn Review.new(route: Route, trace: Trace) -> Review {
   Review {
     calls,
     spells: spells_of(trace.points, ceiling),
+    applications: applications_of(route, calls, ceiling, trace),
     ceiling,
-    applications: applications_of(route, calls, trace),
     clearances: clearances_of(route, trace),
     approaches: approaches_of(trace)
       .filter(it => coasting.coast(route, trace, it, coasting.step) is not none),

@@ -1,7 +1,9 @@
 // The spells in which a run was above its ceiling.
 import ./stretches { Stretch, stretches_of }
 import ./trace { Point, Trace }
-import ./units { Speed }
+import ./units { Speed, one_kmh }
+
+pub const serious_excess = 5 * one_kmh
 
 // `peak` is where the train was furthest above the ceiling, and `fastest` where its speed was
 // highest. They differ under a braking curve, where a train can slow and yet fall further behind.
@@ -62,6 +64,31 @@ fn spell_along(stretch: Stretch, points: [Point], ceiling: [Speed]) -> Spell {
   }
 
   Spell { stretch, peak, fastest }
+}
+
+// The meter of the stretch at which speeding turned serious. It didn't if it was so from the start.
+pub fn serious_onset(stretch: Stretch, points: [Point], ceiling: [Speed]) -> Size? {
+  require stretch.end <= points.size <= ceiling.size
+  claim is_onset(result, stretch, points, ceiling)
+
+  for at in stretch.start..stretch.end {
+    if points[at].speed - ceiling[at] >= serious_excess {
+      return if at > stretch.start { at } else { none }
+    }
+  }
+
+  none
+}
+
+pub spec fn is_onset(onset: Size?, stretch: Stretch, points: [Point], ceiling: [Speed]) -> Bool {
+  if not (stretch.end <= points.size <= ceiling.size) { return false }
+  at = onset
+    else return points[stretch.start].speed >= ceiling[stretch.start] + 500
+      or every it in stretch.start..stretch.end { points[it].speed < ceiling[it] + 500 }
+
+  stretch.start < at < stretch.end
+    and points[at].speed >= ceiling[at] + 500
+    and every before in stretch.start..at { points[before].speed < ceiling[before] + 500 }
 }
 
 // The extra milliseconds that the spells between two positions would have taken at the permitted

@@ -28,6 +28,10 @@ test "the instructor makes no mistakes" {
   expect review.calls.filter_map(it => it.overrun()) == [0, 0, 0]
 }
 
+test "none of the sample drivers brakes too lightly" {
+  expect review_of(each(0..3)).applications.all(it => it.verdict() != :too_light)
+}
+
 // The rules work by the meter in whole numbers, and this model by the clock.
 test "a full brake from the last braking point meets the limit at the foot of the fall" {
   for application in review_of(0).applications.filter(it => it.target.at == 11_400) {
