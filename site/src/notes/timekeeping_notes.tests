@@ -128,3 +128,45 @@ test "a missed stop has no times of its own, and the legs on either side have no
       == "The train didn't call at Birch Hollow, so this leg has no running time, and no time in hand."
   }
 }
+
+// Opens a run from Aldermouth that ends in these rows, and gives its row in Stops and Timekeeping.
+fn call_at_birch_hollow(tab: BrowserTab, ending: [Text]) -> List<Text> {
+  approach: List<Text> = [
+    "0,320,0,4", "20,420,36,1", "64,860,36,4", "84,1160,72,1", "140,2280,72,-4", "146,2385,54,1",
+    "191,3060,54,4", "211,3460,90,1", "224,3785,90,-4",
+  ]
+  open_rows(tab, "call.csv", approach + ending)
+  open_topic(tab, "Speeding")
+  expect score(tab) == "None, never over the curve"
+  ["Stops", "Timekeeping"].flat_map(topic => {
+    open_topic(tab, topic)
+    rows(tab).map(row => row.replace("1 | Birch Hollow | ", ""))
+  })
+}
+
+test "a train that crosses a half meter while its speed reads 0 arrived when it first stood" {
+  tab = open_page()
+  for (stood, crept, gone, row) in [
+    ("4297.45", "4297.5", "4337", "−3 m | 4:25 | On the mark"),
+    ("4294.45", "4294.5", "4334", "−6 m | 4:25 | Short"),
+    ("4300.45", "4300.5", "4340", "0 m | 4:25 | On the mark"),
+  ] {
+    expect call_at_birch_hollow(tab, [
+      "265,{stood},0,-4",
+      "295,{stood},0,1",
+      "295.6,{crept},0,1",
+      "315,{gone},14,1",
+    ]) == ["4.300 km | {row}", "4:20 | 4:25 | 5 s late | 4:40 | 4:56 | 0.0 s | On time"]
+  }
+}
+
+test "a train that really draws up arrives at its new stand" {
+  expect call_at_birch_hollow(open_page(), [
+    "265,4290,0,-4", "270,4290,0,1", "275,4294,5,-1", "280,4298,0,-1", "295,4298,0,1",
+    "315,4337,14,1",
+  ])
+    == [
+      "4.300 km | −2 m | 4:40 | On the mark",
+      "4:20 | 4:40 | 20 s late | 4:40 | 4:55 | 0.0 s | On time",
+    ]
+}
