@@ -1,5 +1,5 @@
 import ../rules/coasting
-import ../rules/helpers { stopping_log, test_route, test_trace, wild_trace }
+import ../rules/helpers { stopping_log, test_route, test_samples, test_trace, wild_trace }
 import ../rules/legs { legs_of }
 import ../rules/line { Grade, Slope, Train, Zone }
 import ../rules/restriction { restricted }
@@ -9,7 +9,7 @@ import ../rules/suggestions { suggestions_for }
 import ../rules/timetable { Timetable }
 import ../rules/timing { first_departure }
 import ../rules/trace { Notch, Sample, Trace }
-import ../rules/units { Speed }
+import ../rules/units { Position, Speed }
 import ../wording
 import ./braking_notes
 import ./coasting_notes
@@ -86,6 +86,54 @@ test "any run with a departure can be timed, and only at stations that Stops lis
   expect timekeeping_notes.report(legs, true).notes
       .map(it => (it.id, it.pin, it.verdict == "Missed"))
     == stops.map(it => (it.id, it.pin, it.verdict == "Missed"))
+}
+
+// A train moves on by up to 3 m, comes to rest, and stands for 30 s. It may creep into the next
+// meter before its speed shows.
+data Pause { meters: u8, creeps: Bool }
+
+// A run that pauses like that from `from` on, and ends at End. It also gives each coming to rest.
+fn pausing_log(from: Int, pauses: [Pause]) -> (List<Sample>, List<Sample>) {
+  var rows: List<(Int, Position, Int)> = [(0, 0, 0)], rests = copy rows, at = from, time = 300
+  for pause in pauses.first_items(8) {
+    at += pause.meters % 4
+    rests.push((time + 1, at, 0))
+    rows += [(time, at, 1), (time + 1, at, 0), (time + 30, at, 0)]
+    if pause.creeps { at += 1 }
+    rows.push((time + 31, at, 0))
+    time += 32
+  }
+
+  (
+    test_samples(rows + [(time, at, 1), (time + 60, 3500, 36), (time + 140, 3900, 0)]),
+    test_samples(rests),
+  )
+}
+
+test "a train only ever calls where it came to rest, and arrives when it first did" (
+  edge: u8,
+  pauses: List<Pause>,
+) {
+  set_time_limit(120s)
+
+  // The pauses begin just before one of the places at which Halt's verdict changes.
+  (samples, rests) = pausing_log([2898, 2993, 2998, 3098][Int(edge) % 4], pauses)
+  (route, timetable) = (test_route(), Timetable([0, 100_000, 120_000, 5_000_000]))
+  trace = Trace(samples)
+  review = Review(route, trace)
+  start = first_departure(route.line, samples) else panic("it leaves the origin")
+  [to_halt, to_end] = legs_of(route.line, timetable, start, samples, trace, review) else {
+    panic("it reaches both stations")
+  }
+
+  place = to_halt.call.rest else {
+    expect rests.all(it => (it.at - 3000).abs() > 100) and to_end.in_hand() == 0
+    return
+  }
+
+  arrival = rests.first_where(it => it.at == place)?.time
+  expect arrival is not none and to_halt.arrived == arrival
+  expect stop_notes.report(trace, review).notes[0].figures.last()?.value == arrival
 }
 
 type Kmh = Int where 1 <= it <= 300
