@@ -94,11 +94,13 @@ was decided here.
    reset. Each must be after the one before, though due out may equal due. Anything else is refused
    with the reason, and the last good timetable stays. It serves every run until a reload, and never
    changes a log, or Speeding, Braking, Acceleration or Stops.
-8. **A train arrives** at the first sample that shows it standing at its call. It *leaves* at the
-   last that shows it standing within 100 m of the mark, if it moves afterward. The timetable's
-   clock is set by the log's first departure, which is taken as on time. Arrivals and departures are
-   shown and judged to the nearest second, with halves going up. The page's other times count from
-   the log's start.
+8. **A train arrives** at the first sample of its first stand at its call. Neighboring samples that
+   all read 0, and are within 1 m of the first of them in whole meters, are one *stand*. Its place is
+   that first sample's, in every topic and at the desk. A train *leaves* at the last sample that
+   shows it standing within 100 m of the mark, if it moves afterward. The timetable's clock is set
+   by the log's first departure, which is taken as on time. Arrivals and departures are shown and
+   judged to the nearest second, with halves going up. The page's other times count from the log's
+   start.
 9. **Timekeeping** has a row for each station after that first departure that Stops lists. The
    verdict is the first that fits of *missed*, *left early*, *behind time*, which is arriving more
    than 30 s after it's due, and *on time*. The card's running time is from the departure and
@@ -168,6 +170,7 @@ missed if it's over within a meter.
   distances, are only tested. The simulator's are tested on the level, down to a crawl.
 - A meter's speed is 0 if any of its samples shows the train at rest. Otherwise it's the last one's,
   or a peak among them, and none of them is faster than both that meter and the one before.
+- Samples are gathered into stands just as rule 8 says, and a train only calls at a stand's place.
 - The train only stands where a sample shows it standing. Between two samples, the brake is on just
   if the first shows it on a moving train.
 
@@ -236,7 +239,8 @@ missed if it's over within a meter.
 - A timetable is always in rule 7's order and within 99:59, and a new time is refused just if it
   would break that. Reading what's typed, and the reasons, are only tested.
 - In a log that's in order, a train arrives and leaves at the samples that rule 8 says. The clock is
-  set by the first station along the line that it leaves.
+  set by the first station along the line that it leaves. That Stops gives the same arrival is only
+  tested.
 - Each station after that whose call or mark the run came up to has a leg, and no other has. The leg
   has the timetable's times, and the log's on that clock. Its verdict follows rule 9, to the
   millisecond. That the legs are in order, and each listed once, is only tested.
@@ -276,8 +280,8 @@ missed if it's over within a meter.
 ## What's checked as it runs
 
 Laying a run out by the meter panics if its samples are out of order, and reviewing it does if it
-goes off the end of the line. Timing it does if a call has no sample that shows the train standing
-there. That nothing else panics isn't proved.
+goes off the end of the line. Finding an arrival does if the call isn't at one of the run's stands.
+That nothing else panics isn't proved.
 
 ## What's only tested
 

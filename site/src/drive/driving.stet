@@ -3,6 +3,7 @@ import router
 import ../debrief
 import ../rules/calls { calls_so_far }
 import ../rules/ceiling { ceiling_of }
+import ../rules/stands { stands_in }
 import ../rules/timing { clock_so_far, due_out_at }
 import ../rules/trace { full_notch }
 import ../school/moor_line { moor_line }
@@ -14,7 +15,7 @@ pub var is_open = false
 pub var train = Simulator(moor_line.origin.mark)
 pub var pace = 3
 
-live rests = @train.log.filter(sample => sample.speed == 0).map(sample => sample.at)
+live rests = stands_in(@train.log).map(stand => stand.at)
 pub live calls = calls_so_far(moor_line, @rests, @train.at())
 pub live ceiling = ceiling_of(session.route, @calls)
 

@@ -54,7 +54,7 @@ fn note_on(call: Call, trace: Trace) -> Note {
     figures: [
       figure("Mark", mark, kilometers),
       figure("From the mark", at - mark, signed_meters).if_known(call.rest is not none),
-      figure("Time", trace.point(at).reached, clock),
+      figure("Time", call.arrival(trace) else trace.point(mark).reached, clock),
     ],
     pin: at,
     from: mark - platform_before_mark,

@@ -1,6 +1,6 @@
 // Where the train called at each of its stops.
 import ./line { Line, Station }
-import ./trace { Trace }
+import ./trace { Time, Trace }
 import ./units { Position }
 
 // A train that comes to rest further than this from the mark hasn't called at the station.
@@ -20,10 +20,15 @@ pub fn Call.is_short(self) -> Bool { @overrun() is some(past) and past < -mark_t
 // Where the train came to rest, or the mark if it didn't.
 pub fn Call.place(self) -> Position { @rest else @station.mark }
 
+// When the train came to rest at its call, by the log's clock.
+pub fn Call.arrival(self, trace: Trace) -> Time? {
+  trace.arrival_at(try @rest) else panic("a train only calls at one of its stands")
+}
+
 // A log that begins at a platform says nothing about how the train stopped there.
 pub fn Call.was_reached(self, trace: Trace) -> Bool { trace.first < @place() <= trace.last() }
 
-// The run began at `start`, and `rests` is every position at which the train stood still.
+// The run began at `start`, and `rests` has the place of each of its stands.
 pub fn calls_on(line: Line, start: Position, rests: [Position]) -> List<Call> {
   claim are_calls_on(result, line, start, rests)
 

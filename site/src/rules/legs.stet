@@ -4,7 +4,7 @@ import ./line { Line }
 import ./review { Review }
 import ./speeding { time_won }
 import ./timetable { Booked, Timetable }
-import ./timing { Start, arrival_at, departure_from, nearest_second }
+import ./timing { Start, departure_from, nearest_second }
 import ./trace { Sample, Time, Trace }
 import ./units { Position }
 
@@ -88,7 +88,7 @@ pub fn legs_of(
     any i in start.leg..line.stops.size {
       leg.call == review.calls[i]
         and trace.first < (leg.call.rest else leg.call.station.mark) <= trace.last()
-        and is_timed(leg, i, line, timetable, start, samples)
+        and is_timed(leg, i, line, timetable, start, samples, trace, review)
     }
   }
 
@@ -107,8 +107,11 @@ pub fn legs_of(
   for i in start.leg..line.stops.size {
     (origin, call) = (line.station(i), review.calls[i])
     if not call.was_reached(trace) { continue }
-    (set_off, left) =
-      (departure_from(samples, origin.mark), departure_from(samples, call.station.mark))
+
+    // A train that stood just out of reach of a mark may creep within it, but it hasn't called.
+    is_after_a_miss = i > 0 and review.calls[i - 1].rest is none
+    set_off = if is_after_a_miss { none } else { departure_from(samples, origin.mark) }
+    left = departure_from(samples, call.station.mark)
     from = set_off?.at else origin.mark
     legs.push(Leg {
       origin: origin.name,
@@ -117,7 +120,7 @@ pub fn legs_of(
       booked_off: timetable.due_out(i),
       set_off: set_off.map(it => start.clock(timetable, it.time)),
       due: timetable.due(i),
-      arrived: arrival_for(call, samples).map(time => start.clock(timetable, time)),
+      arrived: call.arrival(trace).map(time => start.clock(timetable, time)),
       due_out: if i + 1 < line.stops.size { timetable.due_out(i + 1) } else { none },
       left: left.map(it => start.clock(timetable, it.time)),
       won_by_speeding: time_won(trace.points, review.ceiling, from, call.place()),
@@ -136,13 +139,16 @@ spec fn is_timed(
   timetable: Timetable,
   start: Start,
   samples: [Sample],
+  trace: Trace,
+  review: Review,
 ) -> Bool {
   times = timetable.times
   if not (start.leg <= i < line.stops.size and 2 * i + 1 < times.size) { return false }
   offset = times[2 * start.leg] - start.time
   origin = if i == 0 { line.origin.mark } else { line.stops[i - 1].mark }
-  set_off = departure_from(samples, origin)
-  arrived = if leg.call.rest is some(rest) { arrival_at(samples, rest) } else { none }
+  is_after_a_miss = 0 < i <= review.calls.size and review.calls[i - 1].rest is none
+  set_off = if is_after_a_miss { none } else { departure_from(samples, origin) }
+  arrived = if leg.call.rest is some(rest) { trace.arrival_at(rest) } else { none }
   leg.booked_off == times[2 * i]
     and leg.due == times[2 * i + 1]
     and leg.due_out == times.get(2 * i + 2)
@@ -156,9 +162,4 @@ spec fn is_timed(
 spec fn reads_as(shown: Int?, logged: Time?, offset: Int) -> Bool {
   time = logged else return shown is none
   shown is some(it) and it == time + offset
-}
-
-fn arrival_for(call: Call, samples: [Sample]) -> Int? {
-  arrival_at(samples, try call.rest)
-    else panic("a train only calls where a sample shows it standing")
 }

@@ -1,6 +1,6 @@
 import ../school/moor_line { moor_line, school_train, usual_timetable }
 import ../school/runs { sample_runs }
-import ./helpers { stopping_log, test_route }
+import ./helpers { stopping_log, test_route, test_samples }
 import ./route { Route }
 import ./timing { first_departure }
 import ./trace { Notch }
@@ -13,6 +13,15 @@ fn model_departure(samples: [Sample], mark: Int) -> Sample? {
   last = try stands.last()
   after = samples[(try samples.find_last_where(it => it == last)) + 1..]
   if after.any(it => it.speed > 0 or it.at > last.at) { last } else { none }
+}
+
+// Each stand takes all the samples that it can, and the next is looked for after them.
+fn model_arrival(samples: [Sample], place: Int) -> Int {
+  first = samples.find_where(it => it.speed == 0) else panic("the train never stood there")
+  if samples[first].at == place { return samples[first].time }
+  later = samples[first..]
+  next = later.find_where(it => it.speed > 0 or it.at - later[0].at > 1) else later.size
+  model_arrival(later[next..], place)
 }
 
 fn model_rows(
@@ -34,14 +43,14 @@ fn model_rows(
       continue
     }
 
-    arrived = F64(trace.points[stop].reached) / 1000.0 + offset
+    arrived = F64(model_arrival(samples, stop)) / 1000.0 + offset
     var verdict = Verdict.on_time, in_hand = 0.0
     if (arrived + 0.501).floor() - times[2 * i + 1] > 30.0 { verdict = :behind_time }
     if departures[i + 1] is some(left) and times.get(2 * i + 2) is some(due_out) {
       if (F64(left.time) / 1000.0 + offset + 0.501).floor() < due_out { verdict = :left_early }
     }
 
-    if departures[i] is some(off) {
+    if departures[i] is some(off) and (i == 0 or review.calls[i - 1].rest is not none) {
       early = max(times[2 * i] - (F64(off.time) / 1000.0 + offset), 0.0)
       in_hand =
         max(times[2 * i + 1] - arrived - early - model_won(trace, review, off.at, stop), 0.0)
@@ -96,4 +105,14 @@ test "so do those of any log, with any timetable" (
   due_out = due + Int(dwell) % 60 * 1000
   timetable = Timetable([0, due, due_out, due_out + (Int(second_leg) + 1) * 1000])
   check_against_model(test_route(), timetable, stopping_log(visits))
+}
+
+test "a train that stands 101 m short and creeps leaves as ever, but has missed the stop" {
+  samples =
+    test_samples([(0, 0, 0), (300, 2899, 0), (330, 2900, 0), (390, 3500, 36), (470, 3900, 0)])
+  (route, trace) = (test_route(), Trace(samples))
+  timetable = Timetable([0, 300_000, 330_000, 900_000])
+  start = Start { leg: 0, time: 0 }
+  legs = legs_of(route.line, timetable, start, samples, trace, Review(route, trace))
+  expect legs[0].verdict() == :missed and legs[0].left == 330_000 and legs[1].in_hand() == 0
 }

@@ -1,4 +1,4 @@
-// When a log shows the train arriving and leaving, and how its times read on the timetable's clock.
+// When a log shows the train leaving, and how its times read on the timetable's clock.
 import ./calls { call_reach }
 import ./line { Line }
 import ./timetable { Timetable }
@@ -34,28 +34,6 @@ fn indexes_between(samples: [Sample], first: Int, last: Int) -> (Size, Size) {
   }
 
   (samples.partition_point(it => it.at < first), samples.partition_point(it => it.at <= last))
-}
-
-// When the train first stood at `rest`.
-pub fn arrival_at(samples: [Sample], rest: Position) -> Time? {
-  claim if samples.is_sorted_by(it => it.at) { is_arrival(result, samples, rest) }
-
-  (from, to) = indexes_between(samples, rest, rest)
-  for i in from..to {
-    if samples[i].speed == 0 { return samples[i].time }
-  }
-
-  none
-}
-
-spec fn is_arrival(arrival: Time?, samples: [Sample], rest: Int) -> Bool {
-  time = arrival else return every it in samples { it.at != rest or it.speed > 0 }
-  any i, it in samples {
-    it.time == time
-      and it.at == rest
-      and it.speed == 0
-      and every earlier in 0..i { samples[earlier].at != rest or samples[earlier].speed > 0 }
-  }
 }
 
 // The last sample that shows the train standing at the station. Any that follows shows it moving,

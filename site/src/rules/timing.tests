@@ -1,4 +1,5 @@
 import ./helpers { test_route, test_samples }
+import ./trace { Trace }
 
 expect [418_400, 447_499, 447_500].map(time => nearest_second(time)) == [418_000, 447_000, 448_000]
 
@@ -10,7 +11,8 @@ const shuffle = test_samples([
 ])
 
 test "a train arrives when it first stands at its call" {
-  expect arrival_at(shuffle, 3000) == 50_000 and arrival_at(shuffle, 2900) is none
+  trace = Trace(shuffle)
+  expect trace.arrival_at(3000) == 50_000 and trace.arrival_at(2900) is none
 }
 
 test "it leaves when it last stands within 100 m of the mark, if it moves afterward" {

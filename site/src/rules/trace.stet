@@ -1,5 +1,6 @@
 // A simulator logs a run by the clock. A Trace is the same run by the meter, so that it can be laid
 // over the ceiling.
+import ./stands { stands_in }
 import ./units { Position, Speed, top_speed }
 
 // The combined power and brake handle. Power is positive, the brake is negative, and 0 coasts.
@@ -25,9 +26,15 @@ pub data Point {
 pub fn Point.is_braking(self) -> Bool { @notch < 0 and @speed > 0 }
 
 // There's a point for each position up to the end of the run. Those before `first` are blank.
-pub type Trace { pub readonly first: Position, pub readonly points: List<Point> }
+// `stands` has the first sample of each stand.
+pub type Trace {
+  pub readonly first: Position,
+  pub readonly points: List<Point>,
+  pub readonly stands: List<Sample>,
+}
   claim @first < @points.size
   claim every at in 0..@first { @points[at] == Point {} }
+  claim every it in @stands { @first <= it.at < @points.size and @points[it.at].speed == 0 }
 
 pub fn Trace.new(samples: [Sample]) -> Trace {
   require not samples.is_empty()
@@ -37,6 +44,7 @@ pub fn Trace.new(samples: [Sample]) -> Trace {
   claim every i in 1..samples.size { marks_coasting(samples[i - 1], samples[i], result.points) }
   claim every i in 1..samples.size { marks_braking(samples[i - 1], samples[i], result.points) }
   claim every sample in samples { is_not_hidden(sample, result.points) }
+  claim result.stands == stands_in(samples)
 
   // The train is only ever said to have stood where the log shows it standing.
   claim every at in result.first..result.points.size {
@@ -78,7 +86,7 @@ pub fn Trace.new(samples: [Sample]) -> Trace {
     }
   }
 
-  Trace { first: samples[0].at, points }
+  Trace { first: samples[0].at, points, stands: stands_in(samples) }
 }
 
 // The last sample in a meter stands for it, unless the train stood still or peaked there.
@@ -147,23 +155,18 @@ pub fn Trace.position_at(self, time: Int) -> Position {
   @first + max(@points[@first..].partition_point(point => point.reached <= time) - 1, 0)
 }
 
-pub fn Trace.rests(self) -> List<Position> {
-  claim @stood_at(result)
+// The place of each stand.
+pub fn Trace.rests(self) -> List<Position> { @stands.map(it => it.at) }
 
-  var rests = List<Position>()
-  for at in @first..@points.size {
-    if @points[at].speed == 0 { rests.push(at) }
+// When the train first came to rest at this place.
+pub fn Trace.arrival_at(self, rest: Position) -> Time? {
+  claim (result is none) == every it in @stands { it.at != rest }
+  claim if result is some(time) {
+    (any it in @stands { it.at == rest and it.time == time })
+      and every it in @stands { it.at != rest or time <= it.time }
   }
 
-  rests
-}
-
-// These are all the positions at which the train stood still, and no others.
-pub spec fn Trace.stood_at(self, rests: [Position]) -> Bool {
-  (every at in rests { @first <= at < @points.size and @points[at].speed == 0 })
-    and every at in @first..@points.size {
-      @points[at].speed > 0 or any rest in rests { rest == at }
-    }
+  @stands.filter(it => it.at == rest).min_by(it => it.time)?.time
 }
 
 fn point_of(sample: Sample) -> Point {
