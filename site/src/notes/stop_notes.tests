@@ -53,3 +53,28 @@ test "a train that stops short, and then draws up too far, has overrun" {
   open_topic(tab, "Stops")
   expect rows(tab) == ["1 | Birch Hollow | 4.300 km | +25 m | 0:54 | Overran"]
 }
+
+const stop_3_m_short: List<Text> = ["0,4200,36,-3", "19,4297,0,-3", "25,4297,0,1"]
+
+test "a train that stood on the mark, and then stands past it, has overrun" {
+  tab = open_page()
+  for (moving, standing, end, stop) in [
+    ("30,4300,3,-1", "39,4304,0,-1", "4.304 km", "+4 m | 0:39"),
+    ("35,4309,8.6,-1", "44,4320,0,-1", "4.320 km", "+20 m | 0:44"),
+  ] {
+    open_rows(tab, "again.csv", stop_3_m_short + [moving, standing])
+    open_topic(tab, "Stops")
+    expect rows(tab) == ["1 | Birch Hollow | 4.300 km | {stop} | Overran"]
+    open_topic(tab, "Speeding")
+    [spell] = rows(tab) else panic("there's one spell")
+    expect spell.starts_with("1 | Over the curve for Birch Hollow | 4.300 km | {end} |")
+  }
+}
+
+test "a train that next stands over 100 m past the mark had left" {
+  tab = open_page()
+  open_rows(tab, "left.csv", stop_3_m_short + ["45,4349,18.7,-1", "65,4401,0,-1"])
+  expect score(tab) == "None, never over the curve"
+  open_topic(tab, "Stops")
+  expect rows(tab) == ["1 | Birch Hollow | 4.300 km | −3 m | 0:19 | On the mark"]
+}
