@@ -47,12 +47,17 @@ pub fn Review.new(route: Route, trace: Trace) -> Review {
     }
   }
 
-  // Nor is one that comes to rest in those 100 m, unless it had stopped on the mark.
-  claim every station in route.line.stops {
-    every rest in trace.rests() {
-      if trace.first < station.mark < rest <= station.mark + 100
-          and is_moving(trace, station.mark - 5, station.mark) {
-        any spell in result.spells { spell.stretch.has(station.mark) }
+  // One with a stand in those 100 m has overrun, whatever it did before or after. It's in a spell
+  // wherever it was moving between the mark and its call.
+  claim every call in result.calls {
+    mark = call.station.mark
+    every stand in trace.stands {
+      if mark < stand.at <= mark + 100 {
+        call.rest is some(rest) and mark < rest <= stand.at and every at in mark..rest {
+          if trace.points[at].speed > 0 {
+            any spell in result.spells { spell.stretch.has(at) }
+          }
+        }
       }
     }
   }
