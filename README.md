@@ -70,16 +70,18 @@ was decided here.
    any speed above the permitted one, on a braking curve too, with no tolerance. The peak is the
    greatest excess, and the top speed is given beside it. An excess of 5 km/h is serious. A
    spell that's still going when the log ends is ended at its last meter, and its card says so.
-4. **A stop's curve ends at its mark.** The train has called where it stood nearest the mark, within
-   100 m, and may then leave. Of two places as near, the first counts. Running past the mark before
-   that is speeding, as is ever passing the last station's. A train that never calls is held for
-   100 m past the mark, where it still could, so a worse overrun is never a shorter spell. A log
-   that begins at the mark or beyond isn't held for those 100 m. Up to 5 m short is on the mark. A
-   train that stops shorter than that, and then stands in the 100 m past the mark, has called there
-   and overrun. One that leaves without drawing up is "Short", with no spell. At the driver's desk
-   it may yet draw up. So after a stop that's 6 to 100 m short the desk tells the driver to, and
-   keeps that station and its curve until the train stands on the mark or its front is past it. A
-   stop further back isn't a call, and changes nothing.
+4. **A stop's curve ends at its mark.** A train with a stand in the 100 m past the mark has overrun,
+   even if it had stood on the mark first, and has called at the first such stand. A log can't show
+   whether a train meant to leave, so **setting off and stopping again within 100 m counts as an
+   overrun.** Any other train has called at its stand nearest the mark, within 100 m. It may then
+   leave. Running past the mark before that is speeding, as is ever passing the last station's. A
+   train that never calls is held for 100 m past the mark, where it still could, so a worse overrun
+   is never a shorter spell. A log that begins at the mark or beyond isn't held for those 100 m
+   unless it stands there, and Stops doesn't list a call at which the log begins. Up to 5 m short is
+   on the mark. A train that stops shorter than that, and leaves without drawing up, is "Short",
+   with no spell. At the driver's desk it may yet draw up. So after a stop that's 6 to 100 m short
+   the desk tells the driver to, and keeps that station and its curve until the train stands on the
+   mark or its front is past it. A stop further back isn't a call, and changes nothing.
 5. **Acceleration is early** if the train gains speed under power above the old limit, after the
    front has passed the board and before the rear has. A train that's above the old limit there in
    any other way is too fast. It has only waited if the log shows it within that limit all the way.
@@ -179,8 +181,7 @@ missed if it's over within a meter.
 - The limit in force is the lowest that any part of the train is in. So it's never applied before
   the front arrives, or lifted before the rear has left.
 - The braking at each meter is the train's own rate plus gravity on the average grade under it.
-- Each call is where rule 4 says, and each stop's curve is lifted where it says. Which of two places
-  as near counts is only tested.
+- Each call is where rule 4 says, and each stop's curve is lifted where it says.
 - The desk never lifts a station's curve before the train has stood on the mark or gone past it.
   Except at the last station, it does lift it once the train has stood on the mark, or has called
   short and gone past. That the desk is given the right stops and position, and its words, dial and
@@ -195,8 +196,9 @@ missed if it's over within a meter.
 - So breaking a limit with any carriage for a single meter is in a spell.
 - A train that comes up to a mark, and passes it without having stood in the 100 m before, is in a
   spell for the next 100 m, or until it stands.
-- A train that comes up to a mark and stands in the 100 m past it is in a spell at the mark, unless
-  it had stopped on it.
+- A train with a stand in the 100 m past a mark has always overrun there, and is in a spell at every
+  meter from the mark to its call in which it didn't stand. So one that stands at the mark and then
+  1 m past it has overrun with no spell.
 
 **Braking**
 
@@ -272,7 +274,7 @@ missed if it's over within a meter.
 - A rise is marked as good just if the log shows the train within the old limit from the board until
   its rear was clear.
 - Each station whose call or mark the run came up to has a note, which is marked as good just from
-  5 m short to the mark. That no other has one is only tested.
+  5 m short to the mark, and says "Overran" just beyond it. That no other has one is only tested.
 - There's one note for each leg, which holds its times due and due out, its arrival and departure to
   the nearest second, and its time in hand. It's marked as good just if it's on time, as a caution
   just if it's behind, and otherwise as a fault.

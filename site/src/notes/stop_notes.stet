@@ -34,11 +34,12 @@ pub fn report(trace: Trace, review: Review) -> Report {
   }
 }
 
-// A stop is good just from 5 m short of its mark up to the mark itself.
+// A stop is good just from 5 m short of its mark up to the mark itself, and beyond that it overran.
 spec fn describes(note: Note, call: Call) -> Bool {
   mark = call.station.mark
   note.gives("Mark", mark)
     and (note.tone == :fine) == (call.rest is some(rest) and mark - 5 <= rest <= mark)
+    and (note.verdict == "Overran") == (call.rest is some(rest) and rest > mark)
 }
 
 fn note_on(call: Call, trace: Trace) -> Note {

@@ -97,10 +97,9 @@ pub spec fn are_calls_on(calls: [Call], line: Line, start: Position, rests: [Pos
   }
 }
 
-// A train that stood in the 100 m past the mark, and never on it, called where it first did.
+// A train that stood in the 100 m past the mark called where it first did.
 spec fn is_call(chosen: Position?, rests: [Position], mark: Int) -> Bool {
-  has_overrun = (every rest in rests { rest < mark - 5 or rest > mark })
-    and any rest in rests { mark < rest <= mark + 100 }
+  has_overrun = any rest in rests { mark < rest <= mark + 100 }
   if not has_overrun { return is_nearest(chosen, rests, mark) }
   chosen is some(call)
     and rests.has(call)
@@ -128,9 +127,7 @@ spec fn release_of(call: Call, is_last: Bool, line: Line, start: Position) -> In
 fn calling_place(rests: [Position], mark: Position) -> Position? {
   claim is_call(result, rests, mark)
 
-  nearest = try nearest_rest(rests, mark)
-  if nearest >= mark - mark_tolerance { return nearest }
-  nearest_rest(rests.filter(rest => rest > mark), mark) else nearest
+  nearest_rest(rests.filter(rest => rest > mark), mark) else nearest_rest(rests, mark)
 }
 
 fn nearest_rest(rests: [Position], mark: Position) -> Position? {

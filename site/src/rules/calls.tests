@@ -14,14 +14,15 @@ test "a rest up to 100 m either side of the mark is a call" {
   expect halt_after([2899]).0 is none and halt_after([3101]).0 is none
 }
 
-test "of several rests the nearest is the call, and of two as near the first" {
-  expect halt_after([0, 2950, 2998, 3040]) == (-2, 2998)
-  expect halt_after([2950, 3020]) == (20, 3020)
-  expect halt_after([2996, 3004]) == (-4, 2996)
+test "of several rests up to the mark, the nearest is the call" {
+  expect halt_after([0, 2950, 2998, 3140]) == (-2, 2998)
+  expect halt_after([2996, 3000, 3101]) == (0, 3000)
 }
 
-test "a rest past the mark is the call if the train was over 5 m short before" {
-  expect halt_after([2994, 3007]) == (7, 3007) and halt_after([2995, 3007]) == (-5, 2995)
+test "the first rest in the 100 m past the mark is the call, wherever the train stood before" {
+  expect halt_after([0, 2950, 2998, 3040]) == (40, 3040) and halt_after([2950, 3020]) == (20, 3020)
+  expect halt_after([2996, 3004]) == (4, 3004) and halt_after([3000, 3100]) == (100, 3100)
+  expect halt_after([2994, 3007]) == (7, 3007) and halt_after([2995, 3007]) == (7, 3007)
   expect halt_after([2990, 3010]) == (10, 3010) and halt_after([2990, 3050, 3080]) == (50, 3050)
   expect halt_after([2990, 3100]) == (100, 3100) and halt_after([2990, 3101]) == (-10, 2990)
 }
@@ -44,6 +45,11 @@ test "at the desk a short stop changes nothing, until the front is past the mark
   expect permitted_at_desk([320, 4260, 4294], 4300) == [19, 0, 0]
   expect permitted_at_desk([320, 4260], 4301) == [100, 100, 100]
   expect permitted_at_desk([320, 4260, 4295], 4295) == [19, 100, 100]
+}
+
+test "at the desk a stand on the mark lifts the curve, and an overrun only puts it back behind" {
+  expect permitted_at_desk([320, 4297], 4303) == [19, 100, 100]
+  expect permitted_at_desk([320, 4297, 4304], 4304) == [19, 0, 100]
 }
 
 test "at the desk a train that never called is still held past the mark, as is any at the last stop" {

@@ -119,13 +119,8 @@ proof fn stops_hold(route: Route, trace: Trace, calls: [Call], ceiling: [Speed])
     }
   }
 
-  claim every station in route.line.stops {
-    every rest in trace.rests() {
-      if trace.first < station.mark < rest <= station.mark + 100
-          and is_moving(trace, station.mark - 5, station.mark) {
-        ceiling[station.mark] == 0
-      }
-    }
+  claim every call in calls {
+    every at in call.station.mark..call.place() { ceiling[at] == 0 }
   }
 }
 

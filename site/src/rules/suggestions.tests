@@ -59,11 +59,14 @@ test "with none in hand nothing is suggested" {
 test "an approach that's on no finished leg has all that's spare, however late the train is" {
   times: List<Booked> = [0, 1000, 1000, 2000]
 
-  // It calls at Halt, and then brakes to another stand 100 m on before it leaves.
-  moves_up = two_legs[..8].list()
-    + log_of([(365, 3020, 30, 1), (370, 3060, 30, -4), (380, 3100, 0, 4), (400, 3200, 36, 1)])
+  // It calls 1 m past Halt's mark, and then brakes to another stand 99 m on before it leaves.
+  onward = log_of([(365, 3020, 30, 1), (370, 3060, 30, -4), (380, 3100, 0, 4), (400, 3200, 36, 1)])
+  moves_up = two_legs[..6].list() + log_of([(330, 3001, 0, -2), (360, 3001, 0, 4)]) + onward
   between = suggested(moves_up, times, 2000)[2]
   expect between.1 > 0 and between == suggested(moves_up, generous, 2000)[2]
+
+  // After a stand on the mark, that other stand is the call, so the approach is on the leg.
+  expect suggested(two_legs[..8].list() + onward, times, 2000)[2] == (0, 0)
 
   // It misses Halt, and the log ends before the next station.
   runs_through = two_legs[..5].list() + log_of([(390, 3600, 36, -2), (400, 3680, 22, -2)])
