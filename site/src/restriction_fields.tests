@@ -181,3 +181,32 @@ test "what's won by speeding through a restriction isn't time in hand" {
   set_restriction(tab, "1.4", "1.8", "30")
   expect rows(tab)[0].ends_with("| 48.6 s | On time")
 }
+
+test "a board that the train's limit doesn't fall at isn't braked for, or its rise listed" {
+  tab = open_restricted(["0,1000,72,1", "60,2200,72,-3", "70,2375,54,0", "90,2675,54,0"])
+  for to in ["2.35", "2.4"] {
+    set_restriction(tab, "1.4", to, "60")
+    open_topic(tab, "Braking")
+    [row] = rows(tab) else panic("there's one application")
+    expect row.contains("| −882 m |") and row.ends_with("Late")
+    open_topic(tab, "Acceleration")
+    expect score(tab) == "None early, of 0 higher limits"
+  }
+}
+
+test "a rise isn't listed if the front is in as low a limit before the rear clears it" {
+  tab = open_restricted(["0,600,36,1", "70,1300,36,1"])
+  set_restriction(tab, "0.75", "1", "40")
+  open_topic(tab, "Acceleration")
+  [row] = rows(tab) else panic("there's one rise")
+  expect row.starts_with("1 | Leaving the 40 limit | 1.000 km | 1.160 km |")
+}
+
+test "a higher board doesn't hide a missed restriction that the rear is still in" {
+  tab = open_restricted(["0,2000,54,1", "28,2420,54,-4", "38,2534,28,0", "50,2627,28,1"])
+  set_restriction(tab, "2.2", "2.35", "30")
+  open_topic(tab, "Braking")
+  [row] = rows(tab) else panic("there's one application")
+  expect row.starts_with("1 | Braking for the 30 limit | 2.420 km | 54.0 km/h | −324 m |")
+  expect row.ends_with("Late")
+}
