@@ -67,6 +67,38 @@ test "under any restriction, a run can be put into words, and each note has its 
   }
 }
 
+// Places at the test line's boards and at its end, and up to a train's length from them.
+const edges: List<Position> = [0, 400, 900, 980, 1000, 1500, 1520, 1600, 2200, 3920, 4000]
+
+fn braking_and_power(route: Route, trace: Trace) -> List<Report> {
+  review = Review(route, trace)
+  [braking_notes.report(route, review), power_notes.report(trace, review)]
+}
+
+test "restrictions that hold a train to the same limits give the same Braking and Acceleration" (
+  places: (u8, u8),
+  speed: u8,
+  train: Train,
+  start: u8,
+  strides: List<(u16, u8, Speed, Notch)>,
+) {
+  set_time_limit(120s)
+  (first, second) = (edges[Int(places.0) % edges.size], edges[Int(places.1) % edges.size])
+  (line, limit) = (test_route().line, [3600, 2000, 3600, 5000][Int(speed) % 4])
+
+  // They all have one end at the first place.
+  routes = ([second].list() + edges).filter(other => other != first).map(other => {
+    Route(restricted(line, Zone { from: min(first, other), to: max(first, other), limit }), train)
+  })
+
+  trace = wild_trace(start, strides)
+  for route in routes[1..].filter(
+    it => it.limits == routes[0].limits and it.line != routes[0].line
+  ) {
+    expect braking_and_power(route, trace) == braking_and_power(routes[0], trace)
+  }
+}
+
 test "any run with a departure can be timed, and only at stations that Stops lists" (
   visits: List<(u8, u8, u8, Notch)>,
 ) {

@@ -8,6 +8,7 @@ import ./margins { Application, applications_of, are_applications_of }
 import ./route { Route }
 import ./speeding { Spell, are_spells_of, spells_of }
 import ./stretches { Stretch }
+import ./targets { Target }
 import ./trace { Trace }
 import ./units { Speed }
 
@@ -86,6 +87,17 @@ pub fn Review.new(route: Route, trace: Trace) -> Review {
     } else {
       it.verdict() != :too_light
     }
+  }
+
+  // A board is only braked for, or missed, if the whole train's limit falls to it there.
+  claim every it in result.applications {
+    Target { at, speed, station } = it.target
+    station is not none or (0 < at < route.limits.size and speed == route.limits[at] < route.limits[at - 1])
+  }
+
+  // A rise is only listed if the whole train's limit rises as the rear clears it.
+  claim every it in result.clearances {
+    0 < it.clear < route.limits.size and route.limits[it.clear] > route.limits[it.clear - 1]
   }
 
   // The Braking and Speeding topics never contradict each other.
