@@ -132,9 +132,10 @@ was decided here.
     sliders back to their suggestions, and lifting it brings back every figure as it was without it.
 14. **A restriction is a limit like any other,** so it holds until the rear has cleared it, and a
     train that's above it is always in a spell. It never raises a limit: where the line's own is
-    lower, that one holds. Braking and Acceleration go by the lower of the two at each meter. So a
-    board that changes nothing, be it the line's or the restriction's, isn't braked for or listed.
-    It's still drawn.
+    lower, that one holds. Braking and Acceleration go by the limit that the whole train is under. A
+    board, be it the line's or the restriction's, is only braked for or missed if that limit falls
+    as the front reaches it. A rise is only listed if that limit rises as the rear clears it, which
+    it can't within a train's length of the buffers. Every board is still drawn.
 
 A score with nothing to judge is gray. For Braking, Acceleration, Coasting, Stops and Timekeeping,
 that's when it has no rows.
@@ -208,7 +209,8 @@ missed if it's over within a meter.
   ahead, however near. It's for a board that's already been passed just when rule 2 says. The
   verdict follows rule 2's thresholds. If even the start of the line is too late, the card gives
   its figures as bounds, which is only tested.
-- A brake is only late if the train was above its permitted speed as it went on, given that no board
+- A board is only braked for, or missed, if the whole train's limit falls there.
+- A brake is only late if the train was above its permitted speed as it went on, given that no mark
   is beyond the line's end. One that went on within the limit but above a braking curve always is.
 - A brake during which speeding turns serious is always "Late" or "Too light", and no other is "Too
   light".
@@ -218,7 +220,8 @@ missed if it's over within a meter.
 
 **Acceleration**
 
-- Each rise in the posted limit that the train was across during the run is listed.
+- Each rise in the whole train's limit is listed once, if the train was across its board during the
+  run, and no other is.
 - Acceleration is early just if the train gained speed under power above the old limit, with its
   front past the board and its rear not yet. That's found at its first meter, wherever the log
   begins or ends, and that meter is always in a spell too.
@@ -259,9 +262,9 @@ missed if it's over within a meter.
   spell.
 - While any carriage is in the restriction, the limit in force is the lower of its speed and the
   line's own. Everywhere else short of the buffers, it's the line's own.
-- A restriction changes no gradient or station, and everything above is proved with one too. That a
-  board which changes nothing isn't braked for or listed (rule 14) is only tested, and REVIEWS.md
-  has a case where it fails.
+- A restriction changes no gradient or station, and everything above is proved with one too.
+- Two restrictions that hold the train to the same limit at every meter give the same applications
+  and rises, with the same margins and verdicts. That their cards read the same is only tested.
 - With no restriction, the line is exactly as it was. That lifting one brings back every figure on
   the page is only tested, as are reading the fields and the reasons.
 

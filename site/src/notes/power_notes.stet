@@ -2,7 +2,7 @@
 import ../rules/clearances { Clearance }
 import ../rules/review { Review }
 import ../rules/trace { Trace }
-import ../wording { board, kilometers, kmh, meters, seconds }
+import ../wording { kilometers, kmh, meters, seconds }
 import ./note { Measure, Note, Report, Tone, figure }
 
 // What the train did between the board and the rear's clearing it.
@@ -32,7 +32,7 @@ pub fn report(trace: Trace, review: Review) -> Report {
 
 // The note is a fault just if the driver jumped the limit, and says by how much.
 spec fn describes(note: Note, clearance: Clearance) -> Bool {
-  note.gives("Board", clearance.zone.to)
+  note.gives("Board", clearance.board)
     and note.gives("Rear clear", clearance.clear)
     and note.gives("Early by", clearance.clear - (clearance.jumped_at else clearance.clear))
     and (note.tone == :fault) == (clearance.jumped_at is not none)
@@ -40,21 +40,21 @@ spec fn describes(note: Note, clearance: Clearance) -> Bool {
 
 // The log shows the train within the old limit all the way from the board until its rear was out.
 spec fn is_seen_to_wait(clearance: Clearance, trace: Trace) -> Bool {
-  Clearance { zone, clear, jumped_at } = clearance
+  Clearance { limit, board, clear, jumped_at } = clearance
   jumped_at is none
-    and trace.first <= zone.to
+    and trace.first <= board
     and clear < trace.points.size
-    and every at in zone.to..clear { trace.points[at].speed <= zone.limit }
+    and every at in board..clear { trace.points[at].speed <= limit }
 }
 
 fn conduct_of(clearance: Clearance, trace: Trace) -> Conduct {
-  Clearance { zone, clear, jumped_at } = clearance
+  Clearance { limit, board, clear, jumped_at } = clearance
   if jumped_at is not none { return :early }
-  for at in zone.to..min(clear, trace.points.size) {
-    if trace.points[at].speed > zone.limit { return :too_fast }
+  for at in board..min(clear, trace.points.size) {
+    if trace.points[at].speed > limit { return :too_fast }
   }
 
-  if trace.first <= zone.to and clear <= trace.last() { :waited } else { :unlogged }
+  if trace.first <= board and clear <= trace.last() { :waited } else { :unlogged }
 }
 
 fn worst_of(conducts: [Conduct]) -> (Text, Tone) {
@@ -69,30 +69,30 @@ fn worst_of(conducts: [Conduct]) -> (Text, Tone) {
 }
 
 fn note_on(clearance: Clearance, trace: Trace) -> Note {
-  Clearance { zone, clear, jumped_at } = clearance
+  Clearance { limit, board, clear, jumped_at } = clearance
   early = clearance.meters_early() else 0
   conduct = conduct_of(clearance, trace)
   has_cleared = clear <= trace.last()
   Note {
-    id: zone.to,
-    title: "Leaving the {board(zone.limit)} limit",
+    id: board,
+    title: "Leaving the {wording.board(limit)} limit",
     verdict: conduct.label,
     tone: conduct.tone,
-    story: story_of(conduct, board(zone.limit), early),
+    story: story_of(conduct, wording.board(limit), early),
     figures: [
-      figure("Board", zone.to, kilometers),
+      figure("Board", board, kilometers),
       figure("Rear clear", clear, kilometers),
       figure("Speed by then", trace.point(clear).speed, kmh).if_known(has_cleared),
       figure("Early by", early, meters),
       figure("As time", trace.time_between(clear - early, clear), seconds).if_known(has_cleared),
     ],
     pin: min(clear - early, trace.last()),
-    from: zone.to,
+    from: board,
     to: clear,
     measure: Measure {
-      from: jumped_at else zone.to,
+      from: jumped_at else board,
       to: clear,
-      speed: max(zone.limit, trace.point(clear).speed),
+      speed: max(limit, trace.point(clear).speed),
       label: if conduct == :early { "{meters(early)} early" } else { "the train's length" },
     },
   }

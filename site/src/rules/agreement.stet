@@ -2,10 +2,10 @@
 // This proves that the two agree, so a limit that one of them overlooked would show up here.
 import ./calls { Call }
 import ./ceiling { is_ceiling_of, is_permissible }
-import ./line { Zone }
+import ./limits { falls_at }
 import ./margins { Application, is_measured }
 import ./route { Route }
-import ./targets { Target, can_run_on, is_ahead, is_in_time, is_lower, slows_in_time }
+import ./targets { Target, can_run_on, is_ahead, is_in_time, slows_in_time }
 import ./trace { Trace }
 import ./units { Position, Speed }
 
@@ -74,26 +74,21 @@ proof fn targets_suffice(route: Route, calls: [Call], at: Position, speed: Speed
   require can_run_on(route, calls, at, speed, at)
   claim is_permissible(route, calls, at, speed)
 
-  prove every zone in route.line.zones {
-    if zone.from > at and zone.limit < speed and zone.from <= route.line.length {
-      slows_in_time(route.braking, at, speed, zone.from, zone.limit)
-    }
+  prove every ahead in at..=route.line.length {
+    slows_in_time(route.braking, at, speed, ahead, route.limits[ahead])
   } by {
-    every_board_is_met(route, calls, at, speed, zone)
+    every_limit_is_met(route, calls, at, speed, ahead)
   }
 }
 
-// A board that isn't a fall in the limit follows one that's at least as low, and is met if that is.
-proof fn every_board_is_met(route: Route, calls: [Call], at: Position, speed: Speed, zone: Zone) {
-  require at <= route.line.length and speed <= route.limits[at]
+// A meter at which the limit doesn't fall follows one that's at least as low, and is met if that
+// is.
+proof fn every_limit_is_met(route: Route, calls: [Call], at: Position, speed: Speed, ahead: Int) {
+  require at <= ahead <= route.line.length and speed <= route.limits[at]
   require can_run_on(route, calls, at, speed, at)
-  require route.line.zones.has(zone) and at < zone.from <= route.line.length and zone.limit < speed
-  decreases zone.from
-  claim slows_in_time(route.braking, at, speed, zone.from, zone.limit)
+  decreases ahead
+  claim slows_in_time(route.braking, at, speed, ahead, route.limits[ahead])
 
-  if is_lower(route, zone) { return }
-  if route.line.zones.first_where(it => it.from < zone.from <= it.to and it.limit <= zone.limit)
-      is some(before) {
-    every_board_is_met(route, calls, at, speed, before)
-  }
+  if route.limits[ahead] >= speed or falls_at(route.limits, ahead) { return }
+  every_limit_is_met(route, calls, at, speed, ahead - 1)
 }

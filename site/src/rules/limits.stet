@@ -23,6 +23,28 @@ pub fn limit_for(zones: [Zone], front: Position, length: Position) -> Speed {
   lowest
 }
 
+// Whether the limit that the whole train is under falls as its front reaches this meter.
+pub spec fn falls_at(limits: [Speed], at: Int) -> Bool {
+  0 < at < limits.size and limits[at] < limits[at - 1]
+}
+
+pub spec fn are_falls_in(falls: [Size], limits: [Speed]) -> Bool {
+  (every at in falls { falls_at(limits, at) }) and every at in 0..limits.size {
+    if falls_at(limits, at) { falls.has(at) }
+  }
+}
+
+pub fn falls_in(limits: [Speed]) -> List<Size> {
+  claim are_falls_in(result, limits)
+
+  var falls = List<Size>()
+  for at in 1..limits.size {
+    if limits[at] < limits[at - 1] { falls.push(at) }
+  }
+
+  falls
+}
+
 // No carriage is ever allowed through a zone faster than that zone's limit.
 pub proof fn protects_every_carriage(zones: [Zone], front: Position, length: Position) {
   claim every carriage in front - length..=front {

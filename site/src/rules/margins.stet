@@ -1,10 +1,11 @@
 // How much room the driver had left at each brake application.
 import ./calls { Call }
+import ./limits { falls_at }
 import ./route { Braking, Route }
 import ./speeding { is_onset, serious_onset }
 import ./stretches { Stretch, stretches_of }
 import ./targets {
-  Target, can_run_on, is_ahead, is_board, is_in_time, is_last_point, is_lower, last_braking_point,
+  Target, can_run_on, is_ahead, is_board, is_in_time, is_last_point, last_braking_point,
 }
 import ./trace { Point, Trace }
 import ./units { Position, Speed, one_kmh, time_to_cover }
@@ -205,32 +206,26 @@ fn missed_board(route: Route, trace: Trace, at: Position) -> Target? {
   }
 
   passed = targets.lower_limits(route).filter(board => board.at <= at)
-  board = try passed.min_by(board => (at - board.at, board.speed))
-  prove every zone in route.line.zones {
-    if is_lower(route, zone) and zone.from <= at {
-      zone.from < board.at or (zone.from == board.at and board.speed <= zone.limit)
-    }
-  }
+  board = try passed.max_by(board => board.at)
+  prove every since in board.at + 1..=at { not falls_at(route.limits, since) }
 
   is_still_over = trace.points[board.at..at + 1].all(point => point.speed > board.speed)
-  if is_still_over and route.limits[at] == board.speed { board } else { none }
+  if not is_still_over or route.limits[at] != board.speed { return none }
+  prove is_missed(route, trace, at, board.at, route.limits[board.at])
+  board
 }
 
 spec fn has_missed_a_board(route: Route, trace: Trace, at: Int) -> Bool {
-  any zone in route.line.zones {
-    is_lower(route, zone) and is_missed(route, trace, at, zone.from, zone.limit)
+  any board, limit in route.limits {
+    falls_at(route.limits, board) and is_missed(route, trace, at, board, limit)
   }
 }
 
-// The board is the last lower one that the train passed, its limit is still the one in force, and
-// the train has been above it ever since. Of two boards at one place, the lower counts.
+// The board is the last at which the train's limit fell, that limit is still the one in force, and
+// the train has been above it ever since.
 spec fn is_missed(route: Route, trace: Trace, at: Int, board: Int, limit: Int) -> Bool {
   0 <= board <= at < min(trace.points.size, route.limits.size)
     and route.limits[at] == limit
     and (every since in board..=at { trace.points[since].speed > limit })
-    and every zone in route.line.zones {
-      if is_lower(route, zone) and board <= zone.from <= at {
-        zone.from == board and zone.limit >= limit
-      }
-    }
+    and every since in board + 1..=at { not falls_at(route.limits, since) }
 }

@@ -1,6 +1,6 @@
 // A temporary speed restriction, and the line as it is with one.
 import ./limits { limit_for }
-import ./line { Line, Zone }
+import ./line { Line, Train, Zone }
 import ./review { Review }
 import ./route { Route }
 import ./trace { Trace }
@@ -25,8 +25,7 @@ pub fn read_limit(text: Str) -> Speed? {
 }
 
 // The rules are only ever given a line, so they treat a restriction as they do any other limit. Its
-// zones are laid out afresh, since one that overlapped others would list a rise twice, or list one
-// that never comes into force.
+// zones are laid out afresh, with no overlaps, since the chart draws the posted limit along them.
 pub fn restricted(line: Line, restriction: Zone?) -> Line {
   claim identical(result, Line { ..line, zones: result.zones })
 
@@ -121,4 +120,30 @@ pub proof fn only_lowers(line: Line, works: Zone, front: Position, length: Posit
       zone.limit == posted_with(line, works, max(zone.from, rear))
     }
   }
+}
+
+// Two restrictions that hold the train to the same limit at every meter give the same applications
+// and rises.
+pub proof fn only_limits_count(
+  line: Line,
+  a: Zone?,
+  b: Zone?,
+  one: Route,
+  other: Route,
+  trace: Trace,
+  first: Review,
+  second: Review,
+) {
+  require identical(one, Route(restricted(line, a), one.train))
+  require identical(other, Route(restricted(line, b), one.train))
+  require one.limits == other.limits
+  require identical(first, Review(one, trace)) and identical(second, Review(other, trace))
+  claim first.clearances == second.clearances
+  claim first.applications == second.applications
+
+  prove one.falls == other.falls
+  prove one.heights == other.heights
+  prove one.braking == other.braking
+  prove first.calls == second.calls
+  prove first.ceiling == second.ceiling
 }

@@ -1,5 +1,4 @@
 import ./helpers { test_route, test_trace, test_train, wild_trace }
-import ./line { Train }
 import ./review { Review }
 import ./route { Route }
 import ./targets { lower_limits }
@@ -19,7 +18,7 @@ fn falls(route: Route) -> List<(Int, Int)> {
 // Where the limit rises, and from how many km/h.
 fn rises(route: Route) -> List<(Int, Int)> {
   review = Review(route, test_trace([(0, 10, 0), (4000, 10, 0)]))
-  review.clearances.map(it => (Int(it.zone.to), it.zone.limit / 100))
+  review.clearances.map(it => (Int(it.board), it.limit / 100))
 }
 
 test "a place is read to the meter, from one end of the line to the other" {
@@ -58,6 +57,20 @@ test "a restriction that shares its ends with a zone has one fall and one rise" 
   expect falls(route) == [(1000, 20)] and rises(route) == [(1500, 20)]
 }
 
+// The test train is 100 m long.
+test "a board only counts if the train's limit changes there, which a meter's gap allows" {
+  (joined, apart) = (route_with(500, 900, 36), route_with(500, 899, 36))
+  expect falls(joined) == [(500, 36)] and rises(joined) == [(1500, 36)]
+  expect falls(apart) == [(500, 36), (1000, 36)] and rises(apart) == [(899, 36), (1500, 36)]
+  expect falls(route_with(1600, 1700, 20)) == [(1000, 36), (1600, 20)]
+  expect rises(route_with(1600, 1700, 20)) == [(1700, 20)]
+}
+
+test "a rise isn't listed if the line ends before the rear can clear it" {
+  expect rises(route_with(3500, 3900, 20)) == [(1500, 36), (3900, 20)]
+  expect rises(route_with(3500, 3901, 20)) == [(1500, 36)]
+}
+
 test "a restriction may be a meter long at either end of the line, or cover all of it" {
   expect [100, 101].map(at => route_with(0, 1, 10).limits[at]) == [1000, 7200]
   expect [3998, 3999, 4000].map(at => route_with(3999, 4000, 10).limits[at]) == [7200, 1000, 1000]
@@ -87,6 +100,6 @@ test "under any restriction, each limit is the lower of the two, and speeding is
     }
   }
 
-  boards = review.clearances.map(it => it.zone.to)
+  boards = review.clearances.map(it => it.board)
   expect boards.is_sorted_by(at => at) and Set.of(boards).size == boards.size
 }

@@ -92,7 +92,8 @@ pub fn Review.new(route: Route, trace: Trace) -> Review {
   // A board is only braked for, or missed, if the whole train's limit falls to it there.
   claim every it in result.applications {
     Target { at, speed, station } = it.target
-    station is not none or (0 < at < route.limits.size and speed == route.limits[at] < route.limits[at - 1])
+    station is not none
+      or (0 < at < route.limits.size and speed == route.limits[at] < route.limits[at - 1])
   }
 
   // A rise is only listed if the whole train's limit rises as the rear clears it.

@@ -1,5 +1,5 @@
 // A line as one train finds it: the limit, the gradient and the braking at every meter.
-import ./limits { limit_for }
+import ./limits { are_falls_in, falls_in, limit_for }
 import ./line { Line, Train }
 import ./units { Position, Speed, energy_per_acceleration }
 
@@ -16,10 +16,13 @@ pub type Route {
   pub readonly heights: List<Int>,
   pub readonly limits: List<Speed>,
   pub readonly braking: List<Braking>,
+  // The positions at which `limits` falls, which are few.
+  pub readonly falls: List<Size>,
 }
   claim is_profile_of(@heights, @line)
   claim @limits.size == @line.length + 1 and @braking.size == @line.length + 1
   claim every at in 0..=@line.length { @limits[at] == limit_for(@line.zones, at, @train.length) }
+  claim are_falls_in(@falls, @limits)
   claim every at in 0..=@line.length {
     @braking[at] == full_brake(@train, @heights[at] - @heights[max(at - @train.length, 0)])
   }
@@ -33,7 +36,7 @@ pub fn Route.new(line: Line, train: Train) -> Route {
     line.length + 1,
     at => Braking(braking_with(train, rise_under(heights, at, train))),
   )
-  Route { line, train, heights, limits, braking }
+  Route { line, train, heights, falls: falls_in(limits), limits, braking }
 }
 
 // The limit on the last board that the front has passed.

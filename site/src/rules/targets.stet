@@ -1,25 +1,22 @@
 // What a driver brakes for, and the last point at which they can.
 import ./calls { Call }
-import ./limits { limit_for }
-import ./line { Zone }
+import ./limits { falls_at }
 import ./route { Braking, Route, level_braking }
 import ./units { Position, Speed, energy_of }
 
 // The train has to be down to `speed` by `at`. A lower limit has no station.
 pub data Target { at: Position, speed: Speed, station: Text? = none }
 
-// The boards at which the limit falls.
+// The boards at which the limit that the whole train is under falls.
 pub fn lower_limits(route: Route) -> List<Target> {
   claim every board in result { is_board(route, board) }
-  claim every zone in route.line.zones {
-    if is_lower(route, zone) {
-      any board in result { board.at == zone.from and board.speed == zone.limit }
+  claim every at in 0..route.limits.size {
+    if falls_at(route.limits, at) {
+      any board in result { board.at == at }
     }
   }
 
-  route.line.zones
-    .filter(zone => zone.from > 0 and zone.limit < route.posted_limit(zone.from - 1))
-    .map(zone => Target { at: zone.from, speed: zone.limit })
+  route.falls.map(at => Target { at, speed: route.limits[at] })
 }
 
 // All that a train at this speed has still to slow down for.
@@ -27,9 +24,9 @@ pub fn targets_ahead(route: Route, calls: [Call], at: Position, speed: Speed) ->
   claim every target in result { is_ahead(route, calls, at, speed, target) }
 
   // However near its board is, no limit is left out, and nor is any stop.
-  claim every zone in route.line.zones {
-    if is_lower(route, zone) and zone.from > at and zone.limit < speed {
-      any target in result { target.at == zone.from and target.speed == zone.limit }
+  claim every board, limit in route.limits {
+    if falls_at(route.limits, board) and board > at and limit < speed {
+      any target in result { target.at == board and target.speed == limit }
     }
   }
 
@@ -45,15 +42,10 @@ pub fn targets_ahead(route: Route, calls: [Call], at: Position, speed: Speed) ->
   lower_limits(route).filter(board => board.at > at and board.speed < speed) + stops
 }
 
-// Whether the zone's limit is lower than the one that's posted just before it.
-pub spec fn is_lower(route: Route, zone: Zone) -> Bool {
-  zone.from > 0 and zone.limit < limit_for(route.line.zones, zone.from - 1, 0)
-}
-
 pub spec fn is_board(route: Route, target: Target) -> Bool {
-  target.station is none and any zone in route.line.zones {
-    is_lower(route, zone) and target.at == zone.from and target.speed == zone.limit
-  }
+  target.station is none
+    and falls_at(route.limits, target.at)
+    and target.speed == route.limits[target.at]
 }
 
 // Whether the target is a lower limit or a stop that a train here has still to slow down for.
@@ -68,9 +60,9 @@ pub spec fn is_ahead(route: Route, calls: [Call], at: Int, speed: Int, target: T
 // Whether a train at `at` could run on to `from`, and still meet all that's ahead of it on the
 // line.
 pub spec fn can_run_on(route: Route, calls: [Call], at: Int, speed: Int, from: Int) -> Bool {
-  (every zone in route.line.zones {
-    if is_lower(route, zone) and zone.from > at and zone.limit < speed {
-      slows_in_time(route.braking, from, speed, zone.from, zone.limit)
+  (every board, limit in route.limits {
+    if falls_at(route.limits, board) and board > at and limit < speed {
+      slows_in_time(route.braking, from, speed, board, limit)
     }
   })
     and every call in calls {
