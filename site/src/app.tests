@@ -1,4 +1,4 @@
-import test_tabs { css, open_tab }
+import test_tabs { BrowserTab, css, open_tab, wait }
 import ./reading { open_page, open_rows, open_topic, score, score_tone }
 
 with test_tabs
@@ -46,6 +46,47 @@ test "all six scores can be read whole, at any width" {
     for i in 1..=6 {
       expect not tab.overflows_horizontally(css(".scores > :nth-child({i})"))
     }
+  }
+}
+
+// The rows of the instructor's log, as the page saves it.
+fn instructors_rows(tab: BrowserTab) -> List<Text> {
+  tab.type("Run", "Instructor's run")
+  tab.click("Save log")
+  tab.downloads()[0].text().lines()[1..].map(row => Text(row))
+}
+
+// Keeps the last row, and those whose time is a multiple of so many seconds.
+fn thinned(log: [Text], seconds: Int) -> List<Text> {
+  log[..log.size - 1].filter(row => row.cut(',').0.to_int() is some(time) and time % seconds == 0)
+    + log[log.size - 1..]
+}
+
+fn warnings(tab: BrowserTab) -> List<Text> { tab.texts(css(".gap-warning")) }
+
+test "a log with few samples has a warning by its scores, for as long as it's chosen" {
+  set_time_limit(120s)
+  tab = open_page()
+  open_rows(tab, "sparse.csv", thinned(instructors_rows(tab), 10))
+  warning: List<Text> = [
+    "The train moved between samples that are up to 10 s apart. What's found between samples is an estimate, which can add faults or miss them.",
+  ]
+  expect score(tab).starts_with("3 spells") and warnings(tab) == warning
+  for run in ["Priya, in a hurry", "Tom, first solo", "Instructor's run"] {
+    tab.type("Run", run)
+    expect warnings(tab) == []
+  }
+
+  tab.type("Run", "sparse")
+  open_topic(tab, "Stops")
+  wait(1m)
+  expect warnings(tab) == warning
+  for (width, height) in [(1366, 900), (390, 844)] {
+    tab.resize(width, height)
+    (scores, box) = (tab.bounding_box(css(".scores")), tab.bounding_box(css(".gap-warning")))
+    expect 0.0 <= box.y - (scores.y + scores.height) < 20.0 and box.y + box.height <= F64(height)
+    expect box.x >= 0.0 and box.x + box.width <= F64(width)
+    expect not tab.overflows_horizontally(css(".gap-warning"))
   }
 }
 
