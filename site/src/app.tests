@@ -90,6 +90,35 @@ test "a log with few samples has a warning by its scores, for as long as it's ch
   }
 }
 
+test "however a clean run is thinned, it has no spell or else a warning that gives its spacing" {
+  set_time_limit(120s)
+  tab = open_page()
+  log = instructors_rows(tab)
+  for seconds in 1..=15 {
+    open_rows(tab, "every {seconds}.csv", thinned(log, seconds))
+    if seconds <= 3 {
+      expect score(tab) == "None, never over the curve" and warnings(tab) == []
+    } else {
+      expect warnings(tab).any(it => it.contains("up to {seconds} s apart"))
+    }
+  }
+}
+
+test "there's no warning for a long gap that's a stand, or for a drive at the desk" {
+  tab = open_page()
+  open_rows(tab, "stand.csv", ["0,320,0,0", "30,320,0,4", "31,320,3,4", "32,322,6,4"])
+  expect tab.has_text(css("hgroup"), "2 m in") and warnings(tab) == []
+  tab.set_frame_rate(4)
+  tab.click("Drive it yourself")
+  for notch in ["0", "4", "-4", "4"] {
+    tab.type("Power and brake handle", notch)
+    wait(4s)
+  }
+
+  tab.click("Review my run")
+  expect tab.texts(css(".masthead option")).last() == "Your run" and warnings(tab) == []
+}
+
 test "no session of random steps makes the page panic" {
   set_time_limit(120s)
   tab = open_page()
