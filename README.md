@@ -44,6 +44,10 @@ page adds up the distance that's logged, and the one that the mean of their two 
 refuses the log if the larger total is 200 m or more, and the smaller is under 80% of it. Longer
 gaps are believed, so a log that has only those opens whatever its units.
 
+If the train moved between two neighboring samples that are over 3 s apart, a warning under the
+scores gives the longest such gap, since what's found between samples is an estimate. It has moved
+unless both are part of one stand (rule 8). The warning changes no figure.
+
 A log that the page saved always opens again. One that would come to over 20 MB in the page's own
 form is saved just as it was opened.
 
@@ -174,6 +178,8 @@ missed if it's over within a meter.
 - A meter's speed is 0 if any of its samples shows the train at rest. Otherwise it's the last one's,
   or a peak among them, and none of them is faster than both that meter and the one before.
 - Samples are gathered into stands just as rule 8 says, and a train only calls at a stand's place.
+- A long gap is found just if the train moved in one of over 3 s, and it's the longest such. That the
+  page then warns of it is only tested.
 - The train only stands where a sample shows it standing. Between two samples, the brake is on just
   if the first shows it on a moving train.
 

@@ -21,6 +21,7 @@ view Page() {
     <Masthead/>
     <main>
       <views.Scores/>
+      <views.GapWarning/>
       <tabs.Panel id="topics" class="desk">
         <section class="panel run-panel" aria-label="The run">
           <Chart/>

@@ -1,4 +1,5 @@
 // The run that's under review, and all that follows from it.
+import ./rules/gaps
 import ./rules/legs { Leg, legs_of }
 import ./rules/line { Train, Zone }
 import ./rules/restriction { restricted }
@@ -25,6 +26,7 @@ pub live trace = Trace(@run.samples)
 pub live review = Review(@route, @trace)
 pub live instructor_trace = Trace(@runs[instructor_index].samples)
 
+pub live untrusted_gap = gaps.untrusted_gap(@run.samples)
 pub live start = first_departure(moor_line, @run.samples)
 
 pub live legs: List<Leg> = if @start is some(start) {

@@ -38,6 +38,9 @@ pub fn from_mark(overrun: Int) -> Text {
 
 pub fn seconds(milliseconds: Int) -> Text { "{tenths(rounded(milliseconds, 100))} s" }
 
+// With no rounding, so that a time that's just over a bound doesn't read as the bound itself.
+pub fn exact_seconds(milliseconds: Int) -> Text { "{F64(milliseconds) / 1000.0} s" }
+
 pub fn clock(milliseconds: Int) -> Text {
   whole = rounded(milliseconds, 1000)
   "{whole / 60}:{(whole % 60).zero_pad(2)}"
@@ -62,6 +65,7 @@ expect [kmh(6374), kmh(6375), seconds(-1175), seconds(-49)]
   == ["63.7 km/h", "63.8 km/h", "−1.2 s", "0.0 s"]
 
 expect [kilometers(725), kilometers(13_005), meters(-1409)] == ["0.725 km", "13.005 km", "−1,409 m"]
+expect [10_000, 12_500, 3001].map(exact_seconds) == ["10 s", "12.5 s", "3.001 s"]
 expect [clock(59_500), percent(1, 3), percent(1, 0)] == ["1:00", "33.3%", "0.0%"]
 
 expect [gradient(-3520, 160), gradient(800, 160), gradient(70, 160)]

@@ -35,6 +35,9 @@
 .scores strong { color: var(--tone); font-size: 1.3rem; line-height: 1.25 }
 .scores small { color: var(--faint); font-size: 0.8rem; font-weight: 400 }
 
+.gap-warning { display: block; margin: 0 0 0.75rem }
+.gap-warning strong { white-space: nowrap }
+
 .note { display: flex; flex-direction: column; align-items: start; gap: 0.6rem; outline: 0 }
 .note h2 { margin: 0; font: 700 1.15rem/1.25 "Iowan Old Style", Charter, Georgia, serif }
 .note p { margin: 0; font-size: 0.92rem; line-height: 1.45 }

@@ -5,6 +5,7 @@ import ../coasting_plan
 import ../debrief { Topic }
 import ../rules/log_file
 import ../session
+import ../wording
 import ./coasting_views
 import ./note { Note }
 
@@ -24,6 +25,18 @@ pub view Scores() {
       <small>{report.detail}</small>
     }
   </tabs.Tabs>
+}
+
+pub view GapWarning() {
+  <div role="status">
+    if session.untrusted_gap is some(gap) {
+      <p class="alert warning gap-warning">
+        "The train moved between samples that are up to "
+        <strong>{wording.exact_seconds(gap)}</strong>
+        " apart. What's found between samples is an estimate, which can add faults or miss them."
+      </p>
+    }
+  </div>
 }
 
 pub view Card() {

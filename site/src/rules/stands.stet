@@ -54,7 +54,7 @@ spec fn is_marked(samples: [Sample], firsts: [Bool], i: Int) -> Bool {
 }
 
 // These neighboring samples all read 0, and are within 1 m of the first of them.
-spec fn is_one_stand(samples: [Sample], first: Int, last: Int) -> Bool {
+pub spec fn is_one_stand(samples: [Sample], first: Int, last: Int) -> Bool {
   0 <= first <= last < samples.size and every i in first..=last {
     samples[i].speed == 0 and samples[i].at <= samples[first].at + 1
   }
