@@ -157,6 +157,25 @@ own do. Otherwise power that shares a gap between two samples with the brake is 
 energy runs a little low. A burst that no sample shows is taken for coasting, which makes both the
 energy and the cost low.
 
+## Known gaps
+
+The reviews found these, and the owner has left them as they are. REVIEWS.md has logs that show them.
+
+- **Ignoring a limit can still earn time in hand.** Rule 10 takes off the spell, but not the time
+  that the train would have spent regaining speed afterward.
+- **A log whose speeds are too low can get a clean review,** if they're within the 80%, or its
+  samples are over 10 s apart. Such a log also opens if its distances have thousands commas, and
+  "1,400" is read as 1.4 m.
+- **Judging by the whole meter** can add slight spells to a stop that's right on the curve, and can
+  hide a slight excess at a board.
+- **A log that begins as the train moves off a mark** has a spell of 1 m there.
+- **A stop is "Missed" unless a sample reads exactly 0,** even if the log ends on the mark at 1 km/h,
+  or shows a long stand at 0.01.
+- **The desk doesn't fit a phone on its side.** It opens with the amber line and the clock scrolled
+  out of sight.
+- After a right-click, the zoomed chart may pan with the pointer. That hasn't been confirmed with a
+  real mouse.
+
 ## What's proved
 
 These hold for every line, train and run, unless the code panics. The claims are in site/src/rules

@@ -1,5 +1,8 @@
 # Reviews
 
+Both bugs below have since been fixed, and gaps 4, 6, 7 and 9 dealt with. README.md gives the rules
+as they are now, and the gaps that remain.
+
 ## 2027-01-09, of 07d17a7
 
 One small bug, and some gaps for the owner to decide. Each log below has the usual header, and a

@@ -29,7 +29,7 @@ pub table Topic.rule(self) -> Str {
   :braking     => "The margin is how much further the train could have run before a full brake was needed, over the gradients ahead. Under 3 s is tight, and over 20 s is early. Unless it's late, a brake is too light if speeding turns serious while it's on. Any other that goes on above the limit is too fast, unless it's tight."
   :power       => "A higher limit begins at its board, which is dashed, but the train may only use it once its rear has passed there too."
   :coasting    => "Power that's used just before the brake is mostly thrown away. The green dashes show the train shutting off sooner, which saves energy and costs a little time. A leg's approaches share its time in hand."
-  :stops       => "The front should come to rest at the mark, or up to 5 m short. Running past it counts as speeding."
+  :stops       => "The front should come to rest at the mark, or up to 5 m short. Running past it counts as speeding, and any stand in the next 100 m is an overrun."
   :timekeeping => "The timetable is under the chart, and its clock is set by the log's first departure. A train may arrive up to 30 s late, but may never leave early. Its time in hand is how early it arrived, less what it won by leaving early or speeding."
 }
 
