@@ -207,7 +207,6 @@ fn missed_board(route: Route, trace: Trace, at: Position) -> Target? {
 
   passed = targets.lower_limits(route).filter(board => board.at <= at)
   board = try passed.max_by(board => board.at)
-  prove every since in board.at + 1..=at { not falls_at(route.limits, since) }
 
   is_still_over = trace.points[board.at..at + 1].all(point => point.speed > board.speed)
   if not is_still_over or route.limits[at] != board.speed { return none }

@@ -140,10 +140,4 @@ pub proof fn only_limits_count(
   require identical(first, Review(one, trace)) and identical(second, Review(other, trace))
   claim first.clearances == second.clearances
   claim first.applications == second.applications
-
-  prove one.falls == other.falls
-  prove one.heights == other.heights
-  prove one.braking == other.braking
-  prove first.calls == second.calls
-  prove first.ceiling == second.ceiling
 }

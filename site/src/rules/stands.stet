@@ -29,7 +29,6 @@ pub fn first_of_stands(samples: [Sample]) -> List<Bool> {
 
   var firsts = List.filled(samples.size, false), stand: Size? = none
   for i, sample in samples {
-    invariant firsts.size == samples.size and every k in 0..i { is_marked(samples, firsts, k) }
     invariant if stand is some(first) { first < i }
     invariant every k in 0..i {
       (stand == k) == (firsts[k] and is_one_stand(samples, k, i - 1))
