@@ -159,18 +159,18 @@ energy and the cost low.
 
 ## Known gaps
 
-The reviews found these, and the owner has left them as they are. REVIEWS.md has logs that show them.
+The reviews found these, and the owner has left them as they are. REVIEWS.md has the details.
 
 - **Ignoring a limit can still earn time in hand.** Rule 10 takes off the spell, but not the time
   that the train would have spent regaining speed afterward.
 - **A log whose speeds are too low can get a clean review,** if they're within the 80%, or its
-  samples are over 10 s apart. Such a log also opens if its distances have thousands commas, and
-  "1,400" is read as 1.4 m.
+  samples are over 10 s apart. With gaps that long, a distance written as "1,400" isn't refused
+  either, but is read as 1.4 m.
 - **Judging by the whole meter** can add slight spells to a stop that's right on the curve, and can
   hide a slight excess at a board.
 - **A log that begins as the train moves off a mark** has a spell of 1 m there.
-- **A stop is "Missed" unless a sample reads exactly 0,** even if the log ends on the mark at 1 km/h,
-  or shows a long stand at 0.01.
+- **A stop is "Missed" unless a sample reads exactly 0,** even if the log ends on the mark at
+  1 km/h, or shows a long stand at 0.01.
 - **The desk doesn't fit a phone on its side.** It opens with the amber line and the clock scrolled
   out of sight.
 - After a right-click, the zoomed chart may pan with the pointer. That hasn't been confirmed with a
@@ -224,7 +224,7 @@ missed if it's over within a meter.
   spell for the next 100 m, or until it stands.
 - A train with a stand in the 100 m past a mark has always overrun there, and is in a spell at every
   meter from the mark to its call in which it didn't stand. So one that stands at the mark and then
-  1 m past it has overrun with no spell.
+  1 m past it has overrun with no spell. Stops lists the overrun unless the log begins at that call.
 
 **Braking**
 
@@ -325,9 +325,9 @@ within 4%, or 8% on the runs whose drag is half or one and a half times the assu
 assumed drag the energy is within 4% too, or up to 7% low where the brake follows the power between
 two samples. Errors in the logged speed don't add up in it. The page tests open logs whose figures
 were worked out beforehand, one of them 20 MB, and read back the tables, and the chart against its
-own axes. Generated logs check that odd runs cause no panic, and compare timekeeping's verdicts and
-time in hand with a plain model. Zooming by Ctrl-scroll has only been tried by hand, and the page
-only in Chromium.
+own axes. Generated logs check that odd runs cause no panic, and that a train only calls where it
+came to rest, and compare timekeeping's verdicts and time in hand with a plain model. Zooming by
+Ctrl-scroll has only been tried by hand, and the page only in Chromium.
 
 ## The code
 
