@@ -101,8 +101,8 @@ was decided here.
    with the reason, and the last good timetable stays. It serves every run until a reload, and never
    changes a log, or Speeding, Braking, Acceleration or Stops.
 8. **A train arrives** at the first sample of its first stand at its call. Neighboring samples that
-   all read 0, and are within 1 m of the first of them in whole meters, are one *stand*. Its place is
-   that first sample's, in every topic and at the desk. A train *leaves* at the last sample that
+   all read 0, and are within 1 m of the first of them in whole meters, are one *stand*. Its place
+   is that first sample's, in every topic and at the desk. A train *leaves* at the last sample that
    shows it standing within 100 m of the mark, if it moves afterward. The timetable's clock is set
    by the log's first departure, which is taken as on time. Arrivals and departures are shown and
    judged to the nearest second, with halves going up. The page's other times count from the log's
@@ -197,8 +197,8 @@ missed if it's over within a meter.
 - A meter's speed is 0 if any of its samples shows the train at rest. Otherwise it's the last one's,
   or a peak among them, and none of them is faster than both that meter and the one before.
 - Samples are gathered into stands just as rule 8 says, and a train only calls at a stand's place.
-- A long gap is found just if the train moved in one of over 3 s, and it's the longest such. That the
-  page then warns of it is only tested.
+- A long gap is found just if the train moved in one of over 3 s, and it's the longest such. That
+  the page then warns of it is only tested.
 - The train only stands where a sample shows it standing. Between two samples, the brake is on just
   if the first shows it on a moving train.
 

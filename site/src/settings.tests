@@ -19,10 +19,11 @@ test "a better brake turns a late application into one that's in time" {
   open_topic(tab, "Braking")
   expect tab.is_disabled("Reset train")
 
-  // Stopping from 15 m/s at 1 m/s² takes 113 m, and there were 140.
+  // Stopping from 15 m/s at 1 m/s² takes 113 m, and there were 140. But the log still passes the
+  // mark at 13.9 km/h with the brake on.
   tab.type("Braking ability", "1000")
   expect tab.has_text(css(".train-settings"), "1.00 m/s²")
-  expect rows(tab)[1].ends_with("+27 m | 1.8 s | 113 m | 0 m | Tight")
+  expect rows(tab)[1].ends_with("+27 m | 1.8 s | 113 m | 0 m | Too light")
   tab.click("Reset train")
   expect rows(tab)[1].ends_with("Late") and tab.value("Braking ability") == "700"
 }
