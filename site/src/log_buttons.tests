@@ -107,3 +107,28 @@ test "a log of nearly 20 MB can be saved and opened again" {
   expect tab.texts(css(".masthead option")).last() == "long (2)"
   expect tab.has_text(css("hgroup"), "3,999 m in 166:38")
 }
+
+const spell_at_96 =
+  "1 | Over the 90 limit | 1.000 km | 1.080 km | 3.0 s | 6.0 km/h | 1.000 km | 96.0 km/h | Serious"
+
+test "files that are dropped together are opened in order, and a bad one is passed over" {
+  tab = open_page()
+  for (name, lines) in [
+    ("a.csv", "0,1000,72,1\n3,1060,72,1"),
+    ("b.csv", "0,1000,72,1\n3,900,72,1"),
+    ("c.csv", "0,1000,96,1\n3,1080,96,1"),
+  ] {
+    tab.add_file(name, "text/csv", "time_s,distance_m,speed_kmh,control\n{lines}".bytes)
+  }
+
+  tab.drop_files(css(".masthead"), ["a.csv", "b.csv", "c.csv"])
+  expect tab.has_text(css(".toast"), "b.csv wasn't opened. On line 3, the train goes backward.")
+  expect tab.texts(css(".masthead option"))[3..] == ["a", "c"] and tab.value("Run") == "4"
+  expect rows(tab) == [spell_at_96]
+}
+
+test "a log with tabs for commas opens, and keeps its file's ending in its name" {
+  tab = open_page()
+  open_log(tab, "t.tsv", "time_s\tdistance_m\tspeed_kmh\tcontrol\n0\t1000\t96\t1\n3\t1080\t96\t1")
+  expect tab.texts(css(".masthead option")).last() == "t.tsv" and rows(tab) == [spell_at_96]
+}

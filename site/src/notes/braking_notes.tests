@@ -199,3 +199,14 @@ test "a brake that's too light keeps its title, and its card says where speeding
   expect story.starts_with("The train was 2.0 km/h over the 90 limit.")
   expect story.ends_with("The speeding turned serious at 0.999 km, with the brake still on.")
 }
+
+test "a card tells of the margin, the fall, the spell and its turning serious, in that order" {
+  tab = open_page()
+  open_rows(tab, "held.csv", ["0,10000,100,-1", "43,11200,101,-4", "61,11630,70,-1"])
+  open_topic(tab, "Braking")
+  tab.click("Go through them")
+  expect tab.texts(css(".story")) == [
+    "The brake went on 993 m before the last point for the 70 limit. With the fall, a full brake takes 407 m instead of 282 m. It was too light, and the train began speeding at 10.981 km. The speeding turned serious at 11.058 km, with the brake still on.",
+  ]
+  expect tab.texts(css(".gap-warning strong")) == ["43 s"]
+}

@@ -206,3 +206,16 @@ test "a log with no departure has only the time to spare to keep to" {
   open_rows(tab, "moving.csv", ["0,1500,85,1", "10,1736,85,-3", "30,2125,55,0"])
   expect column(tab, 3) == ["230 m"]
 }
+
+test "a cost that reads the same as the time in hand, but is more, is just over it" {
+  tab = open_page()
+  set_times(tab, ["7:00", "7:28"])
+  open_rows(tab, "late.csv", late_starter)
+  open_topic(tab, "Coasting")
+  expect column(tab, 3) == ["1,400 m"]
+  tab.click("Go through them")
+  tab.type("Shut off sooner by", "1410")
+  expect story(tab).ends_with(
+    "The coasts on the leg to Birch Hollow cost 1.6 s together, which is just over the 1.6 s in hand."
+  )
+}

@@ -1,5 +1,7 @@
 import test_tabs { css }
-import ../reading { open_page, open_rows, open_topic, open_worked_run, rows, score, spans }
+import ../reading {
+  open_page, open_rows, open_topic, open_worked_run, rows, score, set_restriction, spans,
+}
 
 with test_tabs
 
@@ -45,4 +47,21 @@ test "a log that ends before the rear is clear gives no speed for then, and no p
   open_topic(tab, "Acceleration")
   expect rows(tab)
     == ["1 | Leaving the 40 limit | 0.700 km | 0.860 km | — | 0 m | — | Not all logged"]
+}
+
+test "a rise near the buffers is only listed if the rear can clear it" {
+  tab = open_page()
+  open_rows(tab, "end.csv", ["0,13600,18,1", "56,13880,18,-4", "64,13900,0,-4"])
+  open_topic(tab, "Acceleration")
+  for (to, clear, verdict) in [
+    ("13.7", "13.860 km", "Waited"),
+    ("13.84", "14.000 km", "Not all logged"),
+  ] {
+    set_restriction(tab, "13.5", to, "20")
+    [row] = rows(tab) else panic("there's one rise")
+    expect row.split_text(" | ").list()[3] == clear and row.ends_with(verdict)
+  }
+
+  set_restriction(tab, "13.5", "13.841", "20")
+  expect score(tab) == "None early, of 0 higher limits"
 }

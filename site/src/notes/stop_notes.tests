@@ -78,3 +78,24 @@ test "a train that next stands over 100 m past the mark had left" {
   open_topic(tab, "Stops")
   expect rows(tab) == ["1 | Birch Hollow | 4.300 km | −3 m | 0:19 | On the mark"]
 }
+
+test "standing 1 m past the mark is an overrun if the train moved to get there, and else a creep" {
+  tab = open_page()
+  stood: List<Text> = ["0,4200,36,-3", "20,4300,0,-3", "25,4300,0,1"]
+  open_rows(tab, "moved.csv", stood + ["27,4300.5,1,-1", "29,4301,0,-1"])
+  expect score(tab) == "None, never over the curve"
+  open_topic(tab, "Stops")
+  expect rows(tab) == ["1 | Birch Hollow | 4.300 km | +1 m | 0:29 | Overran"]
+  open_rows(tab, "crept.csv", stood + ["29,4301,0,-1"])
+  expect rows(tab) == ["1 | Birch Hollow | 4.300 km | 0 m | 0:20 | On the mark"]
+}
+
+test "a log that begins standing past a mark has no spell, stop or leg there" {
+  tab = open_page()
+  open_rows(tab, "past.csv", ["0,4320,0,0", "10,4320,0,4", "30,4420,36,1"])
+  expect score(tab) == "None, never over the curve"
+  open_topic(tab, "Stops")
+  expect score(tab) == "0 of 0, on the mark"
+  open_topic(tab, "Timekeeping")
+  expect score(tab) == "No station, reached after leaving"
+}

@@ -170,3 +170,39 @@ test "a train that really draws up arrives at its new stand" {
       "4:20 | 4:40 | 20 s late | 4:40 | 4:55 | 0.0 s | On time",
     ]
 }
+
+// It stands at `place`, and is 100 m short of Birch Hollow's mark when it sets off again.
+fn open_stand_at(place: Int) -> BrowserTab {
+  tab = open_page()
+  set_times(tab, ["7:00", "7:10", "16:00", "16:20", "25:00"])
+  open_rows(tab, "edge.csv", [
+    "0,320,0,4", "20,420,36,1", "388,4100,36,-3", "408,{place},0,-3", "438,4200,0,4",
+    "458,4300,36,1", "868,8400,36,-3", "888,8500,0,-3",
+  ])
+  tab
+}
+
+test "a train that creeps to within 100 m of the mark has missed the stop, but still leaves it" {
+  tab = open_stand_at(4199)
+  [spell] = rows(tab) else panic("there's one spell")
+  expect spell.contains("| 4.259 km | 4.401 km |")
+  open_topic(tab, "Stops")
+  expect rows(tab)[0].ends_with("Missed")
+  open_topic(tab, "Timekeeping")
+  expect rows(tab) == [
+    "1 | Birch Hollow | 7:00 | — | — | 7:10 | 7:18 | 0.0 s | Missed",
+    "2 | Cray Summit | 16:00 | 14:48 | 72 s early | 16:20 | — | 0.0 s | On time",
+  ]
+}
+
+test "a train that stands just 100 m short has called, and both legs have time in hand" {
+  tab = open_stand_at(4200)
+  expect score(tab) == "None, never over the curve"
+  open_topic(tab, "Stops")
+  expect rows(tab)[0] == "1 | Birch Hollow | 4.300 km | −100 m | 6:48 | Short"
+  open_topic(tab, "Timekeeping")
+  expect rows(tab) == [
+    "1 | Birch Hollow | 7:00 | 6:48 | 12 s early | 7:10 | 7:18 | 12.0 s | On time",
+    "2 | Cray Summit | 16:00 | 14:48 | 72 s early | 16:20 | — | 72.0 s | On time",
+  ]
+}
