@@ -1,180 +1,197 @@
 # The Trainee's Run
 
-A page on which a driving instructor and a trainee go over a simulator run. It builds the highest
-permissible speed at every meter of an invented 14 km line, draws the run beneath it, and measures
-speeding, late braking, early acceleration, stops, timekeeping, and time that could have been spent
-coasting. It has no server. It's written in Stet, whose pages are experimental.
+This is a page on which a driving instructor and a trainee go over a simulator run. It builds the
+highest permissible speed at every meter of an invented 14 km line, and draws the run beneath it. It
+then scores the run on six topics: Speeding, Braking, Acceleration, Coasting, Stops and Timekeeping.
+It has no server, and is written in Stet, whose pages are experimental.
 
-    stet run --watch    # serves it at http://127.0.0.1:8080, and needs Node 22.15 or later
-    stet test           # most of the page tests need Chromium
-    stet prove
-    stet release        # writes the site to site/dist
+## Reviewing a run
 
-## Using it
+Run `stet run --watch`, which needs Node 22.15 or later, and go to http://127.0.0.1:8080. The page
+opens on the first of three sample runs. To review one of your own, save this log as `overrun.csv`,
+and press "Open a log" or drop the file on the page.
 
-- **Choose a run.** Three come with the page. You can also open a log, or **drive the line
-  yourself** with ↑ and ↓. Those last until the page is reloaded, so save any that you want to keep.
-  The browser asks before it leaves a drive that's under way, or one that hasn't been saved. Driven
-  runs aren't kept in the browser, so a crash loses them, and "Start over" doesn't ask.
-- **Choose a topic** along the top, and then a pin, a row or "Go through them". The chart zooms to
-  the place and measures it. The table says how many rows it has, and on a narrow screen the page
-  itself scrolls through them.
+    time_s,distance_m,speed_kmh,control
+    0,4210,36,1
+    3,4240,36,-4
+    6,4267,28,-4
+    9,4287,21,-4
+    12,4301,13,-4
+    15,4309,6,-4
+    17,4311,0,-4
+
+This driver braked too late for Birch Hollow, whose mark is at 4,300 m. Choose each topic along the
+top, and the page says:
+
+| Topic | Its score | Its row in the table |
+|-|-|-|
+| Speeding | 1 spell | The train was "Over the curve for Birch Hollow" from 4.229 to 4.311 km, which is "Serious". |
+| Braking | 1 late | The brake went on at 4.240 km with a margin of −12 m, which is "Late". |
+| Acceleration | None early | There's none, since the limit never rose. |
+| Coasting | 3.0 s more | The power could have come off 30 m sooner, so it's "Could coast". |
+| Stops | 0 of 1 | The train "Overran", at +11 m. |
+| Timekeeping | No departure | There's none, since the log shows no departure to set the clock by. |
+
+Choose a row, a pin or "Go through them". The chart zooms to the place and measures it, and a card
+explains it: "The brake went on 12 m after the last point for Birch Hollow." There's more to try:
+
 - **Look around.** Drag to pan. Double-click, pinch or Ctrl-scroll to zoom, or press a station's
   button for its platform. The cab shows the readings under the pointer, and can replay the run.
 - **Ask "what if".** Under Coasting, a slider shuts off sooner and gives the cost in seconds. The
-  sliders under the chart judge the same run for another length of train or another brake.
-- **Change the timetable** in the fields below those. A time that's refused stays in its field, with
-  the reason, and is taken once the others make room for it. So they can be typed in any order.
-  Another timetable, like another train, puts Coasting's sliders back to their suggestions.
-- **Set a temporary speed restriction** in the last three fields. Each is read when you press Enter
-  or leave it, and a value that's refused stays there, as a time does. The chart and the desk tape
-  off the stretch in yellow and black, and show a square yellow board above the line's round ones.
-  "Lift restriction" removes it and empties the fields.
-
-A log is a CSV file of up to 20 MB. `distance_m` is where the train's front is on the line, and
-`control` runs from -4 (full brake) through 0 (coasting) to 4 (full power). Neither time nor
-distance may go backward.
-
-    time_s,distance_m,speed_kmh,control
-    0,320,0,4
-    20,420,36,0
-
-A log in other units is refused. Over all the neighboring samples that are at most 10 s apart, the
-page adds up the distance that's logged, and the one that the mean of their two speeds gives. It
-refuses the log if the larger total is 200 m or more, and the smaller is under 80% of it. Longer
-gaps are believed, so a log that has only those opens whatever its units.
-
-If the train moved between two neighboring samples that are over 3 s apart, a warning under the
-scores gives the longest such gap, since what's found between samples is an estimate. It has moved
-unless both are part of one stand (rule 8). The warning changes no figure.
-
-A log that the page saved always opens again. One that would come to over 20 MB in the page's own
-form is saved just as it was opened.
+  controls under the chart judge the same run for another length of train, brake or timetable, or
+  under a temporary speed restriction.
+- **Drive it yourself** at the desk, with ↑ and ↓, and then press "Review my run".
 
 ## The rules
 
-The brief gives the first three, and the owner's tickets 7 to 14 and parts of the others. The rest
-was decided here.
+### Logs
 
-1. **A lower limit applies when the front reaches it, and a higher one only once the rear has
-   cleared the old.** The permitted speed is the highest from which a full brake keeps every limit
-   and stop ahead. The brake is taken to act at once, and gets no help from drag.
-2. **Braking allows for the gradient,** averaged under the train at every meter. An application's
-   *margin* is how much further the train could have run at that speed before it needed a full
-   brake, for whichever limit or stop needs it first. Below 0 is late, under 3 s is tight, and over
-   20 s is early. An early one is just a speed check if it takes off less than 10 km/h, or has over
-   a minute in hand. With nothing within 20 s ahead, a train that has been too fast ever since the
-   last lower limit's board, and is still under that limit, is late for that board. A brake that
-   isn't late is *too light* if speeding turns serious while it's on: it went on less than 5 km/h
-   above the permitted speed, and the train is 5 km/h or more above at some meter of it. Like a late
-   one, that's a fault. Any other that goes on above the limit in force is *too fast*, unless it's
-   tight. Both keep the title and figures that they would have had. The score gives the first that
-   there is of late, too light, tight, too fast, early.
-3. **Each continuous spell of speeding is listed once, with its start, end and peak.** Speeding is
-   any speed above the permitted one, on a braking curve too, with no tolerance. The peak is the
-   greatest excess, and the top speed is given beside it. An excess of 5 km/h is serious. A
-   spell that's still going when the log ends is ended at its last meter, and its card says so.
-4. **A stop's curve ends at its mark.** A train with a stand in the 100 m past the mark has overrun,
-   even if it had stood on the mark first, and has called at the first such stand. A log can't show
-   whether a train meant to leave, so **setting off and stopping again within 100 m counts as an
-   overrun.** Any other train has called at its stand nearest the mark, within 100 m. It may then
-   leave. Running past the mark before that is speeding, as is ever passing the last station's. A
-   train that never calls is held for 100 m past the mark, where it still could, so a worse overrun
-   is never a shorter spell. A log that begins at the mark or beyond isn't held for those 100 m
-   unless it stands there, and Stops doesn't list a call at which the log begins. Up to 5 m short is
-   on the mark. A train that stops shorter than that, and leaves without drawing up, is "Short",
-   with no spell. At the driver's desk it may yet draw up. So after a stop that's 6 to 100 m short
-   the desk tells the driver to, and keeps that station and its curve until the train stands on the
-   mark or its front is past it. A stop further back isn't a call, and changes nothing.
-5. **Acceleration is early** if the train gains speed under power above the old limit, after the
-   front has passed the board and before the rear has. A train that's above the old limit there in
-   any other way is too fast. It has only waited if the log shows it within that limit all the way.
-6. **Coasting sooner** rolls the train against the gradient and an assumed drag until it meets the
-   real run on the brake. Between two samples that both show the real train coasting, it follows the
-   log instead. Where it would get ahead of the real run, it's held to that speed. The page suggests
-   the longest coast that costs no more than the time to spare, which is 2 s on each approach until
-   you change it, and that rule 11 allows. Energy is an estimate, as a share of what the motors gave
-   over the whole run.
-7. **The timetable** counts from 0:00 at Aldermouth. Birch Hollow is due at 4:20 and due out at
-   4:40, Cray Summit at 9:00 and 9:20, and Dunmere at 14:40. These can be changed, up to 99:59, or
-   reset. Each must be after the one before, though due out may equal due. Anything else is refused
-   with the reason, and the last good timetable stays. It serves every run until a reload, and never
-   changes a log, or Speeding, Braking, Acceleration or Stops.
-8. **A train arrives** at the first sample of its first stand at its call. Neighboring samples that
-   all read 0, and are within 1 m of the first of them in whole meters, are one *stand*. Its place
-   is that first sample's, in every topic and at the desk. A train *leaves* at the last sample that
-   shows it standing within 100 m of the mark, if it moves afterward. The timetable's clock is set
-   by the log's first departure, which is taken as on time. Arrivals and departures are shown and
-   judged to the nearest second, with halves going up. The page's other times count from the log's
-   start.
-9. **Timekeeping** has a row for each station after that first departure that Stops lists. The
-   verdict is the first that fits of *missed*, *left early*, *behind time*, which is arriving more
-   than 30 s after it's due, and *on time*. The card's running time is from the departure and
-   the arrival as they're shown.
-10. **Time in hand.** A *leg* runs from a departure to the next station's call. Its time in hand is
+1. **A log is a CSV file** of up to 20 MB, with the four columns above. `distance_m` is where the
+   train's front is, and `control` runs from -4 (full brake) through 0 (coasting) to 4 (full power).
+   Neither time nor distance may go backward.
+2. **A log in other units is refused.** Over all neighboring samples that are at most 10 s apart,
+   the page adds up the distance that's logged, and the one that the mean of their two speeds gives.
+   It refuses the log if the larger total is 200 m or more, and the smaller is under 80% of it.
+3. **A run is judged at each whole meter,** with distances rounded. A meter takes its last sample's
+   speed, unless the train stood there, or reached a peak above the meter before. It takes the
+   handle as the train left it, so a brake that's on and off within a meter isn't listed, and nor is
+   one that first goes on in the meter where the train stops.
+4. **What's found between samples is an estimate.** The train is taken to accelerate steadily, and
+   between two samples that read 0, to gain speed for half the way and lose it for the other half.
+   If neighboring samples are over 3 s apart and aren't part of one stand, a warning under the
+   scores gives the longest such gap. It changes no figure.
+5. **Runs last until a reload,** so save any that you want to keep. The browser asks before it
+   leaves a drive that's under way or unsaved, but "Start over" doesn't ask, and a crash loses it. A
+   saved log always opens again: one that would be over 20 MB in the page's own form is saved just
+   as it was opened.
+
+### Limits and speeding
+
+6. **A lower limit applies when the front reaches it, and a higher one only once the rear has
+   cleared the old.** So the *limit in force* is the lowest that any part of the train is in.
+7. **A board only counts if the limit in force changes for it.** It's only braked for, or missed, if
+   that limit falls as the front reaches it. Acceleration only lists a *rise* if that limit rises as
+   the rear clears the board, which it can't within a train's length of the buffers. Every board is
+   still drawn.
+8. **A temporary restriction is a limit like any other,** except that it never raises one: where the
+   line's own is lower, that holds. The chart and the desk tape off its stretch in yellow and black,
+   under a square yellow board.
+9. **The permitted speed** is the highest from which a full brake keeps every limit and stop ahead.
+   Braking allows for the gradient, averaged under the train at every meter. The brake is taken to
+   act at once, and gets no help from drag.
+10. **Each continuous spell of speeding is listed once, with its start, end and peak.** Speeding is
+    any speed above the permitted one, on a braking curve too, with no tolerance. The peak is the
+    greatest excess, and the top speed is given beside it. A spell is "Serious" from 5 km/h over,
+    and otherwise "Slight". If the log ends first, the spell ends there too, and its card says so.
+
+### Braking and acceleration
+
+11. **A brake application's margin** is how much further the train could have run at that speed
+    before it needed a full brake, for whichever limit or stop needs it first.
+12. **A missed board sets the margin** if there's over 20 s in hand for all that's ahead. A board is
+    missed if it's the last at which the limit fell, that limit is still in force, and the train has
+    been above it ever since. The brake is then late for that board.
+13. **An application's verdict** is the first of these that fits. Its title and figures are the same
+    whether or not it's too light or too fast.
+    - It's "Late", which is a fault, if its margin is below 0.
+    - It's "Too light", which is also a fault, if speeding turns serious while it's on. That is, it
+      went on less than 5 km/h above the permitted speed, and the train is 5 km/h or more above at
+      some meter of it.
+    - It's "Tight" if its margin is under 3 s.
+    - It's "Too fast" if it went on above the limit in force.
+    - It's "Well judged" if its margin is at most 20 s.
+    - It's a "Speed check" if it takes off less than 10 km/h, or its margin is over a minute.
+    - Otherwise it's "Early".
+14. **Acceleration is "Early"** if the train gains speed under power above the old limit, after the
+    front has passed the board and before the rear has. A train that's above that limit there in any
+    other way is "Too fast". It has "Waited" if the log shows it within that limit all the way, and
+    otherwise it's "Not all logged".
+
+### Stops
+
+15. **A stand** is a run of neighboring samples that all read 0, and are within 1 m of the first of
+    them in whole meters. Its place is that first sample's, in every topic and at the desk.
+16. **A train calls at one stand for each station:** its first in the 100 m past the mark if it has
+    one, even if it had stood on the mark before, and otherwise its nearest in the 100 m up to the
+    mark. A log can't show whether a train meant to leave, so setting off and stopping again within
+    100 m of the mark counts as an overrun.
+17. **A stop's verdict** is "Overran" if the call is past the mark, "On the mark" if it's up to 5 m
+    short, "Short" if it's further back, and "Missed" if there's no call. Stops lists each station
+    whose call the run came up to, or its mark if there's no call. So it doesn't list a call at
+    which the log begins.
+18. **A stop's curve ends at its mark, and holds until the train has called.** Passing the mark
+    before then is speeding, as is ever passing the last station's, but leaving from a short call
+    isn't. A train that never calls is held for 100 m past the mark, where it still could, so a
+    worse overrun is never a shorter spell. It isn't held for those 100 m if its log begins at the
+    mark or beyond.
+
+### Timekeeping
+
+19. **A train arrives** at the first sample of its first stand at its call's place. It *leaves* at
+    the last sample that shows it standing within 100 m of the mark, if it moves afterward.
+20. **The timetable's clock** is set by the log's first departure, which is taken as on time.
+    Arrivals and departures on it are shown and judged to the nearest second, with halves going up,
+    and a card's running time is from those. The page's other times count from the log's start.
+21. **Timekeeping** has a row for each station after that first departure that Stops lists. Its
+    verdict is the first that fits of "Missed", "Left early", "Behind time", which is arriving over
+    30 s after it's due, and "On time".
+22. **Time in hand.** A *leg* runs from a departure to the next station's call. Its time in hand is
     how long before it was due the train arrived, less how early it had left and what it won by
     speeding. That's the extra time that its spells would have taken at the permitted speed, leaving
     out meters where that's 0. Time in hand is unrounded, shown in tenths, and never negative. The
     legs on either side of a missed stop have none.
-11. **A leg's suggested coasts never cost more, together, than its time in hand.** An approach
-    belongs to the leg on which the power came off, and a leg's approaches have equal shares. With
-    none in hand nothing is suggested. The slider still tries any coast, and the card says when the
-    leg's coasts cost more than is in hand. An approach before the first departure, or on a leg that
-    the log doesn't finish, has only the time to spare to keep to. That holds after a missed stop
-    too, and for one between a call and the departure from it, which is on no leg.
-12. **The desk** shows the timetable's clock as the review will read it, and when the next stop is
-    due. While the train stands at a call, even a short one, the clock runs on until it's due out,
-    with a countdown. After that, and at any other stand, the clock waits. The driver can still
-    leave early. Any stand within 100 m of a stop's mark counts, since the train has yet to leave.
-    For the same reason, one within 100 m of Aldermouth's puts the clock back to 0:00.
-13. **A temporary speed restriction** runs between two places from 0 to 14 km, with up to three
-    decimals and the first before the second, at a whole number of km/h from 10 to 120. There's at
-    most one, and the page starts with none. It takes effect when all three fields hold good values.
-    A bad value is refused with the reason, an empty field is no error, and either way the last good
-    restriction stays. It serves every run and the desk until it's lifted or the page is reloaded,
-    and never changes a log, a sample run or the timetable. Setting or lifting it puts Coasting's
-    sliders back to their suggestions, and lifting it brings back every figure as it was without it.
-14. **A restriction is a limit like any other,** so it holds until the rear has cleared it, and a
-    train that's above it is always in a spell. It never raises a limit: where the line's own is
-    lower, that one holds. Braking and Acceleration go by the limit that the whole train is under. A
-    board, be it the line's or the restriction's, is only braked for or missed if that limit falls
-    as the front reaches it. A rise is only listed if that limit rises as the rear clears it, which
-    it can't within a train's length of the buffers. Every board is still drawn.
 
-A score with nothing to judge is gray. For Braking, Acceleration, Coasting, Stops and Timekeeping,
-that's when it has no rows.
+### Coasting
 
-A run is judged at each whole meter, which is fine enough. Distances are rounded, so a sample can be
-judged half a meter further on than it was, and a stop that's right on the curve can show a few
-slight spells, some tens of meters long. The last sample in a meter stands for it, unless the train
-stood still there, or reached a peak above the meter before. The handle is taken where the train
-left the meter, so a brake that's on and off within one isn't listed, and nor is one that first goes
-on in the meter where the train stops. The train is taken to accelerate steadily between samples.
-From one at rest to another, it gains speed for half the way and loses it for the other half.
+23. **An approach** is where the power came off, and the moving train was braked before any more was
+    taken. It's only listed if the power could have come off 10 m sooner.
+24. **Coasting sooner** rolls the train against the gradient and an assumed drag until it meets the
+    real run on the brake. Between two samples that both show the real train coasting, it follows
+    the log instead, and it's never faster than the real run. A coast can't begin before the log, or
+    before power was taken after the last brake. Nor can it stall, or need power to get back to the
+    real run. The energy that it saves is an estimate, as a share of all that the motors gave.
+25. **The suggested coast** is the longest, in steps of 10 m, that costs no more than the time to
+    spare, which is 2 s until you change it, or than an equal share of its leg's time in hand. So a
+    leg's suggestions never cost more, together, than it has in hand, and with none in hand nothing
+    is suggested. The slider still tries any coast, and the card says when the leg's coasts cost
+    more than is in hand.
+26. **An approach belongs to the leg on which the power came off.** It has only the time to spare to
+    keep to if it's before the first departure, between a call and the departure from it, or on a
+    leg that the log doesn't finish, even after a missed stop.
+27. **An approach's verdict** goes by its suggested coast, wherever the slider is. It's "No time in
+    hand" if its leg has none. Otherwise it's "Could coast" if that coast replaces over 4 s under
+    power for each second that it costs, and "Little to gain" if it doesn't.
 
-Coasting's figures are best from a log that has a sample at each move of the handle, as the page's
-own do. Otherwise power that shares a gap between two samples with the brake is missed, so the
-energy runs a little low. A burst that no sample shows is taken for coasting, which makes both the
-energy and the cost low.
+### The desk
 
-## Known gaps
+28. **The desk lets a train draw up.** After a call that's 6 to 100 m short it tells the driver to,
+    and keeps that station and its curve until the train stands on the mark or its front is past it.
+29. **The desk shows the timetable's clock** as the review will read it, and when the next stop is
+    due. While the train stands within 100 m of a stop's mark, the clock runs on until it's due out,
+    with a countdown, though the driver can still leave early. After that, and at any other stand,
+    the clock waits. A stand within 100 m of Aldermouth's mark puts it back to 0:00, since the train
+    has yet to leave.
 
-The reviews found these, and the owner has left them as they are. REVIEWS.md has the details.
+### Settings and scores
 
-- **Ignoring a limit can still earn time in hand.** Rule 10 takes off the spell, but not the time
-  that the train would have spent regaining speed afterward.
-- **A log whose speeds are too low can get a clean review,** if they're within the 80%, or its
-  samples are over 10 s apart. With gaps that long, a distance written as "1,400" isn't refused
-  either, but is read as 1.4 m.
-- **Judging by the whole meter** can add slight spells to a stop that's right on the curve, and can
-  hide a slight excess at a board.
-- **A log that begins as the train moves off a mark** has a spell of 1 m there.
-- **A stop is "Missed" unless a sample reads exactly 0,** even if the log ends on the mark at
-  1 km/h, or shows a long stand at 0.01.
-- **The desk doesn't fit a phone on its side.** It opens with the amber line and the clock scrolled
-  out of sight.
-- After a right-click, the zoomed chart may pan with the pointer. That hasn't been confirmed with a
-  real mouse.
+30. **The timetable** counts from 0:00 at Aldermouth. Birch Hollow is due at 4:20 and due out at
+    4:40, Cray Summit at 9:00 and 9:20, and Dunmere at 14:40. These can be changed, up to 99:59, or
+    reset. Each must be after the one before, though due out may equal due. The timetable never
+    changes Speeding, Braking, Acceleration or Stops.
+31. **A restriction is set** between two places from 0 to 14 km, with up to three decimals and the
+    first before the second, at a whole number of km/h from 10 to 120. There's at most one, and the
+    page starts with none. It takes effect when all three fields hold good values, and an empty
+    field is no error. "Lift restriction" empties them, and brings back every figure as it was.
+32. **A field is read** when you press Enter or leave it. A value that's refused stays there with
+    the reason, and the last good timetable or restriction holds. The value is taken once the other
+    fields make room for it, so they can be typed in any order.
+33. **The timetable and the restriction serve every run and the desk** until they're changed or the
+    page is reloaded. Neither changes a log, a sample run or the other. Changing either, or the
+    train, puts Coasting's sliders back to their suggestions.
+34. **A score** is gray if its topic has no rows, except Speeding's. Braking's counts the first that
+    there is of late, too light, tight, too fast and early, and Acceleration's of early and too
+    fast. Each table says how many rows it has, and on a narrow screen the page scrolls through
+    them.
 
 ## What's proved
 
@@ -196,7 +213,7 @@ missed if it's over within a meter.
   distances, are only tested. The simulator's are tested on the level, down to a crawl.
 - A meter's speed is 0 if any of its samples shows the train at rest. Otherwise it's the last one's,
   or a peak among them, and none of them is faster than both that meter and the one before.
-- Samples are gathered into stands just as rule 8 says, and a train only calls at a stand's place.
+- Samples are gathered into stands just as rule 15 says, and a train only calls at a stand's place.
 - A long gap is found just if the train moved in one of over 3 s, and it's the longest such. That
   the page then warns of it is only tested.
 - The train only stands where a sample shows it standing. Between two samples, the brake is on just
@@ -207,7 +224,7 @@ missed if it's over within a meter.
 - The limit in force is the lowest that any part of the train is in. So it's never applied before
   the front arrives, or lifted before the rear has left.
 - The braking at each meter is the train's own rate plus gravity on the average grade under it.
-- Each call is where rule 4 says, and each stop's curve is lifted where it says.
+- Each call is where rule 16 says, and each stop's curve is lifted where rule 18 says.
 - The desk never lifts a station's curve before the train has stood on the mark or gone past it.
   Except at the last station, it does lift it once the train has stood on the mark, or has called
   short and gone past. That the desk is given the right stops and position, and its words, dial and
@@ -231,8 +248,8 @@ missed if it's over within a meter.
 - Every meter that the train left with the brake on, and without standing there, is in exactly one
   application. No other is in any, and no two touch.
 - A margin runs to the very last meter from which a full brake meets every lower limit and stop
-  ahead, however near. It's for a board that's already been passed just when rule 2 says. The
-  verdict follows rule 2's thresholds. If even the start of the line is too late, the card gives
+  ahead, however near. It's for a board that's already been passed just when rule 12 says. The
+  verdict follows rule 13's thresholds. If even the start of the line is too late, the card gives
   its figures as bounds, which is only tested.
 - A board is only braked for, or missed, if the whole train's limit falls there.
 - A brake is only late if the train was above its permitted speed as it went on, given that no mark
@@ -266,15 +283,15 @@ missed if it's over within a meter.
 
 **The timetable**
 
-- A timetable is always in rule 7's order and within 99:59, and a new time is refused just if it
+- A timetable is always in rule 30's order and within 99:59, and a new time is refused just if it
   would break that. Reading what's typed, and the reasons, are only tested.
-- In a log that's in order, a train arrives and leaves at the samples that rule 8 says. The clock is
+- In a log that's in order, a train arrives and leaves at the samples that rule 19 says. The clock is
   set by the first station along the line that it leaves. That Stops gives the same arrival is only
   tested.
 - Each station after that whose call or mark the run came up to has a leg, and no other has. The leg
-  has the timetable's times, and the log's on that clock. Its verdict follows rule 9, to the
+  has the timetable's times, and the log's on that clock. Its verdict follows rule 21, to the
   millisecond. That the legs are in order, and each listed once, is only tested.
-- A leg's time in hand is rule 10's sum, and is 0 without both its departure and its arrival. So it
+- A leg's time in hand is rule 22's sum, and is 0 without both its departure and its arrival. So it
   never includes what was won by leaving early, or within a spell where some speed was permitted.
   It can include what speeding won afterward: a train that never slowed for a limit keeps the
   seconds that it would have spent regaining speed.
@@ -328,6 +345,32 @@ were worked out beforehand, one of them 20 MB, and read back the tables, and the
 own axes. Generated logs check that odd runs cause no panic, and that a train only calls where it
 came to rest, and compare timekeeping's verdicts and time in hand with a plain model. Zooming by
 Ctrl-scroll has only been tried by hand, and the page only in Chromium.
+
+## Known gaps
+
+Each log here has the usual header, and a slash parts its rows.
+
+- **Ignoring a limit can still earn time in hand.** Rule 22 takes off the spell, but not the time
+  that the train would have spent regaining speed afterward.
+- **A log whose speeds are too low can get a clean review,** if they're within the 80%, or its
+  samples are over 10 s apart. `0,1000,48,1` / `40,2000,48,1` averages 90 km/h, but is judged at 48.
+  With gaps that long, a log opens whatever its units, and "1,400" is read as 1.4 m.
+- **A log with few samples can get faults that the driver didn't make.** The instructor's run has
+  three spells if it's thinned to a sample every 10 s. The page only warns of the gaps.
+- **Coasting's figures run low unless the log has a sample at each move of the handle,** as the
+  page's own do. Power that shares a gap with the brake is missed, which lowers the energy. A burst
+  that no sample shows is taken for coasting, which lowers the cost too.
+- **Judging by the whole meter** can hide a slight excess at a board, and can add slight spells to a
+  stop that's right on the curve. `0,4200,42.5,-4` / `15,4298.5,4.6,-4` / `16.9,4300,0,-4` is under
+  the curve throughout, but gets a spell of 29 m.
+- **A log that begins as the train moves off a mark** has a spell of 1 m there, as `0,4300,1.5,4` /
+  `15,4400,46.5,1` does.
+- **A stop is "Missed" unless a sample reads exactly 0,** even if the log ends on the mark at
+  1 km/h, or shows a long stand at 0.01.
+- **The desk doesn't fit a phone on its side.** At 844 by 390 it opens with the amber line, the
+  clock and the next stop scrolled out of sight.
+- **After a right-click, the zoomed chart may pan with the pointer.** That has been seen with
+  simulated events, but not confirmed with a real mouse.
 
 ## The code
 

@@ -1,5 +1,5 @@
 import test_tabs { BrowserTab, css, open_tab, wait }
-import ./reading { open_page, open_rows, open_topic, score, score_tone }
+import ./reading { open_page, open_rows, open_topic, rows, score, score_tone }
 
 with test_tabs
 
@@ -8,6 +8,38 @@ test "choosing a run draws its spells of speeding" {
   expect tab.has_text(css("hgroup"), "13,578 m in 13:18") and tab.count(css(".spell")) == 6
   tab.type("Run", "Instructor's run")
   expect tab.count(css(".spell")) == 0
+}
+
+test "README.md's example runs as it's shown there" {
+  tab = open_page()
+  open_rows(tab, "overrun.csv", [
+    "0,4210,36,1", "3,4240,36,-4", "6,4267,28,-4", "9,4287,21,-4", "12,4301,13,-4", "15,4309,6,-4",
+    "17,4311,0,-4",
+  ])
+  var shown = List<Text>()
+  for topic in ["Speeding", "Braking", "Acceleration", "Coasting", "Stops", "Timekeeping"] {
+    open_topic(tab, topic)
+    shown += [score(tab)].list() + if tab.count(css(".listing")) > 0 { rows(tab) } else { [] }
+  }
+
+  expect warnings(tab) == []
+    and shown == [
+      "1 spell, 15.1 s in all",
+      "1 | Over the curve for Birch Hollow | 4.229 km | 4.311 km | 15.1 s | 13.7 km/h | 4.300 km | 36.0 km/h | Serious",
+      "1 late, of 1 application",
+      "1 | Braking for Birch Hollow | 4.240 km | 36.0 km/h | −12 m | −1.2 s | 72 m | 0 m | Late",
+      "None early, of 0 higher limits",
+      "3.0 s more, costs 0.0 s, saves 100.0% energy",
+      "1 | Toward Birch Hollow | 4.240 km | 30 m | 3.0 s | 0.0 s | 100.0% | Could coast",
+      "0 of 1, on the mark",
+      "1 | Birch Hollow | 4.300 km | +11 m | 0:17 | Overran",
+      "No departure, to set the clock by",
+    ]
+
+  open_topic(tab, "Braking")
+  tab.click("Go through them")
+  expect tab.texts(css(".story"))
+    == ["The brake went on 12 m after the last point for Birch Hollow."]
 }
 
 test "a score with nothing to judge is gray, and one with no faults is green" {

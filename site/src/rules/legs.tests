@@ -5,7 +5,7 @@ import ./route { Route }
 import ./timing { first_departure }
 import ./trace { Notch }
 
-// A plain model of README.md's rules 8 to 10, in seconds.
+// A plain model of README.md's rules on stands and timekeeping, in seconds.
 data Row { mark: Int, verdict: Verdict, in_hand: F64 }
 
 fn model_departure(samples: [Sample], mark: Int) -> Sample? {
