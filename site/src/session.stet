@@ -5,9 +5,10 @@ import ./rules/line { Train, Zone }
 import ./rules/restriction { restricted }
 import ./rules/review { Review }
 import ./rules/route { Route }
+import ./rules/samples { Sample }
 import ./rules/timetable { Timetable }
 import ./rules/timing { first_departure }
-import ./rules/trace { Sample, Trace }
+import ./rules/trace { Trace }
 import ./school/moor_line { moor_line, school_train, usual_timetable }
 import ./school/runs { Run, instructor_index, sample_runs }
 

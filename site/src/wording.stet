@@ -1,6 +1,6 @@
 // How the page writes its numbers.
+import ./rules/samples { Notch }
 import ./rules/targets { Target }
-import ./rules/trace { Notch }
 import ./rules/units { Speed, one_kmh }
 
 // A number of tenths, as in "12.5". This rounds no further, so it never shows "-0.0".

@@ -2,8 +2,8 @@
 import icons { Icon }
 import widgets/dialog
 import ../dial { Dial }
+import ../rules/samples { full_notch }
 import ../rules/timing { nearest_second }
-import ../rules/trace { full_notch }
 import ../session
 import ../wording
 import ./driving

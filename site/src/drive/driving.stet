@@ -3,9 +3,9 @@ import router
 import ../debrief
 import ../rules/calls { calls_so_far }
 import ../rules/ceiling { ceiling_of }
+import ../rules/samples { full_notch }
 import ../rules/stands { stands_in }
 import ../rules/timing { clock_so_far, due_out_at }
-import ../rules/trace { full_notch }
 import ../school/moor_line { moor_line }
 import ../school/simulator { Simulator, tick }
 import ../session

@@ -5,10 +5,11 @@ import ../rules/line { Grade, Slope, Train, Zone }
 import ../rules/restriction { restricted }
 import ../rules/review { Review }
 import ../rules/route { Route }
+import ../rules/samples { Notch, Sample }
 import ../rules/suggestions { suggestions_for }
 import ../rules/timetable { Timetable }
 import ../rules/timing { first_departure }
-import ../rules/trace { Notch, Sample, Trace }
+import ../rules/trace { Trace }
 import ../rules/units { Position, Speed }
 import ../wording
 import ./braking_notes

@@ -1,6 +1,7 @@
 // Where the train called at each of its stops.
 import ./line { Line, Station }
-import ./trace { Time, Trace }
+import ./samples { Time }
+import ./trace { Trace }
 import ./units { Position }
 
 // A train that comes to rest further than this from the mark hasn't called at the station.

@@ -1,5 +1,5 @@
 import ./helpers { test_route, test_trace }
-import ./trace { Notch }
+import ./samples { Notch }
 
 // The 36 km/h limit ends at 1500 m, and the rear clears it at 1600.
 fn meters_early(legs: [(Position, Int, Notch)]) -> List<Int?> {

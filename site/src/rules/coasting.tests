@@ -1,6 +1,6 @@
 import ./helpers { test_route, test_trace }
 import ./line { Grade, Slope }
-import ./trace { Notch, Sample }
+import ./samples { Notch, Sample }
 
 // Holds 72 km/h under power, and then brakes at 0.5 m/s² to stop at the mark.
 fn to_halt() -> Trace { test_trace([(1600, 72, 1), (2600, 72, -4), (3000, 0, 0)]) }

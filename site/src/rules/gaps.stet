@@ -1,6 +1,6 @@
 // Whether a log's samples are too far apart for what's found between them to be trusted.
+import ./samples { Sample }
 import ./stands { first_of_stands, is_one_stand }
-import ./trace { Sample }
 
 const longest_trusted_gap = 3000
 

@@ -1,7 +1,8 @@
 // A small line for tests, with numbers that are easy to work by hand.
 import ./line { Line, Slope, Station, Train, Zone }
 import ./route { Route }
-import ./trace { Notch, Sample, Trace }
+import ./samples { Notch, Sample }
+import ./trace { Trace }
 import ./units { Position, Speed }
 
 // 72 km/h is 20 m/s and 36 km/h is 10 m/s. On the level, this train takes 300 m to slow from one to

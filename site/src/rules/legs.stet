@@ -2,10 +2,11 @@
 import ./calls { Call }
 import ./line { Line }
 import ./review { Review }
+import ./samples { Sample, Time }
 import ./speeding { time_won }
 import ./timetable { Booked, Timetable }
 import ./timing { Start, departure_from, nearest_second }
-import ./trace { Sample, Time, Trace }
+import ./trace { Trace }
 import ./units { Position }
 
 // A train may arrive this many milliseconds after it's due, and still be on time.

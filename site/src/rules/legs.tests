@@ -2,8 +2,8 @@ import ../school/moor_line { moor_line, school_train, usual_timetable }
 import ../school/runs { sample_runs }
 import ./helpers { stopping_log, test_route, test_samples }
 import ./route { Route }
+import ./samples { Notch }
 import ./timing { first_departure }
-import ./trace { Notch }
 
 // A plain model of README.md's rules on stands and timekeeping, in seconds.
 data Row { mark: Int, verdict: Verdict, in_hand: F64 }

@@ -1,6 +1,6 @@
 // Reads and writes a simulator's log, which is a CSV file with a row for each sample.
 import csv
-import ./trace { Notch, Sample, Time, full_notch }
+import ./samples { Notch, Sample, Time, full_notch }
 import ./units { Position, Speed, one_kmh, top_speed }
 
 pub const columns: List<Text> = ["time_s", "distance_m", "speed_kmh", "control"]

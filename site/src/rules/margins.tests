@@ -2,7 +2,7 @@ import ./calls { calls_on }
 import ./ceiling { ceiling_of }
 import ./helpers { test_route, test_trace }
 import ./line { Line, Slope, Station }
-import ./trace { Notch }
+import ./samples { Notch }
 
 fn applications(legs: [(Position, Int, Notch)], route: Route = test_route()) -> List<Application> {
   trace = test_trace(legs)

@@ -1,8 +1,8 @@
 import ./helpers { test_route, test_trace, test_train, wild_trace }
 import ./review { Review }
 import ./route { Route }
+import ./samples { Notch }
 import ./targets { lower_limits }
-import ./trace { Notch }
 import ./units { Position }
 
 // The test line's own limits are 72 km/h, 36 from 1000 m, and 72 again from 1500.

@@ -1,6 +1,6 @@
 import ./helpers { test_route, test_trace, wild_trace }
 import ./line { Grade, Slope, Train }
-import ./trace { Notch }
+import ./samples { Notch }
 
 test "any run can be reviewed, and what's found in it agrees" (
   train: Train,

@@ -1,5 +1,5 @@
 // Where and when a log shows the train coming to rest.
-import ./trace { Sample }
+import ./samples { Sample }
 
 // A train creeps before its speed shows, and so may be logged this many meters on from its stand.
 const creep = 1

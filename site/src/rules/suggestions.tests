@@ -1,9 +1,9 @@
 import ./helpers { stopping_log, test_route }
 import ./legs { legs_of }
 import ./review { Review }
+import ./samples { Notch, Sample }
 import ./timetable { Booked, Timetable }
 import ./timing { first_departure }
-import ./trace { Notch, Sample }
 
 // The milliseconds that each approach's suggestion costs, and how much sooner it shuts off.
 fn suggested(samples: [Sample], times: [Booked], to_spare: Size) -> List<(Int, Int)> {

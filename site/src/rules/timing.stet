@@ -1,8 +1,8 @@
 // When a log shows the train leaving, and how its times read on the timetable's clock.
 import ./calls { call_reach }
 import ./line { Line }
+import ./samples { Sample, Time }
 import ./timetable { Timetable }
-import ./trace { Sample, Time }
 import ./units { Position }
 
 // The log's first departure, which is taken as on time: the leg that it begins, and when.

@@ -1,16 +1,8 @@
 // A simulator logs a run by the clock. A Trace is the same run by the meter, so that it can be laid
 // over the ceiling.
+import ./samples { Notch, Sample, Time }
 import ./stands { stands_in }
 import ./units { Position, Speed, top_speed }
-
-// The combined power and brake handle. Power is positive, the brake is negative, and 0 coasts.
-pub type Notch = Int where -full_notch <= it <= full_notch
-pub const full_notch = 4
-
-// Milliseconds on the simulator's clock, which runs for a day at most.
-pub type Time = Int where 0 <= it <= 86_400_000
-
-pub data Sample { time: Time, at: Position, speed: Speed, notch: Notch }
 
 // The speed is 0 if the train stood still anywhere in this meter, and the notch is the one that it
 // left in. `is_coasting` says that the log shows the handle at 0 all the way to the next point. A

@@ -1,6 +1,6 @@
 // A driver who follows a script, to make the school's sample runs.
 import ../rules/route { Route }
-import ../rules/trace { Notch, Sample, full_notch }
+import ../rules/samples { Notch, Sample, full_notch }
 import ../rules/units { Position, one_kmh }
 import ./simulator { Simulator }
 

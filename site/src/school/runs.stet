@@ -1,6 +1,6 @@
 // The sample runs that come with the page. Each driver's faults are written into their script.
 import ../rules/route { Route }
-import ../rules/trace { Sample }
+import ../rules/samples { Sample }
 import ./driver { Order, drive }
 import ./moor_line { moor_line, school_train }
 

@@ -1,6 +1,6 @@
 // A train that obeys its handle, and keeps a log as the school's simulator does.
 import ../rules/route { Route, drag }
-import ../rules/trace { Notch, Sample, Time, full_notch }
+import ../rules/samples { Notch, Sample, Time, full_notch }
 import ../rules/units { Position, Speed, energy_of, energy_per_acceleration }
 
 // In milliseconds.
