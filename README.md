@@ -327,8 +327,7 @@ missed if it's over within a meter.
 ## What's checked as it runs
 
 Laying a run out by the meter panics if its samples are out of order, and reviewing it does if it
-goes off the end of the line. Finding an arrival does if the call isn't at one of the run's stands.
-That nothing else panics isn't proved.
+goes off the end of the line. That nothing else panics isn't proved.
 
 ## What's only tested
 

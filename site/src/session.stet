@@ -28,10 +28,10 @@ pub live review = Review(@route, @trace)
 pub live instructor_trace = Trace(@runs[instructor_index].samples)
 
 pub live untrusted_gap = gaps.untrusted_gap(@run.samples)
-pub live start = first_departure(moor_line, @run.samples)
+pub live start = first_departure(moor_line, @trace.stands)
 
 pub live legs: List<Leg> = if @start is some(start) {
-  legs_of(moor_line, @timetable, start, @run.samples, @trace, @review)
+  legs_of(moor_line, @timetable, start, @trace, @review)
 } else {
   []
 }

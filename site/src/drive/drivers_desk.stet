@@ -33,7 +33,7 @@ fn guidance() -> Text {
   }
 
   at = driving.train.at()
-  here = driving.calls.first_where(call => call.rest == at and driving.train.speed() == 0)
+  here = driving.calls.first_where(call => call.stand?.at == at and driving.train.speed() == 0)
   if here is some(call) and not call.is_short() {
     return "Stopped at {call.station.name}, {wording.from_mark(at - call.station.mark)}"
   }

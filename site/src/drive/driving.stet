@@ -15,8 +15,9 @@ pub var is_open = false
 pub var train = Simulator(moor_line.origin.mark)
 pub var pace = 3
 
-live rests = stands_in(@train.log).map(stand => stand.at)
-pub live calls = calls_so_far(moor_line, @rests, @train.at())
+pub live log = @train.log_so_far()
+live stands = stands_in(@log)
+pub live calls = calls_so_far(moor_line, @stands, @train.at())
 pub live ceiling = ceiling_of(session.route, @calls)
 
 // The index of the stop that the train has to make next.
@@ -26,7 +27,7 @@ pub live next_stop =
 pub live has_moved = @train.at() > moor_line.origin.mark
 
 // These two are on the timetable's clock. The train is only due out while it stands at a stop.
-pub live clock = clock_so_far(moor_line, session.timetable, @train.log_so_far())
+pub live clock = clock_so_far(moor_line, session.timetable, @stands, @train.time)
 pub live due_out = due_out_at(moor_line, session.timetable, @train.sample())
 
 // The clock waits while the train stands, so that nobody has to hurry away from a platform. But it
@@ -45,7 +46,7 @@ pub fn set_handle(notch: Int) { @train.set_notch(notch.clamp(-full_notch, full_n
 pub fn start_over() { @train = Simulator(moor_line.origin.mark) }
 
 pub fn finish() {
-  debrief.choose_run(session.add_run("Your run", @train.log_so_far(), is_only_copy: true))
+  debrief.choose_run(session.add_run("Your run", @log, is_only_copy: true))
   start_over()
   close()
 }

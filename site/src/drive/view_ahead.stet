@@ -31,7 +31,7 @@ pub view ViewAhead() {
   }
 
   live side = track.Side.of(@frame, session.route, 244.0, 270.0)
-  live trail = @train.log_so_far()
+  live trail = driving.log
     .filter(sample => sample.at > @frame.first() - 100)
     .map(sample => "{@frame.x(sample.at)},{@frame.y(sample.speed)}")
 

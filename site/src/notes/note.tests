@@ -107,9 +107,8 @@ test "any run with a departure can be timed, and only at stations that Stops lis
   (route, samples) = (test_route(), stopping_log(visits))
   trace = Trace(samples)
   review = Review(route, trace)
-  start = first_departure(route.line, samples) else return
-  legs =
-    legs_of(route.line, Timetable([0, 100_000, 120_000, 200_000]), start, samples, trace, review)
+  start = first_departure(route.line, trace.stands) else return
+  legs = legs_of(route.line, Timetable([0, 100_000, 120_000, 200_000]), start, trace, review)
   coasts = suggestions_for(route, trace, review.approaches, legs, 2000)
   expect coasting_notes.report(route, trace, review, legs, coasts, coasts).notes
     .all(it => not it.story.contains("in hand"))
@@ -121,16 +120,16 @@ test "any run with a departure can be timed, and only at stations that Stops lis
     == stops.map(it => (it.id, it.pin, it.verdict == "Missed"))
 }
 
-// A train moves on by up to 3 m, comes to rest, and stands for 30 s. It may creep into the next
+// A train moves on by up to 3 m, stops, and stands for 30 s. It may creep into the next
 // meter before its speed shows.
 data Pause { meters: u8, creeps: Bool }
 
-// A run that pauses like that from `from` on, and ends at End. It also gives each coming to rest.
+// A run that pauses like that from `from` on, and ends at End. It also gives how each stand began.
 fn pausing_log(from: Int, pauses: [Pause]) -> (List<Sample>, List<Sample>) {
-  var rows: List<(Int, Position, Int)> = [(0, 0, 0)], rests = copy rows, at = from, time = 300
+  var rows: List<(Int, Position, Int)> = [(0, 0, 0)], arrivals = copy rows, at = from, time = 300
   for pause in pauses.first_items(8) {
     at += pause.meters % 4
-    rests.push((time + 1, at, 0))
+    arrivals.push((time + 1, at, 0))
     rows += [(time, at, 1), (time + 1, at, 0), (time + 30, at, 0)]
     if pause.creeps { at += 1 }
     rows.push((time + 31, at, 0))
@@ -139,32 +138,32 @@ fn pausing_log(from: Int, pauses: [Pause]) -> (List<Sample>, List<Sample>) {
 
   (
     test_samples(rows + [(time, at, 1), (time + 60, 3500, 36), (time + 140, 3900, 0)]),
-    test_samples(rests),
+    test_samples(arrivals),
   )
 }
 
-test "a train only ever calls where it came to rest, and arrives when it first did" (
+test "a train only ever calls where it came to a stand, and arrives when it first did" (
   edge: u8,
   pauses: List<Pause>,
 ) {
   set_time_limit(120s)
 
   // The pauses begin just before one of the places at which Halt's verdict changes.
-  (samples, rests) = pausing_log([2898, 2993, 2998, 3098][Int(edge) % 4], pauses)
+  (samples, arrivals) = pausing_log([2898, 2993, 2998, 3098][Int(edge) % 4], pauses)
   (route, timetable) = (test_route(), Timetable([0, 100_000, 120_000, 5_000_000]))
   trace = Trace(samples)
   review = Review(route, trace)
-  start = first_departure(route.line, samples) else panic("it leaves the origin")
-  [to_halt, to_end] = legs_of(route.line, timetable, start, samples, trace, review) else {
+  start = first_departure(route.line, trace.stands) else panic("it leaves the origin")
+  [to_halt, to_end] = legs_of(route.line, timetable, start, trace, review) else {
     panic("it reaches both stations")
   }
 
-  place = to_halt.call.rest else {
-    expect rests.all(it => (it.at - 3000).abs() > 100) and to_end.in_hand() == 0
+  place = to_halt.call.stand?.at else {
+    expect arrivals.all(it => (it.at - 3000).abs() > 100) and to_end.in_hand() == 0
     return
   }
 
-  arrival = rests.first_where(it => it.at == place)?.time
+  arrival = arrivals.first_where(it => it.at == place)?.time
   expect arrival is not none and to_halt.arrived == arrival
   expect stop_notes.report(trace, review).notes[0].figures.last()?.value == arrival
 }

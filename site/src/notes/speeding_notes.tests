@@ -26,9 +26,9 @@ test "a spell of one or two meters is listed, however slight, and 5 km/h over is
 
 test "an overrun that's too long to be a call is no shorter a spell than one that is a call" {
   tab = open_page()
-  for (rest, end) in [(4400, "4.400 km"), (4401, "4.401 km"), (4600, "4.401 km")] {
-    log = "time_s,distance_m,speed_kmh,control\n0,4100,36,0\n20,4300,36,-4\n60,{rest},0,0"
-    open_log(tab, "overrun{rest}.csv", log)
+  for (stand, end) in [(4400, "4.400 km"), (4401, "4.401 km"), (4600, "4.401 km")] {
+    log = "time_s,distance_m,speed_kmh,control\n0,4100,36,0\n20,4300,36,-4\n60,{stand},0,0"
+    open_log(tab, "overrun{stand}.csv", log)
     expect rows(tab).size == 1
     expect rows(tab)[0].starts_with("1 | Over the curve for Birch Hollow | 4.229 km | {end} |")
   }

@@ -17,7 +17,7 @@ pub fn report(trace: Trace, review: Review) -> Report {
 
   // No station is left out if the run came up to its mark, or to where it called there.
   claim every call in review.calls {
-    if trace.first < (call.rest else call.station.mark) < trace.points.size {
+    if trace.first < (call.stand?.at else call.station.mark) < trace.points.size {
       any note in result.notes { describes(note, call) }
     }
   }
@@ -38,8 +38,8 @@ pub fn report(trace: Trace, review: Review) -> Report {
 spec fn describes(note: Note, call: Call) -> Bool {
   mark = call.station.mark
   note.gives("Mark", mark)
-    and (note.tone == :fine) == (call.rest is some(rest) and mark - 5 <= rest <= mark)
-    and (note.verdict == "Overran") == (call.rest is some(rest) and rest > mark)
+    and (note.tone == :fine) == (call.stand is some(stand) and mark - 5 <= stand.at <= mark)
+    and (note.verdict == "Overran") == (call.stand is some(stand) and stand.at > mark)
 }
 
 fn note_on(call: Call, trace: Trace) -> Note {
@@ -54,8 +54,8 @@ fn note_on(call: Call, trace: Trace) -> Note {
     story,
     figures: [
       figure("Mark", mark, kilometers),
-      figure("From the mark", at - mark, signed_meters).if_known(call.rest is not none),
-      figure("Time", call.arrival(trace) else trace.point(mark).reached, clock),
+      figure("From the mark", at - mark, signed_meters).if_known(call.stand is not none),
+      figure("Time", call.stand?.arrival else trace.point(mark).reached, clock),
     ],
     pin: at,
     from: mark - platform_before_mark,

@@ -1,10 +1,10 @@
 import ./calls { calls_on }
-import ./helpers { test_route }
+import ./helpers { stands_at, test_route }
 import ./line { Slope }
 
-fn ceiling_with(rests: [Position], slopes: [Slope] = []) -> List<Speed> {
+fn ceiling_with(places: [Position], slopes: [Slope] = []) -> List<Speed> {
   route = test_route(slopes: slopes)
-  ceiling_of(route, calls_on(route.line, 0, rests))
+  ceiling_of(route, calls_on(route.line, 0, stands_at(places)))
 }
 
 test "the ceiling falls along a braking curve, and rises once the rear is clear" {
@@ -34,7 +34,7 @@ test "a train that overruns may not move from the mark until it has stopped" {
   expect ceiling[3000] == 0 and ceiling[3020] == 0 and ceiling[3021] == 7200
 }
 
-test "the rest that's nearest the mark is the call, and one far from it is none" {
+test "the stand that's nearest the mark is the call, and one far from it is none" {
   expect ceiling_with([2950, 2999])[2975] == 1800
   expect ceiling_with([2899])[3000] == 0 and ceiling_with([2900])[3000] == 7200
   expect ceiling_with([])[3000..3101].all(speed => speed == 0) and ceiling_with([])[3101] == 7200

@@ -28,7 +28,10 @@ pub fn untrusted_gap(samples: [Sample]) -> Int? {
   firsts = first_of_stands(samples)
   var longest = 0
   for i in 1..samples.size {
-    if samples[i].speed > 0 or firsts[i] {
+    // A sample that reads 0, and doesn't begin a stand, is in the same one as the sample before.
+    // That's the only way for the train not to have moved between them.
+    is_same_stand = samples[i].speed == 0 and not firsts[i]
+    if not is_same_stand {
       longest = max(longest, samples[i].time - samples[i - 1].time)
     }
   }

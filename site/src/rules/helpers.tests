@@ -2,6 +2,7 @@
 import ./line { Line, Slope, Station, Train, Zone }
 import ./route { Route }
 import ./samples { Notch, Sample }
+import ./stands { Stand }
 import ./trace { Trace }
 import ./units { Position, Speed }
 
@@ -53,6 +54,11 @@ pub fn wild_trace(start: u8, strides: [(u16, u8, Speed, Notch)]) -> Trace {
 // A log of a coasting train, from each sample's seconds, position and km/h.
 pub fn test_samples(rows: [(Int, Position, Int)]) -> List<Sample> {
   rows.map(((seconds, at, kmh)) => Sample { time: seconds * 1000, at, speed: kmh * 100, notch: 0 })
+}
+
+// A stand at each of these places, for the rules that don't mind when it was.
+pub fn stands_at(places: [Position]) -> List<Stand> {
+  places.map(at => Stand { at, arrival: 0, crept: none, left: 0 })
 }
 
 // Places at and around the edges of the test line's stations, and a few between them.

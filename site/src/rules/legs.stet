@@ -2,10 +2,11 @@
 import ./calls { Call }
 import ./line { Line }
 import ./review { Review }
-import ./samples { Sample, Time }
+import ./samples { Time }
 import ./speeding { time_won }
+import ./stands { Stand }
 import ./timetable { Booked, Timetable }
-import ./timing { Start, departure_from, nearest_second }
+import ./timing { Departure, Start, departure_from, nearest_second }
 import ./trace { Trace }
 import ./units { Position }
 
@@ -14,7 +15,7 @@ const grace = 30_000
 
 // A leg runs from a departure to the next station's call, and a mark stands in for a stop that was
 // missed. The times are on the timetable's clock, unrounded. `booked_off` and `set_off` are at the
-// leg's start, and the rest at its end.
+// leg's start, and the others at its end.
 pub data Leg {
   origin: Text,
   from: Position,
@@ -80,7 +81,6 @@ pub fn legs_of(
   line: Line,
   timetable: Timetable,
   start: Start,
-  samples: [Sample],
   trace: Trace,
   review: Review,
 ) -> List<Leg> {
@@ -88,14 +88,14 @@ pub fn legs_of(
   claim every leg in result {
     any i in start.leg..line.stops.size {
       leg.call == review.calls[i]
-        and trace.first < (leg.call.rest else leg.call.station.mark) <= trace.last()
-        and is_timed(leg, i, line, timetable, start, samples, trace, review)
+        and trace.first < (leg.call.stand?.at else leg.call.station.mark) <= trace.last()
+        and is_timed(leg, i, line, timetable, start, trace, review)
     }
   }
 
   claim every i in start.leg..line.stops.size {
     call = review.calls[i]
-    if trace.first < (call.rest else call.station.mark) <= trace.last() {
+    if trace.first < (call.stand?.at else call.station.mark) <= trace.last() {
       any leg in result { leg.call == call }
     }
   }
@@ -109,10 +109,8 @@ pub fn legs_of(
     (origin, call) = (line.station(i), review.calls[i])
     if not call.was_reached(trace) { continue }
 
-    // A train that stood just out of reach of a mark may creep within it, but it hasn't called.
-    is_after_a_miss = i > 0 and review.calls[i - 1].rest is none
-    set_off = if is_after_a_miss { none } else { departure_from(samples, origin.mark) }
-    left = departure_from(samples, call.station.mark)
+    set_off = start_of_leg(i, line, review.calls, trace.stands)
+    left = departure_from(trace.stands, call.station.mark)
     from = set_off?.at else origin.mark
     legs.push(Leg {
       origin: origin.name,
@@ -121,7 +119,7 @@ pub fn legs_of(
       booked_off: timetable.due_out(i),
       set_off: set_off.map(it => start.clock(timetable, it.time)),
       due: timetable.due(i),
-      arrived: call.arrival(trace).map(time => start.clock(timetable, time)),
+      arrived: call.stand.map(it => start.clock(timetable, it.arrival)),
       due_out: if i + 1 < line.stops.size { timetable.due_out(i + 1) } else { none },
       left: left.map(it => start.clock(timetable, it.time)),
       won_by_speeding: time_won(trace.points, review.ceiling, from, call.place()),
@@ -129,6 +127,13 @@ pub fn legs_of(
   }
 
   legs
+}
+
+// A leg only starts from the line's origin, or from a call. A train that stood just out of reach of
+// a mark may creep within it, and so has a departure there, but it hasn't called.
+fn start_of_leg(leg: Size, line: Line, calls: [Call], stands: [Stand]) -> Departure? {
+  if leg > 0 and calls[leg - 1].stand is none { return none }
+  departure_from(stands, line.station(leg).mark)
 }
 
 // The leg has the timetable's times for the `i`th, and the log's as they read on a clock that
@@ -139,7 +144,6 @@ spec fn is_timed(
   line: Line,
   timetable: Timetable,
   start: Start,
-  samples: [Sample],
   trace: Trace,
   review: Review,
 ) -> Bool {
@@ -147,17 +151,16 @@ spec fn is_timed(
   if not (start.leg <= i < line.stops.size and 2 * i + 1 < times.size) { return false }
   offset = times[2 * start.leg] - start.time
   origin = if i == 0 { line.origin.mark } else { line.stops[i - 1].mark }
-  is_after_a_miss = 0 < i <= review.calls.size and review.calls[i - 1].rest is none
-  set_off = if is_after_a_miss { none } else { departure_from(samples, origin) }
-  arrived = if leg.call.rest is some(rest) { trace.arrival_at(rest) } else { none }
+  has_missed_origin = 0 < i <= review.calls.size and review.calls[i - 1].stand is none
+  set_off = if has_missed_origin { none } else { departure_from(trace.stands, origin) }
   leg.booked_off == times[2 * i]
     and leg.due == times[2 * i + 1]
     and leg.due_out == times.get(2 * i + 2)
     and leg.from == (set_off?.at else origin)
     and reads_as(leg.set_off, set_off?.time, offset)
-    and reads_as(leg.arrived, arrived, offset)
-    and reads_as(leg.left, departure_from(samples, leg.call.station.mark)?.time, offset)
-    and (leg.arrived is none) == (leg.call.rest is none)
+    and reads_as(leg.arrived, leg.call.stand?.arrival, offset)
+    and reads_as(leg.left, departure_from(trace.stands, leg.call.station.mark)?.time, offset)
+    and (leg.arrived is none) == (leg.call.stand is none)
 }
 
 spec fn reads_as(shown: Int?, logged: Time?, offset: Int) -> Bool {

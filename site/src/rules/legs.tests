@@ -2,7 +2,7 @@ import ../school/moor_line { moor_line, school_train, usual_timetable }
 import ../school/runs { sample_runs }
 import ./helpers { stopping_log, test_route, test_samples }
 import ./route { Route }
-import ./samples { Notch }
+import ./samples { Notch, Sample }
 import ./timing { first_departure }
 
 // A plain model of README.md's rules on stands and timekeeping, in seconds.
@@ -36,9 +36,9 @@ fn model_rows(
   var rows = List<Row>()
   for i in first..line.stops.size {
     offset = times[2 * first] - F64(departures[first]?.time else 0) / 1000.0
-    (mark, rest) = (line.stops[i].mark, review.calls[i].rest)
-    if not (trace.first < (rest else mark) <= trace.last()) { continue }
-    stop = rest else {
+    (mark, place) = (line.stops[i].mark, review.calls[i].stand?.at)
+    if not (trace.first < (place else mark) <= trace.last()) { continue }
+    stop = place else {
       rows.push(Row { mark, verdict: :missed, in_hand: 0.0 })
       continue
     }
@@ -50,7 +50,7 @@ fn model_rows(
       if (F64(left.time) / 1000.0 + offset + 0.501).floor() < due_out { verdict = :left_early }
     }
 
-    if departures[i] is some(off) and (i == 0 or review.calls[i - 1].rest is not none) {
+    if departures[i] is some(off) and (i == 0 or review.calls[i - 1].stand is not none) {
       early = max(times[2 * i] - (F64(off.time) / 1000.0 + offset), 0.0)
       in_hand =
         max(times[2 * i + 1] - arrived - early - model_won(trace, review, off.at, stop), 0.0)
@@ -79,8 +79,8 @@ fn check_against_model(route: Route, timetable: Timetable, samples: [Sample]) {
   review = Review(route, trace)
   times = timetable.times.map(time => F64(time) / 1000.0)
   expected = model_rows(route.line, times, samples, trace, review)
-  found = first_departure(route.line, samples)
-      .map(start => legs_of(route.line, timetable, start, samples, trace, review))
+  found = first_departure(route.line, trace.stands)
+      .map(start => legs_of(route.line, timetable, start, trace, review))
     else []
   expect found.map(it => (Int(it.call.station.mark), it.verdict()))
     == expected.map(it => (it.mark, it.verdict))
@@ -113,6 +113,6 @@ test "a train that stands 101 m short and creeps leaves as ever, but has missed 
   (route, trace) = (test_route(), Trace(samples))
   timetable = Timetable([0, 300_000, 330_000, 900_000])
   start = Start { leg: 0, time: 0 }
-  legs = legs_of(route.line, timetable, start, samples, trace, Review(route, trace))
+  legs = legs_of(route.line, timetable, start, trace, Review(route, trace))
   expect legs[0].verdict() == :missed and legs[0].left == 330_000 and legs[1].in_hand() == 0
 }

@@ -8,7 +8,7 @@ pub data Zone { from: Position, to: Position, limit: Speed } where from < to
 pub type Grade = Int where -40 <= it <= 40
 pub data Slope { from: Position, to: Position, grade: Grade } where from < to
 
-// The train's front should come to rest at `mark`.
+// The train's front should stop at `mark`.
 pub data Station { name: Text, mark: Position }
 
 // The train starts at `origin`, and calls at each of the `stops`. Track that no slope covers is

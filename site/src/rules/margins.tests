@@ -6,7 +6,7 @@ import ./samples { Notch }
 
 fn applications(legs: [(Position, Int, Notch)], route: Route = test_route()) -> List<Application> {
   trace = test_trace(legs)
-  calls = calls_on(route.line, trace.first, trace.rests())
+  calls = calls_on(route.line, trace.first, trace.stands)
   applications_of(route, calls, ceiling_of(route, calls), trace)
 }
 

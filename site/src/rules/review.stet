@@ -23,7 +23,7 @@ pub type Review {
 
 pub fn Review.new(route: Route, trace: Trace) -> Review {
   require trace.last() <= route.line.length
-  claim are_calls_on(result.calls, route.line, trace.first, trace.rests())
+  claim are_calls_on(result.calls, route.line, trace.first, trace.stands)
   claim is_ceiling_of(result.ceiling, route, result.calls)
   claim are_spells_of(result.spells, trace.points, result.ceiling)
   claim are_applications_of(result.applications, route, result.calls, result.ceiling, trace)
@@ -54,11 +54,13 @@ pub fn Review.new(route: Route, trace: Trace) -> Review {
     mark = call.station.mark
     every stand in trace.stands {
       if mark < stand.at <= mark + 100 {
-        call.rest is some(rest) and mark < rest <= stand.at and every at in mark..rest {
-          if trace.points[at].speed > 0 {
-            any spell in result.spells { spell.stretch.has(at) }
+        call.stand is some(called)
+          and mark < called.at <= stand.at
+          and every at in mark..called.at {
+            if trace.points[at].speed > 0 {
+              any spell in result.spells { spell.stretch.has(at) }
+            }
           }
-        }
       }
     }
   }
@@ -106,7 +108,7 @@ pub fn Review.new(route: Route, trace: Trace) -> Review {
     late_is_over_the_curve(application, route, result.calls, trace, result.ceiling)
   }
 
-  calls = calls_on(route.line, trace.first, trace.rests())
+  calls = calls_on(route.line, trace.first, trace.stands)
   ceiling = ceiling_of(route, calls)
   proof stops_hold(route, trace, calls, ceiling)
   Review {
@@ -123,7 +125,7 @@ pub fn Review.new(route: Route, trace: Trace) -> Review {
 // No speed at all is permitted in either kind of overrun.
 proof fn stops_hold(route: Route, trace: Trace, calls: [Call], ceiling: [Speed]) {
   require trace.last() <= route.line.length and is_ceiling_of(ceiling, route, calls)
-  require are_calls_on(calls, route.line, trace.first, trace.rests())
+  require are_calls_on(calls, route.line, trace.first, trace.stands)
   claim every station in route.line.stops {
     every at in station.mark..=station.mark + 100 {
       if trace.first < station.mark and is_moving(trace, station.mark - 100, at) {

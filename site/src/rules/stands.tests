@@ -3,7 +3,7 @@ import ./units { Position }
 
 // The second at which each stand begins, and its place.
 fn stands_of(rows: [(Int, Position, Int)]) -> List<(Int, Int)> {
-  stands_in(test_samples(rows)).map(it => (it.time / 1000, Int(it.at)))
+  stands_in(test_samples(rows)).map(it => (it.arrival / 1000, Int(it.at)))
 }
 
 test "a stand takes in the meter after its first sample's, and no more" {
@@ -16,4 +16,12 @@ test "a sample that shows any speed ends a stand" {
   expect stands_of([(0, 10, 0), (1, 10, 1), (2, 11, 0)]) == [(0, 10), (2, 11)]
   expect stands_of([(0, 10, 0), (1, 11, 0), (2, 11, 1), (3, 11, 0)]) == [(0, 10), (3, 11)]
   expect stands_of([(0, 10, 1), (1, 11, 1)]).is_empty()
+}
+
+test "a stand says when the train crept and when it left, unless the log ends in it" {
+  log = test_samples([(0, 10, 0), (4, 10, 0), (5, 11, 0), (7, 11, 0), (8, 12, 3), (9, 13, 0)])
+  expect stands_in(log) == [
+    Stand { at: 10, arrival: 0, crept: 4000, left: 7000 },
+    Stand { at: 13, arrival: 9000, crept: none, left: none },
+  ]
 }

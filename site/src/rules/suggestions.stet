@@ -6,7 +6,7 @@ import ./trace { Trace }
 
 // An approach belongs to the leg on which the power came off.
 pub fn is_on(approach: Approach, leg: Leg) -> Bool {
-  claim result == (leg.from < approach.shut_off <= (leg.call.rest else leg.call.station.mark))
+  claim result == (leg.from < approach.shut_off <= (leg.call.stand?.at else leg.call.station.mark))
 
   leg.from < approach.shut_off <= leg.call.place()
 }

@@ -9,8 +9,8 @@ import ./timing { first_departure }
 fn suggested(samples: [Sample], times: [Booked], to_spare: Size) -> List<(Int, Int)> {
   (route, trace) = (test_route(), Trace(samples))
   review = Review(route, trace)
-  start = first_departure(route.line, samples) else panic("the log has a departure")
-  legs = legs_of(route.line, Timetable(times), start, samples, trace, review)
+  start = first_departure(route.line, trace.stands) else panic("the log has a departure")
+  legs = legs_of(route.line, Timetable(times), start, trace, review)
   coasts = suggestions_for(route, trace, review.approaches, legs, to_spare)
   List.filled_by(
     coasts.size,
@@ -81,9 +81,9 @@ test "on any log, no approach is on two legs, and each leg keeps within its time
   (route, samples) = (test_route(), stopping_log(visits))
   trace = Trace(samples)
   review = Review(route, trace)
-  start = first_departure(route.line, samples) else return
+  start = first_departure(route.line, trace.stands) else return
   time = (Int(due) + 1) * 1000
-  legs = legs_of(route.line, Timetable([0, time, time, 2 * time]), start, samples, trace, review)
+  legs = legs_of(route.line, Timetable([0, time, time, 2 * time]), start, trace, review)
   coasts = suggestions_for(route, trace, review.approaches, legs, 10_000)
   expect review.approaches.all(approach => legs.count(leg => is_on(approach, leg)) <= 1)
   expect legs.all(leg => cost_on(leg, review.approaches, coasts, trace) <= leg.in_hand())

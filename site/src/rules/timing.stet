@@ -2,6 +2,7 @@
 import ./calls { call_reach }
 import ./line { Line }
 import ./samples { Sample, Time }
+import ./stands { Stand, first_samples, last_sample, stands_cover, stands_in }
 import ./timetable { Timetable }
 import ./units { Position }
 
@@ -26,35 +27,47 @@ pub fn is_standing_near(sample: Sample, mark: Position) -> Bool {
   sample.speed == 0 and (sample.at - mark).abs() <= call_reach
 }
 
-// Where the samples from one position to another begin and end. A log can have a million, and is
-// timed again at each move of the train's sliders, so this searches by halves.
-fn indexes_between(samples: [Sample], first: Int, last: Int) -> (Size, Size) {
-  claim if samples.is_sorted_by(it => it.at) {
-    every i, it in samples { (result.0 <= i < result.1) == (first <= it.at <= last) }
-  }
+pub data Departure { at: Position, time: Time }
 
-  (samples.partition_point(it => it.at < first), samples.partition_point(it => it.at <= last))
+// Where and when the train last stood within reach of the mark, unless the log ends there.
+pub fn departure_from(stands: [Stand], mark: Position) -> Departure? {
+  (near, far) = (mark - call_reach, mark + call_reach)
+  stand = try stands.last_where(it => it.at <= far and it.last_meter() >= near)
+
+  // A train that creeps out of reach has left, though its stand goes on.
+  if stand.last_meter() > far { return Departure { at: stand.at, time: try stand.crept } }
+  Departure { at: stand.last_meter(), time: try stand.left }
 }
 
-// The last sample that shows the train standing at the station. Any that follows shows it moving,
-// or standing somewhere else, so it has left unless the log ends there.
-pub fn departure_from(samples: [Sample], mark: Position) -> Sample? {
-  claim if samples.is_sorted_by(it => it.at) { is_departure(result, samples, mark) }
+// A train leaves at the last sample that shows it standing at the station. Any that follows shows
+// it moving, or standing somewhere else, so it has left unless the log ends there.
+pub proof fn leaves_as_logged(samples: [Sample], mark: Position) {
+  require samples.is_sorted_by(it => it.at)
+  claim is_departure(departure_from(stands_in(samples), mark), samples, mark)
 
-  (from, to) = indexes_between(samples, mark - call_reach, mark + call_reach)
-  for i in reverse from..to {
-    if samples[i].speed == 0 {
-      return if i + 1 < samples.size { samples[i] } else { none }
+  stands_cover(samples)
+  (stands, firsts) = (stands_in(samples), first_samples(samples))
+  k = stands.find_last_where(it => it.at <= mark + 100 and it.last_meter() >= mark - 100) else {
+    prove every it in samples { not is_standing_near(it, mark) }
+    return
+  }
+
+  // Any sample that reads 0 after this stand has ended is in a later one, which is out of reach.
+  last = last_sample(samples, firsts[k])
+  prove every later in last + 1..samples.size {
+    if samples[later].speed == 0 {
+      any j in k + 1..firsts.size { firsts[j] <= later <= last_sample(samples, firsts[j]) }
     }
   }
 
-  none
+  prove every later in last + 1..samples.size { not is_standing_near(samples[later], mark) }
 }
 
-spec fn is_departure(departure: Sample?, samples: [Sample], mark: Position) -> Bool {
-  if departure is some(sample) {
-    return is_standing_near(sample, mark) and any i in 0..samples.size - 1 {
-      samples[i] == sample
+spec fn is_departure(departure: Departure?, samples: [Sample], mark: Position) -> Bool {
+  if departure is some(it) {
+    return any i in 0..samples.size - 1 {
+      (samples[i].at, samples[i].time) == (it.at, it.time)
+        and is_standing_near(samples[i], mark)
         and every later in i + 1..samples.size { not is_standing_near(samples[later], mark) }
     }
   }
@@ -64,30 +77,30 @@ spec fn is_departure(departure: Sample?, samples: [Sample], mark: Position) -> B
 }
 
 // No leg begins at the last station, so leaving that sets no clock.
-pub fn first_departure(line: Line, samples: [Sample]) -> Start? {
+pub fn first_departure(line: Line, stands: [Stand]) -> Start? {
   claim every leg in 0..(result?.leg else line.stops.size) {
-    departure_from(samples, line.station(leg).mark) is none
+    departure_from(stands, line.station(leg).mark) is none
   }
 
   claim if result is some(start) {
     start.leg < line.stops.size
-      and departure_from(samples, line.station(start.leg).mark)?.time == start.time
+      and departure_from(stands, line.station(start.leg).mark)?.time == start.time
   }
 
   for leg in 0..line.stops.size {
-    if departure_from(samples, line.station(leg).mark) is some(sample) {
-      return Start { leg, time: sample.time }
+    if departure_from(stands, line.station(leg).mark) is some(departure) {
+      return Start { leg, time: departure.time }
     }
   }
 
   none
 }
 
-// What the timetable's clock reads at the end of a drive's log so far. It's 0:00 until the train
-// has left, and again if it stands within reach of the origin, since then it has yet to leave.
-pub fn clock_so_far(line: Line, timetable: Timetable, samples: [Sample]) -> Int {
-  (some(start), some(now)) = (first_departure(line, samples), samples.last()) else return 0
-  start.clock(timetable, now.time)
+// What the timetable's clock reads during a drive. It's 0:00 until the train has left, and again if
+// it stands within reach of the origin, since then it has yet to leave.
+pub fn clock_so_far(line: Line, timetable: Timetable, stands: [Stand], now: Time) -> Int {
+  start = first_departure(line, stands) else return 0
+  start.clock(timetable, now)
 }
 
 // When a train that's standing at a stop is due out. Wherever it stands within reach, it has called

@@ -1,7 +1,7 @@
 // A simulator logs a run by the clock. A Trace is the same run by the meter, so that it can be laid
 // over the ceiling.
 import ./samples { Notch, Sample, Time }
-import ./stands { stands_in }
+import ./stands { Stand, stands_in }
 import ./units { Position, Speed, top_speed }
 
 // The speed is 0 if the train stood still anywhere in this meter, and the notch is the one that it
@@ -18,11 +18,10 @@ pub data Point {
 pub fn Point.is_braking(self) -> Bool { @notch < 0 and @speed > 0 }
 
 // There's a point for each position up to the end of the run. Those before `first` are blank.
-// `stands` has the first sample of each stand.
 pub type Trace {
   pub readonly first: Position,
   pub readonly points: List<Point>,
-  pub readonly stands: List<Sample>,
+  pub readonly stands: List<Stand>,
 }
   claim @first < @points.size
   claim every at in 0..@first { @points[at] == Point {} }
@@ -104,7 +103,7 @@ spec fn has_peaked(samples: [Sample], last: Int, points: [Point]) -> Bool {
 }
 
 // No logged speed is lost, so no peak is. Its own meter is at least as fast, or the one before is,
-// unless the train came to rest there.
+// unless the train stood there.
 spec fn is_not_hidden(sample: Sample, points: [Point]) -> Bool {
   sample.at < points.size
     and (points[sample.at].speed == 0
@@ -147,20 +146,6 @@ pub fn Trace.position_at(self, time: Int) -> Position {
   @first + max(@points[@first..].partition_point(point => point.reached <= time) - 1, 0)
 }
 
-// The place of each stand.
-pub fn Trace.rests(self) -> List<Position> { @stands.map(it => it.at) }
-
-// When the train first came to rest at this place.
-pub fn Trace.arrival_at(self, rest: Position) -> Time? {
-  claim (result is none) == every it in @stands { it.at != rest }
-  claim if result is some(time) {
-    (any it in @stands { it.at == rest and it.time == time })
-      and every it in @stands { it.at != rest or time <= it.time }
-  }
-
-  @stands.filter(it => it.at == rest).min_by(it => it.time)?.time
-}
-
 fn point_of(sample: Sample) -> Point {
   Point { speed: sample.speed, notch: sample.notch, reached: sample.time, left: sample.time }
 }
@@ -187,12 +172,12 @@ fn notch_between(from: Sample, to: Sample) -> Notch {
 fn coasts_between(from: Sample, to: Sample) -> Bool { from.notch == 0 and to.notch == 0 }
 
 // Between two samples, the train is taken to gain or lose speed at a steady rate. It came through
-// this meter, so it wasn't at rest, however slow the samples are.
+// this meter, so it wasn't standing, however slow the samples are.
 fn point_between(from: Sample, to: Sample, at: Position) -> Point {
   share = F64(at - from.at) / F64(to.at - from.at)
   (speed, time_share) = if from.speed == 0 and to.speed == 0 {
     mean_speed = F64(to.at - from.at) * 360_000.0 / F64(max(to.time - from.time, 1))
-    from_rest_to_rest(2.0 * mean_speed, share)
+    from_stand_to_stand(2.0 * mean_speed, share)
   } else {
     steadily(F64(from.speed), F64(to.speed), share)
   }
@@ -214,7 +199,7 @@ fn steadily(first: F64, last: F64, share: F64) -> (F64, F64) {
 }
 
 // The same for a train that gains speed up to `peak` for half the way, and then loses it again.
-fn from_rest_to_rest(peak: F64, share: F64) -> (F64, F64) {
+fn from_stand_to_stand(peak: F64, share: F64) -> (F64, F64) {
   (speed, time_share) = steadily(0.0, peak, 2.0 * min(share, 1.0 - share))
   (speed, if share <= 0.5 { time_share / 2.0 } else { 1.0 - time_share / 2.0 })
 }

@@ -18,22 +18,22 @@ test "a stop keeps its arrival and its departure" {
   ])
   expect trace.points[100] == Point { speed: 0, notch: 3, reached: 20_000, left: 50_000 }
   expect trace.points[125] == Point { speed: 1800, notch: 3, reached: 60_000, left: 60_000 }
-  expect trace.rests() == [100]
+  expect trace.stands.map(it => it.at) == [100]
   expect [-5, 20_000, 50_000, 60_000, 99_000].map(time => trace.position_at(time))
     == [0, 100, 100, 125, 200]
   expect trace.time_between(0, 100) == 20_000 and trace.time_between(100, 200) == 20_000
 }
 
-test "a train that was logged under power at rest leaves under that power" {
+test "a train that was logged under power standing leaves under that power" {
   trace = Trace([sample(0, 0, 0, notch: 4), sample(20, 100, 36, notch: 0)])
   expect trace.points[..100].all(point => point.notch == 4)
 }
 
-test "from rest to rest, the train gains speed for half the way and loses it for the other half" {
+test "from stand to stand, the train gains speed for half the way and loses it for the other half" {
   trace = Trace([sample(0, 0, 0), sample(40, 200, 0)])
   expect [25, 100, 175].map(at => (Int(trace.points[at].speed), Int(trace.points[at].reached)))
     == [(1800, 10_000), (3600, 20_000), (1800, 30_000)]
-  expect trace.rests() == [0, 200]
+  expect trace.stands.map(it => it.at) == [0, 200]
 }
 
 data Stride { milliseconds: u16, meters: u8, speed: Speed, notch: Notch }
@@ -65,7 +65,7 @@ test "any log gives a trace whose clock runs forward, and that invents no speed"
     for at in from.at + 1..to.at {
       speed = trace.points[at].speed
       if from.speed == 0 and to.speed == 0 {
-        // From rest to rest, it's up to twice the average.
+        // From stand to stand, it's up to twice the average.
         expect 0 < speed <= (to.at - from.at) * 720_000 / (to.time - from.time) + 1
       } else {
         expect min(from.speed, to.speed) <= speed <= max(from.speed, to.speed)
@@ -97,7 +97,7 @@ test "a meter is only coasted if the handle is at 0 on both sides of it" {
   expect [0, 1, 2, 3, 4, 5, 6, 7, 8, 9, 10].filter(at => trace.points[at].is_coasting) == [2, 3, 8]
 }
 
-test "a train that was logged at rest with no power leaves in the next sample's notch" {
+test "a train that was logged standing with no power leaves in the next sample's notch" {
   trace = Trace([sample(0, 0, 0, notch: each(0, -4)), sample(20, 100, 36, notch: 2)])
   expect trace.points.all(point => point.notch == 2)
 }

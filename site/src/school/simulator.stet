@@ -7,7 +7,8 @@ import ../rules/units { Position, Speed, energy_of, energy_per_acceleration }
 pub const tick = 100
 const log_interval = 1000
 
-// The motors give this many m/s² from rest, and this many watts for each kilogram once under way.
+// The motors give this many m/s² from a stand, and this many watts for each kilogram once under
+// way.
 const starting_pull = 0.85
 const power = 11.0
 
@@ -57,7 +58,7 @@ pub fn Simulator.advance(edit self, route: Route) {
   if @time % log_interval == 0 or has_stopped or @is_at_buffers(route) { @record() }
 }
 
-// Whether it's at rest, and will stay so until the handle is moved.
+// Whether it's standing, and will stay so until the handle is moved.
 pub fn Simulator.is_standing(self, route: Route) -> Bool {
   @velocity == 0.0 and @handle_effort(route) <= @resistance(route)
 }
