@@ -4,7 +4,7 @@ import ../rules/review { Review }
 import ../rules/route { Route }
 import ../rules/targets { level_braking_distance }
 import ../wording { kilometers, kmh, meters, seconds, signed_meters }
-import ./note { Measure, Note, Report, Tone, figure }
+import ./note { Measure, Note, Report, Tone, count_worst, figure }
 
 table label_of(verdict: Verdict) -> (Str, Tone) {
   :late      => ("Late", :fault)
@@ -16,13 +16,16 @@ table label_of(verdict: Verdict) -> (Str, Tone) {
   :holding   => ("Speed check", :neutral)
 }
 
+const worst_first: List<Verdict> = [:late, :too_light, :tight, :too_fast, :early]
+
 pub fn report(route: Route, review: Review) -> Report {
   claim result.notes.size == review.applications.size
   claim every i, application in review.applications { describes(result.notes[i], application) }
   claim (result.tone == :fault)
     == any it in review.applications { it.verdict() is :late | :too_light }
 
-  (headline, tone) = worst_of(review.applications)
+  verdicts = review.applications.map(application => application.verdict())
+  (headline, tone) = count_worst(verdicts, worst_first, "None late", label_of)
   Report {
     headline,
     detail: "of {review.applications.size.with_noun("application")}",
@@ -47,22 +50,12 @@ spec fn describes(note: Note, application: Application) -> Bool {
     and (note.verdict == "Too fast") == (application.verdict() == :too_fast)
 }
 
-fn worst_of(applications: [Application]) -> (Text, Tone) {
-  for verdict in [Verdict.late, Verdict.too_light, Verdict.tight, Verdict.too_fast, Verdict.early] {
-    count = applications.count(application => application.verdict() == verdict)
-    (label, tone) = label_of(verdict)
-    if count > 0 { return ("{count} {label.lower_ascii()}", tone) }
-  }
-
-  ("None late", if applications.is_empty() { :neutral } else { :fine })
-}
-
 fn note_on(application: Application, route: Route, review: Review) -> Note {
   Application { stretch, speed, target, braking_point, .. } = application
   margin = application.margin()
   needed = target.at - braking_point
   added = needed - level_braking_distance(route, speed, target)
-  (verdict, tone) = label_of(application.verdict())
+  (label, tone) = label_of(application.verdict())
 
   // A braking point that's before the start of the line is only known to be at -1 or further back.
   is_exact = braking_point >= 0
@@ -75,7 +68,7 @@ fn note_on(application: Application, route: Route, review: Review) -> Note {
     } else {
       "Braking for {wording.target(target)}"
     },
-    verdict,
+    verdict: label,
     tone,
     story: speeding(application)
       + timing(application)

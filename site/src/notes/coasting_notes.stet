@@ -7,7 +7,7 @@ import ../rules/route { Route }
 import ../rules/suggestions { cost_on, has_none_in_hand, is_on }
 import ../rules/trace { Trace }
 import ../wording { kilometers, meters, percent, seconds }
-import ./note { Measure, Note, Report, Tone, figure }
+import ./note { Measure, Note, Report, Tone, figure, worst_tone }
 
 // It's worth a word if each second that's lost buys more than this many seconds of coasting.
 const good_trade = 4
@@ -15,10 +15,12 @@ const good_trade = 4
 // What one coast would change. Times are in milliseconds.
 data Outcome { power_time: Int, cost: Int, energy: Int }
 
-table Verdict | label: Str        | tone: Tone {
-  could_coast | "Could coast"     | :caution
-  little_gain | "Little to gain"  | :fine
-  no_time     | "No time in hand" | :neutral
+type Verdict = could_coast | little_gain | no_time
+
+table label_of(verdict: Verdict) -> (Str, Tone) {
+  :could_coast => ("Could coast", :caution)
+  :little_gain => ("Little to gain", :fine)
+  :no_time     => ("No time in hand", :neutral)
 }
 
 // The figures follow `coasts`, which a person may have changed, and the verdicts `suggestions`.
@@ -48,7 +50,7 @@ pub fn report(
   Report {
     headline: "{seconds(total.power_time)} more",
     detail: "costs {seconds(total.cost)}, saves {percent(total.energy, journey_energy)} energy",
-    tone: notes.min_by(note => Int(note.tone))?.tone else :neutral,
+    tone: worst_tone(notes),
     notes,
     if_empty: "There's no approach on which the power could have come off sooner.",
   }
@@ -84,11 +86,12 @@ fn note_on(
   applications: [Application],
 ) -> Note {
   sooner = approach.shut_off - coast.from
+  (label, tone) = label_of(verdict)
   Note {
     id: approach.shut_off,
     title: title_of(approach, applications),
-    verdict: verdict.label,
-    tone: verdict.tone,
+    verdict: label,
+    tone,
     story: "Shutting off {meters(sooner)} sooner would have cost {seconds(outcome.cost)}.",
     figures: [
       figure("Power off at", approach.shut_off, kilometers),

@@ -1,4 +1,7 @@
 // What's found in a run, put into words. The tables, the card and the chart all show these.
+//
+// Each topic has a file of notes, with a variant `Verdict`, and a table `label_of` that gives each
+// verdict its label and its tone.
 
 // From the worst to the mildest.
 pub table Tone | badge: Literal {
@@ -50,3 +53,25 @@ pub spec fn Note.gives(self, label: Str, value: Int) -> Bool {
 
 // One topic's notes. `if_empty` is said when there are none.
 pub data Report { headline: Text, detail: Text, tone: Tone, notes: List<Note>, if_empty: Text }
+
+// The tone of the worst note, for a topic whose score is as bad as that is.
+pub fn worst_tone(notes: [Note]) -> Tone {
+  notes.min_by(note => Int(note.tone))?.tone else :neutral
+}
+
+// A score such as "2 late", which counts the first of `worst_first` that's among the verdicts. If
+// none is, it says `all_clear`, in gray if there was nothing to judge.
+pub fn count_worst<Verdict: Equal>(
+  verdicts: [Verdict],
+  worst_first: [Verdict],
+  all_clear: Str,
+  label_of: fn(Verdict) -> (Text, Tone),
+) -> (Text, Tone) {
+  for worst in worst_first {
+    count = verdicts.count(verdict => verdict == worst)
+    (label, tone) = label_of(worst)
+    if count > 0 { return ("{count} {label.lower_ascii()}", tone) }
+  }
+
+  (all_clear, if verdicts.is_empty() { :neutral } else { :fine })
+}

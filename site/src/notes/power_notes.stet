@@ -3,15 +3,19 @@ import ../rules/clearances { Clearance }
 import ../rules/review { Review }
 import ../rules/trace { Trace }
 import ../wording { kilometers, kmh, meters, seconds }
-import ./note { Measure, Note, Report, Tone, figure }
+import ./note { Measure, Note, Report, Tone, count_worst, figure }
 
 // What the train did between the board and the rear's clearing it.
-table Conduct | label: Str       | tone: Tone {
-  early       | "Early"          | :fault
-  too_fast    | "Too fast"       | :caution
-  unlogged    | "Not all logged" | :neutral
-  waited      | "Waited"         | :fine
+type Verdict = early | too_fast | unlogged | waited
+
+table label_of(verdict: Verdict) -> (Str, Tone) {
+  :early    => ("Early", :fault)
+  :too_fast => ("Too fast", :caution)
+  :unlogged => ("Not all logged", :neutral)
+  :waited   => ("Waited", :fine)
 }
+
+const worst_first: List<Verdict> = [:early, :too_fast]
 
 pub fn report(trace: Trace, review: Review) -> Report {
   claim result.notes.size == review.clearances.size
@@ -20,7 +24,8 @@ pub fn report(trace: Trace, review: Review) -> Report {
     (result.notes[i].tone == :fine) == is_seen_to_wait(clearance, trace)
   }
 
-  (headline, tone) = worst_of(review.clearances.map(clearance => conduct_of(clearance, trace)))
+  verdicts = review.clearances.map(clearance => verdict_on(clearance, trace))
+  (headline, tone) = count_worst(verdicts, worst_first, "None early", label_of)
   Report {
     headline,
     detail: "of {review.clearances.size.with_noun("higher limit")}",
@@ -47,7 +52,7 @@ spec fn is_seen_to_wait(clearance: Clearance, trace: Trace) -> Bool {
     and every at in board..clear { trace.points[at].speed <= limit }
 }
 
-fn conduct_of(clearance: Clearance, trace: Trace) -> Conduct {
+fn verdict_on(clearance: Clearance, trace: Trace) -> Verdict {
   Clearance { limit, board, clear, jumped_at } = clearance
   if jumped_at is not none { return :early }
   for at in board..min(clear, trace.points.size) {
@@ -57,28 +62,18 @@ fn conduct_of(clearance: Clearance, trace: Trace) -> Conduct {
   if trace.first <= board and clear <= trace.last() { :waited } else { :unlogged }
 }
 
-fn worst_of(conducts: [Conduct]) -> (Text, Tone) {
-  for conduct in [Conduct.early, Conduct.too_fast] {
-    count = conducts.count(it => it == conduct)
-    if count > 0 {
-      return ("{count} {conduct.label.lower_ascii()}", conduct.tone)
-    }
-  }
-
-  ("None early", if conducts.is_empty() { :neutral } else { :fine })
-}
-
 fn note_on(clearance: Clearance, trace: Trace) -> Note {
   Clearance { limit, board, clear, jumped_at } = clearance
   early = clearance.meters_early() else 0
-  conduct = conduct_of(clearance, trace)
+  verdict = verdict_on(clearance, trace)
+  (label, tone) = label_of(verdict)
   has_cleared = clear <= trace.last()
   Note {
     id: board,
     title: "Leaving the {wording.board(limit)} limit",
-    verdict: conduct.label,
-    tone: conduct.tone,
-    story: story_of(conduct, wording.board(limit), early),
+    verdict: label,
+    tone,
+    story: story_of(verdict, wording.board(limit), early),
     figures: [
       figure("Board", board, kilometers),
       figure("Rear clear", clear, kilometers),
@@ -93,13 +88,13 @@ fn note_on(clearance: Clearance, trace: Trace) -> Note {
       from: jumped_at else board,
       to: clear,
       speed: max(limit, trace.point(clear).speed),
-      label: if conduct == :early { "{meters(early)} early" } else { "the train's length" },
+      label: if verdict == :early { "{meters(early)} early" } else { "the train's length" },
     },
   }
 }
 
-fn story_of(conduct: Conduct, limit: Str, early: Int) -> Text {
-  match conduct {
+fn story_of(verdict: Verdict, limit: Str, early: Int) -> Text {
+  match verdict {
     :early => "The train was powered past {limit} km/h with {meters(early)} of it still in that "
       + "limit. The higher one only applies once the rear has passed the board."
     :too_fast => "The train gained no speed under power after the board, but it was over {limit} "

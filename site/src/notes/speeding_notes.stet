@@ -8,6 +8,13 @@ import ../rules/units { Position }
 import ../wording { board, kilometers, kmh, meters, seconds }
 import ./note { Measure, Note, Report, Tone, figure }
 
+type Verdict = serious | slight
+
+table label_of(verdict: Verdict) -> (Str, Tone) {
+  :serious => ("Serious", :fault)
+  :slight  => ("Slight", :caution)
+}
+
 pub fn report(route: Route, trace: Trace, review: Review) -> Report {
   claim result.notes.size == review.spells.size
   claim every i, spell in review.spells { describes(result.notes[i], spell, trace, review) }
@@ -45,6 +52,10 @@ spec fn ends_by(note: Note, last: Int) -> Bool {
     and measure.to <= last
 }
 
+fn verdict_on(peak_excess: Int) -> Verdict {
+  if peak_excess < serious_excess { :slight } else { :serious }
+}
+
 fn duration(spell: Spell, trace: Trace) -> Int {
   trace.time_between(spell.stretch.start, spell.end(trace))
 }
@@ -54,7 +65,7 @@ fn note_on(spell: Spell, route: Route, trace: Trace, review: Review) -> Note {
   length = if end > start { meters(end - start) } else { "under 1 m" }
   (speed, permitted) = (trace.points[spell.peak].speed, review.ceiling[spell.peak])
   fastest = trace.points[spell.fastest].speed
-  is_slight = speed - permitted < serious_excess
+  (label, tone) = label_of(verdict_on(speed - permitted))
   ending = if spell.is_cut_off(trace) {
     " The log ended first, with the train still too fast."
   } else {
@@ -64,8 +75,8 @@ fn note_on(spell: Spell, route: Route, trace: Trace, review: Review) -> Note {
   Note {
     id: start,
     title: cause(route, review, start),
-    verdict: if is_slight { "Slight" } else { "Serious" },
-    tone: if is_slight { :caution } else { :fault },
+    verdict: label,
+    tone,
     story: "The train was too fast for {length} without a break. At the worst point it "
       + "was doing {kmh(speed)}, where {kmh(permitted)} was permitted.{ending}",
     figures: [

@@ -5,10 +5,19 @@ import ../rules/trace { Trace }
 import ../rules/units { one_kmh }
 import ../school/moor_line { platform_before_mark }
 import ../wording { clock, kilometers, meters, signed_meters }
-import ./note { Measure, Note, Report, Tone, figure }
+import ./note { Measure, Note, Report, Tone, figure, worst_tone }
 
 // The distance from the mark is written this high on the plot, clear of the curves.
 const label_height = 40 * one_kmh
+
+type Verdict = missed | overran | short | on_the_mark
+
+table label_of(verdict: Verdict) -> (Str, Tone) {
+  :missed      => ("Missed", :fault)
+  :overran     => ("Overran", :fault)
+  :short       => ("Short", :caution)
+  :on_the_mark => ("On the mark", :fine)
+}
 
 pub fn report(trace: Trace, review: Review) -> Report {
   claim every note in result.notes {
@@ -28,7 +37,7 @@ pub fn report(trace: Trace, review: Review) -> Report {
   Report {
     headline: "{good} of {notes.size}",
     detail: "on the mark",
-    tone: notes.min_by(note => Int(note.tone))?.tone else :neutral,
+    tone: worst_tone(notes),
     notes,
     if_empty: "The run never reached a station.",
   }
@@ -42,16 +51,24 @@ spec fn describes(note: Note, call: Call) -> Bool {
     and (note.verdict == "Overran") == (call.stand is some(stand) and stand.at > mark)
 }
 
+fn verdict_on(overrun: Int?) -> Verdict {
+  claim (label_of(result).1 == :fine) == (overrun is some(by) and -5 <= by <= 0)
+  claim (label_of(result).1 == :caution) == (overrun is some(by) and by < -5)
+
+  past = overrun else return :missed
+  if past > 0 { :overran } else if past >= -mark_tolerance { :on_the_mark } else { :short }
+}
+
 fn note_on(call: Call, trace: Trace) -> Note {
   mark = call.station.mark
   at = call.place()
-  (verdict, tone, story) = judge(call.overrun())
+  (label, tone) = label_of(verdict_on(call.overrun()))
   Note {
     id: mark,
     title: call.station.name,
-    verdict,
+    verdict: label,
     tone,
-    story,
+    story: story_of(call.overrun()),
     figures: [
       figure("Mark", mark, kilometers),
       figure("From the mark", at - mark, signed_meters).if_known(call.stand is not none),
@@ -72,13 +89,7 @@ fn offset(overrun: Int) -> Text {
   if overrun > 0 { "{meters(overrun)} past" } else { "{meters(-overrun)} short" }
 }
 
-fn judge(overrun: Int?) -> (Text, Tone, Text) {
-  claim (result.1 == :fine) == (overrun is some(by) and -5 <= by <= 0)
-  claim (result.1 == :caution) == (overrun is some(by) and by < -5)
-
-  missed = "The train didn't stop within {meters(call_reach)} of the mark."
-  past = overrun else return ("Missed", :fault, missed)
-  story = "The train came to rest {wording.from_mark(past)}."
-  if past > 0 { return ("Overran", :fault, story) }
-  if past >= -mark_tolerance { ("On the mark", :fine, story) } else { ("Short", :caution, story) }
+fn story_of(overrun: Int?) -> Text {
+  past = overrun else return "The train didn't stop within {meters(call_reach)} of the mark."
+  "The train came to rest {wording.from_mark(past)}."
 }

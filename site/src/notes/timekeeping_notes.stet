@@ -3,7 +3,7 @@ import ../rules/legs { Leg, Verdict }
 import ../rules/timing { nearest_second }
 import ../rules/units { one_kmh }
 import ../wording { clock, seconds }
-import ./note { Figure, Measure, Note, Report, Tone, figure }
+import ./note { Figure, Measure, Note, Report, Tone, figure, worst_tone }
 
 // The running time is written this high on the plot, above the limits.
 const label_height = 120 * one_kmh
@@ -31,7 +31,7 @@ pub fn report(legs: [Leg], has_departed: Bool) -> Report {
   Report {
     headline,
     detail,
-    tone: notes.min_by(note => Int(note.tone))?.tone else :neutral,
+    tone: worst_tone(notes),
     notes,
     if_empty: if has_departed {
       "The run never reached a station after its first departure."
@@ -54,12 +54,12 @@ spec fn describes(note: Note, leg: Leg) -> Bool {
 }
 
 fn note_on(leg: Leg) -> Note {
-  (verdict, tone) = label_of(leg.verdict())
+  (label, tone) = label_of(leg.verdict())
   to = leg.call.place()
   Note {
     id: leg.call.station.mark,
     title: leg.call.station.name,
-    verdict,
+    verdict: label,
     tone,
     story: running(leg) + time_in_hand(leg) + leaving(leg),
     figures: [
@@ -75,7 +75,7 @@ fn note_on(leg: Leg) -> Note {
     from: leg.from,
     to,
     measure: running_time(leg)
-      .map(label => Measure { from: leg.from, to, speed: label_height, label }),
+      .map(times => Measure { from: leg.from, to, speed: label_height, label: times }),
   }
 }
 
