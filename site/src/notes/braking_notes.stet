@@ -60,7 +60,14 @@ fn note_on(application: Application, route: Route, review: Review) -> Note {
   // A braking point that's before the start of the line is only known to be at -1 or further back.
   is_exact = braking_point >= 0
   (at_most, at_least) = if is_exact { ("", "") } else { ("≤ ", "≥ ") }
-  effect = if is_exact { gradient_effect(needed, added) } else { "" }
+  sentences = [
+    sentence_on_excess(application),
+    some(sentence_on_margin(application)),
+    if is_exact { sentence_on_gradient(needed, added) } else { none },
+    sentence_on_new_spell(application, review),
+    sentence_on_turning_serious(application),
+  ]
+
   Note {
     id: stretch.start,
     title: if application.is_holding() {
@@ -70,11 +77,7 @@ fn note_on(application: Application, route: Route, review: Review) -> Note {
     },
     verdict: label,
     tone,
-    story: speeding(application)
-      + timing(application)
-      + effect
-      + aftermath(application, review)
-      + worsening(application),
+    story: sentences.filter_map(it => it).join(" "),
     figures: [
       figure("Brake on", stretch.start, kilometers),
       figure("Speed", speed, kmh),
@@ -95,14 +98,15 @@ fn note_on(application: Application, route: Route, review: Review) -> Note {
   }
 }
 
-fn speeding(application: Application) -> Text {
+// How far above the limit in force the train was as the brake went on.
+fn sentence_on_excess(application: Application) -> Text? {
   over = application.speed - application.limit
-  if over <= 0 or application.verdict() is :late | :tight { return "" }
+  if over <= 0 or application.verdict() is :late | :tight { return none }
   amount = if wording.shows_as_zero(over) { "less than 0.1 km/h" } else { kmh(over) }
-  "The train was {amount} over the {wording.board(application.limit)} limit. "
+  "The train was {amount} over the {wording.board(application.limit)} limit."
 }
 
-fn timing(application: Application) -> Text {
+fn sentence_on_margin(application: Application) -> Text {
   margin = application.margin()
   when = if margin < 0 { "{lateness(application)} after" } else { "{meters(margin)} before" }
   place = if application.braking_point < 0 { ", which is before the start of the line" } else { "" }
@@ -113,21 +117,22 @@ fn lateness(application: Application) -> Text {
   "{if application.braking_point < 0 { "at least " } else { "" }}{meters(-application.margin())}"
 }
 
-fn gradient_effect(needed: Int, added: Int) -> Text {
-  if added == 0 { return "" }
+fn sentence_on_gradient(needed: Int, added: Int) -> Text? {
+  if added == 0 { return none }
   slope = if added > 0 { "fall" } else { "climb" }
-  " With the {slope}, a full brake takes {meters(needed)} instead of {meters(needed - added)}."
+  "With the {slope}, a full brake takes {meters(needed)} instead of {meters(needed - added)}."
 }
 
-// A brake that goes on in time can still be too light.
-fn aftermath(application: Application, review: Review) -> Text {
+// Any spell that began with the brake on is told of, however slight it was and whatever the
+// verdict. So although this says "too light", it isn't that verdict's rule, which is in margins.
+fn sentence_on_new_spell(application: Application, review: Review) -> Text? {
   stretch = application.stretch
-  spell =
-    review.spells.first_where(it => stretch.start < it.stretch.start < stretch.end) else return ""
-  " It was too light, and the train began speeding at {kilometers(spell.stretch.start)}."
+  spell = try review.spells.first_where(it => stretch.start < it.stretch.start < stretch.end)
+  "It was too light, and the train began speeding at {kilometers(spell.stretch.start)}."
 }
 
-fn worsening(application: Application) -> Text {
-  (:too_light, some(at)) = (application.verdict(), application.serious_at) else return ""
-  " The speeding turned serious at {kilometers(at)}, with the brake still on."
+// This is what earned the verdict "Too light".
+fn sentence_on_turning_serious(application: Application) -> Text? {
+  (:too_light, some(at)) = (application.verdict(), application.serious_at) else return none
+  "The speeding turned serious at {kilometers(at)}, with the brake still on."
 }
