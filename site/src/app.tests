@@ -1,5 +1,7 @@
 import test_tabs { BrowserTab, css, open_tab, wait }
-import ./reading { open_page, open_rows, open_topic, rows, score, score_tone }
+import ./testing/browsing { open_desk, open_page, open_topic, topics }
+import ./testing/logs { open_rows }
+import ./testing/reading_notes { figures, score, score_tone }
 
 with test_tabs
 
@@ -16,14 +18,8 @@ test "README.md's example runs as it's shown there" {
     "0,4210,36,1", "3,4240,36,-4", "6,4267,28,-4", "9,4287,21,-4", "12,4301,13,-4", "15,4309,6,-4",
     "17,4311,0,-4",
   ])
-  var shown = List<Text>()
-  for topic in ["Speeding", "Braking", "Acceleration", "Coasting", "Stops", "Timekeeping"] {
-    open_topic(tab, topic)
-    shown += [score(tab)].list() + if tab.count(css(".listing")) > 0 { rows(tab) } else { [] }
-  }
-
   expect warnings(tab) == []
-    and shown == [
+    and figures(tab) == [
       "1 spell, 15.1 s in all",
       "1 | Over the curve for Birch Hollow | 4.229 km | 4.311 km | 15.1 s | 13.7 km/h | 4.300 km | 36.0 km/h | Serious",
       "1 late, of 1 application",
@@ -61,7 +57,7 @@ test "a score with nothing to judge is gray, and one with no faults is green" {
 test "the page fits a phone, whichever topic is open" {
   tab = open_page()
   tab.resize(360, 740)
-  for topic in ["Speeding", "Braking", "Acceleration", "Coasting", "Stops", "Timekeeping"] {
+  for topic in topics {
     open_topic(tab, topic)
     tab.click("Go through them")
     expect not tab.overflows_horizontally(css("html"))
@@ -140,8 +136,7 @@ test "there's no warning for a long gap that's a stand, or for a drive at the de
   tab = open_page()
   open_rows(tab, "stand.csv", ["0,320,0,0", "30,320,0,4", "31,320,3,4", "32,322,6,4"])
   expect tab.has_text(css("hgroup"), "2 m in") and warnings(tab) == []
-  tab.set_frame_rate(4)
-  tab.click("Drive it yourself")
+  open_desk(tab)
   for notch in ["0", "4", "-4", "4"] {
     tab.type("Power and brake handle", notch)
     wait(4s)

@@ -1,5 +1,7 @@
 import test_tabs { BrowserTab, css, wait }
-import ./reading { distance_labels, open_page, open_rows }
+import ./testing/browsing { open_page }
+import ./testing/logs { open_rows }
+import ./testing/reading_chart { distance_labels }
 
 with test_tabs
 

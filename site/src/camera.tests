@@ -1,5 +1,6 @@
 import test_tabs { css, open_blank_tab, open_tab, wait }
-import ./reading { distance_labels, meters_at, open_page }
+import ./testing/browsing { open_page }
+import ./testing/reading_chart { distance_labels, meters_at }
 
 with test_tabs
 

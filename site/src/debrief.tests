@@ -1,5 +1,6 @@
 import test_tabs { css }
-import ./reading { distance_labels, open_page, spans }
+import ./testing/browsing { open_page }
+import ./testing/reading_chart { distance_labels, spans }
 
 with test_tabs
 

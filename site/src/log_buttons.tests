@@ -1,7 +1,8 @@
 import test_tabs { css }
-import ./reading {
-  open_log, open_page, open_rows, open_worked_run, rows, set_restriction, worked_log,
-}
+import ./testing/browsing { open_page }
+import ./testing/entering { set_restriction }
+import ./testing/logs { open_log, open_rows, open_worked_run, worked_log }
+import ./testing/reading_notes { rows }
 
 with test_tabs
 

@@ -1,8 +1,8 @@
 import test_tabs { BrowserTab, css }
-import ./reading {
-  open_page, open_rows, open_topic, restriction_fields, rows, score, set_restriction, set_time,
-  time_fields,
-}
+import ./testing/browsing { open_page, open_topic }
+import ./testing/entering { refusals, restriction_fields, set_restriction, set_time, time_fields }
+import ./testing/logs { open_restricted }
+import ./testing/reading_notes { figures, rows, score }
 
 with test_tabs
 
@@ -10,16 +10,7 @@ const never_brakes: List<Text> = ["0,900,72,1", "25,1400,72,1", "30,1500,72,1"]
 
 const its_spell = "1 | Over the curve for the 50 limit | 1.262 km | 1.500 km | 11.9 s | 22.0 km/h | 1.400 km | 72.0 km/h | Serious"
 
-fn open_restricted(log: [Text]) -> BrowserTab {
-  tab = open_page()
-  set_restriction(tab, "1.4", "1.8", "50")
-  open_rows(tab, "run.csv", log)
-  tab
-}
-
 fn entries(tab: BrowserTab) -> List<Text> { restriction_fields.map(field => tab.value(field)) }
-
-fn refusals(tab: BrowserTab) -> List<Text> { tab.texts(css(".refusals p")) }
 
 fn permitted(tab: BrowserTab, positions: [Int]) -> Text {
   var speeds = List<Text>()
@@ -29,17 +20,6 @@ fn permitted(tab: BrowserTab, positions: [Int]) -> Text {
   }
 
   speeds.join(" ")
-}
-
-// The scores and the rows of all six topics.
-fn figures(tab: BrowserTab) -> List<Text> {
-  var shown = List<Text>()
-  for topic in ["Speeding", "Braking", "Acceleration", "Coasting", "Stops", "Timekeeping"] {
-    open_topic(tab, topic)
-    shown += [score(tab)].list() + rows(tab)
-  }
-
-  shown
 }
 
 test "the permitted speed brakes for a restriction, and lifting it brings back every figure" {

@@ -1,5 +1,8 @@
 import test_tabs { css }
-import ./reading { kmh_at, open_topic, open_worked_run, rows }
+import ./testing/browsing { open_topic, topics }
+import ./testing/logs { open_worked_run }
+import ./testing/reading_chart { kmh_at }
+import ./testing/reading_notes { rows }
 
 with test_tabs
 
@@ -45,7 +48,7 @@ test "a spell's card stays open while the brake's slider moves where the spell s
 
 test "in every topic, the card stays on its note whichever train the run is judged for" {
   tab = open_worked_run()
-  open_topic(tab, each("Speeding", "Braking", "Acceleration", "Coasting", "Stops", "Timekeeping"))
+  open_topic(tab, topics[each(0..topics.size)])
   for title in tab.texts(css(".row-link")) {
     tab.click(css(".row-link", text: title))
     for (length, brake) in [(300, 400), (60, 1200), (160, 700)] {

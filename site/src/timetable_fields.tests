@@ -1,13 +1,13 @@
 import test_tabs { BrowserTab, css }
-import ./reading { open_page, open_topic, rows, score, set_time, set_times, time_fields }
+import ./testing/browsing { open_page, open_topic }
+import ./testing/entering { refusals, set_time, set_times, time_fields }
+import ./testing/reading_notes { figures, rows }
 
 with test_tabs
 
 const usual_times: List<Text> = ["4:20", "4:40", "9:00", "9:20", "14:40"]
 
 fn times(tab: BrowserTab) -> List<Text> { time_fields.map(field => tab.value(field)) }
-
-fn refusals(tab: BrowserTab) -> List<Text> { tab.texts(css(".refusals p")) }
 
 const bad_entries: List<(Text, Text, Text)> = [
   ("Birch Hollow due", "4:41", "That's after Birch Hollow is due out, at 4:40."),
@@ -56,20 +56,11 @@ test "the timetable never changes Speeding, Braking, Acceleration, Stops or the 
   tab = open_page()
   times: List<Text> =
     each(["0:01", "0:01", "0:02", "0:02", "0:03"], ["20:00", "40:00", "60:00", "80:00", "99:59"])
-  before = other_topics(tab)
+  untimed: List<Text> = ["Speeding", "Braking", "Acceleration", "Stops"]
+  before = figures(tab, among: untimed)
   tab.click("Save log")
   set_times(tab, times)
   tab.click("Save log")
-  expect refusals(tab) == [] and other_topics(tab) == before
+  expect refusals(tab) == [] and figures(tab, among: untimed) == before
   expect tab.downloads()[1].text() == tab.downloads()[0].text()
-}
-
-fn other_topics(tab: BrowserTab) -> List<Text> {
-  var shown = List<Text>()
-  for topic in ["Speeding", "Braking", "Acceleration", "Stops"] {
-    open_topic(tab, topic)
-    shown += [score(tab)].list() + rows(tab)
-  }
-
-  shown
 }

@@ -1,5 +1,7 @@
 import test_tabs { BrowserTab, css }
-import ../reading { drawn_speed, kmh_at, meters_at, open_page, open_worked_run, spans }
+import ../testing/browsing { open_page }
+import ../testing/logs { open_worked_run }
+import ../testing/reading_chart { drawn_speed, kmh_at, meters_at, spans }
 
 with test_tabs
 

@@ -1,7 +1,8 @@
 import test_tabs { BrowserTab, css, wait }
-import ../reading {
-  drawn_speed, meters_at, open_page, restriction_fields, rows, set_restriction, spans,
-}
+import ../testing/browsing { open_desk, open_page }
+import ../testing/entering { restriction_fields, set_restriction }
+import ../testing/reading_chart { drawn_speed, meters_at, spans }
+import ../testing/reading_notes { rows }
 
 with test_tabs
 
@@ -54,9 +55,8 @@ fn check_desk(tab: BrowserTab) {
 
 test "the desk shows a restriction before the train moves, and after Start over" {
   tab = open_page()
-  tab.set_frame_rate(4)
   set_restriction(tab, "0.45", "0.65", "20")
-  tab.click("Drive it yourself")
+  open_desk(tab)
   check_desk(tab)
   tab.type("Power and brake handle", "4")
   wait(2s)

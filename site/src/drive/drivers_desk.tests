@@ -1,21 +1,18 @@
 import test_tabs { BrowserTab, css, wait }
-import ../reading { open_log, open_page, open_topic, rows, set_time, worked_log }
+import ../testing/browsing { open_desk, open_page, open_topic }
+import ../testing/entering { set_time }
+import ../testing/logs { open_log, worked_log }
+import ../testing/reading_notes { rows }
 
 with test_tabs
 
 const handle = "Power and brake handle"
 
-fn open_desk() -> BrowserTab {
-  tab = open_page()
-  tab.set_frame_rate(4)
-  tab.click("Drive it yourself")
-  tab
-}
-
 fn heading(tab: BrowserTab) -> Text { tab.texts(css(".drivers-desk h2")).join("") }
 
 test "nothing moves until power is taken, and each key moves the handle one notch" {
-  tab = open_desk()
+  tab = open_page()
+  open_desk(tab)
   wait(3s)
   expect tab.is_disabled("Review my run")
   for _ in 0..2 { tab.press("up") }
@@ -27,7 +24,8 @@ test "nothing moves until power is taken, and each key moves the handle one notc
 }
 
 test "a run that's driven is reviewed like any other" {
-  tab = open_desk()
+  tab = open_page()
+  open_desk(tab)
   tab.type(handle, "4")
   wait(7s)
 
@@ -40,7 +38,8 @@ test "a run that's driven is reviewed like any other" {
 }
 
 test "a break holds the train where it is, and Start over takes it back" {
-  tab = open_desk()
+  tab = open_page()
+  open_desk(tab)
   tab.type(handle, "4")
   wait(3s)
   before = heading(tab)
@@ -56,7 +55,8 @@ test "a break holds the train where it is, and Start over takes it back" {
 
 test "a train that's never braked ends its run at the buffers" {
   set_time_limit(120s)
-  tab = open_desk()
+  tab = open_page()
+  open_desk(tab)
   tab.click("6× time")
   tab.type(handle, "4")
   wait(75s)
@@ -71,7 +71,8 @@ fn meters_to_stop(tab: BrowserTab) -> Int {
 
 test "a train that calls at a station is told where it stopped, and can set off again" {
   set_time_limit(120s)
-  tab = open_desk()
+  tab = open_page()
+  open_desk(tab)
   tab.click("6× time")
   tab.type(handle, "1")
   wait(20s)
@@ -106,7 +107,8 @@ fn follow(tab: BrowserTab, moves: [(Int, Int)]) {
 }
 
 fn stop_40_m_short() -> BrowserTab {
-  tab = open_desk()
+  tab = open_page()
+  open_desk(tab)
   follow(tab, [(1, 143), (0, 1), (-4, 30)])
   tab
 }
@@ -150,7 +152,8 @@ test "a train that leaves from short is warned up to the mark, but the review ha
 
 test "a train that's creeping along the platform hasn't stopped there until it stands" {
   set_time_limit(120s)
-  tab = open_desk()
+  tab = open_page()
+  open_desk(tab)
   tab.click("6× time")
   tab.type(handle, "1")
   wait(20s)
@@ -175,7 +178,8 @@ test "a train that's creeping along the platform hasn't stopped there until it s
 
 test "the dial warns of a stop that's being missed, until the train is too far past it to call" {
   set_time_limit(120s)
-  tab = open_desk()
+  tab = open_page()
+  open_desk(tab)
   tab.click("6× time")
   tab.type(handle, "1")
   wait(20s)
@@ -197,7 +201,8 @@ test "the dial warns of a stop that's being missed, until the train is too far p
 }
 
 test "the review reaches as far as the train did, even between two of the log's seconds" {
-  tab = open_desk()
+  tab = open_page()
+  open_desk(tab)
   tab.type(handle, "4")
   wait(4750ms)
   driven = 3980 - meters_to_stop(tab)
@@ -206,7 +211,8 @@ test "the review reaches as far as the train did, even between two of the log's 
 }
 
 test "the browser asks before a reload throws away a run that was driven" {
-  tab = open_desk()
+  tab = open_page()
+  open_desk(tab)
   tab.type(handle, "4")
   wait(2s)
   tab.click("Review my run")
@@ -221,9 +227,8 @@ fn times(tab: BrowserTab) -> Text { tab.texts(css(".times > *")).join(" | ") }
 // Stops 40 m short of Birch Hollow, with a timetable that has it due out at 6:00.
 fn call_before_six() -> BrowserTab {
   tab = open_page()
-  tab.set_frame_rate(4)
   set_time(tab, "Birch Hollow due out", "6:00")
-  tab.click("Drive it yourself")
+  open_desk(tab)
   follow(tab, [(1, 143), (0, 1), (-4, 30)])
   tab
 }
@@ -276,7 +281,8 @@ test "it runs on at a short call too, but not during a break" {
 
 test "the clock waits before the start, and during a stop between stations" {
   set_time_limit(120s)
-  tab = open_desk()
+  tab = open_page()
+  open_desk(tab)
   wait(2s)
   expect times(tab) == "0:00 | Birch Hollow due at 4:20"
   follow(tab, [(1, 88), (-4, 25)])
@@ -288,7 +294,8 @@ test "the clock waits before the start, and during a stop between stations" {
 }
 
 test "a train that stands again at Aldermouth has yet to leave, so the clock starts again" {
-  tab = open_desk()
+  tab = open_page()
+  open_desk(tab)
   follow(tab, [(4, 4)])
   expect clock(tab) == "0:06"
   follow(tab, [(-4, 8)])

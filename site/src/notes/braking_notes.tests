@@ -1,7 +1,8 @@
 import test_tabs { BrowserTab, css }
-import ../reading {
-  open_page, open_rows, open_topic, open_worked_run, rows, score, score_tone, spans,
-}
+import ../testing/browsing { open_page, open_topic }
+import ../testing/logs { open_rows, open_worked_run }
+import ../testing/reading_chart { spans }
+import ../testing/reading_notes { rows, score, score_tone, story }
 
 with test_tabs
 

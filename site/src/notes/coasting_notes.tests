@@ -1,8 +1,9 @@
 import test_tabs { BrowserTab, css }
-import ../reading {
-  kmh_at, late_starter, meters_at, open_page, open_rows, open_topic, open_worked_run, rows, score,
-  score_tone, set_restriction, set_times, spans, speeder,
-}
+import ../testing/browsing { open_page, open_topic }
+import ../testing/entering { set_restriction, set_times }
+import ../testing/logs { late_starter, open_rows, open_worked_run, speeder }
+import ../testing/reading_chart { kmh_at, meters_at, spans }
+import ../testing/reading_notes { rows, score, score_tone, story }
 
 with test_tabs
 
@@ -118,8 +119,6 @@ fn open_run(name: Str) -> BrowserTab {
 fn column(tab: BrowserTab, index: Int) -> List<Text> {
   rows(tab).map(row => Text(row.split_text(" | ").list()[index]))
 }
-
-fn story(tab: BrowserTab) -> Text { tab.texts(css(".story")).join("") }
 
 test "Priya and the instructor have enough in hand for 2 s on every approach" {
   tab = open_run("Priya, in a hurry")

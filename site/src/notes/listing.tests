@@ -1,5 +1,6 @@
 import test_tabs { BrowserTab, css }
-import ../reading { open_page, open_rows, open_topic }
+import ../testing/browsing { open_page, open_topic, topics }
+import ../testing/logs { open_rows }
 
 with test_tabs
 
@@ -19,7 +20,7 @@ fn cut_titles(tab: BrowserTab) -> List<Text> {
 
 test "at 1366 px, every column title of every topic can be read whole, with no scrolling" {
   tab = open_page()
-  for topic in ["Speeding", "Braking", "Acceleration", "Coasting", "Stops", "Timekeeping"] {
+  for topic in topics {
     open_topic(tab, topic)
     expect cut_titles(tab) == [] and not tab.overflows_horizontally(css(".notes-table"))
   }
@@ -57,13 +58,10 @@ test "on a phone, the page itself scrolls through all nine of Priya's brake appl
 test "at any width, every topic's table says how many rows it has" {
   tab = open_page()
   tab.resize(each(390, 820, 1366), 844)
-  counts = [
-    ("Speeding", 6), ("Braking", 9), ("Acceleration", 5), ("Coasting", 6), ("Stops", 3),
-    ("Timekeeping", 3),
-  ]
-  for (topic, count) in counts {
+  counts = [6, 9, 5, 6, 3, 3]
+  for i, topic in topics {
     open_topic(tab, topic)
-    expect tab.texts(css(".listing .count")) == ["{topic}, {count} rows"]
+    expect tab.texts(css(".listing .count")) == ["{topic}, {counts[i]} rows"]
   }
 }
 

@@ -1,7 +1,9 @@
 import test_tabs { css }
-import ../reading {
-  open_page, open_rows, open_topic, open_worked_run, rows, score, set_restriction, spans,
-}
+import ../testing/browsing { open_page, open_topic }
+import ../testing/entering { set_restriction }
+import ../testing/logs { open_rows, open_worked_run }
+import ../testing/reading_chart { spans }
+import ../testing/reading_notes { rows, score }
 
 with test_tabs
 

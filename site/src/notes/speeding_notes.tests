@@ -1,5 +1,8 @@
 import test_tabs { css }
-import ../reading { open_log, open_page, open_rows, open_worked_run, rows, spans }
+import ../testing/browsing { open_page }
+import ../testing/logs { open_log, open_rows, open_worked_run }
+import ../testing/reading_chart { spans }
+import ../testing/reading_notes { rows }
 
 with test_tabs
 

@@ -1,8 +1,9 @@
 import test_tabs { BrowserTab, css }
-import ../reading {
-  late_starter, open_page, open_rows, open_topic, rows, score, score_tone, set_times, spans,
-  speeder,
-}
+import ../testing/browsing { open_page, open_topic }
+import ../testing/entering { set_times }
+import ../testing/logs { late_starter, open_rows, speeder }
+import ../testing/reading_chart { spans }
+import ../testing/reading_notes { rows, score, score_tone, story }
 
 with test_tabs
 
@@ -10,11 +11,6 @@ fn open_timekeeping() -> BrowserTab {
   tab = open_page()
   open_topic(tab, "Timekeeping")
   tab
-}
-
-fn story(tab: BrowserTab, station: Str) -> Text {
-  tab.click(css(".row-link", text: station))
-  tab.texts(css(".story")).join("")
 }
 
 test "the instructor is on time everywhere" {
@@ -55,9 +51,11 @@ test "Priya leaves early twice" {
     "3 | Dunmere | 14:40 | 13:18 | 82 s early | — | — | 45.1 s | On time",
   ]
 
-  expect story(tab, "Birch Hollow")
+  tab.click(css(".row-link", text: "Birch Hollow"))
+  expect story(tab)
     == "The leg from Aldermouth took 3:58, against 4:20 booked. It arrived 21.8 s early. Less 0.0 s for leaving early and 2.9 s for speeding, that's 18.9 s in hand. The train left Birch Hollow 12 s before it was due out."
-  expect story(tab, "Dunmere")
+  tab.click(css(".row-link", text: "Dunmere"))
+  expect story(tab)
     == "The leg from Cray Summit took 4:33, against 5:20 booked. It arrived 82.1 s early. Less 34.7 s for leaving early and 2.3 s for speeding, that's 45.1 s in hand."
 }
 
@@ -85,7 +83,8 @@ test "what was won by speeding isn't in hand" {
   expect rows(tab) == ["1 | Birch Hollow | 4:20 | 4:23 | 3 s late | 4:40 | — | 0.0 s | On time"]
   set_times(tab, ["4:25"])
   expect rows(tab)[0].ends_with("| 2 s early | 4:40 | — | 0.0 s | On time")
-  expect story(tab, "Birch Hollow").ends_with("and 7.0 s for speeding, that's no time in hand.")
+  tab.click(css(".row-link", text: "Birch Hollow"))
+  expect story(tab).ends_with("and 7.0 s for speeding, that's no time in hand.")
   set_times(tab, ["4:35"])
   expect rows(tab)[0].ends_with("| 5.0 s | On time")
   tab.type("Train length", "40")
@@ -124,7 +123,8 @@ test "a missed stop has no times of its own, and the legs on either side have no
   ]
 
   for station in ["Birch Hollow", "Cray Summit"] {
-    expect story(tab, station)
+    tab.click(css(".row-link", text: station))
+    expect story(tab)
       == "The train didn't call at Birch Hollow, so this leg has no running time, and no time in hand."
   }
 }
