@@ -1,5 +1,7 @@
 import ../rules/coasting
-import ../rules/helpers { stopping_log, test_route, test_samples, test_trace, wild_trace }
+import ../rules/helpers {
+  Stride, stopping_log, test_log, test_route, test_trace, wild_restriction, wild_trace,
+}
 import ../rules/legs { legs_of }
 import ../rules/line { Grade, Slope, Train, Zone }
 import ../rules/restriction { restricted }
@@ -23,7 +25,7 @@ test "any run can be put into words, and each of a topic's notes has its own id"
   train: Train,
   grade: Grade,
   start: u8,
-  strides: List<(u16, u8, Speed, Notch)>,
+  strides: List<Stride>,
 ) {
   set_time_limit(120s)
   route = test_route(slopes: [Slope { from: 700, to: 2900, grade }], train: train)
@@ -43,19 +45,15 @@ test "any run can be put into words, and each of a topic's notes has its own id"
   }
 }
 
-// The places are multiples of 50 m, so that they often fall on the line's own boards and marks.
 test "under any restriction, a run can be put into words, and each note has its own id" (
   places: (u8, u8),
   speed: u8,
   train: Train,
   start: u8,
-  strides: List<(u16, u8, Speed, Notch)>,
+  strides: List<Stride>,
 ) {
   set_time_limit(120s)
-  (first, second) = (Int(places.0) % 80 * 50, Int(places.1) % 80 * 50)
-  limit = (Int(speed) % 111 + 10) * 100
-  works = Zone { from: min(first, second), to: max(first, second) + 50, limit }
-  route = Route(restricted(test_route().line, works), train)
+  route = Route(restricted(test_route().line, wild_restriction(places, speed)), train)
   trace = wild_trace(start, strides)
   review = Review(route, trace)
   for report in [
@@ -81,7 +79,7 @@ test "restrictions that hold a train to the same limits give the same Braking an
   speed: u8,
   train: Train,
   start: u8,
-  strides: List<(u16, u8, Speed, Notch)>,
+  strides: List<Stride>,
 ) {
   set_time_limit(120s)
   (first, second) = (edges[Int(places.0) % edges.size], edges[Int(places.1) % edges.size])
@@ -126,19 +124,22 @@ data Pause { meters: u8, creeps: Bool }
 
 // A run that pauses like that from `from` on, and ends at End. It also gives how each stand began.
 fn pausing_log(from: Int, pauses: [Pause]) -> (List<Sample>, List<Sample>) {
-  var rows: List<(Int, Position, Int)> = [(0, 0, 0)], arrivals = copy rows, at = from, time = 300
+  var rows: List<(Int, Position, Int, Notch)> = [(0, 0, 0, 0)]
+  var arrivals = copy rows
+  var at = from
+  var time = 300
   for pause in pauses.first_items(8) {
     at += pause.meters % 4
-    arrivals.push((time + 1, at, 0))
-    rows += [(time, at, 1), (time + 1, at, 0), (time + 30, at, 0)]
+    arrivals.push((time + 1, at, 0, 0))
+    rows += [(time, at, 1, 0), (time + 1, at, 0, 0), (time + 30, at, 0, 0)]
     if pause.creeps { at += 1 }
-    rows.push((time + 31, at, 0))
+    rows.push((time + 31, at, 0, 0))
     time += 32
   }
 
   (
-    test_samples(rows + [(time, at, 1), (time + 60, 3500, 36), (time + 140, 3900, 0)]),
-    test_samples(arrivals),
+    test_log(rows + [(time, at, 1, 0), (time + 60, 3500, 36, 0), (time + 140, 3900, 0, 0)]),
+    test_log(arrivals),
   )
 }
 

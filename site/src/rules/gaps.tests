@@ -1,4 +1,4 @@
-import ./helpers { test_samples }
+import ./helpers { test_log }
 
 test "a gap is trusted up to 3 s, and the longest is given" {
   gaps = [3000, 3001].map(time => {
@@ -9,17 +9,18 @@ test "a gap is trusted up to 3 s, and the longest is given" {
   })
 
   expect gaps == [none, 3001]
-  expect untrusted_gap(test_samples([(0, 0, 36), (4, 40, 36), (13, 130, 36), (18, 180, 36)]))
-    == 9000
+  expect untrusted_gap(test_log([
+    (0, 0, 36, 0), (4, 40, 36, 0), (13, 130, 36, 0), (18, 180, 36, 0),
+  ])) == 9000
 }
 
 test "a gap within a stand doesn't count, though the train creeps" {
-  expect untrusted_gap(test_samples([(0, 10, 0), (30, 11, 0), (31, 11, 3)])) is none
-  expect untrusted_gap(test_samples([(0, 10, 0), (30, 10, 0), (35, 20, 14)])) == 5000
+  expect untrusted_gap(test_log([(0, 10, 0, 0), (30, 11, 0, 0), (31, 11, 3, 0)])) is none
+  expect untrusted_gap(test_log([(0, 10, 0, 0), (30, 10, 0, 0), (35, 20, 14, 0)])) == 5000
 }
 
 test "a gap counts if it's between two stands, or shows a speed at either end" {
   for (at, first, last) in [(12, 0, 0), (10, 1, 0), (10, 0, 1)] {
-    expect untrusted_gap(test_samples([(0, 10, first), (30, at, last)])) == 30_000
+    expect untrusted_gap(test_log([(0, 10, first, 0), (30, at, last, 0)])) == 30_000
   }
 }

@@ -1,4 +1,4 @@
-// A small line for tests, with numbers that are easy to work by hand.
+// A small line for tests, with numbers that are easy to work by hand, and logs of runs along it.
 import ./line { Line, Slope, Station, Train, Zone }
 import ./route { Route }
 import ./samples { Notch, Sample }
@@ -27,33 +27,56 @@ pub fn test_route(slopes: [Slope] = [], train: Train = test_train) -> Route {
   Route(line, train)
 }
 
-// A run through these positions, each with its speed in km/h and the notch that's then taken.
+// A log from each sample's seconds, position, km/h and notch.
+pub fn test_log(rows: [(Int, Position, Int, Notch)]) -> List<Sample> {
+  rows.map(((seconds, at, kmh, notch)) => sample(seconds * 1000, at, kmh, notch))
+}
+
+// A run through these positions, each with its speed in km/h and the notch that's then taken. Its
+// times are those of a steady acceleration from each to the next.
 pub fn test_trace(legs: [(Position, Int, Notch)]) -> Trace {
   var samples = List<Sample>(), time = 0
   for (at, kmh, notch) in legs {
-    speed = kmh * 100
-    if samples.last() is some(last) { time += (at - last.at) * 720_000 / (last.speed + speed) }
-    samples.push(Sample { time, at, speed, notch })
+    if samples.last() is some(last) { time += (at - last.at) * 720_000 / (last.speed + kmh * 100) }
+    samples.push(sample(time, at, kmh, notch))
   }
 
   Trace(samples)
 }
 
-// A loaded log needn't obey physics, so this one jumps about.
-pub fn wild_trace(start: u8, strides: [(u16, u8, Speed, Notch)]) -> Trace {
-  var samples: List<Sample> = [Sample { time: 0, at: Int(start) * 15, speed: 0, notch: 1 }]
-  for (milliseconds, meters, speed, notch) in strides {
+fn sample(time: Int, at: Position, kmh: Int, notch: Notch) -> Sample {
+  Sample { time, at, speed: kmh * 100, notch }
+}
+
+// How far a generated sample is from the one before, and what it shows.
+pub data Stride { milliseconds: u16, meters: u8, speed: Speed, notch: Notch }
+
+// A loaded log needn't obey physics, so this one jumps about, as far as `end`.
+pub fn wild_log(first: Sample, strides: [Stride], end: Position = 100_000) -> List<Sample> {
+  var samples: List<Sample> = [first]
+  for Stride { milliseconds, meters, speed, notch } in strides {
     last = samples[samples.size - 1]
-    at = min(last.at + meters, 4000)
+    at = min(last.at + meters, end)
     samples.push(Sample { time: last.time + milliseconds, at, speed, notch })
   }
 
-  Trace(samples)
+  samples
 }
 
-// A log of a coasting train, from each sample's seconds, position and km/h.
-pub fn test_samples(rows: [(Int, Position, Int)]) -> List<Sample> {
-  rows.map(((seconds, at, kmh)) => Sample { time: seconds * 1000, at, speed: kmh * 100, notch: 0 })
+// Such a run on the test line, from a stand anywhere along it.
+pub fn wild_trace(start: u8, strides: [Stride]) -> Trace {
+  Trace(wild_log(sample(0, Int(start) * 15, 0, 1), strides, end: 4000))
+}
+
+// A restriction on the test line. Its places are multiples of 50 m, so that they often fall on the
+// line's own boards and marks.
+pub fn wild_restriction(places: (u8, u8), speed: u8) -> Zone {
+  (first, second) = (Int(places.0) % 80 * 50, Int(places.1) % 80 * 50)
+  Zone {
+    from: min(first, second),
+    to: max(first, second) + 50,
+    limit: (Int(speed) % 111 + 10) * 100,
+  }
 }
 
 // A stand at each of these places, for the rules that don't mind when it was.
@@ -71,7 +94,7 @@ const haunts: List<Position> = [
 // tenths of a second since the last, a speed and a notch. About half of the speeds come to 0.
 pub fn stopping_log(visits: [(u8, u8, u8, Notch)]) -> List<Sample> {
   places = visits.map(visit => haunts[Int(visit.0) % haunts.size]).sorted()
-  var samples: List<Sample> = [Sample { time: 0, at: places.first() else 0, speed: 0, notch: 1 }]
+  var samples: List<Sample> = [sample(0, places.first() else 0, 0, 1)]
   for i, (_, tenths, kmh, notch) in visits {
     time = samples[samples.size - 1].time + Int(tenths) * 100
     speed = if kmh % 2 == 0 { 0 } else { Int(kmh) * 40 }

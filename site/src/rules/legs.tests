@@ -1,6 +1,6 @@
 import ../school/moor_line { moor_line, school_train, usual_timetable }
 import ../school/runs { sample_runs }
-import ./helpers { stopping_log, test_route, test_samples }
+import ./helpers { stopping_log, test_log, test_route }
 import ./route { Route }
 import ./samples { Notch, Sample }
 import ./timing { first_departure }
@@ -108,8 +108,9 @@ test "so do those of any log, with any timetable" (
 }
 
 test "a train that stands 101 m short and creeps leaves as ever, but has missed the stop" {
-  samples =
-    test_samples([(0, 0, 0), (300, 2899, 0), (330, 2900, 0), (390, 3500, 36), (470, 3900, 0)])
+  samples = test_log([
+    (0, 0, 0, 0), (300, 2899, 0, 0), (330, 2900, 0, 0), (390, 3500, 36, 0), (470, 3900, 0, 0),
+  ])
   (route, trace) = (test_route(), Trace(samples))
   timetable = Timetable([0, 300_000, 330_000, 900_000])
   start = Start { leg: 0, time: 0 }

@@ -1,3 +1,5 @@
+import ./helpers { Stride, wild_log }
+
 const header = "time_s,distance_m,speed_kmh,control\n"
 
 fn problem_with(text: Str) -> Text {
@@ -40,16 +42,9 @@ test "a file that isn't a run is refused" {
   expect problem_with("{header}0,5,0\n").starts_with("Line 2 isn't valid CSV")
 }
 
-test "any rows read back as they were written" (strides: List<(u16, u8, Speed, Notch)>) {
-  var samples: List<Sample> = [
-    Sample { time: 0, at: 0, speed: 0, notch: 0 },
-    Sample { time: 1, at: 1, speed: 1, notch: 1 },
-  ]
-  for (milliseconds, meters, speed, notch) in strides {
-    last = samples[samples.size - 1]
-    samples.push(Sample { time: last.time + milliseconds, at: last.at + meters, speed, notch })
-  }
-
+test "any rows read back as they were written" (strides: List<Stride>) {
+  samples = [Sample { time: 0, at: 0, speed: 0, notch: 0 }].list()
+    + wild_log(Sample { time: 1, at: 1, speed: 1, notch: 1 }, strides)
   expect read_rows(write(samples), 100_000) == samples
 }
 

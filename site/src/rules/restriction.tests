@@ -1,7 +1,6 @@
-import ./helpers { test_route, test_trace, test_train, wild_trace }
+import ./helpers { Stride, test_route, test_trace, test_train, wild_restriction, wild_trace }
 import ./review { Review }
 import ./route { Route }
-import ./samples { Notch }
 import ./targets { lower_limits }
 import ./units { Position }
 
@@ -77,25 +76,23 @@ test "a restriction may be a meter long at either end of the line, or cover all 
   expect route_with(0, 4000, 10).line.zones == [Zone { from: 0, to: 4000, limit: 1000 }]
 }
 
-// The places are multiples of 50 m, so that they often fall on the line's own boards.
 test "under any restriction, each limit is the lower of the two, and speeding is found" (
   places: (u8, u8),
   speed: u8,
   train: Train,
   start: u8,
-  strides: List<(u16, u8, Speed, Notch)>,
+  strides: List<Stride>,
 ) {
   set_time_limit(120s)
-  (first, second) = (Int(places.0) % 80 * 50, Int(places.1) % 80 * 50)
-  (from, to, kmh) = (min(first, second), max(first, second) + 50, Int(speed) % 111 + 10)
-  (route, plain) = (route_with(from, to, kmh, train: train), test_route(train: train))
+  Zone { from, to, limit } = wild_restriction(places, speed)
+  (route, plain) = (route_with(from, to, limit / 100, train: train), test_route(train: train))
   trace = wild_trace(start, strides)
   review = Review(route, trace)
 
   for at, own in plain.limits {
     is_within = from <= at and at - train.length < to
-    expect route.limits[at] == if is_within { min(own, kmh * 100) } else { own }
-    if is_within and at <= trace.last() and trace.points[at].speed > kmh * 100 {
+    expect route.limits[at] == if is_within { min(own, limit) } else { own }
+    if is_within and at <= trace.last() and trace.points[at].speed > limit {
       expect review.spells.any(spell => spell.stretch.has(at))
     }
   }

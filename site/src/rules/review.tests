@@ -1,12 +1,11 @@
-import ./helpers { test_route, test_trace, wild_trace }
+import ./helpers { Stride, test_route, test_trace, wild_trace }
 import ./line { Grade, Slope, Train }
-import ./samples { Notch }
 
 test "any run can be reviewed, and what's found in it agrees" (
   train: Train,
   grade: Grade,
   start: u8,
-  strides: List<(u16, u8, Speed, Notch)>,
+  strides: List<Stride>,
 ) {
   set_time_limit(120s)
   route = test_route(slopes: [Slope { from: 700, to: 2900, grade }], train: train)

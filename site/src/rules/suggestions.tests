@@ -1,4 +1,4 @@
-import ./helpers { stopping_log, test_route }
+import ./helpers { stopping_log, test_log, test_route }
 import ./legs { legs_of }
 import ./review { Review }
 import ./samples { Notch, Sample }
@@ -18,19 +18,10 @@ fn suggested(samples: [Sample], times: [Booked], to_spare: Size) -> List<(Int, I
   )
 }
 
-fn log_of(rows: [(Int, Int, Int, Notch)]) -> List<Sample> {
-  rows.map(((seconds, at, kmh, notch)) => Sample {
-    time: seconds * 1000,
-    at,
-    speed: kmh * 100,
-    notch,
-  })
-}
-
 const generous: List<Booked> = [0, 900_000, 900_000, 999_000]
 
 // It brakes twice on the way to Halt, which it reaches at 330 s, and once more before the log ends.
-const two_legs = log_of([
+const two_legs = test_log([
   (0, 0, 0, 4), (20, 100, 36, 1), (110, 1000, 36, -2), (130, 1100, 0, 4), (150, 1200, 36, 1),
   (310, 2800, 36, -2), (330, 3000, 0, -2), (360, 3000, 0, 4), (380, 3100, 36, 1),
   (430, 3600, 36, -2), (440, 3680, 22, -2),
@@ -60,8 +51,9 @@ test "an approach that's on no finished leg has all that's spare, however late t
   times: List<Booked> = [0, 1000, 1000, 2000]
 
   // It calls 1 m past Halt's mark, and then brakes to another stand 99 m on before it leaves.
-  onward = log_of([(365, 3020, 30, 1), (370, 3060, 30, -4), (380, 3100, 0, 4), (400, 3200, 36, 1)])
-  moves_up = two_legs[..6].list() + log_of([(330, 3001, 0, -2), (360, 3001, 0, 4)]) + onward
+  onward =
+    test_log([(365, 3020, 30, 1), (370, 3060, 30, -4), (380, 3100, 0, 4), (400, 3200, 36, 1)])
+  moves_up = two_legs[..6].list() + test_log([(330, 3001, 0, -2), (360, 3001, 0, 4)]) + onward
   between = suggested(moves_up, times, 2000)[2]
   expect between.1 > 0 and between == suggested(moves_up, generous, 2000)[2]
 
@@ -69,7 +61,7 @@ test "an approach that's on no finished leg has all that's spare, however late t
   expect suggested(two_legs[..8].list() + onward, times, 2000)[2] == (0, 0)
 
   // It misses Halt, and the log ends before the next station.
-  runs_through = two_legs[..5].list() + log_of([(390, 3600, 36, -2), (400, 3680, 22, -2)])
+  runs_through = two_legs[..5].list() + test_log([(390, 3600, 36, -2), (400, 3680, 22, -2)])
   expect suggested(runs_through, times, 2000).map(it => it.1 > 0) == [false, true]
 }
 
