@@ -1,6 +1,7 @@
 import test_tabs { BrowserTab, css }
 import ../testing/browsing { open_page, open_topic }
-import ../testing/logs { open_rows, open_worked_run }
+import ../testing/entering { set_restriction }
+import ../testing/logs { open_restricted, open_rows, open_worked_run }
 import ../testing/reading_chart { spans }
 import ../testing/reading_notes { rows, score, score_tone, story }
 
@@ -210,4 +211,49 @@ test "a card tells of the margin, the fall, the spell and its turning serious, i
     "The brake went on 993 m before the last point for the 70 limit. With the fall, a full brake takes 407 m instead of 282 m. It was too light, and the train began speeding at 10.981 km. The speeding turned serious at 11.058 km, with the brake still on.",
   ]
   expect tab.texts(css(".gap-warning strong")) == ["43 s"]
+}
+
+test "a brake for the restriction is judged against it" {
+  tab = open_restricted(["0,900,72,1", "5,1000,72,-3", "25,1320,43.2,1", "60,1740,43.2,1"])
+  expect score(tab) == "None, never over the curve"
+  open_topic(tab, "Braking")
+  [row] = rows(tab) else panic("there's one application")
+  expect row.starts_with("1 | Braking for the 50 limit | 1.000 km | 72.0 km/h | +261 m |")
+  expect row.ends_with("Well judged")
+  tab.click("Lift restriction")
+  expect rows(tab)[0].contains("| +1,313 m |") and rows(tab)[0].ends_with("Speed check")
+}
+
+test "a brake that's too light for the restriction goes over its curve" {
+  tab = open_restricted(["0,900,72,1", "17.5,1250,72,-3", "37.5,1570,43.2,1", "52.5,1750,43.2,1"])
+  [spell] = rows(tab) else panic("there's one spell")
+  expect spell.starts_with("1 | Over the curve for the 50 limit | 1.276 km | 1.509 km |")
+  expect spell.contains("| 10.2 km/h | 1.400 km |")
+  open_topic(tab, "Braking")
+  [row] = rows(tab) else panic("there's one application")
+  expect row.contains("| +11 m |") and row.ends_with("Too light")
+  tab.click("Lift restriction")
+  open_topic(tab, "Speeding")
+  expect score(tab) == "None, never over the curve"
+}
+
+test "a board that the train's limit doesn't fall at isn't braked for, or its rise listed" {
+  tab = open_restricted(["0,1000,72,1", "60,2200,72,-3", "70,2375,54,0", "90,2675,54,0"])
+  for to in ["2.35", "2.4"] {
+    set_restriction(tab, "1.4", to, "60")
+    open_topic(tab, "Braking")
+    [row] = rows(tab) else panic("there's one application")
+    expect row.contains("| −882 m |") and row.ends_with("Late")
+    open_topic(tab, "Acceleration")
+    expect score(tab) == "None early, of 0 higher limits"
+  }
+}
+
+test "a higher board doesn't hide a missed restriction that the rear is still in" {
+  tab = open_restricted(["0,2000,54,1", "28,2420,54,-4", "38,2534,28,0", "50,2627,28,1"])
+  set_restriction(tab, "2.2", "2.35", "30")
+  open_topic(tab, "Braking")
+  [row] = rows(tab) else panic("there's one application")
+  expect row.starts_with("1 | Braking for the 30 limit | 2.420 km | 54.0 km/h | −324 m |")
+  expect row.ends_with("Late")
 }

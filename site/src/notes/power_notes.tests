@@ -1,7 +1,7 @@
 import test_tabs { css }
 import ../testing/browsing { open_page, open_topic }
 import ../testing/entering { set_restriction }
-import ../testing/logs { open_rows, open_worked_run }
+import ../testing/logs { open_restricted, open_rows, open_worked_run }
 import ../testing/reading_chart { spans }
 import ../testing/reading_notes { rows, score }
 
@@ -66,4 +66,21 @@ test "a rise near the buffers is only listed if the rear can clear it" {
 
   set_restriction(tab, "13.5", "13.841", "20")
   expect score(tab) == "None early, of 0 higher limits"
+}
+
+test "power that's taken before the rear has left the restriction is early" {
+  tab = open_restricted(["0,1700,45,1", "12,1850,45,4", "22,2000,63,1"])
+  expect rows(tab)[0].starts_with("1 | Rear still in the 50 limit | 1.887 km | 1.960 km |")
+  open_topic(tab, "Acceleration")
+  [row] = rows(tab) else panic("there's one rise")
+  expect row.starts_with("1 | Leaving the 50 limit | 1.800 km | 1.960 km |")
+  expect row.contains("| 73 m |") and row.ends_with("Early")
+}
+
+test "a rise isn't listed if the front is in as low a limit before the rear clears it" {
+  tab = open_restricted(["0,600,36,1", "70,1300,36,1"])
+  set_restriction(tab, "0.75", "1", "40")
+  open_topic(tab, "Acceleration")
+  [row] = rows(tab) else panic("there's one rise")
+  expect row.starts_with("1 | Leaving the 40 limit | 1.000 km | 1.160 km |")
 }

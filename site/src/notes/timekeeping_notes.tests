@@ -1,7 +1,7 @@
 import test_tabs { BrowserTab, css }
 import ../testing/browsing { open_page, open_topic }
-import ../testing/entering { set_times }
-import ../testing/logs { late_starter, open_rows, speeder }
+import ../testing/entering { set_restriction, set_time, set_times }
+import ../testing/logs { late_starter, open_restricted, open_rows, speeder }
 import ../testing/reading_chart { spans }
 import ../testing/reading_notes { rows, score, score_tone, story }
 
@@ -205,4 +205,16 @@ test "a train that stands just 100 m short has called, and both legs have time i
     "1 | Birch Hollow | 7:00 | 6:48 | 12 s early | 7:10 | 7:18 | 12.0 s | On time",
     "2 | Cray Summit | 16:00 | 14:48 | 72 s early | 16:20 | — | 72.0 s | On time",
   ]
+}
+
+// It reaches Birch Hollow at 6:58, and keeps to 36 km/h. At 30, the 560 m in which any of it is in
+// the restriction take 11.2 s longer, and the 21 m of curve before them 0.2 s.
+test "what's won by speeding through a restriction isn't time in hand" {
+  tab = open_restricted(["0,320,0,4", "20,420,36,1", "398,4200,36,-3", "418,4300,0,-3"])
+  set_time(tab, "Birch Hollow due out", "8:00")
+  set_time(tab, "Birch Hollow due", "7:58")
+  open_topic(tab, "Timekeeping")
+  expect rows(tab)[0].ends_with("| 60.0 s | On time")
+  set_restriction(tab, "1.4", "1.8", "30")
+  expect rows(tab)[0].ends_with("| 48.6 s | On time")
 }
