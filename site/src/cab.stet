@@ -22,7 +22,7 @@ pub view Cab() {
         if cursor.point.speed == 0 { "At rest" } else { {wording.handle(cursor.point.notch)} }
       </dd>
       <dt>"Gradient"</dt>
-      <dd>{wording.gradient(session.route.rise(cursor.front), session.train.length)}</dd>
+      <dd>{wording.gradient(session.route.height_gain(cursor.front), session.train.length)}</dd>
       <dt>"Position"</dt>
       <dd>{wording.kilometers(cursor.front)}</dd>
     </dl>

@@ -50,9 +50,9 @@ pub fn percent(part: Int, whole: Int) -> Text {
   "{tenths(if whole > 0 { rounded(part * 1000, whole) } else { 0 })}%"
 }
 
-// The average grade of a rise of so many millimeters in so many meters.
-pub fn gradient(rise: Int, length: Int) -> Text {
-  grade = rounded(rise, length)
+// The average grade of a line that gains so many millimeters of height in so many meters.
+pub fn gradient(height_gain: Int, length: Int) -> Text {
+  grade = rounded(height_gain, length)
   if grade == 0 { return "level" }
   "{tenths(grade.abs())}% {if grade > 0 { "up" } else { "down" }}"
 }

@@ -2,7 +2,7 @@
 // This proves that the two agree, so a limit that one of them overlooked would show up here.
 import ./calls { Call }
 import ./ceiling { is_ceiling_of, is_permissible }
-import ./limits { falls_at }
+import ./limits { limit_falls_at }
 import ./margins { Application, is_measured }
 import ./route { Route }
 import ./targets { Target, can_run_on, is_ahead, is_in_time, slows_in_time }
@@ -89,6 +89,6 @@ proof fn every_limit_is_met(route: Route, calls: [Call], at: Position, speed: Sp
   decreases ahead
   claim slows_in_time(route.braking, at, speed, ahead, route.limits[ahead])
 
-  if route.limits[ahead] >= speed or falls_at(route.limits, ahead) { return }
+  if route.limits[ahead] >= speed or limit_falls_at(route.limits, ahead) { return }
   every_limit_is_met(route, calls, at, speed, ahead - 1)
 }

@@ -1,4 +1,5 @@
 // Whether the driver waited for the rear of the train before speeding up into a higher limit.
+import ./limits { limit_rises_at }
 import ./route { Route }
 import ./trace { Point, Trace }
 import ./units { Position, Speed }
@@ -17,7 +18,8 @@ pub fn clearances_of(route: Route, trace: Trace) -> List<Clearance> {
   // Early power is never missed, wherever the log begins or ends.
   claim every clear in 1..route.limits.size {
     every at in clear - route.train.length..clear {
-      if rises_at(route.limits, clear) and gains_above(route.limits[clear - 1], trace.points, at) {
+      if limit_rises_at(route.limits, clear)
+          and gains_above(route.limits[clear - 1], trace.points, at) {
         any it in result { it.clear == clear and it.jumped_at is not none }
       }
     }
@@ -52,13 +54,9 @@ pub spec fn are_clearances_of(found: [Clearance], route: Route, trace: Trace) ->
 // The limit rises at `clear`. The front got to that board, and the rear hadn't before the run
 // began.
 spec fn crosses_a_rise(route: Route, trace: Trace, clear: Int) -> Bool {
-  rises_at(route.limits, clear)
+  limit_rises_at(route.limits, clear)
     and trace.first < clear
     and clear - route.train.length < trace.points.size
-}
-
-spec fn rises_at(limits: [Speed], at: Int) -> Bool {
-  0 < at < limits.size and limits[at] > limits[at - 1]
 }
 
 spec fn is_judged(clearance: Clearance, length: Int, points: [Point]) -> Bool {

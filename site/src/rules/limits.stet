@@ -24,18 +24,23 @@ pub fn limit_for(zones: [Zone], front: Position, length: Position) -> Speed {
 }
 
 // Whether the limit that the whole train is under falls as its front reaches this meter.
-pub spec fn falls_at(limits: [Speed], at: Int) -> Bool {
+pub spec fn limit_falls_at(limits: [Speed], at: Int) -> Bool {
   0 < at < limits.size and limits[at] < limits[at - 1]
 }
 
-pub spec fn are_falls_in(falls: [Size], limits: [Speed]) -> Bool {
-  (every at in falls { falls_at(limits, at) }) and every at in 0..limits.size {
-    if falls_at(limits, at) { falls.has(at) }
+// Whether it rises there, because the rear has cleared a lower one.
+pub spec fn limit_rises_at(limits: [Speed], at: Int) -> Bool {
+  0 < at < limits.size and limits[at] > limits[at - 1]
+}
+
+pub spec fn are_limit_falls_in(falls: [Size], limits: [Speed]) -> Bool {
+  (every at in falls { limit_falls_at(limits, at) }) and every at in 0..limits.size {
+    if limit_falls_at(limits, at) { falls.has(at) }
   }
 }
 
-pub fn falls_in(limits: [Speed]) -> List<Size> {
-  claim are_falls_in(result, limits)
+pub fn limit_falls_in(limits: [Speed]) -> List<Size> {
+  claim are_limit_falls_in(result, limits)
 
   var falls = List<Size>()
   for at in 1..limits.size {

@@ -4,7 +4,7 @@ import ./units { Position, Speed }
 // A speed limit's board stands at `from`, and the next board at `to`.
 pub data Zone { from: Position, to: Position, limit: Speed } where from < to
 
-// Millimeters of rise in each meter, so a fall is negative.
+// Millimeters of height gained in each meter, so a fall is negative.
 pub type Grade = Int where -40 <= it <= 40
 pub data Slope { from: Position, to: Position, grade: Grade } where from < to
 

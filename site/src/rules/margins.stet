@@ -1,6 +1,6 @@
 // How much room the driver had left at each brake application.
 import ./calls { Call }
-import ./limits { falls_at }
+import ./limits { limit_falls_at }
 import ./route { Braking, Route }
 import ./speeding { is_onset, serious_onset }
 import ./stretches { Stretch, stretches_of }
@@ -216,7 +216,7 @@ fn missed_board(route: Route, trace: Trace, at: Position) -> Target? {
 
 spec fn has_missed_a_board(route: Route, trace: Trace, at: Int) -> Bool {
   any board, limit in route.limits {
-    falls_at(route.limits, board) and is_missed(route, trace, at, board, limit)
+    limit_falls_at(route.limits, board) and is_missed(route, trace, at, board, limit)
   }
 }
 
@@ -226,5 +226,5 @@ spec fn is_missed(route: Route, trace: Trace, at: Int, board: Int, limit: Int) -
   0 <= board <= at < min(trace.points.size, route.limits.size)
     and route.limits[at] == limit
     and (every since in board..=at { trace.points[since].speed > limit })
-    and every since in board + 1..=at { not falls_at(route.limits, since) }
+    and every since in board + 1..=at { not limit_falls_at(route.limits, since) }
 }

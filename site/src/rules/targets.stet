@@ -1,6 +1,6 @@
 // What a driver brakes for, and the last point at which they can.
 import ./calls { Call }
-import ./limits { falls_at }
+import ./limits { limit_falls_at }
 import ./route { Braking, Route, level_braking }
 import ./units { Position, Speed, energy_of }
 
@@ -11,12 +11,12 @@ pub data Target { at: Position, speed: Speed, station: Text? = none }
 pub fn lower_limits(route: Route) -> List<Target> {
   claim every board in result { is_board(route, board) }
   claim every at in 0..route.limits.size {
-    if falls_at(route.limits, at) {
+    if limit_falls_at(route.limits, at) {
       any board in result { board.at == at }
     }
   }
 
-  route.falls.map(at => Target { at, speed: route.limits[at] })
+  route.limit_falls.map(at => Target { at, speed: route.limits[at] })
 }
 
 // All that a train at this speed has still to slow down for.
@@ -25,7 +25,7 @@ pub fn targets_ahead(route: Route, calls: [Call], at: Position, speed: Speed) ->
 
   // However near its board is, no limit is left out, and nor is any stop.
   claim every board, limit in route.limits {
-    if falls_at(route.limits, board) and board > at and limit < speed {
+    if limit_falls_at(route.limits, board) and board > at and limit < speed {
       any target in result { target.at == board and target.speed == limit }
     }
   }
@@ -44,7 +44,7 @@ pub fn targets_ahead(route: Route, calls: [Call], at: Position, speed: Speed) ->
 
 pub spec fn is_board(route: Route, target: Target) -> Bool {
   target.station is none
-    and falls_at(route.limits, target.at)
+    and limit_falls_at(route.limits, target.at)
     and target.speed == route.limits[target.at]
 }
 
@@ -61,7 +61,7 @@ pub spec fn is_ahead(route: Route, calls: [Call], at: Int, speed: Int, target: T
 // line.
 pub spec fn can_run_on(route: Route, calls: [Call], at: Int, speed: Int, from: Int) -> Bool {
   (every board, limit in route.limits {
-    if falls_at(route.limits, board) and board > at and limit < speed {
+    if limit_falls_at(route.limits, board) and board > at and limit < speed {
       slows_in_time(route.braking, from, speed, board, limit)
     }
   })
