@@ -3,10 +3,10 @@ import ./camera
 import ./chart/viewport { around }
 import ./coasting_plan
 import ./cursor
+import ./notes/acceleration_notes
 import ./notes/braking_notes
 import ./notes/coasting_notes
 import ./notes/note { Note, Report }
-import ./notes/power_notes
 import ./notes/speeding_notes
 import ./notes/stop_notes
 import ./notes/timekeeping_notes
@@ -17,7 +17,7 @@ import ./session
 pub table Topic | label: Str {
   speeding      | "Speeding"
   braking       | "Braking"
-  power         | "Acceleration"
+  acceleration  | "Acceleration"
   coasting      | "Coasting"
   stops         | "Stops"
   timekeeping   | "Timekeeping"
@@ -25,12 +25,12 @@ pub table Topic | label: Str {
 
 // What the topic measures, for someone who hasn't met it.
 pub table Topic.rule(self) -> Str {
-  :speeding    => "The amber line is the fastest that this train may go and still brake for every limit and stop ahead. Each unbroken spell above it is listed once."
-  :braking     => "The margin is how much further the train could have run before a full brake was needed, over the gradients ahead. Under 3 s is tight, and over 20 s is early. Unless it's late, a brake is too light if speeding turns serious while it's on. Any other that goes on above the limit is too fast, unless it's tight."
-  :power       => "A higher limit begins at its board, which is dashed, but the train may only use it once its rear has passed there too."
-  :coasting    => "Power that's used just before the brake is mostly thrown away. The green dashes show the train shutting off sooner, which saves energy and costs a little time. A leg's approaches share its time in hand."
-  :stops       => "The front should come to rest at the mark, or up to 5 m short. Running past it counts as speeding, and any stand in the next 100 m is an overrun."
-  :timekeeping => "The timetable is under the chart, and its clock is set by the log's first departure. A train may arrive up to 30 s late, but may never leave early. Its time in hand is how early it arrived, less what it won by leaving early or speeding."
+  :speeding     => "The amber line is the fastest that this train may go and still brake for every limit and stop ahead. Each unbroken spell above it is listed once."
+  :braking      => "The margin is how much further the train could have run before a full brake was needed, over the gradients ahead. Under 3 s is tight, and over 20 s is early. Unless it's late, a brake is too light if speeding turns serious while it's on. Any other that goes on above the limit is too fast, unless it's tight."
+  :acceleration => "A higher limit begins at its board, which is dashed, but the train may only use it once its rear has passed there too."
+  :coasting     => "Power that's used just before the brake is mostly thrown away. The green dashes show the train shutting off sooner, which saves energy and costs a little time. A leg's approaches share its time in hand."
+  :stops        => "The front should come to rest at the mark, or up to 5 m short. Running past it counts as speeding, and any stand in the next 100 m is an overrun."
+  :timekeeping  => "The timetable is under the chart, and its clock is set by the log's first departure. A train may arrive up to 30 s late, but may never leave early. Its time in hand is how early it arrived, less what it won by leaving early or speeding."
 }
 
 pub var topic = Topic.speeding
@@ -40,7 +40,7 @@ var picked: Note? = none
 
 live speeding = speeding_notes.report(session.route, session.trace, session.review)
 live braking = braking_notes.report(session.route, session.review)
-live power = power_notes.report(session.trace, session.review)
+live acceleration = acceleration_notes.report(session.trace, session.review)
 
 live coasting = coasting_notes.report(
   session.route, session.trace, session.review, session.legs, coasting_plan.coasts,
@@ -54,7 +54,7 @@ pub fn report_on(subject: Topic) -> Report {
   match subject {
     :speeding => @speeding
     :braking => @braking
-    :power => @power
+    :acceleration => @acceleration
     :coasting => @coasting
     :stops => @stops
     :timekeeping => @timekeeping

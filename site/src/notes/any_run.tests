@@ -16,10 +16,10 @@ import ../rules/timing { first_departure }
 import ../rules/trace { Trace }
 import ../rules/units { Position, Speed }
 import ../wording
+import ./acceleration_notes
 import ./braking_notes
 import ./coasting_notes
 import ./note { Report }
-import ./power_notes
 import ./speeding_notes
 import ./stop_notes
 import ./timekeeping_notes
@@ -38,7 +38,7 @@ test "any run can be put into words, and each of a topic's notes has its own id"
   reports = [
     speeding_notes.report(route, trace, review),
     braking_notes.report(route, review),
-    power_notes.report(trace, review),
+    acceleration_notes.report(trace, review),
     coasting_notes.report(route, trace, review, [], coasts, coasts),
     stop_notes.report(trace, review),
   ]
@@ -62,7 +62,7 @@ test "under any restriction, a run can be put into words, and each note has its 
   for report in [
     speeding_notes.report(route, trace, review),
     braking_notes.report(route, review),
-    power_notes.report(trace, review),
+    acceleration_notes.report(trace, review),
   ] {
     expect Set.of(report.notes.map(it => it.id)).size == report.notes.size
     expect report.notes.all(it => trace.first <= it.pin <= trace.last())
@@ -72,9 +72,9 @@ test "under any restriction, a run can be put into words, and each note has its 
 // Places at the test line's boards and at its end, and up to a train's length from them.
 const edges: List<Position> = [0, 400, 900, 980, 1000, 1500, 1520, 1600, 2200, 3920, 4000]
 
-fn braking_and_power(route: Route, trace: Trace) -> List<Report> {
+fn braking_and_acceleration(route: Route, trace: Trace) -> List<Report> {
   review = Review(route, trace)
-  [braking_notes.report(route, review), power_notes.report(trace, review)]
+  [braking_notes.report(route, review), acceleration_notes.report(trace, review)]
 }
 
 test "restrictions that hold a train to the same limits give the same Braking and Acceleration" (
@@ -97,7 +97,7 @@ test "restrictions that hold a train to the same limits give the same Braking an
   for route in routes[1..].filter(
     it => it.limits == routes[0].limits and it.line != routes[0].line
   ) {
-    expect braking_and_power(route, trace) == braking_and_power(routes[0], trace)
+    expect braking_and_acceleration(route, trace) == braking_and_acceleration(routes[0], trace)
   }
 }
 

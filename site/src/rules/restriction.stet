@@ -138,6 +138,6 @@ pub proof fn only_limits_count(
   require identical(other, Route(restricted(line, b), one.train))
   require one.limits == other.limits
   require identical(first, Review(one, trace)) and identical(second, Review(other, trace))
-  claim first.clearances == second.clearances
+  claim first.rises == second.rises
   claim first.applications == second.applications
 }

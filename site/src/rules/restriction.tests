@@ -17,7 +17,7 @@ fn falls(route: Route) -> List<(Int, Int)> {
 // Where the limit rises, and from how many km/h.
 fn rises(route: Route) -> List<(Int, Int)> {
   review = Review(route, test_trace([(0, 10, 0), (4000, 10, 0)]))
-  review.clearances.map(it => (Int(it.board), it.limit / 100))
+  review.rises.map(it => (Int(it.board), it.limit / 100))
 }
 
 test "a place is read to the meter, from one end of the line to the other" {
@@ -97,6 +97,6 @@ test "under any restriction, each limit is the lower of the two, and speeding is
     }
   }
 
-  boards = review.clearances.map(it => it.board)
+  boards = review.rises.map(it => it.board)
   expect boards.is_sorted_by(at => at) and Set.of(boards).size == boards.size
 }

@@ -1,8 +1,8 @@
 // Everything that's found in one run.
+import ./acceleration { Rise, are_rises_of, rises_of }
 import ./agreement { agrees, late_is_over_the_curve }
 import ./calls { Call, are_calls_on, calls_on }
 import ./ceiling { ceiling_of, is_ceiling_of }
-import ./clearances { Clearance, are_clearances_of, clearances_of }
 import ./coasting { Approach, approaches_of, are_approaches }
 import ./margins { Application, applications_of, are_applications_of }
 import ./route { Route }
@@ -17,7 +17,7 @@ pub type Review {
   pub readonly ceiling: List<Speed>,
   pub readonly spells: List<Spell>,
   pub readonly applications: List<Application>,
-  pub readonly clearances: List<Clearance>,
+  pub readonly rises: List<Rise>,
   pub readonly approaches: List<Approach>,
 }
 
@@ -27,7 +27,7 @@ pub fn Review.new(route: Route, trace: Trace) -> Review {
   claim is_ceiling_of(result.ceiling, route, result.calls)
   claim are_spells_of(result.spells, trace.points, result.ceiling)
   claim are_applications_of(result.applications, route, result.calls, result.ceiling, trace)
-  claim are_clearances_of(result.clearances, route, trace)
+  claim are_rises_of(result.rises, route, trace)
   claim are_approaches(result.approaches, trace)
 
   // A train that breaks a limit with any carriage, for even a meter, is never let off.
@@ -66,8 +66,8 @@ pub fn Review.new(route: Route, trace: Trace) -> Review {
   }
 
   // Nobody is blamed for early power at a speed that was permitted.
-  claim every clearance in result.clearances {
-    if clearance.jumped_at is some(at) {
+  claim every rise in result.rises {
+    if rise.early_at is some(at) {
       any spell in result.spells { spell.stretch.has(at) }
     }
   }
@@ -99,7 +99,7 @@ pub fn Review.new(route: Route, trace: Trace) -> Review {
   }
 
   // A rise is only listed if the whole train's limit rises as the rear clears it.
-  claim every it in result.clearances {
+  claim every it in result.rises {
     0 < it.clear < route.limits.size and route.limits[it.clear] > route.limits[it.clear - 1]
   }
 
@@ -116,7 +116,7 @@ pub fn Review.new(route: Route, trace: Trace) -> Review {
     spells: spells_of(trace.points, ceiling),
     applications: applications_of(route, calls, ceiling, trace),
     ceiling,
-    clearances: clearances_of(route, trace),
+    rises: rises_of(route, trace),
     approaches: approaches_of(trace)
       .filter(it => coasting.coast(route, trace, it, coasting.step) is not none),
   }

@@ -18,8 +18,8 @@ test "any run can be reviewed, and what's found in it agrees" (
     if application.verdict() == :late { expect is_speeding }
   }
 
-  for clearance in review.clearances {
-    if clearance.jumped_at is some(at) { expect review.spells.any(spell => spell.stretch.has(at)) }
+  for rise in review.rises {
+    if rise.early_at is some(at) { expect review.spells.any(spell => spell.stretch.has(at)) }
   }
 
   // Each time that the brake follows power, there's an approach from where the power came off.

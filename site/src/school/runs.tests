@@ -10,7 +10,7 @@ test "the hasty trainee makes each kind of mistake" {
   expect review.spells.map(spell => Int(spell.stretch.start))
     == [725, 5258, 6180, 8031, 10_735, 13_351]
   expect review.applications.count(it => it.verdict() == :late) == 3
-  expect review.clearances.filter_map(it => it.meters_early()) == [135, 80]
+  expect review.rises.filter_map(it => it.meters_early()) == [135, 80]
   expect review.calls.filter_map(it => it.overrun()) == [-1, 30, -2]
 }
 
@@ -24,7 +24,7 @@ test "the instructor makes no mistakes" {
   review = review_of(2)
   expect review.spells.is_empty()
   expect review.applications.all(it => it.verdict() is :good | :holding)
-  expect review.clearances.all(it => it.jumped_at is none)
+  expect review.rises.all(it => it.early_at is none)
   expect review.calls.filter_map(it => it.overrun()) == [0, 0, 0]
 }
 

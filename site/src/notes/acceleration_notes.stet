@@ -1,5 +1,5 @@
 // A note for each rise in the limit, on whether the driver waited for the rear of the train.
-import ../rules/clearances { Clearance }
+import ../rules/acceleration { Rise }
 import ../rules/review { Review }
 import ../rules/trace { Trace }
 import ../wording { kilometers, kmh, meters, seconds }
@@ -18,43 +18,43 @@ table label_of(verdict: Verdict) -> (Str, Tone) {
 const worst_first: List<Verdict> = [:early, :too_fast]
 
 pub fn report(trace: Trace, review: Review) -> Report {
-  claim result.notes.size == review.clearances.size
-  claim every i, clearance in review.clearances { describes(result.notes[i], clearance) }
-  claim every i, clearance in review.clearances {
-    (result.notes[i].tone == :fine) == is_seen_to_wait(clearance, trace)
+  claim result.notes.size == review.rises.size
+  claim every i, rise in review.rises { describes(result.notes[i], rise) }
+  claim every i, rise in review.rises {
+    (result.notes[i].tone == :fine) == is_seen_to_wait(rise, trace)
   }
 
-  verdicts = review.clearances.map(clearance => verdict_on(clearance, trace))
+  verdicts = review.rises.map(rise => verdict_on(rise, trace))
   (headline, tone) = count_worst(verdicts, worst_first, "None early", label_of)
   Report {
     headline,
-    detail: "of {review.clearances.size.with_noun("higher limit")}",
+    detail: "of {review.rises.size.with_noun("higher limit")}",
     tone,
-    notes: review.clearances.map(clearance => note_on(clearance, trace)),
+    notes: review.rises.map(rise => note_on(rise, trace)),
     if_empty: "The run never reached a higher limit.",
   }
 }
 
-// The note is a fault just if the driver jumped the limit, and says by how much.
-spec fn describes(note: Note, clearance: Clearance) -> Bool {
-  note.gives("Board", clearance.board)
-    and note.gives("Rear clear", clearance.clear)
-    and note.gives("Early by", clearance.clear - (clearance.jumped_at else clearance.clear))
-    and (note.tone == :fault) == (clearance.jumped_at is not none)
+// The note is a fault just if the power was early, and says by how much.
+spec fn describes(note: Note, rise: Rise) -> Bool {
+  note.gives("Board", rise.board)
+    and note.gives("Rear clear", rise.clear)
+    and note.gives("Early by", rise.clear - (rise.early_at else rise.clear))
+    and (note.tone == :fault) == (rise.early_at is not none)
 }
 
 // The log shows the train within the old limit all the way from the board until its rear was out.
-spec fn is_seen_to_wait(clearance: Clearance, trace: Trace) -> Bool {
-  Clearance { limit, board, clear, jumped_at } = clearance
-  jumped_at is none
+spec fn is_seen_to_wait(rise: Rise, trace: Trace) -> Bool {
+  Rise { limit, board, clear, early_at } = rise
+  early_at is none
     and trace.first <= board
     and clear < trace.points.size
     and every at in board..clear { trace.points[at].speed <= limit }
 }
 
-fn verdict_on(clearance: Clearance, trace: Trace) -> Verdict {
-  Clearance { limit, board, clear, jumped_at } = clearance
-  if jumped_at is not none { return :early }
+fn verdict_on(rise: Rise, trace: Trace) -> Verdict {
+  Rise { limit, board, clear, early_at } = rise
+  if early_at is not none { return :early }
   for at in board..min(clear, trace.points.size) {
     if trace.points[at].speed > limit { return :too_fast }
   }
@@ -62,10 +62,10 @@ fn verdict_on(clearance: Clearance, trace: Trace) -> Verdict {
   if trace.first <= board and clear <= trace.last() { :waited } else { :unlogged }
 }
 
-fn note_on(clearance: Clearance, trace: Trace) -> Note {
-  Clearance { limit, board, clear, jumped_at } = clearance
-  early = clearance.meters_early() else 0
-  verdict = verdict_on(clearance, trace)
+fn note_on(rise: Rise, trace: Trace) -> Note {
+  Rise { limit, board, clear, early_at } = rise
+  early = rise.meters_early() else 0
+  verdict = verdict_on(rise, trace)
   (label, tone) = label_of(verdict)
   has_cleared = clear <= trace.last()
   Note {
@@ -85,7 +85,7 @@ fn note_on(clearance: Clearance, trace: Trace) -> Note {
     from: board,
     to: clear,
     measure: Measure {
-      from: jumped_at else board,
+      from: early_at else board,
       to: clear,
       speed: max(limit, trace.point(clear).speed),
       label: if verdict == :early { "{meters(early)} early" } else { "the train's length" },

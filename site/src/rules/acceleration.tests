@@ -3,7 +3,7 @@ import ./samples { Notch }
 
 // The 36 km/h limit ends at 1500 m, and the rear clears it at 1600.
 fn meters_early(legs: [(Position, Int, Notch)]) -> List<Int?> {
-  clearances_of(test_route(), test_trace(legs)).map(it => it.meters_early())
+  rises_of(test_route(), test_trace(legs)).map(it => it.meters_early())
 }
 
 test "power that's taken before the rear is clear is early by what's left of the train" {

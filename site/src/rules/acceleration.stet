@@ -1,35 +1,36 @@
-// Whether the driver waited for the rear of the train before speeding up into a higher limit.
+// Whether the driver waited for the rear of the train before accelerating into a higher limit.
 import ./limits { limit_rises_at }
 import ./route { Route }
 import ./trace { Point, Trace }
 import ./units { Position, Speed }
 
-// The front leaves `limit` at `board`, and the rear at `clear`. `jumped_at` is the first position
-// between them at which the train was gaining speed under power above that limit.
-pub data Clearance { limit: Speed, board: Position, clear: Int, jumped_at: Position? }
+// A rise in the limit. The front leaves `limit` at `board`, and the rear at `clear`. `early_at` is
+// the first position between them at which the train was gaining speed under power above that
+// limit.
+pub data Rise { limit: Speed, board: Position, clear: Int, early_at: Position? }
 
-// How much of the train was still in the lower limit when the driver jumped it.
-pub fn Clearance.meters_early(self) -> Int? { @clear - try @jumped_at }
+// How much of the train was still in the lower limit when the power was taken early.
+pub fn Rise.meters_early(self) -> Int? { @clear - try @early_at }
 
 // One for each rise in the whole train's limit whose board it was across at any point of the run.
-pub fn clearances_of(route: Route, trace: Trace) -> List<Clearance> {
-  claim are_clearances_of(result, route, trace)
+pub fn rises_of(route: Route, trace: Trace) -> List<Rise> {
+  claim are_rises_of(result, route, trace)
 
   // Early power is never missed, wherever the log begins or ends.
   claim every clear in 1..route.limits.size {
     every at in clear - route.train.length..clear {
       if limit_rises_at(route.limits, clear)
           and gains_above(route.limits[clear - 1], trace.points, at) {
-        any it in result { it.clear == clear and it.jumped_at is not none }
+        any it in result { it.clear == clear and it.early_at is not none }
       }
     }
   }
 
   (limits, length) = (route.limits, route.train.length)
-  var found = List<Clearance>()
+  var found = List<Rise>()
   for clear in trace.first + 1..min(trace.points.size + length, limits.size) {
     if limits[clear] > limits[clear - 1] {
-      found.push(clearance_of(limits[clear - 1], clear - length, length, trace.points))
+      found.push(rise_of(limits[clear - 1], clear - length, length, trace.points))
     }
   }
 
@@ -37,7 +38,7 @@ pub fn clearances_of(route: Route, trace: Trace) -> List<Clearance> {
 }
 
 // They're in order, so none is listed twice.
-pub spec fn are_clearances_of(found: [Clearance], route: Route, trace: Trace) -> Bool {
+pub spec fn are_rises_of(found: [Rise], route: Route, trace: Trace) -> Bool {
   (every i in 1..found.size { found[i - 1].clear < found[i].clear })
     and (every clear in 0..route.limits.size {
       if crosses_a_rise(route, trace, clear) {
@@ -59,17 +60,17 @@ spec fn crosses_a_rise(route: Route, trace: Trace, clear: Int) -> Bool {
     and clear - route.train.length < trace.points.size
 }
 
-spec fn is_judged(clearance: Clearance, length: Int, points: [Point]) -> Bool {
-  Clearance { limit, board, clear, jumped_at } = clearance
+spec fn is_judged(rise: Rise, length: Int, points: [Point]) -> Bool {
+  Rise { limit, board, clear, early_at } = rise
 
   // A driver is only blamed for powering above the limit with the rear still in it.
-  if jumped_at is some(at) and not (board <= at < clear and gains_above(limit, points, at)) {
+  if early_at is some(at) and not (board <= at < clear and gains_above(limit, points, at)) {
     return false
   }
 
   // And one who did so is always found, at the first meter that they did.
   clear == board + length and every at in board..clear {
-    if gains_above(limit, points, at) { jumped_at is some(first) and first <= at }
+    if gains_above(limit, points, at) { early_at is some(first) and first <= at }
   }
 }
 
@@ -79,7 +80,7 @@ spec fn gains_above(limit: Int, points: [Point], at: Int) -> Bool {
     and points[at].speed > max(points[at - 1].speed, limit)
 }
 
-fn clearance_of(limit: Speed, board: Position, length: Position, points: [Point]) -> Clearance {
+fn rise_of(limit: Speed, board: Position, length: Position, points: [Point]) -> Rise {
   require board > 0 and points.size <= 100_001
   claim result.limit == limit and result.board == board and is_judged(result, length, points)
 
@@ -87,9 +88,9 @@ fn clearance_of(limit: Speed, board: Position, length: Position, points: [Point]
   for at in board..min(clear, points.size) {
     (before, here) = (points[at - 1], points[at])
     if before.notch > 0 and here.speed > before.speed and here.speed > limit {
-      return Clearance { limit, board, clear, jumped_at: at }
+      return Rise { limit, board, clear, early_at: at }
     }
   }
 
-  Clearance { limit, board, clear, jumped_at: none }
+  Rise { limit, board, clear, early_at: none }
 }
