@@ -19,7 +19,7 @@
   --coast: light-dark(#0c8a6a, #3fd0a6);
   --brake: light-dark(#7a3fb0, #c398f5);
   --fault: light-dark(#d2281e, #ff6f61);
-  --works: #ffe01a;
+  --restriction: #ffe01a;
   --secondary: light-dark(#eeeae1, #252c37);
   --font-size: 15px;
 }

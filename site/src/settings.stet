@@ -14,7 +14,7 @@ pub view Legend() {
     <span class="brake">"Brake"</span>
     <span class="key-excess">"Speeding"</span>
     if session.restriction is some(restriction) {
-      <span class="key-works">
+      <span class="key-restriction">
         <b>{wording.board(restriction.limit)}</b> "Temporary restriction"
       </span>
     }

@@ -12,13 +12,13 @@
 .chart .board text { fill: #111; font-size: 9.5px; font-weight: 700; letter-spacing: -0.5px }
 .board.behind { opacity: 0.55 }
 
-/* Track works are yellow and black, and their board is square. */
-.works-board rect { fill: var(--works); stroke: #111; stroke-width: 1.5 }
-.chart .works-board text { fill: #111; font-size: 10.5px; font-weight: 700; letter-spacing: -0.5px }
-.works-board.behind rect { stroke-dasharray: 3 2 }
-.works-stretch { fill: var(--works); opacity: 0.2 }
-.works-tape { fill: none; stroke: var(--works); stroke-width: 5 }
-.works-tape :last-child { stroke: #111; stroke-dasharray: 4 4 }
+/* A temporary restriction is yellow and black, and its board is square. */
+.restriction-board rect { fill: var(--restriction); stroke: #111; stroke-width: 1.5 }
+.chart .restriction-board text { fill: #111; font-size: 10.5px; font-weight: 700; letter-spacing: -0.5px }
+.restriction-board.behind rect { stroke-dasharray: 3 2 }
+.restriction-stretch { fill: var(--restriction); opacity: 0.2 }
+.restriction-tape { fill: none; stroke: var(--restriction); stroke-width: 5 }
+.restriction-tape :last-child { stroke: #111; stroke-dasharray: 4 4 }
 
 .power { --mode: var(--power) }
 .coast { --mode: var(--coast) }
@@ -63,9 +63,9 @@
 .legend .key-posted::before { border-top: 1px dashed }
 .legend .key-excess::before { border-top: 8px solid var(--fault) }
 .legend .key-other-run::before { border-top: 1.25px solid var(--ink); opacity: 0.6 }
-.legend .key-works { display: flex; align-items: center }
-.legend .key-works::before { height: 5px; border: 0; background: repeating-linear-gradient(90deg, #111 0 4px, var(--works) 0 8px) }
-.legend .key-works b { order: -1; padding: 0 0.2rem; border: 1.5px solid #111; border-radius: 2px; background: var(--works); color: #111; font-size: 0.7rem; line-height: 1.3 }
+.legend .key-restriction { display: flex; align-items: center }
+.legend .key-restriction::before { height: 5px; border: 0; background: repeating-linear-gradient(90deg, #111 0 4px, var(--restriction) 0 8px) }
+.legend .key-restriction b { order: -1; padding: 0 0.2rem; border: 1.5px solid #111; border-radius: 2px; background: var(--restriction); color: #111; font-size: 0.7rem; line-height: 1.3 }
 .legend label { margin-left: auto; color: var(--ink); font-size: inherit }
 
 .train-settings { display: flex; flex-wrap: wrap; align-items: center; gap: 0.3rem 1.5rem; margin-top: 0.6rem; padding-top: 0.5rem; border-top: 1px solid var(--rule) }

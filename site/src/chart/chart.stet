@@ -12,8 +12,8 @@ import ./frame { Frame }
 import ./marks
 import ./navigation
 import ./plot
+import ./restriction_marks
 import ./track
-import ./works
 
 // From the top down: the boards, the plot, the handle and the hillside.
 const handle_y = 338.0
@@ -29,7 +29,7 @@ live frame = Frame {
   viewport: camera.shown,
   left: 38.0,
   right: @width - 10.0,
-  top: 30.0 + works.headroom(session.restriction),
+  top: 30.0 + restriction_marks.headroom(session.restriction),
   bottom: 292.0,
   top_speed: max(@fastest + 10 * one_kmh, 132 * one_kmh),
 }
@@ -107,7 +107,7 @@ pub view Chart() {
     <plot.Grid frame={@frame}/>
     <g clip-path="url(#plot-clip)">
       if session.restriction is some(restriction) {
-        <works.Stretch frame={@frame} restriction={restriction}/>
+        <restriction_marks.Stretch frame={@frame} restriction={restriction}/>
       }
       <plot.Ceiling frame={@frame} line={session.route.line} ceiling={session.review.ceiling}/>
       <plot.Spells
@@ -126,7 +126,7 @@ pub view Chart() {
       <track.Handle frame={@frame} trace={session.trace} middle={handle_y}/>
       <track.Ground side={@side} route={session.route} label_y={height - 10.0}/>
       if session.restriction is some(restriction) {
-        <works.Rails side={@side} route={session.route} restriction={restriction}/>
+        <restriction_marks.Rails side={@side} route={session.route} restriction={restriction}/>
       }
       <track.Train side={@side} route={session.route} front={cursor.front}/>
       <circle class="cursor" cx={@frame.x(cursor.front)} cy={@frame.y(cursor.point.speed)} r="4"/>
@@ -144,7 +144,7 @@ pub view Chart() {
     <text class="unit" x={@frame.left - 4.0} y={handle_y + 9.0}>"brake"</text>
     <plot.Boards frame={@frame} line={moor_line}/>
     if session.restriction is some(restriction) {
-      <works.Board frame={@frame} restriction={restriction}/>
+      <restriction_marks.Board frame={@frame} restriction={restriction}/>
     }
   </svg>
   <navigation.Overview top_speed={@frame.top_speed}/>

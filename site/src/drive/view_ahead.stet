@@ -2,9 +2,9 @@
 import page
 import ../chart/frame { Frame }
 import ../chart/plot
+import ../chart/restriction_marks
 import ../chart/track
 import ../chart/viewport { Viewport }
-import ../chart/works
 import ../rules/units { one_kmh }
 import ../school/moor_line { moor_line }
 import ../session
@@ -25,7 +25,7 @@ pub view ViewAhead() {
     }.within(F64(session.route.line.length)),
     left: 38.0,
     right: @width - 10.0,
-    top: 30.0 + works.headroom(session.restriction),
+    top: 30.0 + restriction_marks.headroom(session.restriction),
     bottom: 205.0,
     top_speed: max(@train.speed() + 5 * one_kmh, 132 * one_kmh),
   }
@@ -54,20 +54,20 @@ pub view ViewAhead() {
     <plot.Grid frame={@frame}/>
     <g clip-path="url(#ahead-clip)">
       if session.restriction is some(restriction) {
-        <works.Stretch frame={@frame} restriction={restriction}/>
+        <restriction_marks.Stretch frame={@frame} restriction={restriction}/>
       }
       <plot.Ceiling frame={@frame} line={session.route.line} ceiling={driving.ceiling}/>
       <polyline class="run trail" points={@trail.join(" ")}/>
       <track.Ground side={@side} route={session.route} label_y={height - 10.0}/>
       if session.restriction is some(restriction) {
-        <works.Rails side={@side} route={session.route} restriction={restriction}/>
+        <restriction_marks.Rails side={@side} route={session.route} restriction={restriction}/>
       }
       <track.Train side={@side} route={session.route} front={@train.at()}/>
       <circle class="cursor" cx={@frame.x(@train.at())} cy={@frame.y(@train.speed())} r="5"/>
     </g>
     <plot.Boards frame={@frame} line={moor_line}/>
     if session.restriction is some(restriction) {
-      <works.Board frame={@frame} restriction={restriction}/>
+      <restriction_marks.Board frame={@frame} restriction={restriction}/>
     }
   </svg>
 }

@@ -26,26 +26,26 @@ pub fn read_limit(text: Str) -> Speed? {
 
 // The rules are only ever given a line, so they treat a restriction as they do any other limit. Its
 // zones are laid out afresh, with no overlaps, since the chart draws the posted limit along them.
-pub fn restricted(line: Line, restriction: Zone?) -> Line {
+pub fn restricted(line: Line, chosen: Zone?) -> Line {
   claim identical(result, Line { ..line, zones: result.zones })
 
   // With none, the rules are given just what they were before there was one.
-  claim if restriction is none { identical(result, line) }
-  claim if restriction is some(works) {
+  claim if chosen is none { identical(result, line) }
+  claim if chosen is some(restriction) {
     are_laid_out(result.zones, line.length) and every zone in result.zones {
-      every at in zone.from..zone.to { zone.limit == posted_with(line, works, at) }
+      every at in zone.from..zone.to { zone.limit == posted_with(line, restriction, at) }
     }
   }
 
-  works = restriction else return line
-  overlapping = line.zones + [works]
+  restriction = chosen else return line
+  overlapping = line.zones + [restriction]
   Line { ..line, zones: zones_of(List.filled_by(line.length, at => limit_for(overlapping, at, 0))) }
 }
 
 // The line's own limit, unless the restriction covers this meter and is lower.
-spec fn posted_with(line: Line, works: Zone, at: Position) -> Int {
+spec fn posted_with(line: Line, restriction: Zone, at: Position) -> Int {
   own = limit_for(line.zones, at, 0)
-  if works.from <= at < works.to { min(own, works.limit) } else { own }
+  if restriction.from <= at < restriction.to { min(own, restriction.limit) } else { own }
 }
 
 // The zones are in order, don't overlap, and cover the line. So no board is found twice.
@@ -77,47 +77,58 @@ fn zones_of(limits: [Speed]) -> List<Zone> {
 
 // A train that's above the restriction's speed with any part of it between the two places is always
 // in a spell.
-pub proof fn is_enforced(line: Line, works: Zone, route: Route, trace: Trace, review: Review) {
-  require works.to <= line.length and identical(route.line, restricted(line, works))
+pub proof fn is_enforced(
+  line: Line,
+  restriction: Zone,
+  route: Route,
+  trace: Trace,
+  review: Review,
+) {
+  require restriction.to <= line.length and identical(route.line, restricted(line, restriction))
   require identical(review, Review(route, trace))
   claim every at, point in trace.points {
-    if works.from <= at < works.to + route.train.length and point.speed > works.limit {
+    if restriction.from <= at < restriction.to + route.train.length
+        and point.speed > restriction.limit {
       any spell in review.spells { spell.stretch.has(at) }
     }
   } by {
-    if works.from <= at < works.to + route.train.length {
+    if restriction.from <= at < restriction.to + route.train.length {
       // This meter is both in the restriction and under the train.
-      inside = min(at, works.to - 1)
-      prove posted_with(line, works, inside) <= works.limit
+      inside = min(at, restriction.to - 1)
+      prove posted_with(line, restriction, inside) <= restriction.limit
     }
   }
 }
 
 // A restriction never lets a train go faster, and only holds it back while part of it is inside.
-pub proof fn only_lowers(line: Line, works: Zone, front: Position, length: Position) {
+pub proof fn only_lowers(line: Line, restriction: Zone, front: Position, length: Position) {
   require front < line.length
 
   spec own = limit_for(line.zones, front, length)
-  claim limit_for(restricted(line, works).zones, front, length)
-    == if works.from <= front < works.to + length { min(own, works.limit) } else { own }
+  claim limit_for(restricted(line, restriction).zones, front, length)
+    == if restriction.from <= front < restriction.to + length {
+      min(own, restriction.limit)
+    } else {
+      own
+    }
 
-  zones = restricted(line, works).zones
+  zones = restricted(line, restriction).zones
   rear = max(front - length, 0)
   prove every at in rear..=front {
-    limit_for(zones, front, length) <= posted_with(line, works, at)
+    limit_for(zones, front, length) <= posted_with(line, restriction, at)
   }
 
-  prove every zone in line.zones + [works] {
+  prove every zone in line.zones + [restriction] {
     if zone.from <= front < zone.to + length { limit_for(zones, front, length) <= zone.limit }
   } by {
     if zone.from <= front < zone.to + length {
-      prove posted_with(line, works, max(zone.from, rear)) <= zone.limit
+      prove posted_with(line, restriction, max(zone.from, rear)) <= zone.limit
     }
   }
 
   prove every zone in zones {
     if zone.from <= front < zone.to + length {
-      zone.limit == posted_with(line, works, max(zone.from, rear))
+      zone.limit == posted_with(line, restriction, max(zone.from, rear))
     }
   }
 }

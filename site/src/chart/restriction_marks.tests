@@ -9,31 +9,32 @@ with test_tabs
 const own_boards = "40 90 60 100 50 100 120 70 90 40"
 
 fn board_at(tab: BrowserTab, chart: Str) -> F64 {
-  box = tab.bounding_box(css("{chart} .works-board"))
+  box = tab.bounding_box(css("{chart} .restriction-board"))
   meters_at(tab, box.x + box.width / 2.0, chart: chart)
 }
 
 // Whether the plot and the rails are both marked from one position to the other.
 fn marks(tab: BrowserTab, chart: Str, from: F64, to: F64) -> Bool {
-  spans(tab, css("{chart} .works-stretch"), from, to, chart: chart)
-    and spans(tab, css("{chart} .works-stretch + .works-tape"), from, to, chart: chart)
-    and spans(tab, css("{chart} .rails ~ .works-tape"), from, to, chart: chart)
+  spans(tab, css("{chart} .restriction-stretch"), from, to, chart: chart)
+    and spans(tab, css("{chart} .restriction-stretch + .restriction-tape"), from, to, chart: chart)
+    and spans(tab, css("{chart} .rails ~ .restriction-tape"), from, to, chart: chart)
 }
 
 test "the chart marks a restriction, and the key explains it, until it's lifted" {
   tab = open_page()
   keys = tab.texts(css(".legend > span"))
   set_restriction(tab, "2", "3.5", "55")
-  expect tab.texts(css(".works-board")) == ["55"] and board_at(tab, "#chart").is_near(2000.0, 20.0)
+  expect tab.texts(css(".restriction-board")) == ["55"]
+    and board_at(tab, "#chart").is_near(2000.0, 20.0)
   expect marks(tab, "#chart", 2000.0, 3500.0)
   expect drawn_speed(tab, "#chart .posted", 3500.0).is_near(55.0, 0.6)
   expect drawn_speed(tab, "#chart .ceiling", 3200.0).is_near(55.0, 0.6)
   expect tab.texts(css(".board")).join(" ") == own_boards
-  expect tab.texts(css(".key-works b")) == ["55"]
-  expect tab.has_text(css(".key-works"), "Temporary restriction")
+  expect tab.texts(css(".key-restriction b")) == ["55"]
+  expect tab.has_text(css(".key-restriction"), "Temporary restriction")
 
   tab.click("Lift restriction")
-  expect tab.count(css(".works-board, .works-stretch, .works-tape")) == 0
+  expect tab.count(css(".restriction-board, .restriction-stretch, .restriction-tape")) == 0
   expect tab.texts(css(".legend > span")) == keys
 }
 
@@ -41,13 +42,13 @@ test "the board waits at the left edge while its stretch shows, and then goes" {
   tab = open_page()
   set_restriction(tab, "3", "4.2", "55")
   tab.click("Birch Hollow")
-  expect tab.texts(css(".works-board.behind")) == ["55"]
+  expect tab.texts(css(".restriction-board.behind")) == ["55"]
   tab.click("Cray Summit")
-  expect tab.count(css(".works-board")) == 0
+  expect tab.count(css(".restriction-board")) == 0
 }
 
 fn check_desk(tab: BrowserTab) {
-  expect tab.texts(css("#ahead .works-board")) == ["20"]
+  expect tab.texts(css("#ahead .restriction-board")) == ["20"]
   expect board_at(tab, "#ahead").is_near(450.0, 3.0) and marks(tab, "#ahead", 450.0, 650.0)
   expect drawn_speed(tab, "#ahead .ceiling", 500.0, chart: "#ahead").is_near(20.0, 0.6)
   expect tab.texts(css("#ahead .board")) == ["40", "90"]
@@ -73,8 +74,9 @@ test "the desk shows a restriction before the train moves, and after Start over"
 
 // The board is inside the chart's panel, and clear of the line's own and of the buttons above.
 fn is_board_clear(tab: BrowserTab) -> Bool {
-  (board, panel) = (tab.bounding_box(css(".works-board")), tab.bounding_box(css(".run-panel")))
-  number = tab.bounding_box(css(".works-board text"))
+  (board, panel) =
+    (tab.bounding_box(css(".restriction-board")), tab.bounding_box(css(".run-panel")))
+  number = tab.bounding_box(css(".restriction-board text"))
   panel.x <= board.x
     and board.x + board.width <= panel.x + panel.width
     and board.y >= tab.bounding_box(css("#chart")).y
@@ -88,7 +90,7 @@ test "the board can be read whole on the journey, even at a line's board or at e
   tab.resize(width, height)
   for (from, to) in [("1.4", "1.8"), ("2.4", "2.9"), ("0", "0.001"), ("13.999", "14")] {
     set_restriction(tab, from, to, "120")
-    expect is_board_clear(tab) and tab.bounding_box(css(".works-stretch")).width >= 1.0
+    expect is_board_clear(tab) and tab.bounding_box(css(".restriction-stretch")).width >= 1.0
   }
 }
 
@@ -103,6 +105,6 @@ test "the fields, a refusal, the board and the key can be read whole, zoomed in 
   expect not tab.overflows_horizontally(css("html"))
   expect restriction_fields.all(field => not tab.overflows_horizontally(field))
 
-  parts = tab.bounding_boxes(css(".key-works, .restriction :is(strong, label, button, p)"))
+  parts = tab.bounding_boxes(css(".key-restriction, .restriction :is(strong, label, button, p)"))
   expect parts.size == 8 and parts.all(box => box.x >= 0.0 and box.x + box.width <= F64(width))
 }

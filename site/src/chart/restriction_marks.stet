@@ -20,7 +20,7 @@ pub view Stretch(frame: Frame, restriction: Zone) {
   (left, right) = (frame.x(restriction.from), frame.x(restriction.to))
 
   <rect
-    class="works-stretch"
+    class="restriction-stretch"
     x={left}
     y={row_y(frame)}
     width={max(right - left, 1.5)}
@@ -34,7 +34,7 @@ pub view Rails(side: Side, route: Route, restriction: Zone) {
 }
 
 view Tape(outline: Str) {
-  <g class="works-tape"><path d={outline}/><path d={outline}/></g>
+  <g class="restriction-tape"><path d={outline}/><path d={outline}/></g>
 }
 
 // Like the line's own boards, it waits at the left edge for as long as any of its stretch shows.
@@ -42,7 +42,7 @@ pub view Board(frame: Frame, restriction: Zone) {
   if restriction.to <= frame.first() or restriction.from > frame.last() { return }
 
   <g
-    class="works-board"
+    class="restriction-board"
     class.behind={not frame.shows(restriction.from)}
     transform="translate({frame.x(restriction.from).clamp(frame.left, frame.right)} {row_y(frame)})"
   >
