@@ -1,40 +1,29 @@
 // The main chart: speed by distance, under the ceiling.
-import page
 import extra/gestures
 import ../camera
 import ../coasting_plan
 import ../cursor
 import ../debrief
 import ../rules/units { one_kmh }
-import ../school/moor_line { moor_line }
 import ../session
-import ./frame { Frame }
 import ./marks
 import ./navigation
 import ./plot
-import ./restriction_marks
+import ./speed_chart { Layout, SpeedChart, frame_for }
 import ./track
 
 // From the top down: the boards, the plot, the handle and the hillside.
+const layout = Layout { height: 440.0, plot_bottom: 292.0, rails_top: 378.0, rails_bottom: 410.0 }
 const handle_y = 338.0
-const height = 440.0
 
-// The chart is drawn in real pixels, so that its text is the same size on any screen.
+// The scale reaches this far above the run's top speed.
+const speed_to_spare = 10 * one_kmh
+
 var width = 900.0
 var pointers = gestures.Pointers.new()
 
 live fastest = session.trace.points.max_by(point => point.speed)?.speed else 0
-
-live frame = Frame {
-  viewport: camera.shown,
-  left: 38.0,
-  right: @width - 10.0,
-  top: 30.0 + restriction_marks.headroom(session.restriction),
-  bottom: 292.0,
-  top_speed: max(@fastest + 10 * one_kmh, 132 * one_kmh),
-}
-
-live side = track.Side.of(@frame, session.route, 378.0, 410.0)
+live frame = frame_for(layout, @width, camera.shown, @fastest + speed_to_spare)
 
 fn position_at(x: F64) -> Int {
   @frame.meters_at(x.clamp(@frame.left, @frame.right)).round().to_int_clamped()
@@ -72,24 +61,20 @@ fn turn_wheel(event: PointerEvent) {
 
 fn press_key(event: KeyEvent) {
   if event.key is "ArrowUp" | "ArrowDown" { return }
-  motion = gestures.key(event, @frame.width(), height) else return
+  motion = gestures.key(event, @frame.width(), layout.height) else return
   event.prevent_default()
   follow(gestures.Motion { ..motion, x: motion.x + @frame.left })
 }
 
 pub view Chart() {
-  task follow_width {
-    await page.watch_rect("#chart", found => if found is some(box) {
-      @width = max(box.width, 240.0)
-    })
-  }
-
   <navigation.Places/>
-  <svg
+  <SpeedChart
     id="chart"
-    class="chart"
-    viewBox="0 0 {@width} {height}"
-    role="img"
+    layout={layout}
+    width={edit @width}
+    frame={@frame}
+    ceiling={session.review.ceiling}
+    front={cursor.front}
     aria-label="Speed by distance. The arrow keys move along the line, and + and - zoom."
     tabindex="0"
     on.pointerdown={@pointers.press(event)}
@@ -101,15 +86,7 @@ pub view Chart() {
     on.wheel={turn_wheel(event)}
     on.keydown={press_key(event)}
   >
-    <clipPath id="plot-clip">
-      <rect x={@frame.left} width={@frame.width()} height={height}/>
-    </clipPath>
-    <plot.Grid frame={@frame}/>
-    <g clip-path="url(#plot-clip)">
-      if session.restriction is some(restriction) {
-        <restriction_marks.Stretch frame={@frame} restriction={restriction}/>
-      }
-      <plot.Ceiling frame={@frame} line={session.route.line} ceiling={session.review.ceiling}/>
+    view run() {
       <plot.Spells
         frame={@frame}
         trace={session.trace}
@@ -124,28 +101,23 @@ pub view Chart() {
       }
       <plot.Run frame={@frame} trace={session.trace}/>
       <track.Handle frame={@frame} trace={session.trace} middle={handle_y}/>
-      <track.Ground side={@side} route={session.route} label_y={height - 10.0}/>
-      if session.restriction is some(restriction) {
-        <restriction_marks.Rails side={@side} route={session.route} restriction={restriction}/>
-      }
-      <track.Train side={@side} route={session.route} front={cursor.front}/>
+    }
+    view on_train() {
       <circle class="cursor" cx={@frame.x(cursor.front)} cy={@frame.y(cursor.point.speed)} r="4"/>
       if debrief.chosen?.measure is some(measure) {
         <marks.Dimension frame={@frame} measure={measure}/>
       }
-    </g>
-    <marks.Pins
-      frame={@frame}
-      trace={session.trace}
-      notes={debrief.notes}
-      chosen={debrief.chosen_index}
-    />
-    <text class="unit" x={@frame.left - 4.0} y={handle_y - 9.0}>"power"</text>
-    <text class="unit" x={@frame.left - 4.0} y={handle_y + 9.0}>"brake"</text>
-    <plot.Boards frame={@frame} line={moor_line}/>
-    if session.restriction is some(restriction) {
-      <restriction_marks.Board frame={@frame} restriction={restriction}/>
     }
-  </svg>
+    view labels() {
+      <marks.Pins
+        frame={@frame}
+        trace={session.trace}
+        notes={debrief.notes}
+        chosen={debrief.chosen_index}
+      />
+      <text class="unit" x={@frame.left - 4.0} y={handle_y - 9.0}>"power"</text>
+      <text class="unit" x={@frame.left - 4.0} y={handle_y + 9.0}>"brake"</text>
+    }
+  </SpeedChart>
   <navigation.Overview top_speed={@frame.top_speed}/>
 }

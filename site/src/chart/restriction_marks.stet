@@ -1,6 +1,5 @@
-// A temporary restriction, as the chart and the desk mark it.
-import ../rules/line { Zone }
-import ../rules/route { Route }
+// The temporary restriction, as a chart marks it. With none set, these views draw nothing.
+import ../session
 import ../wording
 import ./frame { Frame }
 import ./track { Side }
@@ -9,14 +8,15 @@ import ./track { Side }
 const row_height = 24.0
 
 // The pixels that a chart has to leave for that row.
-pub fn headroom(restriction: Zone?) -> F64 {
-  if restriction is none { 0.0 } else { row_height }
+pub fn headroom() -> F64 {
+  if session.restriction is none { 0.0 } else { row_height }
 }
 
 fn row_y(frame: Frame) -> F64 { frame.top - 15.0 - row_height }
 
 // The stretch is shaded on the plot, and taped off in the board's row.
-pub view Stretch(frame: Frame, restriction: Zone) {
+pub view Stretch(frame: Frame) {
+  restriction = session.restriction else return
   (left, right) = (frame.x(restriction.from), frame.x(restriction.to))
 
   <rect
@@ -29,8 +29,10 @@ pub view Stretch(frame: Frame, restriction: Zone) {
   <Tape outline="M{left},{row_y(frame)} H{right}"/>
 }
 
-pub view Rails(side: Side, route: Route, restriction: Zone) {
-  <Tape outline={side.along(route, restriction.from, restriction.to)}/>
+pub view Rails(side: Side) {
+  restriction = session.restriction else return
+
+  <Tape outline={side.along(session.route, restriction.from, restriction.to)}/>
 }
 
 view Tape(outline: Str) {
@@ -38,7 +40,9 @@ view Tape(outline: Str) {
 }
 
 // Like the line's own boards, it waits at the left edge for as long as any of its stretch shows.
-pub view Board(frame: Frame, restriction: Zone) {
+pub view Board(frame: Frame) {
+  restriction = session.restriction else return
+
   if restriction.to <= frame.first() or restriction.from > frame.last() { return }
 
   <g
