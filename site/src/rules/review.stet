@@ -21,92 +21,34 @@ pub type Review {
   pub readonly approaches: List<Approach>,
 }
 
+// Under each heading, the first claims give the rule, and the others a harm that never happens.
 pub fn Review.new(route: Route, trace: Trace) -> Review {
   require trace.last() <= route.line.length
+
+  // Speeding, and the calls and the ceiling that it's judged by.
   claim are_calls_on(result.calls, route.line, trace.first, trace.stands)
   claim is_ceiling_of(result.ceiling, route, result.calls)
   claim are_spells_of(result.spells, trace.points, result.ceiling)
+  claim catches_broken_limits(result.spells, route, trace)
+  claim catches_running_through(result.spells, route, trace)
+  claim every call in result.calls { catches_overrun(result.spells, call, trace) }
+
+  // Braking, which never contradicts Speeding.
   claim are_applications_of(result.applications, route, result.calls, result.ceiling, trace)
+  claim every it in result.applications { never_excuses_speeding(it, route, trace) }
+  claim every it in result.applications { faults_serious_speeding(it, trace, result.ceiling) }
+  claim every it in result.applications { is_stop_or_lower_limit(it.target, route) }
+  claim every it in result.applications { agrees(it, route, result.ceiling) } by {
+    late_is_over_the_curve(it, route, result.calls, trace, result.ceiling)
+  }
+
+  // Acceleration.
   claim are_rises_of(result.rises, route, trace)
+  claim every rise in result.rises { is_higher_limit(rise, route) }
+  claim every rise in result.rises { is_only_early_if_speeding(rise, result.spells) }
+
+  // Coasting.
   claim are_approaches(result.approaches, trace)
-
-  // A train that breaks a limit with any carriage, for even a meter, is never let off.
-  claim every at, point in trace.points {
-    every zone in route.line.zones {
-      if zone.from <= at < zone.to + route.train.length and point.speed > zone.limit {
-        any spell in result.spells { spell.stretch.has(at) }
-      }
-    }
-  }
-
-  // Nor is one that runs through a platform, at any meter of the 100 past the mark.
-  claim every station in route.line.stops {
-    every at in station.mark..=station.mark + 100 {
-      if trace.first < station.mark and is_moving(trace, station.mark - 100, at) {
-        any spell in result.spells { spell.stretch.has(at) }
-      }
-    }
-  }
-
-  // One with a stand in those 100 m has overrun, whatever it did before or after. It's in a spell
-  // wherever it was moving between the mark and its call.
-  claim every call in result.calls {
-    mark = call.station.mark
-    every stand in trace.stands {
-      if mark < stand.at <= mark + 100 {
-        call.stand is some(called)
-          and mark < called.at <= stand.at
-          and every at in mark..called.at {
-            if trace.points[at].speed > 0 {
-              any spell in result.spells { spell.stretch.has(at) }
-            }
-          }
-      }
-    }
-  }
-
-  // Nobody is blamed for early power at a speed that was permitted.
-  claim every rise in result.rises {
-    if rise.early_at is some(at) {
-      any spell in result.spells { spell.stretch.has(at) }
-    }
-  }
-
-  // A brake that goes on above a limit that any carriage is in is never praised, excused or called
-  // early, and no other is called too fast.
-  claim every it in result.applications {
-    if is_over_a_limit(route, trace, it.stretch.start) {
-      it.verdict() is :late | :too_light | :tight | :too_fast
-    } else {
-      it.verdict() != :too_fast
-    }
-  }
-
-  // A brake under which speeding turns serious is always a fault, and no other is too light.
-  claim every it in result.applications {
-    if turns_serious(it.stretch, trace, result.ceiling) {
-      it.verdict() is :late | :too_light
-    } else {
-      it.verdict() != :too_light
-    }
-  }
-
-  // A board is only braked for, or missed, if the whole train's limit falls to it there.
-  claim every it in result.applications {
-    Target { at, speed, station } = it.target
-    station is not none
-      or (0 < at < route.limits.size and speed == route.limits[at] < route.limits[at - 1])
-  }
-
-  // A rise is only listed if the whole train's limit rises as the rear clears it.
-  claim every it in result.rises {
-    0 < it.clear < route.limits.size and route.limits[it.clear] > route.limits[it.clear - 1]
-  }
-
-  // The Braking and Speeding topics never contradict each other.
-  claim every application in result.applications { agrees(application, route, result.ceiling) } by {
-    late_is_over_the_curve(application, route, result.calls, trace, result.ceiling)
-  }
 
   calls = calls_on(route.line, trace.first, trace.stands)
   ceiling = ceiling_of(route, calls)
@@ -117,9 +59,85 @@ pub fn Review.new(route: Route, trace: Trace) -> Review {
     applications: applications_of(route, calls, ceiling, trace),
     ceiling,
     rises: rises_of(route, trace),
-    approaches: approaches_of(trace)
-      .filter(it => coasting.coast(route, trace, it, coasting.step) is not none),
+    approaches: approaches_of(trace).filter(it => could_shut_off_sooner(it, route, trace)),
   }
+}
+
+// An approach with no room for even the shortest coast has nothing to suggest or to try, so it
+// isn't listed.
+fn could_shut_off_sooner(approach: Approach, route: Route, trace: Trace) -> Bool {
+  coasting.coast(route, trace, approach, coasting.step) is not none
+}
+
+spec fn is_in_a_spell(at: Int, spells: [Spell]) -> Bool {
+  any spell in spells { spell.stretch.has(at) }
+}
+
+// A train that breaks a limit with any carriage, for even a meter, is never let off.
+spec fn catches_broken_limits(spells: [Spell], route: Route, trace: Trace) -> Bool {
+  every at in 0..trace.points.size {
+    if is_over_a_limit(route, trace, at) { is_in_a_spell(at, spells) }
+  }
+}
+
+// Nor is one that runs through a platform, at any meter of the 100 past the mark.
+spec fn catches_running_through(spells: [Spell], route: Route, trace: Trace) -> Bool {
+  every station in route.line.stops {
+    every at in station.mark..=station.mark + 100 {
+      if trace.first < station.mark and is_moving(trace, station.mark - 100, at) {
+        is_in_a_spell(at, spells)
+      }
+    }
+  }
+}
+
+// One with a stand in those 100 m has overrun, whatever it did before or after. It's in a spell
+// wherever it was moving between the mark and its call.
+spec fn catches_overrun(spells: [Spell], call: Call, trace: Trace) -> Bool {
+  mark = call.station.mark
+  every stand in trace.stands {
+    if mark < stand.at <= mark + 100 {
+      call.stand is some(called) and mark < called.at <= stand.at and every at in mark..called.at {
+        if trace.points[at].speed > 0 { is_in_a_spell(at, spells) }
+      }
+    }
+  }
+}
+
+// A brake that goes on above a limit that any carriage is in is never praised, excused or called
+// early, and no other is called too fast.
+spec fn never_excuses_speeding(application: Application, route: Route, trace: Trace) -> Bool {
+  if is_over_a_limit(route, trace, application.stretch.start) {
+    application.verdict() is :late | :too_light | :tight | :too_fast
+  } else {
+    application.verdict() != :too_fast
+  }
+}
+
+// A brake under which speeding turns serious is always a fault, and no other is too light.
+spec fn faults_serious_speeding(application: Application, trace: Trace, ceiling: [Speed]) -> Bool {
+  if turns_serious(application.stretch, trace, ceiling) {
+    application.verdict() is :late | :too_light
+  } else {
+    application.verdict() != :too_light
+  }
+}
+
+// A board is only braked for, or missed, if the whole train's limit falls to it there.
+spec fn is_stop_or_lower_limit(target: Target, route: Route) -> Bool {
+  Target { at, speed, station } = target
+  station is not none
+    or (0 < at < route.limits.size and speed == route.limits[at] < route.limits[at - 1])
+}
+
+// A rise is only listed if the whole train's limit rises as the rear clears it.
+spec fn is_higher_limit(rise: Rise, route: Route) -> Bool {
+  0 < rise.clear < route.limits.size and route.limits[rise.clear] > route.limits[rise.clear - 1]
+}
+
+// Nobody is blamed for early power at a speed that was permitted.
+spec fn is_only_early_if_speeding(rise: Rise, spells: [Spell]) -> Bool {
+  if rise.early_at is some(at) { is_in_a_spell(at, spells) }
 }
 
 // No speed at all is permitted in either kind of overrun.
