@@ -195,155 +195,80 @@ explains it: "The brake went on 12 m after the last point for Birch Hollow." The
 
 ## What's proved
 
-These hold for every line, train and run, unless the code panics. The claims are in site/src/rules
-and site/src/notes, and `Review.new` in review.stet ties them to the run.
+These hold for every line, train, restriction and run, unless the code panics. They're about the run
+as it's laid out by the meter, so speeding is missed if the logged speeds don't show it, or if it's
+over within a meter. The claims are in rules/ and notes/, and `Review.new` ties them to the run.
 
-They're all about the run as the page lays it out, with one speed for each whole meter. Those speeds
-come from the log's, and filling them in between samples is only tested. So speeding is missed if
-the logged speeds don't show it, even where the log's times and distances would. It can also be
-missed if it's over within a meter.
+- **Logs.** An accepted log is in order and on the line. A log is refused for its units just when
+  rule 2 says. One whose text was kept is never saved at over 20 MB. A meter's speed follows rule 3
+  wherever it has samples. The train only stands where a sample shows it standing, and between two
+  samples it only brakes if the first shows that. The gap that's found is the one in rule 4.
+- **Limits.** The limit in force follows rule 6. Short of the buffers, it's the lower of the line's
+  and the restriction's while any carriage is in that, and otherwise the line's. With no restriction
+  the line is as it was. A board is only braked for or missed as rule 7 says. Two restrictions that
+  hold the train to the same limits give the same applications and rises.
+- **The permitted speed.** From it, a full brake on the gradient under the train keeps every limit
+  and stop ahead, and from 0.01 km/h more it doesn't.
+- **Speeding.** Every meter above the permitted speed is in exactly one spell, no other is in any,
+  and no two spells touch. Each one's peak and top speed are the greatest in it. So breaking a limit
+  or a restriction with any carriage, for a single meter, is in a spell.
+- **Braking.** Every meter that the train left with the brake on, without standing there, is in
+  exactly one application, no other is in any, and no two touch. Margins and verdicts follow
+  rules 11 to 13. A brake is only late if the train was above its permitted speed as it went on,
+  given that no mark is beyond the line's end. One that went on within the limit but above a braking
+  curve always is.
+- **Acceleration.** Each rise whose board the train was across is listed once, and no other is. It's
+  early just when rule 14 says, from the first such meter, which is always in a spell too.
+- **Stops.** Stands, calls and each stop's curve follow rules 15, 16 and 18. A train that comes up
+  to a mark, and passes it with no stand in the 100 m before, is in a spell for the next 100 m or
+  until it stands. One that overran is in a spell at each meter from the mark to its call in which
+  it didn't stand. So standing at the mark, and again 1 m past it, is an overrun with no spell.
+- **Timekeeping.** A train arrives and leaves at the samples that rule 19 says, and the clock is set
+  by the first station along the line that it leaves. Just the stations in rule 21 have legs. Each
+  has the timetable's times, the log's on that clock, rule 21's verdict and rule 22's time in hand.
+  A timetable is always in rule 30's order and range, and a new time is refused just if it would
+  break that.
+- **Coasting.** In each approach the power came off and the brake followed, and no two overlap. A
+  coast starts and ends on the real run, is never faster than it, and never gains time. The real
+  train is never taken to have coasted between two samples if either shows power or the brake. By
+  the page's own costing, the suggestions keep within rule 25's bounds, and unless there's no time
+  in hand, 10 m more is over them or can't be coasted.
+- **The desk.** It never lifts a station's curve before the train has stood on the mark or gone past
+  it. Except at the last station, it does once the train has stood on the mark, or has called short
+  and gone past.
+- **The notes.** Each spell, application, rise and leg has one note, in order, and no station in
+  rule 17 lacks one. A note holds a spell's start, end, peak and top speed, an application's place,
+  speed and margin, how early the power was, or a leg's times and time in hand. No spell's note ends
+  beyond the log. Those four kinds of note are faults just for a serious spell, a late or too light
+  brake, early power, or a leg that's missed or left early. A rise, stop or leg is marked as good
+  just if the train waited, was on the mark or was on time, and a stop is "Overran" just if it's
+  past the mark.
 
-**The log**
-
-- A log that's accepted is in order of time and distance, stays on the line, and has speeds that
-  add up to its distances as above. No log whose speeds do is refused for its units. Reading the
-  numbers, the totals in the message, and that a good log is accepted whole, are only tested.
-- A log that was opened is never saved at over 20 MB, as long as the page has kept its text. That it
-  has, that a saved log reads back the same, and that the simulator's speeds add up to its
-  distances, are only tested. The simulator's are tested on the level, down to a crawl.
-- A meter's speed is 0 if any of its samples shows the train at rest. Otherwise it's the last one's,
-  or a peak among them, and none of them is faster than both that meter and the one before.
-- Samples are gathered into stands just as rule 15 says, and a train only calls at a stand's place.
-- A long gap is found just if the train moved in one of over 3 s, and it's the longest such. That
-  the page then warns of it is only tested.
-- The train only stands where a sample shows it standing. Between two samples, the brake is on just
-  if the first shows it on a moving train.
-
-**The permitted speed**
-
-- The limit in force is the lowest that any part of the train is in. So it's never applied before
-  the front arrives, or lifted before the rear has left.
-- The braking at each meter is the train's own rate plus gravity on the average grade under it.
-- Each call is where rule 16 says, and each stop's curve is lifted where rule 18 says.
-- The desk never lifts a station's curve before the train has stood on the mark or gone past it.
-  Except at the last station, it does lift it once the train has stood on the mark, or has called
-  short and gone past. That the desk is given the right stops and position, and its words, dial and
-  amber line, are only tested.
-- From the permitted speed, that braking keeps every limit and every stop ahead, and from 0.01 km/h
-  more it doesn't.
-
-**Speeding**
-
-- Every meter of the run that's above its permitted speed is in exactly one spell, no other meter is
-  in any, and no two spells touch. Each one's peak and top speed are the greatest in it.
-- So breaking a limit with any carriage for a single meter is in a spell.
-- A train that comes up to a mark, and passes it without having stood in the 100 m before, is in a
-  spell for the next 100 m, or until it stands.
-- A train with a stand in the 100 m past a mark has always overrun there, and is in a spell at every
-  meter from the mark to its call in which it didn't stand. So one that stands at the mark and then
-  1 m past it has overrun with no spell. Stops lists the overrun unless the log begins at that call.
-
-**Braking**
-
-- Every meter that the train left with the brake on, and without standing there, is in exactly one
-  application. No other is in any, and no two touch.
-- A margin runs to the very last meter from which a full brake meets every lower limit and stop
-  ahead, however near. It's for a board that's already been passed just when rule 12 says. The
-  verdict follows rule 13's thresholds. If even the start of the line is too late, the card gives
-  its figures as bounds, which is only tested.
-- A board is only braked for, or missed, if the whole train's limit falls there.
-- A brake is only late if the train was above its permitted speed as it went on, given that no mark
-  is beyond the line's end. One that went on within the limit but above a braking curve always is.
-- A brake during which speeding turns serious is always "Late" or "Too light", and no other is "Too
-  light".
-- A brake that goes on above a limit that any part of the train is in is always "Late", "Too light",
-  "Tight" or "Too fast", and no other is "Too fast". The card's excess and the score's order are
-  only tested.
-
-**Acceleration**
-
-- Each rise in the whole train's limit is listed once, if the train was across its board during the
-  run, and no other is.
-- Acceleration is early just if the train gained speed under power above the old limit, with its
-  front past the board and its rear not yet. That's found at its first meter, wherever the log
-  begins or ends, and that meter is always in a spell too.
-
-**Coasting**
-
-- An approach is where the power came off and the brake followed, and no two overlap. That none is
-  left out is only tested.
-- A coast that's offered starts and ends on the real run, is never faster than it, and never gains
-  time. The real train is never taken to have coasted between two samples if either shows power or
-  the brake. The speeds that a coast rolls at are only tested.
-- By the page's own costing, a leg's suggested coasts never cost more, together, than its time in
-  hand, and none costs more than the time to spare. With none in hand, each is 0 m sooner. Otherwise
-  each is within the smaller of its share and the time to spare, and 10 m more is over that or can't
-  be coasted. That the cost is right, that no still longer coast would do, and the verdicts and the
-  card's warning, are only tested.
-
-**The timetable**
-
-- A timetable is always in rule 30's order and within 99:59, and a new time is refused just if it
-  would break that. Reading what's typed, and the reasons, are only tested.
-- In a log that's in order, a train arrives and leaves at the samples that rule 19 says. The clock is
-  set by the first station along the line that it leaves. That Stops gives the same arrival is only
-  tested.
-- Each station after that whose call or mark the run came up to has a leg, and no other has. The leg
-  has the timetable's times, and the log's on that clock. Its verdict follows rule 21, to the
-  millisecond. That the legs are in order, and each listed once, is only tested.
-- A leg's time in hand is rule 22's sum, and is 0 without both its departure and its arrival. So it
-  never includes what was won by leaving early, or within a spell where some speed was permitted.
-  It can include what speeding won afterward: a train that never slowed for a limit keeps the
-  seconds that it would have spent regaining speed.
-- That the timetable never changes Speeding, Braking, Acceleration or Stops is only tested, though
-  their code is never given it. The desk's clock is only tested too.
-
-**A temporary restriction**
-
-- A train that's above the restriction's speed, with any carriage between its two places, is in a
-  spell.
-- While any carriage is in the restriction, the limit in force is the lower of its speed and the
-  line's own. Everywhere else short of the buffers, it's the line's own.
-- A restriction changes no gradient or station, and everything above is proved with one too.
-- Two restrictions that hold the train to the same limit at every meter give the same applications
-  and rises, with the same margins and verdicts. That their cards read the same is only tested.
-- With no restriction, the line is exactly as it was. That lifting one brings back every figure on
-  the page is only tested, as are reading the fields and the reasons.
-
-**The notes**
-
-- There's one note for each spell, application and rise, in order. It holds the spell's start, end,
-  peak and top speed, the application's place, speed and margin, or how early the power was. It's
-  marked as a fault just if that was serious, late, too light or early. No spell's note ends beyond
-  the log.
-- A rise is marked as good just if the log shows the train within the old limit from the board until
-  its rear was clear.
-- Each station whose call or mark the run came up to has a note, which is marked as good just from
-  5 m short to the mark, and says "Overran" just beyond it. That no other has one is only tested.
-- There's one note for each leg, which holds its times due and due out, its arrival and departure to
-  the nearest second, and its time in hand. It's marked as good just if it's on time, as a caution
-  just if it's behind, and otherwise as a fault.
-
-## What's checked as it runs
-
-Laying a run out by the meter panics if its samples are out of order, and reviewing it does if it
-goes off the end of the line. That nothing else panics isn't proved.
+Two things are checked on every call, and panic if they fail: that a run's samples are in order, and
+that it stays on the line. That nothing else panics isn't proved.
 
 ## What's only tested
 
-The rest is tested: that the page hands the rules the chosen run, train, timetable and
-restriction, all other times and energy, the simulator and the driver's desk, and all the words and
-drawing, including how a note's figures are written.
+Everything else is only tested, and the page only in Chromium. That includes:
 
-Braking on a fall is compared with a separate model that steps by the clock. So are coasting costs,
-on a steady run and on ones that power and coast by turns, logged once a second. There the cost is
-within 4%, or 8% on the runs whose drag is half or one and a half times the assumed one. With the
-assumed drag the energy is within 4% too, or up to 7% low where the brake follows the power between
-two samples. Errors in the logged speed don't add up in it. The page tests open logs whose figures
-were worked out beforehand, one of them 20 MB, and read back the tables, and the chart against its
-own axes. Generated logs check that odd runs cause no panic, and that a train only calls where it
-came to rest, and compare timekeeping's verdicts and time in hand with a plain model. Zooming by
-Ctrl-scroll has only been tried by hand, and the page only in Chromium.
+- Reading a log's numbers and the fields, accepting a good log whole, and saving one so that it
+  reads back the same.
+- The speeds and times between samples, and the warning about gaps.
+- That the page and the desk hand the rules the right run, train, timetable and restriction, that
+  the timetable changes no other topic, and that lifting a restriction brings back every figure.
+- That no approach is left out, which ones are listed, their verdicts, a coast's speeds, cost and
+  energy, and that no still longer coast would do.
+- That Stops has no extra rows and gives the same arrival as Timekeeping, and that the legs are in
+  order and each listed once.
+- The simulator, and the desk's clock, words, dial and amber line.
+- The order in which scores count verdicts, and all the words and drawing.
+
+The page tests open logs whose figures were worked out beforehand, one of them 20 MB, and read back
+the tables and the chart. Generated logs check that odd runs cause no panic. Separate models check
+timekeeping, braking on a fall, and coasting on runs that are logged once a second. There a coast's
+cost is within 4%, or 8% if the drag is half or one and a half times the assumed one. With the
+assumed drag its energy is within 4% too, or up to 7% low where the brake follows the power between
+two samples. Zooming by Ctrl-scroll has only been tried by hand.
 
 ## Known gaps
 
@@ -366,6 +291,8 @@ Each log here has the usual header, and a slash parts its rows.
   `15,4400,46.5,1` does.
 - **A stop is "Missed" unless a sample reads exactly 0,** even if the log ends on the mark at
   1 km/h, or shows a long stand at 0.01.
+- **A brake's card says "It was too light" of any spell that begins under it,** even a slight one
+  that doesn't earn that verdict.
 - **The desk doesn't fit a phone on its side.** At 844 by 390 it opens with the amber line, the
   clock and the next stop scrolled out of sight.
 - **After a right-click, the zoomed chart may pan with the pointer.** That has been seen with
@@ -373,16 +300,38 @@ Each log here has the usual header, and a slash parts its rows.
 
 ## The code
 
-| In site/src | |
-|-|-|
-| rules/ | The rules and their claims, with no vars or views. review.stet puts them together |
-| school/ | The line and its timetable, the simulator, and the scripts that drive the sample runs |
-| notes/ | What's found, put into words, with its card and table |
-| chart/, drive/ | The chart, and the driver's desk |
-| session, debrief, camera, cursor, coasting_plan | The page's state |
-| settings, timetable_fields, restriction_fields | The controls for the train, the timetable and the restriction |
+`stet test` runs the tests, most of which need Chromium. `stet prove` proves the claims, and
+`stet release` writes the site to site/dist.
 
-It uses Stet's look, data_table, tabs, dialog, toasts, uploads, icons, gestures and zoomable's
+A log is read into *samples*, and laid out by the meter as a `Trace`, which also has its *stands*. A
+`Route` is the line as one train finds it. A `Review` of the two has the *calls*, the *ceiling* (the
+permitted speed), and what each topic found. The *notes* put that into words.
+
+| Topic | What it lists | In rules/ | In notes/ |
+|-|-|-|-|
+| Speeding | `Spell` | speeding, ceiling, limits, restriction | speeding_notes |
+| Braking | `Application` | margins, targets, agreement | braking_notes |
+| Acceleration | `Rise` | acceleration | acceleration_notes |
+| Coasting | `Approach` | coasting, suggestions | coasting_notes |
+| Stops | `Call` | calls, stands | stop_notes |
+| Timekeeping | `Leg` | legs, timing, timetable | timekeeping_notes |
+
+| In site/src | What's there |
+|-|-|
+| rules/ | The rules and their claims, with no vars or views. review.stet puts them together. |
+| notes/ | Each topic's words, what they share in note.stet, and the scores, card and table. |
+| school/ | The line and its timetable, the simulator, and the scripts that drive the sample runs. |
+| chart/, drive/ | The main chart and the driver's desk, which both draw with chart/speed_chart.stet. |
+| session, debrief, camera, cursor, coasting_plan | The page's state. |
+| app, cab, dial, log_buttons, settings, timetable_fields, restriction_fields | The rest of the page. |
+| wording | How numbers are written. |
+| testing/, rules/helpers.tests | The helpers for the page's tests, and those for the rules'. |
+
+A file's tests are beside it, and notes/any_run.tests tries all the topics on generated runs. A spec
+function or a test's model may look like a copy of the code that it checks. Keep the two apart, or
+one slip would change both.
+
+The page uses Stet's look, data_table, tabs, dialog, toasts, uploads, icons, gestures and zoomable's
 buttons. It leaves these:
 
 - `Zoomable` itself magnifies a picture both ways. This chart zooms only along the line, and redraws
