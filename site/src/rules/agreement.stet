@@ -58,6 +58,7 @@ proof fn targets_bind(
   require not is_in_time(route.braking, from, speed, target)
   claim not is_permissible(route, calls, at, speed)
 
+  // There's no more room to brake from here than there was from the earlier meter.
   if at <= target.at {
     prove route.braking[at..target.at].sum() <= route.braking[from..target.at].sum()
     if target.station is none { prove route.limits[target.at] <= target.speed }
@@ -74,6 +75,7 @@ proof fn targets_suffice(route: Route, calls: [Call], at: Position, speed: Speed
   require can_run_on(route, calls, at, speed, at)
   claim is_permissible(route, calls, at, speed)
 
+  // The targets are only where the limit falls, but meeting those meets every meter's limit.
   prove every ahead in at..=route.line.length {
     slows_in_time(route.braking, at, speed, ahead, route.limits[ahead])
   } by {

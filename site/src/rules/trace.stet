@@ -45,6 +45,7 @@ pub fn Trace.new(samples: [Sample]) -> Trace {
   var points = List.filled(samples[0].at, Point {})
   points.push(point_of(samples[0]))
   for i in 1..samples.size {
+    // Each claim holds of the samples so far.
     invariant points.size == samples[i - 1].at + 1 and samples[0].at < points.size
     invariant every j in 0..i { is_laid_out(samples[..i], j, points) }
     invariant every j in 0..i { is_not_hidden(samples[j], points) }
